@@ -1,0 +1,90 @@
+// One description of the tomb, which is either the excavator's notes or the scan.
+import json { Json }
+import unicode
+
+pub type Id = Int
+
+// A length in the account's own unit. The limit leaves room for notes that were kept in
+// millimetres.
+type Hundredths = Decimal(2)
+pub type Measure = Hundredths where 0 < it <= 1_000_000, "Enter a length from 0.01 to 1,000,000."
+
+pub data Floor { length: Measure, width: Measure }
+
+pub fn to_float(measure: Measure) -> F64 { F64(measure.units) / 100.0 }
+
+// Two surveyors may disagree about which way is the length, so floors are compared by these.
+pub fn Floor.long_side(self) -> F64 { to_float(max(@length, @width)) }
+pub fn Floor.short_side(self) -> F64 { to_float(min(@length, @width)) }
+pub fn Floor.area(self) -> F64 { @long_side() * @short_side() }
+
+pub type Direction = up | right | down | left
+
+// A room in the notes, or a chamber in the scan. It has no floor if nobody measured it.
+// `direction` is where it's drawn from the space that leads to it, and is never evidence.
+pub data Space { name: Text, floor: Floor? = none, note: Text = "", direction: Direction? = none }
+
+// A doorway has no direction, so its ends are kept in order.
+pub data Door { from: Id, to: Id }
+
+pub fn door_between(a: Id, b: Id) -> Door { Door { from: min(a, b), to: max(a, b) } }
+
+pub type Account {
+  pub readonly spaces: Map<Id, Space> = Map(),
+  pub readonly doors: Set<Door> = Set(),
+}
+  // Every doorway joins two different spaces that exist.
+  claim every door in @doors {
+    door.from < door.to and @spaces.has(door.from) and @spaces.has(door.to)
+  }
+
+pub Account is Json
+
+pub fn Account.new() -> Account { Account {} }
+
+pub fn Account.name(self, id: Id) -> Text { @spaces.get(id)?.name else "" }
+pub fn Account.floor(self, id: Id) -> Floor? { (try @spaces.get(id)).floor }
+pub fn Account.has_door(self, a: Id, b: Id) -> Bool { @doors.has(door_between(a, b)) }
+pub fn Account.unused_id(self) -> Id { first_unused(@spaces) }
+
+pub fn first_unused<T>(records: Map<Id, T>) -> Id {
+  var id = records.size
+  while records.has(id) { id += 1 }
+  id
+}
+
+// Case and spacing don't tell two names apart.
+pub fn Account.named(self, name: Str) -> Id? {
+  wanted = unicode.name_key(name)
+  for id, space in @spaces {
+    if unicode.name_key(space.name) == wanted { return id }
+  }
+
+  none
+}
+
+pub fn Account.neighbors(self, id: Id) -> List<Id> {
+  var found = List<Id>()
+  for door in @doors {
+    if door.from == id { found.push(door.to) }
+    if door.to == id { found.push(door.from) }
+  }
+
+  found.sorted()
+}
+
+pub fn Account.put(edit self, id: Id, space: Space) { @spaces[id] = space }
+
+pub fn Account.connect(edit self, a: Id, b: Id) {
+  if a != b and @spaces.has(a) and @spaces.has(b) { @doors.add(door_between(a, b)) }
+}
+
+pub fn Account.set_neighbors(edit self, id: Id, neighbors: [Id]) {
+  @doors.retain(door => door.from != id and door.to != id)
+  for neighbor in neighbors { @connect(id, neighbor) }
+}
+
+pub fn Account.remove(edit self, id: Id) {
+  @doors.retain(door => door.from != id and door.to != id)
+  @spaces.retain((other, _) => other != id)
+}

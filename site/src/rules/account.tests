@@ -1,0 +1,30 @@
+fn three_in_a_row() -> Account {
+  var account = Account()
+  for name in ["A", "B", "C"] { account.put(account.unused_id(), Space { name }) }
+  account.set_neighbors(1, [0, 2])
+  account
+}
+
+test "a doorway is the same from either side, and is recorded once" {
+  var account = three_in_a_row()
+  account.connect(0, 1)
+  expect account.doors.size == 2 and account.has_door(1, 0) and not account.has_door(0, 2)
+  expect account.neighbors(1) == [0, 2]
+}
+
+test "a doorway can't lead back to its own room, or to one that doesn't exist" {
+  var account = three_in_a_row()
+  account.set_neighbors(0, [0, 9])
+  expect account.neighbors(0).is_empty() and account.neighbors(1) == [2]
+}
+
+test "removing a room takes its doorways, and the next room overwrites no other" {
+  var account = three_in_a_row()
+  account.remove(1)
+  expect account.doors.size == 0 and account.spaces.keys() == [0, 2]
+  expect account.unused_id() == 3
+}
+
+expect three_in_a_row().named(" b ") == 1
+expect three_in_a_row().named("D") is none
+expect Floor { length: 2, width: 3.5 }.long_side() == 3.5

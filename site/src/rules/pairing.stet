@@ -1,0 +1,76 @@
+// Which old room is which scanned chamber. Throughout the code, a "room" is in the old notes and a
+// "chamber" is in the scan.
+import json { Json }
+import ./account { Id }
+
+pub data Pair { room: Id, chamber: Id }
+
+pub table Side | noun: Str | title: Str {
+  notes        | "room"    | "Old notes"
+  scan         | "chamber" | "Scan"
+}
+
+pub fn Side.other(self) -> Side {
+  if self == :notes { :scan } else { :notes }
+}
+
+pub fn Pair.on(self, side: Side) -> Id {
+  if side == :notes { @room } else { @chamber }
+}
+
+// `partners` gives each paired room's chamber, and `divided` has the chambers that a researcher has
+// declared to be several old rooms.
+pub type Pairing {
+  pub readonly partners: Map<Id, Id> = Map(),
+  pub readonly divided: Set<Id> = Set(),
+}
+  // Each scanned chamber has at most one old partner, unless it has been declared divided.
+  // allow(slow-guard): even the largest tombs have only a few hundred rooms.
+  claim every room, chamber in @partners {
+    every other_room, other_chamber in @partners {
+      room == other_room or chamber != other_chamber or @divided.has(chamber)
+    }
+  }
+
+pub Pairing is Json
+
+pub fn Pairing.new() -> Pairing { Pairing {} }
+
+pub fn Pairing.has(self, pair: Pair) -> Bool { @partners.get(pair.room) == pair.chamber }
+pub fn Pairing.is_taken(self, chamber: Id) -> Bool { @partners.any((_, other) => other == chamber) }
+
+pub fn Pairing.pairs(self) -> List<Pair> {
+  @partners.map((room, chamber) => Pair { room, chamber })
+}
+
+// Returns the spaces in the other account that this one is paired with.
+pub fn Pairing.partners_of(self, side: Side, id: Id) -> List<Id> {
+  @pairs().filter(pair => pair.on(side) == id).map(pair => pair.on(side.other()))
+}
+
+// Unless the chamber is divided, the room takes the place of any partner that it had.
+pub fn Pairing.join(edit self, pair: Pair) {
+  claim @has(pair) and identical(@divided, old @divided)
+  claim every room, chamber in old @partners {
+    if room != pair.room and (chamber != pair.chamber or @divided.has(chamber)) {
+      @partners.get(room) == chamber
+    }
+  }
+
+  claim every room, chamber in @partners {
+    room == pair.room or (old @partners).get(room) == chamber
+  }
+
+  if not @divided.has(pair.chamber) { @partners.retain((_, chamber) => chamber != pair.chamber) }
+  @partners[pair.room] = pair.chamber
+}
+
+pub fn Pairing.release_room(edit self, room: Id) { @partners.retain((other, _) => other != room) }
+
+pub fn Pairing.divide(edit self, chamber: Id) { @divided.add(chamber) }
+
+// Leaves the chamber undivided, and with no partner.
+pub fn Pairing.release_chamber(edit self, chamber: Id) {
+  @partners.retain((_, other) => other != chamber)
+  @divided.retain(other => other != chamber)
+}
