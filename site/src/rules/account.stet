@@ -4,9 +4,10 @@ import unicode
 
 pub type Id = Int
 
+pub type Hundredths = Decimal(2)
+
 // A length in the account's own unit. The limit leaves room for notes that were kept in
 // millimetres.
-type Hundredths = Decimal(2)
 pub type Measure = Hundredths where 0 < it <= 1_000_000, "Enter a length from 0.01 to 1,000,000."
 
 pub data Floor { length: Measure, width: Measure }

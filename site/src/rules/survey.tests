@@ -1,0 +1,44 @@
+import ./example { example_survey, id_of }
+import ./tombs { pair }
+
+test "pinning and ruling out each take the other back" {
+  var survey = example_survey()
+  entrance = pair(survey, "A", "S1")
+  survey.rule_out(entrance)
+  expect not survey.pins.has(entrance) and survey.ruled_out.has(entrance)
+  survey.pin(entrance)
+  expect survey == example_survey()
+}
+
+test "deleting a room keeps its finds, with no room" {
+  var survey = example_survey()
+  survey.remove(:notes, id_of(survey.notes, "D"))
+  expect survey.finds.values().filter(it => it.room is none).map(it => it.number) == ["3", "4"]
+  expect survey.finds.size == 12 and survey.scan == example_survey().scan
+}
+
+test "a file that names a missing room, or isn't a survey, is refused" {
+  var survey = example_survey()
+  survey.notes.remove(id_of(survey.notes, each("A", "D")))
+  expect read_survey(json.encode(survey)) is none
+  expect read_survey("\{}") is none
+}
+
+type Few = Int where 0 <= it <= 3
+type Step = pin(Few, Few) | rule_out(Few, Few) | divide(Few, Few) | remove(Side, Few)
+
+test "a survey reads back the same after any decisions and deletions" (steps: List<Step>) {
+  var survey = example_survey()
+  for step in steps {
+    match step {
+      :remove(side, id) => survey.remove(side, id)
+      :pin(room, chamber) | :rule_out(room, chamber) | :divide(room, chamber)
+        if not survey.has_both(Pair { room, chamber }) => {}
+      :pin(room, chamber) => survey.pin(Pair { room, chamber })
+      :rule_out(room, chamber) => survey.rule_out(Pair { room, chamber })
+      :divide(room, chamber) => survey.declare_division(chamber, [room])
+    }
+  }
+
+  expect read_survey(json.encode(survey)) == survey
+}
