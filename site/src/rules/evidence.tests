@@ -1,0 +1,39 @@
+import ./tombs { pair, tomb }
+
+const two_by_four = Floor { length: 2, width: 4 }
+
+expect size_gap(two_by_four, Floor { length: 2, width: 1 }, 0.5) == 0
+expect size_gap(two_by_four, Floor { length: 2.5, width: 1 }, 0.5) == 200
+expect size_gap(two_by_four, Floor { length: 2, width: 0.9 }, 0.5) == 100
+expect size_gap(two_by_four, Floor { length: 30, width: 60 }, none) == 0
+
+fn offered(survey: Survey) -> List<Text> {
+  Evidence(survey, survey.pins, 1.0).candidates(survey.pins.pairs()).map(it => {
+    "{survey.notes.name(it.pair.room)}={survey.scan.name(it.pair.chamber)} {it.misfit}"
+  })
+}
+
+test "a candidate is behind a doorway in both accounts, and within 15% in size" {
+  survey = tomb("A=1x1 B=10x5 C=10x5 A-B", "S1=1x1 S2=8.5x5 S3=8.49x5 S4=10x5 S1-S2 S1-S3")
+  expect offered(survey) == ["B=S2 150"]
+}
+
+test "a pair that's ruled out isn't offered" {
+  var survey = tomb("A=1x1 B A-B", "S1=1x1 S2=2x2 S3=9x9 S1-S2 S1-S3")
+  expect offered(survey) == ["B=S2 150", "B=S3 150"]
+  survey.rule_out(pair(survey, "B", "S2"))
+  expect offered(survey) == ["B=S3 150"]
+}
+
+test "an annex that only one account has counts against a pair" {
+  survey =
+    tomb("A=1x1 B=4x4 C=4x4 D=2x1 A-B A-C B-D", "S1=1x1 S2=4x4 S3=4x4 S4=2x1 S1-S2 S1-S3 S3-S4")
+  expect offered(survey) == ["B=S2 60", "B=S3 0", "C=S2 0", "C=S3 60"]
+}
+
+test "a doorway to a paired room counts against a pair if either account lacks it" {
+  var survey =
+    tomb("A=1x1 B=2x2 C=4x4 D=4x4 A-C A-D B-C", "S1=1x1 S2=2x2 S3=4x4 S4=4x4 S1-S3 S1-S4 S2-S4")
+  survey.pin(pair(survey, "B", "S2"))
+  expect offered(survey) == ["C=S3 100", "C=S4 0", "D=S3 0", "D=S4 100"]
+}
