@@ -1,0 +1,87 @@
+// The whole answer: which rooms are paired, which are ambiguous, and how long the old unit was.
+import ./account { Id }
+import ./ambiguity { open_options }
+import ./evidence { Evidence }
+import ./pairing { Pair, Pairing, Side }
+import ./spread { Spread, respects_pins, spread_from_pins, stands_out }
+import ./survey { Survey }
+import ./unit { estimate, samples }
+
+// `options` has the pairs that ambiguous spaces could still make. `unit` is in metres.
+pub data Matching { pairing: Pairing, rounds: Map<Id, Int>, options: List<Pair>, unit: F64? }
+
+pub fn reconcile(survey: Survey) -> Matching {
+  // No pin is overruled, and no chamber is divided but those that a researcher declared.
+  claim respects_pins(result.pairing, survey.pins)
+
+  // Every pair that the page made by itself is clearly better than its rivals.
+  claim every room, chamber in result.pairing.partners {
+    survey.pins.partners.has(room) or is_unrivalled(survey, result.pairing, Pair { room, chamber })
+  }
+
+  settled = settle(survey)
+  unit = estimate(survey, settled.pairing)
+  options = open_options(Evidence(survey, settled.pairing, unit), settled.pairing.pairs())
+  Matching { pairing: settled.pairing, rounds: settled.rounds, options, unit }
+}
+
+// A rival may come to light only after a pair was made, as when it's reached by another way round.
+// So each pair is looked at again at the end, and the spread is repeated without those that fail.
+fn settle(survey: Survey) -> Spread {
+  unit = trial_unit(survey)
+  var withheld = List<Pair>()
+  loop {
+    attempt = spread_from_pins(survey, unit, withheld)
+    contested = attempt.pairing.pairs().filter(pair => {
+      not survey.pins.partners.has(pair.room) and not is_unrivalled(survey, attempt.pairing, pair)
+    })
+
+    if contested.is_empty() { return attempt }
+    withheld.extend(contested)
+  }
+}
+
+// Whether this pair would be chosen again, if it were the only one left to make.
+fn is_unrivalled(survey: Survey, pairing: Pairing, pair: Pair) -> Bool {
+  var others = copy pairing
+  others.release_room(pair.room)
+  candidates = Evidence(survey, others, estimate(survey, pairing)).candidates(others.pairs())
+  candidates.any(it => it.pair == pair and stands_out(it, candidates))
+}
+
+// One pinned room is a rough guide to the unit, and several may disagree. So this tries what each
+// suggests, and takes its estimate from the trial that matches the most rooms.
+fn trial_unit(survey: Survey) -> F64? {
+  var guesses = List<F64?>(), previous = 0.0
+  for sample in samples(survey, survey.pins) {
+    if sample.metres < previous * 1.05 { continue }
+    guesses.push(sample.metres)
+    previous = sample.metres
+  }
+
+  if guesses.is_empty() { guesses.push(none) }
+  trials = guesses.map(guess => spread_from_pins(survey, guess, []).pairing)
+  estimate(survey, try trials.max_by(trial => trial.partners.size))
+}
+
+pub table Status | label: Str {
+  pinned         | "Pinned"
+  matched        | "Matched"
+  ambiguous      | "Ambiguous"
+  unmatched      | "No match"
+}
+
+// Returns what a space is paired with, or else all that it could be.
+pub fn Matching.counterparts(self, side: Side, id: Id) -> List<Id> {
+  partners = @pairing.partners_of(side, id)
+  if not partners.is_empty() { return partners.sorted() }
+  @options.filter(pair => pair.on(side) == id).map(pair => pair.on(side.other()))
+}
+
+pub fn Matching.status(self, side: Side, id: Id) -> Status {
+  if @pairing.pairs().first_where(it => it.on(side) == id) is some(pair) {
+    return if @rounds.has(pair.room) { :matched } else { :pinned }
+  }
+
+  if @options.any(pair => pair.on(side) == id) { :ambiguous } else { :unmatched }
+}

@@ -1,0 +1,94 @@
+import ./example { example_survey }
+import ./tombs { pair, tomb }
+
+// Writes a paired room as "A=S1", an ambiguous one as "D?S4/S5", and any other as just its name.
+fn outcome(survey: Survey) -> Text {
+  matching = reconcile(survey)
+  words = survey.notes.spaces.map((room, space) => {
+    chambers =
+      matching.counterparts(:notes, room).map(id => survey.scan.name(id)).sorted().join("/")
+    match matching.status(:notes, room) {
+      :pinned | :matched => "{space.name}={chambers}"
+      :ambiguous => "{space.name}?{chambers}"
+      :unmatched => space.name
+    }
+  })
+
+  words.sorted().join(" ")
+}
+
+test "the example is matched from any one true pair" {
+  (room, chamber) = each(("A", "S1"), ("G", "S7"), ("N", "S11"))
+  var survey = example_survey()
+  survey.clear_decisions()
+  survey.pin(pair(survey, room, chamber))
+  expect outcome(survey) == "A=S1 B=S2 C=S3 D?S4/S5 E?S4/S5 F=S6 G=S7 H J K L=S8 M=S10 N=S11 P"
+  expect reconcile(survey).unit.map(unit => unit.to_fixed(2)) == "0.58"
+}
+
+test "nothing is matched without a pin" {
+  var survey = tomb("A=2x1 B=4x4 A-B", "S1=2x1 S2=4x4 S1-S2")
+  survey.clear_decisions()
+  expect outcome(survey) == "A B" and reconcile(survey).unit is none
+  expect outcome(Survey()) == ""
+}
+
+test "a tie is ambiguous whichever account has the twins" {
+  expect outcome(tomb("A=2x1 B=4x4 A-B", "S1=2x1 S2=4x4 S3=4x4 S1-S2 S1-S3")) == "A=S1 B?S2/S3"
+  expect outcome(tomb("A=2x1 B=4x4 C=4x4 A-B A-C", "S1=2x1 S2=4x4 S1-S2")) == "A=S1 B?S2 C?S2"
+}
+
+test "a lead of 3% is a tie, and any more is a match" {
+  notes = "A=2x1 B=10x4 A-B"
+  expect outcome(tomb(notes, "S1=2x1 S2=10x4 S3=9.7x4 S1-S2 S1-S3")) == "A=S1 B?S2/S3"
+  expect outcome(tomb(notes, "S1=2x1 S2=10x4 S3=9.69x4 S1-S2 S1-S3")) == "A=S1 B=S2"
+}
+
+test "what lies behind twins is ambiguous, until one decision settles them all" {
+  var survey = tomb(
+    "A=2x1 B=4x4 C=4x4 D=1x1 E=1x1 A-B A-C B-D C-E",
+    "S1=2x1 S2=4x4 S3=4x4 S4=1x1 S5=1x1 S1-S2 S1-S3 S2-S4 S3-S5",
+  )
+  expect outcome(survey) == "A=S1 B?S2/S3 C?S2/S3 D?S4/S5 E?S4/S5"
+  survey.pin(pair(survey, "D", "S5"))
+  expect outcome(survey) == "A=S1 B=S3 C=S2 D=S5 E=S4"
+}
+
+test "two sets of twins of nearly one size aren't mixed up" {
+  survey = tomb(
+    "A=2x1 B=4x4 C=4x4 D=4x4.4 E=4x4.4 A-B A-C A-D A-E",
+    "S1=2x1 S2=4x4 S3=4x4 S4=4x4.4 S5=4x4.4 S1-S2 S1-S3 S1-S4 S1-S5",
+  )
+  expect outcome(survey) == "A=S1 B?S2/S3 C?S2/S3 D?S4/S5 E?S4/S5"
+}
+
+test "twins that both prefer one chamber keep the other as an option" {
+  survey = tomb("A=2x1 B=4x4 C=4x4 A-B A-C", "S1=2x1 S2=4x4 S3=4x4.4 S1-S2 S1-S3")
+  expect outcome(survey) == "A=S1 B?S2/S3 C?S2/S3"
+}
+
+test "a match is taken back when an equal rival is reached by a longer way" {
+  survey = tomb(
+    "A=2x1 B=4x4 C=9x2 D=7x7 E=4x4 A-B A-C C-D D-E",
+    "S1=2x1 S2=4x4 S3=9.5x1.9 S4=7x7 S1-S2 S1-S3 S3-S4 S4-S2",
+  )
+  expect outcome(survey) == "A=S1 B?S2 C=S3 D=S4 E?S2"
+}
+
+test "a division lets the matches go on through it" {
+  var survey = example_survey()
+  store = pair(survey, "H", "S9")
+  survey.declare_division(store.chamber, [store.room, pair(survey, "J", "S9").room])
+  expect outcome(survey).contains(" H=S9 J=S9 K=S12 ")
+}
+
+test "an unmeasured pin spreads by proportions, and a unit is still found" {
+  survey = tomb("A B=8x4 C=6x6 A-B A-C", "S1=2x1 S2=3x3 S3=4x2 S1-S2 S1-S3")
+  expect outcome(survey) == "A=S1 B=S3 C=S2" and reconcile(survey).unit == 0.5
+}
+
+test "a pin of the wrong size doesn't spoil the spread from a good one" {
+  var survey = tomb("A=2x1 B=4x4 C=1x1 A-B", "S1=2x1 S2=4x4 S3={each("9x9", "0.2x0.2")} S1-S2")
+  survey.pin(pair(survey, "C", "S3"))
+  expect outcome(survey) == "A=S1 B=S2 C=S3" and reconcile(survey).unit == 1.0
+}

@@ -1,0 +1,60 @@
+// Spreads matches outward from the pinned pairs, a doorway at a time.
+import ./account { Id }
+import ./evidence { Candidate, Evidence, tie_margin }
+import ./pairing { Pair, Pairing }
+import ./survey { Survey }
+
+// `rounds` says when each room was matched, counting from 1. It leaves out the pinned ones.
+pub data Spread { pairing: Pairing, rounds: Map<Id, Int> = Map() }
+
+pub spec fn respects_pins(pairing: Pairing, pins: Pairing) -> Bool {
+  identical(pairing.divided, pins.divided)
+    and every room, chamber in pins.partners { pairing.partners.get(room) == chamber }
+}
+
+// A pair that's `withheld` is never made, though it still counts as a rival to others.
+pub fn spread_from_pins(survey: Survey, unit: F64?, withheld: [Pair]) -> Spread {
+  claim respects_pins(result.pairing, survey.pins)
+
+  var pairing = survey.pins, rounds = Map<Id, Int>()
+
+  // Each round matches at least one room.
+  for round in 1..=survey.notes.spaces.size {
+    candidates = Evidence(survey, pairing, unit).candidates(pairing.pairs())
+    chosen = surest(candidates, withheld)
+    if chosen.is_empty() { break }
+    for pair in chosen {
+      if pairing.partners.has(pair.room) or pairing.is_taken(pair.chamber) {
+        panic("candidates are unpaired, and two that stand out share no space")
+      }
+
+      pairing.join(pair)
+      rounds[pair.room] = round
+    }
+  }
+
+  Spread { pairing, rounds }
+}
+
+// The best fits go first, since each match adds evidence about the poorer ones.
+fn surest(candidates: [Candidate], withheld: [Pair]) -> List<Pair> {
+  clear = candidates.filter(it => not withheld.has(it.pair) and stands_out(it, candidates))
+  best = clear.map(it => it.misfit).min() else return []
+  clear.filter(it => it.misfit <= best + tie_margin).map(it => it.pair)
+}
+
+// Whether this fits clearly better than every other use of its room or its chamber.
+pub fn stands_out(candidate: Candidate, all: [Candidate]) -> Bool {
+  // A coin is never tossed between two that fit equally well, and the worse of two never wins.
+  claim every rival in all {
+    if rival.pair != candidate.pair and rival.misfit <= candidate.misfit + 30 and result {
+      rival.pair.room != candidate.pair.room and rival.pair.chamber != candidate.pair.chamber
+    }
+  }
+
+  all.all(other => {
+    is_rival =
+      (other.pair.room == candidate.pair.room) != (other.pair.chamber == candidate.pair.chamber)
+    not is_rival or other.misfit > candidate.misfit + tie_margin
+  })
+}
