@@ -1,5 +1,5 @@
 import ./example { example_survey }
-import ./tombs { pair, tomb }
+import ./tombs { Cell, pair, plan_words, tomb }
 
 // Writes a paired room as "A=S1", an ambiguous one as "D?S4/S5", and any other as just its name.
 fn outcome(survey: Survey) -> Text {
@@ -91,4 +91,24 @@ test "a pin of the wrong size doesn't spoil the spread from a good one" {
   var survey = tomb("A=2x1 B=4x4 C=1x1 A-B", "S1=2x1 S2=4x4 S3={each("9x9", "0.2x0.2")} S1-S2")
   survey.pin(pair(survey, "C", "S3"))
   expect outcome(survey) == "A=S1 B=S2 C=S3" and reconcile(survey).unit == 1.0
+}
+
+// If a tie were ever broken, it could only be by the order of entry.
+test "the order in which spaces were entered makes no difference" (
+  rooms: List<Cell>,
+  chambers: List<Cell>,
+) {
+  var notes = plan_words(rooms), scan = plan_words(chambers)
+  before = outcome(tomb(notes.join(" "), scan.join(" ")))
+  notes[1..].reverse()
+  expect outcome(tomb(notes.join(" "), scan.join(" "))) == before
+  scan[1..].reverse()
+  expect outcome(tomb(notes.join(" "), scan.join(" "))) == before
+}
+
+test "faultless notes in another unit never lose a room's true chamber" (cells: List<Cell>) {
+  survey = tomb(plan_words(cells, scale: 4).join(" "), plan_words(cells).join(" "))
+  matching = reconcile(survey)
+  expect matching.unit == 0.25
+  for room, _ in survey.notes.spaces { expect matching.counterparts(:notes, room).has(room) }
 }
