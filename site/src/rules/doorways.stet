@@ -1,0 +1,111 @@
+// Checks each account's doorways against the other's.
+import ./account { Door }
+import ./matching { Matching }
+import ./pairing { Pairing, Side }
+import ./survey { Survey }
+
+pub type Verdict =
+  | contradicts  // Both ends are paired, and the other account has no doorway there.
+  | missing      // It leads where nothing in the other account could.
+  | undecided    // The other account may have it, depending on what's still to be settled.
+  | partition    // It joins two parts of one divided chamber.
+  | agreed
+
+// Returns the old doorways that contradict the pairing.
+fn contradicted_in_notes(survey: Survey, pairing: Pairing) -> List<Door> {
+  claim every door in survey.notes.doors {
+    result.has(door)
+      == (pairing.partners.get(door.from) is some(here)
+        and pairing.partners.get(door.to) is some(there)
+        and here != there
+        and not survey.scan.doors.has(Door { from: here, to: there })
+        and not survey.scan.doors.has(Door { from: there, to: here }))
+  }
+
+  var found = List<Door>()
+  for door in survey.notes.doors {
+    here = pairing.partners.get(door.from) else continue
+    there = pairing.partners.get(door.to) else continue
+    if here != there and not survey.scan.has_door(here, there) { found.push(door) }
+  }
+
+  found
+}
+
+// Returns the scanned doorways that contradict the pairing. Any part of a divided chamber may be
+// the one that had the doorway.
+fn contradicted_in_scan(survey: Survey, pairing: Pairing) -> List<Door> {
+  claim every door in survey.scan.doors {
+    result.has(door)
+      == ((any _, chamber in pairing.partners { chamber == door.from })
+        and (any _, chamber in pairing.partners { chamber == door.to })
+        and every room, here in pairing.partners {
+          every next_room, there in pairing.partners {
+            if here == door.from and there == door.to {
+              not survey.notes.doors.has(Door { from: room, to: next_room })
+                and not survey.notes.doors.has(Door { from: next_room, to: room })
+            }
+          }
+        })
+  }
+
+  var found = List<Door>()
+  for door in survey.scan.doors {
+    if not pairing.is_taken(door.from) or not pairing.is_taken(door.to) { continue }
+    is_in_notes = pairing.partners.any((room, here) => {
+      here == door.from
+        and pairing.partners.any(
+          (next, there) => there == door.to and survey.notes.has_door(room, next)
+        )
+    })
+
+    if not is_in_notes { found.push(door) }
+  }
+
+  found
+}
+
+pub data Checked { key door: Door, verdict: Verdict }
+
+fn contradicted(survey: Survey, pairing: Pairing, side: Side) -> List<Door> {
+  match side {
+    :notes => contradicted_in_notes(survey, pairing)
+    :scan => contradicted_in_scan(survey, pairing)
+  }
+}
+
+pub fn check_doorways(survey: Survey, matching: Matching, side: Side) -> List<Checked> {
+  // Every doorway that contradicts a pairing is listed as doing so, and no other is.
+  spec wrong = contradicted(survey, matching.pairing, side)
+  claim every door in survey.account(side).doors {
+    result.has(Checked { door, verdict: :contradicts }) == wrong.has(door)
+  }
+
+  contradictions = contradicted(survey, matching.pairing, side)
+  var checked = List<Checked>()
+  for door in survey.account(side).doors {
+    verdict = if contradictions.has(door) {
+      Verdict.contradicts
+    } else {
+      judge(survey, matching, side, door)
+    }
+
+    checked.push(Checked { door, verdict })
+  }
+
+  checked
+}
+
+// Judges a doorway that contradicts no pairing.
+fn judge(survey: Survey, matching: Matching, side: Side, door: Door) -> Verdict {
+  if matching.pairing.partners.size == 0 { return :undecided }
+
+  near = matching.counterparts(side, door.from)
+  far = matching.counterparts(side, door.to)
+  if [door.from, door.to].all(id => matching.status(side, id) is :pinned | :matched) {
+    return if near == far { :partition } else { :agreed }
+  }
+
+  other = survey.account(side.other())
+  if near.any(a => far.any(b => other.has_door(a, b))) { :undecided } else { :missing }
+}
