@@ -28,7 +28,9 @@ fn parents(account: Account) -> Map<Id, Id?> {
   while not waiting.is_empty() {
     id = waiting.remove(waiting.find_where(it => reached_from.has(it)) else 0)
     found[id] = reached_from.get(id)
-    for neighbor in account.neighbors(id) { reached_from[neighbor] = id }
+    for neighbor in account.neighbors(id) {
+      if not reached_from.has(neighbor) { reached_from[neighbor] = id }
+    }
   }
 
   found

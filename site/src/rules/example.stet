@@ -43,9 +43,9 @@ fn scan() -> Account {
     space("S5", 3.46, 2.92, :right, "Soot on the ceiling"),
     space("S6", 2.95, 1.7, :down, ""),
     space("S7", 6.9, 7.02, :down, "Four pillar bases"),
+    space("S10", 4.68, 5.75, :down, "Sarcophagus pit"),
     space("S8", 3.52, 5.16, :right, "Breach in the far corner"),
     space("S9", 2.92, 7.15, :left, "Line of brick stubs across the floor"),
-    space("S10", 4.68, 5.75, :down, "Sarcophagus pit"),
     space("S11", 4.01, 2.36, :right, ""),
     space("S12", 2.3, 2.35, :down, ""),
     space("S13", 3.1, 1.9, :right, "Found behind fallen plaster"),

@@ -1,0 +1,143 @@
+// The two plans, side by side.
+import extra/zoomable { Zoomable }
+import ../desk { Spot }
+import ../drawing/geometry { Outline }
+import ../drawing/layout { Layout, lay_out, sheet_height, sheet_width }
+import ../rules/doorways { Checked }
+import ../rules/matching { Status }
+import ../rules/pairing { Side }
+
+pub view Plans() {
+  <section class="plans" aria-label="Plans">
+    for side in Side.all { <Plan side={side}/> }
+    <ul class="legend" aria-label="Legend">
+      for status in Status.all {
+        <li class="room-key" data-tone={status.name}>{status.label}</li>
+      }
+      <li class="door-key" data-tone="contradicts">"Contradicting doorway"</li>
+      <li class="door-key" data-tone="missing">"Passage in one account only"</li>
+      <li class="find-key">"Find"</li>
+    </ul>
+  </section>
+}
+
+view Plan(side: Side) {
+  live sketch = lay_out(desk.current.account(side))
+
+  <figure class="plan {side.name}">
+    <figcaption>
+      <h2>{side.title}</h2>
+      <span>
+        "{@sketch.outlines.size.with_noun(side.noun, "{side.noun}s")}, sketched from their doorways"
+      </span>
+    </figcaption>
+    <Zoomable label="{side.title} plan">
+      <svg
+        viewBox="0 0 {sheet_width} {sheet_height}"
+        role="group"
+        aria-label="{side.title} {side.noun}s"
+      >
+        for id in desk.current.account(side).spaces.keys() {
+          outline = @sketch.outlines.get(id) else continue
+          <Room spot={Spot { side, id }} outline={outline}/>
+        }
+        for checked in desk.doorways_in(side) { <Doorway checked={checked} sketch={@sketch}/> }
+        if @sketch.outlines.size == 0 {
+          <text class="blank" x="50%" y="50%">"No {side.noun}s yet"</text>
+        } else {
+          <ScaleBar side={side} sketch={@sketch}/>
+        }
+      </svg>
+    </Zoomable>
+  </figure>
+}
+
+view Room(spot: Spot, outline: Outline) {
+  live name = desk.current.account(spot.side).name(spot.id)
+  live status = desk.matches.status(spot.side, spot.id)
+  live counterparts = desk.matches.counterparts(spot.side, spot.id)
+  live is_selected = desk.selected == spot
+  live is_counterpart =
+    desk.selected is some(other) and other.side != spot.side and @counterparts.has(other.id)
+
+  // These are the old rooms whose finds are drawn here.
+  live rooms: List<Int> = if spot.side == :notes { [spot.id] } else { @counterparts }
+  live finds = desk.current.finds.count((_, find) => find.room is some(room) and @rooms.has(room))
+
+  fn toggle() {
+    desk.select(if @is_selected { none } else { spot })
+  }
+
+  <g
+    class="room"
+    class.counterpart={@is_counterpart}
+    data-tone={@status.name}
+    role="button"
+    tabindex="0"
+    aria-label="{spot.side.title} {spot.side.noun} {@name}"
+    aria-pressed={@is_selected}
+    on.click={toggle()}
+    on.keydown.enter={toggle()}
+    on.keydown.space.prevent={toggle()}
+  >
+    <title>"{@name}: {@status.label}"</title>
+    <rect x={outline.left()} y={outline.top()} width={outline.width} height={outline.height}/>
+    letter_size =
+      min(14.0, min(outline.height * 0.55, 1.2 * outline.width / F64(max(@name.char_count(), 1))))
+    <text x={outline.x} y={outline.y} font-size={letter_size}>{@name}</text>
+    <FindDots count={@finds} outline={outline}/>
+  </g>
+}
+
+// There's a dot for each find, as far as the wall has room for them.
+view FindDots(count: Int, outline: Outline) {
+  shown = min(count, (outline.width / 7.0).to_int_clamped(1, 20))
+
+  for i in 0..shown {
+    <circle
+      class="find"
+      cx={outline.x + 3.5 * F64(2 * i + 1 - shown)}
+      cy={outline.bottom() - 4.5}
+      r="2.2"
+    />
+  }
+}
+
+view Doorway(checked: Checked, sketch: Layout) {
+  near = sketch.outlines.get(checked.door.from) else return
+  far = sketch.outlines.get(checked.door.to) else return
+  from = near.threshold_toward(far)
+  to = far.threshold_toward(near)
+
+  // A doorway between rooms that were drawn apart is thin, since it may have to cross others.
+  is_short = (to.x - from.x).hypot(to.y - from.y) < 1.5 * sketch.wall
+
+  <line
+    class="doorway"
+    class.long={not is_short}
+    data-tone={checked.verdict.name}
+    x1={from.x}
+    y1={from.y}
+    x2={to.x}
+    y2={to.y}
+    stroke-width={if is_short { sketch.wall.clamp(2.0, 12.0) } else { 4.0 }}
+  />
+}
+
+view ScaleBar(side: Side, sketch: Layout) {
+  length = sketch.bar_length()
+  number = length.to_fixed(if length < 1.0 { 3 } else { 0 })
+
+  <g class="scale-bar">
+    <path d="M16 26 v5 h{length * sketch.scale} v-5"/>
+    <text x="16" y="19">
+      if side == :scan {
+        "{number} m"
+      } else if desk.matches.unit is some(unit) {
+        "{number} units ≈ {(length * unit).to_fixed(1)} m"
+      } else {
+        "{number} units"
+      }
+    </text>
+  </g>
+}

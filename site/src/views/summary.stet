@@ -1,0 +1,58 @@
+// The figures along the top of the page.
+import ../desk
+import ../rules/doorways { Verdict }
+import ../rules/matching { Status }
+import ../rules/unit { recognize }
+
+fn rooms_with(status: Status) -> Int {
+  desk.current.notes.spaces.count((id, _) => desk.matches.status(:notes, id) == status)
+}
+
+fn finds_with(status: Status) -> Int {
+  desk.current.finds.count(
+    (_, find) => find.room is some(id) and desk.matches.status(:notes, id) == status
+  )
+}
+
+fn doorways_with(verdict: Verdict) -> Int {
+  (desk.old_doorways + desk.scanned_doorways).count(it => it.verdict == verdict)
+}
+
+pub view Summary() {
+  <dl class="summary">
+    <div id="unit-figure">
+      <dt>"One old unit"</dt>
+      if desk.matches.unit is some(metres) {
+        <dd class="figure">"{metres.to_fixed(if metres < 0.1 { 4 } else { 3 })} m"</dd>
+        <dd>
+          {
+            recognize(metres).map(known => "Close to the {known.label}")
+              else "No unit that this page knows"
+          }
+        </dd>
+      } else {
+        <dd class="figure">"Unknown"</dd>
+        <dd>"Pin a measured pair"</dd>
+      }
+    </div>
+    <div id="room-figure">
+      <dt>"Rooms paired"</dt>
+      <dd class="figure">
+        "{desk.matches.pairing.partners.size} of {desk.current.notes.spaces.size}"
+      </dd>
+      <dd>"{rooms_with(:ambiguous)} ambiguous, {rooms_with(:unmatched)} with no match"</dd>
+    </div>
+    <div id="find-figure">
+      placed = finds_with(:pinned) + finds_with(:matched)
+      ambiguous = finds_with(:ambiguous)
+      <dt>"Finds placed"</dt>
+      <dd class="figure">"{placed} of {desk.current.finds.size}"</dd>
+      <dd>"{ambiguous} ambiguous, {desk.current.finds.size - placed - ambiguous} unplaced"</dd>
+    </div>
+    <div id="door-figure">
+      <dt>"Contradicting doorways"</dt>
+      <dd class="figure">"{doorways_with(:contradicts)}"</dd>
+      <dd>"{doorways_with(:missing)} more in one account only"</dd>
+    </div>
+  </dl>
+}
