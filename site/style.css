@@ -46,3 +46,39 @@ h1, h2 { font-family: var(--font-heading) }
 @media (width < 62rem) {
   .workbench { grid-template-columns: minmax(0, 1fr) }
 }
+
+.hint { margin: 0; font-size: 0.85rem; color: var(--muted-foreground) }
+
+.side-panel {
+  display: grid;
+  grid-template-columns: minmax(0, 1fr);
+  gap: 0.75rem;
+  align-content: start;
+  padding: 0.75rem 1rem 1rem;
+  border: 1px solid var(--border);
+  border-radius: var(--radius);
+  background: var(--card);
+  font-size: 0.9rem;
+  overflow-wrap: anywhere;
+}
+
+.side-panel h2 { font-size: 1.3rem }
+.side-panel h3 { font-size: 0.9rem }
+.side-panel ul { display: grid; gap: 0.5rem; margin: 0; padding: 0; list-style: none }
+.side-panel li, .side-panel p { margin: 0 }
+
+/* Beside the plans, the panel takes their height and scrolls. */
+@media screen and (width >= 62rem) {
+  .side-panel { contain: size; overflow-y: auto; min-height: 30rem }
+}
+
+.slip {
+  display: grid;
+  gap: 0.35rem;
+  padding: 0.55rem 0.75rem;
+  border-inline-start: 3px solid var(--tone);
+  border-radius: 4px;
+  background: color-mix(in srgb, var(--tone) 7%, transparent);
+}
+
+.slip .row { --gap: 0.4rem }

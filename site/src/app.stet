@@ -1,10 +1,46 @@
+import widgets/shortcuts
+import widgets/tooltips
+import ./desk
+import ./views/inspector { Inspector }
+import ./views/masthead { Masthead }
+import ./views/pinning { ClashDialog }
 import ./views/plans { Plans }
 import ./views/summary { Summary }
 
+type Command = undo | redo | deselect
+
+const commands = [
+  shortcuts.Command { id: Command.undo, label: "Undo", keys: "mod+z" },
+  shortcuts.Command { id: Command.redo, label: "Redo", keys: "mod+shift+z" },
+  shortcuts.Command { id: Command.deselect, label: "Close the room", keys: "escape" },
+]
+
+fn perform(command: Command) {
+  match command {
+    :undo => desk.step_back()
+    :redo => desk.step_forward()
+    :deselect => desk.select(none)
+  }
+}
+
 view Page() {
-  <main class="page">
-    <h1>"Old Tomb Plan Matched"</h1>
+  var listener = shortcuts.Listener()
+
+  <main
+    class="page"
+    on.keydown={if @listener.press(event, commands) is some(command) { perform(command) }}
+  >
+    <Masthead/>
     <Summary/>
-    <div class="workbench"><Plans/></div>
+    <div id="workbench" class="workbench">
+      <Plans/>
+      <aside id="side-panel" class="side-panel" tabindex="-1" aria-label="Decisions">
+        if desk.selected is some(spot) {
+          <Inspector spot={spot} key={"{spot.side.name} {spot.id}"}/>
+        }
+      </aside>
+    </div>
+    <ClashDialog/>
+    <tooltips.Tooltips/>
   </main>
 }

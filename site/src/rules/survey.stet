@@ -44,6 +44,13 @@ pub fn Survey.declare_division(edit self, chamber: Id, rooms: [Id]) {
   for room in rooms { @pin(Pair { room, chamber }) }
 }
 
+// Nothing says which of several rooms should keep the chamber, so they're all unpinned.
+pub fn Survey.withdraw_division(edit self, chamber: Id) {
+  rooms = @pins.partners_of(:scan, chamber)
+  @pins.release_chamber(chamber)
+  if rooms is [room] { @pin(Pair { room, chamber }) }
+}
+
 pub fn Survey.clear_decisions(edit self) {
   @pins = Pairing()
   @ruled_out = Set()

@@ -60,10 +60,6 @@ view Room(spot: Spot, outline: Outline) {
   live is_counterpart =
     desk.selected is some(other) and other.side != spot.side and @counterparts.has(other.id)
 
-  // These are the old rooms whose finds are drawn here.
-  live rooms: List<Int> = if spot.side == :notes { [spot.id] } else { @counterparts }
-  live finds = desk.current.finds.count((_, find) => find.room is some(room) and @rooms.has(room))
-
   fn toggle() {
     desk.select(if @is_selected { none } else { spot })
   }
@@ -85,7 +81,7 @@ view Room(spot: Spot, outline: Outline) {
     letter_size =
       min(14.0, min(outline.height * 0.55, 1.2 * outline.width / F64(max(@name.char_count(), 1))))
     <text x={outline.x} y={outline.y} font-size={letter_size}>{@name}</text>
-    <FindDots count={@finds} outline={outline}/>
+    <FindDots count={desk.finds_at(spot).size} outline={outline}/>
   </g>
 }
 

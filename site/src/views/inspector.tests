@@ -1,0 +1,84 @@
+import test_tabs { BrowserTab, css, open_tab }
+
+with test_tabs
+
+fn pairs_of(tab: BrowserTab, space: Str) -> List<Text> {
+  tab.press("escape")
+  tab.click(space)
+  tab.texts(css(".pair h3"))
+}
+
+fn pin_to_long_store(tab: BrowserTab, room: Str) {
+  tab.click("Old notes room {room}")
+  tab.type("Pin by hand to", "S9 (2.92 × 7.15 m)")
+  tab.click("Pin")
+}
+
+test "an ambiguous room shows each chamber that it could be, and how well that fits" {
+  tab = open_tab("/")
+  expect pairs_of(tab, "Old notes room D") == ["D could be S4", "D could be S5"]
+  expect tab.texts(css("#particulars .hint")) == ["6 × 5 units ≈ 3.48 × 2.90 m"]
+  expect tab.texts(css(".pair p")) == ["Walls differ by up to 0.7%.", "Walls differ by up to 0.7%."]
+  expect tab.texts(css(".finds li")) == ["3 Wooden headrest", "4 Basket of dom fruit"]
+
+  tab.click("Scan chamber S5")
+  expect tab.is_visible("Finds that may be from here") and tab.count(css(".finds li")) == 3
+}
+
+test "pinning one twin settles the other, and unpinning brings the doubt back" {
+  tab = open_tab("/")
+  tab.click("Old notes room D")
+  tab.click("Pin D to S5")
+  tab.reload()
+  expect pairs_of(tab, "Old notes room E") == ["E is S4"]
+
+  tab.click("Scan chamber S5")
+  tab.click("Unpin D")
+  expect tab.texts(css(".pair h3")) == ["D could be S5", "E could be S5"]
+}
+
+test "a match can be ruled out and allowed again" {
+  tab = open_tab("/")
+  tab.click("Old notes room L")
+  tab.click("Rule out L as S8")
+  expect tab.texts(css("#reason")) == ["It opens off G, but no free chamber there fits it."]
+  tab.click("Allow S8 again")
+  expect tab.texts(css(".pair h3")) == ["L is S8"]
+}
+
+test "a second room gets a chamber only by replacing the first, or by a division" {
+  tab = open_tab("/")
+  pin_to_long_store(tab, "H")
+  pin_to_long_store(tab, "J")
+  (answer, outcome) = each(
+    ("Cancel", "H is S9"),
+    ("Pin J instead", "J is S9"),
+    ("Divide it between H and J", "H is part of S9; J is part of S9"),
+  )
+  tab.click(answer)
+  expect pairs_of(tab, "Scan chamber S9").join("; ") == outcome
+}
+
+test "a division can be declared first, and withdrawing it frees its rooms" {
+  tab = open_tab("/")
+  tab.click("Scan chamber S9")
+  tab.click("Divided into several old rooms")
+  pin_to_long_store(tab, "H")
+  pin_to_long_store(tab, "J")
+  expect pairs_of(tab, "Scan chamber S9") == ["H is part of S9", "J is part of S9"]
+  tab.click("Divided into several old rooms")
+  expect tab.count(css(".pair")) == 0
+}
+
+test "decisions can be undone and redone, until another tab changes the survey" {
+  tab = open_tab("/")
+  tab.click("Old notes room D")
+  tab.click("Pin D to S5")
+  tab.press("ctrl+z")
+  expect tab.count(css(".pair")) == 2 and tab.is_disabled("Undo")
+  tab.click("Redo")
+  expect tab.texts(css(".pair h3")) == ["D is S5"]
+
+  pin_to_long_store(open_tab("/"), "H")
+  expect tab.is_disabled("Undo")
+}
