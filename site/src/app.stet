@@ -1,6 +1,7 @@
 import widgets/shortcuts
 import widgets/tooltips
 import ./desk
+import ./views/agenda { Agenda }
 import ./views/inspector { Inspector }
 import ./views/masthead { Masthead }
 import ./views/pinning { ClashDialog }
@@ -37,6 +38,8 @@ view Page() {
       <aside id="side-panel" class="side-panel" tabindex="-1" aria-label="Decisions">
         if desk.selected is some(spot) {
           <Inspector spot={spot} key={"{spot.side.name} {spot.id}"}/>
+        } else {
+          <Agenda/>
         }
       </aside>
     </div>

@@ -1,0 +1,73 @@
+// Decisions that look promising. They're only offered, and a researcher has to make them.
+import ./account { Door, Id }
+import ./evidence { gap, size_gap, size_tolerance }
+import ./matching { Matching, reconcile }
+import ./pairing { Pair }
+import ./survey { Survey }
+
+// `area_gap` is in thousandths.
+pub data Division { chamber: Id, rooms: List<Id>, area_gap: Int }
+
+// Looks for two adjoining rooms with no match, which together would fill a chamber that has none.
+pub fn likely_divisions(survey: Survey, matching: Matching) -> List<Division> {
+  free = survey.scan.spaces.keys().filter(id => matching.status(:scan, id) == :unmatched)
+  var found = List<Division>()
+  for door in survey.notes.doors {
+    if [door.from, door.to].any(id => matching.status(:notes, id) != :unmatched) { continue }
+    found.extend(free.filter_map(chamber => division(survey, matching, door, chamber)))
+  }
+
+  found
+}
+
+fn division(survey: Survey, matching: Matching, partition: Door, chamber: Id) -> Division? {
+  rooms: List<Id> = [partition.from, partition.to]
+  unit = try matching.unit
+  old_area =
+    (try survey.notes.floor(partition.from)).area() + (try survey.notes.floor(partition.to)).area()
+  area_gap = gap(old_area * unit * unit, (try survey.scan.floor(chamber)).area())
+  if area_gap > size_tolerance { return none }
+
+  has_same_way_in = rooms.flat_map(room => survey.notes.neighbors(room)).any(neighbor => {
+    matching.pairing.partners.get(neighbor) is some(outside)
+      and survey.scan.has_door(outside, chamber)
+  })
+
+  if has_same_way_in { Division { chamber, rooms, area_gap } } else { none }
+}
+
+// `paired` is how many rooms would have a chamber, if this pair were pinned.
+pub data Opening { key pair: Pair, paired: Int }
+
+// Tries the three largest rooms, which are the hardest to mistake, in each chamber of their shape.
+// Returns up to three of the pins that spread, best first.
+pub fn likely_openings(survey: Survey) -> List<Opening> {
+  var rooms = survey.notes.spaces.keys()
+  rooms.sort_by(id => survey.notes.floor(id).map(it => -it.length.units * it.width.units) else 0)
+  rooms.truncate(3)
+
+  pairs = rooms.flat_map(room => survey.scan.spaces.keys().map(chamber => Pair { room, chamber }))
+  var openings = pairs.filter_map(pair => opening(survey, pair)).sorted_by(it => -it.paired)
+  openings.truncate(3)
+  openings
+}
+
+fn opening(survey: Survey, pair: Pair) -> Opening? {
+  shape_gap = size_gap(try survey.notes.floor(pair.room), try survey.scan.floor(pair.chamber), none)
+  if shape_gap > size_tolerance or survey.ruled_out.has(pair) { return none }
+
+  var trial = copy survey
+  trial.pin(pair)
+  paired = reconcile(trial).pairing.partners.size
+  if paired > 1 { Opening { pair, paired } } else { none }
+}
+
+// Returns the pins whose floors are further apart than the page itself would ever pair.
+pub fn strained_pins(survey: Survey, matching: Matching) -> List<Pair> {
+  survey.pins.pairs().filter(pair => {
+    room = survey.notes.floor(pair.room) else return false
+    chamber = survey.scan.floor(pair.chamber) else return false
+    not survey.pins.divided.has(pair.chamber)
+      and size_gap(room, chamber, matching.unit) > size_tolerance
+  })
+}

@@ -1,0 +1,138 @@
+// What's left for a researcher to settle. It's shown while no room is selected.
+import ../desk { Spot }
+import ../rules/account { Id }
+import ../rules/matching { Status }
+import ../rules/pairing { Side }
+import ../rules/suggestions { likely_divisions, likely_openings, strained_pins }
+import ../rules/wording { names, percent }
+import ./pinning
+
+pub view Agenda() {
+  if desk.current.pins.partners.size == 0 {
+    <FirstPin/>
+  } else {
+    <h2>"To settle"</h2>
+    <p class="hint">"Choose any room on a plan to see its evidence, or to overrule it."</p>
+    if desk.matches.pairing.partners.size == desk.current.notes.spaces.size {
+      <p class="slip" data-tone="matched">"Every old room has its chamber."</p>
+    }
+    <ul class="agenda">
+      <StrainedPins/>
+      <Ambiguous/>
+      <Divisions/>
+      for side in Side.all { <Contradictions side={side}/> }
+      <Unmatched/>
+    </ul>
+  }
+}
+
+fn spaces_with(side: Side, status: Status) -> List<Id> {
+  desk.current.account(side).spaces.keys().filter(id => desk.matches.status(side, id) == status)
+}
+
+view FirstPin() {
+  <h2>"Pin a first pair"</h2>
+  if Side.all.any(side => desk.current.account(side).spaces.size == 0) {
+    <p>"First enter the old rooms and the scanned chambers, in the tables below."</p>
+    return
+  }
+  <p>
+    "Choose a room that you’re sure of, such as the entrance, and pin it to its chamber. Matches spread from there."
+  </p>
+  <ul class="agenda">
+    for opening in likely_openings(desk.current) {
+      room = desk.current.notes.name(opening.pair.room)
+      chamber = desk.current.scan.name(opening.pair.chamber)
+      <li class="slip" data-tone="pinned">
+        <p>"If {room} is {chamber}, {opening.paired} rooms are paired."</p>
+        <div class="row">
+          <button class="small" on.click={pinning.pin(opening.pair)}>
+            "Pin {room} to {chamber}"
+          </button>
+        </div>
+      </li>
+    }
+  </ul>
+}
+
+view StrainedPins() {
+  for pair in strained_pins(desk.current, desk.matches) key pair.room {
+    <li class="slip" data-tone="contradicts">
+      <h3>
+        "{desk.current.notes.name(pair.room)} is a poor fit for {desk.current.scan.name(pair.chamber)}"
+      </h3>
+      <p>"They’re pinned, but their sizes disagree."</p>
+      <div class="row"><SpaceButtons side={:notes} ids={[pair.room]}/></div>
+    </li>
+  }
+}
+
+view Ambiguous() {
+  rooms = spaces_with(:notes, :ambiguous)
+
+  if rooms.is_empty() { return }
+
+  <li class="slip" data-tone="ambiguous">
+    <h3>"{rooms.size.with_noun("room is", "rooms are")} ambiguous"</h3>
+    <p>"No pairing stands out, so the finds stay in doubt."</p>
+    <div class="row"><SpaceButtons side={:notes} ids={rooms}/></div>
+  </li>
+}
+
+view Divisions() {
+  for division in likely_divisions(desk.current, desk.matches)
+      key (division.chamber, division.rooms) {
+    chamber = desk.current.scan.name(division.chamber)
+    <li class="slip" data-tone="pinned">
+      <h3>"Are {names(desk.current.notes, division.rooms, "and")} together {chamber}?"</h3>
+      <p>
+        "Their areas add up to within {percent(division.area_gap)}. A wall between them may have gone."
+      </p>
+      <div class="row">
+        <button
+          class="small"
+          on.click={desk.change(it => it.declare_division(division.chamber, division.rooms))}
+        >
+          "Declare {chamber} divided"
+        </button>
+      </div>
+    </li>
+  }
+}
+
+view Contradictions(side: Side) {
+  for checked in desk.doorways_in(side).filter(it => it.verdict == :contradicts) {
+    ends = [checked.door.from, checked.door.to]
+    joins = if side == :notes { "notes join" } else { "scan joins" }
+    <li class="slip" data-tone="contradicts">
+      <h3>"Only the {joins} {names(desk.current.account(side), ends, "and")}"</h3>
+      <div class="row"><SpaceButtons side={side} ids={ends}/></div>
+    </li>
+  }
+}
+
+view Unmatched() {
+  if Side.all.all(side => spaces_with(side, :unmatched).is_empty()) { return }
+
+  <li class="slip" data-tone="unmatched">
+    <h3>"No match in the other account"</h3>
+    <div class="row">
+      for side in Side.all {
+        <SpaceButtons side={side} ids={spaces_with(side, :unmatched)}/>
+      }
+    </div>
+  </li>
+}
+
+view SpaceButtons(side: Side, ids: [Id]) {
+  for id in ids {
+    name = desk.current.account(side).name(id)
+    <button
+      class="small"
+      aria-label="Look at {side.noun} {name}"
+      on.click={desk.select(Spot { side, id })}
+    >
+      if side == :notes { "Room {name}" } else { {name} }
+    </button>
+  }
+}

@@ -1,0 +1,45 @@
+import test_tabs { css, open_tab }
+
+with test_tabs
+
+test "declaring the suggested division matches the room beyond, and brings up a contradiction" {
+  tab = open_tab("/")
+  expect tab.texts(css(".agenda h3")) == [
+    "2 rooms are ambiguous",
+    "Are H and J together S9?",
+    "Only the scan joins S8 and S11",
+    "No match in the other account",
+  ]
+  expect tab.has_text(css(".agenda"), "Their areas add up to within 3.3%.")
+
+  tab.click("Declare S9 divided")
+  expect tab.texts(css("#room-figure dd")) == ["11 of 14", "2 ambiguous, 1 with no match"]
+  expect tab.texts(css(".agenda [data-tone=contradicts] h3"))
+    == ["Only the notes join K and M", "Only the scan joins S8 and S11"]
+  expect tab.texts(css(".agenda [data-tone=unmatched] button")) == ["Room P", "S13"]
+}
+
+test "with no pin there's no unit, and a first pair is offered" {
+  tab = open_tab("/")
+  tab.click("Old notes room A")
+  tab.click("Unpin A")
+  tab.click("Close")
+  expect tab.texts(css(".figure")) == ["Unknown", "0 of 14", "0 of 12", "0"]
+  expect tab.is_visible("If G is S7, 8 rooms are paired.")
+  tab.click("Pin G to S7")
+  expect tab.texts(css(".figure")) == ["0.580 m", "8 of 14", "5 of 12", "1"]
+}
+
+test "a pin that doesn't fit is kept, but comes first on the list" {
+  tab = open_tab("/")
+  tab.click("Look at room P")
+  tab.type("Pin by hand to", "S13 (3.10 × 1.90 m)")
+  tab.click("Pin")
+  tab.click("Close")
+  expect tab.texts(css(".agenda [data-tone=contradicts] h3")) == [
+    "P is a poor fit for S13",
+    "Only the notes join M and P",
+    "Only the scan joins S2 and S13",
+    "Only the scan joins S8 and S11",
+  ]
+}
