@@ -82,3 +82,7 @@ h1, h2 { font-family: var(--font-heading) }
 }
 
 .slip .row { --gap: 0.4rem }
+
+.ledger tr:has([data-tone=contradicts]) { --row-background: color-mix(in srgb, var(--contradicts) 8%, var(--page)) }
+.ledger tr:has([data-tone=missing]) { --row-background: color-mix(in srgb, var(--missing) 6%, var(--page)) }
+.ledger td .link { min-width: 1.5rem; justify-content: start; font-weight: 600 }

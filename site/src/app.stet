@@ -3,6 +3,7 @@ import widgets/tooltips
 import ./desk
 import ./views/agenda { Agenda }
 import ./views/inspector { Inspector }
+import ./views/ledger { Ledger }
 import ./views/masthead { Masthead }
 import ./views/pinning { ClashDialog }
 import ./views/plans { Plans }
@@ -43,6 +44,7 @@ view Page() {
         }
       </aside>
     </div>
+    <Ledger/>
     <ClashDialog/>
     <tooltips.Tooltips/>
   </main>

@@ -1,0 +1,133 @@
+// The results as rows, for the tables on the page and the files that are downloaded.
+import fields
+import ./account { Id }
+import ./doorways { Checked, Verdict, check_doorways }
+import ./matching { Matching, Status }
+import ./pairing { Side }
+import ./survey { Find, Survey }
+import ./wording { converted_text, floor_text, names }
+
+pub data RoomRow {
+  side: Side,
+  id: Id,
+  room: Text = "",
+  chamber: Text,
+  status: Status,
+  old_size: Text = "",
+  converted_size: Text = "",
+  scanned_size: Text,
+  finds: Text = "",
+}
+
+pub data FindRow {
+  id: Id,
+  number: Text,
+  description: Text,
+  room: Text,
+  chamber: Text,
+  status: Status,
+}
+
+// `elsewhere` names the same two spaces as the other account knows them.
+pub data DoorRow { id: Text, doorway: Text, side: Side, elsewhere: Text, verdict: Verdict }
+
+pub RoomRow is fields.Fields
+pub FindRow is fields.Fields
+pub DoorRow is fields.Fields
+
+// There's a row for each old room, and then one for each chamber that no room could be.
+pub fn room_rows(survey: Survey, matching: Matching) -> List<RoomRow> {
+  var rows = survey.notes.spaces.keys().map(id => room_row(survey, matching, id))
+  for id, space in survey.scan.spaces {
+    if matching.status(:scan, id) != :unmatched { continue }
+    scanned_size = floor_text(space.floor, :scan)
+    rows.push(RoomRow { side: :scan, id, chamber: space.name, status: :unmatched, scanned_size })
+  }
+
+  rows
+}
+
+fn room_row(survey: Survey, matching: Matching, id: Id) -> RoomRow {
+  floor = survey.notes.floor(id)
+  partner = matching.pairing.partners.get(id)
+  RoomRow {
+    side: :notes,
+    id,
+    room: survey.notes.name(id),
+    chamber: counterpart_text(survey, matching, :notes, id) else "",
+    status: matching.status(:notes, id),
+    old_size: floor_text(floor, :notes),
+    converted_size: if floor is some(known) and matching.unit is some(unit) {
+      converted_text(known, unit)
+    } else {
+      ""
+    },
+    scanned_size: partner.map(chamber => floor_text(survey.scan.floor(chamber), :scan)) else "",
+    finds: survey.finds.values().filter(it => it.room == id).map(it => it.number).join(", "),
+  }
+}
+
+// Doubt is written into the words too, so that it survives when a cell is copied by itself.
+fn counterpart_text(survey: Survey, matching: Matching, side: Side, id: Id) -> Text? {
+  others = matching.counterparts(side, id)
+  other_account = survey.account(side.other())
+  match matching.status(side, id) {
+    :pinned | :matched => names(other_account, others, "and")
+    :ambiguous => "perhaps {names(other_account, others, "or")}"
+    :unmatched => none
+  }
+}
+
+pub fn find_rows(survey: Survey, matching: Matching) -> List<FindRow> {
+  survey.finds.map((id, find) => find_row(survey, matching, id, find))
+}
+
+fn find_row(survey: Survey, matching: Matching, id: Id, find: Find) -> FindRow {
+  spec is_paired = find.room is some(room) and matching.pairing.partners.has(room)
+
+  // A find is called placed exactly when its room is paired, and ambiguous when its room is.
+  claim (result.status is :pinned | :matched) == is_paired
+  claim (result.status == :ambiguous)
+    == (not is_paired and any option in matching.options { find.room == option.room })
+
+  FindRow {
+    id,
+    number: find.number,
+    description: find.description,
+    room: find.room.map(it => survey.notes.name(it)) else "",
+    chamber: find.room.map(it => counterpart_text(survey, matching, :notes, it) else "") else "",
+    status: find.room.map(it => matching.status(:notes, it)) else :unmatched,
+  }
+}
+
+// The doorways that need attention come first.
+pub fn door_rows(survey: Survey, matching: Matching) -> List<DoorRow> {
+  rows = Side.all.flat_map(side => {
+    check_doorways(survey, matching, side).map(it => door_row(survey, matching, side, it))
+  })
+
+  rows.sorted_by(row => Int(row.verdict))
+}
+
+fn door_row(survey: Survey, matching: Matching, side: Side, checked: Checked) -> DoorRow {
+  ends = [checked.door.from, checked.door.to]
+  DoorRow {
+    id: "{side.name} {ends[0]} {ends[1]}",
+    doorway: ends.map(id => survey.account(side).name(id)).join(" – "),
+    side,
+    elsewhere: ends
+      .map(id => counterpart_text(survey, matching, side, id) else "no match")
+      .join(" – "),
+    verdict: checked.verdict,
+  }
+}
+
+pub table verdict_text(verdict: Verdict, side: Side) -> Str {
+  :contradicts | :notes => "Contradiction: not in the scan"
+  :contradicts | :scan  => "Contradiction: not in the notes"
+  :missing     | :notes => "Not found in the scan"
+  :missing     | :scan  => "Not found in the notes"
+  :undecided   | _      => "Undecided"
+  :partition   | _      => "Inside a divided chamber"
+  :agreed      | _      => "In both"
+}

@@ -1,0 +1,17 @@
+// Helpers for the page's tests.
+import test_tabs { BrowserTab, css }
+
+// Only the rows in view are drawn, so the window is tall enough for them all.
+pub fn open_tall_tab() -> BrowserTab {
+  tab = test_tabs.open_tab("/")
+  tab.resize(1400, 3000)
+  tab
+}
+
+// Returns the open table's rows, with "|" between the cells.
+pub fn rows(tab: BrowserTab) -> List<Text> {
+  width = tab.count(css(".ledger thead th"))
+  tab.texts(css(".ledger tbody tr:has(> :nth-child(2)) > *"))
+    .chunks(width)
+    .map(cells => cells.join("|"))
+}
