@@ -86,3 +86,6 @@ h1, h2 { font-family: var(--font-heading) }
 .ledger tr:has([data-tone=contradicts]) { --row-background: color-mix(in srgb, var(--contradicts) 8%, var(--page)) }
 .ledger tr:has([data-tone=missing]) { --row-background: color-mix(in srgb, var(--missing) 6%, var(--page)) }
 .ledger td .link { min-width: 1.5rem; justify-content: start; font-weight: 600 }
+
+.two-fields { display: grid; grid-template-columns: repeat(2, minmax(0, 1fr)); gap: 0.75rem }
+.field { display: grid; gap: 0.35rem }

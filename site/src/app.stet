@@ -1,4 +1,5 @@
 import widgets/shortcuts
+import widgets/toasts
 import widgets/tooltips
 import ./desk
 import ./views/agenda { Agenda }
@@ -7,6 +8,7 @@ import ./views/ledger { Ledger }
 import ./views/masthead { Masthead }
 import ./views/pinning { ClashDialog }
 import ./views/plans { Plans }
+import ./views/space_form { SpaceDialog }
 import ./views/summary { Summary }
 
 type Command = undo | redo | deselect
@@ -46,6 +48,8 @@ view Page() {
     </div>
     <Ledger/>
     <ClashDialog/>
+    <SpaceDialog/>
+    <toasts.ToastList/>
     <tooltips.Tooltips/>
   </main>
 }

@@ -80,12 +80,11 @@ pub fn Account.connect(edit self, a: Id, b: Id) {
   if a != b and @spaces.has(a) and @spaces.has(b) { @doors.add(door_between(a, b)) }
 }
 
-pub fn Account.set_neighbors(edit self, id: Id, neighbors: [Id]) {
+pub fn Account.disconnect(edit self, id: Id) {
   @doors.retain(door => door.from != id and door.to != id)
-  for neighbor in neighbors { @connect(id, neighbor) }
 }
 
 pub fn Account.remove(edit self, id: Id) {
-  @doors.retain(door => door.from != id and door.to != id)
+  @disconnect(id)
   @spaces.retain((other, _) => other != id)
 }

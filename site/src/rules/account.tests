@@ -1,7 +1,7 @@
 fn three_in_a_row() -> Account {
   var account = Account()
   for name in ["A", "B", "C"] { account.put(account.unused_id(), Space { name }) }
-  account.set_neighbors(1, [0, 2])
+  for end in [0, 2] { account.connect(1, end) }
   account
 }
 
@@ -14,7 +14,8 @@ test "a doorway is the same from either side, and is recorded once" {
 
 test "a doorway can't lead back to its own room, or to one that doesn't exist" {
   var account = three_in_a_row()
-  account.set_neighbors(0, [0, 9])
+  account.disconnect(0)
+  for end in [0, 9] { account.connect(0, end) }
   expect account.neighbors(0).is_empty() and account.neighbors(1) == [2]
 }
 

@@ -5,6 +5,7 @@ import ../rules/account { Id }
 import ../rules/wording { converted_text, floor_text, names }
 import ./pair_slip { PairSlip }
 import ./pinning
+import ./space_form
 
 pub view Inspector(spot: Spot) {
   space = desk.current.account(spot.side).spaces.get(spot.id) else return
@@ -13,7 +14,10 @@ pub view Inspector(spot: Spot) {
   <header class="row">
     <h2>"{if spot.side == :notes { "Room" } else { "Chamber" }} {space.name}"</h2>
     <span class="badge" data-tone={status.name}>{status.label}</span>
-    <button class="ghost icon small end" aria-label="Close" on.click={desk.select(none)}>
+    <button class="ghost icon small end" aria-label="Edit this {spot.side.noun}" data-tip="Edit" on.click={space_form.open(spot.side, spot.id)}>
+      <Icon name={icons.pencil}/>
+    </button>
+    <button class="ghost icon small" aria-label="Close" on.click={desk.select(none)}>
       <Icon name={icons.x}/>
     </button>
   </header>

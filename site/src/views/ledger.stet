@@ -1,11 +1,14 @@
 // The tabs below the plans.
 import widgets/tabs
+import ./records { SpaceTable }
 import ./results { DoorTable, FindTable, RoomTable }
 
 table Sheet   | label: Str {
   concordance | "Concordance"
   finds       | "Finds"
   doorways    | "Doorways"
+  notes | "Old rooms"
+  scan | "Scanned chambers"
 }
 
 var sheet = Sheet.concordance
@@ -26,6 +29,8 @@ pub view Ledger() {
         :concordance => <RoomTable/>
         :finds => <FindTable/>
         :doorways => <DoorTable/>
+        :notes => <SpaceTable side={:notes}/>
+        :scan => <SpaceTable side={:scan}/>
       }
     </tabs.Panel>
   </section>

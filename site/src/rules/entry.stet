@@ -1,0 +1,64 @@
+// Checks a room or a chamber that someone has typed, and records it.
+import unicode
+import ./account { Account, Direction, Floor, Id, Measure, Space }
+
+// `neighbors` has the names of the spaces that its doorways lead to.
+pub data Entry {
+  name: Text = "",
+  length: Measure? = none,
+  width: Measure? = none,
+  neighbors: List<Text> = [],
+  note: Text = "",
+  direction: Direction? = none,
+}
+
+pub table Mistake | message: Str {
+  no_name | "Give it a name."
+  name_taken | "That name is already in use."
+  one_side | "Give both the length and the width, or neither."
+  own_neighbor | "A doorway has to lead somewhere else."
+}
+
+pub fn entry_for(source: Account, id: Id) -> Entry? {
+  space = try source.spaces.get(id)
+  Entry {
+    name: space.name,
+    length: space.floor?.length,
+    width: space.floor?.width,
+    neighbors: source.neighbors(id).map(it => source.name(it)),
+    note: space.note,
+    direction: space.direction,
+  }
+}
+
+pub fn Entry.checked_space(self) -> Space {
+  name = unicode.trim(@name)
+  if name.is_empty() { fail Mistake.no_name }
+  if (@length is none) != (@width is none) { fail Mistake.one_side }
+  if @neighbors.any(it => unicode.name_key(it) == unicode.name_key(name)) { fail Mistake.own_neighbor }
+
+  floor: Floor? = if @length is some(length) and @width is some(width) { Floor { length, width } } else { none }
+  Space { name, floor, note: unicode.trim(@note), direction: @direction }
+}
+
+// Replaces the space that has this id, or adds one if the id is none.
+pub fn record(edit target: Account, existing: Id?, entry: Entry) {
+  claim if fails { identical(target, old target) }
+
+  space = entry.checked_space()
+  if target.named(space.name) is some(holder) and holder != existing { fail Mistake.name_taken }
+
+  id = existing else target.unused_id()
+  target.put(id, space)
+  target.disconnect(id)
+  connect_by_name(edit target, id, entry.neighbors)
+}
+
+// A name that's new becomes an unmeasured space, so that a tomb can be entered in any order.
+pub fn connect_by_name(edit target: Account, id: Id, neighbors: [Text]) {
+  for name in neighbors {
+    neighbor = target.named(name) else target.unused_id()
+    if not target.spaces.has(neighbor) { target.put(neighbor, Space { name: unicode.trim(name) }) }
+    target.connect(id, neighbor)
+  }
+}

@@ -1,0 +1,110 @@
+// The dialog for adding or changing a room or a chamber.
+import text_search
+import widgets/combobox { MultiSelect, Option }
+import widgets/dialog
+import widgets/toasts
+import ../desk
+import ../rules/account { Direction, Id }
+import ../rules/entry { Entry, entry_for, record }
+import ../rules/pairing { Side }
+
+// `id` is none for a new space.
+data Request { side: Side, id: Id?, edition: Int }
+
+var request: Request? = none
+
+pub fn open(side: Side, id: Id?) { @request = Request { side, id, edition: desk.edition } }
+
+pub view SpaceDialog() {
+  if @request is some(asked) and asked.edition == desk.edition {
+    title = "{if asked.id is none { "New" } else { "Edit" }} {asked.side.noun}"
+    <dialog.AlertDialog aria-label={title} on.close={@request = none}>
+      <SpaceForm title={title} side={asked.side} id={asked.id}/>
+    </dialog.AlertDialog>
+  }
+}
+
+view SpaceForm(title: Str, side: Side, id: Id?) {
+  var draft = if id is some(known) {
+    entry_for(desk.current.account(side), known) else Entry {}
+  } else {
+    Entry {}
+  }
+
+  var problem = ""
+
+  fn save() {
+    var changed = copy desk.current.account(side)
+    record(edit changed, id, @draft) catch mistake {
+      @problem = mistake.message
+      return
+    }
+
+    desk.change(it => it.account(side) = changed)
+    @request = none
+  }
+
+  fn delete(doomed: Id) {
+    toasts.show("Deleted {desk.current.account(side).name(doomed)}. Undo brings it back.")
+    desk.change(it => it.remove(side, doomed))
+    desk.select(none)
+    @request = none
+  }
+
+  unit = if side == :notes { "old units" } else { "metres" }
+
+  <form on.submit={save()}>
+    <h2>{title}</h2>
+    <label>"Name"<input autofocus autocomplete="off" value={edit @draft.name}/></label>
+    <div class="two-fields">
+      <label>"Length in {unit}"<input inputmode="decimal" value={edit @draft.length}/></label>
+      <label>"Width in {unit}"<input inputmode="decimal" value={edit @draft.width}/></label>
+    </div>
+    <Doorways side={side} id={id} neighbors={edit @draft.neighbors}/>
+    <label>"Note"<input value={edit @draft.note}/></label>
+    <label>
+      "On the sketch, it runs"
+      <select aria-label="On the sketch, it runs" value={edit @draft.direction}>
+        <option value="">"wherever there’s room"</option>
+        for direction in Direction.all { <option value={direction.name}>{direction.name}</option> }
+      </select>
+      <small>"This only changes the drawing, and never a match."</small>
+    </label>
+    if not @problem.is_empty() { <p class="alert danger" role="alert">{@problem}</p> }
+    <footer>
+      <button class="primary">"Save"</button>
+      <button type="button" on.click={@request = none}>"Cancel"</button>
+      if id is some(known) {
+        <button type="button" class="ghost danger end" on.click={delete(known)}>"Delete"</button>
+      }
+    </footer>
+  </form>
+}
+
+view Doorways(side: Side, id: Id?, edit neighbors: List<Text>) {
+  var search = ""
+  live source = desk.current.account(side)
+  live offered = @source.spaces.keys()
+    .filter(it => it != id)
+    .map(it => @source.name(it))
+    .filter(name => text_search.contains(name, @search))
+
+  <div class="field">
+    <label for="doorways">"Doorways to"</label>
+    <MultiSelect
+      id="doorways"
+      allows_custom={true}
+      no_options=""
+      chosen={@neighbors.map(name => Option { value: name, label: name })}
+      options={@offered.map(name => Option { value: name, label: name })}
+      on.search={@search = value}
+      on.change={@neighbors = value.map(it => it.value)}
+    >
+      view chip(option) {
+        {option.label}
+        if @source.named(option.value) is none { " (new)" }
+      }
+    </MultiSelect>
+    <small class="hint">"A new name adds that {side.noun} too, to be measured later."</small>
+  </div>
+}

@@ -1,0 +1,77 @@
+import test_tabs { css }
+import ./reading { open_tall_tab, rows }
+
+with test_tabs
+
+test "a room that's added to the notes finds its chamber" {
+  tab = open_tall_tab()
+  tab.click("Old rooms")
+  tab.click("Add a room")
+  tab.type("Name", " Q ")
+  tab.type("Length in old units", "5.25")
+  tab.type("Width in old units", "3.25")
+  tab.type("Doorways to", "b")
+  tab.press("enter")
+  tab.click("Save")
+  expect rows(tab)[14] == "Q|5.25 × 3.25 units|B||"
+  tab.click("Show room Q on the plan")
+  expect tab.texts(css(".pair h3")) == ["Q is S13"]
+}
+
+test "a form with a mistake says so, and changes nothing" {
+  tab = open_tall_tab()
+  tab.click("Scan chamber S4")
+  tab.click("Edit this chamber")
+  for (field, typed, message) in [
+    ("Name", " ", "Give it a name."),
+    ("Name", "s5", "That name is already in use."),
+    ("Name", "S3", "A doorway has to lead somewhere else."),
+    ("Width in metres", "", "Give both the length and the width, or neither."),
+  ] {
+    tab.type(field, typed)
+    tab.click("Save")
+    expect tab.texts(css("dialog .alert")) == [message]
+  }
+
+  tab.type("Name", "S4")
+  tab.type("Length in metres", "0")
+  tab.click("Save")
+  tab.click("Cancel")
+  expect tab.is_disabled("Undo")
+}
+
+test "a chamber can be renamed, lose a doorway, and gain one to somewhere new" {
+  tab = open_tall_tab()
+  tab.click("Scanned chambers")
+  tab.click("Edit S1")
+  tab.type("Name", "Stair")
+  tab.click(css(".chip-remove"))
+  tab.type("Doorways to", "Forecourt")
+  tab.click("Save")
+  table = rows(tab)
+  expect table[0] == "Stair|4.10 × 1.76 m|Forecourt|Eleven rock-cut steps|"
+  expect table[13] == "Forecourt|Not measured|Stair||"
+}
+
+test "deleting the pinned room takes its pin, and Undo brings both back" {
+  tab = open_tall_tab()
+  tab.click("Old notes room A")
+  tab.click("Edit this room")
+  tab.click("Delete")
+  expect tab.is_visible("Pin a first pair") and tab.is_visible("0 of 13")
+  tab.click("Undo")
+  expect tab.is_visible("8 of 14")
+}
+
+test "a form closes if another tab changes the survey under it" {
+  tab = open_tall_tab()
+  other = open_tall_tab()
+  for each_tab in [tab, other] {
+    each_tab.click("Old notes room P")
+    each_tab.click("Edit this room")
+  }
+
+  expect tab.is_visible("Save")
+  other.click("Delete")
+  expect not tab.is_visible("Save") and tab.is_visible("8 of 13")
+}
