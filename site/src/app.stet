@@ -3,6 +3,7 @@ import widgets/toasts
 import widgets/tooltips
 import ./desk
 import ./views/agenda { Agenda }
+import ./views/find_form { FindDialog }
 import ./views/inspector { Inspector }
 import ./views/ledger { Ledger }
 import ./views/masthead { Masthead }
@@ -49,6 +50,7 @@ view Page() {
     <Ledger/>
     <ClashDialog/>
     <SpaceDialog/>
+    <FindDialog/>
     <toasts.ToastList/>
     <tooltips.Tooltips/>
   </main>

@@ -6,7 +6,7 @@ import ./survey { Find, Survey }
 pub fn example_survey() -> Survey {
   var survey = Survey { title: "Tomb of Paneferu (invented)", notes: notes(), scan: scan() }
   for (number, description, room) in finds {
-    survey.add_find(Find { number, description, room: id_of(survey.notes, room) })
+    survey.put_find(none, Find { number, description, room: id_of(survey.notes, room) })
   }
 
   survey.pin(Pair { room: id_of(survey.notes, "A"), chamber: id_of(survey.scan, "S1") })

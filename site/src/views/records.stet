@@ -6,7 +6,7 @@ import ../desk { Spot }
 import ../rules/account { Account, Id }
 import ../rules/pairing { Side }
 import ../rules/wording { floor_text }
-import ./results { SpaceLink }
+import ./results { EditButton, SpaceLink }
 import ./space_form
 
 data SpaceRow { id: Id, name: Text, size: Text, doorways: Text, note: Text }
@@ -39,7 +39,7 @@ pub view SpaceTable(side: Side) {
     view cell(row, field) {
       match field {
         "name" => <SpaceLink spot={Spot { side, id: row.id }}/>
-        "actions" => <button class="ghost icon small" aria-label="Edit {row.name}" on.click={space_form.open(side, row.id)}><Icon name={icons.pencil}/></button>
+        "actions" => <EditButton aria-label="Edit {row.name}" on.click={space_form.open(side, row.id)}/>
         else => "{@table.cell_text(row, field)}"
       }
     }

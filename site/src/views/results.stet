@@ -1,14 +1,20 @@
 // The concordance of rooms, and the same for finds and doorways.
+import icons { Icon }
 import extra/data_table { DataTable, FilterOption, column }
 import ../desk { Spot }
 import ../rules/concordance { door_rows, find_rows, room_rows, verdict_text }
 import ../rules/matching { Status }
 import ../rules/pairing { Side }
+import ./find_form
 
 const statuses = Status.all.map(it => FilterOption { value: it.name, label: it.label })
 
 view StatusBadge(status: Status) {
   <span class="badge" data-tone={status.name}>{status.label}</span>
+}
+
+pub view EditButton(...button) {
+  <button class="ghost icon small" ...><Icon name={icons.pencil}/></button>
 }
 
 // A name that selects its space, and brings the plans into view.
@@ -68,6 +74,7 @@ pub view FindTable() {
     column("room", "Old room"),
     column("chamber", "Scanned chamber", cell_class: "wrap"),
     column("status", "Status", options: statuses),
+    data_table.actions_column("Actions"),
   ]
   live table = data_table.table(
     find_rows(desk.current, desk.matches),
@@ -77,8 +84,17 @@ pub view FindTable() {
   )
 
   <DataTable table={@table} label="Finds" empty="No finds have been entered.">
+    view buttons() {
+      <button class="primary" on.click={find_form.open(none)}>
+        <Icon name={icons.plus}/>"Add a find"
+      </button>
+    }
     view cell(row, field) {
       match field {
+        "actions" => <EditButton
+          aria-label="Edit find {row.number}"
+          on.click={find_form.open(row.id)}
+        />
         "status" => <StatusBadge status={row.status}/>
         else => "{@table.cell_text(row, field)}"
       }

@@ -16,12 +16,12 @@ test "the concordance has every old room, and then the chambers that only the sc
 test "finds are ambiguous for as long as their rooms are" {
   tab = open_tall_tab()
   tab.click("Finds")
-  expect rows(tab)[2] == "3|Wooden headrest|D|perhaps S4 or S5|Ambiguous"
-  expect rows(tab)[6] == "7|Six wine jars with clay seals|H||No match"
+  expect rows(tab)[2] == "3|Wooden headrest|D|perhaps S4 or S5|Ambiguous|"
+  expect rows(tab)[6] == "7|Six wine jars with clay seals|H||No match|"
 
   tab.click("Old notes room E")
   tab.click("Pin E to S4")
-  expect rows(tab)[2] == "3|Wooden headrest|D|S5|Matched"
+  expect rows(tab)[2] == "3|Wooden headrest|D|S5|Matched|"
 }
 
 test "contradictions head the list of doorways, before the passages that one account lacks" {
