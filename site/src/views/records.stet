@@ -6,6 +6,7 @@ import ../desk { Spot }
 import ../rules/account { Account, Id }
 import ../rules/pairing { Side }
 import ../rules/wording { floor_text }
+import ./paste_form { PasteButton }
 import ./results { EditButton, SpaceLink }
 import ./space_form
 
@@ -34,6 +35,7 @@ pub view SpaceTable(side: Side) {
 
   <DataTable table={@table} label="Entered {side.noun}s" empty="No {side.noun}s yet. Begin with the entrance.">
     view buttons() {
+      <PasteButton target={:spaces(side)}/>
       <button class="primary" on.click={space_form.open(side, none)}><Icon name={icons.plus}/>"Add a {side.noun}"</button>
     }
     view cell(row, field) {

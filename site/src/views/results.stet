@@ -6,6 +6,7 @@ import ../rules/concordance { door_rows, find_rows, room_rows, verdict_text }
 import ../rules/matching { Status }
 import ../rules/pairing { Side }
 import ./find_form
+import ./paste_form { PasteButton }
 
 const statuses = Status.all.map(it => FilterOption { value: it.name, label: it.label })
 
@@ -85,6 +86,7 @@ pub view FindTable() {
 
   <DataTable table={@table} label="Finds" empty="No finds have been entered.">
     view buttons() {
+      <PasteButton target={:finds}/>
       <button class="primary" on.click={find_form.open(none)}>
         <Icon name={icons.plus}/>"Add a find"
       </button>

@@ -1,0 +1,114 @@
+// Reads rows that were copied from a spreadsheet, or typed with commas between the cells.
+import csv
+import unicode
+import ./account { Account, Hundredths, Measure }
+import ./entry { Entry, connect_by_name }
+import ./pairing { Side }
+import ./survey { Find, Survey }
+
+pub type Target = spaces(Side) | finds
+
+pub data BadRow { line: Int, message: Text }
+
+type Row { line: Int, cells: List<Text> }
+
+fn Row.cell(self, column: Int) -> Text { @cells.get(column) else "" }
+fn Row.mistake(self, message: Str) -> BadRow { BadRow { line: @line, message } }
+
+pub fn Target.headings(self) -> List<Text> {
+  match self {
+    :spaces(_) => ["name", "length", "width", "doorways", "note"]
+    :finds => ["number", "description", "room"]
+  }
+}
+
+// Returns the survey with these rows added. A row for something that's already there updates it,
+// and a blank cell leaves that part as it was.
+pub fn with_pasted(take survey: Survey, target: Target, text: Str) -> Survey {
+  for row in read_rows(text, target.headings()) {
+    match target {
+      :spaces(side) => add_space(edit survey.account(side), row)
+      :finds => add_find(edit survey, row)
+    }
+  }
+
+  survey
+}
+
+fn read_rows(text: Str, headings: [Text]) -> List<Row> {
+  separator: csv.Separator = if text.has('\t') { '\t' } else { ',' }
+  repaired = csv.repair(text, separator, csv.Leniency { quotes: :allow_bare })
+  var reader = csv.reader(repaired, separator), rows = List<Row>(), seen = Set<Text>()
+  loop {
+    has_row = reader.next() catch e {
+      fail BadRow { line: e.line, message: "Check its quotation marks." }
+    }
+
+    if not has_row { return rows }
+
+    row = Row { line: reader.line, cells: reader.row.map(cell => "{unicode.trim(cell)}") }
+    first = unicode.name_key(row.cell(0))
+    is_heading = rows.is_empty() and first == headings[0]
+    if is_heading or row.cells.all(cell => cell.is_empty()) { continue }
+    if row.cells.size > headings.size {
+      fail row.mistake("It has more than {headings.size} cells.")
+    }
+
+    if seen.has(first) { fail row.mistake("{row.cell(0)} is listed twice.") }
+    seen.add(first)
+    rows.push(row)
+  }
+}
+
+// A decimal comma is allowed, unless it could be marking thousands, as in 1,500.
+fn Row.measure(self, column: Int) -> Measure? {
+  text = @cell(column)
+  if text.is_empty() { return none }
+
+  not_a_length = @mistake("“{text}” isn’t a length such as 4.25.")
+  if text.cut(',').1?.size == 3 { fail not_a_length }
+  number = text.replace(",", ".").to_float() else fail not_a_length
+  hundredths = (number * 100.0).round().to_int() else fail not_a_length
+  Measure.of(Hundredths.units(hundredths)) else fail not_a_length
+}
+
+fn add_space(edit target: Account, row: Row) {
+  doorways = row.cell(3).replace(",", ";")
+  neighbors = doorways.split(';').list().filter(name => not name.is_blank()).map(name => "{name}")
+  typed = Entry {
+    name: row.cell(0),
+    length: row.measure(1),
+    width: row.measure(2),
+    neighbors,
+    note: row.cell(4),
+  }
+
+  var space = typed.checked_space() catch mistake { fail row.mistake(mistake.message) }
+
+  id = target.named(space.name) else target.unused_id()
+  if target.spaces.get(id) is some(known) {
+    space.direction = known.direction
+    if space.floor is none { space.floor = known.floor }
+    if space.note.is_empty() { space.note = known.note }
+  }
+
+  target.put(id, space)
+  connect_by_name(edit target, id, typed.neighbors)
+}
+
+fn add_find(edit survey: Survey, row: Row) {
+  var find = Find { number: row.cell(0), description: row.cell(1) }
+  if find.number.is_empty() { fail row.mistake("Give it a number.") }
+  if not row.cell(2).is_empty() {
+    find.room =
+      survey.notes.named(row.cell(2)) else fail row.mistake("The notes have no room {row.cell(2)}.")
+  }
+
+  id = survey.find_numbered(find.number)
+  if id is some(known_id) and survey.finds.get(known_id) is some(known) {
+    if find.description.is_empty() { find.description = known.description }
+    if find.room is none { find.room = known.room }
+  }
+
+  survey.put_find(id, find)
+}

@@ -1,0 +1,45 @@
+import ./example { example_survey }
+import ./tombs
+
+fn pasted(text: Str) -> Account { with_pasted(Survey(), :spaces(:scan), text).scan }
+
+test "rows may have a heading, decimal commas, and doorways to rooms that come later" {
+  expected = tombs.account("A=4.25x2 B=3x1.13 C A-B A-C")
+  expect pasted("A, 4.25, 2, B; C\n\nB, 3, 1.126, a") == expected
+  expect pasted("Name\tLength\r\nA\t4,25\t2\tB, C\r\n\t\t\r\nB\t3\t1,13\r\n") == expected
+}
+
+test "a bad row is reported with its line" {
+  bad = each(
+    "B,x,2",
+    "B,0,2",
+    "B,-1,2",
+    "B,1e99,2",
+    "B,nan,2",
+    "B,2",
+    ",1,1",
+    "a,2,2",
+    "B,1,1,B",
+    "B,1,1,,,x",
+    `B,"1,500",2`,
+    `B,"1`,
+  )
+  expect pasted("A,1,1\n{bad}") fails BadRow { line: 2, .. }
+}
+
+test "a row updates the room of that name, and keeps its pin, doorways and note" {
+  before = example_survey()
+  after = with_pasted(before, :spaces(:notes), "A, 8, 4\nB")
+  expect after.notes.floor(0) == account.Floor { length: 8, width: 4 }
+  expect after.notes.spaces.get(0)?.note == "Entrance stair"
+  expect after.notes.spaces.get(1) == before.notes.spaces.get(1)
+  expect after.notes.doors == before.notes.doors and after.pins == before.pins
+}
+
+test "finds are added or updated, and need a room that the notes have" {
+  after = with_pasted(example_survey(), :finds, "13, Kohl pot, b\n3,,C\n4, Dates")
+  expect after.finds.get(12) == Find { number: "13", description: "Kohl pot", room: 1 }
+  expect after.finds.get(2) == Find { number: "3", description: "Wooden headrest", room: 2 }
+  expect after.finds.get(3) == Find { number: "4", description: "Dates", room: 3 }
+  expect with_pasted(after, :finds, "14, Comb, Z") fails BadRow { line: 1, .. }
+}

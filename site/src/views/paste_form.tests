@@ -1,0 +1,18 @@
+import test_tabs
+import ./reading { open_tall_tab, rows }
+
+with test_tabs
+
+test "a paste with one bad row adds nothing, and can be corrected" {
+  tab = open_tall_tab()
+  tab.click("Scanned chambers")
+  tab.click("Paste rows")
+  tab.type("Rows", "S14, 1.75, 1.44, S10\nS15, wide, 2")
+  tab.click("Add these rows")
+  expect tab.is_visible("Nothing was added. Line 2: “wide” isn’t a length such as 4.25.")
+  expect tab.is_visible("8 of 14")
+
+  tab.type("Rows", "S14, 1.75, 1.44, S10")
+  tab.click("Add these rows")
+  expect rows(tab)[13..] == ["S14|1.75 × 1.44 m|S10||"] and tab.is_visible("9 of 14")
+}
