@@ -36,6 +36,7 @@ pub live can_redo = @history.can_redo()
 pub var edition = 0
 
 pub live current: Survey = @saved.value
+pub live is_unreadable = @saved.is_unreadable
 pub live matches = reconcile(@current)
 pub live old_doorways = check_doorways(@current, @matches, :notes)
 pub live scanned_doorways = check_doorways(@current, @matches, :scan)

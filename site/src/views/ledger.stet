@@ -3,7 +3,7 @@ import widgets/tabs
 import ./records { SpaceTable }
 import ./results { DoorTable, FindTable, RoomTable }
 
-table Sheet   | label: Str {
+pub table Sheet   | label: Str {
   concordance | "Concordance"
   finds       | "Finds"
   doorways    | "Doorways"
@@ -12,6 +12,8 @@ table Sheet   | label: Str {
 }
 
 var sheet = Sheet.concordance
+
+pub fn turn_to(wanted: Sheet) { @sheet = wanted }
 
 pub view Ledger() {
   <section class="ledger">

@@ -1,6 +1,7 @@
 // The page's title, and the commands that act on the whole survey.
 import icons { Icon }
 import ../desk
+import ./files { FileCommands }
 
 pub view Masthead() {
   <header class="row">
@@ -11,6 +12,7 @@ pub view Masthead() {
       </p>
     </hgroup>
     <div class="row end commands">
+      <input class="tomb-name" aria-label="Name of the tomb" value={desk.current.title} on.change={if not value.is_blank() { desk.change(it => it.title = value.trim()) }}/>
       <button
         class="ghost icon"
         aria-label="Undo"
@@ -29,6 +31,10 @@ pub view Masthead() {
       >
         <Icon name={icons.redo_2}/>
       </button>
+      <FileCommands/>
     </div>
   </header>
+  if desk.is_unreadable {
+    <p class="alert warning" role="alert">"The survey saved in this browser couldn’t be read, so this is the example."</p>
+  }
 }

@@ -1,0 +1,64 @@
+import test_tabs { BrowserTab, css, open_tab }
+
+with test_tabs
+
+fn downloaded(tab: BrowserTab, item: Str) -> Text {
+  tab.click("Download")
+  tab.click(item)
+  (tab.downloads().last() else panic("nothing was downloaded")).body.utf8_lossy()
+}
+
+fn open(tab: BrowserTab, text: Str) {
+  tab.add_file("tomb.json", "application/json", text.bytes)
+  tab.type(css("input[type=file]"), "tomb.json")
+}
+
+test "the downloads keep the doubts and the contradictions" {
+  tab = open_tab("/")
+  rooms = downloaded(tab, "Concordance as CSV")
+  expect rooms.lines()[2] == "B,S2,Matched,9 × 3.5 units,5.22 × 2.03 m,5.18 × 2.05 m,"
+  finds = downloaded(tab, "Finds as CSV")
+  expect finds.lines()[3] == "3,Wooden headrest,D,perhaps S4 or S5,Ambiguous"
+  doorways = downloaded(tab, "Doorways as CSV")
+  expect doorways.lines()[1] == "S8 – S11,Scan,L – N,Contradiction: not in the notes"
+  expect [rooms, finds, doorways].map(it => it.lines().size) == [18, 13, 28]
+}
+
+test "a survey file carries its title and decisions to another browser" {
+  tab = open_tab("/")
+  tab.type("Name of the tomb", "TT 999")
+  tab.click("Declare S9 divided")
+  file = downloaded(tab, "Survey file, to open again")
+  expect tab.downloads().map(it => it.name) == ["TT 999.json"]
+
+  other = open_tab("/", browser: "colleague")
+  open(other, file)
+  expect other.value("Name of the tomb") == "TT 999" and other.is_visible("11 of 14")
+}
+
+test "a file that isn't a survey changes nothing" {
+  tab = open_tab("/")
+  open(tab, "name,length")
+  expect tab.is_visible("That isn’t a survey file from this page, or it’s damaged.")
+  expect tab.is_disabled("Undo")
+}
+
+test "starting over asks before it replaces any work" {
+  tab = open_tab("/")
+  tab.click("Declare S9 divided")
+  for (answer, paired) in [("Cancel", "11 of 14"), ("Replace", "0 of 0")] {
+    tab.click("Start over")
+    tab.click("With an empty survey")
+    tab.click(answer)
+    expect tab.texts(css("#room-figure .figure")) == [paired]
+  }
+
+  expect tab.is_visible("No rooms yet. Begin with the entrance.")
+}
+
+test "the page says so if what it saved can't be read" {
+  tab = open_tab("/")
+  tab.store(:local, "survey", "\{")
+  tab.reload()
+  expect tab.has_text(css(".alert"), "couldn’t be read") and tab.is_visible("8 of 14")
+}
