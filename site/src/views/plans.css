@@ -48,6 +48,11 @@ text { fill: var(--ink) }
 .room[aria-pressed=true] rect { stroke-dasharray: none }
 .room:focus-visible { outline: 2px solid var(--ink); outline-offset: 3px }
 
+.room .alias { font-size: 9px; fill: color-mix(in srgb, var(--tone) 60%, var(--ink)) }
+.room, .doorway { transition: opacity 0.6s, filter 0.6s }
+.plan svg .waiting { opacity: 0.25; filter: grayscale(1) }
+.waiting .alias, .scan .waiting .find { visibility: hidden }
+
 .find { fill: var(--ink) }
 .scan [data-tone=ambiguous] .find { fill: none; stroke: var(--ink); stroke-width: 0.9 }
 

@@ -6,19 +6,24 @@ import ../drawing/layout { Layout, lay_out, sheet_height, sheet_width }
 import ../rules/doorways { Checked }
 import ../rules/matching { Status }
 import ../rules/pairing { Side }
+import ./replay { Replay, is_waiting }
 
 pub view Plans() {
   <section class="plans" aria-label="Plans">
     for side in Side.all { <Plan side={side}/> }
-    <ul class="legend" aria-label="Legend">
-      for status in Status.all {
-        <li class="room-key" data-tone={status.name}>{status.label}</li>
-      }
-      <li class="door-key" data-tone="contradicts">"Contradicting doorway"</li>
-      <li class="door-key" data-tone="missing">"Passage in one account only"</li>
-      <li class="find-key">"Find"</li>
-    </ul>
+    <Replay><Legend/></Replay>
   </section>
+}
+
+view Legend() {
+  <ul class="legend" aria-label="Legend">
+    for status in Status.all {
+      <li class="room-key" data-tone={status.name}>{status.label}</li>
+    }
+    <li class="door-key" data-tone="contradicts">"Contradicting doorway"</li>
+    <li class="door-key" data-tone="missing">"Passage in one account only"</li>
+    <li class="find-key">"Find"</li>
+  </ul>
 }
 
 view Plan(side: Side) {
@@ -41,7 +46,9 @@ view Plan(side: Side) {
           outline = @sketch.outlines.get(id) else continue
           <Room spot={Spot { side, id }} outline={outline}/>
         }
-        for checked in desk.doorways_in(side) { <Doorway checked={checked} sketch={@sketch}/> }
+        for checked in desk.doorways_in(side) {
+          <Doorway side={side} checked={checked} sketch={@sketch}/>
+        }
         if @sketch.outlines.size == 0 {
           <text class="blank" x="50%" y="50%">"No {side.noun}s yet"</text>
         } else {
@@ -66,6 +73,7 @@ view Room(spot: Spot, outline: Outline) {
 
   <g
     class="room"
+    class.waiting={is_waiting(spot)}
     class.counterpart={@is_counterpart}
     data-tone={@status.name}
     role="button"
@@ -78,11 +86,30 @@ view Room(spot: Spot, outline: Outline) {
   >
     <title>"{@name}: {@status.label}"</title>
     <rect x={outline.left()} y={outline.top()} width={outline.width} height={outline.height}/>
-    letter_size =
-      min(14.0, min(outline.height * 0.55, 1.2 * outline.width / F64(max(@name.char_count(), 1))))
-    <text x={outline.x} y={outline.y} font-size={letter_size}>{@name}</text>
+    <Lettering spot={spot} outline={outline}/>
     <FindDots count={desk.finds_at(spot).size} outline={outline}/>
   </g>
+}
+
+// A space's name, and its partner's below that if there's room.
+view Lettering(spot: Spot, outline: Outline) {
+  name = desk.current.account(spot.side).name(spot.id)
+  size = min(14.0, min(outline.height * 0.55, 1.2 * outline.width / F64(max(name.char_count(), 1))))
+  partners = desk.matches.pairing.partners_of(spot.side, spot.id)
+  alias = partners.map(id => desk.current.account(spot.side.other()).name(id)).join("+")
+  has_alias = outline.height >= 34.0 and 0.0 < 6.0 * F64(alias.char_count()) < outline.width
+
+  <text
+    class="name"
+    x={outline.x}
+    y={outline.y - (if has_alias { 6.0 } else { 1.0 })}
+    font-size={size}
+  >
+    {name}
+  </text>
+  if has_alias {
+    <text class="alias" x={outline.x} y={outline.y + 6.0}>{alias}</text>
+  }
 }
 
 // There's a dot for each find, as far as the wall has room for them.
@@ -99,7 +126,7 @@ view FindDots(count: Int, outline: Outline) {
   }
 }
 
-view Doorway(checked: Checked, sketch: Layout) {
+view Doorway(side: Side, checked: Checked, sketch: Layout) {
   near = sketch.outlines.get(checked.door.from) else return
   far = sketch.outlines.get(checked.door.to) else return
   from = near.threshold_toward(far)
@@ -110,6 +137,7 @@ view Doorway(checked: Checked, sketch: Layout) {
 
   <line
     class="doorway"
+    class.waiting={[checked.door.from, checked.door.to].any(id => is_waiting(Spot { side, id }))}
     class.long={not is_short}
     data-tone={checked.verdict.name}
     x1={from.x}
