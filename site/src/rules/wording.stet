@@ -20,6 +20,8 @@ pub fn converted_text(floor: Floor, unit: F64) -> Text {
   "{length.to_fixed(2)} × {width.to_fixed(2)} m"
 }
 
+pub fn unit_text(metres: F64) -> Text { "{metres.to_fixed(if metres < 0.1 { 4 } else { 3 })} m" }
+
 pub fn percent(thousandths: Int) -> Text { "{thousandths / 10}.{thousandths % 10}%" }
 
 // Writes a list such as "A, B or C".

@@ -2,11 +2,13 @@
 import widgets/tabs
 import ./records { SpaceTable }
 import ./results { DoorTable, FindTable, RoomTable }
+import ./unit_chart { UnitChart }
 
 pub table Sheet   | label: Str {
   concordance | "Concordance"
   finds       | "Finds"
   doorways    | "Doorways"
+  unit | "Old unit"
   notes | "Old rooms"
   scan | "Scanned chambers"
 }
@@ -31,6 +33,7 @@ pub view Ledger() {
         :concordance => <RoomTable/>
         :finds => <FindTable/>
         :doorways => <DoorTable/>
+        :unit => <UnitChart/>
         :notes => <SpaceTable side={:notes}/>
         :scan => <SpaceTable side={:scan}/>
       }

@@ -3,6 +3,7 @@ import ../desk
 import ../rules/doorways { Verdict }
 import ../rules/matching { Status }
 import ../rules/unit { recognize }
+import ../rules/wording { unit_text }
 
 fn rooms_with(status: Status) -> Int {
   desk.current.notes.spaces.count((id, _) => desk.matches.status(:notes, id) == status)
@@ -23,7 +24,7 @@ pub view Summary() {
     <div id="unit-figure">
       <dt>"One old unit"</dt>
       if desk.matches.unit is some(metres) {
-        <dd class="figure">"{metres.to_fixed(if metres < 0.1 { 4 } else { 3 })} m"</dd>
+        <dd class="figure">{unit_text(metres)}</dd>
         <dd>
           {
             recognize(metres).map(known => "Close to the {known.label}")
