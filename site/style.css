@@ -5,7 +5,7 @@
 
 :root {
   --font-heading: "Iowan Old Style", "Palatino Linotype", Palatino, Georgia, "Liberation Serif", serif;
-  --page: light-dark(#faf6ee, #171513);
+  --background: light-dark(#faf6ee, #171513);
   --pinned: light-dark(#24509e, #8db2ff);
   --matched: light-dark(#0e7166, #4cc9b8);
   --ambiguous: light-dark(#8f5c00, #f2bb4b);
@@ -14,7 +14,6 @@
   --missing: light-dark(#8a3fa8, #d9a0f5);
 }
 
-html, body { background: var(--page) }
 h1, h2 { font-family: var(--font-heading) }
 
 /* Whatever shows a status or a verdict takes its color from --tone. */
@@ -43,10 +42,6 @@ h1, h2 { font-family: var(--font-heading) }
 
 .workbench { display: grid; grid-template-columns: minmax(0, 1fr) 23rem; gap: 1rem }
 
-@media (width < 62rem) {
-  .workbench { grid-template-columns: minmax(0, 1fr) }
-}
-
 .hint { margin: 0; font-size: 0.85rem; color: var(--muted-foreground) }
 
 .side-panel {
@@ -65,11 +60,25 @@ h1, h2 { font-family: var(--font-heading) }
 .side-panel h2 { font-size: 1.3rem }
 .side-panel h3 { font-size: 0.9rem }
 .side-panel ul { display: grid; gap: 0.5rem; margin: 0; padding: 0; list-style: none }
-.side-panel li, .side-panel p { margin: 0 }
+.side-panel :is(h2, h3, li, p) { margin: 0 }
 
 /* Beside the plans, the panel takes their height and scrolls. */
 @media screen and (width >= 62rem) {
   .side-panel { contain: size; overflow-y: auto; min-height: 30rem }
+}
+
+/* Below the plans, it stays in sight while a room is selected. */
+@media screen and (width < 62rem) {
+  .workbench { display: flex; flex-direction: column }
+
+  .side-panel.inspecting {
+    position: sticky;
+    bottom: 0;
+    z-index: 2;
+    max-height: 45dvh;
+    overflow-y: auto;
+    box-shadow: 0 -4px 16px #0004;
+  }
 }
 
 .slip {
@@ -83,8 +92,9 @@ h1, h2 { font-family: var(--font-heading) }
 
 .slip .row { --gap: 0.4rem }
 
-.ledger tr:has([data-tone=contradicts]) { --row-background: color-mix(in srgb, var(--contradicts) 8%, var(--page)) }
-.ledger tr:has([data-tone=missing]) { --row-background: color-mix(in srgb, var(--missing) 6%, var(--page)) }
+.ledger [role=tabpanel] { padding-top: 1rem; min-height: 20rem; align-content: start }
+.ledger tr:has([data-tone=contradicts]) { --row-background: color-mix(in srgb, var(--contradicts) 8%, var(--background)) }
+.ledger tr:has([data-tone=missing]) { --row-background: color-mix(in srgb, var(--missing) 6%, var(--background)) }
 .ledger td .link { min-width: 1.5rem; justify-content: start; font-weight: 600 }
 
 .two-fields { display: grid; grid-template-columns: repeat(2, minmax(0, 1fr)); gap: 0.75rem }

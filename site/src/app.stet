@@ -40,7 +40,12 @@ view Page() {
     <Summary/>
     <div id="workbench" class="workbench">
       <Plans/>
-      <aside id="side-panel" class="side-panel" tabindex="-1" aria-label="Decisions">
+      <aside
+        class="side-panel"
+        class.inspecting={desk.selected is not none}
+        tabindex="-1"
+        aria-label="Decisions"
+      >
         if desk.selected is some(spot) {
           <Inspector spot={spot} key={"{spot.side.name} {spot.id}"}/>
         } else {

@@ -9,3 +9,11 @@ test "the page opens on the example, with its figures" {
   expect tab.texts(css("#find-figure dd")) == ["5 of 12", "3 ambiguous, 4 unplaced"]
   expect tab.texts(css("#door-figure dd")) == ["1", "8 more in one account only"]
 }
+
+test "on a phone nothing is cut off, and a room's panel comes up in sight" {
+  tab = open_tab("/")
+  tab.resize(390, 800)
+  tab.click("Old notes room A")
+  expect not tab.overflows_horizontally(css("html"))
+  expect tab.bounding_box(css(".side-panel")).y < 600.0
+}

@@ -2,6 +2,7 @@
 import icons { Icon }
 import ../desk { Spot }
 import ../rules/account { Id }
+import ../rules/concordance { verdict_text }
 import ../rules/wording { converted_text, floor_text, names }
 import ./pair_slip { PairSlip }
 import ./pinning
@@ -14,7 +15,12 @@ pub view Inspector(spot: Spot) {
   <header class="row">
     <h2>"{if spot.side == :notes { "Room" } else { "Chamber" }} {space.name}"</h2>
     <span class="badge" data-tone={status.name}>{status.label}</span>
-    <button class="ghost icon small end" aria-label="Edit this {spot.side.noun}" data-tip="Edit" on.click={space_form.open(spot.side, spot.id)}>
+    <button
+      class="ghost icon small end"
+      aria-label="Edit this {spot.side.noun}"
+      data-tip="Edit"
+      on.click={space_form.open(spot.side, spot.id)}
+    >
       <Icon name={icons.pencil}/>
     </button>
     <button class="ghost icon small" aria-label="Close" on.click={desk.select(none)}>
@@ -39,6 +45,7 @@ pub view Inspector(spot: Spot) {
   </ul>
   <PinByHand spot={spot}/>
   if spot.side == :scan { <DivisionSwitch chamber={spot.id}/> }
+  <Doorways spot={spot}/>
   <Finds spot={spot}/>
 }
 
@@ -105,6 +112,25 @@ view DivisionSwitch(chamber: Id) {
     />
     "Divided into several old rooms"
   </label>
+}
+
+view Doorways(spot: Spot) {
+  own = desk.doorways_in(spot.side).filter(it => it.door.from == spot.id or it.door.to == spot.id)
+
+  if own.is_empty() { return }
+
+  <h3>"Its doorways"</h3>
+  <ul class="exits">
+    for checked in own {
+      far_end = if checked.door.from == spot.id { checked.door.to } else { checked.door.from }
+      <li>
+        "To {desk.current.account(spot.side).name(far_end)} "
+        <span class="badge" data-tone={checked.verdict.name}>
+          {verdict_text(checked.verdict, spot.side)}
+        </span>
+      </li>
+    }
+  </ul>
 }
 
 view Finds(spot: Spot) {

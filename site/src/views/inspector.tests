@@ -82,3 +82,9 @@ test "decisions can be undone and redone, until another tab changes the survey" 
   pin_to_long_store(open_tab("/"), "H")
   expect tab.is_disabled("Undo")
 }
+
+test "a room's own doorways are listed with their verdicts" {
+  tab = open_tab("/")
+  tab.click("Scan chamber S8")
+  expect tab.texts(css(".exits li")) == ["To S7 In both", "To S11 Contradiction: not in the notes"]
+}

@@ -25,7 +25,8 @@ figcaption { display: flex; flex-wrap: wrap; align-items: baseline; gap: 0 0.6re
 figcaption h2 { color: inherit; font-size: 1.15rem }
 figcaption span { font-size: 0.78rem; opacity: 0.8 }
 
-svg { display: block; width: 100% }
+/* The padding keeps the rooms clear of the zoom buttons. */
+svg { display: block; box-sizing: content-box; width: 100%; padding-bottom: 1.75rem }
 text { fill: var(--ink) }
 .notes text { font-family: var(--font-heading); font-style: italic }
 .blank { text-anchor: middle; opacity: 0.7 }
@@ -54,7 +55,7 @@ text { fill: var(--ink) }
 .waiting .alias, .scan .waiting .find { visibility: hidden }
 
 .find { fill: var(--ink) }
-.scan [data-tone=ambiguous] .find { fill: none; stroke: var(--ink); stroke-width: 0.9 }
+[data-tone=ambiguous] .find { fill: none; stroke: var(--ink); stroke-width: 0.9 }
 
 .doorway { stroke: var(--tone); pointer-events: none }
 .doorway:is([data-tone=agreed], [data-tone=undecided]) { opacity: 0.55 }
@@ -64,7 +65,7 @@ text { fill: var(--ink) }
 .scale-bar path { fill: none; stroke: var(--ink) }
 .scale-bar text { font-size: 12px }
 
-.legend { grid-column: 1 / -1; display: flex; flex-wrap: wrap; gap: 0.2rem 1rem; margin: 0; padding: 0; font-size: 0.78rem; color: var(--muted-foreground) }
+.legend { flex: 1 1 18rem; display: flex; flex-wrap: wrap; gap: 0.2rem 1rem; margin: 0; padding: 0; font-size: 0.78rem; color: var(--muted-foreground) }
 .legend li { display: flex; align-items: center; gap: 0.35rem; margin: 0 }
 .legend li::before { content: "" }
 .room-key::before { width: 0.8rem; height: 0.8rem; border: 1.5px solid var(--tone); background: color-mix(in srgb, var(--tone) 26%, transparent) }

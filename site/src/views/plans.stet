@@ -22,7 +22,7 @@ view Legend() {
     }
     <li class="door-key" data-tone="contradicts">"Contradicting doorway"</li>
     <li class="door-key" data-tone="missing">"Passage in one account only"</li>
-    <li class="find-key">"Find"</li>
+    <li class="find-key">"Find, hollow if ambiguous"</li>
   </ul>
 }
 
@@ -97,7 +97,7 @@ view Lettering(spot: Spot, outline: Outline) {
   size = min(14.0, min(outline.height * 0.55, 1.2 * outline.width / F64(max(name.char_count(), 1))))
   partners = desk.matches.pairing.partners_of(spot.side, spot.id)
   alias = partners.map(id => desk.current.account(spot.side.other()).name(id)).join("+")
-  has_alias = outline.height >= 34.0 and 0.0 < 6.0 * F64(alias.char_count()) < outline.width
+  has_alias = outline.height >= 42.0 and 0.0 < 6.0 * F64(alias.char_count()) < outline.width
 
   <text
     class="name"

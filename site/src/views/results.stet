@@ -58,7 +58,7 @@ pub view RoomTable() {
   >
     view cell(row, field) {
       match field {
-        "room" if row.side == :scan => <span class="muted">"Not in the notes"</span>
+        "room" if row.side == :scan => <span class="muted">"None found"</span>
         "room" => <SpaceLink spot={Spot { side: :notes, id: row.id }}/>
         "chamber" if row.side == :scan => <SpaceLink spot={Spot { side: :scan, id: row.id }}/>
         "status" => <StatusBadge status={row.status}/>

@@ -10,7 +10,7 @@ test "the concordance has every old room, and then the chambers that only the sc
   expect table[3] == "D|perhaps S4 or S5|Ambiguous|6 × 5 units|3.48 × 2.90 m||3, 4"
   expect table[11] == "M|S10|Matched|8 × 10 units|4.64 × 5.80 m|4.68 × 5.75 m|10"
   expect table[13] == "P||No match|3 × 2.5 units|1.74 × 1.45 m||12"
-  expect table[16] == "Not in the notes|S13|No match|||3.10 × 1.90 m|"
+  expect table[16] == "None found|S13|No match|||3.10 × 1.90 m|"
 }
 
 test "finds are ambiguous for as long as their rooms are" {

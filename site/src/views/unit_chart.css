@@ -1,7 +1,7 @@
 .unit { display: flex; flex-wrap: wrap; align-items: start; gap: 1.5rem 4rem; font-size: 0.9rem }
 
 .dots { flex: 3 1 22rem; margin: 0; padding: 0 }
-.dots li { display: grid; grid-template-columns: 7rem 1fr 4.5rem; align-items: center; margin: 0 }
+.dots li { display: grid; grid-template-columns: 7rem 1fr 4.5rem; gap: 0.75rem; align-items: center; margin: 0 }
 .axis b { grid-column: 2; text-align: center }
 
 .track {
