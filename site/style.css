@@ -91,6 +91,7 @@ h1, h2 { font-family: var(--font-heading) }
 }
 
 .slip .row { --gap: 0.4rem }
+.slip .row:has(> :nth-child(16)) { max-height: 8rem; overflow-y: auto }
 
 .ledger [role=tabpanel] { padding-top: 1rem; min-height: 20rem; align-content: start }
 .ledger tr:has([data-tone=contradicts]) { --row-background: color-mix(in srgb, var(--contradicts) 8%, var(--background)) }

@@ -1,4 +1,5 @@
 // Works out what's still possible for the rooms that the spread couldn't decide.
+import ./account { Id }
 import ./evidence { Candidate, Evidence, tie_margin }
 import ./pairing { Pair, Side }
 
@@ -17,21 +18,39 @@ pub fn open_options(evidence: Evidence, paired: [Pair]) -> List<Pair> {
   options.sorted_by(it => (it.room, it.chamber))
 }
 
+// The candidates, grouped by each of the two spaces that they would use.
+type Choices { by_room: Map<Id, List<Candidate>> = Map(), by_chamber: Map<Id, List<Candidate>> = Map() }
+
+// Returns the candidates that use this one's space on the given side.
+fn Choices.sharing(self, side: Side, candidate: Candidate) -> [Candidate] {
+  match side {
+    :notes => @by_room.get(candidate.pair.room) else panic("every room was grouped")
+    :scan => @by_chamber.get(candidate.pair.chamber) else panic("every chamber was grouped")
+  }
+}
+
 fn plausible(all: [Candidate]) -> List<Pair> {
-  all
-    .filter(it => not can_do_better(it, :notes, all) and not can_do_better(it, :scan, all))
-    .map(it => it.pair)
+  var choices = Choices {}
+  for candidate in all {
+    choices.by_room.get_or_insert(candidate.pair.room, []).push(candidate)
+    choices.by_chamber.get_or_insert(candidate.pair.chamber, []).push(candidate)
+  }
+
+  all.filter(it => not Side.all.any(side => choices.can_do_better(side, it))).map(it => it.pair)
 }
 
 // Whether the candidate's space on this side has clearly better choices, and enough of them to go
 // round all who have as good a claim.
-fn can_do_better(candidate: Candidate, side: Side, all: [Candidate]) -> Bool {
-  id = candidate.pair.on(side)
-  better = all.filter(it => it.misfit + tie_margin < candidate.misfit and it.pair.on(side) == id)
-  claimants = better.flat_map(choice => {
-    wanted = choice.pair.on(side.other())
-    all.filter(it => it.pair.on(side.other()) == wanted and it.misfit <= choice.misfit + tie_margin)
-  })
+fn Choices.can_do_better(self, side: Side, candidate: Candidate) -> Bool {
+  better = @sharing(side, candidate).filter(it => it.misfit + tie_margin < candidate.misfit)
+  var claimants = Set<Id>()
+  for choice in better {
+    for rival in @sharing(side.other(), choice) {
+      if rival.misfit <= choice.misfit + tie_margin { claimants.add(rival.pair.on(side)) }
+    }
 
-  not better.is_empty() and Set.of(claimants.map(it => it.pair.on(side))).size <= better.size
+    if claimants.size > better.size { return false }
+  }
+
+  not better.is_empty()
 }

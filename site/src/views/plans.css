@@ -37,15 +37,15 @@ text { fill: var(--ink) }
 .room rect {
   fill: color-mix(in srgb, var(--tone) var(--strength), var(--ground));
   stroke: var(--tone);
-  stroke-width: 1.5;
+  stroke-width: var(--line);
 }
 
-.room[data-tone=pinned] rect { stroke-width: 3 }
-.room[data-tone=ambiguous] rect { stroke-dasharray: 6 3; fill: color-mix(in srgb, #f5b000 calc(var(--strength) + 10%), var(--ground)) }
+.room[data-tone=pinned] rect { stroke-width: calc(2 * var(--line)) }
+.room[data-tone=ambiguous] rect { stroke-dasharray: calc(4 * var(--line)) calc(2 * var(--line)); fill: color-mix(in srgb, #f5b000 calc(var(--strength) + 10%), var(--ground)) }
 .room[data-tone=unmatched] { --strength: 5% }
 .room[data-tone=unmatched] rect { stroke-dasharray: 1.5 2.5 }
 .room:hover { --strength: 42% }
-.room:is([aria-pressed=true], .counterpart) rect { stroke: var(--ink); stroke-width: 3; filter: drop-shadow(0 0 6px var(--tone)) }
+.room:is([aria-pressed=true], .counterpart) rect { stroke: var(--ink); stroke-width: calc(2 * var(--line)); filter: drop-shadow(0 0 6px var(--tone)) }
 .room[aria-pressed=true] rect { stroke-dasharray: none }
 .room:focus-visible { outline: 2px solid var(--ink); outline-offset: 3px }
 

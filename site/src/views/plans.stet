@@ -39,6 +39,7 @@ view Plan(side: Side) {
     <Zoomable label="{side.title} plan">
       <svg
         viewBox="0 0 {sheet_width} {sheet_height}"
+        style.--line="{(@sketch.wall / 6.0).clamp(0.4, 1.5)}px"
         role="group"
         aria-label="{side.title} {side.noun}s"
       >
@@ -144,7 +145,7 @@ view Doorway(side: Side, checked: Checked, sketch: Layout) {
     y1={from.y}
     x2={to.x}
     y2={to.y}
-    stroke-width={if is_short { sketch.wall.clamp(2.0, 12.0) } else { 4.0 }}
+    stroke-width={if is_short { sketch.wall.clamp(2.0, 12.0) } else { sketch.wall.clamp(1.0, 4.0) }}
   />
 }
 
