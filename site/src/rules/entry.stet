@@ -13,10 +13,10 @@ pub data Entry {
 }
 
 pub table Mistake | message: Str {
-  no_name | "Give it a name."
-  name_taken | "That name is already in use."
-  one_side | "Give both the length and the width, or neither."
-  own_neighbor | "A doorway has to lead somewhere else."
+  no_name         | "Give it a name."
+  name_taken      | "That name is already in use."
+  one_side        | "Give both the length and the width, or neither."
+  own_neighbor    | "A doorway has to lead somewhere else."
 }
 
 pub fn entry_for(source: Account, id: Id) -> Entry? {
@@ -35,9 +35,16 @@ pub fn Entry.checked_space(self) -> Space {
   name = unicode.trim(@name)
   if name.is_empty() { fail Mistake.no_name }
   if (@length is none) != (@width is none) { fail Mistake.one_side }
-  if @neighbors.any(it => unicode.name_key(it) == unicode.name_key(name)) { fail Mistake.own_neighbor }
+  if @neighbors.any(it => unicode.name_key(it) == unicode.name_key(name)) {
+    fail Mistake.own_neighbor
+  }
 
-  floor: Floor? = if @length is some(length) and @width is some(width) { Floor { length, width } } else { none }
+  floor: Floor? = if @length is some(length) and @width is some(width) {
+    Floor { length, width }
+  } else {
+    none
+  }
+
   Space { name, floor, note: unicode.trim(@note), direction: @direction }
 }
 
@@ -46,12 +53,20 @@ pub fn record(edit target: Account, existing: Id?, entry: Entry) {
   claim if fails { identical(target, old target) }
 
   space = entry.checked_space()
-  if target.named(space.name) is some(holder) and holder != existing { fail Mistake.name_taken }
+  holder = target.named(space.name)
+  if holder is some(other) and other != existing {
+    if existing is not none or not is_only_named(target, other) { fail Mistake.name_taken }
+  }
 
-  id = existing else target.unused_id()
+  id = existing else holder else target.unused_id()
   target.put(id, space)
-  target.disconnect(id)
+  if existing is not none { target.disconnect(id) }
   connect_by_name(edit target, id, entry.neighbors)
+}
+
+// Such a space was made by naming it as a neighbor. Adding it fills it in, and keeps its doorways.
+fn is_only_named(source: Account, id: Id) -> Bool {
+  source.spaces.get(id) == Space { name: source.name(id) }
 }
 
 // A name that's new becomes an unmeasured space, so that a tomb can be entered in any order.
