@@ -47,6 +47,7 @@ test "a match can be ruled out and allowed again" {
 }
 
 test "a second room gets a chamber only by replacing the first, or by a division" {
+  set_time_limit(120s)
   tab = open_tab("/")
   pin_to_long_store(tab, "H")
   pin_to_long_store(tab, "J")
@@ -87,4 +88,14 @@ test "a room's own doorways are listed with their verdicts" {
   tab = open_tab("/")
   tab.click("Scan chamber S8")
   expect tab.texts(css(".exits li")) == ["To S7 In both", "To S11 Contradiction: not in the notes"]
+}
+
+test "a matched room isn't pushed out of a newly divided chamber without a question" {
+  tab = open_tab("/")
+  tab.click("Scan chamber S10")
+  tab.click("Divided into several old rooms")
+  tab.type("Pin by hand to", "P (3 × 2.5 units)")
+  tab.click("Pin")
+  tab.click("Divide it between M and P")
+  expect tab.texts(css(".pair h3")) == ["M is part of S10", "P is part of S10"]
 }

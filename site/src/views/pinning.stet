@@ -10,7 +10,10 @@ var clash: Clash? = none
 
 pub fn pin(pair: Pair) {
   holder = desk.matches.pairing.partners_of(:scan, pair.chamber).first_where(it => it != pair.room)
-  if holder is some(room) and not desk.current.pins.divided.has(pair.chamber) {
+  pins = desk.current.pins
+
+  // In a divided chamber only pinned rooms stay, so one that was just matched is asked about too.
+  if holder is some(room) and not (pins.divided.has(pair.chamber) and pins.partners.has(room)) {
     @clash = Clash { pair, holder: room, edition: desk.edition }
   } else {
     desk.change(it => it.pin(pair))
