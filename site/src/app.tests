@@ -17,3 +17,8 @@ test "on a phone nothing is cut off, and a room's panel comes up in sight" {
   expect not tab.overflows_horizontally(css("html"))
   expect tab.bounding_box(css(".side-panel")).y < 600.0
 }
+
+test "clicking and typing at random never breaks the page" {
+  set_time_limit(240s)
+  open_tab("/").run_random_steps(150)
+}
