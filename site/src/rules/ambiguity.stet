@@ -19,7 +19,10 @@ pub fn open_options(evidence: Evidence, paired: [Pair]) -> List<Pair> {
 }
 
 // The candidates, grouped by each of the two spaces that they would use.
-type Choices { by_room: Map<Id, List<Candidate>> = Map(), by_chamber: Map<Id, List<Candidate>> = Map() }
+type Choices {
+  by_room: Map<Id, List<Candidate>> = Map(),
+  by_chamber: Map<Id, List<Candidate>> = Map(),
+}
 
 // Returns the candidates that use this one's space on the given side.
 fn Choices.sharing(self, side: Side, candidate: Candidate) -> [Candidate] {

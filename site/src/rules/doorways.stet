@@ -76,9 +76,18 @@ fn contradicted(survey: Survey, pairing: Pairing, side: Side) -> List<Door> {
 
 pub fn check_doorways(survey: Survey, matching: Matching, side: Side) -> List<Checked> {
   // Every doorway that contradicts a pairing is listed as doing so, and no other is.
-  spec wrong = contradicted(survey, matching.pairing, side)
-  claim every door in survey.account(side).doors {
-    result.has(Checked { door, verdict: :contradicts }) == wrong.has(door)
+  spec in_notes = contradicted_in_notes(survey, matching.pairing)
+  spec in_scan = contradicted_in_scan(survey, matching.pairing)
+  claim every door in survey.notes.doors {
+    if side == :notes {
+      result.has(Checked { door, verdict: :contradicts }) == in_notes.has(door)
+    }
+  }
+
+  claim every door in survey.scan.doors {
+    if side == :scan {
+      result.has(Checked { door, verdict: :contradicts }) == in_scan.has(door)
+    }
   }
 
   contradictions = contradicted(survey, matching.pairing, side)

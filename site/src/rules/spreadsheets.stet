@@ -5,9 +5,9 @@ import ./matching { Matching }
 import ./survey { Survey }
 
 pub table Report | label: Str {
-  concordance | "Concordance"
-  finds | "Finds"
-  doorways | "Doorways"
+  concordance    | "Concordance"
+  finds          | "Finds"
+  doorways       | "Doorways"
 }
 
 // Without this mark, Excel doesn't read the file as UTF-8.
@@ -17,9 +17,19 @@ pub fn Report.as_csv(self, survey: Survey, matching: Matching) -> Text {
   var out = csv.Writer.for_people(',', List.filled(7, csv.ColumnFormat.words))
   match self {
     :concordance => {
-      out.write_row(["Old room", "Scanned chamber", "Status", "As noted", "Converted", "As scanned", "Finds"])
+      out.write_row([
+        "Old room", "Scanned chamber", "Status", "As noted", "Converted", "As scanned", "Finds",
+      ])
       for row in room_rows(survey, matching) {
-        out.write_row([row.room, row.chamber, row.status.label, row.old_size, row.converted_size, row.scanned_size, row.finds])
+        out.write_row([
+          row.room,
+          row.chamber,
+          row.status.label,
+          row.old_size,
+          row.converted_size,
+          row.scanned_size,
+          row.finds,
+        ])
       }
     }
     :finds => {
@@ -31,7 +41,12 @@ pub fn Report.as_csv(self, survey: Survey, matching: Matching) -> Text {
     :doorways => {
       out.write_row(["Doorway", "Recorded in", "In the other account", "Verdict"])
       for row in door_rows(survey, matching) {
-        out.write_row([row.doorway, row.side.title, row.elsewhere, verdict_text(row.verdict, row.side)])
+        out.write_row([
+          row.doorway,
+          row.side.title,
+          row.elsewhere,
+          verdict_text(row.verdict, row.side),
+        ])
       }
     }
   }

@@ -25,7 +25,9 @@ pub fn Survey.account(self, side: Side) -> edit Account {
 }
 
 // Replaces the find that has this id, or adds one if the id is none.
-pub fn Survey.put_find(edit self, id: Id?, find: Find) { @finds[id else first_unused(@finds)] = find }
+pub fn Survey.put_find(edit self, id: Id?, find: Find) {
+  @finds[id else first_unused(@finds)] = find
+}
 
 pub fn Survey.find_numbered(self, number: Str) -> Id? {
   @finds.keys().first_where(id => @finds.get(id)?.number == number)

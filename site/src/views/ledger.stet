@@ -4,13 +4,13 @@ import ./records { SpaceTable }
 import ./results { DoorTable, FindTable, RoomTable }
 import ./unit_chart { UnitChart }
 
-pub table Sheet   | label: Str {
-  concordance | "Concordance"
-  finds       | "Finds"
-  doorways    | "Doorways"
-  unit | "Old unit"
-  notes | "Old rooms"
-  scan | "Scanned chambers"
+pub table Sheet | label: Str {
+  concordance   | "Concordance"
+  finds         | "Finds"
+  doorways      | "Doorways"
+  unit          | "Old unit"
+  notes         | "Old rooms"
+  scan          | "Scanned chambers"
 }
 
 var sheet = Sheet.concordance

@@ -12,7 +12,12 @@ pub view Masthead() {
       </p>
     </hgroup>
     <div class="row end commands">
-      <input class="tomb-name" aria-label="Name of the tomb" value={desk.current.title} on.change={if not value.is_blank() { desk.change(it => it.title = value.trim()) }}/>
+      <input
+        class="tomb-name"
+        aria-label="Name of the tomb"
+        value={desk.current.title}
+        on.change={if not value.is_blank() { desk.change(it => it.title = value.trim()) }}
+      />
       <button
         class="ghost icon"
         aria-label="Undo"
@@ -35,6 +40,8 @@ pub view Masthead() {
     </div>
   </header>
   if desk.is_unreadable {
-    <p class="alert warning" role="alert">"The survey saved in this browser couldn’t be read, so this is the example."</p>
+    <p class="alert warning" role="alert">
+      "The survey saved in this browser couldn’t be read, so this is the example."
+    </p>
   }
 }

@@ -1,7 +1,7 @@
 // An account's rooms or chambers, as they were entered.
-import extra/data_table { DataTable, column }
 import fields
 import icons { Icon }
+import extra/data_table { DataTable, column }
 import ../desk { Spot }
 import ../rules/account { Account, Id }
 import ../rules/pairing { Side }
@@ -31,17 +31,31 @@ pub view SpaceTable(side: Side) {
     column("note", "Notes", cell_class: "wrap"),
     data_table.actions_column("Actions"),
   ]
-  live table = data_table.table(space_rows(desk.current.account(side), side), row => "{row.id}", @columns, is_paged: false)
+  live table = data_table.table(
+    space_rows(desk.current.account(side), side),
+    row => "{row.id}",
+    @columns,
+    is_paged: false,
+  )
 
-  <DataTable table={@table} label="Entered {side.noun}s" empty="No {side.noun}s yet. Begin with the entrance.">
+  <DataTable
+    table={@table}
+    label="Entered {side.noun}s"
+    empty="No {side.noun}s yet. Begin with the entrance."
+  >
     view buttons() {
       <PasteButton target={:spaces(side)}/>
-      <button class="primary" on.click={space_form.open(side, none)}><Icon name={icons.plus}/>"Add a {side.noun}"</button>
+      <button class="primary" on.click={space_form.open(side, none)}>
+        <Icon name={icons.plus}/>"Add a {side.noun}"
+      </button>
     }
     view cell(row, field) {
       match field {
         "name" => <SpaceLink spot={Spot { side, id: row.id }}/>
-        "actions" => <EditButton aria-label="Edit {row.name}" on.click={space_form.open(side, row.id)}/>
+        "actions" => <EditButton
+          aria-label="Edit {row.name}"
+          on.click={space_form.open(side, row.id)}
+        />
         else => "{@table.cell_text(row, field)}"
       }
     }
