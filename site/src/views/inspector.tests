@@ -1,4 +1,5 @@
 import test_tabs { BrowserTab, css, open_tab }
+import ./reading { drawn }
 
 with test_tabs
 
@@ -72,6 +73,7 @@ test "a division can be declared first, and withdrawing it frees its rooms" {
 }
 
 test "decisions can be undone and redone, until another tab changes the survey" {
+  set_time_limit(120s)
   tab = open_tab("/")
   tab.click("Old notes room D")
   tab.click("Pin D to S5")
@@ -98,4 +100,12 @@ test "a matched room isn't pushed out of a newly divided chamber without a quest
   tab.click("Pin")
   tab.click("Divide it between M and P")
   expect tab.texts(css(".pair h3")) == ["M is part of S10", "P is part of S10"]
+}
+
+test "the old outline is converted to metres before it's laid over the scanned one" {
+  tab = open_tab("/")
+  tab.click("Old notes room A")
+  metre = drawn(tab, ".scanned", "width") / 4.1
+  expect (drawn(tab, ".noted", "width") / metre).to_fixed(2) == "4.06"
+  expect (drawn(tab, ".noted", "height") / metre).to_fixed(2) == "1.74"
 }

@@ -1,4 +1,5 @@
 import test_tabs { css, open_tab }
+import ./reading { drawn }
 
 with test_tabs
 
@@ -28,4 +29,18 @@ test "choosing a room lights up all that it could be, and choosing it again lets
   expect tab.texts(css(".counterpart .name")) == ["L"]
   tab.click("Scan chamber S8")
   expect tab.count(css(".counterpart")) == 0
+}
+
+test "chambers are drawn to one scale, and the breach runs from wall to wall" {
+  tab = open_tab("/")
+  above = `[aria-label="Scan chamber S8"] rect`
+  below = `[aria-label="Scan chamber S11"] rect`
+  metre = drawn(tab, above, "width") / 3.52
+  expect drawn(tab, above, "height").is_near(5.16 * metre, 0.001)
+  expect drawn(tab, below, "width").is_near(4.01 * metre, 0.001)
+
+  breach = ".doorway[data-tone=contradicts]"
+  expect drawn(tab, breach, "y1").is_near(drawn(tab, above, "y") + 5.16 * metre, 0.001)
+  expect drawn(tab, breach, "y2").is_near(drawn(tab, below, "y"), 0.001)
+  expect drawn(tab, breach, "x1") == drawn(tab, breach, "x2")
 }

@@ -15,3 +15,8 @@ pub fn rows(tab: BrowserTab) -> List<Text> {
     .chunks(width)
     .map(cells => cells.join("|"))
 }
+
+// Reads a number from a drawing, such as a rectangle's width.
+pub fn drawn(tab: BrowserTab, selector: Str, attribute: Str) -> F64 {
+  tab.attribute(css(selector), attribute)?.to_float() else panic("{selector} has no {attribute}")
+}

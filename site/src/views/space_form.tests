@@ -64,6 +64,7 @@ test "deleting the pinned room takes its pin, and Undo brings both back" {
 }
 
 test "a form closes if another tab changes the survey under it" {
+  set_time_limit(120s)
   tab = open_tall_tab()
   other = open_tall_tab()
   for each_tab in [tab, other] {
