@@ -22,3 +22,27 @@ test "clicking and typing at random never breaks the page" {
   set_time_limit(240s)
   open_tab("/").run_random_steps(150)
 }
+
+test "a tomb can be entered from nothing, and matched from one pin" {
+  set_time_limit(120s)
+  tab = open_tab("/")
+  tab.click("Start over")
+  tab.click("With an empty survey")
+  for (noun, unit, name, length, width, doorway) in [
+    ("room", "old units", "I", "10", "5", "II"),
+    ("room", "old units", "II", "20", "30", "I"),
+    ("chamber", "metres", "Hall", "9.15", "6.1", "Porch"),
+    ("chamber", "metres", "Porch", "3.05", "1.52", "Hall"),
+  ] {
+    tab.click("Add a {noun} to the plan")
+    tab.type("Name", name)
+    tab.type("Length in {unit}", length)
+    tab.type("Width in {unit}", width)
+    tab.type("Doorways to", doorway)
+    tab.click("Save")
+  }
+
+  tab.click("Pin II to Hall")
+  expect tab.texts(css("#unit-figure dd")) == ["0.305 m", "Close to the English foot"]
+  expect tab.is_visible("2 of 2") and tab.is_visible("Every old room has its chamber.")
+}

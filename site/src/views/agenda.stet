@@ -33,7 +33,8 @@ fn spaces_with(side: Side, status: Status) -> List<Id> {
 view FirstPin() {
   <h2>"Pin a first pair"</h2>
   if Side.all.any(side => desk.current.account(side).spaces.size == 0) {
-    <p>"First enter the old rooms and the scanned chambers, in the tables below."</p>
+    <p>"First enter the old rooms and the scanned chambers, with each plan’s Add button."</p>
+    <p>"If they’re in a spreadsheet, paste them into the tables below."</p>
     return
   }
   <p>

@@ -23,6 +23,7 @@
 
 figcaption { display: flex; flex-wrap: wrap; align-items: baseline; gap: 0 0.6rem; padding: 0.6rem 1rem 0 }
 figcaption h2 { color: inherit; font-size: 1.15rem }
+figcaption button { margin-inline: auto -0.5rem; align-self: center; color: inherit }
 figcaption span { font-size: 0.78rem; opacity: 0.8 }
 
 /* The padding keeps the rooms clear of the zoom buttons. */

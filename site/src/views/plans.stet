@@ -1,4 +1,5 @@
 // The two plans, side by side.
+import icons { Icon }
 import extra/zoomable { Zoomable }
 import ../desk { Spot }
 import ../drawing/geometry { Outline }
@@ -7,6 +8,7 @@ import ../rules/doorways { Checked }
 import ../rules/matching { Status }
 import ../rules/pairing { Side }
 import ./replay { Replay, is_waiting }
+import ./space_form
 
 pub view Plans() {
   <section class="plans" aria-label="Plans">
@@ -32,9 +34,14 @@ view Plan(side: Side) {
   <figure class="plan {side.name}">
     <figcaption>
       <h2>{side.title}</h2>
-      <span>
-        "{@sketch.outlines.size.with_noun(side.noun, "{side.noun}s")}, sketched from their doorways"
-      </span>
+      <span>"{@sketch.outlines.size.with_noun(side.noun, "{side.noun}s")}, as a sketch"</span>
+      <button
+        class="ghost small"
+        aria-label="Add a {side.noun} to the plan"
+        on.click={space_form.open(side, none)}
+      >
+        <Icon name={icons.plus}/>"Add"
+      </button>
     </figcaption>
     <Zoomable label="{side.title} plan">
       <svg
