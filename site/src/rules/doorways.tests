@@ -49,3 +49,13 @@ test "nothing is called missing before the first pin" {
   survey.clear_decisions()
   expect judged(survey, :undecided) == "A-B S1-S2"
 }
+
+// The two accounts have the same doorways, but B's length was miscopied.
+const miscopied_notes = "A=4x2 B=6x2 C=8x7 D=3x2 A-B B-C C-D"
+const true_scan = "S1=4x2 S2=9x2 S3=8x7 S4=3x2 S1-S2 S2-S3 S3-S4"
+
+test "no doorway is missing where the matching stops and both accounts go on" {
+  survey = tomb(miscopied_notes, true_scan)
+  expect judged(survey, :missing) == ""
+  expect judged(survey, :undecided) == "A-B B-C C-D S1-S2 S2-S3 S3-S4"
+}
