@@ -1,6 +1,8 @@
+import ./account { Floor, Id, Space }
 import ./example { example_survey }
 import ./matching { reconcile }
-import ./tombs { pair, tomb }
+import ./pairing { Pair }
+import ./tombs { Cell, pair, plan_words, tomb }
 
 fn judged(survey: Survey, verdict: Verdict) -> Text {
   matching = reconcile(survey)
@@ -58,4 +60,118 @@ test "no doorway is missing where the matching stops and both accounts go on" {
   survey = tomb(miscopied_notes, true_scan)
   expect judged(survey, :missing) == ""
   expect judged(survey, :undecided) == "A-B B-C C-D S1-S2 S2-S3 S3-S4"
+}
+
+// In these generated tombs, a room's true chamber is the one with the same id.
+test "miscopied sizes lose no doorway, unless they mislead the matching" (
+  cells: List<Cell>,
+  miscopied: List<u8>,
+) {
+  plan = plan_words(cells).join(" ")
+  var survey = tomb(plan, plan)
+  for choice in miscopied {
+    room = Int(choice) % survey.notes.spaces.size
+    survey.notes.put(room, Space { name: "R{room}", floor: Floor { length: 90, width: 10 } })
+  }
+
+  matching = reconcile(survey)
+  is_misled = Side.all.any(side => survey.account(side).spaces.any((id, _) => {
+    matching.status(side, id) != :unmatched and not matching.counterparts(side, id).has(id)
+  }))
+
+  if not is_misled { expect judged(survey, :missing) == "" }
+}
+
+test "all of a wing is missing when the other account has no way into it" (
+  cells: List<Cell>,
+  cut: u8,
+  side: Side,
+) {
+  whole = plan_words(cells).join(" ")
+  front = plan_words(cells[..Int(cut) % (cells.size + 1)]).join(" ")
+  var survey = if side == :notes { tomb(whole, front) } else { tomb(front, whole) }
+  in_both = survey.account(side.other()).spaces.size
+  for id in 0..in_both { survey.pin(Pair { room: id, chamber: id }) }
+  for checked in check_doorways(survey, reconcile(survey), side) {
+    expect checked.verdict == if checked.door.to < in_both { :agreed } else { :missing }
+  }
+}
+
+// A slow model of the verdicts, from the words of the rule.
+fn model_verdict(survey: Survey, matching: Matching, side: Side, a: Id, b: Id) -> Verdict {
+  other = survey.account(side.other())
+  (near, far) = (matching.counterparts(side, a), matching.counterparts(side, b))
+  is_in_other = near.any(here => far.any(there => other.has_door(here, there)))
+  match (matching.status(side, a), matching.status(side, b)) {
+    (:unmatched, :unmatched) => model_group(survey, matching, side, a)
+    (_, :unmatched) => model_way_in(survey, matching, side, a, b)
+    (:unmatched, _) => model_way_in(survey, matching, side, b, a)
+    (:ambiguous, _) | (_, :ambiguous) => if is_in_other { :undecided } else { :missing }
+    else => if near == far { :partition } else if is_in_other { :agreed } else { :contradicts }
+  }
+}
+
+fn model_way_in(survey: Survey, matching: Matching, side: Side, first: Id, second: Id) -> Verdict {
+  for counterpart in matching.counterparts(side, first) {
+    for next in survey.account(side.other()).neighbors(counterpart) {
+      is_ruled_out =
+        survey.ruled_out.any(it => it.on(side) == second and it.on(side.other()) == next)
+      if matching.status(side.other(), next) == :unmatched and not is_ruled_out {
+        return :undecided
+      }
+    }
+  }
+
+  :missing
+}
+
+fn model_group(survey: Survey, matching: Matching, side: Side, member: Id) -> Verdict {
+  var group: List<Id> = [member], ways_in = List<Verdict>(), visited = 0
+  while visited < group.size {
+    inside = group[visited]
+    visited += 1
+    for next in survey.account(side).neighbors(inside) {
+      if matching.status(side, next) != :unmatched {
+        ways_in.push(model_way_in(survey, matching, side, next, inside))
+      } else if not group.has(next) {
+        group.push(next)
+      }
+    }
+  }
+
+  if not ways_in.is_empty() and ways_in.all(it => it == :missing) { :missing } else { :undecided }
+}
+
+data Choice { room: u8, chamber: u8 }
+
+fn Choice.within(self, survey: Survey) -> Pair {
+  Pair {
+    room: Int(@room) % survey.notes.spaces.size,
+    chamber: Int(@chamber) % survey.scan.spaces.size,
+  }
+}
+
+test "every doorway gets the model's verdict, whatever has been decided" (
+  rooms: List<Cell>,
+  chambers: List<Cell>,
+  pinned: Choice?,
+  divided: Choice?,
+  ruled_out: List<Choice>,
+) {
+  var survey = tomb(plan_words(rooms).join(" "), plan_words(chambers).join(" "))
+  for choice in ruled_out { survey.rule_out(choice.within(survey)) }
+  survey.pin(Pair { room: 0, chamber: 0 })
+  if pinned is some(choice) { survey.pin(choice.within(survey)) }
+  if divided.map(it => it.within(survey)) is some(part) {
+    survey.declare_division(part.chamber, [part.room])
+  }
+
+  matching = reconcile(survey)
+  for side in Side.all {
+    expect check_doorways(survey, matching, side)
+      == survey.account(side).doors.map(door => Checked {
+        door,
+        verdict: model_verdict(survey, matching, side, door.from, door.to),
+      })
+  }
 }
