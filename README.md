@@ -33,9 +33,29 @@ A *room* is in the old notes, and a *chamber* is in the scan.
   its chamber. Otherwise the rooms are **ambiguous**, and so is what fits behind them.
 - The old unit is the median of what the paired chambers' floor areas give.
 - A doorway **contradicts** when both its ends are paired and the other account has no doorway there.
-  It's **not found** when it leads where nothing in the other account could.
 
-Those figures are this page's own choices, and haven't been tried on a real tomb.
+The owner has confirmed the 15% and the 3 points. None of the figures has been tried on a real tomb.
+
+### When a doorway is "Not found"
+
+The rule is alike for both accounts. A space's *counterparts* are those that it's paired with or, if
+it's ambiguous, could be.
+
+- A *way in* is a doorway from a paired or ambiguous space to one with no match. It's **undecided** if
+  a counterpart of the first has a doorway to a space with no match, of any size, that isn't ruled out
+  as the second's partner. Otherwise it's **not found**.
+- Spaces with no match that are joined by doorways form a group. The doorways inside it are not found
+  if it has at least one way in, and every way in is not found. Otherwise they're undecided.
+- A doorway from an ambiguous space to a paired or ambiguous one is undecided if the other account
+  joins a counterpart of each end. Otherwise it's not found.
+
+The rule has a limit: two different side rooms off one hall, one in each account, leave their doorways
+undecided until a researcher rules that pair out. To do that, pin one to the other in its panel, and
+then choose **Rule out**.
+
+**An open question:** should a doorway to an *ambiguous* space also leave a way in undecided? Today it
+doesn't. So if one of two twin rooms is miscopied, the other could be either chamber, and the miscopied
+room's doorway is not found, though both accounts have it. Pinning the other twin makes it undecided.
 
 ## The rules that it keeps
 
@@ -57,12 +77,19 @@ changes the answer, and faultless notes never lose a room's true chamber.
 divided chambers, that a doorway is judged a contradiction exactly when it is one
 (rules/doorways.stet). The other verdicts, and turning verdicts into rows, are only tested.
 
+**A doorway isn't called missing just because the matching stopped short of it, where the other account
+also goes on,** apart from the open question above. **A room or wing is still highlighted as missing
+when the other account has no way into it.** Both are tested on generated tombs, where every verdict is
+also compared with a slow model of the rule. All that's proved is that the search behind a way in
+reaches the end of its group (rules/unmatched.stet).
+
 The unit, the suggestions, the sketches, pasting, files, undo and all that's drawn are only tested.
 
 ## Limits
 
 - The plans are sketches from doorways. Which side a room is drawn on is never evidence.
-- Floors are rectangles, measured to two decimal places. Heights aren't compared.
+- Floors are rectangles, measured to two decimal places. Heights and compass directions aren't
+  compared.
 - A division is one chamber that was several old rooms. One old room can't be several chambers, so
   enter those as one chamber.
 - When another tab changes the survey, this one forgets its undo steps, and closes the form for any

@@ -7,7 +7,7 @@ test "the page opens on the example, with its figures" {
   expect tab.texts(css("#unit-figure dd")) == ["0.580 m", "Close to the dira baladi"]
   expect tab.texts(css("#room-figure dd")) == ["8 of 14", "2 ambiguous, 4 with no match"]
   expect tab.texts(css("#find-figure dd")) == ["5 of 12", "3 ambiguous, 4 unplaced"]
-  expect tab.texts(css("#door-figure dd")) == ["1", "8 more in one account only"]
+  expect tab.texts(css("#door-figure dd")) == ["1", "3 more in one account only"]
 }
 
 test "on a phone nothing is cut off, and a room's panel comes up in sight" {

@@ -11,13 +11,7 @@ import ./rules/survey { Find, Survey, read_survey }
 // A room or a chamber.
 pub data Spot { side: Side, id: Id }
 
-pub fn Spot.paired_with(self, other: Id) -> Pair {
-  if @side == :notes {
-    Pair { room: @id, chamber: other }
-  } else {
-    Pair { room: other, chamber: @id }
-  }
-}
+pub fn Spot.paired_with(self, other: Id) -> Pair { @side.pair(@id, other) }
 
 live saved = storage.slot(
   "survey",

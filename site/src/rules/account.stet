@@ -30,6 +30,10 @@ pub data Door { from: Id, to: Id }
 
 pub fn door_between(a: Id, b: Id) -> Door { Door { from: min(a, b), to: max(a, b) } }
 
+pub fn Door.other_end(self, end: Id) -> Id {
+  if end == @from { @to } else { @from }
+}
+
 pub type Account {
   pub readonly spaces: Map<Id, Space> = Map(),
   pub readonly doors: Set<Door> = Set(),

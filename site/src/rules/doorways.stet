@@ -3,6 +3,7 @@ import ./account { Door }
 import ./matching { Matching }
 import ./pairing { Pairing, Side }
 import ./survey { Survey }
+import ./unmatched { missing_past_matches }
 
 pub type Verdict =
   | contradicts  // Both ends are paired, and the other account has no doorway there.
@@ -91,12 +92,13 @@ pub fn check_doorways(survey: Survey, matching: Matching, side: Side) -> List<Ch
   }
 
   contradictions = contradicted(survey, matching.pairing, side)
+  lost = missing_past_matches(survey, matching, side)
   var checked = List<Checked>()
   for door in survey.account(side).doors {
     verdict = if contradictions.has(door) {
       Verdict.contradicts
     } else {
-      judge(survey, matching, side, door)
+      judge(survey, matching, side, door, lost)
     }
 
     checked.push(Checked { door, verdict })
@@ -105,12 +107,15 @@ pub fn check_doorways(survey: Survey, matching: Matching, side: Side) -> List<Ch
   checked
 }
 
-// Judges a doorway that contradicts no pairing.
-fn judge(survey: Survey, matching: Matching, side: Side, door: Door) -> Verdict {
-  if matching.pairing.partners.size == 0 { return :undecided }
-
+// Judges a doorway that contradicts no pairing. Of those that touch a space with no match, `lost`
+// has the ones that are missing.
+fn judge(survey: Survey, matching: Matching, side: Side, door: Door, lost: Set<Door>) -> Verdict {
   near = matching.counterparts(side, door.from)
   far = matching.counterparts(side, door.to)
+  if near.is_empty() or far.is_empty() {
+    return if lost.has(door) { :missing } else { :undecided }
+  }
+
   if [door.from, door.to].all(id => matching.status(side, id) is :pinned | :matched) {
     return if near == far { :partition } else { :agreed }
   }

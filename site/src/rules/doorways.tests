@@ -19,8 +19,8 @@ fn judged(survey: Survey, verdict: Verdict) -> Text {
 test "each doorway of the example gets its verdict" {
   survey = example_survey()
   expect judged(survey, :contradicts) == "S8-S11"
-  expect judged(survey, :missing) == "G-H H-J J-K M-P K-M S2-S13 S7-S9 S9-S12"
-  expect judged(survey, :undecided) == "C-D C-E S3-S4 S3-S5"
+  expect judged(survey, :missing) == "M-P K-M S2-S13"
+  expect judged(survey, :undecided) == "C-D C-E G-H H-J J-K S3-S4 S3-S5 S7-S9 S9-S12"
   expect judged(survey, :agreed)
     == "A-B B-C C-F F-G G-L G-M M-N S1-S2 S2-S3 S3-S6 S6-S7 S7-S8 S7-S10 S10-S11"
 }
@@ -60,6 +60,63 @@ test "no doorway is missing where the matching stops and both accounts go on" {
   survey = tomb(miscopied_notes, true_scan)
   expect judged(survey, :missing) == ""
   expect judged(survey, :undecided) == "A-B B-C C-D S1-S2 S2-S3 S3-S4"
+}
+
+test "pinning the miscopied room finds every doorway, and ruling it out loses them all" {
+  var survey = tomb(miscopied_notes, true_scan)
+  survey.pin(pair(survey, "B", "S2"))
+  pairing = reconcile(survey).pairing
+  expect pairing.has(pair(survey, "C", "S3")) and pairing.has(pair(survey, "D", "S4"))
+  expect judged(survey, :agreed) == "A-B B-C C-D S1-S2 S2-S3 S3-S4"
+
+  survey.rule_out(pair(survey, "B", "S2"))
+  expect judged(survey, :missing) == "A-B B-C C-D S1-S2 S2-S3 S3-S4"
+}
+
+test "a wing is missing from whichever account stops at the entrance" {
+  expect judged(tomb(miscopied_notes, "S1=4x2"), :missing) == "A-B B-C C-D"
+  expect judged(tomb("A=4x2", true_scan), :missing) == "S1-S2 S2-S3 S3-S4"
+}
+
+test "a group with no way in is undecided" {
+  survey = tomb(miscopied_notes.replace(" A-B", ""), true_scan.replace(" S1-S2", ""))
+  expect judged(survey, :undecided) == "B-C C-D S2-S3 S3-S4"
+}
+
+test "a way in from a twin is undecided if anything that the twin could be goes on" {
+  survey = tomb(
+    "A=4x2 B=4x4 C=4x4 D=3x2 E=3x2 A-B A-C B-D C-E",
+    "S1=4x2 S2=4x4 S3=4x4 S4=5x2 S5=5x2 S1-S2 S1-S3 S2-S4 S3-S5",
+  )
+  matching = reconcile(survey)
+  expect survey.notes.spaces.map((id, _) => matching.status(:notes, id))
+    == [:pinned, :ambiguous, :ambiguous, :unmatched, :unmatched]
+  expect judged(survey, :undecided) == "A-B A-C B-D C-E S1-S2 S1-S3 S2-S4 S3-S5"
+}
+
+test "unlike side rooms are undecided until each pair of them is ruled out" {
+  var survey = tomb("A=4x2 B=3x3 A-B", "S1=4x2 S2=9x1 S3=7x7 S1-S2 S1-S3")
+  expect judged(survey, :missing) == ""
+  survey.rule_out(pair(survey, "B", "S3"))
+  expect judged(survey, :missing) == "S1-S3"
+  survey.rule_out(pair(survey, "B", "S2"))
+  expect judged(survey, :missing) == "A-B S1-S2 S1-S3"
+}
+
+test "any part of a divided chamber may be the one that goes on" {
+  var survey =
+    tomb("A=4x2 B=3x3 C=3x3 D=1x1 A-B B-C {each("B", "C")}-D", "S1=4x2 S2=6x3 S3=9x1 S1-S2 S2-S3")
+  store = pair(survey, "B", "S2")
+  survey.declare_division(store.chamber, [store.room, pair(survey, "C", "S2").room])
+  expect judged(survey, :undecided).ends_with("-D S2-S3") and judged(survey, :missing) == ""
+}
+
+// README.md has this as an open question.
+test "a miscopied twin's way in is missing until the other twin is settled" {
+  var survey = tomb("A=4x2 B=4x4 C=9x4 A-B A-C", "S1=4x2 S2=4x4 S3=4x4 S1-S2 S1-S3")
+  expect judged(survey, :missing) == "A-C"
+  survey.pin(pair(survey, "B", "S2"))
+  expect judged(survey, :undecided) == "A-C S1-S3"
 }
 
 // In these generated tombs, a room's true chamber is the one with the same id.

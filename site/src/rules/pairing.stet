@@ -14,6 +14,15 @@ pub fn Side.other(self) -> Side {
   if self == :notes { :scan } else { :notes }
 }
 
+// Pairs a space on this side with one on the other.
+pub fn Side.pair(self, own: Id, other: Id) -> Pair {
+  if self == :notes {
+    Pair { room: own, chamber: other }
+  } else {
+    Pair { room: other, chamber: own }
+  }
+}
+
 pub fn Pair.on(self, side: Side) -> Id {
   if side == :notes { @room } else { @chamber }
 }

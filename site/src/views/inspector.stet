@@ -122,7 +122,7 @@ view Doorways(spot: Spot) {
   <h3>"Its doorways"</h3>
   <ul class="exits">
     for checked in own {
-      far_end = if checked.door.from == spot.id { checked.door.to } else { checked.door.from }
+      far_end = checked.door.other_end(spot.id)
       <li>
         "To {desk.current.account(spot.side).name(far_end)} "
         <span class="badge" data-tone={checked.verdict.name}>

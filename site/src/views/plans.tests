@@ -11,7 +11,8 @@ test "each plan colors its own rooms and doorways" {
   expect tab.texts(css(`[aria-label="Scan chamber S7"] text`)) == ["S7", "G"]
   expect tab.count(css(".notes .doorway")) == 14 and tab.count(css(".scan .doorway")) == 13
   expect tab.count(css(".scan .doorway[data-tone=contradicts]")) == 1
-  expect tab.count(css(".notes .doorway[data-tone=missing]")) == 5
+  expect tab.count(css(".notes .doorway[data-tone=missing]")) == 2
+  expect tab.count(css(".scan .doorway[data-tone=missing]")) == 1
   expect tab.texts(css(".scale-bar text")) == ["10 units ≈ 5.8 m", "5 m"]
 }
 
