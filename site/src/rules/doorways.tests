@@ -211,11 +211,16 @@ fn Choice.within(self, survey: Survey) -> Pair {
 test "every doorway gets the model's verdict, whatever has been decided" (
   rooms: List<Cell>,
   chambers: List<Cell>,
+  cut_off: Choice?,
   pinned: Choice?,
   divided: Choice?,
   ruled_out: List<Choice>,
 ) {
   var survey = tomb(plan_words(rooms).join(" "), plan_words(chambers).join(" "))
+  if cut_off.map(it => it.within(survey)) is some(spaces) {
+    for side in Side.all { survey.account(side).disconnect(spaces.on(side)) }
+  }
+
   for choice in ruled_out { survey.rule_out(choice.within(survey)) }
   survey.pin(Pair { room: 0, chamber: 0 })
   if pinned is some(choice) { survey.pin(choice.within(survey)) }
