@@ -1,12 +1,7 @@
 import test_tabs { BrowserTab, css, open_tab }
+import ./reading { downloaded }
 
 with test_tabs
-
-fn downloaded(tab: BrowserTab, item: Str) -> Text {
-  tab.click("Download")
-  tab.click(item)
-  (tab.downloads().last() else panic("nothing was downloaded")).body.utf8_lossy()
-}
 
 fn open(tab: BrowserTab, text: Str) {
   tab.add_file("tomb.json", "application/json", text.bytes)

@@ -20,3 +20,10 @@ pub fn rows(tab: BrowserTab) -> List<Text> {
 pub fn drawn(tab: BrowserTab, selector: Str, attribute: Str) -> F64 {
   tab.attribute(css(selector), attribute)?.to_float() else panic("{selector} has no {attribute}")
 }
+
+// Chooses an item of the Download menu, and returns its file.
+pub fn downloaded(tab: BrowserTab, item: Str) -> Text {
+  tab.click("Download")
+  tab.click(item)
+  (tab.downloads().last() else panic("nothing was downloaded")).body.utf8_lossy()
+}

@@ -1,0 +1,53 @@
+// The doorways' verdicts, everywhere that the page gives them.
+import json
+import test_tabs { BrowserTab, css }
+import ../rules/tombs { tomb }
+import ./reading { downloaded, open_tall_tab, rows }
+
+with test_tabs
+
+// The two accounts have the same doorways, but B's length was miscopied.
+fn open_miscopied_tomb() -> BrowserTab {
+  survey =
+    tomb("A=4x2 B=6x2 C=8x7 D=3x2 A-B B-C C-D", "S1=4x2 S2=9x2 S3=8x7 S4=3x2 S1-S2 S2-S3 S3-S4")
+  tab = open_tall_tab()
+  tab.store(:local, "survey", json.encode(survey))
+  tab.reload()
+  tab.click("Doorways")
+  tab.click("Old notes room B")
+  tab
+}
+
+test "doorways past a miscopied room are undecided all over the page" {
+  tab = open_miscopied_tomb()
+  expect tab.texts(css(".notes .room[data-tone=unmatched] .name")) == ["B", "C", "D"]
+  expect tab.texts(css("#door-figure dd")) == ["0", "0 more in one account only"]
+  expect tab.count(css(".doorway[data-tone=undecided]")) == 6
+  expect tab.count(css(".doorway[data-tone=missing]")) == 0
+  expect tab.texts(css(".exits li")) == ["To A Undecided", "To C Undecided"]
+
+  table = rows(tab)
+  expect table == [
+    "A – B|Old notes|S1 – no match|Undecided",
+    "B – C|Old notes|no match – no match|Undecided",
+    "C – D|Old notes|no match – no match|Undecided",
+    "S1 – S2|Scan|A – no match|Undecided",
+    "S2 – S3|Scan|no match – no match|Undecided",
+    "S3 – S4|Scan|no match – no match|Undecided",
+  ]
+  expect downloaded(tab, "Doorways as CSV").lines()[1..].map(it => it.replace(",", "|")) == table
+}
+
+test "a researcher settles those doorways by pinning the room, or by ruling that pair out" {
+  tab = open_miscopied_tomb()
+  tab.type("Pin by hand to", "S2 (9.00 × 2.00 m)")
+  tab.click("Pin")
+  expect tab.texts(css(".ledger td .badge")) == ["In both"; 6]
+
+  tab.click("Rule out B as S2")
+  verdicts = tab.texts(css(".ledger td .badge"))
+  expect verdicts[..3] == ["Not found in the scan"; 3]
+  expect verdicts[3..] == ["Not found in the notes"; 3]
+  expect tab.texts(css("#door-figure dd")) == ["0", "6 more in one account only"]
+  expect tab.count(css(".doorway[data-tone=missing]")) == 6
+}
