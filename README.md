@@ -78,10 +78,11 @@ divided chambers, that a doorway is judged a contradiction exactly when it is on
 (rules/doorways.stet). The other verdicts, and turning verdicts into rows, are only tested.
 
 **A doorway isn't called missing just because the matching stopped short of it, where the other account
-also goes on,** apart from the open question above. **A room or wing is still highlighted as missing
-when the other account has no way into it.** Both are tested on generated tombs, where every verdict is
-also compared with a slow model of the rule. All that's proved is that the search behind a way in
-reaches the end of its group (rules/unmatched.stet).
+also goes on.** This takes the matching as it stands, so it doesn't cover a wrong pair, or the twins of
+the open question above. **A room or wing is still highlighted as missing when the other account has no
+way into it.** Both are tested on generated tombs, where every verdict is also compared with a slow
+model of the rule. All that's proved is that the search behind a way in reaches the end of its group
+(rules/unmatched.stet).
 
 The unit, the suggestions, the sketches, pasting, files, undo and all that's drawn are only tested.
 
