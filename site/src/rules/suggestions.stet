@@ -2,7 +2,7 @@
 import ./account { Door, Id }
 import ./evidence { gap, size_gap, size_tolerance }
 import ./matching { Matching, reconcile }
-import ./pairing { Pair }
+import ./pairing { Pair, Side }
 import ./survey { Survey }
 
 // `area_gap` is in thousandths.
@@ -10,6 +10,13 @@ pub data Division { chamber: Id, rooms: List<Id>, area_gap: Int }
 
 // Looks for two adjoining rooms with no match, which together would fill a chamber that has none.
 pub fn likely_divisions(survey: Survey, matching: Matching) -> List<Division> {
+  // Declaring a division pins its rooms, which would quietly take back a ruling.
+  claim every offer in result {
+    every room in offer.rooms {
+      not survey.ruled_out.has(Pair { room, chamber: offer.chamber })
+    }
+  }
+
   free = survey.scan.spaces.keys().filter(id => matching.status(:scan, id) == :unmatched)
   var found = List<Division>()
   for door in survey.notes.doors {
@@ -21,7 +28,15 @@ pub fn likely_divisions(survey: Survey, matching: Matching) -> List<Division> {
 }
 
 fn division(survey: Survey, matching: Matching, partition: Door, chamber: Id) -> Division? {
+  claim if result is some(offer) {
+    every room in offer.rooms {
+      not survey.ruled_out.has(Pair { room, chamber: offer.chamber })
+    }
+  }
+
   rooms: List<Id> = [partition.from, partition.to]
+  if rooms.any(room => survey.ruled_out.has(Pair { room, chamber })) { return none }
+
   unit = try matching.unit
   old_area =
     (try survey.notes.floor(partition.from)).area() + (try survey.notes.floor(partition.to)).area()
@@ -42,6 +57,8 @@ pub data Opening { key pair: Pair, paired: Int }
 // Tries the three largest rooms, which are the hardest to mistake, in each chamber of their shape.
 // Returns up to three of the pins that spread, best first.
 pub fn likely_openings(survey: Survey) -> List<Opening> {
+  claim every offer in result { not survey.ruled_out.has(offer.pair) }
+
   var rooms = survey.notes.spaces.keys()
   rooms.sort_by(id => survey.notes.floor(id).map(it => -it.length.units * it.width.units) else 0)
   rooms.truncate(3)
@@ -60,6 +77,18 @@ fn opening(survey: Survey, pair: Pair) -> Opening? {
   trial.pin(pair)
   paired = reconcile(trial).pairing.partners.size
   if paired > 1 { Opening { pair, paired } } else { none }
+}
+
+// Returns the spaces in the other account that a researcher can pin this one to by hand.
+pub fn pinnable(survey: Survey, side: Side, id: Id) -> List<Id> {
+  claim every other: Id {
+    result.has(other)
+      == (survey.account(side.other()).spaces.has(other)
+        and not survey.ruled_out.has(side.pair(id, other)))
+  }
+
+  others = survey.account(side.other()).spaces.keys()
+  others.filter(other => not survey.ruled_out.has(side.pair(id, other)))
 }
 
 // Returns the pins whose floors are further apart than the page itself would ever pair.

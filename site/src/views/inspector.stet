@@ -3,6 +3,7 @@ import icons { Icon }
 import ../desk { Spot }
 import ../rules/account { Id }
 import ../rules/concordance { verdict_text }
+import ../rules/suggestions { pinnable }
 import ../rules/wording { converted_text, floor_text, names }
 import ./pair_slip { PairSlip }
 import ./pinning
@@ -80,7 +81,7 @@ view RuledOut(spot: Spot) {
 
 view PinByHand(spot: Spot) {
   var choice: Id? = none
-  live others = desk.current.account(spot.side.other()).spaces
+  live others = pinnable(desk.current, spot.side, spot.id)
   live can_pin = @choice is some(id) and @others.has(id)
 
   fn submit() {
@@ -90,7 +91,8 @@ view PinByHand(spot: Spot) {
   <form class="by-hand" on.submit={submit()}>
     <select aria-label="Pin by hand to" value={edit @choice}>
       <option value="">"Pin to any {spot.side.other().noun}…"</option>
-      for id, space in @others key id {
+      for id in @others {
+        space = desk.current.account(spot.side.other()).spaces.get(id) else continue
         <option value="{id}">"{space.name} ({floor_text(space.floor, spot.side.other())})"</option>
       }
     </select>

@@ -47,6 +47,19 @@ test "a match can be ruled out and allowed again" {
   expect tab.texts(css(".pair h3")) == ["L is S8"]
 }
 
+test "a pair that's ruled out can't be pinned by hand until it's allowed again" {
+  tab = open_tab("/")
+  tab.click("Old notes room L")
+  tab.click("Rule out L as S8")
+  (space, other, offered) = each(("Old notes room L", "S8", 12), ("Scan chamber S8", "L", 13))
+  tab.press("escape")
+  tab.click(space)
+  choices = tab.texts(css(".by-hand option"))[1..]
+  expect choices.size == offered and not choices.any(it => it.starts_with("{other} "))
+  tab.click("Allow {other} again")
+  expect tab.texts(css(".by-hand option")).any(it => it.starts_with("{other} "))
+}
+
 test "a second room gets a chamber only by replacing the first, or by a division" {
   set_time_limit(120s)
   tab = open_tab("/")
