@@ -128,7 +128,10 @@ test "miscopied sizes lose no doorway, unless they mislead the matching" (
   var survey = tomb(plan, plan)
   for choice in miscopied {
     room = Int(choice) % survey.notes.spaces.size
-    survey.notes.put(room, Space { name: "R{room}", floor: Floor { length: 90, width: 10 } })
+    survey.put_space(:notes, room, Space {
+      name: "R{room}",
+      floor: Floor { length: 90, width: 10 },
+    })
   }
 
   matching = reconcile(survey)
@@ -218,7 +221,7 @@ test "every doorway gets the model's verdict, whatever has been decided" (
 ) {
   var survey = tomb(plan_words(rooms).join(" "), plan_words(chambers).join(" "))
   if cut_off.map(it => it.within(survey)) is some(spaces) {
-    for side in Side.all { survey.account(side).disconnect(spaces.on(side)) }
+    for side in Side.all { survey.disconnect(side, spaces.on(side)) }
   }
 
   for choice in ruled_out { survey.rule_out(choice.within(survey)) }

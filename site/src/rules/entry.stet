@@ -1,6 +1,8 @@
 // Checks a room or a chamber that someone has typed, and records it.
 import unicode
 import ./account { Account, Direction, Floor, Id, Measure, Space }
+import ./pairing { Side }
+import ./survey { Survey }
 
 // `neighbors` has the names of the spaces that its doorways lead to.
 pub data Entry {
@@ -49,19 +51,20 @@ pub fn Entry.checked_space(self) -> Space {
 }
 
 // Replaces the space that has this id, or adds one if the id is none.
-pub fn record(edit target: Account, existing: Id?, entry: Entry) {
-  claim if fails { identical(target, old target) }
+pub fn record(edit survey: Survey, side: Side, existing: Id?, entry: Entry) {
+  claim if fails { identical(survey, old survey) }
 
   space = entry.checked_space()
+  target = survey.account(side)
   holder = target.named(space.name)
   if holder is some(other) and other != existing {
     if existing is not none or not is_only_named(target, other) { fail Mistake.name_taken }
   }
 
   id = existing else holder else target.unused_id()
-  target.put(id, space)
-  if existing is not none { target.disconnect(id) }
-  connect_by_name(edit target, id, entry.neighbors)
+  survey.put_space(side, id, space)
+  if existing is not none { survey.disconnect(side, id) }
+  connect_by_name(edit survey, side, id, entry.neighbors)
 }
 
 // Such a space was made by naming it as a neighbor. Adding it fills it in, and keeps its doorways.
@@ -70,10 +73,14 @@ fn is_only_named(source: Account, id: Id) -> Bool {
 }
 
 // A name that's new becomes an unmeasured space, so that a tomb can be entered in any order.
-pub fn connect_by_name(edit target: Account, id: Id, neighbors: [Text]) {
+pub fn connect_by_name(edit survey: Survey, side: Side, id: Id, neighbors: [Text]) {
   for name in neighbors {
-    neighbor = target.named(name) else target.unused_id()
-    if not target.spaces.has(neighbor) { target.put(neighbor, Space { name: unicode.trim(name) }) }
-    target.connect(id, neighbor)
+    known = survey.account(side).named(name)
+    neighbor = known else survey.account(side).unused_id()
+    if known is none {
+      survey.put_space(side, neighbor, Space { name: unicode.trim(name) })
+    }
+
+    survey.connect(side, id, neighbor)
   }
 }

@@ -4,7 +4,8 @@ import ./pairing { Pair }
 import ./survey { Find, Survey }
 
 pub fn example_survey() -> Survey {
-  var survey = Survey { title: "Tomb of Paneferu (invented)", notes: notes(), scan: scan() }
+  var survey = Survey(notes: notes(), scan: scan())
+  survey.title = "Tomb of Paneferu (invented)"
   for (number, description, room) in finds {
     survey.put_find(none, Find { number, description, room: id_of(survey.notes, room) })
   }

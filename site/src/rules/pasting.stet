@@ -1,7 +1,7 @@
 // Reads rows that were copied from a spreadsheet, or typed with commas between the cells.
 import csv
 import unicode
-import ./account { Account, Hundredths, Measure }
+import ./account { Hundredths, Measure }
 import ./entry { Entry, connect_by_name }
 import ./pairing { Side }
 import ./survey { Find, Survey }
@@ -27,7 +27,7 @@ pub fn Target.headings(self) -> List<Text> {
 pub fn with_pasted(take survey: Survey, target: Target, text: Str) -> Survey {
   for row in read_rows(text, target.headings()) {
     match target {
-      :spaces(side) => add_space(edit survey.account(side), row)
+      :spaces(side) => add_space(edit survey, side, row)
       :finds => add_find(edit survey, row)
     }
   }
@@ -72,7 +72,7 @@ fn Row.measure(self, column: Int) -> Measure? {
   Measure.of(Hundredths.units(hundredths)) else fail not_a_length
 }
 
-fn add_space(edit target: Account, row: Row) {
+fn add_space(edit survey: Survey, side: Side, row: Row) {
   doorways = row.cell(3).replace(",", ";")
   neighbors = doorways.split(';').list().filter(name => not name.is_blank()).map(name => "{name}")
   typed = Entry {
@@ -85,6 +85,7 @@ fn add_space(edit target: Account, row: Row) {
 
   var space = typed.checked_space() catch mistake { fail row.mistake(mistake.message) }
 
+  target = survey.account(side)
   id = target.named(space.name) else target.unused_id()
   if target.spaces.get(id) is some(known) {
     space.direction = known.direction
@@ -92,8 +93,8 @@ fn add_space(edit target: Account, row: Row) {
     if space.note.is_empty() { space.note = known.note }
   }
 
-  target.put(id, space)
-  connect_by_name(edit target, id, typed.neighbors)
+  survey.put_space(side, id, space)
+  connect_by_name(edit survey, side, id, typed.neighbors)
 }
 
 fn add_find(edit survey: Survey, row: Row) {

@@ -1,3 +1,4 @@
+import ./account { Account }
 import ./example { example_survey }
 import ./tombs
 

@@ -17,10 +17,42 @@ test "deleting a room keeps its finds, with no room" {
   expect survey.finds.size == 12 and survey.scan == example_survey().scan
 }
 
-test "a file that names a missing room, or isn't a survey, is refused" {
+// This is written as a survey is, but has no claims to keep.
+data Unchecked is Json {
+  notes: Account,
+  scan: Account,
+  finds: Map<Id, Find>,
+  pins: Pairing,
+  ruled_out: Set<Pair>,
+}
+
+// A is pinned to S1, D has finds, S9 is divided, and B is ruled out as S13.
+fn example_file() -> Unchecked {
   var survey = example_survey()
-  survey.notes.remove(id_of(survey.notes, each("A", "D")))
-  expect read_survey(json.encode(survey)) is none
+  survey.declare_division(id_of(survey.scan, "S9"), [])
+  survey.rule_out(pair(survey, "B", "S13"))
+  Unchecked {
+    notes: survey.notes,
+    scan: survey.scan,
+    finds: survey.finds,
+    pins: survey.pins,
+    ruled_out: survey.ruled_out,
+  }
+}
+
+test "a file that names a missing room or chamber is refused" {
+  var file = example_file()
+  expect read_survey(json.encode(file)) is not none
+  name = each("A", "B", "D", "S1", "S9", "S13")
+  edit account = if name.starts_with("S") { file.scan } else { file.notes }
+  account.remove(id_of(account, name))
+  expect read_survey(json.encode(file)) is none
+}
+
+test "a file that rules out its own pin, or isn't a survey, is refused" {
+  var file = example_file()
+  file.ruled_out.add(Pair { room: 0, chamber: 0 })
+  expect read_survey(json.encode(file)) is none
   expect read_survey("\{}") is none
 }
 

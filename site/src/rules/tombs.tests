@@ -23,7 +23,7 @@ fn measure(text: Str) -> Measure {
 
 // The first room is pinned to the first chamber.
 pub fn tomb(notes: Str, scan: Str) -> Survey {
-  var survey = Survey { notes: account(notes), scan: account(scan) }
+  var survey = Survey(notes: account(notes), scan: account(scan))
   survey.pin(Pair { room: 0, chamber: 0 })
   survey
 }

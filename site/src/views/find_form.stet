@@ -38,8 +38,8 @@ view FindForm(title: Str, id: Id?) {
     }
   }
 
-  fn delete() {
-    desk.change(it => it.finds.retain((other, _) => other != id))
+  fn delete(doomed: Id) {
+    desk.change(it => it.remove_find(doomed))
     @request = none
   }
 
@@ -60,8 +60,8 @@ view FindForm(title: Str, id: Id?) {
     <footer>
       <button class="primary">"Save"</button>
       <button type="button" on.click={@request = none}>"Cancel"</button>
-      if id is not none {
-        <button type="button" class="ghost danger end" on.click={delete()}>"Delete"</button>
+      if id is some(known) {
+        <button type="button" class="ghost danger end" on.click={delete(known)}>"Delete"</button>
       }
     </footer>
   </form>

@@ -24,7 +24,7 @@ pub view PairSlip(pair: Pair) {
         <button
           class="small"
           aria-label="Unpin {room}"
-          on.click={desk.change(it => it.pins.release_room(pair.room))}
+          on.click={desk.change(it => it.unpin(pair.room))}
         >
           <Icon name={icons.pin_off}/>"Unpin"
         </button>

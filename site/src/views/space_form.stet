@@ -34,13 +34,13 @@ view SpaceForm(title: Str, side: Side, id: Id?) {
   var problem = ""
 
   fn save() {
-    var changed = copy desk.current.account(side)
-    record(edit changed, id, @draft) catch mistake {
+    var changed = copy desk.current
+    record(edit changed, side, id, @draft) catch mistake {
       @problem = mistake.message
       return
     }
 
-    desk.change(it => it.account(side) = changed)
+    desk.change(it => it = copy changed)
     @request = none
   }
 
