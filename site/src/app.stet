@@ -3,6 +3,8 @@ import widgets/shortcuts
 import widgets/toasts
 import widgets/tooltips
 import ./desk
+import ./rules/pairing
+import ./rules/survey
 import ./views/agenda { Agenda }
 import ./views/find_form { FindDialog }
 import ./views/inspector { Inspector }
@@ -12,6 +14,9 @@ import ./views/pinning { ClashDialog }
 import ./views/plans { Plans }
 import ./views/space_form { SpaceDialog }
 import ./views/summary { Summary }
+
+// Only a researcher's declaration divides a chamber, whatever handlers are added later.
+claim never uses pairing.Pairing.divide except [survey.Survey.declare_division]
 
 type Command = undo | redo | deselect
 

@@ -71,6 +71,8 @@ pub fn Survey.find_numbered(self, number: Str) -> Id? {
 
 pub fn Survey.pin(edit self, pair: Pair) {
   require @has_both(pair)
+  claim @pins.has(pair) and identical(@pins.divided, old @pins.divided)
+  claim every other in old @ruled_out { other == pair or @ruled_out.has(other) }
 
   @allow(pair)
   @pins.join(pair)
@@ -80,6 +82,7 @@ pub fn Survey.unpin(edit self, room: Id) { @pins.release_room(room) }
 
 pub fn Survey.rule_out(edit self, pair: Pair) {
   require @has_both(pair)
+  claim @ruled_out.has(pair) and every other in old @ruled_out { @ruled_out.has(other) }
 
   if @pins.has(pair) { @unpin(pair.room) }
   @ruled_out.add(pair)
