@@ -70,6 +70,12 @@ pub fn change(make_change: fn(edit Survey)) {
   @saved.set(changed)
 }
 
+// A file may arrive while a form is open, so this is a new edition as well as a step to undo.
+pub fn start_from(other: Survey) {
+  change(it => it = other)
+  @edition += 1
+}
+
 pub fn step_back() {
   var earlier = copy @current
   if @history.undo(edit earlier) { swap_in(earlier) }

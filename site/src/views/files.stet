@@ -31,7 +31,7 @@ action replace_survey(other: Survey) {
     }
   }
 
-  desk.change(it => it = other)
+  desk.start_from(other)
   desk.select(none)
   ledger.turn_to(if other.notes.spaces.size == 0 { :notes } else { :concordance })
 }
