@@ -52,6 +52,11 @@ pub fn Account.floor(self, id: Id) -> Floor? { (try @spaces.get(id)).floor }
 pub fn Account.has_door(self, a: Id, b: Id) -> Bool { @doors.has(door_between(a, b)) }
 pub fn Account.unused_id(self) -> Id { first_unused(@spaces) }
 
+// What the claims mean by a doorway between two spaces, whichever way round it's kept.
+pub spec fn Account.joins(self, a: Id, b: Id) -> Bool {
+  @doors.has(Door { from: a, to: b }) or @doors.has(Door { from: b, to: a })
+}
+
 pub fn first_unused<T>(records: Map<Id, T>) -> Id {
   var id = records.size
   while records.has(id) { id += 1 }

@@ -5,8 +5,13 @@ import ./pairing { Pair, Side }
 
 // Whatever lies behind an ambiguous room is ambiguous too, so this goes on through their doorways.
 pub fn open_options(evidence: Evidence, paired: [Pair]) -> List<Pair> {
+  claim every option in result { evidence.is_open(option) }
+
   var options = List<Pair>(), layer = plausible(evidence.candidates(paired))
   while not layer.is_empty() {
+    invariant every pair in options { evidence.is_open(pair) }
+    invariant every pair in layer { evidence.is_open(pair) }
+
     options.extend(layer)
     rooms = Set.of(options.map(it => it.room))
     chambers = Set.of(options.map(it => it.chamber))
@@ -33,6 +38,10 @@ fn Choices.sharing(self, side: Side, candidate: Candidate) -> [Candidate] {
 }
 
 fn plausible(all: [Candidate]) -> List<Pair> {
+  claim every pair in result {
+    any it in all { it.pair == pair }
+  }
+
   var choices = Choices {}
   for candidate in all {
     choices.by_room.get_or_insert(candidate.pair.room, []).push(candidate)

@@ -1,6 +1,6 @@
 // Weighs how well a room fits a chamber, given the pairs that have been made so far.
-import ./account { Account, Floor, Id }
-import ./pairing { Pair, Pairing, Side }
+import ./account { Account, Door, Floor, Id }
+import ./pairing { Pair, Pairing, Side, all_pairs }
 import ./survey { Survey }
 
 // These are in thousandths of a wall's length, so 150 is 15%.
@@ -26,14 +26,47 @@ pub fn gap(a: F64, b: F64) -> Int {
 // One account's doorways and partners, indexed by space.
 type Index { exits: Map<Id, List<Id>> = Map(), partners: Map<Id, List<Id>> = Map() }
 
+spec fn lists(index: Map<Id, List<Id>>, id: Id, item: Id) -> Bool {
+  index.get(id) is some(items) and items.has(item)
+}
+
+spec fn Index.describes(self, account: Account, pairing: Pairing, side: Side) -> Bool {
+  (every id: Id, next: Id { lists(@exits, id, next) == account.joins(id, next) })
+    and (every id: Id, other: Id {
+      lists(@partners, id, other) == pairing.has(side.pair(id, other))
+    })
+    and every id: Id { @partners.has(id) == pairing.is_paired(side, id) }
+}
+
 fn Index.new(account: Account, pairing: Pairing, side: Side) -> Index {
+  claim result.describes(account, pairing, side)
+
   var index = Index {}
   for door in account.doors {
+    invariant index.partners.size == 0
+    invariant every id: Id, next: Id {
+      lists(index.exits, id, next)
+        == (account.joins(id, next)
+          and not _rest.has(Door { from: id, to: next })
+          and not _rest.has(Door { from: next, to: id }))
+    }
+
     index.exits.get_or_insert(door.from, []).push(door.to)
     index.exits.get_or_insert(door.to, []).push(door.from)
   }
 
-  for pair in pairing.pairs() {
+  pairs = pairing.pairs()
+  spec exits = index.exits
+  for at, pair in pairs {
+    invariant identical(index.exits, exits)
+    invariant every id: Id, other: Id {
+      lists(index.partners, id, other) == pairs[..at].has(side.pair(id, other))
+    }
+
+    invariant every id: Id {
+      index.partners.has(id) == any it in pairs[..at] { it.on(side) == id }
+    }
+
     index.partners.get_or_insert(pair.on(side), []).push(pair.on(side.other()))
   }
 
@@ -41,6 +74,10 @@ fn Index.new(account: Account, pairing: Pairing, side: Side) -> Index {
 }
 
 fn Index.unpaired_neighbors(self, id: Id) -> List<Id> {
+  claim every next: Id {
+    result.has(next) == (lists(@exits, id, next) and not @partners.has(next))
+  }
+
   (@exits.get(id) else return []).filter(next => not @partners.has(next))
 }
 
@@ -52,12 +89,20 @@ fn Index.contradictions(self, id: Id, other: Account, counterpart: Id) -> Int {
   })
 }
 
-pub type Evidence { survey: read Survey, unit: F64?, notes: Index, scan: Index }
+pub type Evidence {
+  pub readonly survey: read Survey,
+  pub readonly pairing: read Pairing,
+  pub readonly unit: F64?,
+  notes: Index,
+  scan: Index,
+}
+  claim @notes.describes(@survey.notes, @pairing, :notes)
+  claim @scan.describes(@survey.scan, @pairing, :scan)
 
 pub fn Evidence.new(survey: Survey, pairing: Pairing, unit: F64?) -> Evidence {
   notes = Index(survey.notes, pairing, :notes)
   scan = Index(survey.scan, pairing, :scan)
-  Evidence { survey, unit, notes, scan }
+  Evidence { survey, pairing, unit, notes, scan }
 }
 
 // A space that wasn't measured could be any size, but never beats a measured one on that.
@@ -67,11 +112,25 @@ fn Evidence.size_cost(self, pair: Pair) -> Int {
   size_gap(room, chamber, @unit)
 }
 
+// Whether both spaces are free, their sizes are within 15%, and nobody has ruled the pair out.
+pub spec fn Evidence.is_open(self, pair: Pair) -> Bool {
+  not @pairing.is_paired(:notes, pair.room)
+    and not @pairing.is_paired(:scan, pair.chamber)
+    and @size_cost(pair) <= 150
+    and not @survey.ruled_out.has(pair)
+}
+
+pub spec fn opens_off(survey: Survey, known: Pair, next: Pair) -> Bool {
+  survey.notes.joins(known.room, next.room) and survey.scan.joins(known.chamber, next.chamber)
+}
+
 // Returns the pairs that could lie one doorway beyond this one in both accounts.
 pub fn Evidence.beyond(self, pair: Pair) -> List<Pair> {
-  chambers = @scan.unpaired_neighbors(pair.chamber)
-  @notes.unpaired_neighbors(pair.room)
-    .flat_map(room => chambers.map(chamber => Pair { room, chamber }))
+  claim every next: Pair {
+    result.has(next) == (@is_open(next) and opens_off(@survey, pair, next))
+  }
+
+  all_pairs(@notes.unpaired_neighbors(pair.room), @scan.unpaired_neighbors(pair.chamber))
     .filter(next => @size_cost(next) <= size_tolerance and not @survey.ruled_out.has(next))
 }
 
@@ -103,8 +162,34 @@ pub data Candidate { pair: Pair, misfit: Int }
 
 // Returns each pair that could lie one doorway beyond any of these, once.
 pub fn Evidence.candidates(self, from: [Pair]) -> List<Candidate> {
+  claim every it in result {
+    @is_open(it.pair)
+      and it.misfit == @misfit(it.pair)
+      and any known in from { opens_off(@survey, known, it.pair) }
+  }
+
+  claim every known in from {
+    every next: Pair {
+      if @is_open(next) and opens_off(@survey, known, next) {
+        any it in result { it.pair == next }
+      }
+    }
+  }
+
   var seen = Set<Pair>(), found = List<Candidate>()
-  for pair in from.flat_map(known => @beyond(known)) {
+  reached = from.flat_map(known => @beyond(known))
+  prove every known in from {
+    every next in @beyond(known) { reached.has(next) }
+  }
+
+  for at, pair in reached {
+    invariant every it in seen {
+      any kept in found { kept.pair == it }
+    }
+
+    invariant every it in reached[..at] { seen.has(it) }
+    invariant every it in found { reached.has(it.pair) and it.misfit == @misfit(it.pair) }
+
     if seen.has(pair) { continue }
     seen.add(pair)
     found.push(Candidate { pair, misfit: @misfit(pair) })

@@ -14,6 +14,11 @@ pub fn reconcile(survey: Survey) -> Matching {
   // No pin is overruled, and no chamber is divided but those that a researcher declared.
   claim respects_pins(result.pairing, survey.pins)
 
+  // A pair that a researcher has ruled out is never made, and is never an option.
+  claim every pair in survey.ruled_out {
+    not result.pairing.has(pair) and not result.options.has(pair)
+  }
+
   // Every pair that the page made by itself is clearly better than its rivals.
   claim every room, chamber in result.pairing.partners {
     survey.pins.partners.has(room) or is_unrivalled(survey, result.pairing, Pair { room, chamber })

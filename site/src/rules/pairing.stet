@@ -5,6 +5,14 @@ import ./account { Id }
 
 pub data Pair { room: Id, chamber: Id }
 
+pub fn all_pairs(rooms: [Id], chambers: [Id]) -> List<Pair> {
+  claim every pair: Pair {
+    result.has(pair) == (rooms.has(pair.room) and chambers.has(pair.chamber))
+  }
+
+  rooms.flat_map(room => chambers.map(chamber => Pair { room, chamber }))
+}
+
 pub table Side | noun: Str | title: Str {
   notes        | "room"    | "Old notes"
   scan         | "chamber" | "Scan"
@@ -48,7 +56,20 @@ pub fn Pairing.new() -> Pairing { Pairing {} }
 pub fn Pairing.has(self, pair: Pair) -> Bool { @partners.get(pair.room) == pair.chamber }
 pub fn Pairing.is_taken(self, chamber: Id) -> Bool { @partners.any((_, other) => other == chamber) }
 
+// What the claims mean by a paired space.
+pub spec fn Pairing.is_paired(self, side: Side, id: Id) -> Bool {
+  if side == :notes {
+    @partners.has(id)
+  } else {
+    any _, chamber in @partners { chamber == id }
+  }
+}
+
 pub fn Pairing.pairs(self) -> List<Pair> {
+  claim every pair: Pair {
+    result.has(pair) == (@partners.get(pair.room) == pair.chamber)
+  }
+
   @partners.map((room, chamber) => Pair { room, chamber })
 }
 

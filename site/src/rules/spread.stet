@@ -15,6 +15,7 @@ pub spec fn respects_pins(pairing: Pairing, pins: Pairing) -> Bool {
 // A pair that's `withheld` is never made, though it still counts as a rival to others.
 pub fn spread_from_pins(survey: Survey, unit: F64?, withheld: [Pair]) -> Spread {
   claim respects_pins(result.pairing, survey.pins)
+  claim every pair in survey.ruled_out { not result.pairing.has(pair) }
 
   var pairing = survey.pins, rounds = Map<Id, Int>()
 
@@ -38,6 +39,10 @@ pub fn spread_from_pins(survey: Survey, unit: F64?, withheld: [Pair]) -> Spread 
 
 // The best fits go first, since each match adds evidence about the poorer ones.
 fn surest(candidates: [Candidate], withheld: [Pair]) -> List<Pair> {
+  claim every pair in result {
+    any it in candidates { it.pair == pair }
+  }
+
   clear = candidates.filter(it => not withheld.has(it.pair) and stands_out(it, candidates))
   best = clear.map(it => it.misfit).min() else return []
   clear.filter(it => it.misfit <= best + tie_margin).map(it => it.pair)

@@ -2,7 +2,7 @@
 import ./account { Door, Id }
 import ./evidence { gap, size_gap, size_tolerance }
 import ./matching { Matching, reconcile }
-import ./pairing { Pair, Side }
+import ./pairing { Pair, Side, all_pairs }
 import ./survey { Survey }
 
 // `area_gap` is in thousandths.
@@ -63,7 +63,7 @@ pub fn likely_openings(survey: Survey) -> List<Opening> {
   rooms.sort_by(id => survey.notes.floor(id).map(it => -it.length.units * it.width.units) else 0)
   rooms.truncate(3)
 
-  pairs = rooms.flat_map(room => survey.scan.spaces.keys().map(chamber => Pair { room, chamber }))
+  pairs = all_pairs(rooms, survey.scan.spaces.keys())
   var openings = pairs.filter_map(pair => opening(survey, pair)).sorted_by(it => -it.paired)
   openings.truncate(3)
   openings
