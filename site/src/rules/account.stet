@@ -49,7 +49,13 @@ pub fn Account.new() -> Account { Account {} }
 
 pub fn Account.name(self, id: Id) -> Text { @spaces.get(id)?.name else "" }
 pub fn Account.floor(self, id: Id) -> Floor? { (try @spaces.get(id)).floor }
-pub fn Account.has_door(self, a: Id, b: Id) -> Bool { @doors.has(door_between(a, b)) }
+
+pub fn Account.has_door(self, a: Id, b: Id) -> Bool {
+  claim result == @joins(a, b)
+
+  @doors.has(door_between(a, b))
+}
+
 pub fn Account.unused_id(self) -> Id { first_unused(@spaces) }
 
 // What the claims mean by a doorway between two spaces, whichever way round it's kept.

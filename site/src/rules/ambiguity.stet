@@ -5,12 +5,12 @@ import ./pairing { Pair, Side }
 
 // Whatever lies behind an ambiguous room is ambiguous too, so this goes on through their doorways.
 pub fn open_options(evidence: Evidence, paired: [Pair]) -> List<Pair> {
-  claim every option in result { evidence.is_open(option) }
+  claim every option in result { evidence.facts().is_open(option) }
 
   var options = List<Pair>(), layer = plausible(evidence.candidates(paired))
   while not layer.is_empty() {
-    invariant every pair in options { evidence.is_open(pair) }
-    invariant every pair in layer { evidence.is_open(pair) }
+    invariant every pair in options { evidence.facts().is_open(pair) }
+    invariant every pair in layer { evidence.facts().is_open(pair) }
 
     options.extend(layer)
     rooms = Set.of(options.map(it => it.room))

@@ -1,5 +1,6 @@
 // Weighs how well a room fits a chamber, given the pairs that have been made so far.
-import ./account { Account, Door, Floor, Id }
+import ./account { Account, Floor, Id }
+import ./fit { Facts, exits }
 import ./pairing { Pair, Pairing, Side, all_pairs }
 import ./survey { Survey }
 
@@ -26,14 +27,13 @@ pub fn gap(a: F64, b: F64) -> Int {
 // One account's doorways and partners, indexed by space.
 type Index { exits: Map<Id, List<Id>> = Map(), partners: Map<Id, List<Id>> = Map() }
 
-spec fn lists(index: Map<Id, List<Id>>, id: Id, item: Id) -> Bool {
-  index.get(id) is some(items) and items.has(item)
-}
+spec fn listed(index: Map<Id, List<Id>>, id: Id) -> [Id] { index.get(id) else [] }
 
 spec fn Index.describes(self, account: Account, pairing: Pairing, side: Side) -> Bool {
-  (every id: Id, next: Id { lists(@exits, id, next) == account.joins(id, next) })
+  (every id: Id { listed(@exits, id) == exits(account.doors.keys(), id) })
+    and (every id: Id, next: Id { listed(@exits, id).has(next) == account.joins(id, next) })
     and (every id: Id, other: Id {
-      lists(@partners, id, other) == pairing.has(side.pair(id, other))
+      listed(@partners, id).has(other) == pairing.has(side.pair(id, other))
     })
     and every id: Id { @partners.has(id) == pairing.is_paired(side, id) }
 }
@@ -42,13 +42,13 @@ fn Index.new(account: Account, pairing: Pairing, side: Side) -> Index {
   claim result.describes(account, pairing, side)
 
   var index = Index {}
-  for door in account.doors {
+  doors = account.doors.keys()
+  for at, door in doors {
     invariant index.partners.size == 0
-    invariant every id: Id, next: Id {
-      lists(index.exits, id, next)
-        == (account.joins(id, next)
-          and not _rest.has(Door { from: id, to: next })
-          and not _rest.has(Door { from: next, to: id }))
+    invariant every id: Id { listed(index.exits, id) == exits(doors[..at], id) }
+
+    prove every id: Id {
+      exits(doors[..at + 1], id) == exits(doors[..at], id) + exits([door], id)
     }
 
     index.exits.get_or_insert(door.from, []).push(door.to)
@@ -56,11 +56,11 @@ fn Index.new(account: Account, pairing: Pairing, side: Side) -> Index {
   }
 
   pairs = pairing.pairs()
-  spec exits = index.exits
+  spec all_exits = index.exits
   for at, pair in pairs {
-    invariant identical(index.exits, exits)
+    invariant identical(index.exits, all_exits)
     invariant every id: Id, other: Id {
-      lists(index.partners, id, other) == pairs[..at].has(side.pair(id, other))
+      listed(index.partners, id).has(other) == pairs[..at].has(side.pair(id, other))
     }
 
     invariant every id: Id {
@@ -75,31 +75,31 @@ fn Index.new(account: Account, pairing: Pairing, side: Side) -> Index {
 
 fn Index.unpaired_neighbors(self, id: Id) -> List<Id> {
   claim every next: Id {
-    result.has(next) == (lists(@exits, id, next) and not @partners.has(next))
+    result.has(next) == (listed(@exits, id).has(next) and not @partners.has(next))
   }
+
+  claim result == listed(@exits, id).filter(next => not @partners.has(next))
 
   (@exits.get(id) else return []).filter(next => not @partners.has(next))
 }
 
-// Counts the doorways from `id` to paired spaces that `counterpart` lacks in the other account.
-fn Index.contradictions(self, id: Id, other: Account, counterpart: Id) -> Int {
-  (@exits.get(id) else return 0).count(next => {
-    partners = @partners.get(next) else return false
-    not partners.any(partner => other.has_door(counterpart, partner))
-  })
-}
-
 pub type Evidence {
-  pub readonly survey: read Survey,
-  pub readonly pairing: read Pairing,
-  pub readonly unit: F64?,
+  survey: read Survey,
+  pairing: read Pairing,
+  unit: F64?,
   notes: Index,
   scan: Index,
 }
   claim @notes.describes(@survey.notes, @pairing, :notes)
   claim @scan.describes(@survey.scan, @pairing, :scan)
 
+pub spec fn Evidence.facts(self) -> Facts {
+  Facts { survey: @survey, pairing: @pairing, unit: @unit }
+}
+
 pub fn Evidence.new(survey: Survey, pairing: Pairing, unit: F64?) -> Evidence {
+  claim identical(result.facts(), Facts { survey, pairing, unit })
+
   notes = Index(survey.notes, pairing, :notes)
   scan = Index(survey.scan, pairing, :scan)
   Evidence { survey, pairing, unit, notes, scan }
@@ -107,39 +107,67 @@ pub fn Evidence.new(survey: Survey, pairing: Pairing, unit: F64?) -> Evidence {
 
 // A space that wasn't measured could be any size, but never beats a measured one on that.
 fn Evidence.size_cost(self, pair: Pair) -> Int {
+  claim result == @facts().size_cost(pair)
+
   room = @survey.notes.floor(pair.room) else return size_tolerance
   chamber = @survey.scan.floor(pair.chamber) else return size_tolerance
   size_gap(room, chamber, @unit)
 }
 
-// Whether both spaces are free, their sizes are within 15%, and nobody has ruled the pair out.
-pub spec fn Evidence.is_open(self, pair: Pair) -> Bool {
-  not @pairing.is_paired(:notes, pair.room)
-    and not @pairing.is_paired(:scan, pair.chamber)
-    and @size_cost(pair) <= 150
-    and not @survey.ruled_out.has(pair)
-}
-
-pub spec fn opens_off(survey: Survey, known: Pair, next: Pair) -> Bool {
-  survey.notes.joins(known.room, next.room) and survey.scan.joins(known.chamber, next.chamber)
-}
-
 // Returns the pairs that could lie one doorway beyond this one in both accounts.
 pub fn Evidence.beyond(self, pair: Pair) -> List<Pair> {
-  claim every next: Pair {
-    result.has(next) == (@is_open(next) and opens_off(@survey, pair, next))
-  }
+  claim every next: Pair { result.has(next) == @facts().leads_to(pair, next) }
 
   all_pairs(@notes.unpaired_neighbors(pair.room), @scan.unpaired_neighbors(pair.chamber))
     .filter(next => @size_cost(next) <= size_tolerance and not @survey.ruled_out.has(next))
 }
 
+fn Evidence.index(self, side: Side) -> read Index {
+  if side == :notes { @notes } else { @scan }
+}
+
+// Counts the pair's doorways on this side that lead to a paired space, and that the other side
+// lacks.
+fn Evidence.contradictions(self, side: Side, pair: Pair) -> Int {
+  claim result == @facts().contradictions(side, pair)
+
+  neighbors = @index(side).exits.get(pair.on(side)) else return 0
+  proof count_same(
+    neighbors,
+    next => @contradicts(side, pair, next),
+    next => @facts().contradicts(side, pair, next),
+  )
+  neighbors.count(next => @contradicts(side, pair, next))
+}
+
+fn Evidence.contradicts(self, side: Side, pair: Pair, next: Id) -> Bool {
+  claim result == @facts().contradicts(side, pair, next)
+
+  partners = @index(side).partners.get(next) else return false
+  prove every it: Id { partners.has(it) == @pairing.has(side.pair(next, it)) }
+  not partners.any(it => @survey.account(side.other()).has_door(pair.on(side.other()), it))
+}
+
 // Counts the doorways that lead on to a space for which the other account has nothing. This is what
 // tells apart two rooms of one size, when only one of them has an annex.
 fn Evidence.unexplained_doors(self, pair: Pair) -> Int {
+  claim result == @facts().unexplained_doors(pair)
+
   rooms = @notes.unpaired_neighbors(pair.room)
   chambers = @scan.unpaired_neighbors(pair.chamber)
   onward = @beyond(pair)
+  prove rooms == @facts().free_exits(:notes, pair)
+  prove chambers == @facts().free_exits(:scan, pair)
+  proof count_same(
+    rooms,
+    room => onward.any(next => next.room == room),
+    room => @facts().is_explained(:notes, pair, room),
+  )
+  proof count_same(
+    chambers,
+    chamber => onward.any(next => next.chamber == chamber),
+    chamber => @facts().is_explained(:scan, pair, chamber),
+  )
   explained = min(
     rooms.count(room => onward.any(next => next.room == room)),
     chambers.count(chamber => onward.any(next => next.chamber == chamber)),
@@ -150,8 +178,9 @@ fn Evidence.unexplained_doors(self, pair: Pair) -> Int {
 
 // A perfect fit is 0.
 pub fn Evidence.misfit(self, pair: Pair) -> Int {
-  contradictions = @notes.contradictions(pair.room, @survey.scan, pair.chamber)
-    + @scan.contradictions(pair.chamber, @survey.notes, pair.room)
+  claim result == @facts().misfit(pair)
+
+  contradictions = @contradictions(:notes, pair) + @contradictions(:scan, pair)
 
   @size_cost(pair)
     + contradicting_door_cost * contradictions
@@ -163,14 +192,13 @@ pub data Candidate { pair: Pair, misfit: Int }
 // Returns each pair that could lie one doorway beyond any of these, once.
 pub fn Evidence.candidates(self, from: [Pair]) -> List<Candidate> {
   claim every it in result {
-    @is_open(it.pair)
-      and it.misfit == @misfit(it.pair)
-      and any known in from { opens_off(@survey, known, it.pair) }
+    it.misfit == @facts().misfit(it.pair)
+      and any known in from { @facts().leads_to(known, it.pair) }
   }
 
   claim every known in from {
     every next: Pair {
-      if @is_open(next) and opens_off(@survey, known, next) {
+      if @facts().leads_to(known, next) {
         any it in result { it.pair == next }
       }
     }
@@ -188,7 +216,9 @@ pub fn Evidence.candidates(self, from: [Pair]) -> List<Candidate> {
     }
 
     invariant every it in reached[..at] { seen.has(it) }
-    invariant every it in found { reached.has(it.pair) and it.misfit == @misfit(it.pair) }
+    invariant every it in found {
+      reached.has(it.pair) and it.misfit == @facts().misfit(it.pair)
+    }
 
     if seen.has(pair) { continue }
     seen.add(pair)

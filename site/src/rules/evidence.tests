@@ -1,3 +1,4 @@
+import ./account { Hundredths, Measure }
 import ./tombs { pair, tomb }
 
 const two_by_four = Floor { length: 2, width: 4 }
@@ -6,6 +7,32 @@ expect size_gap(two_by_four, Floor { length: 2, width: 1 }, 0.5) == 0
 expect size_gap(two_by_four, Floor { length: 2.5, width: 1 }, 0.5) == 200
 expect size_gap(two_by_four, Floor { length: 2, width: 0.9 }, 0.5) == 100
 expect size_gap(two_by_four, Floor { length: 30, width: 60 }, none) == 0
+
+fn floor_of(length: u16, width: u16) -> Floor {
+  Floor {
+    length: Measure(Hundredths.units(Int(length) + 1)),
+    width: Measure(Hundredths.units(Int(width) + 1)),
+  }
+}
+
+fn walls(floor: Floor) -> List<Int> { [floor.length.units, floor.width.units].sorted() }
+
+// The claims take size_gap as given, so it's checked here in whole numbers, to a millionth.
+test "a size gap is that of the worse pair of walls, to the nearest thousandth" (
+  noted: (u16, u16),
+  scanned: (u16, u16),
+  choice: u8,
+) {
+  (room, chamber) = (floor_of(noted.0, noted.1), floor_of(scanned.0, scanned.1))
+  centimetres = Int(choice) + 1
+  gaps = [0, 1].map(i => {
+    (converted, measured) = (walls(room)[i] * centimetres, walls(chamber)[i] * 100)
+    1_000_000 * (converted - measured).abs() / max(converted, measured)
+  })
+
+  worse = max(gaps[0], gaps[1])
+  expect (1000 * size_gap(room, chamber, F64(centimetres) / 100.0) - worse).abs() <= 500
+}
 
 fn offered(survey: Survey) -> List<Text> {
   Evidence(survey, survey.pins, 1.0).candidates(survey.pins.pairs()).map(it => {

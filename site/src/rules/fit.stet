@@ -1,0 +1,84 @@
+// What the claims mean by a candidate and by how well it fits. This is README.md's "How it
+// matches", read straight from the accounts. It never runs, and has its own copy of each figure, so
+// that a slip in evidence.stet can't change both.
+import ./account { Account, Door, Id }
+import ./evidence { size_gap }
+import ./pairing { Pair, Pairing, Side }
+import ./survey { Survey }
+
+// `pairing` has the pairs that are taken as known.
+pub spec data Facts { survey: Survey, pairing: Pairing, unit: F64? }
+
+// Returns where those of these doorways that a space has lead to.
+pub spec fn exits(doors: [Door], id: Id) -> [Id] {
+  doors
+    .filter(door => door.from == id or door.to == id)
+    .map(door => if door.from == id { door.to } else { door.from })
+}
+
+pub spec fn Facts.size_cost(self, pair: Pair) -> Int {
+  room = @survey.notes.spaces.get(pair.room)?.floor else return 150
+  chamber = @survey.scan.spaces.get(pair.chamber)?.floor else return 150
+  size_gap(room, chamber, @unit)
+}
+
+// Whether both spaces are free, their sizes are within 15%, and nobody has ruled the pair out.
+pub spec fn Facts.is_open(self, pair: Pair) -> Bool {
+  not @pairing.is_paired(:notes, pair.room)
+    and not @pairing.is_paired(:scan, pair.chamber)
+    and @size_cost(pair) <= 150
+    and not @survey.ruled_out.has(pair)
+}
+
+// Whether `next` is an open pair that's one doorway from `known` in both accounts.
+pub spec fn Facts.leads_to(self, known: Pair, next: Pair) -> Bool {
+  @is_open(next)
+    and @survey.notes.joins(known.room, next.room)
+    and @survey.scan.joins(known.chamber, next.chamber)
+}
+
+// Counts the pair's doorways on this side that lead to a paired space, and that the other side
+// lacks.
+pub spec fn Facts.contradictions(self, side: Side, pair: Pair) -> Int {
+  exits(@survey.account(side).doors.keys(), pair.on(side))
+    .count(next => @contradicts(side, pair, next))
+}
+
+pub spec fn Facts.contradicts(self, side: Side, pair: Pair, next: Id) -> Bool {
+  @pairing.is_paired(side, next) and every partner: Id {
+    if @pairing.has(side.pair(next, partner)) {
+      not @survey.account(side.other()).joins(pair.on(side.other()), partner)
+    }
+  }
+}
+
+pub spec fn Facts.free_exits(self, side: Side, pair: Pair) -> [Id] {
+  exits(@survey.account(side).doors.keys(), pair.on(side))
+    .filter(next => not @pairing.is_paired(side, next))
+}
+
+pub spec fn Facts.is_explained(self, side: Side, pair: Pair, next: Id) -> Bool {
+  any onward: Pair { onward.on(side) == next and @leads_to(pair, onward) }
+}
+
+// Counts the pair's doorways to free spaces, less those that something in the other account could
+// be.
+pub spec fn Facts.unexplained_doors(self, pair: Pair) -> Int {
+  rooms = @free_exits(:notes, pair)
+  chambers = @free_exits(:scan, pair)
+  explained = min(
+    rooms.count(room => @is_explained(:notes, pair, room)),
+    chambers.count(chamber => @is_explained(:scan, pair, chamber)),
+  )
+
+  rooms.size + chambers.size - 2 * explained
+}
+
+// This is in tenths of a point.
+pub spec fn Facts.misfit(self, pair: Pair) -> Int {
+  opaque
+
+  @size_cost(pair)
+    + 100 * (@contradictions(:notes, pair) + @contradictions(:scan, pair))
+    + 60 * @unexplained_doors(pair)
+}
