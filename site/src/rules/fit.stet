@@ -82,3 +82,19 @@ pub spec fn Facts.misfit(self, pair: Pair) -> Int {
     + 100 * (@contradictions(:notes, pair) + @contradictions(:scan, pair))
     + 60 * @unexplained_doors(pair)
 }
+
+pub spec fn Facts.is_candidate(self, pair: Pair) -> Bool {
+  any room, chamber in @pairing.partners { @leads_to(Pair { room, chamber }, pair) }
+}
+
+pub spec fn are_rivals(a: Pair, b: Pair) -> Bool {
+  a != b and (a.room == b.room or a.chamber == b.chamber)
+}
+
+// Whether this is a candidate, and more than 3 points better than any other for its room or
+// chamber.
+pub spec fn Facts.is_clear_choice(self, pair: Pair) -> Bool {
+  @is_candidate(pair) and every rival: Pair {
+    if are_rivals(rival, pair) and @is_candidate(rival) { @misfit(rival) > @misfit(pair) + 30 }
+  }
+}

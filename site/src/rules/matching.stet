@@ -2,6 +2,7 @@
 import ./account { Id }
 import ./ambiguity { open_options }
 import ./evidence { Evidence }
+import ./fit { Facts }
 import ./pairing { Pair, Pairing, Side }
 import ./spread { Spread, respects_pins, spread_from_pins, stands_out }
 import ./survey { Survey }
@@ -19,9 +20,13 @@ pub fn reconcile(survey: Survey) -> Matching {
     not result.pairing.has(pair) and not result.options.has(pair)
   }
 
-  // Every pair that the page made by itself is clearly better than its rivals.
+  // Every pair that the page made by itself is clearly better than its rivals, with all the other
+  // pairs in place.
   claim every room, chamber in result.pairing.partners {
-    survey.pins.partners.has(room) or is_unrivalled(survey, result.pairing, Pair { room, chamber })
+    survey.pins.partners.has(room)
+      or Facts { survey, pairing: result.pairing.without(room), unit: result.unit }.is_clear_choice(
+        Pair { room, chamber }
+      )
   }
 
   settled = settle(survey)
@@ -48,9 +53,26 @@ fn settle(survey: Survey) -> Spread {
 
 // Whether this pair would be chosen again, if it were the only one left to make.
 fn is_unrivalled(survey: Survey, pairing: Pairing, pair: Pair) -> Bool {
-  var others = copy pairing
-  others.release_room(pair.room)
+  spec facts = Facts {
+    survey,
+    pairing: pairing.without(pair.room),
+    unit: estimate(survey, pairing),
+  }
+
+  claim result == facts.is_clear_choice(pair)
+
+  others = pairing.without(pair.room)
   candidates = Evidence(survey, others, estimate(survey, pairing)).candidates(others.pairs())
+  prove every it in candidates {
+    facts.is_candidate(it.pair) and it.misfit == facts.misfit(it.pair)
+  }
+
+  prove every other: Pair {
+    if facts.is_candidate(other) {
+      any it in candidates { it.pair == other }
+    }
+  }
+
   candidates.any(it => it.pair == pair and stands_out(it, candidates))
 }
 

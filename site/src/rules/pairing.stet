@@ -97,6 +97,16 @@ pub fn Pairing.join(edit self, pair: Pair) {
 
 pub fn Pairing.release_room(edit self, room: Id) { @partners.retain((other, _) => other != room) }
 
+pub fn Pairing.without(self, room: Id) -> Pairing {
+  claim every other: Id {
+    result.partners.get(other) == if other == room { none } else { @partners.get(other) }
+  }
+
+  var others = copy self
+  others.release_room(room)
+  others
+}
+
 pub fn Pairing.divide(edit self, chamber: Id) { @divided.add(chamber) }
 
 // Leaves the chamber undivided, and with no partner.
