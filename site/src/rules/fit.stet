@@ -98,3 +98,49 @@ pub spec fn Facts.is_clear_choice(self, pair: Pair) -> Bool {
     if are_rivals(rival, pair) and @is_candidate(rival) { @misfit(rival) > @misfit(pair) + 30 }
   }
 }
+
+// Whether the pair opens off the layer before, and neither of its spaces is in any earlier layer.
+pub spec fn Facts.is_next(self, before: [Pair], earlier: [Pair], pair: Pair) -> Bool {
+  (any known in before { @leads_to(known, pair) })
+    and every it in earlier { it.room != pair.room and it.chamber != pair.chamber }
+}
+
+// Whether the layer has only pairs that come next, and lacks one only if a rival that comes next
+// too is more than 3 points better.
+pub spec fn Facts.keeps_ties(self, before: [Pair], earlier: [Pair], layer: [Pair]) -> Bool {
+  opaque
+
+  (every pair in layer { @is_next(before, earlier, pair) }) and every pair: Pair {
+    if @is_next(before, earlier, pair) and not layer.has(pair) {
+      any rival: Pair {
+        are_rivals(rival, pair)
+          and @is_next(before, earlier, rival)
+          and @misfit(rival) + 30 < @misfit(pair)
+      }
+    }
+  }
+}
+
+pub spec fn joined(layers: [List<Pair>]) -> [Pair] { layers.flat_map(layer => layer) }
+
+// The first layer is the pairs that were made, and each of the others is a doorway further on. They
+// end only when nothing is left.
+pub spec fn Facts.are_layers(self, layers: [List<Pair>]) -> Bool {
+  layers.size >= 2
+    and layers[0] == @pairing.pairs()
+    and layers[layers.size - 1].is_empty()
+    and every depth in 1..layers.size {
+      @keeps_ties(layers[depth - 1], joined(layers[1..depth]), layers[depth])
+    }
+}
+
+// Whether each candidate is among these options, unless a rival is more than 3 points better.
+pub spec fn Facts.keeps_best(self, options: [Pair]) -> Bool {
+  every pair: Pair {
+    if @is_candidate(pair) and not options.has(pair) {
+      any rival: Pair {
+        are_rivals(rival, pair) and @is_candidate(rival) and @misfit(rival) + 30 < @misfit(pair)
+      }
+    }
+  }
+}

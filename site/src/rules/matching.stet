@@ -2,7 +2,7 @@
 import ./account { Id }
 import ./ambiguity { open_options }
 import ./evidence { Evidence }
-import ./fit { Facts }
+import ./fit { Facts, joined }
 import ./pairing { Pair, Pairing, Side }
 import ./spread { Spread, respects_pins, spread_from_pins, stands_out }
 import ./survey { Survey }
@@ -27,6 +27,18 @@ pub fn reconcile(survey: Survey) -> Matching {
       or Facts { survey, pairing: result.pairing.without(room), unit: result.unit }.is_clear_choice(
         Pair { room, chamber }
       )
+  }
+
+  // A candidate that wasn't paired is an option, unless a rival is more than 3 points better. So a
+  // room keeps all the chambers that fit it best, but for any that another room fits clearly
+  // better.
+  spec facts = Facts { survey, pairing: result.pairing, unit: result.unit }
+  claim facts.keeps_best(result.options)
+
+  // The same goes for what lies behind those options, at every depth, and nothing else is an
+  // option.
+  claim any layers: List<List<Pair>> {
+    facts.are_layers(layers) and is_permutation(result.options, joined(layers[1..]))
   }
 
   settled = settle(survey)

@@ -67,6 +67,22 @@ test "twins that both prefer one chamber keep the other as an option" {
   expect outcome(survey) == "A=S1 B?S2/S3 C?S2/S3"
 }
 
+// README.md has these two as an open question.
+test "a chamber that fits as well as another is no option if better-fitting twins need it" {
+  scan = "S1=2x1 S2=9.5x4 S3=10.5x4 S4=10.5x4 S1-S2 S1-S3 S1-S4"
+  expect outcome(tomb("A=2x1 B=10x4 A-B", scan)) == "A=S1 B?S2/S3/S4"
+  expect outcome(tomb("A=2x1 B=10x4 C=10.5x4 D=10.5x4 A-B A-C A-D", scan))
+    == "A=S1 B?S2 C?S3/S4 D?S3/S4"
+}
+
+test "a chamber behind twins is an option only for the rooms that reach it first" {
+  survey = tomb(
+    "A=2x1 B=4x4 C=4x4 D=9x2 E=9x2 F=1x1 G=1x1 A-B A-C B-D C-E B-F D-G",
+    "S1=2x1 S2=4x4 S3=4x4 S4=9x2 S5=9x2 S6=1x1 S1-S2 S1-S3 S2-S4 S3-S5 S2-S6 S3-S6 S4-S6",
+  )
+  expect outcome(survey) == "A=S1 B?S2/S3 C?S2/S3 D?S4 E?S5 F?S6 G"
+}
+
 test "a match is taken back when an equal rival is reached by a longer way" {
   survey = tomb(
     "A=2x1 B=4x4 C=9x2 D=7x7 E=4x4 A-B A-C C-D D-E",
