@@ -4,6 +4,7 @@ import ./matching { Matching }
 import ./pairing { Pairing, Side }
 import ./survey { Survey }
 import ./unmatched { missing_past_matches }
+import ./verdicts { Reading }
 
 pub type Verdict =
   | contradicts  // Both ends are paired, and the other account has no doorway there.
@@ -68,30 +69,31 @@ fn contradicted_in_scan(survey: Survey, pairing: Pairing) -> List<Door> {
 
 pub data Checked { key door: Door, verdict: Verdict }
 
-fn contradicted(survey: Survey, pairing: Pairing, side: Side) -> List<Door> {
+fn contradicted(survey: Survey, matching: Matching, side: Side) -> List<Door> {
+  claim every door in survey.account(side).doors {
+    result.has(door) == Reading { survey, matching, side }.is_contradiction(door)
+  }
+
   match side {
-    :notes => contradicted_in_notes(survey, pairing)
-    :scan => contradicted_in_scan(survey, pairing)
+    :notes => contradicted_in_notes(survey, matching.pairing)
+    :scan => contradicted_in_scan(survey, matching.pairing)
   }
 }
 
 pub fn check_doorways(survey: Survey, matching: Matching, side: Side) -> List<Checked> {
-  // Every doorway that contradicts a pairing is listed as doing so, and no other is.
-  spec in_notes = contradicted_in_notes(survey, matching.pairing)
-  spec in_scan = contradicted_in_scan(survey, matching.pairing)
-  claim every door in survey.notes.doors {
-    if side == :notes {
-      result.has(Checked { door, verdict: :contradicts }) == in_notes.has(door)
-    }
+  spec reading = Reading { survey, matching, side }
+
+  // Each doorway is listed once.
+  claim result.map(it => it.door) == survey.account(side).doors.keys()
+
+  // It's called a contradiction, in both accounts or inside a divided chamber exactly when it is.
+  claim every it in result {
+    (it.verdict == :contradicts) == reading.is_contradiction(it.door)
+      and (it.verdict == :agreed) == reading.is_in_both(it.door)
+      and (it.verdict == :partition) == reading.is_partition(it.door)
   }
 
-  claim every door in survey.scan.doors {
-    if side == :scan {
-      result.has(Checked { door, verdict: :contradicts }) == in_scan.has(door)
-    }
-  }
-
-  contradictions = contradicted(survey, matching.pairing, side)
+  contradictions = contradicted(survey, matching, side)
   lost = missing_past_matches(survey, matching, side)
   var checked = List<Checked>()
   for door in survey.account(side).doors {
@@ -110,6 +112,12 @@ pub fn check_doorways(survey: Survey, matching: Matching, side: Side) -> List<Ch
 // Judges a doorway that contradicts no pairing. Of those that touch a space with no match, `lost`
 // has the ones that are missing.
 fn judge(survey: Survey, matching: Matching, side: Side, door: Door, lost: Set<Door>) -> Verdict {
+  spec reading = Reading { survey, matching, side }
+  proved require door.from != door.to and not reading.is_contradiction(door)
+  claim result != :contradicts
+  claim (result == :agreed) == reading.is_in_both(door)
+  claim (result == :partition) == reading.is_partition(door)
+
   near = matching.counterparts(side, door.from)
   far = matching.counterparts(side, door.to)
   if near.is_empty() or far.is_empty() {
@@ -117,7 +125,7 @@ fn judge(survey: Survey, matching: Matching, side: Side, door: Door, lost: Set<D
   }
 
   if [door.from, door.to].all(id => matching.status(side, id) is :pinned | :matched) {
-    return if near == far { :partition } else { :agreed }
+    return if near.any(it => far.has(it)) { :partition } else { :agreed }
   }
 
   other = survey.account(side.other())

@@ -75,6 +75,9 @@ pub fn Pairing.pairs(self) -> List<Pair> {
 
 // Returns the spaces in the other account that this one is paired with.
 pub fn Pairing.partners_of(self, side: Side, id: Id) -> List<Id> {
+  claim every other: Id { result.has(other) == @has(side.pair(id, other)) }
+  claim result.is_empty() == not @is_paired(side, id)
+
   @pairs().filter(pair => pair.on(side) == id).map(pair => pair.on(side.other()))
 }
 
