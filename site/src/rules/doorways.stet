@@ -86,11 +86,12 @@ pub fn check_doorways(survey: Survey, matching: Matching, side: Side) -> List<Ch
   // Each doorway is listed once.
   claim result.map(it => it.door) == survey.account(side).doors.keys()
 
-  // It's called a contradiction, in both accounts or inside a divided chamber exactly when it is.
+  // It gets each verdict exactly when that's true of it, and is otherwise undecided.
   claim every it in result {
     (it.verdict == :contradicts) == reading.is_contradiction(it.door)
       and (it.verdict == :agreed) == reading.is_in_both(it.door)
       and (it.verdict == :partition) == reading.is_partition(it.door)
+      and (it.verdict == :missing) == reading.is_not_found(it.door)
   }
 
   contradictions = contradicted(survey, matching, side)
@@ -114,7 +115,9 @@ pub fn check_doorways(survey: Survey, matching: Matching, side: Side) -> List<Ch
 fn judge(survey: Survey, matching: Matching, side: Side, door: Door, lost: Set<Door>) -> Verdict {
   spec reading = Reading { survey, matching, side }
   proved require door.from != door.to and not reading.is_contradiction(door)
+  proved require lost.has(door) == reading.is_lost(door)
   claim result != :contradicts
+  claim (result == :missing) == reading.is_not_found(door)
   claim (result == :agreed) == reading.is_in_both(door)
   claim (result == :partition) == reading.is_partition(door)
 

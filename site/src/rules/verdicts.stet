@@ -36,3 +36,81 @@ pub spec fn Reading.is_partition(self, door: Door) -> Bool {
 pub spec fn Reading.is_contradiction(self, door: Door) -> Bool {
   @has_paired_ends(door) and not @is_in_both(door) and not @is_partition(door)
 }
+
+pub spec fn Reading.is_unmatched(self, id: Id) -> Bool { @matching.is_unmatched(@side, id) }
+
+// The other account has a doorway between a counterpart of each end.
+pub spec fn Reading.could_be_in_both(self, door: Door) -> Bool {
+  any near: Id, far: Id {
+    @matching.could_be(@side, door.from, near)
+      and @matching.could_be(@side, door.to, far)
+      and @other_joins(near, far)
+  }
+}
+
+pub spec fn Reading.is_way_in(self, door: Door) -> Bool {
+  @survey.account(@side).doors.has(door) and @is_unmatched(door.from) != @is_unmatched(door.to)
+}
+
+pub spec fn Reading.is_inner(self, door: Door) -> Bool {
+  @survey.account(@side).doors.has(door) and @is_unmatched(door.from) and @is_unmatched(door.to)
+}
+
+// A counterpart of `outside` has a doorway to a space with no match, which `inside` might be.
+pub spec fn Reading.other_goes_on(self, outside: Id, inside: Id) -> Bool {
+  any counterpart: Id, next: Id {
+    @matching.could_be(@side, outside, counterpart)
+      and @other_joins(counterpart, next)
+      and @matching.is_unmatched(@side.other(), next)
+      and not @survey.ruled_out.has(@side.pair(inside, next))
+  }
+}
+
+pub spec fn Reading.is_undecided_way_in(self, door: Door) -> Bool {
+  @is_way_in(door)
+    and if @is_unmatched(door.to) {
+      @other_goes_on(door.from, door.to)
+    } else {
+      @other_goes_on(door.to, door.from)
+    }
+}
+
+// No inner doorway leads out of the region.
+pub spec fn Reading.is_sealed(self, region: Set<Id>) -> Bool {
+  every door: Door {
+    if @is_inner(door) { region.has(door.from) == region.has(door.to) }
+  }
+}
+
+// Two spaces are in one group if every sealed region has both or neither.
+pub spec fn Reading.are_grouped(self, a: Id, b: Id) -> Bool {
+  every region: Set<Id> {
+    if @is_sealed(region) { region.has(a) == region.has(b) }
+  }
+}
+
+pub spec fn Reading.leads_into(self, way: Door, id: Id) -> Bool {
+  @are_grouped(way.from, id) or @are_grouped(way.to, id)
+}
+
+// It's a way in that the other account can't have, or it's in a group that only such ways lead
+// into.
+pub spec fn Reading.is_lost(self, door: Door) -> Bool {
+  opaque
+
+  if @is_inner(door) {
+    (any way: Door { @is_way_in(way) and @leads_into(way, door.from) }) and every way: Door {
+      not (@is_undecided_way_in(way) and @leads_into(way, door.from))
+    }
+  } else {
+    @is_way_in(door) and not @is_undecided_way_in(door)
+  }
+}
+
+pub spec fn Reading.is_not_found(self, door: Door) -> Bool {
+  if @is_unmatched(door.from) or @is_unmatched(door.to) {
+    @is_lost(door)
+  } else {
+    not @has_paired_ends(door) and not @could_be_in_both(door)
+  }
+}
