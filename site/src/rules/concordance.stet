@@ -1,10 +1,11 @@
 // The results as rows, for the tables on the page and the files that are downloaded.
 import fields
-import ./account { Id }
+import ./account { Door, Id }
 import ./doorways { Checked, Verdict, check_doorways }
 import ./matching { Matching, Status }
 import ./pairing { Side }
 import ./survey { Find, Survey }
+import ./verdicts { Reading }
 import ./wording { converted_text, floor_text, names }
 
 pub data RoomRow {
@@ -100,20 +101,53 @@ fn find_row(survey: Survey, matching: Matching, id: Id, find: Find) -> FindRow {
   }
 }
 
+// Whether the row names this doorway and its account, and gives the verdict that it deserves.
+pub spec fn DoorRow.reports(
+  self,
+  survey: Survey,
+  matching: Matching,
+  side: Side,
+  door: Door,
+) -> Bool {
+  own = survey.account(side)
+  @side == side
+    and @doorway == "{own.name(door.from)} – {own.name(door.to)}"
+    and Reading { survey, matching, side }.deserves(door, @verdict)
+}
+
 // The doorways that need attention come first.
 pub fn door_rows(survey: Survey, matching: Matching) -> List<DoorRow> {
-  rows = Side.all.flat_map(side => {
-    check_doorways(survey, matching, side).map(it => door_row(survey, matching, side, it))
-  })
+  // Every doorway of both accounts is reported, and there's no other row.
+  claim every side: Side {
+    every door in survey.account(side).doors {
+      any row in result { row.reports(survey, matching, side, door) }
+    }
+  }
 
+  claim every row in result {
+    any door in survey.account(row.side).doors { row.reports(survey, matching, row.side, door) }
+  }
+
+  claim result.size == survey.notes.doors.size + survey.scan.doors.size
+
+  rows = door_rows_in(survey, matching, :notes) + door_rows_in(survey, matching, :scan)
   rows.sorted_by(row => Int(row.verdict))
+}
+
+fn door_rows_in(survey: Survey, matching: Matching, side: Side) -> List<DoorRow> {
+  spec doors = survey.account(side).doors.keys()
+  claim result.size == doors.size
+  claim every i, door in doors { result[i].reports(survey, matching, side, door) }
+
+  check_doorways(survey, matching, side).map(it => door_row(survey, matching, side, it))
 }
 
 fn door_row(survey: Survey, matching: Matching, side: Side, checked: Checked) -> DoorRow {
   ends = [checked.door.from, checked.door.to]
+  own = survey.account(side)
   DoorRow {
     id: "{side.name} {ends[0]} {ends[1]}",
-    doorway: ends.map(id => survey.account(side).name(id)).join(" – "),
+    doorway: "{own.name(ends[0])} – {own.name(ends[1])}",
     side,
     elsewhere: ends
       .map(id => counterpart_text(survey, matching, side, id) else "no match")

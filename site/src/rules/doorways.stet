@@ -15,6 +15,7 @@ pub type Verdict =
 
 // Returns the old doorways that contradict the pairing.
 fn contradicted_in_notes(survey: Survey, pairing: Pairing) -> List<Door> {
+  claim every door in result { survey.notes.doors.has(door) }
   claim every door in survey.notes.doors {
     result.has(door)
       == (pairing.partners.get(door.from) is some(here)
@@ -37,6 +38,7 @@ fn contradicted_in_notes(survey: Survey, pairing: Pairing) -> List<Door> {
 // Returns the scanned doorways that contradict the pairing. Any part of a divided chamber may be
 // the one that had the doorway.
 fn contradicted_in_scan(survey: Survey, pairing: Pairing) -> List<Door> {
+  claim every door in result { survey.scan.doors.has(door) }
   claim every door in survey.scan.doors {
     result.has(door)
       == ((any _, chamber in pairing.partners { chamber == door.from })
@@ -69,9 +71,12 @@ fn contradicted_in_scan(survey: Survey, pairing: Pairing) -> List<Door> {
 
 pub data Checked { key door: Door, verdict: Verdict }
 
-fn contradicted(survey: Survey, matching: Matching, side: Side) -> List<Door> {
-  claim every door in survey.account(side).doors {
-    result.has(door) == Reading { survey, matching, side }.is_contradiction(door)
+// These are the doorways on the list to settle.
+pub fn contradicted(survey: Survey, matching: Matching, side: Side) -> List<Door> {
+  claim every door: Door {
+    result.has(door)
+      == (survey.account(side).doors.has(door)
+        and Reading { survey, matching, side }.is_contradiction(door))
   }
 
   match side {
@@ -87,12 +92,7 @@ pub fn check_doorways(survey: Survey, matching: Matching, side: Side) -> List<Ch
   claim result.map(it => it.door) == survey.account(side).doors.keys()
 
   // It gets each verdict exactly when that's true of it, and is otherwise undecided.
-  claim every it in result {
-    (it.verdict == :contradicts) == reading.is_contradiction(it.door)
-      and (it.verdict == :agreed) == reading.is_in_both(it.door)
-      and (it.verdict == :partition) == reading.is_partition(it.door)
-      and (it.verdict == :missing) == reading.is_not_found(it.door)
-  }
+  claim every it in result { reading.deserves(it.door, it.verdict) }
 
   contradictions = contradicted(survey, matching, side)
   lost = missing_past_matches(survey, matching, side)

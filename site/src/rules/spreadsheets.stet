@@ -1,8 +1,11 @@
 // The results as CSV files.
 import csv
+import ./account { Door }
 import ./concordance { door_rows, find_rows, room_rows, verdict_text }
 import ./matching { Matching }
+import ./pairing { Side }
 import ./survey { Survey }
+import ./verdicts { Reading }
 
 pub table Report | label: Str {
   concordance    | "Concordance"
@@ -13,43 +16,102 @@ pub table Report | label: Str {
 // Without this mark, Excel doesn't read the file as UTF-8.
 const byte_order_mark = "\u{feff}"
 
+// Whether a CSV reader finds just these lines in the file.
+spec fn holds_lines(file: Str, lines: [List<Text>]) -> Bool {
+  file.bytes.strip_prefix(byte_order_mark) is some(text)
+    and csv.is_written_table(text, lines, ',', true)
+}
+
 pub fn Report.as_csv(self, survey: Survey, matching: Matching) -> Text {
-  var out = csv.Writer.for_people(',', List.filled(7, csv.ColumnFormat.words))
-  match self {
-    :concordance => {
-      out.write_row([
-        "Old room", "Scanned chamber", "Status", "As noted", "Converted", "As scanned", "Finds",
-      ])
-      for row in room_rows(survey, matching) {
-        out.write_row([
-          row.room,
-          row.chamber,
-          row.status.label,
-          row.old_size,
-          row.converted_size,
-          row.scanned_size,
-          row.finds,
-        ])
-      }
-    }
-    :finds => {
-      out.write_row(["Find", "Object", "Old room", "Scanned chamber", "Status"])
-      for row in find_rows(survey, matching) {
-        out.write_row([row.number, row.description, row.room, row.chamber, row.status.label])
-      }
-    }
-    :doorways => {
-      out.write_row(["Doorway", "Recorded in", "In the other account", "Verdict"])
-      for row in door_rows(survey, matching) {
-        out.write_row([
-          row.doorway,
-          row.side.title,
-          row.elsewhere,
-          verdict_text(row.verdict, row.side),
-        ])
-      }
-    }
+  claim any lines: List<List<Text>> {
+    holds_lines(result, lines)
+      and if self == :doorways { has_every_doorway(lines, survey, matching) }
   }
 
-  byte_order_mark + out.take_text()
+  lines = match self {
+    :concordance => room_lines(survey, matching)
+    :finds => find_lines(survey, matching)
+    :doorways => door_lines(survey, matching)
+  }
+
+  file = byte_order_mark + written(lines)
+  prove holds_lines(file, lines)
+  file
+}
+
+fn written(lines: [List<Text>]) -> Text {
+  proved require every line in lines { line.size > 0 }
+  claim csv.is_written_table(result, lines, ',', true)
+
+  var out = csv.Writer.for_people(',', List.filled(7, csv.ColumnFormat.words))
+  for at, line in lines {
+    invariant out.escapes_formulas() and out.separator_byte() == ','
+    invariant csv.is_written_table(out.pending_text(), lines[..at], ',', true)
+
+    spec before = out
+    out.write_row(line)
+    proof csv.written_table_grows(out.pending_text(), before.pending_text(), lines, at, out)
+  }
+
+  out.take_text()
+}
+
+fn room_lines(survey: Survey, matching: Matching) -> List<List<Text>> {
+  heading: List<Text> = [
+    "Old room", "Scanned chamber", "Status", "As noted", "Converted", "As scanned", "Finds",
+  ]
+  [heading] + room_rows(survey, matching).map(row => [
+    row.room,
+    row.chamber,
+    row.status.label,
+    row.old_size,
+    row.converted_size,
+    row.scanned_size,
+    row.finds,
+  ])
+}
+
+fn find_lines(survey: Survey, matching: Matching) -> List<List<Text>> {
+  heading: List<Text> = ["Find", "Object", "Old room", "Scanned chamber", "Status"]
+  [heading] + find_rows(survey, matching)
+    .map(row => [row.number, row.description, row.room, row.chamber, row.status.label])
+}
+
+// Whether the line names this doorway and its account, and calls it a contradiction exactly if it
+// is one.
+spec fn tells_of_doorway(
+  line: [Text],
+  survey: Survey,
+  matching: Matching,
+  side: Side,
+  door: Door,
+) -> Bool {
+  own = survey.account(side)
+  contradiction = if side == :notes {
+    "Contradiction: not in the scan"
+  } else {
+    "Contradiction: not in the notes"
+  }
+
+  line.size == 4
+    and line[0] == "{own.name(door.from)} – {own.name(door.to)}"
+    and line[1] == (if side == :notes { "Old notes" } else { "Scan" })
+    and (line[3] == contradiction) == Reading { survey, matching, side }.is_contradiction(door)
+}
+
+spec fn has_every_doorway(lines: [List<Text>], survey: Survey, matching: Matching) -> Bool {
+  lines.size == 1 + survey.notes.doors.size + survey.scan.doors.size and every side: Side {
+    every door in survey.account(side).doors {
+      any line in lines { tells_of_doorway(line, survey, matching, side, door) }
+    }
+  }
+}
+
+fn door_lines(survey: Survey, matching: Matching) -> List<List<Text>> {
+  claim has_every_doorway(result, survey, matching)
+  claim every line in result { line.size == 4 }
+
+  heading: List<Text> = ["Doorway", "Recorded in", "In the other account", "Verdict"]
+  [heading] + door_rows(survey, matching)
+    .map(row => [row.doorway, row.side.title, row.elsewhere, verdict_text(row.verdict, row.side)])
 }

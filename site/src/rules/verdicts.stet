@@ -1,5 +1,6 @@
 // What the claims mean by each of a doorway's verdicts, in README.md's terms. None of this runs.
 import ./account { Door, Id }
+import ./doorways { Verdict }
 import ./matching { Matching }
 import ./pairing { Side }
 import ./survey { Survey }
@@ -113,4 +114,13 @@ pub spec fn Reading.is_not_found(self, door: Door) -> Bool {
   } else {
     not @has_paired_ends(door) and not @could_be_in_both(door)
   }
+}
+
+pub spec fn Reading.deserves(self, door: Door, verdict: Verdict) -> Bool {
+  opaque
+
+  (verdict == :contradicts) == @is_contradiction(door)
+    and (verdict == :agreed) == @is_in_both(door)
+    and (verdict == :partition) == @is_partition(door)
+    and (verdict == :missing) == @is_not_found(door)
 }

@@ -1,6 +1,7 @@
 // What's left for a researcher to settle. It's shown while no room is selected.
 import ../desk { Spot }
 import ../rules/account { Id }
+import ../rules/doorways { contradicted }
 import ../rules/matching { Status }
 import ../rules/pairing { Side }
 import ../rules/suggestions { likely_divisions, likely_openings, strained_pins }
@@ -102,8 +103,8 @@ view Divisions() {
 }
 
 view Contradictions(side: Side) {
-  for checked in desk.doorways_in(side).filter(it => it.verdict == :contradicts) {
-    ends = [checked.door.from, checked.door.to]
+  for door in contradicted(desk.current, desk.matches, side) key (door.from, door.to) {
+    ends = [door.from, door.to]
     joins = if side == :notes { "notes join" } else { "scan joins" }
     <li class="slip" data-tone="contradicts">
       <h3>"Only the {joins} {names(desk.current.account(side), ends, "and")}"</h3>

@@ -1,6 +1,7 @@
 // The doorways' verdicts, everywhere that the page gives them.
 import json
 import test_tabs { BrowserTab, css }
+import ../rules/pairing { Pair }
 import ../rules/tombs { tomb }
 import ./reading { downloaded, open_tall_tab, rows }
 
@@ -50,4 +51,33 @@ test "a researcher settles those doorways by pinning the room, or by ruling that
   expect verdicts[3..] == ["Not found in the notes"; 3]
   expect tab.texts(css("#door-figure dd")) == ["0", "6 more in one account only"]
   expect tab.count(css(".doorway[data-tone=missing]")) == 6
+}
+
+test "every contradiction of both accounts is on the list, plans, figure, table and download" {
+  var survey = tomb("A B C D A-B B-C A-D", "S1 S2 S3 S4 S1-S2 S1-S3 S3-S4")
+  for id in 1..=3 { survey.pin(Pair { room: id, chamber: id }) }
+  tab = open_tall_tab()
+  tab.store(:local, "survey", json.encode(survey))
+  tab.reload()
+  tab.click("Doorways")
+  expect tab.texts(css(".agenda h3")) == [
+    "Only the notes join B and C",
+    "Only the notes join A and D",
+    "Only the scan joins S1 and S3",
+    "Only the scan joins S3 and S4",
+  ]
+  expect tab.texts(css("#door-figure .figure")) == ["4"]
+  expect tab.count(css(".notes .doorway[data-tone=contradicts]")) == 2
+  expect tab.count(css(".scan .doorway[data-tone=contradicts]")) == 2
+
+  table = rows(tab)
+  expect table == [
+    "B – C|Old notes|S2 – S3|Contradiction: not in the scan",
+    "A – D|Old notes|S1 – S4|Contradiction: not in the scan",
+    "S1 – S3|Scan|A – C|Contradiction: not in the notes",
+    "S3 – S4|Scan|C – D|Contradiction: not in the notes",
+    "A – B|Old notes|S1 – S2|In both",
+    "S1 – S2|Scan|A – B|In both",
+  ]
+  expect downloaded(tab, "Doorways as CSV").lines()[1..].map(it => it.replace(",", "|")) == table
 }
