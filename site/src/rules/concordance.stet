@@ -6,7 +6,7 @@ import ./matching { Matching, Status }
 import ./pairing { Side }
 import ./survey { Find, Survey }
 import ./verdicts { Reading }
-import ./wording { converted_text, floor_text, names }
+import ./wording { converted_text, floor_text, listing, names }
 
 pub data RoomRow {
   side: Side,
@@ -36,8 +36,34 @@ pub RoomRow is fields.Fields
 pub FindRow is fields.Fields
 pub DoorRow is fields.Fields
 
+// Whether these are the right words and status for where a room is. A paired room names its
+// chamber, an ambiguous one names all of its options as doubtful, and any other names nothing.
+pub spec fn locates(
+  survey: Survey,
+  matching: Matching,
+  room: Id,
+  words: Str,
+  status: Status,
+) -> Bool {
+  opaque
+
+  if matching.pairing.partners.get(room) is some(chamber) {
+    return (status is :pinned | :matched) and words == survey.scan.name(chamber)
+  }
+
+  options = matching.options.filter(it => it.room == room).map(it => it.chamber)
+  if options.is_empty() { return status == :unmatched and words == "" }
+  status == :ambiguous and words == "perhaps " + listing(survey.scan, options, "or")
+}
+
 // There's a row for each old room, and then one for each chamber that no room could be.
 pub fn room_rows(survey: Survey, matching: Matching) -> List<RoomRow> {
+  claim result.size >= survey.notes.spaces.size
+  claim every i, id in survey.notes.spaces.keys() {
+    result[i].room == survey.notes.name(id)
+      and locates(survey, matching, id, result[i].chamber, result[i].status)
+  }
+
   var rows = survey.notes.spaces.keys().map(id => room_row(survey, matching, id))
   for id, space in survey.scan.spaces {
     if matching.status(:scan, id) != :unmatched { continue }
@@ -49,6 +75,9 @@ pub fn room_rows(survey: Survey, matching: Matching) -> List<RoomRow> {
 }
 
 fn room_row(survey: Survey, matching: Matching, id: Id) -> RoomRow {
+  claim result.room == survey.notes.name(id)
+    and locates(survey, matching, id, result.chamber, result.status)
+
   floor = survey.notes.floor(id)
   partner = matching.pairing.partners.get(id)
   RoomRow {
@@ -70,6 +99,10 @@ fn room_row(survey: Survey, matching: Matching, id: Id) -> RoomRow {
 
 // Doubt is written into the words too, so that it survives when a cell is copied by itself.
 fn counterpart_text(survey: Survey, matching: Matching, side: Side, id: Id) -> Text? {
+  claim if side == :notes {
+    locates(survey, matching, id, result else "", matching.status(:notes, id))
+  }
+
   others = matching.counterparts(side, id)
   other_account = survey.account(side.other())
   match matching.status(side, id) {
@@ -79,12 +112,28 @@ fn counterpart_text(survey: Survey, matching: Matching, side: Side, id: Id) -> T
   }
 }
 
+// Whether the row is this find's, and says where its room is.
+pub spec fn FindRow.reports(self, survey: Survey, matching: Matching, find: Find) -> Bool {
+  @number == find.number and @description == find.description and match find.room {
+    some(room) =>
+      @room == survey.notes.name(room) and locates(survey, matching, room, @chamber, @status)
+    none => @room == "" and @chamber == "" and @status == :unmatched
+  }
+}
+
 pub fn find_rows(survey: Survey, matching: Matching) -> List<FindRow> {
+  // There's one row for each find, in order.
+  claim result.size == survey.finds.size
+  claim every i, entry in survey.finds.entry_list() {
+    result[i].id == entry.key and result[i].reports(survey, matching, entry.value)
+  }
+
   survey.finds.map((id, find) => find_row(survey, matching, id, find))
 }
 
 fn find_row(survey: Survey, matching: Matching, id: Id, find: Find) -> FindRow {
   spec is_paired = find.room is some(room) and matching.pairing.partners.has(room)
+  claim result.id == id and result.reports(survey, matching, find)
 
   // A find is called placed exactly when its room is paired, and ambiguous when its room is.
   claim (result.status is :pinned | :matched) == is_paired

@@ -77,8 +77,10 @@ pub fn Pairing.pairs(self) -> List<Pair> {
 pub fn Pairing.partners_of(self, side: Side, id: Id) -> List<Id> {
   claim every other: Id { result.has(other) == @has(side.pair(id, other)) }
   claim result.is_empty() == not @is_paired(side, id)
+  claim if side == :notes and @partners.get(id) is some(chamber) { result == [chamber] }
 
-  @pairs().filter(pair => pair.on(side) == id).map(pair => pair.on(side.other()))
+  if side == :notes { return [@partners.get(id) else return []] }
+  @pairs().filter(pair => pair.chamber == id).map(pair => pair.room)
 }
 
 // Unless the chamber is divided, the room takes the place of any partner that it had.

@@ -1,7 +1,7 @@
 // The results as CSV files.
 import csv
 import ./account { Door }
-import ./concordance { door_rows, find_rows, room_rows, verdict_text }
+import ./concordance { FindRow, door_rows, find_rows, room_rows, verdict_text }
 import ./matching { Matching }
 import ./pairing { Side }
 import ./survey { Survey }
@@ -25,6 +25,7 @@ spec fn holds_lines(file: Str, lines: [List<Text>]) -> Bool {
 pub fn Report.as_csv(self, survey: Survey, matching: Matching) -> Text {
   claim any lines: List<List<Text>> {
     holds_lines(result, lines)
+      and (if self == :finds { has_every_find(lines, survey, matching) })
       and if self == :doorways { has_every_doorway(lines, survey, matching) }
   }
 
@@ -71,7 +72,20 @@ fn room_lines(survey: Survey, matching: Matching) -> List<List<Text>> {
   ])
 }
 
+// Whether each find has a line, in order, with its room's chamber and status.
+spec fn has_every_find(lines: [List<Text>], survey: Survey, matching: Matching) -> Bool {
+  lines.size == 1 + survey.finds.size and every i, entry in survey.finds.entry_list() {
+    any row: FindRow {
+      row.reports(survey, matching, entry.value)
+        and lines[i + 1] == [row.number, row.description, row.room, row.chamber, row.status.label]
+    }
+  }
+}
+
 fn find_lines(survey: Survey, matching: Matching) -> List<List<Text>> {
+  claim has_every_find(result, survey, matching)
+  claim every line in result { line.size == 5 }
+
   heading: List<Text> = ["Find", "Object", "Old room", "Scanned chamber", "Status"]
   [heading] + find_rows(survey, matching)
     .map(row => [row.number, row.description, row.room, row.chamber, row.status.label])

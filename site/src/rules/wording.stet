@@ -24,8 +24,21 @@ pub fn unit_text(metres: F64) -> Text { "{metres.to_fixed(if metres < 0.1 { 4 } 
 
 pub fn percent(thousandths: Int) -> Text { "{thousandths / 10}.{thousandths % 10}%" }
 
+// What the claims mean by a list of names.
+pub spec fn listing(source: Account, ids: [Id], conjunction: Str) -> [u8] {
+  last = ids.last() else return ""
+  if ids.size == 1 { return source.name(last) }
+  ids[..ids.size - 1].map(id => source.name(id)).join(", ")
+    + " "
+    + conjunction
+    + " "
+    + source.name(last)
+}
+
 // Writes a list such as "A, B or C".
 pub fn names(source: Account, ids: [Id], conjunction: Str) -> Text {
+  claim result == listing(source, ids, conjunction)
+
   var words = ids.map(id => source.name(id))
   last = words.pop() else return ""
   if words.is_empty() { last } else { "{words.join(", ")} {conjunction} {last}" }
