@@ -15,6 +15,11 @@ pub fn reconcile(survey: Survey) -> Matching {
   // No pin is overruled, and no chamber is divided but those that a researcher declared.
   claim respects_pins(result.pairing, survey.pins)
 
+  // The page never passes its own match off as a researcher's pin, or the other way round.
+  claim every room, _ in result.pairing.partners {
+    result.status(:notes, room) == if survey.pins.partners.has(room) { :pinned } else { :matched }
+  }
+
   // A pair that a researcher has ruled out is never made, and is never an option.
   claim every pair in survey.ruled_out {
     not result.pairing.has(pair) and not result.options.has(pair)
@@ -132,6 +137,7 @@ pub fn Matching.counterparts(self, side: Side, id: Id) -> List<Id> {
 
 pub fn Matching.status(self, side: Side, id: Id) -> Status {
   claim (result is :pinned | :matched) == @pairing.is_paired(side, id)
+  claim if side == :notes and @pairing.partners.has(id) { (result == :matched) == @rounds.has(id) }
   claim (result == :unmatched) == @is_unmatched(side, id)
 
   if @pairing.pairs().first_where(it => it.on(side) == id) is some(pair) {

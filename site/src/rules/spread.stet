@@ -16,14 +16,31 @@ pub spec fn respects_pins(pairing: Pairing, pins: Pairing) -> Bool {
 pub fn spread_from_pins(survey: Survey, unit: F64?, withheld: [Pair]) -> Spread {
   claim respects_pins(result.pairing, survey.pins)
   claim every pair in survey.ruled_out { not result.pairing.has(pair) }
+  claim every room, _ in result.pairing.partners {
+    result.rounds.has(room) != survey.pins.partners.has(room)
+  }
 
   var pairing = survey.pins, rounds = Map<Id, Int>()
 
   // Each round matches at least one room.
   for round in 1..=survey.notes.spaces.size {
+    invariant respects_pins(pairing, survey.pins)
+    invariant every it in survey.ruled_out { not pairing.has(it) }
+    invariant every room, _ in pairing.partners {
+      rounds.has(room) != survey.pins.partners.has(room)
+    }
+
     candidates = Evidence(survey, pairing, unit).candidates(pairing.pairs())
     chosen = surest(candidates, withheld)
     if chosen.is_empty() { break }
+
+    // So the pins are safe, even without the check below.
+    prove every it in chosen {
+      not survey.pins.is_paired(:notes, it.room)
+        and not survey.pins.is_paired(:scan, it.chamber)
+        and not survey.ruled_out.has(it)
+    }
+
     for pair in chosen {
       if pairing.partners.has(pair.room) or pairing.is_taken(pair.chamber) {
         panic("candidates are unpaired, and two that stand out share no space")
