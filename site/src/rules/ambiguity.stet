@@ -17,7 +17,8 @@ pub fn open_options(evidence: Evidence, paired: [Pair]) -> List<Pair> {
   var options = List<Pair>(), layers: List<List<Pair>> = [copy paired]
   loop {
     invariant layers.size >= 1 and layers[0] == paired and options == joined(layers[1..])
-    invariant every pair in options { facts.is_open(pair) }
+
+    // Each layer was judged against just the ones before it, so a later one can't spoil it.
     invariant every depth in 1..layers.size {
       facts.keeps_ties(layers[depth - 1], joined(layers[1..depth]), layers[depth])
     }

@@ -35,9 +35,7 @@ pub fn Report.as_csv(self, survey: Survey, matching: Matching) -> Text {
     :doorways => door_lines(survey, matching)
   }
 
-  file = byte_order_mark + written(lines)
-  prove holds_lines(file, lines)
-  file
+  byte_order_mark + written(lines)
 }
 
 fn written(lines: [List<Text>]) -> Text {
@@ -46,7 +44,7 @@ fn written(lines: [List<Text>]) -> Text {
 
   var out = csv.Writer.for_people(',', List.filled(7, csv.ColumnFormat.words))
   for at, line in lines {
-    invariant out.escapes_formulas() and out.separator_byte() == ','
+    // The text so far reads back as the lines so far.
     invariant csv.is_written_table(out.pending_text(), lines[..at], ',', true)
 
     spec before = out

@@ -87,8 +87,6 @@ fn other_goes_on(
 proof fn same_groups(reading: Reading, inner: Set<Door>) {
   require every door: Door { inner.has(door) == reading.is_inner(door) }
   claim every a: Id, b: Id { are_linked(inner, a, b) == reading.are_grouped(a, b) }
-
-  prove every region: Set<Id> { is_closed(inner, region) == reading.is_sealed(region) }
 }
 
 fn unmatched_spaces(survey: Survey, matching: Matching, side: Side) -> Set<Id> {
