@@ -64,6 +64,14 @@ pub fn room_rows(survey: Survey, matching: Matching) -> List<RoomRow> {
       and locates(survey, matching, id, result[i].chamber, result[i].status)
   }
 
+  claim every id, space in survey.scan.spaces {
+    if matching.is_unmatched(:scan, id) {
+      any row in result {
+        row.side == :scan and row.chamber == space.name and row.status == :unmatched
+      }
+    }
+  }
+
   var rows = survey.notes.spaces.keys().map(id => room_row(survey, matching, id))
   for id, space in survey.scan.spaces {
     if matching.status(:scan, id) != :unmatched { continue }

@@ -28,10 +28,8 @@ pub fn reconcile(survey: Survey) -> Matching {
   // Every pair that the page made by itself is clearly better than its rivals, with all the other
   // pairs in place.
   claim every room, chamber in result.pairing.partners {
-    survey.pins.partners.has(room)
-      or Facts { survey, pairing: result.pairing.without(room), unit: result.unit }.is_clear_choice(
-        Pair { room, chamber }
-      )
+    others = Facts { survey, pairing: result.pairing.without(room), unit: result.unit }
+    survey.pins.partners.has(room) or others.is_clear_choice(Pair { room, chamber })
   }
 
   // A candidate that wasn't paired is an option, unless a rival is more than 3 points better. So a

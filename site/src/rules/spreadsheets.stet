@@ -1,8 +1,8 @@
 // The results as CSV files.
 import csv
 import ./account { Door }
-import ./concordance { FindRow, door_rows, find_rows, room_rows, verdict_text }
-import ./matching { Matching }
+import ./concordance { FindRow, door_rows, find_rows, locates, room_rows, verdict_text }
+import ./matching { Matching, Status }
 import ./pairing { Side }
 import ./survey { Survey }
 import ./verdicts { Reading }
@@ -25,6 +25,7 @@ spec fn holds_lines(file: Str, lines: [List<Text>]) -> Bool {
 pub fn Report.as_csv(self, survey: Survey, matching: Matching) -> Text {
   claim any lines: List<List<Text>> {
     holds_lines(result, lines)
+      and (if self == :concordance { has_every_room(lines, survey, matching) })
       and (if self == :finds { has_every_find(lines, survey, matching) })
       and if self == :doorways { has_every_doorway(lines, survey, matching) }
   }
@@ -55,7 +56,21 @@ fn written(lines: [List<Text>]) -> Text {
   out.take_text()
 }
 
+// Whether each old room has a line, in order, that begins with its name, chamber and status.
+spec fn has_every_room(lines: [List<Text>], survey: Survey, matching: Matching) -> Bool {
+  lines.size > survey.notes.spaces.size and every i, id in survey.notes.spaces.keys() {
+    lines[i + 1] is [room, chamber, label, ..]
+      and room == survey.notes.name(id)
+      and any status: Status {
+        locates(survey, matching, id, chamber, status) and label == status.label
+      }
+  }
+}
+
 fn room_lines(survey: Survey, matching: Matching) -> List<List<Text>> {
+  claim has_every_room(result, survey, matching)
+  claim every line in result { line.size == 7 }
+
   heading: List<Text> = [
     "Old room", "Scanned chamber", "Status", "As noted", "Converted", "As scanned", "Finds",
   ]
