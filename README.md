@@ -12,6 +12,19 @@ server, and keeps one survey in the browser.
     stet prove
     stet release        # writes the site to site/dist
 
+## Open questions
+
+1. **Should a doorway to an *ambiguous* space also leave a way in undecided?** Today it doesn't. So if
+   one of two twin rooms is miscopied, the other could be either chamber, and the miscopied room's
+   doorway is not found, though both accounts have it. Pinning the other twin makes it undecided.
+2. **Should every pair that fits equally well be an option?** Today there are two exceptions, each with
+   a test in site/src/rules/matching.tests.
+   - A chamber is left out if rooms that fit it clearly better need it. B may fit S2, S3 and S4 alike,
+     but it's only "perhaps S2" if the twins C and D fit S3 and S4 exactly.
+   - Behind ambiguous rooms, a space has options only at the first step that gives it any. So if F and
+     G fit a chamber alike, but G is a doorway further on, F is ambiguous and G has no match. Without
+     some such limit, a row of like cells would be matched backward along itself.
+
 ## Using it
 
 1. The page opens on an invented tomb with one pair pinned. **Watch it spread** replays the matching.
@@ -30,7 +43,8 @@ A *room* is in the old notes, and a *chamber* is in the scan.
 - Each doorway that would contradict an existing pair adds 10 points to that percentage. Each that
   leads on to a space which the other account lacks adds 6.
 - A pair is made only if it's more than 3 points better than every other candidate for its room or
-  its chamber. Otherwise the rooms are **ambiguous**, and so is what fits behind them.
+  its chamber. Otherwise the rooms are **ambiguous**, and so is what fits behind them. The pairs that
+  they could still make are their *options*.
 - The old unit is the median of what the paired chambers' floor areas give.
 - A doorway **contradicts** when both its ends are paired and the other account has no doorway there.
 
@@ -53,38 +67,63 @@ The rule has a limit: two different side rooms off one hall, one in each account
 undecided until a researcher rules that pair out. To do that, pin one to the other in its panel, and
 then choose **Rule out**.
 
-**An open question:** should a doorway to an *ambiguous* space also leave a way in undecided? Today it
-doesn't. So if one of two twin rooms is miscopied, the other could be either chamber, and the miscopied
-room's doorway is not found, though both accounts have it. Pinning the other twin makes it undecided.
-
 ## The rules that it keeps
 
+The claims are in site/src/rules. Those about matching and doorways are in the terms of fit.stet and
+verdicts.stet, which state the rules above straight from the two accounts, and never run.
+
 **Each scanned chamber has at most one old partner, unless you declare a division.** This is proved
-of every pairing, whether pinned or worked out, and a file that breaks it is refused
-(rules/pairing.stet). It's also proved that matching divides no chamber by itself. That it never
-overrules a pin is proved with the help of a check that's made on every call (rules/spread.stet).
+of every pairing, whether pinned or worked out, and a file that breaks it is refused (pairing.stet).
+It's also proved that matching divides no chamber, overrules no pin, and never marks a room that it
+matched as pinned (matching.stet). The compiler checks that only a declaration divides a chamber.
 
-**Rooms that fit equally well stay ambiguous, along with their finds.** Each pair that the page makes
-is checked again once all the others are in place, on every run. It's proved that no pair in the
-answer has escaped that check, and that a candidate doesn't stand out if a rival is within 3 points
-(rules/matching.stet, rules/spread.stet). It's proved that a find is called placed exactly when its
-room is paired, and ambiguous exactly when its room is unpaired and still has options
-(rules/concordance.stet). Finding the rivals, scoring them and listing a room's options are only
-tested, as is the fact that good matches get made at all. On generated tombs, the order of entry never
-changes the answer, and faultless notes never lose a room's true chamber.
+**Rooms that fit equally well stay ambiguous, along with their finds.** These are proved
+(matching.stet, evidence.stet, concordance.stet, spreadsheets.stet):
 
-**Every doorway that contradicts a pairing is listed.** It's proved, for both accounts and with
-divided chambers, that a doorway is judged a contradiction exactly when it is one
-(rules/doorways.stet). The other verdicts, and turning verdicts into rows, are only tested.
+- No candidate is overlooked, and each is scored as "How it matches" says.
+- With all the other pairs in place, each pair that the page makes is more than 3 points better than
+  every other candidate for its room or its chamber. The page gets there by checking each pair again
+  on every run, and that check is proved to be exactly this rule.
+- A candidate that isn't paired is an option, unless another for its room or its chamber is more than
+  3 points better. The same goes for each step behind an ambiguous room, among the spaces that have no
+  option at an earlier step. The second open question is about those two exceptions.
+- Every old room and every find has its row, in the table and in the downloaded file. A paired one
+  names its chamber, and an ambiguous one is marked so and names all of its options. Every chamber with
+  no match has a row in the table.
+
+The proofs take the unit, and the percentage by which two floors differ, as given. Those are only
+tested, and so is the fact that good matches get made and poor options dropped at all. On generated
+tombs, the order of entry never changes the answer, and faultless notes never lose a room's true
+chamber. On small puzzles, no option that a reasonable answer uses is dropped.
+
+**A pair that you've ruled out is never made or offered, until you allow it again.** This is proved of
+the pairs, the options, the suggested divisions and first pins, and the list for pinning by hand
+(matching.stet, suggestions.stet). That the suggestions are good ones is only tested.
+
+**Every doorway that contradicts a pairing is listed.** It's proved, for both accounts and with divided
+chambers, that every doorway has a row with the verdict that the rules above give it (doorways.stet,
+concordance.stet). So a doorway is "In both" exactly when the other account joins a partner of each
+end. It's also proved that the list to settle has just the contradictions, and that the downloaded
+file has every doorway and calls just those a contradiction. The other verdicts' wording, and the
+column "In the other account", are only tested.
 
 **A doorway isn't called missing just because the matching stopped short of it, where the other account
 also goes on.** This takes the matching as it stands, so it doesn't cover a wrong pair, or the twins of
-the open question above. **A room or wing is still highlighted as missing when the other account has no
-way into it.** Both are tested on generated tombs, where every verdict is also compared with a slow
-model of the rule. All that's proved is that the search behind a way in reaches the end of its group
-(rules/unmatched.stet).
+the first open question. **A room or wing is still highlighted as missing when the other account has no
+way into it.** It's proved that a doorway is "Not found" exactly when the rule above says so
+(unmatched.stet). That the rule achieves these two aims is tested on generated tombs, where every
+verdict is also compared with a slow model.
 
-The unit, the suggestions, the sketches, pasting, files, undo and all that's drawn are only tested.
+**No edit leaves a survey that would be refused on reload.** It's proved of every survey that its pins,
+rulings, divisions and finds name only spaces that it has, that no pair is both pinned and ruled out,
+and that its file reads back the same (survey.stet). That a new decision or find names spaces that
+exist is checked on every call, and nothing is saved if it doesn't. That each kind of edit does what
+it should is tested against a model, with pasting among them.
+
+**The proofs stop at the views.** That the page gives these rules the open survey, and draws what they
+return, is only tested. So are the top figures, the finds in a room's panel, the sizes in the tables,
+the sketches, the reading of pasted text, the browser's storage and undo. Nothing proves that a call
+ends, or that it never panics.
 
 ## Limits
 
@@ -94,7 +133,7 @@ The unit, the suggestions, the sketches, pasting, files, undo and all that's dra
 - A division is one chamber that was several old rooms. One old room can't be several chambers, so
   enter those as one chamber.
 - When another tab changes the survey, this one forgets its undo steps, and closes the form for any
-  room or find that's being edited.
+  room or find that's being edited. A form also closes when another survey is opened.
 
 ## The code
 
