@@ -103,9 +103,9 @@ the pairs, the options, the suggested divisions and first pins, and the list for
 **Every doorway that contradicts a pairing is listed.** It's proved, for both accounts and with divided
 chambers, that every doorway has a row with the verdict that the rules above give it (doorways.stet,
 concordance.stet). So a doorway is "In both" exactly when the other account joins a partner of each
-end. It's also proved that the list to settle has just the contradictions, and that the downloaded
-file has every doorway and calls just those a contradiction. The other verdicts' wording, and the
-column "In the other account", are only tested.
+end. It's also proved that the doorways on the list to settle are exactly the contradictions, and that
+the downloaded file has every doorway and calls just those a contradiction. The other verdicts'
+wording, and the column "In the other account", are only tested.
 
 **A doorway isn't called missing just because the matching stopped short of it, where the other account
 also goes on.** This takes the matching as it stands, so it doesn't cover a wrong pair, or the twins of
