@@ -91,6 +91,17 @@ test "a match is taken back when an equal rival is reached by a longer way" {
   expect outcome(survey) == "A=S1 B?S2 C=S3 D=S4 E?S2"
 }
 
+test "an annex that both rivals have doesn't keep the first of them matched" {
+  var survey = tomb(
+    "A=2x1 B=4x4 C=9x2 D=7x7 E=4x4 F=1x1 G=1x1 A-B A-C C-D D-E B-F E-G",
+    "S1=2x1 S2=4x4 S3=9.5x1.9 S4=7x7 S5=1x1 S1-S2 S1-S3 S3-S4 S4-S2 S2-S5",
+  )
+  (room, chamber) = each(("A", "S1"), ("C", "S3"), ("D", "S4"))
+  survey.clear_decisions()
+  survey.pin(pair(survey, room, chamber))
+  expect outcome(survey) == "A=S1 B?S2 C=S3 D=S4 E?S2 F?S5 G?S5"
+}
+
 test "a division lets the matches go on through it" {
   var survey = example_survey()
   store = pair(survey, "H", "S9")
