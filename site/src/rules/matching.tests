@@ -139,3 +139,31 @@ test "faultless notes in another unit never lose a room's true chamber" (cells: 
   expect matching.unit == 0.25
   for room, _ in survey.notes.spaces { expect matching.counterparts(:notes, room).has(room) }
 }
+
+// Returns a generated plan as a wing that opens off `hall`, with `letter` before each number.
+fn wing(cells: [Cell], letter: Str, hall: Str) -> Text {
+  plan_words(cells)[1..].join(" ").replace("R0", hall).replace("R", letter)
+}
+
+// The poorer the passage fits, the deeper the nearer wing is matched before the other is reached.
+test "two like wings that could each be the one in the other account are ambiguous throughout" (
+  cells: List<Cell>,
+) {
+  halls = "A=2x1 D=7x7 C-A C-D"
+  two_wings = "{halls} C=10x2 {wing(cells, "X", "A")} {wing(cells, "Y", "D")}"
+  far_doors = wing(cells, "Z", "D").words().list().filter(word => word.has('-')).join(" ")
+  one_wing = "{halls} C={each("10", "9.5", "8.7")}x2 {wing(cells, "Z", "A")} {far_doors}"
+  survey = if each(true, false) { tomb(two_wings, one_wing) } else { tomb(one_wing, two_wings) }
+
+  matching = reconcile(survey)
+  for side in Side.all {
+    for id, space in survey.account(side).spaces {
+      status = matching.status(side, id)
+      if space.name is "A" | "C" | "D" {
+        expect status is :pinned | :matched
+      } else {
+        expect status == :ambiguous
+      }
+    }
+  }
+}
