@@ -45,6 +45,8 @@ A *room* is in the old notes, and a *chamber* is in the scan.
 - A pair is made only if it's more than 3 points better than every other candidate for its room or
   its chamber. Otherwise the rooms are **ambiguous**, and so is what fits behind them. The pairs that
   they could still make are their *options*.
+- It has to keep that lead once the matching is done, both with and without the matches just past it.
+  So an annex that was matched because its room was can't decide between that room and a rival.
 - The old unit is the median of what the paired chambers' floor areas give.
 - A doorway **contradicts** when both its ends are paired and the other account has no doorway there.
 
@@ -92,8 +94,9 @@ matched as pinned (matching.stet). The compiler checks that only a declaration d
   no match has a row in the table.
 
 The proofs take the unit, and the percentage by which two floors differ, as given. Those are only
-tested, and so is the fact that good matches get made and poor options dropped at all. On generated
-tombs, the order of entry never changes the answer, and faultless notes never lose a room's true
+tested. So is the rule that a pair keeps its lead without the matches just past it, and the fact that
+good matches get made and poor options dropped at all. On generated tombs, the order of entry never
+changes the answer, two like wings stay ambiguous, and faultless notes never lose a room's true
 chamber. On small puzzles, no option that a reasonable answer uses is dropped.
 
 **A pair that you've ruled out is never made or offered, until you allow it again.** This is proved of

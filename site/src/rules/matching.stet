@@ -57,8 +57,9 @@ fn settle(survey: Survey) -> Spread {
   var withheld = List<Pair>()
   loop {
     attempt = spread_from_pins(survey, unit, withheld)
+    final_unit = estimate(survey, attempt.pairing)
     contested = attempt.pairing.pairs().filter(pair => {
-      not survey.pins.partners.has(pair.room) and not is_unrivalled(survey, attempt.pairing, pair)
+      not survey.pins.partners.has(pair.room) and not holds_up(survey, attempt, final_unit, pair)
     })
 
     if contested.is_empty() { return attempt }
@@ -66,18 +67,21 @@ fn settle(survey: Survey) -> Spread {
   }
 }
 
-// Whether this pair would be chosen again, if it were the only one left to make.
-fn is_unrivalled(survey: Survey, pairing: Pairing, pair: Pair) -> Bool {
-  spec facts = Facts {
-    survey,
-    pairing: pairing.without(pair.room),
-    unit: estimate(survey, pairing),
-  }
+// Whether this pair would be chosen again, both with and without the matches that lie just past it.
+// Those may have been made only because it was, and would then outvote a rival that's as good.
+fn holds_up(survey: Survey, attempt: Spread, unit: F64?, pair: Pair) -> Bool {
+  var others = attempt.pairing.without(pair.room)
+  if not is_unrivalled(survey, others, unit, pair) { return false }
 
+  for next in attempt.just_past(survey, pair) { others.release_room(next.room) }
+  is_unrivalled(survey, others, unit, pair)
+}
+
+fn is_unrivalled(survey: Survey, others: Pairing, unit: F64?, pair: Pair) -> Bool {
+  spec facts = Facts { survey, pairing: others, unit }
   claim result == facts.is_clear_choice(pair)
 
-  others = pairing.without(pair.room)
-  candidates = Evidence(survey, others, estimate(survey, pairing)).candidates(others.pairs())
+  candidates = Evidence(survey, others, unit).candidates(others.pairs())
   prove every it in candidates {
     facts.is_candidate(it.pair) and it.misfit == facts.misfit(it.pair)
   }

@@ -7,6 +7,17 @@ import ./survey { Survey }
 // `rounds` says when each room was matched, counting from 1. It leaves out the pinned ones.
 pub data Spread { pairing: Pairing, rounds: Map<Id, Int> = Map() }
 
+// Returns the matches that open off this one in both accounts, and weren't made before it.
+pub fn Spread.just_past(self, survey: Survey, pair: Pair) -> List<Pair> {
+  round = @rounds.get(pair.room) else panic("the spread made this pair")
+  @pairing.pairs().filter(next => {
+    @rounds.get(next.room) is some(made)
+      and made >= round
+      and survey.notes.has_door(pair.room, next.room)
+      and survey.scan.has_door(pair.chamber, next.chamber)
+  })
+}
+
 pub spec fn respects_pins(pairing: Pairing, pins: Pairing) -> Bool {
   identical(pairing.divided, pins.divided)
     and every room, chamber in pins.partners { pairing.partners.get(room) == chamber }
