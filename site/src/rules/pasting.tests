@@ -44,3 +44,8 @@ test "finds are added or updated, and need a room that the notes have" {
   expect after.finds.get(3) == Find { number: "4", description: "Dates", room: 3 }
   expect with_pasted(after, :finds, "14, Comb, Z") fails BadRow { line: 1, .. }
 }
+
+test "two ditto marks don't run their rows together" {
+  text = "13|Shabti|A\n14|\"|D\n15|\"|E".replace("|", each("\t", ","))
+  expect with_pasted(example_survey(), :finds, text) fails BadRow { line: 2, .. }
+}
