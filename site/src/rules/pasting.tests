@@ -49,3 +49,31 @@ test "two ditto marks don't run their rows together" {
   text = "13|Shabti|A\n14|\"|D\n15|\"|E".replace("|", each("\t", ","))
   expect with_pasted(example_survey(), :finds, text) fails BadRow { line: 2, .. }
 }
+
+// What a register's cell may hold, as it's copied. The first three are sound in any paste.
+table Written | text: Str              | is_sound: Bool {
+  plain       | "Pot"                  | true
+  inches      | "Rod of 12\""          | true
+  two_lines   | "\"Box\nand its lid\"" | true
+  ditto       | "\""                   | false
+  unclosed    | "\"Bes figure"         | false
+}
+
+test "a paste is refused, or else every row becomes its own find in its own room" (
+  rows: List<(Written, Bool)>,
+) {
+  separator = each("\t", ",")
+  var text = ""
+  for i, (description, is_ditto) in rows {
+    room = if is_ditto { "\"" } else if i % 2 == 0 { "A" } else { "B" }
+    text.add("{i}{separator}{description.text}{separator}{room}\n")
+  }
+
+  after = with_pasted(tombs.tomb("A B", "S1"), :finds, text) catch _ {
+    expect rows.any(((description, is_ditto)) => is_ditto or not description.is_sound)
+    return
+  }
+
+  expect after.finds.size == rows.size
+  for i, find in after.finds.values() { expect find.number == "{i}" and find.room == i % 2 }
+}
