@@ -135,6 +135,7 @@ ends, or that it never panics.
   compared.
 - A division is one chamber that was several old rooms. One old room can't be several chambers, so
   enter those as one chamber.
+- A paste is refused if it has ditto marks, or a quoted cell that looks like several run together.
 - When another tab changes the survey, this one forgets its undo steps, and closes the form for any
   room or find that's being edited. A form also closes when another survey is opened.
 

@@ -40,11 +40,9 @@ fn read_rows(text: Str, headings: [Text]) -> List<Row> {
   repaired = csv.repair(text, separator, csv.Leniency { quotes: :allow_bare })
   var reader = csv.reader(repaired, separator), rows = List<Row>(), seen = Set<Text>()
   loop {
-    has_row = reader.next() catch e {
-      fail BadRow { line: e.line, message: "Check its quotation marks." }
-    }
-
+    has_row = reader.next() catch e { fail misquoted(e.line) }
     if not has_row { return rows }
+    if reader.row.any(cell => has_run_on(cell, separator)) { fail misquoted(reader.line) }
 
     row = Row { line: reader.line, cells: reader.row.map(cell => "{unicode.trim(cell)}") }
     first = unicode.name_key(row.cell(0))
@@ -58,6 +56,15 @@ fn read_rows(text: Str, headings: [Text]) -> List<Row> {
     seen.add(first)
     rows.push(row)
   }
+}
+
+fn misquoted(line: Int) -> BadRow { BadRow { line, message: "Check its quotation marks." } }
+
+// Two stray quotation marks, such as ditto marks, read as one cell that holds all that's between
+// them. A real cell has no tab, though it may be quoted for a comma in the middle of its one line.
+fn has_run_on(cell: Str, separator: csv.Separator) -> Bool {
+  if separator == '\t' or cell.has('\n') { return cell.has(separator) }
+  cell.trim().starts_with(",") or cell.trim().ends_with(",")
 }
 
 // A decimal comma is allowed, unless it could be marking thousands, as in 1,500.

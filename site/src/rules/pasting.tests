@@ -50,6 +50,11 @@ test "two ditto marks don't run their rows together" {
   expect with_pasted(example_survey(), :finds, text) fails BadRow { line: 2, .. }
 }
 
+test "a cell may be quoted for its comma" {
+  after = with_pasted(Survey(), :finds, "1,\"Pot, red\"")
+  expect after.finds.values().map(it => it.description) == ["Pot, red"]
+}
+
 // What a register's cell may hold, as it's copied. The first three are sound in any paste.
 table Written | text: Str              | is_sound: Bool {
   plain       | "Pot"                  | true
