@@ -82,3 +82,9 @@ test "a paste is refused, or else every row becomes its own find in its own room
   expect after.finds.size == rows.size
   for i, find in after.finds.values() { expect find.number == "{i}" and find.room == i % 2 }
 }
+
+test "a doorway can lead to a room that has a comma in its name" {
+  after = pasted("Hall, north\t4\t2\nB\t3\t3\tHall, north")
+  expect after.spaces.values().map(it => it.name) == ["Hall, north", "B"]
+  expect after.neighbors(1) == [0]
+}
