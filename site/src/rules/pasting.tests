@@ -88,3 +88,37 @@ test "a doorway can lead to a room that has a comma in its name" {
   expect after.spaces.values().map(it => it.name) == ["Hall, north", "B"]
   expect after.neighbors(1) == [0]
 }
+
+type Few = Int where 0 <= it <= 4
+
+const odd_names: List<Text> = ["Hall", "Hall, north", "north", "Pit 2; upper", "12\" niche, left"]
+
+// Names that a doorway may use are those of the rows, before or after it, and those entered
+// already.
+test "pasted doorways join just the spaces that they name" (doors: List<(Few, Few)>) {
+  var expected = Account()
+  for id, name in odd_names { expected.put(id, account.Space { name }) }
+  for (from, to) in doors { expected.connect(from, to) }
+
+  rows = expected.spaces.map((id, space) => {
+    "{space.name}\t\t\t{expected.neighbors(id).map(it => expected.name(it)).join("; ")}"
+  })
+
+  is_row_by_row = each(false, true)
+  var survey = Survey()
+  if is_row_by_row {
+    survey = with_pasted(survey, :spaces(:scan), odd_names.join("\t\n"))
+  }
+
+  for text in if is_row_by_row { rows } else { [rows.join("\n")] } {
+    survey = with_pasted(survey, :spaces(:scan), text)
+  }
+
+  expect plan_of(survey.scan) == plan_of(expected)
+}
+
+fn plan_of(source: Account) -> Map<Text, Set<Text>> {
+  Map.of(source.spaces.keys(), id => {
+    (source.name(id), Set.of(source.neighbors(id).map(it => source.name(it))))
+  })
+}
