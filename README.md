@@ -136,6 +136,8 @@ ends, or that it never panics.
 - A division is one chamber that was several old rooms. One old room can't be several chambers, so
   enter those as one chamber.
 - A paste is refused if it has ditto marks, or a quoted cell that looks like several run together.
+- Commas and semicolons both part a pasted row's doorways, except inside the name of a space that's
+  in the paste or already entered. A pasted row adds doorways, and never removes one.
 - When another tab changes the survey, this one forgets its undo steps, and closes the form for any
   room or find that's being edited. A form also closes when another survey is opened.
 

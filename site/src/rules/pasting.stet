@@ -25,11 +25,14 @@ pub fn Target.headings(self) -> List<Text> {
 // Returns the survey with these rows added. A row for something that's already there updates it,
 // and a blank cell leaves that part as it was.
 pub fn with_pasted(take survey: Survey, target: Target, text: Str) -> Survey {
-  for row in read_rows(text, target.headings()) {
-    match target {
-      :spaces(side) => add_space(edit survey, side, row)
-      :finds => add_find(edit survey, row)
+  rows = read_rows(text, target.headings())
+  match target {
+    :spaces(side) => {
+      names = survey.account(side).spaces.values().map(it => it.name) + rows.map(it => it.cell(0))
+      name_keys = Set.of(names.map(name => unicode.name_key(name)))
+      for row in rows { add_space(edit survey, side, row, name_keys) }
     }
+    :finds => for row in rows { add_find(edit survey, row) }
   }
 
   survey
@@ -79,14 +82,26 @@ fn Row.measure(self, column: Int) -> Measure? {
   Measure.of(Hundredths.units(hundredths)) else fail not_a_length
 }
 
-fn add_space(edit survey: Survey, side: Side, row: Row) {
-  doorways = row.cell(3).replace(",", ";")
-  neighbors = doorways.split(';').list().filter(name => not name.is_blank()).map(name => "{name}")
+// Splits a list at its commas and semicolons, but not at those inside a name that's known.
+fn listed_names(list: Str, name_keys: Set<Text>) -> List<Text> {
+  ends = List.filled_by(list.size, at => at).filter(at => list[at] is ',' | ';') + [list.size]
+  var names = List<Text>(), start = 0
+  while start < list.size {
+    ahead = ends.filter(at => at >= start)
+    end = ahead.last_where(at => name_keys.has(unicode.name_key(list[start..at]))) else ahead[0]
+    if not list[start..end].is_blank() { names.push(list[start..end]) }
+    start = end + 1
+  }
+
+  names
+}
+
+fn add_space(edit survey: Survey, side: Side, row: Row, name_keys: Set<Text>) {
   typed = Entry {
     name: row.cell(0),
     length: row.measure(1),
     width: row.measure(2),
-    neighbors,
+    neighbors: listed_names(row.cell(3), name_keys),
     note: row.cell(4),
   }
 
