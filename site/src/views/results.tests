@@ -1,4 +1,4 @@
-import test_tabs
+import test_tabs { BrowserTab, css }
 import ./reading { open_tall_tab, rows }
 
 with test_tabs
@@ -39,4 +39,16 @@ test "contradictions head the list of doorways, before the passages that one acc
   ]
   expect table.has("H – J|Old notes|S9 – S9|Inside a divided chamber")
   expect table.has("S7 – S9|Scan|G – H and J|In both")
+}
+
+fn search(tab: BrowserTab, words: Str) -> List<Text> {
+  tab.type(css(".ledger input"), words)
+  test_tabs.wait(1s)
+  rows(tab)
+}
+
+test "a search of the doorways for “contradiction” finds the contradiction" {
+  tab = open_tall_tab()
+  tab.click("Doorways")
+  expect search(tab, "contradiction") == ["S8 – S11|Scan|L – N|Contradiction: not in the notes"]
 }
