@@ -52,3 +52,13 @@ test "a search of the doorways for “contradiction” finds the contradiction" 
   tab.click("Doorways")
   expect search(tab, "contradiction") == ["S8 – S11|Scan|L – N|Contradiction: not in the notes"]
 }
+
+test "every row of every table is found by the words that it shows" {
+  set_time_limit(240s)
+  tab = open_tall_tab()
+  tab.click("Declare S9 divided")
+  tab.click(each("Concordance", "Finds", "Doorways", "Old rooms", "Scanned chambers"))
+  all = rows(tab)
+  expect all.size >= 12
+  for row in all { expect search(tab, row.replace("|", " ")).has(row) }
+}
