@@ -8,10 +8,12 @@ import ./survey { Find, Survey }
 import ./verdicts { Reading }
 import ./wording { converted_text, floor_text, listing, names }
 
+// The table shows `remark` where a chamber has no room. It's a field so that a search can find it.
 pub data RoomRow {
   side: Side,
   id: Id,
   room: Text = "",
+  remark: Text = "",
   chamber: Text,
   status: Status,
   old_size: Text = "",
@@ -29,8 +31,16 @@ pub data FindRow {
   status: Status,
 }
 
-// `elsewhere` names the same two spaces as the other account knows them.
-pub data DoorRow { id: Text, doorway: Text, side: Side, elsewhere: Text, verdict: Verdict }
+// `elsewhere` names the same two spaces as the other account knows them, and `wording` is the
+// verdict as the table shows it.
+pub data DoorRow {
+  id: Text,
+  doorway: Text,
+  side: Side,
+  elsewhere: Text,
+  verdict: Verdict,
+  wording: Text,
+}
 
 pub RoomRow is fields.Fields
 pub FindRow is fields.Fields
@@ -76,7 +86,14 @@ pub fn room_rows(survey: Survey, matching: Matching) -> List<RoomRow> {
   for id, space in survey.scan.spaces {
     if matching.status(:scan, id) != :unmatched { continue }
     scanned_size = floor_text(space.floor, :scan)
-    rows.push(RoomRow { side: :scan, id, chamber: space.name, status: :unmatched, scanned_size })
+    rows.push(RoomRow {
+      side: :scan,
+      id,
+      remark: "None found",
+      chamber: space.name,
+      status: :unmatched,
+      scanned_size,
+    })
   }
 
   rows
@@ -210,6 +227,7 @@ fn door_row(survey: Survey, matching: Matching, side: Side, checked: Checked) ->
       .map(id => counterpart_text(survey, matching, side, id) else "no match")
       .join(" – "),
     verdict: checked.verdict,
+    wording: verdict_text(checked.verdict, side),
   }
 }
 

@@ -2,7 +2,7 @@
 import icons { Icon }
 import extra/data_table { DataTable, FilterOption, column }
 import ../desk { Spot }
-import ../rules/concordance { door_rows, find_rows, room_rows, verdict_text }
+import ../rules/concordance { door_rows, find_rows, room_rows }
 import ../rules/matching { Status }
 import ../rules/pairing { Side }
 import ./find_form
@@ -36,7 +36,7 @@ pub view SpaceLink(spot: Spot) {
 
 pub view RoomTable() {
   live columns = [
-    column("room", "Old room"),
+    column("room", "Old room", also_shows: ["remark"]),
     column("chamber", "Scanned chamber", cell_class: "wrap"),
     column("status", "Status", options: statuses),
     column("old_size", "As noted", sortable: false),
@@ -58,7 +58,7 @@ pub view RoomTable() {
   >
     view cell(row, field) {
       match field {
-        "room" if row.side == :scan => <span class="muted">"None found"</span>
+        "room" if row.side == :scan => <span class="muted">{row.remark}</span>
         "room" => <SpaceLink spot={Spot { side: :notes, id: row.id }}/>
         "chamber" if row.side == :scan => <SpaceLink spot={Spot { side: :scan, id: row.id }}/>
         "status" => <StatusBadge status={row.status}/>
@@ -112,7 +112,7 @@ pub view DoorTable() {
       label: it.title,
     })),
     column("elsewhere", "In the other account", cell_class: "wrap"),
-    column("verdict", "Verdict"),
+    column("verdict", "Verdict", also_shows: ["wording"]),
   ]
   live table = data_table.table(
     door_rows(desk.current, desk.matches),
@@ -128,9 +128,7 @@ pub view DoorTable() {
   <DataTable table={@table} label="Doorways" empty="No doorways have been entered.">
     view cell(row, field) {
       match field {
-        "verdict" => <span class="badge" data-tone={row.verdict.name}>
-          {verdict_text(row.verdict, row.side)}
-        </span>
+        "verdict" => <span class="badge" data-tone={row.verdict.name}>{row.wording}</span>
         else => "{@table.cell_text(row, field)}"
       }
     }
