@@ -53,6 +53,23 @@ test "a chamber can be renamed, lose a doorway, and gain one to somewhere new" {
   expect table[13] == "Forecourt|Not measured|Stair||"
 }
 
+test "a doorway leads to the name that was typed, though an earlier name contains it" {
+  set_time_limit(120s)
+  tab = open_tall_tab()
+  tab.click("Scanned chambers")
+  tab.click("Edit S1")
+  tab.type("Name", "S2 porch")
+  tab.click("Save")
+
+  typed = each("S2", "Porch")
+  tab.click("Add a chamber")
+  tab.type("Name", "Pit")
+  tab.type("Doorways to", typed)
+  tab.press("enter")
+  tab.click("Save")
+  expect rows(tab)[13] == "Pit|Not measured|{typed}||"
+}
+
 test "deleting the pinned room takes its pin, and Undo brings both back" {
   tab = open_tall_tab()
   tab.click("Old notes room A")
