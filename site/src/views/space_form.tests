@@ -70,6 +70,24 @@ test "a doorway leads to the name that was typed, though an earlier name contain
   expect rows(tab)[13] == "Pit|Not measured|{typed}||"
 }
 
+test "however a typed name is ended, its doorway leads to the space of just that name" {
+  set_time_limit(240s)
+  tab = open_tall_tab()
+  tab.click("Old rooms")
+  tab.click("Paste rows")
+  tab.type("Rows", "XIII\nXII\nXI\nPit")
+  tab.click("Add these rows")
+
+  ending = each("enter", "tab", ",")
+  for (typed, reached) in [("xi", "XI"), ("XI", "XI"), (" XII ", "XII, XI"), ("X", "XII, XI, X")] {
+    tab.click("Edit Pit")
+    tab.type("Doorways to", typed)
+    tab.press(ending)
+    tab.click("Save")
+    expect rows(tab)[17] == "Pit|Not measured|{reached}||"
+  }
+}
+
 test "deleting the pinned room takes its pin, and Undo brings both back" {
   tab = open_tall_tab()
   tab.click("Old notes room A")
