@@ -1,10 +1,11 @@
 // The dialog for adding or changing a room or a chamber.
 import text_search
+import unicode
 import widgets/combobox { MultiSelect, Option }
 import widgets/dialog
 import widgets/toasts
 import ../desk
-import ../rules/account { Direction, Id }
+import ../rules/account { Account, Direction, Id }
 import ../rules/entry { Entry, entry_for, record }
 import ../rules/pairing { Side }
 
@@ -81,13 +82,27 @@ view SpaceForm(title: Str, side: Side, id: Id?) {
   </form>
 }
 
+// Enter takes the first of these, so that's always just what was typed. A name that's been chosen
+// is left out of the list, and then no other may take its place.
+fn offered_names(source: Account, own: Id?, search: Str, chosen: [Text]) -> List<Text> {
+  typed = source.named(search).map(it => source.name(it)) else unicode.trim(search)
+  if chosen.has(typed) { return [] }
+
+  similar = source.spaces.keys()
+    .filter(it => it != own)
+    .map(it => source.name(it))
+    .filter(name => name != typed and text_search.contains(name, typed))
+  if typed.is_empty() { similar } else { [typed] + similar }
+}
+
+fn labeled(source: Account, name: Str) -> Text {
+  if source.named(name) is none { "{name} (new)" } else { name }
+}
+
 view Doorways(side: Side, id: Id?, edit neighbors: List<Text>) {
   var search = ""
   live source = desk.current.account(side)
-  live offered = @source.spaces.keys()
-    .filter(it => it != id)
-    .map(it => @source.name(it))
-    .filter(name => text_search.contains(name, @search))
+  live offered = offered_names(@source, id, @search, @neighbors)
 
   <div class="field">
     <label for="doorways">"Doorways to"</label>
@@ -100,10 +115,8 @@ view Doorways(side: Side, id: Id?, edit neighbors: List<Text>) {
       on.search={@search = value}
       on.change={@neighbors = value.map(it => it.value)}
     >
-      view chip(option) {
-        {option.label}
-        if @source.named(option.value) is none { " (new)" }
-      }
+      view row(option) { {labeled(@source, option.value)} }
+      view chip(option) { {labeled(@source, option.value)} }
     </MultiSelect>
     <small class="hint">"A new name adds that {side.noun} too, to be measured later."</small>
   </div>
