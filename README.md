@@ -22,8 +22,16 @@ server, and keeps one survey in the browser.
    - A chamber is left out if rooms that fit it clearly better need it. B may fit S2, S3 and S4 alike,
      but it's only "perhaps S2" if the twins C and D fit S3 and S4 exactly.
    - Behind ambiguous rooms, a space has options only at the first step that gives it any. So if F and
-     G fit a chamber alike, but G is a doorway further on, F is ambiguous and G has no match. Without
-     some such limit, a row of like cells would be matched backward along itself.
+     G fit a chamber alike, but G is a doorway further on, F is ambiguous and G has no match. Its
+     doorway can then be "Not found", though the scan has one there. Without some such limit, a row
+     of like cells would be matched backward along itself.
+3. **Should a rival behind ambiguous rooms hold a match back?** Today it doesn't, since a candidate has
+   to open off a pair. If B fits S2, and so does E behind the twins C and D, then B is "Matched" and E
+   has no match. Pinning a twin, either way round, can then give S2 to E. The alternative is to try
+   each way of settling the twins, and call B ambiguous unless it keeps S2 in all of them.
+4. **Should an unmeasured room tie with a measured one?** Today it counts as 15% off. So with like
+   doorways, a measured room that's 11% off is "Matched", and the unmeasured one has no match, though
+   nothing shows that it fits worse. The alternative leaves both ambiguous until someone pins one.
 
 ## Using it
 
@@ -47,6 +55,7 @@ A *room* is in the old notes, and a *chamber* is in the scan.
   they could still make are their *options*.
 - It has to keep that lead once the matching is done, both with and without the matches just past it.
   So an annex that was matched because its room was can't decide between that room and a rival.
+  A pair that fails this stays ambiguous, even if it's then its room's only option.
 - The old unit is the median of what the paired chambers' floor areas give.
 - A doorway **contradicts** when both its ends are paired and the other account has no doorway there.
 
@@ -82,7 +91,8 @@ matched as pinned (matching.stet). The compiler checks that only a declaration d
 **Rooms that fit equally well stay ambiguous, along with their finds.** These are proved
 (matching.stet, evidence.stet, concordance.stet, spreadsheets.stet):
 
-- No candidate is overlooked, and each is scored as "How it matches" says.
+- No candidate is overlooked, and each is scored as "How it matches" says. A room that lies behind an
+  ambiguous one isn't yet a candidate (the third open question).
 - With all the other pairs in place, each pair that the page makes is more than 3 points better than
   every other candidate for its room or its chamber. The page gets there by checking each pair again
   on every run, and that check is proved to be exactly this rule.
@@ -97,7 +107,8 @@ The proofs take the unit, and the percentage by which two floors differ, as give
 tested. So is the rule that a pair keeps its lead without the matches just past it, and the fact that
 good matches get made and poor options dropped at all. On generated tombs, the order of entry never
 changes the answer, two like wings stay ambiguous, and faultless notes never lose a room's true
-chamber. On small puzzles, no option that a reasonable answer uses is dropped.
+chamber if every space was measured. On small puzzles, no option that a reasonable answer uses is
+dropped.
 
 **A pair that you've ruled out is never made or offered, until you allow it again.** This is proved of
 the pairs, the options, the suggested divisions and first pins, and the list for pinning by hand
@@ -111,8 +122,8 @@ the downloaded file has every doorway and calls just those a contradiction. The 
 wording, and the column "In the other account", are only tested.
 
 **A doorway isn't called missing just because the matching stopped short of it, where the other account
-also goes on.** This takes the matching as it stands, so it doesn't cover a wrong pair, or the twins of
-the first open question. **A room or wing is still highlighted as missing when the other account has no
+also goes on.** This takes the matching as it stands, so it doesn't cover a wrong pair, or the first
+two open questions. **A room or wing is still highlighted as missing when the other account has no
 way into it.** It's proved that a doorway is "Not found" exactly when the rule above says so
 (unmatched.stet). That the rule achieves these two aims is tested on generated tombs, where every
 verdict is also compared with a slow model.
@@ -138,6 +149,8 @@ ends, or that it never panics.
 - A paste is refused if it has ditto marks, or a quoted cell that looks like several run together.
 - Commas and semicolons both part a pasted row's doorways, except inside the name of a space that's
   in the paste or already entered. A pasted row adds doorways, and never removes one.
+- Until a pair is pinned, each edit tries first pins again. That took up to 2 seconds for 130 rooms,
+  and 17 for a row of 300 like rooms. With a pin, 300 rooms take about a second.
 - When another tab changes the survey, this one forgets its undo steps, and closes the form for any
   room or find that's being edited. A form also closes when another survey is opened.
 

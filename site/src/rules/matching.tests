@@ -83,6 +83,23 @@ test "a chamber behind twins is an option only for the rooms that reach it first
   expect outcome(survey) == "A=S1 B?S2/S3 C?S2/S3 D?S4 E?S5 F?S6 G"
 }
 
+// README.md has these two as open questions as well.
+test "a rival that lies behind twins counts only once they're settled" {
+  var survey = tomb(
+    "A=2x1 B=4x4 C=6x3 D=6x3 E=4x4 A-B A-C A-D C-E D-E",
+    "S1=2x1 S2=4x4 S3=6x3 S4=6x3 S1-S2 S1-S3 S1-S4 S3-S2 S4-S2",
+  )
+  expect outcome(survey) == "A=S1 B=S2 C?S3/S4 D?S3/S4 E"
+  (chamber, settled) = each(("S3", "A=S1 B C=S3 D=S4 E=S2"), ("S4", "A=S1 B C=S4 D=S3 E=S2"))
+  survey.pin(pair(survey, "C", chamber))
+  expect outcome(survey) == settled
+}
+
+test "an unmeasured room is no rival to a measured one that fits within 12%" {
+  scan = "S1=2x1 S2=4x4 S1-S2"
+  expect outcome(tomb("A=2x1 B=4x4.5 C A-B A-C", scan)) == "A=S1 B=S2 C"
+}
+
 test "a match is taken back when an equal rival is reached by a longer way" {
   survey = tomb(
     "A=2x1 B=4x4 C=9x2 D=7x7 E=4x4 A-B A-C C-D D-E",
