@@ -88,6 +88,23 @@ test "however a typed name is ended, its doorway leads to the space of just that
   }
 }
 
+test "several doorways can be typed or pasted at once" {
+  set_time_limit(120s)
+  tab = open_tall_tab()
+  tab.click("Scanned chambers")
+  tab.click("Add a chamber")
+  tab.type("Name", "Pit")
+  if each(true, false) {
+    tab.type("Doorways to", "S1, S2; S3")
+    tab.press("enter")
+  } else {
+    tab.paste("Doorways to", "S1, S2; S3")
+  }
+
+  tab.click("Save")
+  expect rows(tab)[13..] == ["Pit|Not measured|S1, S2, S3||"]
+}
+
 test "deleting the pinned room takes its pin, and Undo brings both back" {
   tab = open_tall_tab()
   tab.click("Old notes room A")
