@@ -122,3 +122,13 @@ fn plan_of(source: Account) -> Map<Text, Set<Text>> {
     (source.name(id), Set.of(source.neighbors(id).map(it => source.name(it))))
   })
 }
+
+test "finds 21a and 21A are two finds in one paste, but 21a twice is refused" {
+  survey = tombs.tomb("A", "S1")
+  after = with_pasted(survey, :finds, "21a, Lid, A\n21A, Jar, A")
+  expect after.finds.values().map(it => "{it.number} {it.description}") == ["21a Lid", "21A Jar"]
+  expect with_pasted(survey, :finds, "21a, Lid, A\n21a, Jar, A") fails BadRow {
+    line: 2,
+    message: "21a is listed twice.",
+  }
+}
