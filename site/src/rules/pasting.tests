@@ -132,3 +132,21 @@ test "finds 21a and 21A are two finds in one paste, but 21a twice is refused" {
     message: "21a is listed twice.",
   }
 }
+
+const near_names: List<Text> = ["21a", "21A", "21 a", "21  a", "22"]
+
+test "a paste is refused for a repeat just when its rows, pasted singly, would be one record" (
+  first: Few,
+  second: Few,
+) {
+  target = each(Target.finds, :spaces(:notes), :spaces(:scan))
+  rows = [near_names[first], near_names[second]]
+  var singly = Survey()
+  for row in rows { singly = with_pasted(singly, target, row) }
+
+  if singly.finds.size + singly.notes.spaces.size + singly.scan.spaces.size == 2 {
+    expect with_pasted(Survey(), target, rows.join("\n")) == singly
+  } else {
+    expect with_pasted(Survey(), target, rows.join("\n")) fails BadRow { line: 2, .. }
+  }
+}
