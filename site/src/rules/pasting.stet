@@ -25,7 +25,7 @@ pub fn Target.headings(self) -> List<Text> {
 // Returns the survey with these rows added. A row for something that's already there updates it,
 // and a blank cell leaves that part as it was.
 pub fn with_pasted(take survey: Survey, target: Target, text: Str) -> Survey {
-  rows = read_rows(text, target.headings())
+  rows = read_rows(text, target)
   match target {
     :spaces(side) => {
       names = survey.account(side).spaces.values().map(it => it.name) + rows.map(it => it.cell(0))
@@ -38,7 +38,13 @@ pub fn with_pasted(take survey: Survey, target: Target, text: Str) -> Survey {
   survey
 }
 
-fn read_rows(text: Str, headings: [Text]) -> List<Row> {
+// Case and spacing tell two finds' numbers apart, but not two spaces' names.
+fn Target.identity(self, first_cell: Str) -> Text {
+  if self is :finds { first_cell } else { unicode.name_key(first_cell) }
+}
+
+fn read_rows(text: Str, target: Target) -> List<Row> {
+  headings = target.headings()
   separator: csv.Separator = if text.has('\t') { '\t' } else { ',' }
   repaired = csv.repair(text, separator, csv.Leniency { quotes: :allow_bare })
   var reader = csv.reader(repaired, separator), rows = List<Row>(), seen = Set<Text>()
@@ -48,15 +54,15 @@ fn read_rows(text: Str, headings: [Text]) -> List<Row> {
     if reader.row.any(cell => has_run_on(cell, separator)) { fail misquoted(reader.line) }
 
     row = Row { line: reader.line, cells: reader.row.map(cell => "{unicode.trim(cell)}") }
-    first = unicode.name_key(row.cell(0))
-    is_heading = rows.is_empty() and first == headings[0]
+    is_heading = rows.is_empty() and unicode.name_key(row.cell(0)) == headings[0]
     if is_heading or row.cells.all(cell => cell.is_empty()) { continue }
     if row.cells.size > headings.size {
       fail row.mistake("It has more than {headings.size} cells.")
     }
 
-    if seen.has(first) { fail row.mistake("{row.cell(0)} is listed twice.") }
-    seen.add(first)
+    identity = target.identity(row.cell(0))
+    if seen.has(identity) { fail row.mistake("{row.cell(0)} is listed twice.") }
+    seen.add(identity)
     rows.push(row)
   }
 }
