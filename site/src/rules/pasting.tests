@@ -150,3 +150,20 @@ test "a paste is refused for a repeat just when its rows, pasted singly, would b
     expect with_pasted(Survey(), target, rows.join("\n")) fails BadRow { line: 2, .. }
   }
 }
+
+const decimal_comma =
+  "A comma stands between two digits. Write 4.25 for 4,25, or use tabs between the cells."
+
+test "decimal commas are refused where commas and spaces part the cells" {
+  target = Target.spaces(each(Side.all))
+  expect with_pasted(Survey(), target, "A, 4,25, 2,5") fails BadRow { line: 1, .. }
+  expect with_pasted(Survey(), target, "B,1,1\n\nA, 4,25, 2,5, B, Stair") fails BadRow {
+    line: 3,
+    message: decimal_comma,
+  }
+}
+
+test "a length is read from a decimal point, or from a decimal comma that parts no cells" {
+  row = each("A, 4.25, 2.5", "A,4.25,2.5", "A\t4,25\t2,5", `A,"4,25","2,5", `)
+  expect pasted(row) == tombs.account("A=4.25x2.5")
+}
