@@ -167,3 +167,44 @@ test "a length is read from a decimal point, or from a decimal comma that parts 
   row = each("A, 4.25, 2.5", "A,4.25,2.5", "A\t4,25\t2,5", `A,"4,25","2,5", `)
   expect pasted(row) == tombs.account("A=4.25x2.5")
 }
+
+// The ways in which a length may be typed between commas.
+table Typed | text: Str  | means: Str {
+  whole     | "4"        | "4"
+  point     | "4.25"     | "4.25"
+  comma     | "4,25"     | "4.25"
+  quoted    | "\"4,25\"" | "4.25"
+}
+
+test "a row is refused just when its cells are parted both at a spaced comma and between digits" {
+  (name, length, width) = (each("A", "S1"), each(Typed.all), each(Typed.all))
+  cells: List<Text> = [name, length.text, width.text, "", `"Pots, 1,200"`]
+  var row = "{name}", is_spaced = false, joins_digits = length == :comma or width == :comma
+  for i in 1..cells.size {
+    // A quotation mark opens a cell only if it comes straight after the comma.
+    gap = if cells[i].starts_with("\"") { "," } else { each(",", ", ") }
+    meeting = "{row}{gap}{cells[i]}"[row.size - 1..]
+    if gap == ", " { is_spaced = true }
+    if meeting.size > 2 and meeting[0].is_digit() and meeting[2].is_digit() and gap == "," {
+      joins_digits = true
+    }
+
+    row.add("{gap}{cells[i]}")
+  }
+
+  // The commas of the rows above, quoted or not, have no bearing on this one.
+  text = "{each("Hall, 1, 1", "Hall,1,1,,\"Two, or\"", "Name, length")}\n{row}"
+  if is_spaced and joins_digits {
+    expect pasted(text) fails BadRow { line: 2, message: decimal_comma }
+  } else if length != :comma and width != :comma {
+    after = pasted(text)
+    expect after.spaces.values().last()?.floor
+      == tombs.account("A={length.means}x{width.means}").floor(0)
+    expect after.doors.is_empty()
+  }
+}
+
+test "a find's row may have a comma between two digits" {
+  after = with_pasted(tombs.tomb("A", "S1"), :finds, "21,3 jars, A")
+  expect after.finds.values() == [Find { number: "21", description: "3 jars", room: 0 }]
+}
