@@ -147,6 +147,9 @@ ends, or that it never panics.
 - A division is one chamber that was several old rooms. One old room can't be several chambers, so
   enter those as one chamber.
 - A paste is refused if it has ditto marks, or a quoted cell that looks like several run together.
+- A paste of rooms or chambers is refused if, among the commas that part one row's cells, one has a
+  space after it and another stands between two digits, as in `A, 4,25, 2,5`. With no spaces the page
+  can't tell, and reads `A,4,25,2,5` as five cells. Write 4.25, or use tabs.
 - Commas and semicolons both part a pasted row's doorways, except inside the name of a space that's
   in the paste or already entered. A pasted row adds doorways, and never removes one.
 - Until a pair is pinned, each edit tries first pins again. That took up to 2 seconds for 130 rooms,

@@ -48,12 +48,19 @@ fn read_rows(text: Str, target: Target) -> List<Row> {
   separator: csv.Separator = if text.has('\t') { '\t' } else { ',' }
   repaired = csv.repair(text, separator, csv.Leniency { quotes: :allow_bare })
   var reader = csv.reader(repaired, separator), rows = List<Row>(), seen = Set<Text>()
+  var commas = Commas { text }
   loop {
     has_row = reader.next() catch e { fail misquoted(e.line) }
     if not has_row { return rows }
     if reader.row.any(cell => has_run_on(cell, separator)) { fail misquoted(reader.line) }
 
     row = Row { line: reader.line, cells: reader.row.map(cell => "{unicode.trim(cell)}") }
+    if target is :spaces(_) and separator == ',' and commas.may_part_a_length(reader.row) {
+      fail row.mistake(
+        "A comma stands between two digits. Write 4.25 for 4,25, or use tabs between the cells."
+      )
+    }
+
     is_heading = rows.is_empty() and unicode.name_key(row.cell(0)) == headings[0]
     if is_heading or row.cells.all(cell => cell.is_empty()) { continue }
     if row.cells.size > headings.size {
@@ -74,6 +81,32 @@ fn misquoted(line: Int) -> BadRow { BadRow { line, message: "Check its quotation
 fn has_run_on(cell: Str, separator: csv.Separator) -> Bool {
   if separator == '\t' or cell.has('\n') { return cell.has(separator) }
   cell.trim().starts_with(",") or cell.trim().ends_with(",")
+}
+
+// Follows the reader through the pasted text, since its cells don't show which of them were quoted.
+// `after` is the place just past the last comma that was read.
+type Commas { text: Str, after: Int = 0 }
+
+fn Commas.pass_one(edit self) {
+  @after += (@text[@after..].find(',') else panic("the reader adds no commas")) + 1
+}
+
+// Reads the next row's commas. Where one that parts its cells has a space after it, another that
+// stands between two digits was probably meant as a decimal comma.
+fn Commas.may_part_a_length(edit self, cells: [Text]) -> Bool {
+  var is_spaced = false, parts_digits = false
+  for column, cell in cells {
+    if column > 0 {
+      @pass_one()
+      (previous, next) = (@text.bytes.get(@after - 2), @text.bytes.get(@after))
+      if next == ' ' { is_spaced = true }
+      if previous is some('0'..='9') and next is some('0'..='9') { parts_digits = true }
+    }
+
+    for _ in 0..cell.bytes.count(byte => byte == ',') { @pass_one() }
+  }
+
+  is_spaced and parts_digits
 }
 
 // A decimal comma is allowed, unless it could be marking thousands, as in 1,500.

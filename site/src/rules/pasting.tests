@@ -208,3 +208,14 @@ test "a find's row may have a comma between two digits" {
   after = with_pasted(tombs.tomb("A", "S1"), :finds, "21,3 jars, A")
   expect after.finds.values() == [Find { number: "21", description: "3 jars", room: 0 }]
 }
+
+type Mark = Int where 0 <= it <= 7
+
+test "no run of commas, quotation marks and line ends loses the reader's place" (
+  marks: List<Mark>,
+) {
+  pieces: List<Text> = [",", ", ", "\"", "\n", "\r", "4", "é", "\u{feff}"]
+  text = marks.map(mark => pieces[mark]).join("")
+  _ = pasted("{text}\nZ, 4.25, 2.5") catch _ { return }
+  expect pasted("{text}\nZ, 4,25, 2,5") fails BadRow { message: decimal_comma, .. }
+}
