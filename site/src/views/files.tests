@@ -57,3 +57,26 @@ test "the page says so if what it saved can't be read" {
   tab.reload()
   expect tab.has_text(css(".alert"), "couldn’t be read") and tab.is_visible("8 of 14")
 }
+
+fn clear_decisions(tab: BrowserTab) {
+  tab.click("Start over")
+  tab.click("With these rooms, but no decisions")
+}
+
+test "clearing the decisions asks first, and is one step to undo" {
+  set_time_limit(120s)
+  tab = open_tab("/")
+  tab.click("Old notes room D")
+  tab.click("Pin D to S4")
+  pinned = css(".notes .room[data-tone=pinned] .name")
+  clear_decisions(tab)
+  expect tab.is_visible("Clear all decisions?")
+  tab.click("Cancel")
+  expect tab.texts(pinned) == ["A", "D"]
+
+  clear_decisions(tab)
+  tab.click("Clear")
+  expect tab.count(pinned) == 0 and tab.is_visible("0 of 14")
+  tab.click("Undo")
+  expect tab.texts(pinned) == ["A", "D"]
+}
