@@ -1,4 +1,6 @@
 import test_tabs { BrowserTab, css, open_tab }
+import ../rules/example { example_survey }
+import ../rules/pairing { Pair }
 import ./reading { downloaded }
 
 with test_tabs
@@ -79,4 +81,60 @@ test "clearing the decisions asks first, and is one step to undo" {
   expect tab.count(pinned) == 0 and tab.is_visible("0 of 14")
   tab.click("Undo")
   expect tab.texts(pinned) == ["A", "D"]
+}
+
+fn open_with(survey: Survey) -> BrowserTab {
+  tab = open_tab("/")
+  tab.store(:local, "survey", json.encode(survey))
+  tab.reload()
+  tab
+}
+
+fn saved(tab: BrowserTab) -> Survey? { read_survey(try tab.stored(:local, "survey")) }
+
+type Decision = pin | ruling | division
+
+test "no way of starting over loses any kind of decision unless it's confirmed" {
+  set_time_limit(240s)
+  var survey = example_survey()
+  survey.clear_decisions()
+  match each(Decision.all) {
+    :pin => survey.pin(Pair { room: 1, chamber: 1 })
+    :ruling => survey.rule_out(Pair { room: 1, chamber: 1 })
+    :division => survey.declare_division(1, [])
+  }
+
+  tab = open_with(survey)
+  tab.click("Start over")
+  items = tab.texts(test_tabs.role(:menuitem))
+  expect items.size >= 3
+  tab.press("escape")
+  for item in items {
+    tab.click("Start over")
+    tab.click(item)
+    expect saved(tab) == survey
+    tab.click("Cancel")
+    expect saved(tab) == survey
+  }
+}
+
+test "nothing is asked of the untouched example, or when there's no decision to lose" {
+  var cleared = example_survey()
+  cleared.clear_decisions()
+  tab = open_tab("/")
+  for _ in 0..2 {
+    clear_decisions(tab)
+    expect not tab.is_visible("Clear all decisions?") and saved(tab) == cleared
+  }
+}
+
+test "a yes doesn't clear decisions that another tab made while the question was open" {
+  var survey = example_survey()
+  survey.title = "TT 999"
+  tab = open_with(survey)
+  clear_decisions(tab)
+  survey.pin(Pair { room: 3, chamber: 3 })
+  tab.store(:local, "survey", json.encode(survey))
+  tab.click("Clear")
+  expect saved(tab) == survey
 }
