@@ -41,6 +41,8 @@ server, and keeps one survey in the browser.
 3. For your own tomb, **Start over** with an empty survey. Add rooms, chambers and finds in the tabs
    below the plans, or paste them from a spreadsheet. Then pin a pair that you're sure of.
 4. **Download** gives the results as CSV, or the whole survey as a file to open again.
+5. To match the same rooms afresh, **Start over** with no decisions. It asks first if there's a pin, a
+   ruling or a division to lose, unless the survey is the untouched example.
 
 ## How it matches
 

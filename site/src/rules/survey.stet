@@ -105,6 +105,10 @@ pub fn Survey.withdraw_division(edit self, chamber: Id) {
   if rooms is [room] { @pin(Pair { room, chamber }) }
 }
 
+pub fn Survey.has_decisions(self) -> Bool {
+  @pins.partners.size > 0 or @pins.divided.size > 0 or @ruled_out.size > 0
+}
+
 pub fn Survey.clear_decisions(edit self) {
   @pins = Pairing()
   @ruled_out = Set()

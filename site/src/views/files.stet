@@ -36,6 +36,23 @@ action replace_survey(other: Survey) {
   ledger.turn_to(if other.notes.spaces.size == 0 { :notes } else { :concordance })
 }
 
+action drop_decisions() {
+  skip if running
+
+  edition = desk.edition
+  if desk.current.has_decisions() and desk.current != example_survey() {
+    is_confirmed = await dialog.confirm(
+      "Clear all decisions?",
+      detail: "Every pin, ruling and division goes. You can undo this until you reload.",
+      accept: "Clear",
+      is_destructive: true,
+    )
+    if not is_confirmed or desk.edition != edition { return }
+  }
+
+  desk.change(it => it.clear_decisions())
+}
+
 action open_file(file: File) {
   skip if running
 
@@ -51,9 +68,7 @@ pub view FileCommands() {
     view label() { <Icon name={icons.file_plus}/>"Start over" }
     <MenuItem on.click={replace_survey(Survey())}>"With an empty survey"</MenuItem>
     <MenuItem on.click={replace_survey(example_survey())}>"With the invented example"</MenuItem>
-    <MenuItem on.click={desk.change(it => it.clear_decisions())}>
-      "With these rooms, but no decisions"
-    </MenuItem>
+    <MenuItem on.click={drop_decisions()}>"With these rooms, but no decisions"</MenuItem>
   </Menu>
   <uploads.FileButton
     class="ghost"
