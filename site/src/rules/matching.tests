@@ -1,3 +1,4 @@
+import ./doorways { Verdict, check_doorways }
 import ./example { example_survey }
 import ./tombs { Cell, pair, plan_words, tomb }
 
@@ -15,6 +16,12 @@ fn outcome(survey: Survey) -> Text {
   })
 
   words.sorted().join(" ")
+}
+
+// Returns the verdicts that the doorways of both accounts get.
+fn verdicts(survey: Survey) -> Set<Verdict> {
+  matching = reconcile(survey)
+  Set.of(Side.all.flat_map(side => check_doorways(survey, matching, side)).map(it => it.verdict))
 }
 
 test "the example is matched from any one true pair" {
@@ -67,7 +74,7 @@ test "twins that both prefer one chamber keep the other as an option" {
   expect outcome(survey) == "A=S1 B?S2/S3 C?S2/S3"
 }
 
-// README.md has these two as an open question.
+// README.md has this as a limit.
 test "a chamber that fits as well as another is no option if better-fitting twins need it" {
   scan = "S1=2x1 S2=9.5x4 S3=10.5x4 S4=10.5x4 S1-S2 S1-S3 S1-S4"
   expect outcome(tomb("A=2x1 B=10x4 A-B", scan)) == "A=S1 B?S2/S3/S4"
@@ -75,12 +82,22 @@ test "a chamber that fits as well as another is no option if better-fitting twin
     == "A=S1 B?S2 C?S3/S4 D?S3/S4"
 }
 
-test "a chamber behind twins is an option only for the rooms that reach it first" {
+test "a chamber behind twins is an option for an equal room that's a doorway further on" {
   survey = tomb(
     "A=2x1 B=4x4 C=4x4 D=9x2 E=9x2 F=1x1 G=1x1 A-B A-C B-D C-E B-F D-G",
     "S1=2x1 S2=4x4 S3=4x4 S4=9x2 S5=9x2 S6=1x1 S1-S2 S1-S3 S2-S4 S3-S5 S2-S6 S3-S6 S4-S6",
   )
-  expect outcome(survey) == "A=S1 B?S2/S3 C?S2/S3 D?S4 E?S5 F?S6 G"
+  expect outcome(survey) == "A=S1 B?S2/S3 C?S2/S3 D?S4 E?S5 F?S6 G?S6"
+  expect verdicts(survey) == Set.of([Verdict.undecided])
+}
+
+test "a row of like cells is never matched backward along itself" {
+  (notes, scan) =
+    ("A=2x1 B=4x4 C=4x4 D=4x4 A-B B-C C-D", "S1=2x1 S2=4x4 S3=4x4 S4=4x4 S1-S2 S2-S3 S3-S4")
+  expect outcome(tomb(notes, scan)) == "A=S1 B=S2 C=S3 D=S4"
+  two_rows =
+    tomb("{notes} E=4x4 F=4x4 G=4x4 A-E E-F F-G", "{scan} S5=4x4 S6=4x4 S7=4x4 S1-S5 S5-S6 S6-S7")
+  expect outcome(two_rows) == "A=S1 B?S2/S5 C?S3/S6 D?S4/S7 E?S2/S5 F?S3/S6 G?S4/S7"
 }
 
 // README.md has these two as open questions as well.
