@@ -1,0 +1,87 @@
+// Checks what lies behind ambiguous rooms against slow models of README.md's rules, on generated
+// tombs. The models borrow the candidates and their scores, which are proved.
+import ./evidence { Evidence }
+import ./matching { reconcile }
+import ./pairing { Pair, Side }
+import ./survey { Survey }
+import ./tombs { tomb }
+
+table Shape  | floor: Str {
+  square     | "=4x4"
+  near       | "=4x4.3"
+  long       | "=6x3"
+  unmeasured | ""
+}
+
+// A space that's in one account or both. `is_behind_twins` gives it a doorway from each twin.
+data Cell { shape: Shape, only_in: Side?, entered_from: u8, also_from: u8?, is_behind_twins: Bool }
+
+fn plan(cells: [Cell], side: Side) -> Text {
+  var words = "R0=2x1 R1=6x3 R2=6x3 R0-R1 R0-R2"
+  for i, cell in cells.filter(it => it.only_in != side.other()) {
+    id = i + 3
+    words.add(" R{id}{cell.shape.floor}")
+    if cell.is_behind_twins {
+      words.add(" R{id}-R1 R{id}-R2")
+    } else {
+      words.add(" R{id}-R{Int(cell.entered_from) % id}")
+    }
+
+    if cell.also_from is some(other) { words.add(" R{id}-R{Int(other) % id}") }
+  }
+
+  words
+}
+
+// Both accounts have twins off the entrance.
+fn twinned(cells: [Cell], ruled_out: (u8, u8)?) -> Survey {
+  few = cells[..min(cells.size, 8)]
+  var survey = tomb(plan(few, :notes), plan(few, :scan))
+  if ruled_out is some((room, chamber)) {
+    survey.rule_out(Pair {
+      room: 1 + Int(room) % (survey.notes.spaces.size - 1),
+      chamber: 1 + Int(chamber) % (survey.scan.spaces.size - 1),
+    })
+  }
+
+  survey
+}
+
+fn overlap(a: Pair, b: Pair) -> Bool { a.room == b.room or a.chamber == b.chamber }
+
+// Walks out from `starts` through `steps`, but never through the goal's own room or chamber.
+fn can_walk_to(survey: Survey, starts: [Pair], steps: [Pair], goal: Pair) -> Bool {
+  var walked: List<Pair> = starts, done = 0
+  while done < walked.size {
+    here = walked[done]
+    done += 1
+    for next in steps + [goal] {
+      if not survey.notes.has_door(here.room, next.room) { continue }
+      if not survey.scan.has_door(here.chamber, next.chamber) { continue }
+      if next == goal { return true }
+      if not overlap(next, goal) and not walked.has(next) { walked.push(next) }
+    }
+  }
+
+  false
+}
+
+test "a pair at any depth is an option, unless it lies backward or a rival beats it" (
+  cells: List<Cell>,
+  ruled_out: (u8, u8)?,
+) {
+  survey = twinned(cells, ruled_out)
+  matching = reconcile(survey)
+  (paired, options) = (matching.pairing.pairs(), matching.options)
+  reached = Evidence(survey, matching.pairing, matching.unit)
+    .candidates(paired + options)
+    .filter(it => can_walk_to(survey, paired, options, it.pair))
+
+  expect options.all(option => reached.any(it => it.pair == option))
+  expect Set.of(options).size == options.size
+  unbeaten = reached.filter(it => {
+    not reached.any(rival => overlap(rival.pair, it.pair) and rival.misfit + 30 < it.misfit)
+  })
+
+  expect unbeaten.map(it => it.pair).filter(pair => not options.has(pair)) == []
+}
