@@ -17,19 +17,11 @@ server, and keeps one survey in the browser.
 1. **Should a doorway to an *ambiguous* space also leave a way in undecided?** Today it doesn't. So if
    one of two twin rooms is miscopied, the other could be either chamber, and the miscopied room's
    doorway is not found, though both accounts have it. Pinning the other twin makes it undecided.
-2. **Should every pair that fits equally well be an option?** Today there are two exceptions, each with
-   a test in site/src/rules/matching.tests.
-   - A chamber is left out if rooms that fit it clearly better need it. B may fit S2, S3 and S4 alike,
-     but it's only "perhaps S2" if the twins C and D fit S3 and S4 exactly.
-   - Behind ambiguous rooms, a space has options only at the first step that gives it any. So if F and
-     G fit a chamber alike, but G is a doorway further on, F is ambiguous and G has no match. Its
-     doorway can then be "Not found", though the scan has one there. Without some such limit, a row
-     of like cells would be matched backward along itself.
-3. **Should a rival behind ambiguous rooms hold a match back?** Today it doesn't, since a candidate has
+2. **Should a rival behind ambiguous rooms hold a match back?** Today it doesn't, since a candidate has
    to open off a pair. If B fits S2, and so does E behind the twins C and D, then B is "Matched" and E
    has no match. Pinning a twin, either way round, can then give S2 to E. The alternative is to try
    each way of settling the twins, and call B ambiguous unless it keeps S2 in all of them.
-4. **Should an unmeasured room tie with a measured one?** Today it counts as 15% off. So with like
+3. **Should an unmeasured room tie with a measured one?** Today it counts as 15% off. So with like
    doorways, a measured room that's 11% off is "Matched", and the unmeasured one has no match, though
    nothing shows that it fits worse. The alternative leaves both ambiguous until someone pins one.
 
@@ -55,7 +47,12 @@ A *room* is in the old notes, and a *chamber* is in the scan.
 - A pair is made only if it's more than 3 points better than every other candidate for its room or
   its chamber. Otherwise the rooms are **ambiguous**, and so is what fits behind them. The pairs that
   they could still make are their *options*.
-- It has to keep that lead once the matching is done, both with and without the matches just past it.
+- A pair behind ambiguous rooms can be an option at any depth, even if one of its spaces has an option
+  nearer in. It's left out if it can be reached only by going back through its own room or chamber, so
+  a row of like cells is never matched backward along itself.
+- A pair is also left out if its room or chamber has choices that are more than 3 points better, and
+  enough of them to go round. A pair that's found further in never takes an option away.
+- A match has to keep its lead once the matching is done, both with and without the matches just past it.
   So an annex that was matched because its room was can't decide between that room and a rival.
   A pair that fails this stays ambiguous, even if it's then its room's only option.
 - The old unit is the median of what the paired chambers' floor areas give.
@@ -94,13 +91,16 @@ matched as pinned (matching.stet). The compiler checks that only a declaration d
 (matching.stet, evidence.stet, concordance.stet, spreadsheets.stet):
 
 - No candidate is overlooked, and each is scored as "How it matches" says. A room that lies behind an
-  ambiguous one isn't yet a candidate (the third open question).
+  ambiguous one isn't yet a candidate (the second open question).
 - With all the other pairs in place, each pair that the page makes is more than 3 points better than
   every other candidate for its room or its chamber. The page gets there by checking each pair again
   on every run, and that check is proved to be exactly this rule.
 - A candidate that isn't paired is an option, unless another for its room or its chamber is more than
   3 points better. The same goes for each step behind an ambiguous room, among the spaces that have no
-  option at an earlier step. The second open question is about those two exceptions.
+  option at an earlier step.
+- At any depth, a pair that can be reached without going back through its own room or chamber is an
+  option, unless another such pair for its room or its chamber is more than 3 points better. Every
+  option can be reached that way.
 - Every old room and every find has its row, in the table and in the downloaded file. A paired one
   names its chamber, and an ambiguous one is marked so and names all of its options. Every chamber with
   no match has a row in the table.
@@ -125,7 +125,7 @@ wording, and the column "In the other account", are only tested.
 
 **A doorway isn't called missing just because the matching stopped short of it, where the other account
 also goes on.** This takes the matching as it stands, so it doesn't cover a wrong pair, or the first
-two open questions. **A room or wing is still highlighted as missing when the other account has no
+open question. **A room or wing is still highlighted as missing when the other account has no
 way into it.** It's proved that a doorway is "Not found" exactly when the rule above says so
 (unmatched.stet). That the rule achieves these two aims is tested on generated tombs, where every
 verdict is also compared with a slow model.
@@ -143,6 +143,8 @@ ends, or that it never panics.
 
 ## Limits
 
+- A chamber is left out of a room's options if rooms that fit it clearly better need it. B may fit S2,
+  S3 and S4 alike, but it's only "perhaps S2" if the twins C and D fit S3 and S4 exactly.
 - The plans are sketches from doorways. Which side a room is drawn on is never evidence.
 - Floors are rectangles, measured to two decimal places. Heights and compass directions aren't
   compared.

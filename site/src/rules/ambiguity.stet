@@ -1,18 +1,151 @@
 // Works out what's still possible for the rooms that the spread couldn't decide.
 import ./account { Id }
 import ./evidence { Candidate, Evidence, tie_margin }
-import ./fit { joined }
+import ./fit { Facts, joined }
 import ./pairing { Pair, Side }
+import ./reach {
+  layers_in_reach, opens_off_if_in_reach, same_options, still_in_reach, still_reached,
+}
+import ./routes { Routes }
 
 // Whatever lies behind an ambiguous room is ambiguous too, so this goes on through their doorways.
+// The nearest options come first, and no pair that's found later takes one away.
 pub fn open_options(evidence: Evidence, paired: [Pair]) -> List<Pair> {
   spec facts = evidence.facts()
   proved require paired == facts.pairing.pairs()
   claim every option in result { facts.is_open(option) }
   claim facts.keeps_best(result)
   claim any layers: List<List<Pair>> {
-    facts.are_layers(layers) and is_permutation(result, joined(layers[1..]))
+    facts.are_layers(layers) and every it in joined(layers[1..]) { result.has(it) }
   }
+
+  claim facts.are_options(result)
+
+  var options = with_further(evidence, paired, nearest_options(evidence, paired))
+  spec unsorted = options
+  options.sort_by(it => (it.room, it.chamber))
+  proof same_options(facts, unsorted, options)
+  options
+}
+
+// Adds the pairs at any depth, even those whose spaces have an option nearer in.
+fn with_further(evidence: Evidence, paired: [Pair], nearest: [Pair]) -> List<Pair> {
+  spec facts = evidence.facts()
+  proved require paired == facts.pairing.pairs()
+  proved require every it in nearest { facts.is_in_reach(nearest, it) }
+  claim every it in nearest { result.has(it) }
+  claim facts.are_options(result)
+
+  var options = Set.of(nearest), routes = Routes(evidence, paired), choices = Choices {}
+  var met = routes.add(paired + nearest), left_out = List<Candidate>()
+  proof still_in_reach(facts, nearest, options.keys())
+  loop {
+    invariant go_through(routes, facts, options)
+    invariant every it in nearest { options.has(it) }
+    invariant every it in options { facts.is_in_reach(options.keys(), it) }
+    invariant are_scored(facts, options.keys(), choices.all)
+      and are_scored(facts, options.keys(), left_out)
+    invariant every pair: Pair {
+      if facts.is_open(pair) and facts.opens_off(routes.steps, pair) {
+        options.has(pair) or met.has(pair) or any it in left_out { it.pair == pair }
+      }
+    }
+
+    spec before = options.keys()
+    (found, cut_off) = sift(routes, options, met)
+    choices.add(found)
+    left_out = (left_out + found).filter(it => not options.has(it.pair))
+
+    // A pair that's beaten waits until nothing else is left, since what's found meanwhile may need
+    // its rival's space.
+    var added = left_out.filter(it => not choices.is_beaten(it)).map(it => it.pair)
+    if added.is_empty() { added = choices.plausible(left_out) }
+    prove are_scored(facts, before, choices.all) and are_scored(facts, before, left_out)
+    prove every pair: Pair {
+      if facts.is_open(pair) and facts.opens_off(routes.steps, pair) {
+        options.has(pair) or cut_off.has(pair) or any it in left_out { it.pair == pair }
+      }
+    }
+
+    prove every it in added { facts.is_in_reach(before, it) }
+    if added.is_empty() {
+      proof opens_off_if_in_reach(facts, before)
+      prove every pair: Pair {
+        if facts.is_in_reach(before, pair) and not before.has(pair) {
+          any it in left_out { it.pair == pair }
+        }
+      }
+
+      prove every it in left_out { has_better_rival(choices.all, it) }
+      return options.keys()
+    }
+
+    options.extend(added)
+    proof still_in_reach(facts, before, options.keys())
+
+    // These may be a new way round to a pair that was cut off.
+    met = cut_off + routes.add(added)
+  }
+}
+
+// Scores those of these pairs that are in reach, and also returns the open ones that are cut off.
+fn sift(routes: Routes, options: Set<Pair>, met: [Pair]) -> (List<Candidate>, List<Pair>) {
+  spec facts = routes.evidence.facts()
+  proved require go_through(routes, facts, options)
+  proved require every it in options { facts.is_in_reach(options.keys(), it) }
+  claim are_scored(facts, options.keys(), result.0)
+  claim every it in result.1 { not facts.is_in_reach(options.keys(), it) }
+  claim every pair in met {
+    if facts.is_open(pair) {
+      result.1.has(pair) or any it in result.0 { it.pair == pair }
+    }
+  }
+
+  spec paired = facts.pairing.pairs()
+  proof still_reached(facts, routes.starts.keys(), routes.steps, paired, paired + options.keys())
+  proof still_reached(facts, paired, paired + options.keys(), routes.starts.keys(), routes.steps)
+  var found = List<Candidate>(), cut_off = List<Pair>()
+  for at, pair in met {
+    invariant are_scored(facts, options.keys(), found)
+    invariant every it in cut_off { not facts.is_in_reach(options.keys(), it) }
+    invariant every done in met[..at] {
+      if facts.is_open(done) {
+        cut_off.has(done) or any it in found { it.pair == done }
+      }
+    }
+
+    if not routes.evidence.is_open(pair) { continue }
+    if options.has(pair) or routes.reach(pair) {
+      found.push(Candidate { pair, misfit: routes.evidence.misfit(pair) })
+    } else {
+      cut_off.push(pair)
+    }
+  }
+
+  (found, cut_off)
+}
+
+// Whether the routes start at the pairs, and go through just those and these options.
+spec fn go_through(routes: Routes, facts: Facts, options: Set<Pair>) -> Bool {
+  identical(routes.evidence.facts(), facts) and every it: Pair {
+    routes.starts.has(it) == facts.pairing.has(it)
+      and routes.steps.has(it) == (facts.pairing.has(it) or options.has(it))
+  }
+}
+
+spec fn are_scored(facts: Facts, options: [Pair], candidates: [Candidate]) -> Bool {
+  every it in candidates {
+    facts.is_in_reach(options, it.pair) and it.misfit == facts.misfit(it.pair)
+  }
+}
+
+// Returns the options that each space has at the first step that gives it any.
+fn nearest_options(evidence: Evidence, paired: [Pair]) -> List<Pair> {
+  spec facts = evidence.facts()
+  proved require paired == facts.pairing.pairs()
+  claim every option in result { facts.is_in_reach(result, option) }
+  claim facts.keeps_best(result)
+  claim any layers: List<List<Pair>> { facts.are_layers(layers) and result == joined(layers[1..]) }
 
   var options = List<Pair>(), layers: List<List<Pair>> = [copy paired]
   loop {
@@ -30,11 +163,12 @@ pub fn open_options(evidence: Evidence, paired: [Pair]) -> List<Pair> {
   }
 
   prove facts.are_layers(layers)
+  proof layers_in_reach(facts, layers)
   prove facts.keeps_ties(paired, [], layers[1])
   prove every pair: Pair { facts.is_next(paired, [], pair) == facts.is_candidate(pair) }
   prove facts.keeps_best(layers[1])
   prove every pair in layers[1] { options.has(pair) }
-  options.sorted_by(it => (it.room, it.chamber))
+  options
 }
 
 // A space stays in the first layer that has it, or else the search would walk back along its own
@@ -63,8 +197,34 @@ fn next_layer(evidence: Evidence, before: [Pair], earlier: [Pair]) -> List<Pair>
 
 // The candidates, grouped by each of the two spaces that they would use.
 type Choices {
+  all: ProofOnly<List<Candidate>> = proof_only([]),
   by_room: Map<Id, List<Candidate>> = Map(),
   by_chamber: Map<Id, List<Candidate>> = Map(),
+}
+  claim every room, group in @by_room {
+    every it in group { @all.has(it) and it.pair.room == room }
+  }
+  claim every chamber, group in @by_chamber {
+    every it in group { @all.has(it) and it.pair.chamber == chamber }
+  }
+
+fn Choices.add(edit self, candidates: [Candidate]) {
+  claim @all == old @all + candidates
+
+  @all = proof_only(@all + candidates)
+  for candidate in candidates {
+    invariant @all == old @all + candidates
+    invariant every room, group in @by_room {
+      every it in group { @all.has(it) and it.pair.room == room }
+    }
+
+    invariant every chamber, group in @by_chamber {
+      every it in group { @all.has(it) and it.pair.chamber == chamber }
+    }
+
+    @by_room.get_or_insert(candidate.pair.room, []).push(candidate)
+    @by_chamber.get_or_insert(candidate.pair.chamber, []).push(candidate)
+  }
 }
 
 // Returns the candidates that use this one's space on the given side.
@@ -75,48 +235,68 @@ fn Choices.sharing(self, side: Side, candidate: Candidate) -> [Candidate] {
   }
 }
 
+fn Choices.is_beaten(self, candidate: Candidate) -> Bool {
+  Side.all.any(
+    side => @sharing(side, candidate).any(it => it.misfit + tie_margin < candidate.misfit)
+  )
+}
+
+spec fn has_better_rival(all: [Candidate], candidate: Candidate) -> Bool {
+  any rival in all {
+    (rival.pair.room == candidate.pair.room or rival.pair.chamber == candidate.pair.chamber)
+      and rival.misfit + 30 < candidate.misfit
+  }
+}
+
 fn plausible(all: [Candidate]) -> List<Pair> {
   claim every pair in result {
     any it in all { it.pair == pair }
   }
 
-  claim every it in all {
-    result.has(it.pair) or any rival in all {
-      (rival.pair.room == it.pair.room or rival.pair.chamber == it.pair.chamber)
-        and rival.misfit + 30 < it.misfit
-    }
-  }
+  claim every it in all { result.has(it.pair) or has_better_rival(all, it) }
 
   var choices = Choices {}
-  for candidate in all {
-    invariant every room, group in choices.by_room {
-      every it in group { all.has(it) and it.pair.room == room }
-    }
+  choices.add(all)
+  choices.plausible(all)
+}
 
-    invariant every chamber, group in choices.by_chamber {
-      every it in group { all.has(it) and it.pair.chamber == chamber }
-    }
-
-    choices.by_room.get_or_insert(candidate.pair.room, []).push(candidate)
-    choices.by_chamber.get_or_insert(candidate.pair.chamber, []).push(candidate)
+fn Choices.plausible(self, candidates: [Candidate]) -> List<Pair> {
+  claim every pair in result {
+    any it in candidates { it.pair == pair }
   }
 
-  all.filter(it => not Side.all.any(side => choices.can_do_better(side, it))).map(it => it.pair)
+  claim every it in candidates { result.has(it.pair) or has_better_rival(@all, it) }
+
+  var answers = Answers(), kept = List<Pair>()
+  for it in candidates {
+    if not @can_do_better(:notes, it, edit answers)
+        and not @can_do_better(:scan, it, edit answers) {
+      kept.push(it.pair)
+    }
+  }
+
+  kept
 }
+
+// Whether a space's best few choices go round, by the space and how many they are. That's slow to
+// work out, and the same whichever candidate they beat.
+type Answers = Map<(Side, Id, Int), Bool>
 
 // Whether the candidate's space on this side has clearly better choices, and enough of them to go
 // round all who have as good a claim.
-fn Choices.can_do_better(self, side: Side, candidate: Candidate) -> Bool {
-  spec group = match side {
-    :notes => @by_room.get(candidate.pair.room)
-    :scan => @by_chamber.get(candidate.pair.chamber)
-  }
-
-  claim if result {
-    group is some(others) and any it in others { it.misfit + 30 < candidate.misfit }
-  }
+fn Choices.can_do_better(self, side: Side, candidate: Candidate, edit answers: Answers) -> Bool {
+  claim if result { has_better_rival(@all, candidate) }
 
   better = @sharing(side, candidate).filter(it => it.misfit + tie_margin < candidate.misfit)
+  if better.is_empty() { return false }
+
+  best_few = (side, candidate.pair.on(side), better.size)
+  answer = answers.get(best_few) else @go_round(side, better)
+  answers[best_few] = answer
+  answer
+}
+
+fn Choices.go_round(self, side: Side, better: [Candidate]) -> Bool {
   var claimants = Set<Id>()
   for choice in better {
     for rival in @sharing(side.other(), choice) {
@@ -126,5 +306,5 @@ fn Choices.can_do_better(self, side: Side, candidate: Candidate) -> Bool {
     if claimants.size > better.size { return false }
   }
 
-  not better.is_empty()
+  true
 }

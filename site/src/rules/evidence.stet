@@ -122,6 +122,25 @@ pub fn Evidence.beyond(self, pair: Pair) -> List<Pair> {
     .filter(next => @size_cost(next) <= size_tolerance and not @survey.ruled_out.has(next))
 }
 
+// Returns all the pairs that are one doorway from this one in both accounts, open or not.
+pub fn Evidence.around(self, pair: Pair) -> List<Pair> {
+  claim every next: Pair { result.has(next) == @facts().adjoins(pair, next) }
+
+  all_pairs(
+    @notes.exits.get(pair.room) else return [],
+    @scan.exits.get(pair.chamber) else return [],
+  )
+}
+
+pub fn Evidence.is_open(self, pair: Pair) -> Bool {
+  claim result == @facts().is_open(pair)
+
+  not @notes.partners.has(pair.room)
+    and not @scan.partners.has(pair.chamber)
+    and @size_cost(pair) <= size_tolerance
+    and not @survey.ruled_out.has(pair)
+}
+
 fn Evidence.index(self, side: Side) -> read Index {
   if side == :notes { @notes } else { @scan }
 }

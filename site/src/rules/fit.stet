@@ -30,11 +30,13 @@ pub spec fn Facts.is_open(self, pair: Pair) -> Bool {
     and not @survey.ruled_out.has(pair)
 }
 
-// Whether `next` is an open pair that's one doorway from `known` in both accounts.
+// Whether the two pairs are one doorway apart in both accounts.
+pub spec fn Facts.adjoins(self, a: Pair, b: Pair) -> Bool {
+  @survey.notes.joins(a.room, b.room) and @survey.scan.joins(a.chamber, b.chamber)
+}
+
 pub spec fn Facts.leads_to(self, known: Pair, next: Pair) -> Bool {
-  @is_open(next)
-    and @survey.notes.joins(known.room, next.room)
-    and @survey.scan.joins(known.chamber, next.chamber)
+  @is_open(next) and @adjoins(known, next)
 }
 
 // Counts the pair's doorways on this side that lead to a paired space, and that the other side
@@ -140,6 +142,55 @@ pub spec fn Facts.keeps_best(self, options: [Pair]) -> Bool {
     if @is_candidate(pair) and not options.has(pair) {
       any rival: Pair {
         are_rivals(rival, pair) and @is_candidate(rival) and @misfit(rival) + 30 < @misfit(pair)
+      }
+    }
+  }
+}
+
+pub spec fn Facts.opens_off(self, steps: [Pair], pair: Pair) -> Bool {
+  any step in steps { @adjoins(step, pair) }
+}
+
+// Whether a walk back from the goal through these steps can't leave the region, except by way of
+// the goal's own room or chamber.
+pub spec fn Facts.fences(self, region: List<Pair>, steps: [Pair], goal: Pair) -> Bool {
+  region.has(goal) and every here in region {
+    every step in steps {
+      if @adjoins(step, here) and step.room != goal.room and step.chamber != goal.chamber {
+        region.has(step)
+      }
+    }
+  }
+}
+
+// Whether the steps lead from one of the starts to the goal, without going through its own room or
+// chamber. They do unless some region fences the goal off from all the starts.
+pub spec fn Facts.is_reached(self, starts: [Pair], steps: [Pair], goal: Pair) -> Bool {
+  opaque
+
+  every region: List<Pair> {
+    if @fences(region, steps, goal) {
+      any start in starts { region.has(start) }
+    }
+  }
+}
+
+// Whether this is an open pair that can be reached from the pairs through these options.
+pub spec fn Facts.is_in_reach(self, options: [Pair], pair: Pair) -> Bool {
+  @is_open(pair) and @is_reached(@pairing.pairs(), @pairing.pairs() + options, pair)
+}
+
+// Whether the options are all in reach, and lack a pair that is only if a rival in reach is more
+// than 3 points better.
+pub spec fn Facts.are_options(self, options: [Pair]) -> Bool {
+  opaque
+
+  (every pair in options { @is_in_reach(options, pair) }) and every pair: Pair {
+    if @is_in_reach(options, pair) and not options.has(pair) {
+      any rival: Pair {
+        are_rivals(rival, pair)
+          and @is_in_reach(options, rival)
+          and @misfit(rival) + 30 < @misfit(pair)
       }
     }
   }

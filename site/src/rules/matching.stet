@@ -38,11 +38,14 @@ pub fn reconcile(survey: Survey) -> Matching {
   spec facts = Facts { survey, pairing: result.pairing, unit: result.unit }
   claim facts.keeps_best(result.options)
 
-  // The same goes for what lies behind those options, at every depth, and nothing else is an
-  // option.
+  // The same goes for each step behind those options, among the spaces with no option nearer in.
   claim any layers: List<List<Pair>> {
-    facts.are_layers(layers) and is_permutation(result.options, joined(layers[1..]))
+    facts.are_layers(layers) and every it in joined(layers[1..]) { result.options.has(it) }
   }
+
+  // At any depth, a pair is left out only if a rival beats it, or it can't be reached without going
+  // back through its own room or chamber. No option is reached only that way.
+  claim facts.are_options(result.options)
 
   settled = settle(survey)
   unit = estimate(survey, settled.pairing)
