@@ -100,18 +100,34 @@ test "a row of like cells is never matched backward along itself" {
   expect outcome(two_rows) == "A=S1 B?S2/S5 C?S3/S6 D?S4/S7 E?S2/S5 F?S3/S6 G?S4/S7"
 }
 
-// README.md has these two as open questions as well.
-test "a rival that lies behind twins counts only once they're settled" {
-  var survey = tomb(
-    "A=2x1 B=4x4 C=6x3 D=6x3 E=4x4 A-B A-C A-D C-E D-E",
-    "S1=2x1 S2=4x4 S3=6x3 S4=6x3 S1-S2 S1-S3 S1-S4 S3-S2 S4-S2",
-  )
-  expect outcome(survey) == "A=S1 B=S2 C?S3/S4 D?S3/S4 E"
+// B opens off the entrance, and E lies behind the twins C and D. S2 has a doorway to all three.
+const room_behind_twins = "A=2x1 B=4x4 C=6x3 D=6x3 E=4x4 A-B A-C A-D C-E D-E"
+const one_chamber_for_both = "S1=2x1 S2=4x4 S3=6x3 S4=6x3 S1-S2 S1-S3 S1-S4 S3-S2 S4-S2"
+
+test "a rival behind twins holds a match back, in either account" {
+  survey = tomb(room_behind_twins, one_chamber_for_both)
+  expect outcome(survey) == "A=S1 B?S2 C?S3/S4 D?S3/S4 E?S2"
+  expect verdicts(survey) == Set.of([Verdict.undecided])
+  expect outcome(tomb(one_chamber_for_both, room_behind_twins)) == "S1=A S2?B/E S3?C/D S4?C/D"
+}
+
+test "settling the twins, or ruling the rival out, ends the doubt" {
+  var survey = tomb(room_behind_twins, one_chamber_for_both)
   (chamber, settled) = each(("S3", "A=S1 B C=S3 D=S4 E=S2"), ("S4", "A=S1 B C=S4 D=S3 E=S2"))
   survey.pin(pair(survey, "C", chamber))
   expect outcome(survey) == settled
+
+  survey = tomb(room_behind_twins, one_chamber_for_both)
+  survey.rule_out(pair(survey, "E", "S2"))
+  expect outcome(survey) == "A=S1 B=S2 C?S3/S4 D?S3/S4 E"
 }
 
+test "a room behind twins is no rival for a chamber that doesn't open off theirs" {
+  scan = "S1=2x1 S2=4x4 S3=6x3 S4=6x3 S5=4x4 S1-S2 S1-S3 S1-S4 S3-S5 S4-S5"
+  expect outcome(tomb(room_behind_twins, scan)) == "A=S1 B=S2 C?S3/S4 D?S3/S4 E?S5"
+}
+
+// README.md has this as an open question.
 test "an unmeasured room is no rival to a measured one that fits within 12%" {
   scan = "S1=2x1 S2=4x4 S1-S2"
   expect outcome(tomb("A=2x1 B=4x4.5 C A-B A-C", scan)) == "A=S1 B=S2 C"
