@@ -195,13 +195,17 @@ fn wing(cells: [Cell], letter: Str, hall: Str) -> Text {
   plan_words(cells)[1..].join(" ").replace("R0", hall).replace("R", letter)
 }
 
+fn wing_doors(cells: [Cell], letter: Str, hall: Str) -> Text {
+  wing(cells, letter, hall).words().list().filter(word => word.has('-')).join(" ")
+}
+
 // The poorer the passage fits, the deeper the nearer wing is matched before the other is reached.
 test "two like wings that could each be the one in the other account are ambiguous throughout" (
   cells: List<Cell>,
 ) {
   halls = "A=2x1 D=7x7 C-A C-D"
   two_wings = "{halls} C=10x2 {wing(cells, "X", "A")} {wing(cells, "Y", "D")}"
-  far_doors = wing(cells, "Z", "D").words().list().filter(word => word.has('-')).join(" ")
+  far_doors = wing_doors(cells, "Z", "D")
   one_wing = "{halls} C={each("10", "9.5", "8.7")}x2 {wing(cells, "Z", "A")} {far_doors}"
   survey = if each(true, false) { tomb(two_wings, one_wing) } else { tomb(one_wing, two_wings) }
 
@@ -214,6 +218,24 @@ test "two like wings that could each be the one in the other account are ambiguo
       } else {
         expect status == :ambiguous
       }
+    }
+  }
+}
+
+test "a wing behind twins is as good a rival as one off the entrance, whatever its shape" (
+  cells: List<Cell>,
+) {
+  halls = "A=2x1 C=6x3 D=6x3 A-C A-D"
+  two_wings =
+    "{halls} {wing(cells, "X", "A")} {wing(cells, "Y", "C")} {wing_doors(cells, "Y", "D")}"
+  one_wing =
+    "{halls} {wing(cells, "Z", "A")} {wing_doors(cells, "Z", "C")} {wing_doors(cells, "Z", "D")}"
+  survey = if each(true, false) { tomb(two_wings, one_wing) } else { tomb(one_wing, two_wings) }
+
+  matching = reconcile(survey)
+  for side in Side.all {
+    for id, space in survey.account(side).spaces {
+      expect matching.status(side, id) == if space.name == "A" { :pinned } else { :ambiguous }
     }
   }
 }

@@ -1,7 +1,7 @@
 // Checks what lies behind ambiguous rooms against slow models of README.md's rules, on generated
 // tombs. The models borrow the candidates and their scores, which are proved.
-import ./evidence { Evidence }
-import ./matching { reconcile }
+import ./evidence { Candidate, Evidence }
+import ./matching { Matching, reconcile }
 import ./pairing { Pair, Side }
 import ./survey { Survey }
 import ./tombs { tomb }
@@ -84,4 +84,28 @@ test "a pair at any depth is an option, unless it lies backward or a rival beats
   })
 
   expect unbeaten.map(it => it.pair).filter(pair => not options.has(pair)) == []
+}
+
+// Returns the rivals of a match that can be walked to from the pin, through the other pairs and the
+// options that the page shows. They're scored with those other pairs in place.
+fn rivals_of(survey: Survey, matching: Matching, made: Pair) -> List<Candidate> {
+  others = matching.pairing.without(made.room)
+  steps = others.pairs() + matching.options
+  Evidence(survey, others, matching.unit).candidates(steps).filter(it => {
+    it.pair != made
+      and overlap(it.pair, made)
+      and can_walk_to(survey, survey.pins.pairs(), steps, it.pair)
+  })
+}
+
+test "no room is matched while a rival behind the page's options fits as well" (
+  cells: List<Cell>,
+  ruled_out: (u8, u8)?,
+) {
+  survey = twinned(cells, ruled_out)
+  matching = reconcile(survey)
+  for made in matching.pairing.pairs().filter(it => not survey.pins.has(it)) {
+    misfit = Evidence(survey, matching.pairing.without(made.room), matching.unit).misfit(made)
+    expect rivals_of(survey, matching, made).filter(it => it.misfit <= misfit + 30) == []
+  }
 }
