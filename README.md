@@ -17,11 +17,7 @@ server, and keeps one survey in the browser.
 1. **Should a doorway to an *ambiguous* space also leave a way in undecided?** Today it doesn't. So if
    one of two twin rooms is miscopied, the other could be either chamber, and the miscopied room's
    doorway is not found, though both accounts have it. Pinning the other twin makes it undecided.
-2. **Should a rival behind ambiguous rooms hold a match back?** Today it doesn't, since a candidate has
-   to open off a pair. If B fits S2, and so does E behind the twins C and D, then B is "Matched" and E
-   has no match. Pinning a twin, either way round, can then give S2 to E. The alternative is to try
-   each way of settling the twins, and call B ambiguous unless it keeps S2 in all of them.
-3. **Should an unmeasured room tie with a measured one?** Today it counts as 15% off. So with like
+2. **Should an unmeasured room tie with a measured one?** Today it counts as 15% off. So with like
    doorways, a measured room that's 11% off is "Matched", and the unmeasured one has no match, though
    nothing shows that it fits worse. The alternative leaves both ambiguous until someone pins one.
 
@@ -55,6 +51,9 @@ A *room* is in the old notes, and a *chamber* is in the scan.
 - A match has to keep its lead once the matching is done, both with and without the matches just past it.
   So an annex that was matched because its room was can't decide between that room and a rival.
   A pair that fails this stays ambiguous, even if it's then its room's only option.
+- A pair that opens off an option is a rival too, scored like any other, and a match must beat it by
+  more than 3 points. Otherwise both pairs are options. The options meant are those that there would
+  be without the match, so one that's there only because of the match doesn't count.
 - The old unit is the median of what the paired chambers' floor areas give.
 - A doorway **contradicts** when both its ends are paired and the other account has no doorway there.
 
@@ -90,11 +89,12 @@ matched as pinned (matching.stet). The compiler checks that only a declaration d
 **Rooms that fit equally well stay ambiguous, along with their finds.** These are proved
 (matching.stet, evidence.stet, concordance.stet, spreadsheets.stet):
 
-- No candidate is overlooked, and each is scored as "How it matches" says. A room that lies behind an
-  ambiguous one isn't yet a candidate (the second open question).
+- No candidate is overlooked, and each is scored as "How it matches" says.
 - With all the other pairs in place, each pair that the page makes is more than 3 points better than
   every other candidate for its room or its chamber. The page gets there by checking each pair again
   on every run, and that check is proved to be exactly this rule.
+- It's also more than 3 points better than every rival behind the options that there would be without
+  it. This is checked on every run too, and the check is proved to miss no such rival.
 - A candidate that isn't paired is an option, unless another for its room or its chamber is more than
   3 points better. The same goes for each step behind an ambiguous room, among the spaces that have no
   option at an earlier step.

@@ -9,8 +9,9 @@ import ./reach {
 import ./routes { Routes }
 
 // Whatever lies behind an ambiguous room is ambiguous too, so this goes on through their doorways.
-// The nearest options come first, and no pair that's found later takes one away.
-pub fn open_options(evidence: Evidence, paired: [Pair]) -> List<Pair> {
+// The nearest options come first, and no pair that's found later takes one away. A `disputed` pair
+// is an option wherever it's in reach, even if a rival beats it.
+pub fn open_options(evidence: Evidence, paired: [Pair], disputed: Set<Pair>) -> List<Pair> {
   spec facts = evidence.facts()
   proved require paired == facts.pairing.pairs()
   claim every option in result { facts.is_open(option) }
@@ -21,7 +22,7 @@ pub fn open_options(evidence: Evidence, paired: [Pair]) -> List<Pair> {
 
   claim facts.are_options(result)
 
-  var options = with_further(evidence, paired, nearest_options(evidence, paired))
+  var options = with_further(evidence, paired, nearest_options(evidence, paired), disputed)
   spec unsorted = options
   options.sort_by(it => (it.room, it.chamber))
   proof same_options(facts, unsorted, options)
@@ -29,7 +30,12 @@ pub fn open_options(evidence: Evidence, paired: [Pair]) -> List<Pair> {
 }
 
 // Adds the pairs at any depth, even those whose spaces have an option nearer in.
-fn with_further(evidence: Evidence, paired: [Pair], nearest: [Pair]) -> List<Pair> {
+fn with_further(
+  evidence: Evidence,
+  paired: [Pair],
+  nearest: [Pair],
+  disputed: Set<Pair>,
+) -> List<Pair> {
   spec facts = evidence.facts()
   proved require paired == facts.pairing.pairs()
   proved require every it in nearest { facts.is_in_reach(nearest, it) }
@@ -58,7 +64,8 @@ fn with_further(evidence: Evidence, paired: [Pair], nearest: [Pair]) -> List<Pai
 
     // A pair that's beaten waits until nothing else is left, since what's found meanwhile may need
     // its rival's space.
-    var added = left_out.filter(it => not choices.is_beaten(it)).map(it => it.pair)
+    var added =
+      left_out.filter(it => disputed.has(it.pair) or not choices.is_beaten(it)).map(it => it.pair)
     if added.is_empty() { added = choices.plausible(left_out) }
     prove are_scored(facts, before, choices.all) and are_scored(facts, before, left_out)
     prove every pair: Pair {

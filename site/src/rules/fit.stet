@@ -195,3 +195,32 @@ pub spec fn Facts.are_options(self, options: [Pair]) -> Bool {
     }
   }
 }
+
+// Whether no route from a pin leads to this rival, through the pairs and the options that they
+// leave.
+pub spec fn Facts.is_out_of_play(self, rival: Pair) -> Bool {
+  opaque
+
+  any options: List<Pair> {
+    @are_options(options)
+      and not @is_reached(@survey.pins.pairs(), @pairing.pairs() + options, rival)
+  }
+}
+
+pub spec fn Facts.has_both(self, pair: Pair) -> Bool {
+  @survey.notes.spaces.has(pair.room) and @survey.scan.spaces.has(pair.chamber)
+}
+
+// Whether this is more than 3 points better than every rival, even behind ambiguous rooms.
+pub spec fn Facts.leads_at_every_depth(self, pair: Pair) -> Bool {
+  opaque
+
+  every rival: Pair {
+    if @has_both(rival)
+        and are_rivals(rival, pair)
+        and @is_open(rival)
+        and @misfit(rival) <= @misfit(pair) + 30 {
+      @is_out_of_play(rival)
+    }
+  }
+}

@@ -4,6 +4,7 @@ import ./ambiguity { open_options }
 import ./evidence { Evidence }
 import ./fit { Facts, joined }
 import ./pairing { Pair, Pairing, Side }
+import ./rivals { overlooked_rivals }
 import ./spread { Spread, respects_pins, spread_from_pins, stands_out }
 import ./survey { Survey }
 import ./unit { estimate, samples }
@@ -32,6 +33,12 @@ pub fn reconcile(survey: Survey) -> Matching {
     survey.pins.partners.has(room) or others.is_clear_choice(Pair { room, chamber })
   }
 
+  // It's also clearly better than every rival behind the rooms that would be ambiguous without it.
+  claim every room, chamber in result.pairing.partners {
+    others = Facts { survey, pairing: result.pairing.without(room), unit: result.unit }
+    survey.pins.partners.has(room) or others.leads_at_every_depth(Pair { room, chamber })
+  }
+
   // A candidate that wasn't paired is an option, unless a rival is more than 3 points better. So a
   // room keeps all the chambers that fit it best, but for any that another room fits clearly
   // better.
@@ -47,37 +54,71 @@ pub fn reconcile(survey: Survey) -> Matching {
   // back through its own room or chamber. No option is reached only that way.
   claim facts.are_options(result.options)
 
-  settled = settle(survey)
-  unit = estimate(survey, settled.pairing)
-  options = open_options(Evidence(survey, settled.pairing, unit), settled.pairing.pairs())
-  Matching { pairing: settled.pairing, rounds: settled.rounds, options, unit }
+  settle(survey).matching(survey)
+}
+
+// Returns just how many rooms `reconcile` pairs, which is quicker.
+pub fn count_paired(survey: Survey) -> Int { settle(survey).spread.pairing.partners.size }
+
+// `disputed` has the matches that an overlooked rival has held back, and those rivals.
+data Attempt { spread: Spread, unit: F64?, disputed: Set<Pair> }
+
+fn Attempt.matching(self, survey: Survey) -> Matching {
+  pairing = @spread.pairing
+  options = open_options(Evidence(survey, pairing, @unit), pairing.pairs(), @disputed)
+  Matching { pairing, rounds: @spread.rounds, options, unit: @unit }
 }
 
 // A rival may come to light only after a pair was made, as when it's reached by another way round.
 // So each pair is looked at again at the end, and the spread is repeated without those that fail.
-fn settle(survey: Survey) -> Spread {
-  unit = trial_unit(survey)
-  var withheld = List<Pair>()
-  loop {
-    attempt = spread_from_pins(survey, unit, withheld)
-    final_unit = estimate(survey, attempt.pairing)
-    contested = attempt.pairing.pairs().filter(pair => {
-      not survey.pins.partners.has(pair.room) and not holds_up(survey, attempt, final_unit, pair)
-    })
+fn settle(survey: Survey) -> Attempt {
+  claim every room, chamber in result.spread.pairing.partners {
+    others = Facts { survey, pairing: result.spread.pairing.without(room), unit: result.unit }
+    survey.pins.partners.has(room) or others.leads_at_every_depth(Pair { room, chamber })
+  }
 
-    if contested.is_empty() { return attempt }
+  unit = trial_unit(survey)
+  var withheld = List<Pair>(), disputed = Set<Pair>()
+  loop {
+    spread = spread_from_pins(survey, unit, withheld)
+    attempt = Attempt { spread, unit: estimate(survey, spread.pairing), disputed }
+    made = spread.pairing.pairs().filter(pair => not survey.pins.partners.has(pair.room))
+    contested = made.filter(pair => not attempt.holds_up(survey, pair))
     withheld.extend(contested)
+
+    // What's ambiguous is known only once every pair has beaten the other candidates.
+    if not contested.is_empty() { continue }
+
+    disputes = made.filter_map(pair => attempt.dispute(survey, pair))
+    if disputes.is_empty() {
+      prove every pair in made { attempt.dispute(survey, pair) is none }
+      return attempt
+    }
+
+    for it in disputes {
+      withheld.push(it.pair)
+      disputed.extend([it.pair] + it.rivals)
+    }
   }
 }
 
 // Whether this pair would be chosen again, both with and without the matches that lie just past it.
 // Those may have been made only because it was, and would then outvote a rival that's as good.
-fn holds_up(survey: Survey, attempt: Spread, unit: F64?, pair: Pair) -> Bool {
-  var others = attempt.pairing.without(pair.room)
-  if not is_unrivalled(survey, others, unit, pair) { return false }
+fn Attempt.holds_up(self, survey: Survey, pair: Pair) -> Bool {
+  is_unrivalled(survey, @spread.pairing.without(pair.room), @unit, pair)
+    and is_unrivalled(survey, @spread.short_of(survey, pair), @unit, pair)
+}
 
-  for next in attempt.just_past(survey, pair) { others.release_room(next.room) }
-  is_unrivalled(survey, others, unit, pair)
+data Dispute { pair: Pair, rivals: List<Pair> }
+
+// Looks for rivals that aren't candidates, again with and without the matches just past the pair.
+fn Attempt.dispute(self, survey: Survey, pair: Pair) -> Dispute? {
+  spec others = Facts { survey, pairing: @spread.pairing.without(pair.room), unit: @unit }
+  claim if result is none { others.leads_at_every_depth(pair) }
+
+  rivals = overlooked_rivals(survey, @spread.pairing.without(pair.room), @unit, pair, @disputed)
+    + overlooked_rivals(survey, @spread.short_of(survey, pair), @unit, pair, @disputed)
+  if rivals.is_empty() { none } else { Dispute { pair, rivals } }
 }
 
 fn is_unrivalled(survey: Survey, others: Pairing, unit: F64?, pair: Pair) -> Bool {

@@ -127,6 +127,27 @@ test "a room behind twins is no rival for a chamber that doesn't open off theirs
   expect outcome(tomb(room_behind_twins, scan)) == "A=S1 B=S2 C?S3/S4 D?S3/S4 E?S5"
 }
 
+// B scores 120 and E scores 100, before the percentage by which E is off is added.
+test "a match stands if it's more than 3 points better than a rival behind twins" {
+  (floor, expected) =
+    each(("4x3.8", "A=S1 B?S2 C?S3/S4 D?S3/S4 E?S2"), ("4x3.79", "A=S1 B=S2 C?S3/S4 D?S3/S4 E"))
+  expect outcome(tomb(room_behind_twins.replace("E=4x4", "E={floor}"), one_chamber_for_both))
+    == expected
+}
+
+test "a rival that holds a match back is an option, even if it has a better one" {
+  survey = tomb(room_behind_twins, "{one_chamber_for_both} S5=4x4 S3-S5 S4-S5")
+  expect outcome(survey) == "A=S1 B?S2 C?S3/S4 D?S3/S4 E?S2/S5"
+}
+
+test "twins that are reached only through a match bring no rival to it" {
+  survey = tomb(
+    "A=2x1 B=4x4.2 C=9x2 D=7x7 E=6x3 F=6x3 G=4x4 A-B B-C C-D D-E D-F E-G F-G",
+    "S1=2x1 S2=4x4 S3=9x2 S4=7x7 S5=6x3 S6=6x3 S1-S2 S2-S3 S3-S4 S4-S5 S4-S6 S5-S2 S6-S2",
+  )
+  expect outcome(survey) == "A=S1 B=S2 C=S3 D=S4 E?S5/S6 F?S5/S6 G"
+}
+
 // README.md has this as an open question.
 test "an unmeasured room is no rival to a measured one that fits within 12%" {
   scan = "S1=2x1 S2=4x4 S1-S2"

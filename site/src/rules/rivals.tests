@@ -1,5 +1,5 @@
 // Checks what lies behind ambiguous rooms against slow models of README.md's rules, on generated
-// tombs. The models borrow the candidates and their scores, which are proved.
+// tombs. The models borrow the candidates, their scores and the options, which are proved.
 import ./evidence { Candidate, Evidence }
 import ./matching { Matching, reconcile }
 import ./pairing { Pair, Side }
@@ -87,18 +87,19 @@ test "a pair at any depth is an option, unless it lies backward or a rival beats
 }
 
 // Returns the rivals of a match that can be walked to from the pin, through the other pairs and the
-// options that the page shows. They're scored with those other pairs in place.
+// options that there are without it. They're scored with those other pairs in place.
 fn rivals_of(survey: Survey, matching: Matching, made: Pair) -> List<Candidate> {
   others = matching.pairing.without(made.room)
-  steps = others.pairs() + matching.options
-  Evidence(survey, others, matching.unit).candidates(steps).filter(it => {
+  evidence = Evidence(survey, others, matching.unit)
+  steps = others.pairs() + open_options(evidence, others.pairs(), Set())
+  evidence.candidates(steps).filter(it => {
     it.pair != made
       and overlap(it.pair, made)
       and can_walk_to(survey, survey.pins.pairs(), steps, it.pair)
   })
 }
 
-test "no room is matched while a rival behind the page's options fits as well" (
+test "no room is matched while a rival behind ambiguous rooms fits as well" (
   cells: List<Cell>,
   ruled_out: (u8, u8)?,
 ) {

@@ -8,7 +8,7 @@ import ./survey { Survey }
 pub data Spread { pairing: Pairing, rounds: Map<Id, Int> = Map() }
 
 // Returns the matches that open off this one in both accounts, and weren't made before it.
-pub fn Spread.just_past(self, survey: Survey, pair: Pair) -> List<Pair> {
+fn Spread.just_past(self, survey: Survey, pair: Pair) -> List<Pair> {
   round = @rounds.get(pair.room) else panic("the spread made this pair")
   @pairing.pairs().filter(next => {
     @rounds.get(next.room) is some(made)
@@ -16,6 +16,13 @@ pub fn Spread.just_past(self, survey: Survey, pair: Pair) -> List<Pair> {
       and survey.notes.has_door(pair.room, next.room)
       and survey.scan.has_door(pair.chamber, next.chamber)
   })
+}
+
+// Returns the pairing without this match, or those just past it.
+pub fn Spread.short_of(self, survey: Survey, pair: Pair) -> Pairing {
+  var others = @pairing.without(pair.room)
+  for next in @just_past(survey, pair) { others.release_room(next.room) }
+  others
 }
 
 pub spec fn respects_pins(pairing: Pairing, pins: Pairing) -> Bool {

@@ -1,7 +1,7 @@
 // Decisions that look promising. They're only offered, and a researcher has to make them.
 import ./account { Door, Id }
 import ./evidence { gap, size_gap, size_tolerance }
-import ./matching { Matching, reconcile }
+import ./matching { Matching, count_paired }
 import ./pairing { Pair, Side, all_pairs }
 import ./survey { Survey }
 
@@ -75,7 +75,7 @@ fn opening(survey: Survey, pair: Pair) -> Opening? {
 
   var trial = copy survey
   trial.pin(pair)
-  paired = reconcile(trial).pairing.partners.size
+  paired = count_paired(trial)
   if paired > 1 { Opening { pair, paired } } else { none }
 }
 

@@ -1,3 +1,4 @@
+import ./matching { reconcile }
 import ./tombs { pair, tomb }
 
 test "a division is offered only where the area and the way in both agree" {

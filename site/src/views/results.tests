@@ -1,5 +1,9 @@
+import json
 import test_tabs { BrowserTab, css }
-import ./reading { open_tall_tab, rows }
+import ../rules/example { id_of }
+import ../rules/survey { Find }
+import ../rules/tombs { tomb }
+import ./reading { downloaded, open_tall_tab, rows }
 
 with test_tabs
 
@@ -22,6 +26,42 @@ test "finds are ambiguous for as long as their rooms are" {
   tab.click("Old notes room E")
   tab.click("Pin E to S4")
   expect rows(tab)[2] == "3|Wooden headrest|D|S5|Matched|"
+}
+
+// Opens a tomb with a find in each of these two rooms, and expects both to be in doubt everywhere.
+fn expect_rivals(notes: Str, scan: Str, rooms: [Text], chamber: Str) {
+  var survey = tomb(notes, scan)
+  for room in rooms {
+    survey.put_find(none, Find {
+      number: room,
+      description: "Jar",
+      room: id_of(survey.notes, room),
+    })
+  }
+
+  tab = open_tall_tab()
+  tab.store(:local, "survey", json.encode(survey))
+  tab.reload()
+  expect tab.texts(css("#find-figure dd")) == ["0 of 2", "2 ambiguous, 0 unplaced"]
+  concordance = rows(tab)
+  for room in rooms {
+    expect concordance.any(row => row.starts_with("{room}|perhaps {chamber}|Ambiguous|"))
+  }
+
+  expect downloaded(tab, "Finds as CSV").lines()[1..].join("\n")
+    == rooms.map(room => "{room},Jar,{room},perhaps {chamber},Ambiguous").join("\n")
+  tab.click("Doorways")
+  expect tab.texts(css(".ledger td .badge"))
+    == List.filled(survey.notes.doors.size + survey.scan.doors.size, "Undecided")
+}
+
+test "a room and its rival behind twins are ambiguous on the page, with their finds" {
+  expect_rivals(
+    "A=2x1 B=4x4 C=6x3 D=6x3 E=4x4 A-B A-C A-D C-E D-E",
+    "S1=2x1 S2=4x4 S3=6x3 S4=6x3 S1-S2 S1-S3 S1-S4 S2-S3 S2-S4",
+    ["B", "E"],
+    "S2",
+  )
 }
 
 test "contradictions head the list of doorways, before the passages that one account lacks" {
