@@ -148,10 +148,26 @@ test "twins that are reached only through a match bring no rival to it" {
   expect outcome(survey) == "A=S1 B=S2 C=S3 D=S4 E?S5/S6 F?S5/S6 G"
 }
 
-// README.md has this as an open question.
-test "an unmeasured room is no rival to a measured one that fits within 12%" {
-  scan = "S1=2x1 S2=4x4 S1-S2"
-  expect outcome(tomb("A=2x1 B=4x4.5 C A-B A-C", scan)) == "A=S1 B=S2 C"
+test "an unmeasured space that would have no match holds a match back, in either account" {
+  survey = tomb("A=2x1 B={each("4x4", "4x4.5")} C A-B A-C", "S1=2x1 S2=4x4 S1-S2")
+  expect outcome(survey) == "A=S1 B?S2 C?S2"
+  expect verdicts(survey) == Set.of([Verdict.undecided])
+  expect outcome(tomb("A=2x1 B=4x4 A-B", "S1=2x1 S2=4x4 S3 S1-S2 S1-S3")) == "A=S1 B?S2/S3"
+}
+
+test "an unmeasured room holds nothing back if it's ruled out, has a match, or has worse doorways" {
+  (notes, scan) = ("A=2x1 B=4x4 C A-B A-C", "S1=2x1 S2=4x4 S1-S2")
+  var survey = tomb(notes, scan)
+  survey.rule_out(pair(survey, "C", "S2"))
+  expect outcome(survey) == "A=S1 B=S2 C"
+  expect outcome(tomb(notes, "{scan} S3=7x2 S1-S3")) == "A=S1 B=S2 C=S3"
+  expect outcome(tomb(notes, "{scan} S3=7x2 S4=7x2 S1-S3 S1-S4")) == "A=S1 B=S2 C?S3/S4"
+  expect outcome(tomb("{notes} D=7x2 B-D", "{scan} S3=7x2 S2-S3")) == "A=S1 B=S2 C D=S3"
+}
+
+test "where there's no match to hold back, an unmeasured room still counts as 15% off" {
+  survey = tomb("A=2x1 B=4x4 C=4x4 D A-B A-C A-D", "S1=2x1 S2=4x4 S3=4x4 S1-S2 S1-S3")
+  expect outcome(survey) == "A=S1 B?S2/S3 C?S2/S3 D"
 }
 
 test "a match is taken back when an equal rival is reached by a longer way" {
