@@ -276,3 +276,18 @@ test "a wing behind twins is as good a rival as one off the entrance, whatever i
     }
   }
 }
+
+test "an unmeasured porch is as good a rival as a measured one, whatever like wings lie behind" (
+  cells: List<Cell>,
+) {
+  one_wing = "A=2x1 B=4x4 A-B {wing(cells, "X", "B")}"
+  two_wings = "{one_wing} C A-C {wing(cells, "Y", "C")}"
+  survey = if each(true, false) { tomb(two_wings, one_wing) } else { tomb(one_wing, two_wings) }
+
+  matching = reconcile(survey)
+  for side in Side.all {
+    for id, space in survey.account(side).spaces {
+      expect matching.status(side, id) == if space.name == "A" { :pinned } else { :ambiguous }
+    }
+  }
+}

@@ -1,6 +1,6 @@
 // Checks what lies behind ambiguous rooms against slow models of README.md's rules, on generated
 // tombs. The models borrow the candidates, their scores and the options, which are proved.
-import ./evidence { Candidate, Evidence }
+import ./evidence { Candidate, Evidence, size_gap }
 import ./matching { Matching, reconcile }
 import ./pairing { Pair, Side }
 import ./survey { Survey }
@@ -108,5 +108,31 @@ test "no room is matched while a rival behind ambiguous rooms fits as well" (
   for made in matching.pairing.pairs().filter(it => not survey.pins.has(it)) {
     misfit = Evidence(survey, matching.pairing.without(made.room), matching.unit).misfit(made)
     expect rivals_of(survey, matching, made).filter(it => it.misfit <= misfit + 30) == []
+  }
+}
+
+// What's left of a pair's score without its size.
+fn doorway_points(survey: Survey, unit: F64?, it: Candidate) -> Int {
+  room = survey.notes.floor(it.pair.room) else return it.misfit - 150
+  chamber = survey.scan.floor(it.pair.chamber) else return it.misfit - 150
+  it.misfit - size_gap(room, chamber, unit)
+}
+
+test "no unmeasured space is left with no match while its doorways suit a match's place as well" (
+  cells: List<Cell>,
+  ruled_out: (u8, u8)?,
+) {
+  survey = twinned(cells, ruled_out)
+  matching = reconcile(survey)
+  for made in matching.pairing.pairs().filter(it => not survey.pins.has(it)) {
+    misfit = Evidence(survey, matching.pairing.without(made.room), matching.unit).misfit(made)
+    points = doorway_points(survey, matching.unit, Candidate { pair: made, misfit })
+    for rival in rivals_of(survey, matching, made) {
+      side = if rival.pair.room == made.room { Side.scan } else { :notes }
+      id = rival.pair.on(side)
+      if survey.account(side).floor(id) is none and matching.status(side, id) == :unmatched {
+        expect doorway_points(survey, matching.unit, rival) > points
+      }
+    }
   }
 }
