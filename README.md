@@ -17,9 +17,6 @@ server, and keeps one survey in the browser.
 1. **Should a doorway to an *ambiguous* space also leave a way in undecided?** Today it doesn't. So if
    one of two twin rooms is miscopied, the other could be either chamber, and the miscopied room's
    doorway is not found, though both accounts have it. Pinning the other twin makes it undecided.
-2. **Should an unmeasured room tie with a measured one?** Today it counts as 15% off. So with like
-   doorways, a measured room that's 11% off is "Matched", and the unmeasured one has no match, though
-   nothing shows that it fits worse. The alternative leaves both ambiguous until someone pins one.
 
 ## Using it
 
@@ -54,6 +51,9 @@ A *room* is in the old notes, and a *chamber* is in the scan.
 - A pair that opens off an option is a rival too, scored like any other, and a match must beat it by
   more than 3 points. Otherwise both pairs are options. The options meant are those that there would
   be without the match, so one that's there only because of the match doesn't count.
+- A match is also held back if an unmeasured space would otherwise have no match, could take the place
+  of its room or chamber, and has doorways that cost no more points there. Both pairs are then options.
+  Elsewhere an unmeasured space still counts as 15% off.
 - The old unit is the median of what the paired chambers' floor areas give.
 - A doorway **contradicts** when both its ends are paired and the other account has no doorway there.
 
@@ -94,7 +94,9 @@ matched as pinned (matching.stet). The compiler checks that only a declaration d
   every other candidate for its room or its chamber. The page gets there by checking each pair again
   on every run, and that check is proved to be exactly this rule.
 - It's also more than 3 points better than every rival behind the options that there would be without
-  it. This is checked on every run too, and the check is proved to miss no such rival.
+  it. No unmeasured space is left with no match if it could take that pair's room's or chamber's
+  place, with doorways that cost no more. These are checked on every run too, and the check is proved
+  to miss no such rival.
 - A candidate that isn't paired is an option, unless another for its room or its chamber is more than
   3 points better. The same goes for each step behind an ambiguous room, among the spaces that have no
   option at an earlier step.

@@ -206,6 +206,13 @@ pub fn Evidence.misfit(self, pair: Pair) -> Int {
     + unexplained_door_cost * @unexplained_doors(pair)
 }
 
+// Returns the part of a pair's misfit that its doorways give.
+pub fn Evidence.doorway_cost(self, pair: Pair) -> Int {
+  claim result == @facts().doorway_cost(pair)
+
+  @misfit(pair) - @size_cost(pair)
+}
+
 pub data Candidate { pair: Pair, misfit: Int }
 
 // Returns each pair that could lie one doorway beyond any of these, once.

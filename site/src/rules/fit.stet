@@ -3,6 +3,7 @@
 // that a slip in evidence.stet can't change both.
 import ./account { Account, Door, Id }
 import ./evidence { size_gap }
+import ./matching { Matching }
 import ./pairing { Pair, Pairing, Side }
 import ./survey { Survey }
 
@@ -84,6 +85,8 @@ pub spec fn Facts.misfit(self, pair: Pair) -> Int {
     + 100 * (@contradictions(:notes, pair) + @contradictions(:scan, pair))
     + 60 * @unexplained_doors(pair)
 }
+
+pub spec fn Facts.doorway_cost(self, pair: Pair) -> Int { @misfit(pair) - @size_cost(pair) }
 
 pub spec fn Facts.is_candidate(self, pair: Pair) -> Bool {
   any room, chamber in @pairing.partners { @leads_to(Pair { room, chamber }, pair) }
@@ -220,6 +223,23 @@ pub spec fn Facts.leads_at_every_depth(self, pair: Pair) -> Bool {
         and are_rivals(rival, pair)
         and @is_open(rival)
         and @misfit(rival) <= @misfit(pair) + 30 {
+      @is_out_of_play(rival)
+    }
+  }
+}
+
+// Whether this one's doorways cost fewer points than those of every unmeasured space that could
+// take its room's or chamber's place, and that has no match.
+pub spec fn Facts.leads_the_unmeasured(self, pair: Pair, matching: Matching) -> Bool {
+  opaque
+
+  every rival: Pair, side: Side {
+    if @has_both(rival)
+        and are_rivals(rival, pair)
+        and @is_open(rival)
+        and @survey.account(side).floor(rival.on(side)) is none
+        and matching.is_unmatched(side, rival.on(side))
+        and @doorway_cost(rival) <= @doorway_cost(pair) {
       @is_out_of_play(rival)
     }
   }

@@ -4,7 +4,10 @@ import ./ambiguity { open_options }
 import ./evidence { Evidence }
 import ./fit { Facts, joined }
 import ./pairing { Pair, Pairing, Side }
-import ./rivals { overlooked_rivals }
+import ./rivals {
+  Stranded, has_all_stranded, keeps_both_leads, outdoes_all, overlooked_rivals, unmeasured,
+  with_no_match,
+}
 import ./spread { Spread, respects_pins, spread_from_pins, stands_out }
 import ./survey { Survey }
 import ./unit { estimate, samples }
@@ -39,6 +42,13 @@ pub fn reconcile(survey: Survey) -> Matching {
     survey.pins.partners.has(room) or others.leads_at_every_depth(Pair { room, chamber })
   }
 
+  // No unmeasured space is left with no match if it could take a match's place, and its doorways
+  // would cost no more there.
+  claim every room, chamber in result.pairing.partners {
+    others = Facts { survey, pairing: result.pairing.without(room), unit: result.unit }
+    survey.pins.partners.has(room) or others.leads_the_unmeasured(Pair { room, chamber }, result)
+  }
+
   // A candidate that wasn't paired is an option, unless a rival is more than 3 points better. So a
   // room keeps all the chambers that fit it best, but for any that another room fits clearly
   // better.
@@ -54,7 +64,26 @@ pub fn reconcile(survey: Survey) -> Matching {
   // back through its own room or chamber. No option is reached only that way.
   claim facts.are_options(result.options)
 
-  settle(survey).matching(survey)
+  settled = settle(survey)
+  matching = settled.matching(survey)
+  spec stranded = settled.stranded(survey)
+  prove has_all_stranded(stranded, survey, matching)
+  prove every room, chamber in matching.pairing.partners {
+    pair = Pair { room, chamber }
+    if not survey.pins.partners.has(room) {
+      settled.beside(survey, pair).leads_at_every_depth(pair)
+        and settled.beside(survey, pair).leads_the_unmeasured(pair, matching)
+    }
+  } by {
+    keeps_both_leads(
+      settled.beside(survey, Pair { room, chamber }),
+      Pair { room, chamber },
+      stranded,
+      matching,
+    )
+  }
+
+  matching
 }
 
 // Returns just how many rooms `reconcile` pairs, which is quicker.
@@ -64,18 +93,30 @@ pub fn count_paired(survey: Survey) -> Int { settle(survey).spread.pairing.partn
 data Attempt { spread: Spread, unit: F64?, disputed: Set<Pair> }
 
 fn Attempt.matching(self, survey: Survey) -> Matching {
+  claim identical(result.pairing, @spread.pairing)
+
   pairing = @spread.pairing
   options = open_options(Evidence(survey, pairing, @unit), pairing.pairs(), @disputed)
   Matching { pairing, rounds: @spread.rounds, options, unit: @unit }
 }
 
+// What's known when this pair is judged with all the others in place.
+spec fn Attempt.beside(self, survey: Survey, pair: Pair) -> Facts {
+  Facts { survey, pairing: @spread.pairing.without(pair.room), unit: @unit }
+}
+
+// Whether none of the attempt's own matches has an overlooked rival.
+spec fn Attempt.is_undisputed(self, survey: Survey, stranded: Stranded) -> Bool {
+  every room, chamber in @spread.pairing.partners {
+    pair = Pair { room, chamber }
+    survey.pins.partners.has(room) or outdoes_all(@beside(survey, pair), pair, stranded)
+  }
+}
+
 // A rival may come to light only after a pair was made, as when it's reached by another way round.
 // So each pair is looked at again at the end, and the spread is repeated without those that fail.
 fn settle(survey: Survey) -> Attempt {
-  claim every room, chamber in result.spread.pairing.partners {
-    others = Facts { survey, pairing: result.spread.pairing.without(room), unit: result.unit }
-    survey.pins.partners.has(room) or others.leads_at_every_depth(Pair { room, chamber })
-  }
+  claim result.is_undisputed(survey, result.stranded(survey))
 
   unit = trial_unit(survey)
   var withheld = List<Pair>(), disputed = Set<Pair>()
@@ -89,9 +130,10 @@ fn settle(survey: Survey) -> Attempt {
     // What's ambiguous is known only once every pair has beaten the other candidates.
     if not contested.is_empty() { continue }
 
-    disputes = made.filter_map(pair => attempt.dispute(survey, pair))
+    stranded = attempt.stranded(survey)
+    disputes = made.filter_map(pair => attempt.dispute(survey, pair, stranded))
     if disputes.is_empty() {
-      prove every pair in made { attempt.dispute(survey, pair) is none }
+      prove every pair in made { attempt.dispute(survey, pair, stranded) is none }
       return attempt
     }
 
@@ -109,15 +151,33 @@ fn Attempt.holds_up(self, survey: Survey, pair: Pair) -> Bool {
     and is_unrivalled(survey, @spread.short_of(survey, pair), @unit, pair)
 }
 
+fn Attempt.stranded(self, survey: Survey) -> Stranded {
+  claim if @matching(survey) returns matching { has_all_stranded(result, survey, matching) }
+
+  unpaired =
+    unmeasured(survey).filter(((side, id)) => @spread.pairing.partners_of(side, id).is_empty())
+  prove every side: Side {
+    every id, space in survey.account(side).spaces {
+      space.floor is not none or @spread.pairing.is_paired(side, id) or unpaired.has((side, id))
+    }
+  }
+
+  // Most tombs have none, and the options are slow to find.
+  if unpaired.is_empty() { return unpaired }
+
+  matching = @matching(survey)
+  with_no_match(unpaired, matching)
+}
+
 data Dispute { pair: Pair, rivals: List<Pair> }
 
-// Looks for rivals that aren't candidates, again with and without the matches just past the pair.
-fn Attempt.dispute(self, survey: Survey, pair: Pair) -> Dispute? {
-  spec others = Facts { survey, pairing: @spread.pairing.without(pair.room), unit: @unit }
-  claim if result is none { others.leads_at_every_depth(pair) }
+// Looks for overlooked rivals, again with and without the matches just past the pair.
+fn Attempt.dispute(self, survey: Survey, pair: Pair, stranded: Stranded) -> Dispute? {
+  claim if result is none { outdoes_all(@beside(survey, pair), pair, stranded) }
 
-  rivals = overlooked_rivals(survey, @spread.pairing.without(pair.room), @unit, pair, @disputed)
-    + overlooked_rivals(survey, @spread.short_of(survey, pair), @unit, pair, @disputed)
+  (others, nearer) = (@spread.pairing.without(pair.room), @spread.short_of(survey, pair))
+  rivals = overlooked_rivals(survey, others, @unit, pair, stranded, @disputed)
+    + overlooked_rivals(survey, nearer, @unit, pair, stranded, @disputed)
   if rivals.is_empty() { none } else { Dispute { pair, rivals } }
 }
 

@@ -165,6 +165,13 @@ test "an unmeasured room holds nothing back if it's ruled out, has a match, or h
   expect outcome(tomb("{notes} D=7x2 B-D", "{scan} S3=7x2 S2-S3")) == "A=S1 B=S2 C D=S3"
 }
 
+test "an unmeasured room is a rival behind twins too, and to each match that it could replace" {
+  expect outcome(tomb(room_behind_twins.replace("E=4x4", "E"), one_chamber_for_both))
+    == "A=S1 B?S2 C?S3/S4 D?S3/S4 E?S2"
+  survey = tomb("A=2x1 B=4x4 C=7x2 D A-B A-C A-D", "S1=2x1 S2=4x4 S3=7x2 S1-S2 S1-S3")
+  expect outcome(survey) == "A=S1 B?S2 C?S3 D?S2/S3"
+}
+
 test "where there's no match to hold back, an unmeasured room still counts as 15% off" {
   survey = tomb("A=2x1 B=4x4 C=4x4 D A-B A-C A-D", "S1=2x1 S2=4x4 S3=4x4 S1-S2 S1-S3")
   expect outcome(survey) == "A=S1 B?S2/S3 C?S2/S3 D"

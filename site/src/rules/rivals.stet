@@ -1,45 +1,106 @@
-// Looks for the rivals of a match that aren't candidates, since they lie behind ambiguous rooms.
+// Looks for the rivals of a match that a comparison of the candidates' scores overlooks: those that
+// lie behind ambiguous rooms, and those that score badly only for want of a measurement.
+import ./account { Id }
 import ./ambiguity { open_options }
 import ./evidence { Evidence, tie_margin }
 import ./fit { Facts, are_rivals }
-import ./pairing { Pair, Pairing, all_pairs }
+import ./matching { Matching }
+import ./pairing { Pair, Pairing, Side, all_pairs }
 import ./reach { still_reached }
 import ./routes { Routes }
 import ./survey { Survey }
 
-// Returns the rivals that fit as well as `pair` with just the `others` in place. A route to one has
-// to start at a pin and keep off the space that they share, so it can't owe anything to the match.
+// The unmeasured spaces that have no match.
+pub type Stranded = Set<(Side, Id)>
+
+pub spec fn has_all_stranded(stranded: Stranded, survey: Survey, matching: Matching) -> Bool {
+  every side: Side {
+    every id, space in survey.account(side).spaces {
+      if space.floor is none and matching.is_unmatched(side, id) { stranded.has((side, id)) }
+    }
+  }
+}
+
+pub fn unmeasured(survey: Survey) -> Set<(Side, Id)> {
+  claim every side: Side {
+    every id, space in survey.account(side).spaces {
+      space.floor is not none or result.has((side, id))
+    }
+  }
+
+  rooms = survey.notes.spaces.keys().filter(id => survey.notes.floor(id) is none)
+  chambers = survey.scan.spaces.keys().filter(id => survey.scan.floor(id) is none)
+  Set.of(rooms.map(id => (Side.notes, id)) + chambers.map(id => (Side.scan, id)))
+}
+
+pub fn with_no_match(spaces: Set<(Side, Id)>, matching: Matching) -> Set<(Side, Id)> {
+  claim every side: Side, id: Id {
+    result.has((side, id)) == (spaces.has((side, id)) and matching.is_unmatched(side, id))
+  }
+
+  spaces.filter(((side, id)) => matching.status(side, id) == :unmatched)
+}
+
+// Returns the rivals that fit as well as `pair`, with just the `others` in place.
 pub fn overlooked_rivals(
   survey: Survey,
   others: Pairing,
   unit: F64?,
   pair: Pair,
+  stranded: Stranded,
   disputed: Set<Pair>,
 ) -> List<Pair> {
   spec facts = Facts { survey, pairing: others, unit }
-  claim if result.is_empty() { facts.leads_at_every_depth(pair) }
+  claim if result.is_empty() { outdoes_all(facts, pair, stranded) }
 
-  evidence = Evidence(survey, others, unit)
-  misfit = evidence.misfit(pair)
+  in_play(survey, others, unit, as_good(survey, others, unit, pair, stranded), disputed)
+}
+
+// Returns the open pairs for this one's room or chamber that fit as well, wherever they lie.
+fn as_good(
+  survey: Survey,
+  others: Pairing,
+  unit: F64?,
+  pair: Pair,
+  stranded: Stranded,
+) -> List<Pair> {
+  spec facts = Facts { survey, pairing: others, unit }
+  claim every rival: Pair {
+    if fits_as_well(facts, rival, pair, stranded) { result.has(rival) }
+  }
+
   sharing = all_pairs(survey.notes.spaces.keys(), [pair.chamber])
     + all_pairs([pair.room], survey.scan.spaces.keys())
-  close = sharing.filter(
-    it => it != pair and evidence.is_open(it) and evidence.misfit(it) <= misfit + tie_margin
-  )
-
   prove every rival: Pair {
     if facts.has_both(rival) and are_rivals(rival, pair) { sharing.has(rival) }
   }
 
-  prove every rival in sharing {
-    if rival != pair and facts.is_open(rival) and facts.misfit(rival) <= facts.misfit(pair) + 30 {
-      close.has(rival)
-    }
-  }
+  evidence = Evidence(survey, others, unit)
+  (misfit, doorway_cost) = (evidence.misfit(pair), evidence.doorway_cost(pair))
+  sharing.filter(it => {
+    if it == pair or not evidence.is_open(it) { return false }
+    if evidence.misfit(it) <= misfit + tie_margin { return true }
+    is_stranded = stranded.has((:notes, it.room)) or stranded.has((:scan, it.chamber))
+    is_stranded and evidence.doorway_cost(it) <= doorway_cost
+  })
+}
+
+// Returns those of these rivals that a route leads to. It has to start at a pin, and keeps off the
+// space that the rival shares with the match, so it can't owe anything to that match.
+fn in_play(
+  survey: Survey,
+  others: Pairing,
+  unit: F64?,
+  rivals: [Pair],
+  disputed: Set<Pair>,
+) -> List<Pair> {
+  spec facts = Facts { survey, pairing: others, unit }
+  claim every it in rivals { result.has(it) or facts.is_out_of_play(it) }
 
   // There's seldom one, and the options are slow to find.
-  if close.is_empty() { return [] }
+  if rivals.is_empty() { return [] }
 
+  evidence = Evidence(survey, others, unit)
   var routes = Routes(evidence, survey.pins.pairs())
   options = open_options(evidence, others.pairs(), disputed)
   _ = routes.add(others.pairs())
@@ -55,7 +116,28 @@ pub fn overlooked_rivals(
     facts.is_reached(survey.pins.pairs(), others.pairs() + options, it) or facts.is_out_of_play(it)
   }
 
-  reached = close.filter(it => routes.reach(it))
-  prove every it in close { reached.has(it) or facts.is_out_of_play(it) }
-  reached
+  rivals.filter(it => routes.reach(it))
+}
+
+spec fn fits_as_well(facts: Facts, rival: Pair, pair: Pair, stranded: Stranded) -> Bool {
+  is_stranded = stranded.has((:notes, rival.room)) or stranded.has((:scan, rival.chamber))
+  facts.has_both(rival)
+    and are_rivals(rival, pair)
+    and facts.is_open(rival)
+    and (facts.misfit(rival) <= facts.misfit(pair) + 30
+      or (is_stranded and facts.doorway_cost(rival) <= facts.doorway_cost(pair)))
+}
+
+pub spec fn outdoes_all(facts: Facts, pair: Pair, stranded: Stranded) -> Bool {
+  opaque
+
+  every rival: Pair {
+    if fits_as_well(facts, rival, pair, stranded) { facts.is_out_of_play(rival) }
+  }
+}
+
+// A match with no overlooked rival keeps both of fit.stet's rules.
+pub proof fn keeps_both_leads(facts: Facts, pair: Pair, stranded: Stranded, matching: Matching) {
+  require outdoes_all(facts, pair, stranded) and has_all_stranded(stranded, facts.survey, matching)
+  claim facts.leads_at_every_depth(pair) and facts.leads_the_unmeasured(pair, matching)
 }

@@ -136,3 +136,16 @@ test "no unmeasured space is left with no match while its doorways suit a match'
     }
   }
 }
+
+test "the rules are alike for both accounts" (cells: List<Cell>) {
+  survey = twinned(cells, none)
+  var swapped = Survey(notes: survey.scan, scan: survey.notes)
+  swapped.pin(Pair { room: 0, chamber: 0 })
+  (matching, mirror) = (reconcile(survey), reconcile(swapped))
+  expect Set.of(matching.pairing.pairs()) == turned(mirror.pairing.pairs())
+  expect Set.of(matching.options) == turned(mirror.options)
+}
+
+fn turned(pairs: [Pair]) -> Set<Pair> {
+  Set.of(pairs.map(it => Pair { room: it.chamber, chamber: it.room }))
+}

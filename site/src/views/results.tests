@@ -64,6 +64,10 @@ test "a room and its rival behind twins are ambiguous on the page, with their fi
   )
 }
 
+test "a room and its unmeasured rival are ambiguous on the page, with their finds" {
+  expect_rivals("A=2x1 B=4x4 C A-B A-C", "S1=2x1 S2=4x4 S1-S2", ["B", "C"], "S2")
+}
+
 test "contradictions head the list of doorways, before the passages that one account lacks" {
   tab = open_tall_tab()
   tab.click("Declare S9 divided")
