@@ -14,9 +14,10 @@ server, and keeps one survey in the browser.
 
 ## Open questions
 
-1. **Should a doorway to an *ambiguous* space also leave a way in undecided?** Today it doesn't. So if
-   one of two twin rooms is miscopied, the other could be either chamber, and the miscopied room's
-   doorway is not found, though both accounts have it. Pinning the other twin makes it undecided.
+1. **Should a pair be an option if only a way round a loop leads to it?** Today it is, since that way
+   doesn't go back through its own room or chamber. So where ambiguous like cells form loops, as in a
+   grid or two rows with doorways between them, a cell could be nearly any other. That errs toward
+   doubt, but the lists are long, and slow to work out (see Limits).
 
 ## Using it
 
@@ -31,7 +32,7 @@ server, and keeps one survey in the browser.
 
 ## How it matches
 
-A *room* is in the old notes, and a *chamber* is in the scan.
+A *room* is in the old notes, and a *chamber* is in the scan. The rules are alike for both.
 
 - A room and a chamber are candidates if they open off an existing pair, and their long and short
   walls agree within 15%. A space that wasn't measured counts as 15% off.
@@ -45,15 +46,17 @@ A *room* is in the old notes, and a *chamber* is in the scan.
   a row of like cells is never matched backward along itself.
 - A pair is also left out if its room or chamber has choices that are more than 3 points better, and
   enough of them to go round. A pair that's found further in never takes an option away.
-- A match has to keep its lead once the matching is done, both with and without the matches just past it.
-  So an annex that was matched because its room was can't decide between that room and a rival.
-  A pair that fails this stays ambiguous, even if it's then its room's only option.
-- A pair that opens off an option is a rival too, scored like any other, and a match must beat it by
-  more than 3 points. Otherwise both pairs are options. The options meant are those that there would
-  be without the match, so one that's there only because of the match doesn't count.
+- A pair that opens off an option is a rival too, scored like any other. A match must beat it by more
+  than 3 points, or else both pairs are options. An option that's there only because of the match
+  doesn't count: it has to be one without the match, and be reached from a pin without the rival's own
+  room or chamber.
 - A match is also held back if an unmeasured space would otherwise have no match, could take the place
-  of its room or chamber, and has doorways that cost no more points there. Both pairs are then options.
-  Elsewhere an unmeasured space still counts as 15% off.
+  of its room or chamber, and has doorways that cost no more points there. That space may lie behind
+  ambiguous rooms too. Both pairs are then options. Elsewhere an unmeasured space still counts as 15%
+  off.
+- A match has to pass these tests once the matching is done, both with and without the matches just
+  past it. So an annex that was matched because its room was can't decide between that room and a
+  rival. A pair that fails stays ambiguous, even if it's then its room's only option.
 - The old unit is the median of what the paired chambers' floor areas give.
 - A doorway **contradicts** when both its ends are paired and the other account has no doorway there.
 
@@ -72,9 +75,13 @@ it's ambiguous, could be.
 - A doorway from an ambiguous space to a paired or ambiguous one is undecided if the other account
   joins a counterpart of each end. Otherwise it's not found.
 
-The rule has a limit: two different side rooms off one hall, one in each account, leave their doorways
-undecided until a researcher rules that pair out. To do that, pin one to the other in its panel, and
-then choose **Rule out**.
+The rule has two limits:
+
+- Two different side rooms off one hall, one in each account, leave their doorways undecided until a
+  researcher rules that pair out. To do that, pin one to the other in its panel, and then choose
+  **Rule out**.
+- A doorway to an ambiguous space doesn't leave a way in undecided. So a miscopied twin's doorway is
+  not found, though both accounts have it, until the other twin is pinned.
 
 ## The rules that it keeps
 
@@ -94,9 +101,9 @@ matched as pinned (matching.stet). The compiler checks that only a declaration d
   every other candidate for its room or its chamber. The page gets there by checking each pair again
   on every run, and that check is proved to be exactly this rule.
 - It's also more than 3 points better than every rival behind the options that there would be without
-  it. No unmeasured space is left with no match if it could take that pair's room's or chamber's
-  place, with doorways that cost no more. These are checked on every run too, and the check is proved
-  to miss no such rival.
+  it. No unmeasured space is left with no match if it could take that pair's place, with doorways that
+  cost no more. These are checked on every run too, and the check is proved to miss no such rival. The
+  proof counts the options that no rival beats, and a rival behind any other is only tested.
 - A candidate that isn't paired is an option, unless another for its room or its chamber is more than
   3 points better. The same goes for each step behind an ambiguous room, among the spaces that have no
   option at an earlier step.
@@ -108,15 +115,17 @@ matched as pinned (matching.stet). The compiler checks that only a declaration d
   no match has a row in the table.
 
 The proofs take the unit, and the percentage by which two floors differ, as given. Those are only
-tested. So is the rule that a pair keeps its lead without the matches just past it, and the fact that
-good matches get made and poor options dropped at all. On generated tombs, the order of entry never
-changes the answer, two like wings stay ambiguous, and faultless notes never lose a room's true
-chamber if every space was measured. On small puzzles, no option that a reasonable answer uses is
-dropped.
+tested. So is the rule that a pair keeps its lead without the matches just past it, that a match held
+back and its rival are both options, and that good matches get made and poor options dropped at all.
+On generated tombs, the order of entry never changes the answer, swapping the accounts only mirrors
+it, two like wings stay ambiguous even if one is behind twins or an unmeasured porch, and faultless
+notes never lose a room's true chamber if every space was measured. On small puzzles, no option that
+a reasonable answer uses is dropped.
 
 **A pair that you've ruled out is never made or offered, until you allow it again.** This is proved of
 the pairs, the options, the suggested divisions and first pins, and the list for pinning by hand
-(matching.stet, suggestions.stet). That the suggestions are good ones is only tested.
+(matching.stet, suggestions.stet). That it's no rival either, and that the suggestions are good ones,
+is only tested.
 
 **Every doorway that contradicts a pairing is listed.** It's proved, for both accounts and with divided
 chambers, that every doorway has a row with the verdict that the rules above give it (doorways.stet,
@@ -126,11 +135,11 @@ the downloaded file has every doorway and calls just those a contradiction. The 
 wording, and the column "In the other account", are only tested.
 
 **A doorway isn't called missing just because the matching stopped short of it, where the other account
-also goes on.** This takes the matching as it stands, so it doesn't cover a wrong pair, or the first
-open question. **A room or wing is still highlighted as missing when the other account has no
-way into it.** It's proved that a doorway is "Not found" exactly when the rule above says so
-(unmatched.stet). That the rule achieves these two aims is tested on generated tombs, where every
-verdict is also compared with a slow model.
+also goes on.** This takes the matching as it stands, so it doesn't cover a wrong pair, or a miscopied
+twin. **A room or wing is still highlighted as missing when the other account has no way into it.**
+It's proved that a doorway is "Not found" exactly when the rule above says so (unmatched.stet). That
+the rule achieves these two aims is tested on generated tombs, where every verdict is also compared
+with a slow model.
 
 **No edit leaves a survey that would be refused on reload.** It's proved of every survey that its pins,
 rulings, divisions and finds name only spaces that it has, that no pair is both pinned and ruled out,
@@ -147,6 +156,8 @@ ends, or that it never panics.
 
 - A chamber is left out of a room's options if rooms that fit it clearly better need it. B may fit S2,
   S3 and S4 alike, but it's only "perhaps S2" if the twins C and D fit S3 and S4 exactly.
+- A room can be ambiguous with one option. Its rival isn't always on show, since holding other matches
+  back can put that rival out of reach, or give its space another partner.
 - The plans are sketches from doorways. Which side a room is drawn on is never evidence.
 - Floors are rectangles, measured to two decimal places. Heights and compass directions aren't
   compared.
@@ -159,7 +170,10 @@ ends, or that it never panics.
 - Commas and semicolons both part a pasted row's doorways, except inside the name of a space that's
   in the paste or already entered. A pasted row adds doorways, and never removes one.
 - Until a pair is pinned, each edit tries first pins again. That took up to 2 seconds for 130 rooms,
-  and 17 for a row of 300 like rooms. With a pin, 300 rooms take about a second.
+  and 5 for a row of 300 like rooms.
+- With a pin, 300 rooms take about a second, unless there are many thousands of options. It took 2 to 3
+  seconds for 300 like cells off one hall, or in a grid. It took about 15 for two rows of 150 with a
+  doorway across at every cell, and for a hall of 100 like cells beside a corridor of 200 rooms.
 - When another tab changes the survey, this one forgets its undo steps, and closes the form for any
   room or find that's being edited. A form also closes when another survey is opened.
 

@@ -111,7 +111,7 @@ test "any part of a divided chamber may be the one that goes on" {
   expect judged(survey, :undecided).ends_with("-D S2-S3") and judged(survey, :missing) == ""
 }
 
-// README.md has this as an open question.
+// README.md has this as a limit.
 test "a miscopied twin's way in is missing until the other twin is settled" {
   var survey = tomb("A=4x2 B=4x4 C=9x4 A-B A-C", "S1=4x2 S2=4x4 S3=4x4 S1-S2 S1-S3")
   expect judged(survey, :missing) == "A-C"

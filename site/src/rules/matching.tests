@@ -298,3 +298,26 @@ test "an unmeasured porch is as good a rival as a measured one, whatever like wi
     }
   }
 }
+
+test "two rows of 150 like cells are matched only depth for depth" {
+  var plan = "A=2x1 A-L1 A-R1"
+  for depth in 1..=150 {
+    for row in ["L", "R"] {
+      plan.add(" {row}{depth}=4x4")
+      if depth > 1 { plan.add(" {row}{depth - 1}-{row}{depth}") }
+    }
+  }
+
+  survey = tomb(plan, plan)
+  options = reconcile(survey).options
+  expect options.size == 600
+  expect options.all(it => survey.notes.name(it.room)[1..] == survey.scan.name(it.chamber)[1..])
+}
+
+// README.md has this as an open question.
+test "where like cells form loops, a way round gives a cell options at other depths" {
+  cells = ["B", "C", "D", "E", "F", "G", "H", "J"].map(name => "{name}=4x4").join(" ")
+  ladder = "A=2x1 {cells} A-B A-C B-C B-D C-E D-E D-F E-G F-G F-H G-J H-J"
+  expect outcome(tomb(ladder, ladder))
+    == "A=A B?B/C C?B/C D?D/E/F/G E?D/E/F/G F?D/E/F/G G?D/E/F/G H?H/J J?H/J"
+}
