@@ -169,12 +169,10 @@ fn nearest_options(evidence: Evidence, paired: [Pair]) -> List<Pair> {
     if layer.is_empty() { break }
   }
 
-  prove facts.are_layers(layers)
   proof layers_in_reach(facts, layers)
   prove facts.keeps_ties(paired, [], layers[1])
   prove every pair: Pair { facts.is_next(paired, [], pair) == facts.is_candidate(pair) }
   prove facts.keeps_best(layers[1])
-  prove every pair in layers[1] { options.has(pair) }
   options
 }
 
@@ -220,15 +218,6 @@ fn Choices.add(edit self, candidates: [Candidate]) {
 
   @all = proof_only(@all + candidates)
   for candidate in candidates {
-    invariant @all == old @all + candidates
-    invariant every room, group in @by_room {
-      every it in group { @all.has(it) and it.pair.room == room }
-    }
-
-    invariant every chamber, group in @by_chamber {
-      every it in group { @all.has(it) and it.pair.chamber == chamber }
-    }
-
     @by_room.get_or_insert(candidate.pair.room, []).push(candidate)
     @by_chamber.get_or_insert(candidate.pair.chamber, []).push(candidate)
   }

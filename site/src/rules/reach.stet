@@ -21,9 +21,6 @@ pub proof fn still_in_reach(facts: Facts, options: [Pair], more: [Pair]) {
   claim every pair: Pair {
     if facts.is_in_reach(options, pair) { facts.is_in_reach(more, pair) }
   }
-
-  paired = facts.pairing.pairs()
-  still_reached(facts, paired, paired + options, paired, paired + more)
 }
 
 pub proof fn same_options(facts: Facts, options: [Pair], reordered: [Pair]) {
@@ -44,7 +41,6 @@ pub proof fn layers_in_reach(facts: Facts, layers: [List<Pair>]) {
     every goal in layers[depth] { facts.is_in_reach(joined(layers[1..]), goal) }
   } by {
     prove facts.keeps_ties(layers[depth - 1], joined(layers[1..depth]), layers[depth])
-    prove facts.is_next(layers[depth - 1], joined(layers[1..depth]), goal)
     prove every region: List<Pair> {
       if facts.fences(region, steps, goal) {
         any start in layers[0] { region.has(start) }
@@ -72,12 +68,10 @@ proof fn walk_back(
   require facts.fences(region, layers[0] + joined(layers[1..]), goal) and region.has(here)
   claim any start in layers[0] { region.has(start) }
 
-  prove facts.keeps_ties(layers[depth - 1], joined(layers[1..depth]), layers[depth])
   prove facts.is_next(layers[depth - 1], joined(layers[1..depth]), here)
 
   known = layers[depth - 1].first_where(it => facts.adjoins(it, here)) else return
   if depth > 1 {
-    prove joined(layers[1..depth]) == joined(layers[1..depth - 1]) + layers[depth - 1]
     prove joined(layers[1..]).has(known)
     walk_back(facts, layers, depth - 1, goal, region, known)
   }

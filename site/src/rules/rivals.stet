@@ -112,9 +112,6 @@ fn in_play(
     routes.starts.keys(),
     routes.steps,
   )
-  prove every it: Pair {
-    facts.is_reached(survey.pins.pairs(), others.pairs() + options, it) or facts.is_out_of_play(it)
-  }
 
   rivals.filter(it => routes.reach(it))
 }
