@@ -66,7 +66,10 @@ pub fn reconcile(survey: Survey) -> Matching {
 
   settled = settle(survey)
   matching = settled.matching(survey)
+
+  // The matches were judged against every unmeasured space that this answer leaves with no match.
   spec stranded = settled.stranded(survey)
+  prove has_all_stranded(stranded, survey, matching)
   prove every room, chamber in matching.pairing.partners {
     pair = Pair { room, chamber }
     if not survey.pins.partners.has(room) {
