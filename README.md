@@ -12,13 +12,6 @@ server, and keeps one survey in the browser.
     stet prove
     stet release        # writes the site to site/dist
 
-## Open questions
-
-1. **Should a pair be an option if only a way round a loop leads to it?** Today it is, since that way
-   doesn't go back through its own room or chamber. So where ambiguous like cells form loops, as in a
-   grid or two rows with doorways between them, a cell could be nearly any other. That errs toward
-   doubt, but the lists are long, and slow to work out (see Limits).
-
 ## Using it
 
 1. The page opens on an invented tomb with one pair pinned. **Watch it spread** replays the matching.
@@ -26,8 +19,10 @@ server, and keeps one survey in the browser.
    it, rule a pairing out, or declare a chamber divided. Changes can be undone until you reload.
 3. For your own tomb, **Start over** with an empty survey. Add rooms, chambers and finds in the tabs
    below the plans, or paste them from a spreadsheet. Then pin a pair that you're sure of.
-4. **Download** gives the results as CSV, or the whole survey as a file to open again.
-5. To match the same rooms afresh, **Start over** with no decisions. It asks first if there's a pin, a
+4. Where you know which wall a doorway is in, give its place in the room's form, or paste it as
+   `D @ east 2`, `D @ east` or `D@E2`. That tells like side rooms apart.
+5. **Download** gives the results as CSV, or the whole survey as a file to open again.
+6. To match the same rooms afresh, **Start over** with no decisions. It asks first if there's a pin, a
    ruling or a division to lose, unless the survey is the untouched example.
 
 ## How it matches
@@ -37,13 +32,15 @@ A *room* is in the old notes, and a *chamber* is in the scan. The rules are alik
 - A room and a chamber are candidates if they open off an existing pair, and their long and short
   walls agree within 15%. A space that wasn't measured counts as 15% off.
 - Each doorway that would contradict an existing pair adds 10 points to that percentage. Each that
-  leads on to a space which the other account lacks adds 6.
+  leads on to a space which the other account lacks adds 6. Each to an existing pair that would be out
+  of place (see below) adds 10, once.
 - A pair is made only if it's more than 3 points better than every other candidate for its room or
   its chamber. Otherwise the rooms are **ambiguous**, and so is what fits behind them. The pairs that
   they could still make are their *options*.
 - A pair behind ambiguous rooms can be an option at any depth, even if one of its spaces has an option
   nearer in. It's left out if it can be reached only by going back through its own room or chamber, so
-  a row of like cells is never matched backward along itself.
+  a row of like cells is never matched backward along itself. A pair that only a way round a loop leads
+  to is still an option.
 - A pair is also left out if its room or chamber has choices that are more than 3 points better, and
   enough of them to go round. A pair that's found further in never takes an option away.
 - A pair that opens off an option is a rival too, scored like any other. A match must beat it by more
@@ -61,6 +58,27 @@ A *room* is in the old notes, and a *chamber* is in the scan. The rules are alik
 - A doorway **contradicts** when both its ends are paired and the other account has no doorway there.
 
 The owner has confirmed the 15% and the 3 points. None of the figures has been tried on a real tomb.
+
+### Places, and the turn
+
+- A doorway may have a wall: north, east, south or west. From the other side it's in the opposite wall.
+  If it has one, it may also have a number at each end, counted from the left as you face that wall from
+  inside. A form or a pasted row gives the place in its own space.
+- A paste or an edit leaves what it doesn't mention, except that changing or clearing a wall clears its
+  old numbers at both ends. A paste is refused if a place can't be read, if it puts a doorway in two
+  walls, or if a row gives a doorway two numbers. A known name that contains @ stays a name.
+- Old north may be any of the scan's four. The page first matches without places. Each old doorway whose
+  ends are then paired, and that has a wall in both accounts, votes for a quarter **turn**. A turn needs
+  more than half of the votes. With one, the page matches afresh from the pins. With none, places count
+  for nothing.
+- With a turn, a doorway that both accounts have is **out of place** if its walls disagree after turning,
+  or its numbers disagree at either end. It's listed, but it isn't a contradiction. Where a division
+  makes one scanned doorway several old ones, it's out of place if any of them is.
+- One missed cell shifts a whole row. So numbers count only where all of that wall's doorways are
+  numbered, exactly 1 to n in both accounts with the same n, and never in a divided chamber's walls.
+  **To settle** names each paired room's wall whose numbers are ignored, if both accounts have some there.
+- The sketches follow walls and numbers where they can, with the scan's north up. With no turn, the notes
+  are drawn with their own north up. A wall outranks "On the sketch, it runs", which is never evidence.
 
 ### When a doorway is "Not found"
 
@@ -158,9 +176,11 @@ ends, or that it never panics.
   S3 and S4 alike, but it's only "perhaps S2" if the twins C and D fit S3 and S4 exactly.
 - A room can be ambiguous with one option. Its rival isn't always on show, since holding other matches
   back can put that rival out of reach, or give its space another partner.
+- A wrong wall can swap twins, and nothing need then look out of place.
+- Numbers mislead if each account misses a different cell of one wall, since both then count to the
+  same n.
 - The plans are sketches from doorways. Which side a room is drawn on is never evidence.
-- Floors are rectangles, measured to two decimal places. Heights and compass directions aren't
-  compared.
+- Floors are rectangles, measured to two decimal places. Heights aren't compared.
 - A division is one chamber that was several old rooms. One old room can't be several chambers, so
   enter those as one chamber.
 - A paste is refused if it has ditto marks, or a quoted cell that looks like several run together.
@@ -171,6 +191,8 @@ ends, or that it never panics.
   in the paste or already entered. A pasted row adds doorways, and never removes one.
 - Until a pair is pinned, each edit tries first pins again. That took up to 2 seconds for 130 rooms,
   and 5 for a row of 300 like rooms.
+- Where ambiguous like cells form loops, as in a grid or two rows with doorways between them, a cell
+  could be nearly any other. That errs toward doubt, but the lists are long, and slow to work out.
 - With a pin, 300 rooms take about a second, unless there are many thousands of options. It took 2 to 3
   seconds for 300 like cells off one hall, or in a grid. It took about 15 for two rows of 150 with a
   doorway across at every cell, and for a hall of 100 like cells beside a corridor of 200 rooms.

@@ -314,7 +314,7 @@ test "two rows of 150 like cells are matched only depth for depth" {
   expect options.all(it => survey.notes.name(it.room)[1..] == survey.scan.name(it.chamber)[1..])
 }
 
-// README.md has this as an open question.
+// README.md has this as a limit.
 test "where like cells form loops, a way round gives a cell options at other depths" {
   cells = ["B", "C", "D", "E", "F", "G", "H", "J"].map(name => "{name}=4x4").join(" ")
   ladder = "A=2x1 {cells} A-B A-C B-C B-D C-E D-E D-F E-G F-G F-H G-J H-J"
