@@ -1,6 +1,7 @@
 // One description of the tomb, which is either the excavator's notes or the scan.
 import json { Json }
 import unicode
+import ./place { Number, Place, Wall }
 
 pub type Id = Int
 
@@ -34,14 +35,20 @@ pub fn Door.other_end(self, end: Id) -> Id {
   if end == @from { @to } else { @from }
 }
 
+// `wall` is the one in the doorway's `from` space. It's kept once, so the two ends can't disagree.
+data Placing { wall: Wall, from_number: Number? = none, to_number: Number? = none }
+
 pub type Account {
   pub readonly spaces: Map<Id, Space> = Map(),
   pub readonly doors: Set<Door> = Set(),
+  places: Map<Door, Placing> = Map(),
 }
   // Every doorway joins two different spaces that exist.
   claim every door in @doors {
     door.from < door.to and @spaces.has(door.from) and @spaces.has(door.to)
   }
+  // No place outlasts its doorway, to be taken for that of a later one.
+  claim every door, _ in @places { @doors.has(door) }
 
 pub Account is Json
 
@@ -54,6 +61,20 @@ pub fn Account.has_door(self, a: Id, b: Id) -> Bool {
   claim result == @joins(a, b)
 
   @doors.has(door_between(a, b))
+}
+
+pub fn Account.has_places(self) -> Bool { not @places.is_empty() }
+
+// Returns the place in `id` of its doorway to `next`.
+pub fn Account.place(self, id: Id, next: Id) -> Place? {
+  claim result is none or @joins(id, next)
+
+  placing = try @places.get(door_between(id, next))
+  if id < next {
+    return Place { wall: placing.wall, number: placing.from_number }
+  }
+
+  Place { wall: placing.wall.opposite(), number: placing.to_number }
 }
 
 pub fn Account.unused_id(self) -> Id { first_unused(@spaces) }
@@ -95,7 +116,33 @@ pub fn Account.connect(edit self, a: Id, b: Id) {
   if a != b and @spaces.has(a) and @spaces.has(b) { @doors.add(door_between(a, b)) }
 }
 
+// Sets or clears the place in `id` of its doorway to `next`.
+pub fn Account.set_place(edit self, id: Id, next: Id, place: Place?) {
+  require @has_door(id, next)
+  claim identical(@spaces, old @spaces) and identical(@doors, old @doors)
+  claim @place(id, next) == place
+
+  // From the other side it's in the opposite wall, and keeps its number only if that's the same.
+  spec far = old @place(next, id)
+  claim @place(next, id)?.wall == place?.wall.opposite()
+  claim @place(next, id)?.number
+    == if @place(next, id)?.wall == far?.wall { far?.number } else { none }
+  claim every a: Id, b: Id {
+    door_between(a, b) == door_between(id, next) or @place(a, b) == old @place(a, b)
+  }
+
+  door = door_between(id, next)
+  near = place else return @places.retain((other, _) => other != door)
+  far_number = if @place(id, next)?.wall == near.wall { @place(next, id)?.number } else { none }
+  @places[door] = if id < next {
+    Placing { wall: near.wall, from_number: near.number, to_number: far_number }
+  } else {
+    Placing { wall: near.wall.opposite(), from_number: far_number, to_number: near.number }
+  }
+}
+
 pub fn Account.disconnect(edit self, id: Id) {
+  @places.retain((door, _) => door.from != id and door.to != id)
   @doors.retain(door => door.from != id and door.to != id)
 }
 

@@ -3,6 +3,7 @@
 import json { Json }
 import ./account { Account, Id, Space, first_unused }
 import ./pairing { Pair, Pairing, Side }
+import ./place { Place }
 
 // `room` is none if the notes don't say where it was found, or that room has been deleted.
 pub data Find { number: Text, description: Text, room: Id? = none }
@@ -50,6 +51,10 @@ pub fn Survey.put_space(edit self, side: Side, id: Id, space: Space) {
 
 pub fn Survey.connect(edit self, side: Side, a: Id, b: Id) {
   if side == :notes { @notes.connect(a, b) } else { @scan.connect(a, b) }
+}
+
+pub fn Survey.set_place(edit self, side: Side, id: Id, next: Id, place: Place?) {
+  if side == :notes { @notes.set_place(id, next, place) } else { @scan.set_place(id, next, place) }
 }
 
 pub fn Survey.disconnect(edit self, side: Side, id: Id) {

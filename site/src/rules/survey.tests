@@ -74,3 +74,12 @@ test "a survey reads back the same after any decisions and deletions" (steps: Li
 
   expect read_survey(json.encode(survey)) == survey
 }
+
+test "places are read back, but a file is refused for a number below 1 or a place with no doorway" {
+  var survey = tombs.tomb("A B C A-B", "S1")
+  survey.set_place(:notes, 0, 1, Place { wall: :east, number: 7 })
+  file = json.encode(survey)
+  expect read_survey(file) == survey
+  expect read_survey(file.replace(`"from_number":7`, `"from_number":0`)) is none
+  expect read_survey(file.replace(`"to":1},{"wall"`, `"to":2},{"wall"`)) is none
+}

@@ -33,6 +33,24 @@ test "a survey file carries its title and decisions to another browser" {
   expect other.value("Name of the tomb") == "TT 999" and other.is_visible("11 of 14")
 }
 
+// The invented tomb, as the page saved and downloaded it before doorways had places.
+const before_places: Str = embed "example_before_places.json"
+
+test "a survey from before doorways had places opens with the same answers" {
+  tab = open_tab("/")
+  if each(true, false) {
+    open(tab, before_places)
+  } else {
+    tab.store(:local, "survey", before_places)
+    tab.reload()
+  }
+
+  expect tab.texts(css(".figure")) == ["0.580 m", "8 of 14", "5 of 12", "1"]
+  expect tab.is_visible("3 more in one account only") and tab.count(css(".alert")) == 0
+  opened = read_survey(downloaded(tab, "Survey file, to open again")) else panic("it reads back")
+  expect not opened.notes.has_places() and not opened.scan.has_places()
+}
+
 test "a file that isn't a survey changes nothing" {
   tab = open_tab("/")
   open(tab, "name,length")
