@@ -65,8 +65,8 @@ The owner has confirmed the 15% and the 3 points. None of the figures has been t
   If it has one, it may also have a number at each end, counted from the left as you face that wall from
   inside. A form or a pasted row gives the place in its own space.
 - A paste or an edit leaves what it doesn't mention, except that changing or clearing a wall clears its
-  old numbers at both ends. A paste is refused if a place can't be read, if it puts a doorway in two
-  walls, or if a row gives a doorway two numbers. A known name that contains @ stays a name.
+  old numbers at both ends. A paste is refused if a place can't be read, if two rows disagree about a
+  doorway's wall, or if one row gives it two places. A known name that contains @ stays a name.
 - Old north may be any of the scan's four. The page first matches without places. Each old doorway whose
   ends are then paired, and that has a wall in both accounts, votes for a quarter **turn**. A turn needs
   more than half of the votes. With one, the page matches afresh from the pins. With none, places count

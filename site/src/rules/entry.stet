@@ -2,6 +2,7 @@
 import unicode
 import ./account { Account, Direction, Floor, Id, Measure, Space }
 import ./pairing { Side }
+import ./place { Place }
 import ./survey { Survey }
 
 // `neighbors` has the names of the spaces that its doorways lead to.
@@ -83,4 +84,11 @@ pub fn connect_by_name(edit survey: Survey, side: Side, id: Id, neighbors: [Text
 
     survey.connect(side, id, neighbor)
   }
+}
+
+// A place with no number leaves the doorway's number as it was, unless it's in another wall.
+pub fn mention_place(edit survey: Survey, side: Side, id: Id, next: Id, place: Place) {
+  known = survey.account(side).place(id, next)
+  if place.number is none and known?.wall == place.wall { return }
+  survey.set_place(side, id, next, place)
 }

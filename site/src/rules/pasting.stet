@@ -1,9 +1,10 @@
 // Reads rows that were copied from a spreadsheet, or typed with commas between the cells.
 import csv
 import unicode
-import ./account { Hundredths, Measure }
-import ./entry { Entry, connect_by_name }
+import ./account { Hundredths, Id, Measure }
+import ./entry { Entry, connect_by_name, mention_place }
 import ./pairing { Side }
+import ./place { Place, read_place }
 import ./survey { Find, Survey }
 
 pub type Target = spaces(Side) | finds
@@ -30,7 +31,8 @@ pub fn with_pasted(take survey: Survey, target: Target, text: Str) -> Survey {
     :spaces(side) => {
       names = survey.account(side).spaces.values().map(it => it.name) + rows.map(it => it.cell(0))
       name_keys = Set.of(names.map(name => unicode.name_key(name)))
-      for row in rows { add_space(edit survey, side, row, name_keys) }
+      var given = GivenPlaces()
+      for row in rows { add_space(edit survey, side, row, name_keys, edit given) }
     }
     :finds => for row in rows { add_find(edit survey, row) }
   }
@@ -121,26 +123,57 @@ fn Row.measure(self, column: Int) -> Measure? {
   Measure.of(Hundredths.units(hundredths)) else fail not_a_length
 }
 
+// Whether this is a name that's known, with or without a place after it.
+fn has_known_name(doorway: Str, name_keys: Set<Text>) -> Bool {
+  if name_keys.has(unicode.name_key(doorway)) { return true }
+  (name, some(place)) = doorway.cut_last('@') else return false
+  name_keys.has(unicode.name_key(name)) and not place.has(',') and not place.has(';')
+}
+
 // Splits a list at its commas and semicolons, but not at those inside a name that's known.
-fn listed_names(list: Str, name_keys: Set<Text>) -> List<Text> {
+fn listed_doorways(list: Str, name_keys: Set<Text>) -> List<Text> {
   ends = List.filled_by(list.size, at => at).filter(at => list[at] is ',' | ';') + [list.size]
-  var names = List<Text>(), start = 0
+  var doorways = List<Text>(), start = 0
   while start < list.size {
     ahead = ends.filter(at => at >= start)
-    end = ahead.last_where(at => name_keys.has(unicode.name_key(list[start..at]))) else ahead[0]
-    if not list[start..end].is_blank() { names.push(list[start..end]) }
+    end = ahead.last_where(at => has_known_name(list[start..at], name_keys)) else ahead[0]
+    if not list[start..end].is_blank() { doorways.push(list[start..end]) }
     start = end + 1
   }
 
-  names
+  doorways
 }
 
-fn add_space(edit survey: Survey, side: Side, row: Row, name_keys: Set<Text>) {
+// `name` is that of the space which it leads to.
+data Doorway { name: Text, place: Place? = none }
+
+fn Row.doorway(self, text: Str, name_keys: Set<Text>) -> Doorway {
+  if name_keys.has(unicode.name_key(text)) { return Doorway { name: text } }
+  (name, some(place)) = text.cut_last('@') else return Doorway { name: text }
+
+  unreadable = @mistake("“{unicode.trim(text)}” isn’t a doorway with a place, such as D @ east 2.")
+  if unicode.trim(name).is_empty() { fail unreadable }
+  if name.has('@') and not name_keys.has(unicode.name_key(name)) { fail unreadable }
+  Doorway { name, place: read_place(place) else fail unreadable }
+}
+
+// The places that a paste has given so far, by the row's space and the one that its doorway leads
+// to.
+type GivenPlaces = Map<(Id, Id), Place>
+
+fn add_space(
+  edit survey: Survey,
+  side: Side,
+  row: Row,
+  name_keys: Set<Text>,
+  edit given: GivenPlaces,
+) {
+  doorways = listed_doorways(row.cell(3), name_keys).map(text => row.doorway(text, name_keys))
   typed = Entry {
     name: row.cell(0),
     length: row.measure(1),
     width: row.measure(2),
-    neighbors: listed_names(row.cell(3), name_keys),
+    neighbors: doorways.map(it => it.name),
     note: row.cell(4),
   }
 
@@ -156,6 +189,22 @@ fn add_space(edit survey: Survey, side: Side, row: Row, name_keys: Set<Text>) {
 
   survey.put_space(side, id, space)
   connect_by_name(edit survey, side, id, typed.neighbors)
+  for doorway in doorways {
+    place = doorway.place else continue
+    next = survey.account(side).named(doorway.name) else panic("it was just connected")
+    name = survey.account(side).name(next)
+    if given.get((next, id)) is some(far) and far.wall.opposite() != place.wall {
+      fail row.mistake(
+        "{name}’s row puts this doorway in its {far.wall.name} wall, so it can’t be in {space.name}’s {place.wall.name} wall."
+      )
+    }
+
+    if given.put((id, next), place) is some(earlier) and earlier != place {
+      fail row.mistake("It gives the doorway to {name} two places.")
+    }
+
+    mention_place(edit survey, side, id, next, place)
+  }
 }
 
 fn add_find(edit survey: Survey, row: Row) {

@@ -219,3 +219,80 @@ test "no run of commas, quotation marks and line ends loses the reader's place" 
   _ = pasted("{text}\nZ, 4.25, 2.5") catch _ { return }
   expect pasted("{text}\nZ, 4,25, 2,5") fails BadRow { message: decimal_comma, .. }
 }
+
+// Returns each doorway's place from each end, as in "B-C east 1".
+fn places_of(source: Account) -> List<Text> {
+  source.spaces.keys().flat_map(id => source.neighbors(id).filter_map(next => {
+    place = try source.place(id, next)
+    "{source.name(id)}-{source.name(next)} {place.wall.name}{place.number.map(it => " {it}") else ""}"
+  }))
+}
+
+const two_cells = "B, 8, 6, C @ east 1; D@e2\nC, 4, 3, B @ West"
+
+test "a pasted doorway may have its place in that row's space" {
+  expect places_of(pasted(two_cells)) == ["B-C east 1", "B-D east 2", "C-B west", "D-B west"]
+  expect pasted(two_cells).spaces.values().map(it => it.name) == ["B", "C", "D"]
+}
+
+test "a later paste leaves what it doesn't mention, but a new wall clears both numbers" {
+  survey = with_pasted(Survey(), :spaces(:notes), "{two_cells} 3")
+  again = each("B, 8, 6, C", "B, 8, 6, C @ east", "C, 4, 3, B @ w", "B")
+  expect with_pasted(survey, :spaces(:notes), again) == survey
+  expect places_of(with_pasted(survey, :spaces(:notes), "B,,,C @ east 4").notes)
+    == ["B-C east 4", "B-D east 2", "C-B west 3", "D-B west"]
+  expect places_of(with_pasted(survey, :spaces(:notes), "C, 4, 3, B @ north").notes)
+    == ["B-C south", "B-D east 2", "C-B north", "D-B west"]
+}
+
+test "a paste is refused if two rows disagree about a wall, or one row gives two places" {
+  expect pasted(two_cells.replace("West", each("north", "east"))) fails BadRow { line: 2, .. }
+  expect pasted("A\nB, 8, 6, C @ east 1; c @ {each("west 1", "east 2")}") fails BadRow {
+    line: 2,
+    message: "It gives the doorway to C two places.",
+  }
+}
+
+test "a paste is refused if a place can't be read" {
+  doorway = each("C @ eats", "C @ east 0", "C @", "@ east", "C @ 2", "C @ east @ west", "B @ east")
+  expect pasted("B, 8, 6, {doorway}") fails BadRow { line: 1, .. }
+}
+
+test "a known name stays a name, though it has an @ or a comma" {
+  names = "Pit@e2\t\nHall, north\t\nPit\t"
+  row = "B\t\t\tPit @ south; pit@E2, Hall, north @ n 1; C"
+  after = if each(true, false) {
+    pasted("{row}\n{names}")
+  } else {
+    with_pasted(with_pasted(Survey(), :spaces(:scan), names), :spaces(:scan), row).scan
+  }
+
+  expect plan_of(after).get("B") == Set.of(["Pit", "Pit@e2", "Hall, north", "C"])
+  expect places_of(after).sorted()
+    == ["B-Hall, north north 1", "B-Pit south", "Hall, north-B south", "Pit-B north"]
+  expect places_of(pasted("B,,,Pit@e2 @ west 4\nPit@e2")) == ["B-Pit@e2 west 4", "Pit@e2-B east"]
+}
+
+test "an account's places are pasted back as they were, whatever its names" (
+  doors: List<(Few, Few, Place?)>,
+) {
+  var expected = Account()
+  for id, name in odd_names { expected.put(id, account.Space { name }) }
+  for (from, to, place) in doors.filter(it => it.0 != it.1) {
+    expected.connect(from, to)
+    expected.set_place(from, to, place)
+  }
+
+  rows = expected.spaces.map((id, space) => {
+    doorways = expected.neighbors(id).map(next => {
+      place = expected.place(id, next) else return expected.name(next)
+      "{expected.name(next)} @ {place.wall.name} {place.number.map(it => "{it}") else ""}"
+    })
+
+    "{space.name}\t\t\t{doorways.join("; ")}"
+  })
+
+  after = pasted(rows.join("\n"))
+  expect plan_of(after) == plan_of(expected)
+  expect places_of(after).sorted() == places_of(expected).sorted()
+}

@@ -5,8 +5,8 @@ import ../desk
 import ../rules/pasting { Target, with_pasted }
 
 table sample(target: Target) -> Str {
-  :spaces(:notes) => "A, 7, 3, B, Entrance stair\nB, 9, 3.5, A; C, Corridor"
-  :spaces(:scan)  => "S1, 4.10, 1.76, S2, Steps\nS2, 5.18, 2.05, S1; S3"
+  :spaces(:notes) => "A, 7, 3, B, Entrance stair\nB, 9, 3.5, A; C @ east 1, Corridor"
+  :spaces(:scan)  => "S1, 4.10, 1.76, S2, Steps\nS2, 5.18, 2.05, S1; S3 @ south"
   :finds          => "13, Kohl pot, D\n14, Ivory comb, G"
 }
 
@@ -40,7 +40,9 @@ pub view PasteButton(target: Target) {
           "The columns are "
           <b>{target.headings().join(", ")}</b>
           ", with tabs or commas between them. "
-          if target is :spaces(_) { "Put semicolons between a room’s doorways. " }
+          if target is :spaces(_) {
+            "Put semicolons between a room’s doorways. One may have its wall and number, as in D @ east 2. "
+          }
           "A row updates whatever already has its {target.headings()[0]}."
         </p>
         <textarea
