@@ -1,9 +1,10 @@
 // Every kind of edit, beside a plain model that knows spaces by name and so can't mix up their ids.
 import json
 import ./account { Id }
-import ./entry { Entry, record }
+import ./entry { Entry, entry_for, record }
 import ./pairing { Pair, Side }
 import ./pasting { with_pasted }
+import ./place { Place, Wall }
 import ./survey { Find, Survey, read_survey }
 import ./tombs { tomb }
 
@@ -14,6 +15,8 @@ type Step =
   | add(Side, Name)
   | reconnect(Side, Name, Name)
   | paste_space(Side, Name, Name)
+  | set_place(Side, Name, Name, Place?)
+  | paste_place(Side, Name, Name, Place)
   | remove(Side, Name)
   | pin(Name, Name)
   | unpin(Name)
@@ -30,6 +33,8 @@ type Step =
 type Fact =
   | space(Side, Name)
   | door(Side, Name, Name)
+  | wall(Side, Name, Name, Wall)
+  | number(Side, Name, Name, Int)
   | pinned(Name, Name)
   | ruled_out(Name, Name)
   | divided(Name)
@@ -46,7 +51,11 @@ fn facts_of(survey: Survey) -> Set<Fact> {
     for id, space in account.spaces {
       facts.add(:space(side, named(space.name)))
       for next in account.neighbors(id) {
-        facts.add(:door(side, named(space.name), named(account.name(next))))
+        (from, to) = (named(space.name), named(account.name(next)))
+        facts.add(:door(side, from, to))
+        place = account.place(id, next) else continue
+        facts.add(:wall(side, from, to, place.wall))
+        if place.number is some(number) { facts.add(:number(side, from, to, number)) }
       }
     }
   }
@@ -91,6 +100,19 @@ fn edited(take survey: Survey, step: Step) -> Survey? {
     ) catch _ {
       none
     }
+    :set_place(side, name, next, place) => {
+      id = try survey.account(side).named(name.name)
+      var entry = try entry_for(survey.account(side), id)
+      entry.neighbors.push(next.name)
+      entry.places.swap_remove(next.name)
+      if place is some(given) { entry.places[next.name] = given }
+      record(edit survey, side, id, entry) catch _ { return none }
+    }
+    :paste_place(side, name, next, place) => {
+      number = place.number.map(it => "{it}") else ""
+      row = "{name.name},,,{next.name}@{place.wall.name}{number}"
+      return with_pasted(survey, :spaces(side), row) catch _ { none }
+    }
     :remove(side, name) => survey.remove(side, try survey.account(side).named(name.name))
     :pin(room, chamber) => survey.pin(try pair_named(survey, room, chamber))
     :unpin(room) => survey.unpin(try survey.notes.named(room.name))
@@ -124,7 +146,10 @@ fn edited(take survey: Survey, step: Step) -> Survey? {
 fn Fact.spaces(self) -> List<Fact> {
   match self {
     :space(_, _) => [self]
-    :door(side, from, to) => [:space(side, from), :space(side, to)]
+    :door(side, from, to) | :wall(side, from, to, _) | :number(side, from, to, _) => [
+      :space(side, from),
+      :space(side, to),
+    ]
     :pinned(room, chamber) | :ruled_out(room, chamber) => [
       :space(:notes, room),
       :space(:scan, chamber),
@@ -137,10 +162,21 @@ fn Fact.spaces(self) -> List<Fact> {
 
 fn can_hold(facts: Set<Fact>, fact: Fact) -> Bool { fact.spaces().all(space => facts.has(space)) }
 
+fn Fact.is_place_between(self, side: Side, a: Name, b: Name) -> Bool {
+  self is :wall(_, _, _, _) | :number(_, _, _, _)
+    and [a, b].all(end => @spaces().has(:space(side, end)))
+}
+
+const facing = [Wall.south, :west, :north, :east]
+
 fn model_edit(edit facts: Set<Fact>, step: Step) {
   match step {
     :add(side, name) => facts.add(:space(side, name))
     :reconnect(side, name, next) if name != next and facts.has(:space(side, name)) => {
+      for other in Name.all.filter(it => it != name) {
+        facts.retain(it => not it.is_place_between(side, name, other))
+      }
+
       facts.retain(it => not (it is :door(_, _, _) and it.spaces().has(:space(side, name))))
       model_edit(edit facts, :paste_space(side, name, next))
     }
@@ -149,6 +185,31 @@ fn model_edit(edit facts: Set<Fact>, step: Step) {
       (next, name),
     ] {
       facts.extend([:space(side, from), :door(side, from, to)])
+    }
+    :set_place(side, name, next, place) if name != next and facts.has(:space(side, name)) => {
+      model_edit(edit facts, :paste_space(side, name, next))
+      facts.retain(
+        it => not (it is :number(own, from, to, _) and (own, from, to) == (side, name, next))
+      )
+      if place is some(given) {
+        model_edit(edit facts, :paste_place(side, name, next, given))
+      } else {
+        facts.retain(it => not it.is_place_between(side, name, next))
+      }
+    }
+    :paste_place(side, name, next, place) if name != next => {
+      model_edit(edit facts, :paste_space(side, name, next))
+      if not facts.has(:wall(side, name, next, place.wall)) {
+        facts.retain(it => not it.is_place_between(side, name, next))
+        facts.add(:wall(side, name, next, place.wall))
+        facts.add(:wall(side, next, name, facing[Int(place.wall)]))
+      }
+
+      number = place.number else return
+      facts.retain(
+        it => not (it is :number(own, from, to, _) and (own, from, to) == (side, name, next))
+      )
+      facts.add(:number(side, name, next, number))
     }
     :remove(side, name) => {
       for number in Name.all {
@@ -184,7 +245,8 @@ fn model_edit(edit facts: Set<Fact>, step: Step) {
 
       facts.swap_remove(:divided(chamber))
     }
-    :clear_decisions => facts.retain(it => it is :space(_, _) | :door(_, _, _) | :find(_, _))
+    :clear_decisions =>
+      facts.retain(it => it is not (:pinned(_, _) | :ruled_out(_, _) | :divided(_)))
     :put_find(number, room) if can_hold(facts, :find(number, room)) => {
       model_edit(edit facts, :remove_find(number))
       facts.add(:find(number, room))
@@ -200,6 +262,8 @@ test "each edit does just what the model's does, and the survey still reads back
 ) {
   var survey = tomb("a=2x1 b=3x3 c a-b b-c", "a=2x1 b=3x3 c a-b a-c")
   survey.put_find(none, Find { number: "a", description: "Comb", room: 1 })
+  survey.set_place(:notes, 0, 1, Place { wall: :east, number: 1 })
+  survey.set_place(:notes, 1, 0, Place { wall: :west, number: 2 })
   if each(false, true) { survey.declare_division(2, [1, 2]) }
   var model = facts_of(survey)
   for step in steps {

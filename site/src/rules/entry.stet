@@ -5,12 +5,14 @@ import ./pairing { Side }
 import ./place { Place }
 import ./survey { Survey }
 
-// `neighbors` has the names of the spaces that its doorways lead to.
+// `neighbors` has the names of the spaces that its doorways lead to. `places` says where those
+// doorways are in this space, by each name's `name_key`.
 pub data Entry {
   name: Text = "",
   length: Measure? = none,
   width: Measure? = none,
   neighbors: List<Text> = [],
+  places: Map<Text, Place> = Map(),
   note: Text = "",
   direction: Direction? = none,
 }
@@ -29,6 +31,9 @@ pub fn entry_for(source: Account, id: Id) -> Entry? {
     length: space.floor?.length,
     width: space.floor?.width,
     neighbors: source.neighbors(id).map(it => source.name(it)),
+    places: Map.of_pairs(source.neighbors(id).filter_map(it => {
+      (unicode.name_key(source.name(it)), try source.place(id, it))
+    })),
     note: space.note,
     direction: space.direction,
   }
@@ -63,9 +68,21 @@ pub fn record(edit survey: Survey, side: Side, existing: Id?, entry: Entry) {
   }
 
   id = existing else holder else target.unused_id()
+  before = copy target
   survey.put_space(side, id, space)
   if existing is not none { survey.disconnect(side, id) }
   connect_by_name(edit survey, side, id, entry.neighbors)
+  for name in entry.neighbors {
+    next = survey.account(side).named(name) else panic("it was just connected")
+    place = entry.places.get(unicode.name_key(name))
+    if existing is not none {
+      // The entry doesn't mention the far end's number, so that's put back first.
+      survey.set_place(side, next, id, before.place(next, id))
+      survey.set_place(side, id, next, place)
+    } else if place is some(given) {
+      mention_place(edit survey, side, id, next, given)
+    }
+  }
 }
 
 // Such a space was made by naming it as a neighbor. Adding it fills it in, and keeps its doorways.

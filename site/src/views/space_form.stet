@@ -8,6 +8,7 @@ import ../desk
 import ../rules/account { Account, Direction, Id }
 import ../rules/entry { Entry, entry_for, record }
 import ../rules/pairing { Side }
+import ../rules/place { Place, Wall }
 
 // `id` is none for a new space.
 data Request { side: Side, id: Id?, edition: Int }
@@ -62,6 +63,7 @@ view SpaceForm(title: Str, side: Side, id: Id?) {
       <label>"Width in {unit}"<input inputmode="decimal" value={edit @draft.width}/></label>
     </div>
     <Doorways side={side} id={id} neighbors={edit @draft.neighbors}/>
+    <Places neighbors={@draft.neighbors} places={edit @draft.places}/>
     <label>"Note"<input value={edit @draft.note}/></label>
     <label>
       "On the sketch, it runs"
@@ -69,7 +71,9 @@ view SpaceForm(title: Str, side: Side, id: Id?) {
         <option value="">"wherever there’s room"</option>
         for direction in Direction.all { <option value={direction.name}>{direction.name}</option> }
       </select>
-      <small>"This only changes the drawing, and never a match."</small>
+      <small>
+        "This only changes the drawing, and never a match. A doorway’s wall comes first."
+      </small>
     </label>
     if not @problem.is_empty() { <p class="alert danger" role="alert">{@problem}</p> }
     <footer>
@@ -119,5 +123,46 @@ view Doorways(side: Side, id: Id?, edit neighbors: List<Text>) {
       view chip(option) { {labeled(@source, option.value)} }
     </MultiSelect>
     <small class="hint">"A new name adds that {side.noun} too, to be measured later."</small>
+  </div>
+}
+
+view Places(neighbors: [Text], edit places: Map<Text, Place>) {
+  // A new wall starts with no number.
+  fn set_wall(name_key: Str, chosen: Wall?) {
+    if chosen is some(wall) {
+      @places[name_key] = Place { wall }
+    } else {
+      @places.swap_remove(name_key)
+    }
+  }
+
+  if neighbors.is_empty() { return }
+
+  <div class="field" role="group" aria-label="Places of the doorways">
+    <div class="places">
+      for i, name in neighbors key i {
+        name_key = unicode.name_key(name)
+        <span>"To {name}"</span>
+        <select
+          aria-label="Wall of the doorway to {name}"
+          value={@places.get(name_key)?.wall}
+          on.change={set_wall(name_key, value)}
+        >
+          <option value="">"wall not known"</option>
+          for wall in Wall.all { <option value={wall.name}>"{wall.name} wall"</option> }
+        </select>
+        if @places.has(name_key) {
+          <input
+            aria-label="Number of the doorway to {name}"
+            inputmode="numeric"
+            placeholder="number"
+            value={edit @places[name_key].number}
+          />
+        }
+      }
+    </div>
+    <small class="hint">
+      "A wall’s doorways are numbered from the left, as you face it from inside."
+    </small>
   </div>
 }

@@ -1,5 +1,5 @@
-import test_tabs { css }
-import ./reading { open_tall_tab, rows }
+import test_tabs { BrowserTab, css }
+import ./reading { downloaded, open_tall_tab, rows }
 
 with test_tabs
 
@@ -127,4 +127,89 @@ test "a form closes if another tab changes the survey under it" {
   expect tab.is_visible("Save")
   other.click("Delete")
   expect not tab.is_visible("Save") and tab.is_visible("8 of 13")
+}
+
+fn paste_rooms(tab: BrowserTab, text: Str) {
+  tab.click("Paste rows")
+  tab.type("Rows", text)
+  tab.click("Add these rows")
+}
+
+fn open_two_cells() -> BrowserTab {
+  tab = open_tall_tab()
+  tab.click("Start over")
+  tab.click("With an empty survey")
+  paste_rooms(tab, "B, 8, 6, C @ east 1; D@e2\nC, 4, 3, B @ West")
+  tab
+}
+
+// Reads a doorway's place from a room's form, as in "east 1".
+fn place_in(tab: BrowserTab, room: Str, next: Str) -> Text {
+  tab.click("Edit {room}")
+  wall = tab.value("Wall of the doorway to {next}")
+  place = if wall.is_empty() {
+    wall
+  } else {
+    "{wall} {tab.value("Number of the doorway to {next}")}"
+  }
+
+  tab.click("Cancel")
+  place.trim()
+}
+
+test "a form sets and clears places, and a new wall clears the numbers at both ends" {
+  set_time_limit(120s)
+  tab = open_two_cells()
+  tab.click("Edit C")
+  tab.type("Number of the doorway to B", "0")
+  tab.click("Save")
+  tab.type("Number of the doorway to B", "3")
+  tab.click("Save")
+  expect place_in(tab, "C", "B") == "west 3" and place_in(tab, "B", "C") == "east 1"
+
+  tab.click("Edit B")
+  tab.type("Wall of the doorway to C", "north wall")
+  tab.type("Wall of the doorway to D", "wall not known")
+  tab.click("Save")
+  expect place_in(tab, "B", "C") == "north" and place_in(tab, "C", "B") == "south"
+  expect place_in(tab, "D", "B") == ""
+  tab.click("Undo")
+  expect place_in(tab, "C", "B") == "west 3" and place_in(tab, "B", "D") == "east 2"
+}
+
+test "a new room's doorway can be given its place at once" {
+  tab = open_two_cells()
+  tab.click("Add a room")
+  tab.type("Name", "Pit")
+  tab.type("Doorways to", "Well")
+  tab.press("enter")
+  tab.type("Wall of the doorway to Well", "south wall")
+  tab.type("Number of the doorway to Well", "2")
+  tab.click("Save")
+  expect place_in(tab, "Pit", "Well") == "south 2" and place_in(tab, "Well", "Pit") == "north"
+}
+
+test "a pasted place can be changed and undone, and outlasts a paste, a new name, a reload and a file" {
+  set_time_limit(120s)
+  tab = open_two_cells()
+  paste_rooms(tab, "C, 4, 3, B @ north")
+  expect place_in(tab, "B", "C") == "south"
+  tab.click("Undo")
+  paste_rooms(tab, "B, 8, 6, C")
+  tab.click("Edit C")
+  tab.type("Name", "Cell")
+  tab.click("Save")
+  tab.reload()
+
+  other = test_tabs.open_tab("/", browser: "colleague")
+  other.add_file(
+    "tomb.json",
+    "application/json",
+    downloaded(tab, "Survey file, to open again").bytes,
+  )
+  other.type(css("input[type=file]"), "tomb.json")
+  for each_tab in [tab, other] {
+    each_tab.click("Old rooms")
+    expect place_in(each_tab, "B", "Cell") == "east 1" and place_in(each_tab, "B", "D") == "east 2"
+  }
 }
