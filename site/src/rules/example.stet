@@ -1,6 +1,7 @@
 // The invented tomb that the page starts with. Its excavator measured with a rod of 0.58 m.
 import ./account { Account, Direction, Floor, Id, Measure, Space }
 import ./pairing { Pair }
+import ./place { read_place }
 import ./survey { Find, Survey }
 
 pub fn example_survey() -> Survey {
@@ -77,13 +78,18 @@ fn space(name: Str, length: Measure, width: Measure, direction: Direction, note:
   Space { name, floor: Floor { length, width }, note, direction }
 }
 
-// `doors` is written as in "A-B B-C".
+// `doors` is written as in "A-B B-C@e2", where the doorway to C is the second in B's east wall.
 pub fn account_of(spaces: [Space], doors: Str) -> Account {
   var account = Account()
   for each_space in spaces { account.put(account.unused_id(), each_space) }
   for door in doors.words() {
-    (from, some(to)) = door.cut('-') else panic("a door has two ends")
-    account.connect(id_of(account, from), id_of(account, to))
+    (ends, place) = door.cut('@')
+    (from, some(to)) = ends.cut('-') else panic("a door has two ends")
+    (near, far) = (id_of(account, from), id_of(account, to))
+    account.connect(near, far)
+    if place is some(text) {
+      account.set_place(near, far, read_place(text) else panic("that's not a place"))
+    }
   }
 
   account

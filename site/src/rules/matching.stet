@@ -4,16 +4,19 @@ import ./ambiguity { open_options }
 import ./evidence { Evidence }
 import ./fit { Facts, joined }
 import ./pairing { Pair, Pairing, Side }
+import ./place { Turn }
 import ./rivals {
   Stranded, has_all_stranded, keeps_both_leads, outdoes_all, overlooked_rivals, unmeasured,
   with_no_match,
 }
 import ./spread { Spread, respects_pins, spread_from_pins, stands_out }
 import ./survey { Survey }
+import ./turn { majority, votes_for_turn }
 import ./unit { estimate, samples }
 
-// `options` has the pairs that ambiguous spaces could still make. `unit` is in metres.
-pub data Matching { pairing: Pairing, rounds: Map<Id, Int>, options: List<Pair>, unit: F64? }
+// `options` has the pairs that ambiguous spaces could still make. `unit` is in metres. `turn`
+// brings the notes' walls round to the scan's, and `votes` has all that were cast, for it or not.
+pub data Matching { pairing: Pairing, rounds: Map<Id, Int>, options: List<Pair>, unit: F64?, turn: Turn? = none, votes: List<Turn> = [] }
 
 pub fn reconcile(survey: Survey) -> Matching {
   // No pin is overruled, and no chamber is divided but those that a researcher declared.
@@ -22,6 +25,11 @@ pub fn reconcile(survey: Survey) -> Matching {
   // The page never passes its own match off as a researcher's pin, or the other way round.
   claim every room, _ in result.pairing.partners {
     result.status(:notes, room) == if survey.pins.partners.has(room) { :pinned } else { :matched }
+  }
+
+  // There's a turn exactly when one has more than half of the votes.
+  claim every turn: Turn {
+    (result.turn == turn) == (2 * result.votes.count(it => it == turn) > result.votes.size)
   }
 
   // A pair that a researcher has ruled out is never made, and is never an option.
@@ -65,7 +73,8 @@ pub fn reconcile(survey: Survey) -> Matching {
   claim facts.are_options(result.options)
 
   settled = settle(survey)
-  matching = settled.matching(survey)
+  votes = votes_for_turn(survey, settled.spread.pairing)
+  matching = Matching { ..settled.matching(survey), turn: majority(votes), votes }
 
   // The matches were judged against every unmeasured space that this answer leaves with no match.
   spec stranded = settled.stranded(survey)

@@ -4,7 +4,8 @@ import ./example { account_of, id_of }
 import ./pairing { Pair }
 import ./survey { Survey }
 
-// Reads a plan such as "A=4x2 B=3x3 C A-B B-C", in which C wasn't measured.
+// Reads a plan such as "A=4x2 B=3x3 C A-B B-C@e2", in which C wasn't measured, and its doorway is
+// the second in B's east wall.
 pub fn account(plan: Str) -> Account {
   words = plan.words().list()
   spaces = words.filter(word => not word.has('-')).map(word => space(word))
@@ -47,4 +48,24 @@ pub fn plan_words(cells: [Cell], scale: Int = 1) -> List<Text> {
   }
 
   words
+}
+
+// Returns a tomb with these side rooms off its hall B, and these off the scan's S2. They're written
+// as in "C@e1 D F=9x2@s", and are 4 x 3 unless a size is given, or they end in "?" for unmeasured.
+pub fn hall_tomb(rooms: Str, chambers: Str, way_in: Str = "@s") -> Survey {
+  tomb(
+    "A=2x1 B=8x6 A-B{way_in} {side_rooms("B", rooms)}",
+    "S1=2x1 S2=8x6 S1-S2@s {side_rooms("S2", chambers)}",
+  )
+}
+
+fn side_rooms(hall: Str, rooms: Str) -> Text {
+  plans = rooms.words().list().map(word => {
+    (room, place) = word.cut('@')
+    (name, sides) = room.replace("?", "").cut('=')
+    floor = if room.has('?') { "" } else { "={sides else "4x3"}" }
+    "{name}{floor} {hall}-{name}{place.map(it => "@{it}") else ""}"
+  })
+
+  plans.join(" ")
 }

@@ -19,6 +19,7 @@ pub view Agenda() {
     }
     <ul class="agenda">
       <StrainedPins/>
+      <NoTurn/>
       <Ambiguous/>
       <Divisions/>
       for side in Side.all { <Contradictions side={side}/> }
@@ -67,6 +68,23 @@ view StrainedPins() {
       <div class="row"><SpaceButtons side={:notes} ids={[pair.room]}/></div>
     </li>
   }
+}
+
+view NoTurn() {
+  has_walls = Side.all.any(side => desk.current.account(side).has_places())
+
+  if desk.matches.turn is not none or not has_walls { return }
+
+  <li class="slip" data-tone="ambiguous">
+    <h3>"The walls aren’t used until old north is known"</h3>
+    <p>
+      if desk.matches.votes.is_empty() {
+        "Give a doorway between two paired rooms its wall in both accounts, or pin both ends of one that has them."
+      } else {
+        "The doorways between paired rooms disagree, and no turn has more than half of their votes. Check their walls and the pins, or give more of them a wall in both accounts."
+      }
+    </p>
+  </li>
 }
 
 view Ambiguous() {

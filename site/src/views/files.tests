@@ -45,7 +45,7 @@ test "a survey from before doorways had places opens with the same answers" {
     tab.reload()
   }
 
-  expect tab.texts(css(".figure")) == ["0.580 m", "8 of 14", "5 of 12", "1"]
+  expect tab.texts(css(".figure")) == ["0.580 m", "Unknown", "8 of 14", "5 of 12", "1"]
   expect tab.is_visible("3 more in one account only") and tab.count(css(".alert")) == 0
   opened = read_survey(downloaded(tab, "Survey file, to open again")) else panic("it reads back")
   expect not opened.notes.has_places() and not opened.scan.has_places()

@@ -1,10 +1,19 @@
 // Helpers for the page's tests.
+import json
 import test_tabs { BrowserTab, css }
+import ../rules/survey { Survey }
 
 // Only the rows in view are drawn, so the window is tall enough for them all.
 pub fn open_tall_tab() -> BrowserTab {
   tab = test_tabs.open_tab("/")
   tab.resize(1400, 3000)
+  tab
+}
+
+pub fn open_tomb(survey: Survey) -> BrowserTab {
+  tab = open_tall_tab()
+  tab.store(:local, "survey", json.encode(survey))
+  tab.reload()
   tab
 }
 

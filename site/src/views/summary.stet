@@ -2,6 +2,7 @@
 import ../desk
 import ../rules/doorways { Verdict }
 import ../rules/matching { Status }
+import ../rules/place { Wall }
 import ../rules/unit { recognize }
 import ../rules/wording { unit_text }
 
@@ -34,6 +35,19 @@ pub view Summary() {
       } else {
         <dd class="figure">"Unknown"</dd>
         <dd>"Pin a measured pair"</dd>
+      }
+    </div>
+    <div id="turn-figure">
+      votes = desk.matches.votes
+      <dt>"Old north"</dt>
+      if desk.matches.turn is some(turn) {
+        <dd class="figure">"Scan’s {Wall.north.turned(turn).name}"</dd>
+        <dd>"By {votes.count(it => it == turn)} of {votes.size} votes"</dd>
+      } else {
+        <dd class="figure">"Unknown"</dd>
+        <dd>
+          if votes.is_empty() { "No doorway has voted" } else { "No majority of {votes.size} votes" }
+        </dd>
       }
     </div>
     <div id="room-figure">

@@ -1,0 +1,35 @@
+// The turn and the doorways' places, everywhere that the page gives them.
+import test_tabs { css }
+import ../rules/tombs { hall_tomb, tomb }
+import ./reading { open_tomb }
+
+with test_tabs
+
+const no_turn = "The walls aren’t used until old north is known"
+
+test "old north is shown with its votes" {
+  (rooms, way_in, shown) = each(
+    ("C@e D@w", "@s", "Scan’s north"),
+    ("C@n D@s", "@e", "Scan’s east"),
+    ("C@e D@w", "@n", "Scan’s south"),
+    ("C@s D@n", "@w", "Scan’s west"),
+  )
+  tab = open_tomb(hall_tomb(rooms, "S3@e S4@w", way_in: way_in))
+  expect tab.texts(css("#turn-figure dd")) == [shown, "By 1 of 1 votes"]
+    and not tab.is_visible(no_turn)
+}
+
+test "with walls but no turn, the list to settle says what would help" {
+  (survey, shown, help) = each(
+    (hall_tomb("C@e D@w", "S3@e S4@w", way_in: ""), "No doorway has voted", "or pin both ends"),
+    (tomb("A B A-B", "S1 S2 S1-S2@s"), "No doorway has voted", "its wall in both accounts"),
+    (hall_tomb("F=9x2@n", "S6=9x2@s"), "No majority of 2 votes", "Check their walls"),
+  )
+  tab = open_tomb(survey)
+  expect tab.texts(css("#turn-figure dd")) == ["Unknown", shown]
+  expect tab.is_visible(no_turn) and tab.has_text(css(".agenda"), help)
+}
+
+test "with no walls, the list to settle doesn't mention them" {
+  expect open_tomb(tomb("A B A-B", "S1 S2 S1-S2")).count(css(".agenda li")) == 0
+}
