@@ -77,11 +77,31 @@ pub fn Account.place(self, id: Id, next: Id) -> Place? {
   Place { wall: placing.wall.opposite(), number: placing.to_number }
 }
 
+// Returns the number, if any, of each doorway in this wall of the space.
+pub fn Account.numbers_in(self, id: Id, wall: Wall) -> List<Number?> {
+  claim result == @wall_numbers(id, wall)
+
+  var found = List<Number?>()
+  for door, placing in @places {
+    if door.from == id and placing.wall == wall { found.push(placing.from_number) }
+    if door.to == id and placing.wall.opposite() == wall { found.push(placing.to_number) }
+  }
+
+  found
+}
+
 pub fn Account.unused_id(self) -> Id { first_unused(@spaces) }
 
 // What the claims mean by a doorway between two spaces, whichever way round it's kept.
 pub spec fn Account.joins(self, a: Id, b: Id) -> Bool {
   @doors.has(Door { from: a, to: b }) or @doors.has(Door { from: b, to: a })
+}
+
+// What the claims mean by the numbers in a wall.
+pub spec fn Account.wall_numbers(self, id: Id, wall: Wall) -> [Number?] {
+  @places.keys().flat_map(door => {
+    if (door.from == id or door.to == id) and @place(id, door.other_end(id)) is some(place) and place.wall == wall { [place.number] } else { [] }
+  })
 }
 
 pub fn first_unused<T>(records: Map<Id, T>) -> Id {

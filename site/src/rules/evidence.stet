@@ -2,12 +2,15 @@
 import ./account { Account, Floor, Id }
 import ./fit { Facts, exits }
 import ./pairing { Pair, Pairing, Side, all_pairs }
+import ./place { Turn }
+import ./placement { is_out_of_place }
 import ./survey { Survey }
 
 // These are in thousandths of a wall's length, so 150 is 15%.
 pub const size_tolerance = 150
 pub const tie_margin = 30
 const contradicting_door_cost = 100
+const misplaced_door_cost = 100
 const unexplained_door_cost = 60
 
 // Returns how far apart the worse pair of walls is, in thousandths of the longer wall. With no unit
@@ -87,6 +90,7 @@ pub type Evidence {
   survey: read Survey,
   pairing: read Pairing,
   unit: F64?,
+  turn: Turn?,
   notes: Index,
   scan: Index,
 }
@@ -94,15 +98,15 @@ pub type Evidence {
   claim @scan.describes(@survey.scan, @pairing, :scan)
 
 pub spec fn Evidence.facts(self) -> Facts {
-  Facts { survey: @survey, pairing: @pairing, unit: @unit }
+  Facts { survey: @survey, pairing: @pairing, unit: @unit, turn: @turn }
 }
 
-pub fn Evidence.new(survey: Survey, pairing: Pairing, unit: F64?) -> Evidence {
-  claim identical(result.facts(), Facts { survey, pairing, unit })
+pub fn Evidence.new(survey: Survey, pairing: Pairing, unit: F64?, turn: Turn?) -> Evidence {
+  claim identical(result.facts(), Facts { survey, pairing, unit, turn })
 
   notes = Index(survey.notes, pairing, :notes)
   scan = Index(survey.scan, pairing, :scan)
-  Evidence { survey, pairing, unit, notes, scan }
+  Evidence { survey, pairing, unit, turn, notes, scan }
 }
 
 // A space that wasn't measured could be any size, but never beats a measured one on that.
@@ -167,6 +171,22 @@ fn Evidence.contradicts(self, side: Side, pair: Pair, next: Id) -> Bool {
   not partners.any(it => @survey.account(side.other()).has_door(pair.on(side.other()), it))
 }
 
+// Counts the room's doorways to existing pairs that would be out of place.
+fn Evidence.misplaced_doors(self, pair: Pair) -> Int {
+  claim result == @facts().misplaced_doors(pair)
+
+  if @turn is none { return 0 }
+  neighbors = @notes.exits.get(pair.room) else return 0
+  neighbors.count(room => @is_misplaced_to(pair, room))
+}
+
+fn Evidence.is_misplaced_to(self, pair: Pair, room: Id) -> Bool {
+  claim result == @facts().is_misplaced_to(pair, room)
+
+  chamber = @pairing.partners.get(room) else return false
+  is_out_of_place(@survey, @turn, pair, Pair { room, chamber })
+}
+
 // Counts the doorways that lead on to a space for which the other account has nothing. This is what
 // tells apart two rooms of one size, when only one of them has an annex.
 fn Evidence.unexplained_doors(self, pair: Pair) -> Int {
@@ -203,6 +223,7 @@ pub fn Evidence.misfit(self, pair: Pair) -> Int {
 
   @size_cost(pair)
     + contradicting_door_cost * contradictions
+    + misplaced_door_cost * @misplaced_doors(pair)
     + unexplained_door_cost * @unexplained_doors(pair)
 }
 

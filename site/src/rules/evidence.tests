@@ -34,8 +34,8 @@ test "a size gap is that of the worse pair of walls, to the nearest thousandth" 
   expect (1000 * size_gap(room, chamber, F64(centimetres) / 100.0) - worse).abs() <= 500
 }
 
-fn offered(survey: Survey) -> List<Text> {
-  Evidence(survey, survey.pins, 1.0).candidates(survey.pins.pairs()).map(it => {
+fn offered(survey: Survey, turn: Turn? = none) -> List<Text> {
+  Evidence(survey, survey.pins, 1.0, turn).candidates(survey.pins.pairs()).map(it => {
     "{survey.notes.name(it.pair.room)}={survey.scan.name(it.pair.chamber)} {it.misfit}"
   })
 }
@@ -63,4 +63,23 @@ test "a doorway to a paired room counts against a pair if either account lacks i
     tomb("A=1x1 B=2x2 C=4x4 D=4x4 A-C A-D B-C", "S1=1x1 S2=2x2 S3=4x4 S4=4x4 S1-S3 S1-S4 S2-S4")
   survey.pin(pair(survey, "B", "S2"))
   expect offered(survey) == ["C=S3 100", "C=S4 0", "D=S3 0", "D=S4 100"]
+}
+
+test "a doorway that would be out of place adds 10 points once, however much of its place differs" {
+  survey = tomb(
+    "A=1x1 B=4x4 C=4x4 A-B@e1 A-C@e2 B-A@w1",
+    "S1=1x1 S2=4x4 S3=4x4 S4=4x4 S1-S2@s1 S1-S3@s2 S1-S4@n1 S2-S1@n1 S4-S1@s1",
+  )
+  expect offered(survey, turn: 1)
+    == ["B=S2 0", "B=S3 100", "B=S4 100", "C=S2 100", "C=S3 0", "C=S4 100"]
+  expect offered(survey).all(it => it.ends_with(" 0"))
+}
+
+test "a number counts at the candidate's own end too, and so does each doorway to a pair" {
+  var survey = tomb(
+    "A=1x1 B=2x2 C=9x2 C-A@n1 C-B@n2",
+    "S1=1x1 S2=2x2 S3=9x2 S4=9x2 S3-S1@n2 S3-S2@n1 S4-S1@n1 S4-S2@n2",
+  )
+  survey.pin(pair(survey, "B", "S2"))
+  expect offered(survey, turn: 0) == ["C=S3 200", "C=S4 0"]
 }

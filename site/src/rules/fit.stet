@@ -5,10 +5,11 @@ import ./account { Account, Door, Id }
 import ./evidence { size_gap }
 import ./matching { Matching }
 import ./pairing { Pair, Pairing, Side }
+import ./place { Number, Turn, Wall }
 import ./survey { Survey }
 
-// `pairing` has the pairs that are taken as known.
-pub spec data Facts { survey: Survey, pairing: Pairing, unit: F64? }
+// `pairing` has the pairs that are taken as known. With no turn, places count for nothing.
+pub spec data Facts { survey: Survey, pairing: Pairing, unit: F64?, turn: Turn? }
 
 // Returns where those of these doorways that a space has lead to.
 pub spec fn exits(doors: [Door], id: Id) -> [Id] {
@@ -55,6 +56,48 @@ pub spec fn Facts.contradicts(self, side: Side, pair: Pair, next: Id) -> Bool {
   }
 }
 
+pub spec fn are_one_to(n: Int, numbers: [Number?]) -> Bool {
+  numbers.size == n and every k in 1..=n { any it in numbers { it is some(number) and number == k } }
+}
+
+// Whether the numbers in this wall of the room count against those in that wall of the chamber.
+pub spec fn are_comparable(survey: Survey, pair: Pair, noted: Wall, scanned: Wall) -> Bool {
+  opaque
+
+  n = survey.notes.wall_numbers(pair.room, noted).size
+  not survey.pins.divided.has(pair.chamber)
+    and are_one_to(n, survey.notes.wall_numbers(pair.room, noted))
+    and are_one_to(n, survey.scan.wall_numbers(pair.chamber, scanned))
+}
+
+// Whether the doorway's walls disagree after turning, or its numbers do at the near end.
+pub spec fn differs_at(survey: Survey, turn: Turn, near: Pair, far: Pair) -> Bool {
+  noted = survey.notes.place(near.room, far.room) else return false
+  scanned = survey.scan.place(near.chamber, far.chamber) else return false
+  if (Int(noted.wall) + turn) % 4 != Int(scanned.wall) { return true }
+  are_comparable(survey, near, noted.wall, scanned.wall) and noted.number != scanned.number
+}
+
+// Whether both accounts have a doorway between these pairs, and it's out of place.
+pub spec fn is_misplaced(survey: Survey, turn: Turn?, a: Pair, b: Pair) -> Bool {
+  opaque
+
+  turn is some(by)
+    and survey.notes.joins(a.room, b.room)
+    and survey.scan.joins(a.chamber, b.chamber)
+    and (differs_at(survey, by, a, b) or differs_at(survey, by, b, a))
+}
+
+// Counts the pair's doorways to existing pairs that would be out of place, each once.
+pub spec fn Facts.misplaced_doors(self, pair: Pair) -> Int {
+  exits(@survey.notes.doors.keys(), pair.room).count(room => @is_misplaced_to(pair, room))
+}
+
+pub spec fn Facts.is_misplaced_to(self, pair: Pair, room: Id) -> Bool {
+  @pairing.partners.get(room) is some(chamber)
+    and is_misplaced(@survey, @turn, pair, Pair { room, chamber })
+}
+
 pub spec fn Facts.free_exits(self, side: Side, pair: Pair) -> [Id] {
   exits(@survey.account(side).doors.keys(), pair.on(side))
     .filter(next => not @pairing.is_paired(side, next))
@@ -83,6 +126,7 @@ pub spec fn Facts.misfit(self, pair: Pair) -> Int {
 
   @size_cost(pair)
     + 100 * (@contradictions(:notes, pair) + @contradictions(:scan, pair))
+    + 100 * @misplaced_doors(pair)
     + 60 * @unexplained_doors(pair)
 }
 

@@ -16,7 +16,14 @@ import ./unit { estimate, samples }
 
 // `options` has the pairs that ambiguous spaces could still make. `unit` is in metres. `turn`
 // brings the notes' walls round to the scan's, and `votes` has all that were cast, for it or not.
-pub data Matching { pairing: Pairing, rounds: Map<Id, Int>, options: List<Pair>, unit: F64?, turn: Turn? = none, votes: List<Turn> = [] }
+pub data Matching {
+  pairing: Pairing,
+  rounds: Map<Id, Int>,
+  options: List<Pair>,
+  unit: F64?,
+  turn: Turn?,
+  votes: List<Turn> = [],
+}
 
 pub fn reconcile(survey: Survey) -> Matching {
   // No pin is overruled, and no chamber is divided but those that a researcher declared.
@@ -40,27 +47,45 @@ pub fn reconcile(survey: Survey) -> Matching {
   // Every pair that the page made by itself is clearly better than its rivals, with all the other
   // pairs in place.
   claim every room, chamber in result.pairing.partners {
-    others = Facts { survey, pairing: result.pairing.without(room), unit: result.unit }
+    others = Facts {
+      survey,
+      pairing: result.pairing.without(room),
+      unit: result.unit,
+      turn: result.turn,
+    }
+
     survey.pins.partners.has(room) or others.is_clear_choice(Pair { room, chamber })
   }
 
   // It's also clearly better than every rival behind the rooms that would be ambiguous without it.
   claim every room, chamber in result.pairing.partners {
-    others = Facts { survey, pairing: result.pairing.without(room), unit: result.unit }
+    others = Facts {
+      survey,
+      pairing: result.pairing.without(room),
+      unit: result.unit,
+      turn: result.turn,
+    }
+
     survey.pins.partners.has(room) or others.leads_at_every_depth(Pair { room, chamber })
   }
 
   // No unmeasured space is left with no match if it could take a match's place, and its doorways
   // would cost no more there.
   claim every room, chamber in result.pairing.partners {
-    others = Facts { survey, pairing: result.pairing.without(room), unit: result.unit }
+    others = Facts {
+      survey,
+      pairing: result.pairing.without(room),
+      unit: result.unit,
+      turn: result.turn,
+    }
+
     survey.pins.partners.has(room) or others.leads_the_unmeasured(Pair { room, chamber }, result)
   }
 
   // A candidate that wasn't paired is an option, unless a rival is more than 3 points better. So a
   // room keeps all the chambers that fit it best, but for any that another room fits clearly
   // better.
-  spec facts = Facts { survey, pairing: result.pairing, unit: result.unit }
+  spec facts = Facts { survey, pairing: result.pairing, unit: result.unit, turn: result.turn }
   claim facts.keeps_best(result.options)
 
   // The same goes for each step behind those options, among the spaces with no option nearer in.
@@ -72,9 +97,8 @@ pub fn reconcile(survey: Survey) -> Matching {
   // back through its own room or chamber. No option is reached only that way.
   claim facts.are_options(result.options)
 
-  settled = settle(survey)
-  votes = votes_for_turn(survey, settled.spread.pairing)
-  matching = Matching { ..settled.matching(survey), turn: majority(votes), votes }
+  (settled, votes) = turn_and_settle(survey)
+  matching = Matching { ..settled.matching(survey), votes }
 
   // The matches were judged against every unmeasured space that this answer leaves with no match.
   spec stranded = settled.stranded(survey)
@@ -98,22 +122,33 @@ pub fn reconcile(survey: Survey) -> Matching {
 }
 
 // Returns just how many rooms `reconcile` pairs, which is quicker.
-pub fn count_paired(survey: Survey) -> Int { settle(survey).spread.pairing.partners.size }
+pub fn count_paired(survey: Survey) -> Int {
+  turn_and_settle(survey).0.spread.pairing.partners.size
+}
+
+// Matches without places, and lets those pairs' doorways vote. If that gives a turn, it matches
+// afresh with them.
+fn turn_and_settle(survey: Survey) -> (Attempt, List<Turn>) {
+  without_places = settle(survey, none)
+  votes = votes_for_turn(survey, without_places.spread.pairing)
+  turn = majority(votes) else return (without_places, votes)
+  (settle(survey, turn), votes)
+}
 
 // `disputed` has the matches that an overlooked rival has held back, and those rivals.
-data Attempt { spread: Spread, unit: F64?, disputed: Set<Pair> }
+data Attempt { spread: Spread, unit: F64?, turn: Turn?, disputed: Set<Pair> }
 
 fn Attempt.matching(self, survey: Survey) -> Matching {
   claim identical(result.pairing, @spread.pairing)
 
   pairing = @spread.pairing
-  options = open_options(Evidence(survey, pairing, @unit), pairing.pairs(), @disputed)
-  Matching { pairing, rounds: @spread.rounds, options, unit: @unit }
+  options = open_options(Evidence(survey, pairing, @unit, @turn), pairing.pairs(), @disputed)
+  Matching { pairing, rounds: @spread.rounds, options, unit: @unit, turn: @turn }
 }
 
 // What's known when this pair is judged with all the others in place.
 spec fn Attempt.beside(self, survey: Survey, pair: Pair) -> Facts {
-  Facts { survey, pairing: @spread.pairing.without(pair.room), unit: @unit }
+  Facts { survey, pairing: @spread.pairing.without(pair.room), unit: @unit, turn: @turn }
 }
 
 // Whether none of the attempt's own matches has an overlooked rival.
@@ -126,14 +161,14 @@ spec fn Attempt.is_undisputed(self, survey: Survey, stranded: Stranded) -> Bool 
 
 // A rival may come to light only after a pair was made, as when it's reached by another way round.
 // So each pair is looked at again at the end, and the spread is repeated without those that fail.
-fn settle(survey: Survey) -> Attempt {
-  claim result.is_undisputed(survey, result.stranded(survey))
+fn settle(survey: Survey, turn: Turn?) -> Attempt {
+  claim result.is_undisputed(survey, result.stranded(survey)) and result.turn == turn
 
-  unit = trial_unit(survey)
+  unit = trial_unit(survey, turn)
   var withheld = List<Pair>(), disputed = Set<Pair>()
   loop {
-    spread = spread_from_pins(survey, unit, withheld)
-    attempt = Attempt { spread, unit: estimate(survey, spread.pairing), disputed }
+    spread = spread_from_pins(survey, unit, turn, withheld)
+    attempt = Attempt { spread, unit: estimate(survey, spread.pairing), turn, disputed }
     made = spread.pairing.pairs().filter(pair => not survey.pins.partners.has(pair.room))
     contested = made.filter(pair => not attempt.holds_up(survey, pair))
     withheld.extend(contested)
@@ -158,8 +193,8 @@ fn settle(survey: Survey) -> Attempt {
 // Whether this pair would be chosen again, both with and without the matches that lie just past it.
 // Those may have been made only because it was, and would then outvote a rival that's as good.
 fn Attempt.holds_up(self, survey: Survey, pair: Pair) -> Bool {
-  is_unrivalled(survey, @spread.pairing.without(pair.room), @unit, pair)
-    and is_unrivalled(survey, @spread.short_of(survey, pair), @unit, pair)
+  is_unrivalled(survey, @spread.pairing.without(pair.room), @unit, @turn, pair)
+    and is_unrivalled(survey, @spread.short_of(survey, pair), @unit, @turn, pair)
 }
 
 fn Attempt.stranded(self, survey: Survey) -> Stranded {
@@ -187,16 +222,16 @@ fn Attempt.dispute(self, survey: Survey, pair: Pair, stranded: Stranded) -> Disp
   claim if result is none { outdoes_all(@beside(survey, pair), pair, stranded) }
 
   (others, nearer) = (@spread.pairing.without(pair.room), @spread.short_of(survey, pair))
-  rivals = overlooked_rivals(survey, others, @unit, pair, stranded, @disputed)
-    + overlooked_rivals(survey, nearer, @unit, pair, stranded, @disputed)
+  rivals = overlooked_rivals(survey, others, @unit, @turn, pair, stranded, @disputed)
+    + overlooked_rivals(survey, nearer, @unit, @turn, pair, stranded, @disputed)
   if rivals.is_empty() { none } else { Dispute { pair, rivals } }
 }
 
-fn is_unrivalled(survey: Survey, others: Pairing, unit: F64?, pair: Pair) -> Bool {
-  spec facts = Facts { survey, pairing: others, unit }
+fn is_unrivalled(survey: Survey, others: Pairing, unit: F64?, turn: Turn?, pair: Pair) -> Bool {
+  spec facts = Facts { survey, pairing: others, unit, turn }
   claim result == facts.is_clear_choice(pair)
 
-  candidates = Evidence(survey, others, unit).candidates(others.pairs())
+  candidates = Evidence(survey, others, unit, turn).candidates(others.pairs())
   prove every it in candidates {
     facts.is_candidate(it.pair) and it.misfit == facts.misfit(it.pair)
   }
@@ -212,7 +247,7 @@ fn is_unrivalled(survey: Survey, others: Pairing, unit: F64?, pair: Pair) -> Boo
 
 // One pinned room is a rough guide to the unit, and several may disagree. So this tries what each
 // suggests, and takes its estimate from the trial that matches the most rooms.
-fn trial_unit(survey: Survey) -> F64? {
+fn trial_unit(survey: Survey, turn: Turn?) -> F64? {
   var guesses = List<F64?>(), previous = 0.0
   for sample in samples(survey, survey.pins) {
     if sample.metres < previous * 1.05 { continue }
@@ -221,7 +256,7 @@ fn trial_unit(survey: Survey) -> F64? {
   }
 
   if guesses.is_empty() { guesses.push(none) }
-  trials = guesses.map(guess => spread_from_pins(survey, guess, []).pairing)
+  trials = guesses.map(guess => spread_from_pins(survey, guess, turn, []).pairing)
   estimate(survey, try trials.max_by(trial => trial.partners.size))
 }
 

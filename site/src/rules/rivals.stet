@@ -6,6 +6,7 @@ import ./evidence { Evidence, tie_margin }
 import ./fit { Facts, are_rivals }
 import ./matching { Matching }
 import ./pairing { Pair, Pairing, Side, all_pairs }
+import ./place { Turn }
 import ./reach { still_reached }
 import ./routes { Routes }
 import ./survey { Survey }
@@ -46,14 +47,15 @@ pub fn overlooked_rivals(
   survey: Survey,
   others: Pairing,
   unit: F64?,
+  turn: Turn?,
   pair: Pair,
   stranded: Stranded,
   disputed: Set<Pair>,
 ) -> List<Pair> {
-  spec facts = Facts { survey, pairing: others, unit }
+  spec facts = Facts { survey, pairing: others, unit, turn }
   claim if result.is_empty() { outdoes_all(facts, pair, stranded) }
 
-  in_play(survey, others, unit, as_good(survey, others, unit, pair, stranded), disputed)
+  in_play(survey, others, unit, turn, as_good(survey, others, unit, turn, pair, stranded), disputed)
 }
 
 // Returns the open pairs for this one's room or chamber that fit as well, wherever they lie.
@@ -61,10 +63,11 @@ fn as_good(
   survey: Survey,
   others: Pairing,
   unit: F64?,
+  turn: Turn?,
   pair: Pair,
   stranded: Stranded,
 ) -> List<Pair> {
-  spec facts = Facts { survey, pairing: others, unit }
+  spec facts = Facts { survey, pairing: others, unit, turn }
   claim every rival: Pair {
     if fits_as_well(facts, rival, pair, stranded) { result.has(rival) }
   }
@@ -75,7 +78,7 @@ fn as_good(
     if facts.has_both(rival) and are_rivals(rival, pair) { sharing.has(rival) }
   }
 
-  evidence = Evidence(survey, others, unit)
+  evidence = Evidence(survey, others, unit, turn)
   (misfit, doorway_cost) = (evidence.misfit(pair), evidence.doorway_cost(pair))
   sharing.filter(it => {
     if it == pair or not evidence.is_open(it) { return false }
@@ -91,16 +94,17 @@ fn in_play(
   survey: Survey,
   others: Pairing,
   unit: F64?,
+  turn: Turn?,
   rivals: [Pair],
   disputed: Set<Pair>,
 ) -> List<Pair> {
-  spec facts = Facts { survey, pairing: others, unit }
+  spec facts = Facts { survey, pairing: others, unit, turn }
   claim every it in rivals { result.has(it) or facts.is_out_of_play(it) }
 
   // There's seldom one, and the options are slow to find.
   if rivals.is_empty() { return [] }
 
-  evidence = Evidence(survey, others, unit)
+  evidence = Evidence(survey, others, unit, turn)
   var routes = Routes(evidence, survey.pins.pairs())
   options = open_options(evidence, others.pairs(), disputed)
   _ = routes.add(others.pairs())

@@ -73,7 +73,7 @@ test "a pair at any depth is an option, unless it lies backward or a rival beats
   survey = twinned(cells, ruled_out)
   matching = reconcile(survey)
   (paired, options) = (matching.pairing.pairs(), matching.options)
-  reached = Evidence(survey, matching.pairing, matching.unit)
+  reached = Evidence(survey, matching.pairing, matching.unit, matching.turn)
     .candidates(paired + options)
     .filter(it => can_walk_to(survey, paired, options, it.pair))
 
@@ -90,7 +90,7 @@ test "a pair at any depth is an option, unless it lies backward or a rival beats
 // options that there are without it. They're scored with those other pairs in place.
 fn rivals_of(survey: Survey, matching: Matching, made: Pair) -> List<Candidate> {
   others = matching.pairing.without(made.room)
-  evidence = Evidence(survey, others, matching.unit)
+  evidence = Evidence(survey, others, matching.unit, matching.turn)
   steps = others.pairs() + open_options(evidence, others.pairs(), Set())
   evidence.candidates(steps).filter(it => {
     it.pair != made
@@ -106,7 +106,8 @@ test "no room is matched while a rival behind ambiguous rooms fits as well" (
   survey = twinned(cells, ruled_out)
   matching = reconcile(survey)
   for made in matching.pairing.pairs().filter(it => not survey.pins.has(it)) {
-    misfit = Evidence(survey, matching.pairing.without(made.room), matching.unit).misfit(made)
+    misfit = Evidence(survey, matching.pairing.without(made.room), matching.unit, matching.turn)
+      .misfit(made)
     expect rivals_of(survey, matching, made).filter(it => it.misfit <= misfit + 30) == []
   }
 }
@@ -125,7 +126,8 @@ test "no unmeasured space is left with no match while its doorways suit a match'
   survey = twinned(cells, ruled_out)
   matching = reconcile(survey)
   for made in matching.pairing.pairs().filter(it => not survey.pins.has(it)) {
-    misfit = Evidence(survey, matching.pairing.without(made.room), matching.unit).misfit(made)
+    misfit = Evidence(survey, matching.pairing.without(made.room), matching.unit, matching.turn)
+      .misfit(made)
     points = doorway_points(survey, matching.unit, Candidate { pair: made, misfit })
     for rival in rivals_of(survey, matching, made) {
       side = if rival.pair.room == made.room { Side.scan } else { :notes }

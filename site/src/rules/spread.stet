@@ -2,6 +2,7 @@
 import ./account { Id }
 import ./evidence { Candidate, Evidence, tie_margin }
 import ./pairing { Pair, Pairing }
+import ./place { Turn }
 import ./survey { Survey }
 
 // `rounds` says when each room was matched, counting from 1. It leaves out the pinned ones.
@@ -31,7 +32,7 @@ pub spec fn respects_pins(pairing: Pairing, pins: Pairing) -> Bool {
 }
 
 // A pair that's `withheld` is never made, though it still counts as a rival to others.
-pub fn spread_from_pins(survey: Survey, unit: F64?, withheld: [Pair]) -> Spread {
+pub fn spread_from_pins(survey: Survey, unit: F64?, turn: Turn?, withheld: [Pair]) -> Spread {
   claim respects_pins(result.pairing, survey.pins)
   claim every pair in survey.ruled_out { not result.pairing.has(pair) }
   claim every room, _ in result.pairing.partners {
@@ -48,7 +49,7 @@ pub fn spread_from_pins(survey: Survey, unit: F64?, withheld: [Pair]) -> Spread 
       rounds.has(room) != survey.pins.partners.has(room)
     }
 
-    candidates = Evidence(survey, pairing, unit).candidates(pairing.pairs())
+    candidates = Evidence(survey, pairing, unit, turn).candidates(pairing.pairs())
     chosen = surest(candidates, withheld)
     if chosen.is_empty() { break }
 

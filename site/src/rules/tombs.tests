@@ -69,3 +69,20 @@ fn side_rooms(hall: Str, rooms: Str) -> Text {
 
   plans.join(" ")
 }
+
+// Returns the plan of an entrance, a hall, and corridors of different lengths with cells down both
+// sides. A corridor K1's cells are K1e1, K1w1 and so on, and `is_reversed` enters them last first.
+pub fn corridors_of_cells(corridors: Int, cells_a_side: Int, is_reversed: Bool = false) -> Text {
+  var words: List<Text> = ["Entrance=8x5", "Hall=16x15", "Entrance-Hall@s"]
+  for k in 0..corridors {
+    words.push("K{k}={20 + 5 * k}x2.5 Hall-K{k}")
+    for wall in ["e", "w"] {
+      for number in 1..=cells_a_side {
+        words.push("K{k}{wall}{number}=3x2.5 K{k}-K{k}{wall}{number}@{wall}{number}")
+      }
+    }
+  }
+
+  if is_reversed { words[1..].reverse() }
+  words.join(" ")
+}

@@ -46,7 +46,11 @@ pub view Summary() {
       } else {
         <dd class="figure">"Unknown"</dd>
         <dd>
-          if votes.is_empty() { "No doorway has voted" } else { "No majority of {votes.size} votes" }
+          if votes.is_empty() {
+            "No doorway has voted"
+          } else {
+            "No majority of {votes.size} votes"
+          }
         </dd>
       }
     </div>
