@@ -11,6 +11,7 @@
   --ambiguous: light-dark(#8f5c00, #f2bb4b);
   --unmatched: light-dark(#6b6258, #a9b0b6);
   --contradicts: light-dark(#bd2d18, #ff7d66);
+  --out-of-place: light-dark(#c0146e, #ff80c0);
   --missing: light-dark(#8a3fa8, #d9a0f5);
 }
 
@@ -22,6 +23,7 @@ h1, h2 { font-family: var(--font-heading) }
 [data-tone=matched], [data-tone=agreed] { --tone: var(--matched) }
 [data-tone=ambiguous], [data-tone=undecided] { --tone: var(--ambiguous) }
 [data-tone=contradicts] { --tone: var(--contradicts) }
+[data-tone=out_of_place] { --tone: var(--out-of-place) }
 [data-tone=missing] { --tone: var(--missing) }
 
 .badge[data-tone] {
@@ -95,6 +97,7 @@ h1, h2 { font-family: var(--font-heading) }
 
 .ledger [role=tabpanel] { padding-top: 1rem; min-height: 20rem; align-content: start }
 .ledger tr:has([data-tone=contradicts]) { --row-background: color-mix(in srgb, var(--contradicts) 8%, var(--background)) }
+.ledger tr:has([data-tone=out_of_place]) { --row-background: color-mix(in srgb, var(--out-of-place) 6%, var(--background)) }
 .ledger tr:has([data-tone=missing]) { --row-background: color-mix(in srgb, var(--missing) 6%, var(--background)) }
 .ledger td .link { min-width: 1.5rem; justify-content: start; font-weight: 600 }
 

@@ -6,7 +6,7 @@ import ./matching { Matching, Status }
 import ./pairing { Side }
 import ./survey { Find, Survey }
 import ./verdicts { Reading }
-import ./wording { converted_text, floor_text, listing, names }
+import ./wording { converted_text, floor_text, listing, names, place_text }
 
 // The table shows `remark` where a chamber has no room. It's a field so that a search can find it.
 pub data RoomRow {
@@ -32,7 +32,7 @@ pub data FindRow {
 }
 
 // `elsewhere` names the same two spaces as the other account knows them, and `wording` is the
-// verdict as the table shows it.
+// verdict as the table shows it. `place` is as the doorway's own account gives it, with no turn.
 pub data DoorRow {
   id: Text,
   doorway: Text,
@@ -40,6 +40,7 @@ pub data DoorRow {
   elsewhere: Text,
   verdict: Verdict,
   wording: Text,
+  place: Text,
 }
 
 pub RoomRow is fields.Fields
@@ -228,12 +229,14 @@ fn door_row(survey: Survey, matching: Matching, side: Side, checked: Checked) ->
       .join(" – "),
     verdict: checked.verdict,
     wording: verdict_text(checked.verdict, side),
+    place: place_text(own, ends[0], ends[1]),
   }
 }
 
 pub table verdict_text(verdict: Verdict, side: Side) -> Str {
   :contradicts | :notes => "Contradiction: not in the scan"
   :contradicts | :scan  => "Contradiction: not in the notes"
+  :out_of_place | _ => "Out of place"
   :missing     | :notes => "Not found in the scan"
   :missing     | :scan  => "Not found in the notes"
   :undecided   | _      => "Undecided"

@@ -2,15 +2,17 @@
 import ./account { Door }
 import ./matching { Matching }
 import ./pairing { Pairing, Side }
+import ./placement { is_out_of_place }
 import ./survey { Survey }
 import ./unmatched { missing_past_matches }
 import ./verdicts { Reading }
 
 pub type Verdict =
-  | contradicts  // Both ends are paired, and the other account has no doorway there.
-  | missing      // It leads where nothing in the other account could.
-  | undecided    // The other account may have it, depending on what's still to be settled.
-  | partition    // It joins two parts of one divided chamber.
+  | contradicts   // Both ends are paired, and the other account has no doorway there.
+  | out_of_place  // Both accounts have it, but in different places.
+  | missing       // It leads where nothing in the other account could.
+  | undecided     // The other account may have it, depending on what's still to be settled.
+  | partition     // It joins two parts of one divided chamber.
   | agreed
 
 // Returns the old doorways that contradict the pairing.
@@ -118,7 +120,8 @@ fn judge(survey: Survey, matching: Matching, side: Side, door: Door, lost: Set<D
   proved require lost.has(door) == reading.is_lost(door)
   claim result != :contradicts
   claim (result == :missing) == reading.is_not_found(door)
-  claim (result == :agreed) == reading.is_in_both(door)
+  claim (result == :out_of_place) == reading.is_out_of_place(door)
+  claim (result == :agreed) == (reading.is_in_both(door) and not reading.is_out_of_place(door))
   claim (result == :partition) == reading.is_partition(door)
 
   near = matching.counterparts(side, door.from)
@@ -128,7 +131,12 @@ fn judge(survey: Survey, matching: Matching, side: Side, door: Door, lost: Set<D
   }
 
   if [door.from, door.to].all(id => matching.status(side, id) is :pinned | :matched) {
-    return if near.any(it => far.has(it)) { :partition } else { :agreed }
+    if near.any(it => far.has(it)) { return :partition }
+    is_misplaced = near.any(a => far.any(b => {
+      is_out_of_place(survey, matching.turn, side.pair(door.from, a), side.pair(door.to, b))
+    }))
+
+    return if is_misplaced { :out_of_place } else { :agreed }
   }
 
   other = survey.account(side.other())

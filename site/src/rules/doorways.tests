@@ -2,7 +2,7 @@ import ./account { Floor, Id, Space }
 import ./example { example_survey }
 import ./matching { reconcile }
 import ./pairing { Pair }
-import ./tombs { Cell, pair, plan_words, tomb }
+import ./tombs { Cell, hall_tomb, pair, plan_words, tomb }
 
 fn judged(survey: Survey, verdict: Verdict) -> Text {
   matching = reconcile(survey)
@@ -155,6 +155,36 @@ test "all of a wing is missing when the other account has no way into it" (
   for checked in check_doorways(survey, reconcile(survey), side) {
     expect checked.verdict == if checked.door.to < in_both { :agreed } else { :missing }
   }
+}
+
+test "a doorway is out of place in both accounts, even between pins, and is no contradiction" {
+  var survey = hall_tomb("C@w F=9x2@s", "S3@e S6=9x2@s")
+  if each(false, true) { survey.pin(pair(survey, "C", "S3")) }
+  if each(false, true) { survey.pin(pair(survey, "B", "S2")) }
+  expect judged(survey, :out_of_place) == "B-C S2-S3" and judged(survey, :contradicts) == ""
+  expect judged(survey, :agreed) == "A-B B-F S1-S2 S2-S6"
+}
+
+test "a pin to the wrong cell of a row puts both cells out of place" {
+  var survey = hall_tomb("C@e1 D@e2 E@e3", "S3@e3 S4@e2 S5@e1")
+  expect judged(survey, :out_of_place) == ""
+  survey.pin(pair(survey, "C", "S4"))
+  expect judged(survey, :out_of_place) == "B-C B-D S2-S4 S2-S5"
+}
+
+test "with no turn nothing is out of place" {
+  expect judged(hall_tomb("C@e D@w F=9x2@n", "S3@e S4@w S6=9x2@s"), :out_of_place) == ""
+}
+
+test "a side room in a wall where the scan has none is not found" {
+  expect judged(hall_tomb("C@e {each("D", "D?")}@w", "S3@e"), :missing) == "B-D"
+}
+
+test "a divided chamber's doorway is out of place if that of any of its parts is" {
+  var survey =
+    tomb("A=4x2 B=3x3 C=3x3 D=1x1 A-B@s A-C@e A-D@w B-C@e", "S1=4x2 S2=6x3 S3=1x1 S1-S2@s S1-S3@w")
+  survey.declare_division(1, [1, 2])
+  expect judged(survey, :out_of_place) == "A-C S1-S2" and judged(survey, :partition) == "B-C"
 }
 
 // A slow model of the verdicts, from the words of the rule.

@@ -104,8 +104,8 @@ fn find_lines(survey: Survey, matching: Matching) -> List<List<Text>> {
     .map(row => [row.number, row.description, row.room, row.chamber, row.status.label])
 }
 
-// Whether the line names this doorway and its account, and calls it a contradiction exactly if it
-// is one.
+// Whether the line names this doorway and its account, and calls it a contradiction or out of place
+// exactly if it is.
 spec fn tells_of_doorway(
   line: [Text],
   survey: Survey,
@@ -120,10 +120,11 @@ spec fn tells_of_doorway(
     "Contradiction: not in the notes"
   }
 
-  line.size == 4
+  line.size == 5
     and line[0] == "{own.name(door.from)} – {own.name(door.to)}"
     and line[1] == (if side == :notes { "Old notes" } else { "Scan" })
     and (line[3] == contradiction) == Reading { survey, matching, side }.is_contradiction(door)
+    and (line[3] == "Out of place") == Reading { survey, matching, side }.is_out_of_place(door)
 }
 
 spec fn has_every_doorway(lines: [List<Text>], survey: Survey, matching: Matching) -> Bool {
@@ -136,9 +137,9 @@ spec fn has_every_doorway(lines: [List<Text>], survey: Survey, matching: Matchin
 
 fn door_lines(survey: Survey, matching: Matching) -> List<List<Text>> {
   claim has_every_doorway(result, survey, matching)
-  claim every line in result { line.size == 4 }
+  claim every line in result { line.size == 5 }
 
-  heading: List<Text> = ["Doorway", "Recorded in", "In the other account", "Verdict"]
+  heading: List<Text> = ["Doorway", "Recorded in", "In the other account", "Verdict", "Place"]
   [heading] + door_rows(survey, matching)
-    .map(row => [row.doorway, row.side.title, row.elsewhere, verdict_text(row.verdict, row.side)])
+    .map(row => [row.doorway, row.side.title, row.elsewhere, verdict_text(row.verdict, row.side), row.place])
 }

@@ -1,6 +1,7 @@
 // What the claims mean by each of a doorway's verdicts, in README.md's terms. None of this runs.
 import ./account { Door, Id }
 import ./doorways { Verdict }
+import ./fit { is_misplaced }
 import ./matching { Matching }
 import ./pairing { Side }
 import ./survey { Survey }
@@ -24,6 +25,15 @@ pub spec fn Reading.has_paired_ends(self, door: Door) -> Bool {
 pub spec fn Reading.is_in_both(self, door: Door) -> Bool {
   any near: Id, far: Id {
     @has_partner(door.from, near) and @has_partner(door.to, far) and @other_joins(near, far)
+  }
+}
+
+// The other account has it between a partner of each end, but in another place.
+pub spec fn Reading.is_out_of_place(self, door: Door) -> Bool {
+  any near: Id, far: Id {
+    @has_partner(door.from, near)
+      and @has_partner(door.to, far)
+      and is_misplaced(@survey, @matching.turn, @side.pair(door.from, near), @side.pair(door.to, far))
   }
 }
 
@@ -120,7 +130,8 @@ pub spec fn Reading.deserves(self, door: Door, verdict: Verdict) -> Bool {
   opaque
 
   (verdict == :contradicts) == @is_contradiction(door)
-    and (verdict == :agreed) == @is_in_both(door)
+    and (verdict == :out_of_place) == @is_out_of_place(door)
+    and (verdict == :agreed) == (@is_in_both(door) and not @is_out_of_place(door))
     and (verdict == :partition) == @is_partition(door)
     and (verdict == :missing) == @is_not_found(door)
 }

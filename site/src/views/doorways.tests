@@ -29,12 +29,12 @@ test "doorways past a miscopied room are undecided all over the page" {
 
   table = rows(tab)
   expect table == [
-    "A – B|Old notes|S1 – no match|Undecided",
-    "B – C|Old notes|no match – no match|Undecided",
-    "C – D|Old notes|no match – no match|Undecided",
-    "S1 – S2|Scan|A – no match|Undecided",
-    "S2 – S3|Scan|no match – no match|Undecided",
-    "S3 – S4|Scan|no match – no match|Undecided",
+    "A – B|Old notes|S1 – no match|Undecided|",
+    "B – C|Old notes|no match – no match|Undecided|",
+    "C – D|Old notes|no match – no match|Undecided|",
+    "S1 – S2|Scan|A – no match|Undecided|",
+    "S2 – S3|Scan|no match – no match|Undecided|",
+    "S3 – S4|Scan|no match – no match|Undecided|",
   ]
   expect downloaded(tab, "Doorways as CSV").lines()[1..].map(it => it.replace(",", "|")) == table
 }
@@ -72,12 +72,12 @@ test "every contradiction of both accounts is on the list, plans, figure, table 
 
   table = rows(tab)
   expect table == [
-    "B – C|Old notes|S2 – S3|Contradiction: not in the scan",
-    "A – D|Old notes|S1 – S4|Contradiction: not in the scan",
-    "S1 – S3|Scan|A – C|Contradiction: not in the notes",
-    "S3 – S4|Scan|C – D|Contradiction: not in the notes",
-    "A – B|Old notes|S1 – S2|In both",
-    "S1 – S2|Scan|A – B|In both",
+    "B – C|Old notes|S2 – S3|Contradiction: not in the scan|",
+    "A – D|Old notes|S1 – S4|Contradiction: not in the scan|",
+    "S1 – S3|Scan|A – C|Contradiction: not in the notes|",
+    "S3 – S4|Scan|C – D|Contradiction: not in the notes|",
+    "A – B|Old notes|S1 – S2|In both|",
+    "S1 – S2|Scan|A – B|In both|",
   ]
   expect downloaded(tab, "Doorways as CSV").lines()[1..].map(it => it.replace(",", "|")) == table
 }

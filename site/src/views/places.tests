@@ -1,7 +1,7 @@
 // The turn and the doorways' places, everywhere that the page gives them.
 import test_tabs { css }
-import ../rules/tombs { hall_tomb, tomb }
-import ./reading { open_tomb }
+import ../rules/tombs { hall_tomb, pair, tomb }
+import ./reading { downloaded, open_tomb, rows }
 
 with test_tabs
 
@@ -32,4 +32,28 @@ test "with walls but no turn, the list to settle says what would help" {
 
 test "with no walls, the list to settle doesn't mention them" {
   expect open_tomb(tomb("A B A-B", "S1 S2 S1-S2")).count(css(".agenda li")) == 0
+}
+
+test "a doorway that's out of place is in the table, the download and the plans, pinned or not" {
+  var survey = hall_tomb("C@w2 F=9x2@s", "S3@e S6=9x2@s")
+  if each(false, true) { survey.pin(pair(survey, "C", "S3")) }
+  tab = open_tomb(survey)
+  tab.click("Doorways")
+  expect rows(tab)[..3] == [
+    "B – C|Old notes|S2 – S3|Out of place|west 2 in B, east in C",
+    "S2 – S3|Scan|B – C|Out of place|east in S2, west in S3",
+    "A – B|Old notes|S1 – S2|In both|south in A, north in B",
+  ]
+  expect downloaded(tab, "Doorways as CSV").lines()[1..4].join("\n")
+    == [
+      `B – C,Old notes,S2 – S3,Out of place,"west 2 in B, east in C"`,
+      `S2 – S3,Scan,B – C,Out of place,"east in S2, west in S3"`,
+      `A – B,Old notes,S1 – S2,In both,"south in A, north in B"`,
+    ].join("\n")
+
+  expect tab.texts(css("#turn-figure dd")) == ["Scan’s north", "By 2 of 3 votes"]
+  expect tab.texts(css("#door-figure dd")) == ["0", "0 more in one account only"]
+  expect tab.count(css(".notes .doorway[data-tone=out_of_place]")) == 1
+  expect tab.count(css(".scan .doorway[data-tone=out_of_place]")) == 1
+  expect tab.texts(css(".legend [data-tone=out_of_place]")) == ["Doorway out of place"]
 }

@@ -61,7 +61,8 @@ text { fill: var(--ink) }
 .doorway { stroke: var(--tone); pointer-events: none }
 .doorway:is([data-tone=agreed], [data-tone=undecided]) { opacity: 0.55 }
 .doorway.long[data-tone=missing] { stroke-dasharray: 5 3 }
-.doorway[data-tone=contradicts] { filter: drop-shadow(0 0 3px var(--tone)) }
+.doorway[data-tone=out_of_place] { stroke-dasharray: 1.6 0.8 }
+.doorway:is([data-tone=contradicts], [data-tone=out_of_place]) { filter: drop-shadow(0 0 3px var(--tone)) }
 
 .scale-bar path { fill: none; stroke: var(--ink) }
 .scale-bar text { font-size: 12px }
@@ -74,4 +75,5 @@ text { fill: var(--ink) }
 .room-key[data-tone=ambiguous]::before { border-style: dashed }
 .room-key[data-tone=unmatched]::before { border-style: dotted; background: none }
 .door-key::before { width: 1.1rem; border-top: 4px solid var(--tone) }
+.door-key[data-tone=out_of_place]::before { border-top-style: dotted }
 .find-key::before { width: 5px; height: 5px; border-radius: 50%; background: currentColor }

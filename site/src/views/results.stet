@@ -113,6 +113,7 @@ pub view DoorTable() {
     })),
     column("elsewhere", "In the other account", cell_class: "wrap"),
     column("verdict", "Verdict", also_shows: ["wording"]),
+    column("place", "Place", sortable: false, cell_class: "wrap"),
   ]
   live table = data_table.table(
     door_rows(desk.current, desk.matches),
@@ -123,7 +124,8 @@ pub view DoorTable() {
 
   <p class="hint">
     "A doorway is a contradiction when both its ends are paired, and the other account has no doorway there. "
-    "Either a pairing is wrong, or the doorway was blocked, cut later or overlooked."
+    "Either a pairing is wrong, or the doorway was blocked, cut later or overlooked. "
+    "It’s out of place when both accounts have it, but its wall or number differs after the turn."
   </p>
   <DataTable table={@table} label="Doorways" empty="No doorways have been entered.">
     view cell(row, field) {
