@@ -1,8 +1,10 @@
 // Compares the places that the two accounts give a doorway, once the notes have been turned.
 import ./fit { are_comparable, are_one_to, differs_at, is_misplaced }
+import ./matching { Matching }
 import ./pairing { Pair }
 import ./place { Number, Turn, Wall }
 import ./survey { Survey }
+import ./wording { place_text }
 
 // Whether these are exactly 1 to n, in any order.
 fn is_full_row(numbers: [Number?]) -> Bool {
@@ -54,4 +56,59 @@ pub fn is_out_of_place(survey: Survey, turn: Turn?, a: Pair, b: Pair) -> Bool {
   }
 
   turn is some(by) and (disagree_in(survey, by, a, b) or disagree_in(survey, by, b, a))
+}
+
+// A doorway that's out of place, by the pairs at its two ends.
+pub data Misplaced { near: Pair, far: Pair }
+
+// Returns this pair's doorways to existing pairs that are out of place, or would be if it were made.
+pub fn misplaced_at(survey: Survey, matching: Matching, near: Pair) -> List<Misplaced> {
+  claim every it: Misplaced {
+    result.has(it)
+      == (it.near == near
+        and matching.pairing.has(it.far)
+        and is_misplaced(survey, matching.turn, near, it.far))
+  }
+
+  matching.pairing.pairs()
+    .filter(far => is_out_of_place(survey, matching.turn, near, far))
+    .map(far => Misplaced { near, far })
+}
+
+// These are on the list to settle.
+pub fn misplaced(survey: Survey, matching: Matching) -> List<Misplaced> {
+  // Each is listed from one of its ends, whether its pairs were pinned or matched.
+  claim every it: Misplaced {
+    result.has(it)
+      == (it.near.room < it.far.room
+        and matching.pairing.has(it.near)
+        and matching.pairing.has(it.far)
+        and is_misplaced(survey, matching.turn, it.near, it.far))
+  }
+
+  matching.pairing.pairs()
+    .flat_map(near => misplaced_at(survey, matching, near))
+    .filter(it => it.near.room < it.far.room)
+}
+
+// `noted` is a wall of the pair's room, and `scanned` is the same wall of its chamber.
+pub data PairedWall { pair: Pair, noted: Wall, scanned: Wall }
+
+// Returns the paired rooms' walls that have numbers in both accounts, but whose numbers don't count.
+pub fn ignored_numbers(survey: Survey, matching: Matching) -> List<PairedWall> {
+  turn = matching.turn else return []
+  matching.pairing.pairs()
+    .flat_map(pair => Wall.all.map(noted => PairedWall { pair, noted, scanned: noted.turned(turn) }))
+    .filter(it => {
+      survey.notes.numbers_in(it.pair.room, it.noted).any(number => number is not none)
+        and survey.scan.numbers_in(it.pair.chamber, it.scanned).any(number => number is not none)
+        and not numbers_count(survey, turn, it.pair, it.noted)
+    })
+}
+
+// Says where each account has the doorway.
+pub fn Misplaced.both_places(self, survey: Survey) -> Text {
+  noted = place_text(survey.notes, @near.room, @far.room)
+  scanned = place_text(survey.scan, @near.chamber, @far.chamber)
+  "The notes have it {noted}. The scan has it {scanned}."
 }

@@ -4,6 +4,7 @@ import ../rules/account { Id }
 import ../rules/doorways { contradicted }
 import ../rules/matching { Status }
 import ../rules/pairing { Side }
+import ../rules/placement { ignored_numbers, misplaced }
 import ../rules/suggestions { likely_divisions, likely_openings, strained_pins }
 import ../rules/wording { names, percent }
 import ./pinning
@@ -20,9 +21,11 @@ pub view Agenda() {
     <ul class="agenda">
       <StrainedPins/>
       <NoTurn/>
+      <IgnoredNumbers/>
       <Ambiguous/>
       <Divisions/>
       for side in Side.all { <Contradictions side={side}/> }
+      <OutOfPlace/>
       <Unmatched/>
     </ul>
   }
@@ -87,6 +90,26 @@ view NoTurn() {
   </li>
 }
 
+view IgnoredNumbers() {
+  for wall in ignored_numbers(desk.current, desk.matches) key (wall.pair.room, wall.noted) {
+    room = desk.current.notes.name(wall.pair.room)
+    chamber = desk.current.scan.name(wall.pair.chamber)
+    <li class="slip" data-tone="ambiguous">
+      <h3>"The numbers in {room}’s {wall.noted.name} wall are ignored"</h3>
+      <p>
+        if desk.current.pins.divided.has(wall.pair.chamber) {
+          "{chamber} is divided, and numbers never count in a divided chamber’s walls."
+        } else {
+          "They count only if its doorways and those in {chamber}’s {wall.scanned.name} wall are all numbered, from 1 up to the same number, with no gap or repeat."
+        }
+      </p>
+      <div class="row">
+        for side in Side.all { <SpaceButtons side={side} ids={[wall.pair.on(side)]}/> }
+      </div>
+    </li>
+  }
+}
+
 view Ambiguous() {
   rooms = spaces_with(:notes, :ambiguous)
 
@@ -127,6 +150,17 @@ view Contradictions(side: Side) {
     <li class="slip" data-tone="contradicts">
       <h3>"Only the {joins} {names(desk.current.account(side), ends, "and")}"</h3>
       <div class="row"><SpaceButtons side={side} ids={ends}/></div>
+    </li>
+  }
+}
+
+view OutOfPlace() {
+  for doorway in misplaced(desk.current, desk.matches) key (doorway.near.room, doorway.far.room) {
+    ends = [doorway.near.room, doorway.far.room]
+    <li class="slip" data-tone="out_of_place">
+      <h3>"The doorway between {names(desk.current.notes, ends, "and")} is out of place"</h3>
+      <p>{doorway.both_places(desk.current)}</p>
+      <div class="row"><SpaceButtons side={:notes} ids={ends}/></div>
     </li>
   }
 }

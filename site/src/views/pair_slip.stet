@@ -4,6 +4,7 @@ import ../desk
 import ../rules/account { Floor }
 import ../rules/evidence { size_gap, size_tolerance }
 import ../rules/pairing { Pair }
+import ../rules/placement { misplaced_at }
 import ../rules/wording { percent }
 import ./pinning
 
@@ -18,6 +19,12 @@ pub view PairSlip(pair: Pair) {
     } else {
       <h3>"{room} {if status == :ambiguous { "could be" } else { "is" }} {chamber}"</h3>
       <Comparison pair={pair}/>
+    }
+    for doorway in misplaced_at(desk.current, desk.matches, pair) key doorway.far.room {
+      <p class="danger">
+        "The doorway to {desk.current.notes.name(doorway.far.room)} is out of place, which counts against this pair. "
+        {doorway.both_places(desk.current)}
+      </p>
     }
     <div class="row">
       if status == :pinned {

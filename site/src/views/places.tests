@@ -34,7 +34,7 @@ test "with no walls, the list to settle doesn't mention them" {
   expect open_tomb(tomb("A B A-B", "S1 S2 S1-S2")).count(css(".agenda li")) == 0
 }
 
-test "a doorway that's out of place is in the table, the download and the plans, pinned or not" {
+test "a doorway that's out of place is in the table, download, list and plans, pinned or not" {
   var survey = hall_tomb("C@w2 F=9x2@s", "S3@e S6=9x2@s")
   if each(false, true) { survey.pin(pair(survey, "C", "S3")) }
   tab = open_tomb(survey)
@@ -55,5 +55,43 @@ test "a doorway that's out of place is in the table, the download and the plans,
   expect tab.texts(css("#door-figure dd")) == ["0", "0 more in one account only"]
   expect tab.count(css(".notes .doorway[data-tone=out_of_place]")) == 1
   expect tab.count(css(".scan .doorway[data-tone=out_of_place]")) == 1
+  expect tab.texts(css(".agenda h3")) == ["The doorway between B and C is out of place"]
+  expect tab.texts(css(".agenda li p"))
+    == ["The notes have it west 2 in B, east in C. The scan has it east in S2, west in S3."]
   expect tab.texts(css(".legend [data-tone=out_of_place]")) == ["Doorway out of place"]
+}
+
+test "a pair's evidence says when a place counts against it" {
+  tab = open_tomb(hall_tomb("C@e D", "S3@e S4@w"))
+  tab.click("Old notes room C")
+  expect tab.texts(css(".pair h3")) == ["C could be S3", "C could be S4"]
+  against: List<Text> = [
+    "The doorway to B is out of place, which counts against this pair. The notes have it west in C, east in B. The scan has it east in S4, west in S2.",
+  ]
+  expect tab.texts(css(".pair .danger")) == against
+  expect tab.texts(css(".pair:has(.danger) h3")) == ["C could be S4"]
+
+  tab.click("Pin C to S3")
+  expect tab.texts(css(".pair h3")) == ["C is S3"] and tab.count(css(".pair .danger")) == 0
+}
+
+test "the list to settle names a wall whose numbers are ignored, and says why" {
+  set_time_limit(120s)
+  tab = open_tomb(hall_tomb("C@n1 D@n2 E@n3", "S3@e3 S4@e2 S5@e1", way_in: "@e"))
+  expect tab.is_visible("5 of 5") and tab.count(css(".agenda li")) == 0
+
+  is_divided = each(false, true)
+  if is_divided {
+    tab.click("Scan chamber S2")
+    tab.click("Pin B to S2")
+    tab.click("Divided into several old rooms")
+    tab.click("Close")
+  } else {
+    tab.click("Old notes room E")
+    tab.click("Edit this room")
+    tab.click("Delete")
+  }
+
+  expect tab.texts(css(".agenda h3"))[0] == "The numbers in B’s north wall are ignored"
+  expect tab.has_text(css(".agenda"), if is_divided { "S2 is divided" } else { "S2’s east wall" })
 }
