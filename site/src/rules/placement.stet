@@ -61,7 +61,8 @@ pub fn is_out_of_place(survey: Survey, turn: Turn?, a: Pair, b: Pair) -> Bool {
 // A doorway that's out of place, by the pairs at its two ends.
 pub data Misplaced { near: Pair, far: Pair }
 
-// Returns this pair's doorways to existing pairs that are out of place, or would be if it were made.
+// Returns this pair's doorways to existing pairs that are out of place, or would be if it were
+// made.
 pub fn misplaced_at(survey: Survey, matching: Matching, near: Pair) -> List<Misplaced> {
   claim every it: Misplaced {
     result.has(it)
@@ -94,11 +95,16 @@ pub fn misplaced(survey: Survey, matching: Matching) -> List<Misplaced> {
 // `noted` is a wall of the pair's room, and `scanned` is the same wall of its chamber.
 pub data PairedWall { pair: Pair, noted: Wall, scanned: Wall }
 
-// Returns the paired rooms' walls that have numbers in both accounts, but whose numbers don't count.
+// Returns the paired rooms' walls that have numbers in both accounts, but whose numbers don't
+// count.
 pub fn ignored_numbers(survey: Survey, matching: Matching) -> List<PairedWall> {
   turn = matching.turn else return []
   matching.pairing.pairs()
-    .flat_map(pair => Wall.all.map(noted => PairedWall { pair, noted, scanned: noted.turned(turn) }))
+    .flat_map(pair => Wall.all.map(noted => PairedWall {
+      pair,
+      noted,
+      scanned: noted.turned(turn),
+    }))
     .filter(it => {
       survey.notes.numbers_in(it.pair.room, it.noted).any(number => number is not none)
         and survey.scan.numbers_in(it.pair.chamber, it.scanned).any(number => number is not none)
