@@ -1,6 +1,7 @@
 // Neither account has coordinates, so a plan is sketched by hanging each space off one that leads
 // to it.
 import ../rules/account { Account, Direction, Id, to_float }
+import ../rules/place { Turn }
 import ./geometry { Outline, bounds }
 
 pub const sheet_width = 440.0
@@ -11,8 +12,15 @@ const sheet_margin = 22.0
 // neighbors are drawn.
 pub data Layout { outlines: Map<Id, Outline>, scale: F64, wall: F64 }
 
-pub fn lay_out(account: Account) -> Layout {
-  var sketch = Sketch { account, parents: parents(account), typical_side: typical_side(account) }
+// The account's north is up, unless it's turned.
+pub fn lay_out(account: Account, turned_by: Turn = 0) -> Layout {
+  var sketch = Sketch {
+    account,
+    turned_by,
+    parents: parents(account),
+    typical_side: typical_side(account),
+  }
+
   for id, parent in copy sketch.parents {
     if parent is none { sketch.place_entrance(id) }
     sketch.place_children(id)
@@ -63,6 +71,7 @@ fn extent(outline: Outline, heading: Direction) -> F64 {
 // A plan that's being drawn, in the account's own unit.
 type Sketch {
   account: read Account,
+  turned_by: Turn,
   parents: Map<Id, Id?>,
   typical_side: F64,
   outlines: Map<Id, Outline> = Map(),
@@ -70,7 +79,17 @@ type Sketch {
 }
 
 fn Sketch.wall(self) -> F64 { @typical_side / 4.0 }
-fn Sketch.chosen_heading(self, id: Id) -> Direction? { (try @account.spaces.get(id)).direction }
+fn Sketch.parent(self, id: Id) -> Id? { try @parents.get(id) }
+
+// Returns the way that the wall of this doorway faces on the sheet.
+fn Sketch.heading_to(self, id: Id, next: Id) -> Direction? {
+  turn(:up, Int((try @account.place(id, next)).wall.turned(@turned_by)))
+}
+
+fn Sketch.chosen_heading(self, id: Id) -> Direction? {
+  if @parent(id) is some(parent) and @heading_to(parent, id) is some(heading) { return heading }
+  (try @account.spaces.get(id)).direction
+}
 
 // A space's length runs the way that it's entered.
 fn Sketch.shape(self, id: Id, heading: Direction) -> Outline {
@@ -104,24 +123,40 @@ fn Sketch.place_children(edit self, parent: Id) {
     walls.get_or_insert(@chosen_heading(child) else usual, []).push(child)
   }
 
-  for heading, row in walls { @place_row(parent, heading, row) }
+  for heading, edit row in walls {
+    if @parent(parent) is some(outside) and @heading_to(parent, outside) == heading {
+      row.push(outside)
+    }
+
+    // Seen from inside, a wall's numbers run clockwise. A row runs rightward or down the sheet.
+    way = if heading is :up | :right { 1 } else { -1 }
+    row.sort_by(id => way * (@account.place(parent, id)?.number else Int.max_value()))
+    @place_row(parent, heading, row)
+  }
 }
 
-// Centers a row of spaces along one of the parent's walls.
+// Centers a row of spaces along one of the parent's walls. If the space that leads to the parent is
+// one of them, it stays where it is, and the rest line up beside it.
 fn Sketch.place_row(edit self, parent: Id, heading: Direction, row: [Id]) {
   base = copy (@outlines.get(parent) else panic("a parent is placed first"))
   along = if is_upright(heading) { Direction.right } else { Direction.down }
-  var offset = @wall() / 2.0
-  for id in row {
-    offset -= (extent(@shape(id, heading), along) + @wall()) / 2.0
+  breadths = row.map(id => extent(@outlines.get(id) else @shape(id, heading), along) + @wall())
+  var offset = (@wall() - breadths.sum()) / 2.0
+  if row.find_where(id => @outlines.has(id)) is some(at) {
+    placed = @outlines[row[at]]
+    middle = if is_upright(heading) { placed.x - base.x } else { placed.y - base.y }
+    offset = middle - extent(placed, along) / 2.0 - breadths[..at].sum()
   }
 
-  for id in row {
-    shape = Outline { ..@shape(id, heading), x: base.x, y: base.y }
-    outside =
-      moved(shape, heading, (extent(base, heading) + extent(shape, heading)) / 2.0 + @wall())
-    @place(id, moved(outside, along, offset + extent(shape, along) / 2.0), heading)
-    offset += extent(shape, along) + @wall()
+  for at, id in row {
+    if not @outlines.has(id) {
+      shape = Outline { ..@shape(id, heading), x: base.x, y: base.y }
+      outside =
+        moved(shape, heading, (extent(base, heading) + extent(shape, heading)) / 2.0 + @wall())
+      @place(id, moved(outside, along, offset + extent(shape, along) / 2.0), heading)
+    }
+
+    offset += breadths[at]
   }
 }
 

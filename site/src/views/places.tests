@@ -1,7 +1,7 @@
 // The turn and the doorways' places, everywhere that the page gives them.
 import test_tabs { css }
 import ../rules/tombs { hall_tomb, pair, tomb }
-import ./reading { downloaded, open_tomb, rows }
+import ./reading { downloaded, drawn, open_tomb, rows }
 
 with test_tabs
 
@@ -94,4 +94,16 @@ test "the list to settle names a wall whose numbers are ignored, and says why" {
 
   expect tab.texts(css(".agenda h3"))[0] == "The numbers in B’s north wall are ignored"
   expect tab.has_text(css(".agenda"), if is_divided { "S2 is divided" } else { "S2’s east wall" })
+}
+
+test "both plans are drawn with the scan's north up, and each points to its own north" {
+  tab = open_tomb(hall_tomb("C@n D@s", "S3@e S4@w", way_in: "@e"))
+  for (plan, west, east) in [("Old notes room", "D", "C"), ("Scan chamber", "S4", "S3")] {
+    (left, right) = ("[aria-label='{plan} {west}'] rect", "[aria-label='{plan} {east}'] rect")
+    expect drawn(tab, left, "x") < drawn(tab, right, "x")
+    expect drawn(tab, left, "y") == drawn(tab, right, "y")
+  }
+
+  expect tab.attribute(css(".notes .north path"), "transform") == "rotate(90)"
+  expect tab.attribute(css(".scan .north path"), "transform") == "rotate(0)"
 }

@@ -66,6 +66,8 @@ text { fill: var(--ink) }
 
 .scale-bar path { fill: none; stroke: var(--ink) }
 .scale-bar text { font-size: 12px }
+.north { fill: var(--ink); font-size: 13px; text-anchor: middle; pointer-events: none }
+.north text { dominant-baseline: central }
 
 .legend { flex: 1 1 18rem; display: flex; flex-wrap: wrap; gap: 0.2rem 1rem; margin: 0; padding: 0; font-size: 0.78rem; color: var(--muted-foreground) }
 .legend li { display: flex; align-items: center; gap: 0.35rem; margin: 0 }

@@ -7,6 +7,7 @@ import ../drawing/layout { Layout, lay_out, sheet_height, sheet_width }
 import ../rules/doorways { Checked }
 import ../rules/matching { Status }
 import ../rules/pairing { Side }
+import ../rules/place { Turn }
 import ./replay { Replay, is_waiting }
 import ./space_form
 
@@ -30,7 +31,9 @@ view Legend() {
 }
 
 view Plan(side: Side) {
-  live sketch = lay_out(desk.current.account(side))
+  // The notes are turned so that the scan's north is up on both plans.
+  live turn: Turn = if side == :notes { desk.matches.turn else 0 } else { 0 }
+  live sketch = lay_out(desk.current.account(side), turned_by: @turn)
 
   <figure class="plan {side.name}">
     <figcaption>
@@ -63,6 +66,7 @@ view Plan(side: Side) {
         } else {
           <ScaleBar side={side} sketch={@sketch}/>
         }
+        if desk.current.account(side).has_places() { <NorthArrow turn={@turn}/> }
       </svg>
     </Zoomable>
   </figure>
@@ -172,5 +176,13 @@ view ScaleBar(side: Side, sketch: Layout) {
         "{number} units"
       }
     </text>
+  </g>
+}
+
+// Points to the account's own north.
+view NorthArrow(turn: Turn) {
+  <g class="north" transform="translate({sheet_width - 28.0} 28)">
+    <path d="M-6 -9 L0 -19 L6 -9 z" transform="rotate({90 * turn})"/>
+    <text>"N"</text>
   </g>
 }
