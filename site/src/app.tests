@@ -5,9 +5,25 @@ with test_tabs
 test "the page opens on the example, with its figures" {
   tab = open_tab("/")
   expect tab.texts(css("#unit-figure dd")) == ["0.580 m", "Close to the dira baladi"]
+  expect tab.texts(css("#turn-figure dd")) == ["Scan’s south", "By 7 of 7 votes"]
+  expect tab.count(css(".doorway[data-tone=out_of_place]")) == 0
   expect tab.texts(css("#room-figure dd")) == ["8 of 14", "2 ambiguous, 4 with no match"]
   expect tab.texts(css("#find-figure dd")) == ["5 of 12", "3 ambiguous, 4 unplaced"]
   expect tab.texts(css("#door-figure dd")) == ["1", "3 more in one account only"]
+}
+
+test "giving the example's twins their walls settles them, and places their finds" {
+  tab = open_tab("/")
+  tab.click("Old notes room C")
+  tab.click("Edit this room")
+  tab.type("Wall of the doorway to D", "east wall")
+  tab.type("Wall of the doorway to E", "west wall")
+  tab.click("Save")
+  expect tab.texts(css(".figure")) == ["0.580 m", "Scan’s south", "10 of 14", "8 of 12", "1"]
+  for (room, matched) in [("D", "D is S4"), ("E", "E is S5")] {
+    tab.click("Old notes room {room}")
+    expect tab.texts(css(".pair h3")) == [matched]
+  }
 }
 
 test "on a phone nothing is cut off, and a room's panel comes up in sight" {

@@ -100,7 +100,13 @@ pub spec fn Account.joins(self, a: Id, b: Id) -> Bool {
 // What the claims mean by the numbers in a wall.
 pub spec fn Account.wall_numbers(self, id: Id, wall: Wall) -> [Number?] {
   @places.keys().flat_map(door => {
-    if (door.from == id or door.to == id) and @place(id, door.other_end(id)) is some(place) and place.wall == wall { [place.number] } else { [] }
+    if (door.from == id or door.to == id)
+        and @place(id, door.other_end(id)) is some(place)
+        and place.wall == wall {
+      [place.number]
+    } else {
+      []
+    }
   })
 }
 

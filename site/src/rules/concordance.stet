@@ -234,12 +234,12 @@ fn door_row(survey: Survey, matching: Matching, side: Side, checked: Checked) ->
 }
 
 pub table verdict_text(verdict: Verdict, side: Side) -> Str {
-  :contradicts | :notes => "Contradiction: not in the scan"
-  :contradicts | :scan  => "Contradiction: not in the notes"
-  :out_of_place | _ => "Out of place"
-  :missing     | :notes => "Not found in the scan"
-  :missing     | :scan  => "Not found in the notes"
-  :undecided   | _      => "Undecided"
-  :partition   | _      => "Inside a divided chamber"
-  :agreed      | _      => "In both"
+  :contradicts  | :notes => "Contradiction: not in the scan"
+  :contradicts  | :scan  => "Contradiction: not in the notes"
+  :out_of_place | _      => "Out of place"
+  :missing      | :notes => "Not found in the scan"
+  :missing      | :scan  => "Not found in the notes"
+  :undecided    | _      => "Undecided"
+  :partition    | _      => "Inside a divided chamber"
+  :agreed       | _      => "In both"
 }

@@ -1,4 +1,5 @@
-// The invented tomb that the page starts with. Its excavator measured with a rod of 0.58 m.
+// The invented tomb that the page starts with. Its excavator measured with a rod of 0.58 m, and
+// took the scan's south for north.
 import ./account { Account, Direction, Floor, Id, Measure, Space }
 import ./pairing { Pair }
 import ./place { read_place }
@@ -33,7 +34,11 @@ fn notes() -> Account {
     space("P", 3, 2.5, :down, "Niche, “sealed up again by us”"),
   ]
 
-  account_of(rooms, "A-B B-C C-D C-E C-F F-G G-H H-J J-K G-L G-M M-N M-P K-M")
+  // The notes don't say which side D and E are on.
+  account_of(
+    rooms,
+    "A-B@n B-C@n C-D C-E C-F@n F-G@n G-H@e H-J@n J-K@n G-L@w G-M@n M-N@w M-P@n K-M@w",
+  )
 }
 
 fn scan() -> Account {
@@ -55,7 +60,8 @@ fn scan() -> Account {
 
   account_of(
     chambers,
-    "S1-S2 S2-S3 S2-S13 S3-S4 S3-S5 S3-S6 S6-S7 S7-S8 S7-S9 S7-S10 S9-S12 S10-S11 S8-S11",
+    "S1-S2@s S2-S3@s S2-S13@e S3-S4@w S3-S5@e S3-S6@s S6-S7@s "
+      + "S7-S8@e S7-S9@w S7-S10@s S9-S12@s S10-S11@e S8-S11@s",
   )
 }
 

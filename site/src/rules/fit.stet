@@ -57,7 +57,9 @@ pub spec fn Facts.contradicts(self, side: Side, pair: Pair, next: Id) -> Bool {
 }
 
 pub spec fn are_one_to(n: Int, numbers: [Number?]) -> Bool {
-  numbers.size == n and every k in 1..=n { any it in numbers { it is some(number) and number == k } }
+  numbers.size == n and every k in 1..=n {
+    any it in numbers { it is some(number) and number == k }
+  }
 }
 
 // Whether the numbers in this wall of the room count against those in that wall of the chamber.

@@ -140,6 +140,11 @@ fn door_lines(survey: Survey, matching: Matching) -> List<List<Text>> {
   claim every line in result { line.size == 5 }
 
   heading: List<Text> = ["Doorway", "Recorded in", "In the other account", "Verdict", "Place"]
-  [heading] + door_rows(survey, matching)
-    .map(row => [row.doorway, row.side.title, row.elsewhere, verdict_text(row.verdict, row.side), row.place])
+  [heading] + door_rows(survey, matching).map(row => [
+    row.doorway,
+    row.side.title,
+    row.elsewhere,
+    verdict_text(row.verdict, row.side),
+    row.place,
+  ])
 }

@@ -33,7 +33,12 @@ pub spec fn Reading.is_out_of_place(self, door: Door) -> Bool {
   any near: Id, far: Id {
     @has_partner(door.from, near)
       and @has_partner(door.to, far)
-      and is_misplaced(@survey, @matching.turn, @side.pair(door.from, near), @side.pair(door.to, far))
+      and is_misplaced(
+        @survey,
+        @matching.turn,
+        @side.pair(door.from, near),
+        @side.pair(door.to, far),
+      )
   }
 }
 

@@ -24,7 +24,8 @@ pub fn unit_text(metres: F64) -> Text { "{metres.to_fixed(if metres < 0.1 { 4 } 
 
 pub fn percent(thousandths: Int) -> Text { "{thousandths / 10}.{thousandths % 10}%" }
 
-// Gives a doorway's place from both ends, as in "east 2 in B, west in D". It's empty if it has none.
+// Gives a doorway's place from both ends, as in "east 2 in B, west in D". It's empty if it has
+// none.
 pub fn place_text(source: Account, a: Id, b: Id) -> Text {
   ends = [(a, b), (b, a)].filter_map(((id, next)) => {
     place = try source.place(id, next)

@@ -27,7 +27,7 @@ test "with no pin there's no unit, and a first pair is offered" {
   expect tab.texts(css(".figure")) == ["Unknown", "Unknown", "0 of 14", "0 of 12", "0"]
   expect tab.is_visible("If G is S7, 8 rooms are paired.")
   tab.click("Pin G to S7")
-  expect tab.texts(css(".figure")) == ["0.580 m", "Unknown", "8 of 14", "5 of 12", "1"]
+  expect tab.texts(css(".figure")) == ["0.580 m", "Scan’s south", "8 of 14", "5 of 12", "1"]
 }
 
 test "a pin that doesn't fit is kept, but comes first on the list" {

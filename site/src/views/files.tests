@@ -17,7 +17,8 @@ test "the downloads keep the doubts and the contradictions" {
   finds = downloaded(tab, "Finds as CSV")
   expect finds.lines()[3] == "3,Wooden headrest,D,perhaps S4 or S5,Ambiguous"
   doorways = downloaded(tab, "Doorways as CSV")
-  expect doorways.lines()[1] == "S8 – S11,Scan,L – N,Contradiction: not in the notes,"
+  expect doorways.lines()[1]
+    == "S8 – S11,Scan,L – N,Contradiction: not in the notes,\"south in S8, north in S11\""
   expect [rooms, finds, doorways].map(it => it.lines().size) == [18, 13, 28]
 }
 

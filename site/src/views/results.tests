@@ -75,14 +75,14 @@ test "contradictions head the list of doorways, before the passages that one acc
   table = rows(tab)
   expect table.size == 27
   expect table[..5] == [
-    "K – M|Old notes|S12 – S10|Contradiction: not in the scan|",
-    "S8 – S11|Scan|L – N|Contradiction: not in the notes|",
-    "M – P|Old notes|S10 – no match|Not found in the scan|",
-    "S2 – S13|Scan|B – no match|Not found in the notes|",
+    "K – M|Old notes|S12 – S10|Contradiction: not in the scan|west in K, east in M",
+    "S8 – S11|Scan|L – N|Contradiction: not in the notes|south in S8, north in S11",
+    "M – P|Old notes|S10 – no match|Not found in the scan|north in M, south in P",
+    "S2 – S13|Scan|B – no match|Not found in the notes|east in S2, west in S13",
     "C – D|Old notes|S3 – perhaps S4 or S5|Undecided|",
   ]
-  expect table.has("H – J|Old notes|S9 – S9|Inside a divided chamber|")
-  expect table.has("S7 – S9|Scan|G – H and J|In both|")
+  expect table.has("H – J|Old notes|S9 – S9|Inside a divided chamber|north in H, south in J")
+  expect table.has("S7 – S9|Scan|G – H and J|In both|west in S7, east in S9")
 }
 
 fn search(tab: BrowserTab, words: Str) -> List<Text> {
@@ -94,7 +94,8 @@ fn search(tab: BrowserTab, words: Str) -> List<Text> {
 test "a search of the doorways for “contradiction” finds the contradiction" {
   tab = open_tall_tab()
   tab.click("Doorways")
-  expect search(tab, "contradiction") == ["S8 – S11|Scan|L – N|Contradiction: not in the notes|"]
+  expect search(tab, "contradiction")
+    == ["S8 – S11|Scan|L – N|Contradiction: not in the notes|south in S8, north in S11"]
 }
 
 test "every row of every table is found by the words that it shows" {
