@@ -11,7 +11,7 @@
   --ambiguous: light-dark(#8f5c00, #f2bb4b);
   --unmatched: light-dark(#6b6258, #a9b0b6);
   --contradicts: light-dark(#bd2d18, #ff7d66);
-  --out-of-place: light-dark(#c0146e, #ff80c0);
+  --out-of-place: light-dark(#c0146e, #ff4f9a);
   --missing: light-dark(#8a3fa8, #d9a0f5);
 }
 

@@ -112,9 +112,14 @@ pub fn ignored_numbers(survey: Survey, matching: Matching) -> List<PairedWall> {
     })
 }
 
-// Says where each account has the doorway.
-pub fn Misplaced.both_places(self, survey: Survey) -> Text {
+// Says where each account has the doorway. After a turn, walls of one name are different walls.
+pub fn Misplaced.both_places(self, survey: Survey, turn: Turn?) -> Text {
   noted = place_text(survey.notes, @near.room, @far.room)
   scanned = place_text(survey.scan, @near.chamber, @far.chamber)
-  "The notes have it {noted}. The scan has it {scanned}."
+  var text = "The notes have it {noted}. The scan has it {scanned}."
+  if turn is some(by) and by != 0 and survey.notes.place(@near.room, @far.room) is some(place) {
+    text.add(" Old {place.wall.name} is the scan’s {place.wall.turned(by).name}.")
+  }
+
+  text
 }

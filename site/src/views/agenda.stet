@@ -159,7 +159,7 @@ view OutOfPlace() {
     ends = [doorway.near.room, doorway.far.room]
     <li class="slip" data-tone="out_of_place">
       <h3>"The doorway between {names(desk.current.notes, ends, "and")} is out of place"</h3>
-      <p>{doorway.both_places(desk.current)}</p>
+      <p>{doorway.both_places(desk.current, desk.matches.turn)}</p>
       <div class="row"><SpaceButtons side={:notes} ids={ends}/></div>
     </li>
   }

@@ -23,7 +23,7 @@ pub view PairSlip(pair: Pair) {
     for doorway in misplaced_at(desk.current, desk.matches, pair) key doorway.far.room {
       <p class="danger">
         "The doorway to {desk.current.notes.name(doorway.far.room)} is out of place, which counts against this pair. "
-        {doorway.both_places(desk.current)}
+        {doorway.both_places(desk.current, desk.matches.turn)}
       </p>
     }
     <div class="row">

@@ -61,6 +61,13 @@ test "a doorway that's out of place is in the table, download, list and plans, p
   expect tab.texts(css(".legend [data-tone=out_of_place]")) == ["Doorway out of place"]
 }
 
+test "the list to settle explains the turn, where a wall has one name in both accounts" {
+  tab = open_tomb(hall_tomb("C@e F=9x2@e", "S3@e S6=9x2@s", way_in: "@e"))
+  expect tab.texts(css(".agenda li p")) == [
+    "The notes have it east in B, west in C. The scan has it east in S2, west in S3. Old east is the scan’s south.",
+  ]
+}
+
 test "a pair's evidence says when a place counts against it" {
   tab = open_tomb(hall_tomb("C@e D", "S3@e S4@w"))
   tab.click("Old notes room C")
