@@ -77,7 +77,10 @@ pub spec fn differs_at(survey: Survey, turn: Turn, near: Pair, far: Pair) -> Boo
   noted = survey.notes.place(near.room, far.room) else return false
   scanned = survey.scan.place(near.chamber, far.chamber) else return false
   if (Int(noted.wall) + turn) % 4 != Int(scanned.wall) { return true }
-  are_comparable(survey, near, noted.wall, scanned.wall) and noted.number != scanned.number
+  are_comparable(survey, near, noted.wall, scanned.wall)
+    and noted.number is not none
+    and scanned.number is not none
+    and noted.number != scanned.number
 }
 
 // Whether both accounts have a doorway between these pairs, and it's out of place.

@@ -97,7 +97,8 @@ pub fn reconcile(survey: Survey) -> Matching {
   // back through its own room or chamber. No option is reached only that way.
   claim facts.are_options(result.options)
 
-  (settled, votes) = turn_and_settle(survey)
+  votes = first_votes(survey)
+  settled = settle(survey, majority(votes))
   matching = Matching { ..settled.matching(survey), votes }
 
   // The matches were judged against every unmeasured space that this answer leaves with no match.
@@ -123,16 +124,14 @@ pub fn reconcile(survey: Survey) -> Matching {
 
 // Returns just how many rooms `reconcile` pairs, which is quicker.
 pub fn count_paired(survey: Survey) -> Int {
-  turn_and_settle(survey).0.spread.pairing.partners.size
+  settle(survey, majority(first_votes(survey))).spread.pairing.partners.size
 }
 
-// Matches without places, and lets those pairs' doorways vote. If that gives a turn, it matches
-// afresh with them.
-fn turn_and_settle(survey: Survey) -> (Attempt, List<Turn>) {
-  without_places = settle(survey, none)
-  votes = votes_for_turn(survey, without_places.spread.pairing)
-  turn = majority(votes) else return (without_places, votes)
-  (settle(survey, turn), votes)
+// Matches without places, and lets those pairs' doorways vote on the turn.
+fn first_votes(survey: Survey) -> List<Turn> {
+  // A survey with no walls to compare isn't matched twice.
+  if not survey.notes.has_places() or not survey.scan.has_places() { return [] }
+  votes_for_turn(survey, settle(survey, none).spread.pairing)
 }
 
 // `disputed` has the matches that an overlooked rival has held back, and those rivals.
@@ -151,6 +150,18 @@ spec fn Attempt.beside(self, survey: Survey, pair: Pair) -> Facts {
   Facts { survey, pairing: @spread.pairing.without(pair.room), unit: @unit, turn: @turn }
 }
 
+// Whether the attempt keeps to the researchers' decisions, and each of its own matches beats the
+// other candidates.
+spec fn Attempt.is_clear(self, survey: Survey) -> Bool {
+  respects_pins(@spread.pairing, survey.pins)
+    and (every pair in survey.ruled_out { not @spread.pairing.has(pair) })
+    and every room, chamber in @spread.pairing.partners {
+      pair = Pair { room, chamber }
+      @spread.rounds.has(room) != survey.pins.partners.has(room)
+        and (survey.pins.partners.has(room) or @beside(survey, pair).is_clear_choice(pair))
+    }
+}
+
 // Whether none of the attempt's own matches has an overlooked rival.
 spec fn Attempt.is_undisputed(self, survey: Survey, stranded: Stranded) -> Bool {
   every room, chamber in @spread.pairing.partners {
@@ -162,7 +173,8 @@ spec fn Attempt.is_undisputed(self, survey: Survey, stranded: Stranded) -> Bool 
 // A rival may come to light only after a pair was made, as when it's reached by another way round.
 // So each pair is looked at again at the end, and the spread is repeated without those that fail.
 fn settle(survey: Survey, turn: Turn?) -> Attempt {
-  claim result.is_undisputed(survey, result.stranded(survey)) and result.turn == turn
+  claim result.turn == turn and result.is_clear(survey)
+  claim result.is_undisputed(survey, result.stranded(survey))
 
   unit = trial_unit(survey, turn)
   var withheld = List<Pair>(), disputed = Set<Pair>()
@@ -179,7 +191,16 @@ fn settle(survey: Survey, turn: Turn?) -> Attempt {
     stranded = attempt.stranded(survey)
     disputes = made.filter_map(pair => attempt.dispute(survey, pair, stranded))
     if disputes.is_empty() {
+      prove every room, chamber in spread.pairing.partners {
+        survey.pins.partners.has(room) or made.has(Pair { room, chamber })
+      }
+
       prove every pair in made { attempt.dispute(survey, pair, stranded) is none }
+      prove every pair in made { outdoes_all(attempt.beside(survey, pair), pair, stranded) }
+      prove attempt.is_undisputed(survey, stranded)
+      prove every pair in made { attempt.holds_up(survey, pair) }
+      prove every pair in made { attempt.beside(survey, pair).is_clear_choice(pair) }
+      prove attempt.is_clear(survey)
       return attempt
     }
 
@@ -193,6 +214,8 @@ fn settle(survey: Survey, turn: Turn?) -> Attempt {
 // Whether this pair would be chosen again, both with and without the matches that lie just past it.
 // Those may have been made only because it was, and would then outvote a rival that's as good.
 fn Attempt.holds_up(self, survey: Survey, pair: Pair) -> Bool {
+  claim if result { @beside(survey, pair).is_clear_choice(pair) }
+
   is_unrivalled(survey, @spread.pairing.without(pair.room), @unit, @turn, pair)
     and is_unrivalled(survey, @spread.short_of(survey, pair), @unit, @turn, pair)
 }

@@ -37,7 +37,8 @@ fn disagree_in(survey: Survey, turn: Turn, near: Pair, far: Pair) -> Bool {
   noted = survey.notes.place(near.room, far.room) else return false
   scanned = survey.scan.place(near.chamber, far.chamber) else return false
   if noted.wall.turned(turn) != scanned.wall { return true }
-  noted.number != scanned.number and numbers_count(survey, turn, near, noted.wall)
+  (some(one), some(other)) = (noted.number, scanned.number) else return false
+  one != other and numbers_count(survey, turn, near, noted.wall)
 }
 
 // Whether both accounts have a doorway between these pairs, and it's out of place.
