@@ -86,6 +86,12 @@ fn Sketch.heading_to(self, id: Id, next: Id) -> Direction? {
   turn(:up, Int((try @account.place(id, next)).wall.turned(@turned_by)))
 }
 
+// Returns the spaces that are known to open off the wall that faces this way.
+fn Sketch.through(self, id: Id, heading: Direction) -> List<Id> {
+  if not @account.has_places() { return [] }
+  @account.neighbors(id).filter(next => @heading_to(id, next) == heading)
+}
+
 fn Sketch.chosen_heading(self, id: Id) -> Direction? {
   if @parent(id) is some(parent) and @heading_to(parent, id) is some(heading) { return heading }
   (try @account.spaces.get(id)).direction
@@ -120,7 +126,12 @@ fn Sketch.place_children(edit self, parent: Id) {
   for child in children {
     if child != busiest { quarters = 4 - quarters }
     usual = if child == busiest { ahead } else { turn(ahead, quarters) }
-    walls.get_or_insert(@chosen_heading(child) else usual, []).push(child)
+
+    // A corridor with cells down its sides isn't entered from the side, if that can be helped.
+    clear = [usual, ahead, turn(ahead, quarters)].first_where(
+      heading => @through(child, turn(heading, 2)).is_empty()
+    )
+    walls.get_or_insert(@chosen_heading(child) else clear else usual, []).push(child)
   }
 
   for heading, edit row in walls {
@@ -140,12 +151,12 @@ fn Sketch.place_children(edit self, parent: Id) {
 fn Sketch.place_row(edit self, parent: Id, heading: Direction, row: [Id]) {
   base = copy (@outlines.get(parent) else panic("a parent is placed first"))
   along = if is_upright(heading) { Direction.right } else { Direction.down }
-  breadths = row.map(id => extent(@outlines.get(id) else @shape(id, heading), along) + @wall())
-  var offset = (@wall() - breadths.sum()) / 2.0
+  breadths = row.map(id => @breadth(id, heading, along) + @wall())
+  var offset = -breadths.sum() / 2.0
   if row.find_where(id => @outlines.has(id)) is some(at) {
     placed = @outlines[row[at]]
     middle = if is_upright(heading) { placed.x - base.x } else { placed.y - base.y }
-    offset = middle - extent(placed, along) / 2.0 - breadths[..at].sum()
+    offset = middle - breadths[at] / 2.0 - breadths[..at].sum()
   }
 
   for at, id in row {
@@ -153,11 +164,25 @@ fn Sketch.place_row(edit self, parent: Id, heading: Direction, row: [Id]) {
       shape = Outline { ..@shape(id, heading), x: base.x, y: base.y }
       outside =
         moved(shape, heading, (extent(base, heading) + extent(shape, heading)) / 2.0 + @wall())
-      @place(id, moved(outside, along, offset + extent(shape, along) / 2.0), heading)
+      @place(id, moved(outside, along, offset + breadths[at] / 2.0), heading)
     }
 
     offset += breadths[at]
   }
+}
+
+// Returns how much of a row a space takes, with room for any cells that are in its side walls.
+fn Sketch.breadth(self, id: Id, heading: Direction, along: Direction) -> F64 {
+  if @outlines.get(id) is some(placed) { return extent(placed, along) }
+
+  var flank = 0.0
+  for cell in @through(id, along) + @through(id, turn(along, 2)) {
+    if @parent(cell) == id {
+      flank = max(flank, @wall() + extent(@shape(cell, along), along))
+    }
+  }
+
+  extent(@shape(id, heading), along) + 2.0 * flank
 }
 
 // Pushes the space farther out until it's clear of the others.

@@ -62,6 +62,17 @@ test "rooms in the same wall as the way in take their places beside it" {
   expect (hall.top() - first.bottom()).is_near(lay_out(plan).wall, 0.001)
 }
 
+test "corridors with no wall given are drawn so that each has its cells along its own sides" {
+  plan = tombs.account(tombs.corridors_of_cells(6, 4))
+  layout = lay_out(plan)
+  for door in plan.doors.filter(it => plan.place(it.from, it.to)?.number is not none) {
+    (corridor, cell) = (layout.outlines[door.from], layout.outlines[door.to])
+    is_east = plan.place(door.from, door.to)?.wall == :east
+    gap = if is_east { cell.left() - corridor.right() } else { corridor.left() - cell.right() }
+    expect gap.is_near(layout.wall, 0.001) and corridor.top() < cell.y < corridor.bottom()
+  }
+}
+
 test "a doorway's wall outranks the way that its room was to run" {
   var plan = tombs.account("H=9x9 A H-A@e")
   plan.put(1, account.Space { name: "A", direction: :left })
