@@ -136,6 +136,27 @@ test "with every place given, every room has its true chamber" (cells: List<Cell
   for room, _ in survey.notes.spaces { expect matching.pairing.partners.get(room) == room }
 }
 
+// Only a chamber can be divided, so a tomb with a division has no mirror image.
+test "places count alike in both accounts" (cells: List<Cell>, slips: List<Slip>, turn: Turn) {
+  undivided = slips.filter(it => it.change is not :divide(_))
+  var survey = with_notes_turned(with_slips(placed_tomb(cells), undivided), turn)
+
+  // Pins that disagree about the unit aren't mirrored even with no places, as README.md says.
+  for pin in survey.pins.pairs() {
+    if survey.notes.floor(pin.room) != survey.scan.floor(pin.chamber) { survey.unpin(pin.room) }
+  }
+
+  var swapped = Survey(notes: survey.scan, scan: survey.notes)
+  for pin in mirrored(survey.pins.pairs()) { swapped.pin(pin) }
+  (matching, mirror) = (reconcile(survey), reconcile(swapped))
+  expect Set.of(matching.pairing.pairs()) == mirrored(mirror.pairing.pairs())
+  expect Set.of(matching.options) == mirrored(mirror.options)
+}
+
+fn mirrored(pairs: [Pair]) -> Set<Pair> {
+  Set.of(pairs.map(it => Pair { room: it.chamber, chamber: it.room }))
+}
+
 const clockwise = "north east south west north east south"
 
 fn model_turned(wall: Wall, turn: Turn) -> Wall {

@@ -1,6 +1,8 @@
 // The turn and the doorways' places, everywhere that the page gives them.
 import test_tabs { css }
-import ../rules/tombs { hall_tomb, pair, tomb }
+import ../rules/example { id_of }
+import ../rules/survey { Find }
+import ../rules/tombs { corridors_of_cells, hall_tomb, pair, tomb }
 import ./reading { downloaded, drawn, open_tomb, rows }
 
 with test_tabs
@@ -113,4 +115,28 @@ test "both plans are drawn with the scan's north up, and each points to its own 
 
   expect tab.attribute(css(".notes .north path"), "transform") == "rotate(90)"
   expect tab.attribute(css(".scan .north path"), "transform") == "rotate(0)"
+}
+
+test "twins' finds are placed once both have walls, and stay ambiguous while one has none" {
+  (rooms, finds) = each(
+    ("C@e D@w", "C,Jar,C,S3,Matched\nD,Jar,D,S4,Matched"),
+    ("C@e D", "C,Jar,C,perhaps S3 or S4,Ambiguous\nD,Jar,D,perhaps S3 or S4,Ambiguous"),
+  )
+  var survey = hall_tomb(rooms, "S3@e S4@w")
+  for room in ["C", "D"] {
+    survey.put_find(none, Find {
+      number: room,
+      description: "Jar",
+      room: id_of(survey.notes, room),
+    })
+  }
+
+  expect downloaded(open_tomb(survey), "Finds as CSV").lines()[1..].join("\n") == finds
+}
+
+test "a tomb of 120 numbered cells opens with every room paired, and nothing to settle" {
+  set_time_limit(120s)
+  tab = open_tomb(tomb(corridors_of_cells(6, 10), corridors_of_cells(6, 10, is_reversed: true)))
+  expect tab.texts(css("#room-figure .figure")) == ["128 of 128"]
+  expect tab.count(css(".agenda li")) == 0
 }
