@@ -114,7 +114,7 @@ matched as pinned (matching.stet). The compiler checks that only a declaration d
 **Rooms that fit equally well stay ambiguous, along with their finds.** These are proved
 (matching.stet, evidence.stet, concordance.stet, spreadsheets.stet):
 
-- No candidate is overlooked, and each is scored as "How it matches" says.
+- No candidate is overlooked, and each is scored as "How it matches" says, places included.
 - With all the other pairs in place, each pair that the page makes is more than 3 points better than
   every other candidate for its room or its chamber. The page gets there by checking each pair again
   on every run, and that check is proved to be exactly this rule.
@@ -132,13 +132,13 @@ matched as pinned (matching.stet). The compiler checks that only a declaration d
   names its chamber, and an ambiguous one is marked so and names all of its options. Every chamber with
   no match has a row in the table.
 
-The proofs take the unit, and the percentage by which two floors differ, as given. Those are only
-tested. So is the rule that a pair keeps its lead without the matches just past it, that a match held
-back and its rival are both options, and that good matches get made and poor options dropped at all.
-On generated tombs, the order of entry never changes the answer, swapping the accounts only mirrors
+The proofs take the unit, the votes, and the percentage by which two floors differ, as given. Those are
+only tested. So is the rule that a pair keeps its lead without the matches just past it, that a match
+held back and its rival are both options, and that good matches get made and poor options dropped at
+all. On generated tombs, the order of entry never changes the answer, swapping the accounts only mirrors
 it, two like wings stay ambiguous even if one is behind twins or an unmeasured porch, and faultless
-notes never lose a room's true chamber if every space was measured. On small puzzles, no option that
-a reasonable answer uses is dropped.
+notes never lose a room's true chamber if every space was measured. On small puzzles, no option that a
+reasonable answer uses is dropped.
 
 **A pair that you've ruled out is never made or offered, until you allow it again.** This is proved of
 the pairs, the options, the suggested divisions and first pins, and the list for pinning by hand
@@ -147,10 +147,24 @@ is only tested.
 
 **Every doorway that contradicts a pairing is listed.** It's proved, for both accounts and with divided
 chambers, that every doorway has a row with the verdict that the rules above give it (doorways.stet,
-concordance.stet). So a doorway is "In both" exactly when the other account joins a partner of each
-end. It's also proved that the doorways on the list to settle are exactly the contradictions, and that
-the downloaded file has every doorway and calls just those a contradiction. The other verdicts'
-wording, and the column "In the other account", are only tested.
+concordance.stet). So a doorway is "In both" exactly when the other account joins a partner of each end,
+and it isn't out of place. It's also proved that the list to settle has every contradiction and calls
+nothing else one, and that the downloaded file has every doorway and does the same. The other verdicts'
+wording, and the columns "In the other account" and "Place", are only tested.
+
+**Every doorway that's out of place is listed, even between pins.** It's proved that the verdict in both
+accounts, the downloaded file, the list to settle and a pair's evidence have just the doorways that the
+rule above puts out of place (placement.stet, doorways.stet, spreadsheets.stet). It's also proved that
+there's a turn exactly when one has more than half of the votes (matching.stet). That the votes come from
+the pairs made without places, that every answer is then the same if there's no turn, and which walls'
+numbers are named as ignored, are only tested, against slow models.
+
+**A missing wall or number never counts against a pair.** It's proved that a doorway is out of place only
+if both accounts give it a wall and those differ, or both give it a number at one end and those differ.
+On generated tombs, faultless notes with places left out never lose a room's true chamber.
+
+**Turning all the notes' walls by the same amount changes no match, option or verdict.** This is only
+tested, on generated tombs.
 
 **A doorway isn't called missing just because the matching stopped short of it, where the other account
 also goes on.** This takes the matching as it stands, so it doesn't cover a wrong pair, or a miscopied
@@ -161,9 +175,10 @@ with a slow model.
 
 **No edit leaves a survey that would be refused on reload.** It's proved of every survey that its pins,
 rulings, divisions and finds name only spaces that it has, that no pair is both pinned and ruled out,
-and that its file reads back the same (survey.stet). That a new decision or find names spaces that
-exist is checked on every call, and nothing is saved if it doesn't. That each kind of edit does what
-it should is tested against a model, with pasting among them.
+that every place belongs to a doorway, and that its file reads back the same (survey.stet,
+account.stet). That a new decision or find names spaces that exist is checked on every call, and nothing
+is saved if it doesn't. That each kind of edit does what it should is tested against a model, with
+pasting among them.
 
 **The proofs stop at the views.** That the page gives these rules the open survey, and draws what they
 return, is only tested. So are the top figures, the finds in a room's panel, the sizes in the tables,
@@ -176,10 +191,15 @@ ends, or that it never panics.
   S3 and S4 alike, but it's only "perhaps S2" if the twins C and D fit S3 and S4 exactly.
 - A room can be ambiguous with one option. Its rival isn't always on show, since holding other matches
   back can put that rival out of reach, or give its space another partner.
+- If two pins disagree about the unit, the estimate may fall halfway between them. Swapping the accounts
+  can then change the answer.
 - A wrong wall can swap twins, and nothing need then look out of place.
 - Numbers mislead if each account misses a different cell of one wall, since both then count to the
   same n.
-- The plans are sketches from doorways. Which side a room is drawn on is never evidence.
+- A place counts only at a doorway to an existing pair. So walls that lie behind twins don't tell those
+  twins apart.
+- The plans are sketches from doorways. Which side a room is drawn on is never evidence. A space is
+  drawn off just one of its doorways, so one that closes a loop may not be in its wall.
 - Floors are rectangles, measured to two decimal places. Heights aren't compared.
 - A division is one chamber that was several old rooms. One old room can't be several chambers, so
   enter those as one chamber.
@@ -196,6 +216,8 @@ ends, or that it never panics.
 - With a pin, 300 rooms take about a second, unless there are many thousands of options. It took 2 to 3
   seconds for 300 like cells off one hall, or in a grid. It took about 15 for two rows of 150 with a
   doorway across at every cell, and for a hall of 100 like cells beside a corridor of 200 rooms.
+- With walls in both accounts, the page matches twice. Six corridors of 20 numbered cells took under a
+  second. About 300 rooms took 1 to 4 seconds, and 7 with all 300 cells off one corridor.
 - When another tab changes the survey, this one forgets its undo steps, and closes the form for any
   room or find that's being edited. A form also closes when another survey is opened.
 
