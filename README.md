@@ -16,7 +16,8 @@ server, and keeps one survey in the browser.
 
 1. The page opens on an invented tomb with one pair pinned. **Watch it spread** replays the matching.
 2. **To settle** lists what's doubtful. Choose a room on either plan to see its evidence, and to pin
-   it, rule a pairing out, or declare a chamber divided. Changes can be undone until you reload.
+   it, rule a pairing out, or declare a chamber divided. **Pin the only options** pins the ambiguous
+   rooms that have just one option, in one go. Changes can be undone until you reload.
 3. For your own tomb, **Start over** with an empty survey. Add rooms, chambers and finds in the tabs
    below the plans, or paste them from a spreadsheet. Then pin a pair that you're sure of.
 4. Where you know which wall a doorway is in, give its place in the room's form, or paste it as
@@ -58,6 +59,19 @@ A *room* is in the old notes, and a *chamber* is in the scan. The rules are alik
 - A doorway **contradicts** when both its ends are paired and the other account has no doorway there.
 
 The owner has confirmed the 15% and the 3 points. None of the figures has been tried on a real tomb.
+
+### Pinning the only options
+
+- Where **To settle** lists the ambiguous rooms, **Pin the only options** pins each that has just one
+  option to it. The pairs are counted and named beside it, in the concordance's order. With none, there's
+  no button.
+- Rooms whose only option is the same chamber are left out, and stay ambiguous, since it can have just
+  one of them and nothing says which. If you've declared that chamber divided, they're all pinned to it.
+- A room isn't left out because its chamber is one of several options for another room.
+- One press goes by the options as they stand. The page then matches afresh, and offers the button again
+  if that leaves more for it to do.
+- It asks no question, and leaves your earlier pins, rulings and divisions as they were. Its pins are
+  ordinary ones, and one Undo takes them all back.
 
 ### Places, and the turn
 
