@@ -6,7 +6,7 @@ import ./pairing { Pair, Side }
 import ./survey { Survey }
 import ./tombs { tomb }
 
-table Shape  | floor: Str {
+pub table Shape  | floor: Str {
   square     | "=4x4"
   near       | "=4x4.3"
   long       | "=6x3"
@@ -14,7 +14,7 @@ table Shape  | floor: Str {
 }
 
 // A space that's in one account or both. `is_behind_twins` gives it a doorway from each twin.
-data Cell { shape: Shape, only_in: Side?, entered_from: u8, also_from: u8?, is_behind_twins: Bool }
+pub data Cell { shape: Shape, only_in: Side?, entered_from: u8, also_from: u8?, is_behind_twins: Bool }
 
 fn plan(cells: [Cell], side: Side) -> Text {
   var words = "R0=2x1 R1=6x3 R2=6x3 R0-R1 R0-R2"
@@ -34,7 +34,7 @@ fn plan(cells: [Cell], side: Side) -> Text {
 }
 
 // Both accounts have twins off the entrance.
-fn twinned(cells: [Cell], ruled_out: (u8, u8)?) -> Survey {
+pub fn twinned(cells: [Cell], ruled_out: (u8, u8)?) -> Survey {
   few = cells[..min(cells.size, 8)]
   var survey = tomb(plan(few, :notes), plan(few, :scan))
   if ruled_out is some((room, chamber)) {

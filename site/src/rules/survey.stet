@@ -83,6 +83,34 @@ pub fn Survey.pin(edit self, pair: Pair) {
   @pins.join(pair)
 }
 
+// Whether these can all be pinned without undoing a decision, or one another.
+pub spec fn Survey.has_room_for(self, pairs: [Pair]) -> Bool {
+  every pair in pairs {
+    @has_both(pair)
+      and not @ruled_out.has(pair)
+      and not @pins.is_paired(:notes, pair.room)
+      and not @pins.is_paired(:scan, pair.chamber)
+      and every other in pairs {
+        other == pair
+          or (other.room != pair.room
+            and (other.chamber != pair.chamber or @pins.divided.has(pair.chamber)))
+      }
+  }
+}
+
+pub fn Survey.pin_all(edit self, pairs: [Pair]) {
+  claim if (old self).has_room_for(pairs) {
+    (every pair: Pair { @pins.has(pair) == (pairs.has(pair) or (old @pins).has(pair)) })
+      and @ruled_out == old @ruled_out
+  }
+
+  claim identical(@pins.divided, old @pins.divided)
+  claim identical(@notes, old @notes) and identical(@scan, old @scan)
+  claim identical(@finds, old @finds) and @title == old @title
+
+  for pair in pairs { @pin(pair) }
+}
+
 pub fn Survey.unpin(edit self, room: Id) { @pins.release_room(room) }
 
 pub fn Survey.rule_out(edit self, pair: Pair) {

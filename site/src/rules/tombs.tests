@@ -70,6 +70,14 @@ fn side_rooms(hall: Str, rooms: Str) -> Text {
   plans.join(" ")
 }
 
+// Returns a tomb whose hall has the twins C and D, or S3 and S4, with these plans behind them.
+pub fn behind_twins(notes: Str, scan: Str) -> Survey {
+  tomb(
+    "A=2x1 B=8x6 C=4x3 D=4x3 A-B B-C B-D {notes}",
+    "S1=2x1 S2=8x6 S3=4x3 S4=4x3 S1-S2 S2-S3 S2-S4 {scan}",
+  )
+}
+
 // Returns the plan of an entrance, a hall, and corridors of different lengths with cells down both
 // sides. A corridor K1's cells are K1e1, K1w1 and so on, and `is_reversed` enters them last first.
 pub fn corridors_of_cells(corridors: Int, cells_a_side: Int, is_reversed: Bool = false) -> Text {

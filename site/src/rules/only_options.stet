@@ -1,0 +1,53 @@
+// The ambiguous rooms that have just one option, which a researcher can pin in one go.
+import ./account { Id }
+import ./matching { Matching }
+import ./pairing { Pair }
+import ./survey { Survey }
+
+// Whether the pair's room is ambiguous, and its chamber is all that it could be.
+spec fn is_only_option(matching: Matching, pair: Pair) -> Bool {
+  matching.options.has(pair) and every it in matching.options { it.room != pair.room or it == pair }
+}
+
+// Whether another room has the same only option, and the chamber can't have them both.
+spec fn is_contested(survey: Survey, matching: Matching, pair: Pair) -> Bool {
+  not survey.pins.divided.has(pair.chamber) and any rival in matching.options {
+    rival.room != pair.room and rival.chamber == pair.chamber and is_only_option(matching, rival)
+  }
+}
+
+// Returns the pairs to pin. Rooms that need the same chamber are all left out, since nothing says
+// which should have it.
+pub fn only_options(survey: Survey, matching: Matching) -> List<Pair> {
+  claim every pair: Pair {
+    result.has(pair)
+      == (survey.notes.spaces.has(pair.room)
+        and is_only_option(matching, pair)
+        and not is_contested(survey, matching, pair))
+  }
+
+  chambers = only_chambers(matching)
+  survey.notes.spaces.keys().filter_map(room => {
+    chamber = try chambers.get(room)
+    is_needed = chambers.any((rival, wanted) => rival != room and wanted == chamber)
+    if is_needed and not survey.pins.divided.has(chamber) { none } else { Pair { room, chamber } }
+  })
+}
+
+// Gives the chamber of each room that has just one option. There can be many thousands of options,
+// so this doesn't search them again for each room.
+fn only_chambers(matching: Matching) -> Map<Id, Id> {
+  claim every pair: Pair {
+    (result.get(pair.room) == pair.chamber) == is_only_option(matching, pair)
+  }
+
+  var chambers = Map<Id, Id>(), with_several = Set<Id>()
+  for option in matching.options {
+    if chambers.get_or_insert(option.room, option.chamber) != option.chamber {
+      with_several.add(option.room)
+    }
+  }
+
+  chambers.retain((room, _) => not with_several.has(room))
+  chambers
+}
