@@ -95,6 +95,10 @@ h1, h2 { font-family: var(--font-heading) }
 .slip .row { --gap: 0.4rem }
 .slip .row:has(> :nth-child(16)) { max-height: 8rem; overflow-y: auto }
 
+.only-options { display: grid; gap: 0.35rem; padding-block: 0.5rem; border-block: 1px solid var(--border) }
+.only-options button { justify-self: start }
+.only-options p { max-height: 4lh; overflow-y: auto }
+
 .ledger [role=tabpanel] { padding-top: 1rem; min-height: 20rem; align-content: start }
 .ledger tr:has([data-tone=contradicts]) { --row-background: color-mix(in srgb, var(--contradicts) 8%, var(--background)) }
 .ledger tr:has([data-tone=out_of_place]) { --row-background: color-mix(in srgb, var(--out-of-place) 6%, var(--background)) }

@@ -1,9 +1,11 @@
 // What's left for a researcher to settle. It's shown while no room is selected.
+import widgets/toasts
 import ../desk { Spot }
 import ../rules/account { Id }
 import ../rules/doorways { contradicted }
 import ../rules/matching { Status }
-import ../rules/pairing { Side }
+import ../rules/only_options { only_options }
+import ../rules/pairing { Pair, Side }
 import ../rules/placement { ignored_numbers, misplaced }
 import ../rules/suggestions { likely_divisions, likely_openings, strained_pins }
 import ../rules/wording { names, percent }
@@ -118,8 +120,30 @@ view Ambiguous() {
   <li class="slip" data-tone="ambiguous">
     <h3>"{rooms.size.with_noun("room is", "rooms are")} ambiguous"</h3>
     <p>"No pairing stands out, so the finds stay in doubt."</p>
+    <OnlyOptions/>
     <div class="row"><SpaceButtons side={:notes} ids={rooms}/></div>
   </li>
+}
+
+// The button comes before both lists, so that neither can push it out of sight.
+view OnlyOptions() {
+  pairs = only_options(desk.current, desk.matches)
+
+  if pairs.is_empty() { return }
+
+  named = pairs.map(it => "{desk.current.notes.name(it.room)} to {desk.current.scan.name(it.chamber)}")
+
+  <div class="only-options">
+    <button class="small" aria-describedby="only-options" on.click={pin_together(pairs)}>
+      "Pin the only options"
+    </button>
+    <p id="only-options">"{pairs.size.with_noun("pair", "pairs")}: {named.join(", ")}"</p>
+  </div>
+}
+
+fn pin_together(pairs: [Pair]) {
+  desk.change(it => it.pin_all(pairs))
+  toasts.show("Pinned {pairs.size.with_noun("room", "rooms")}. Undo takes it back.")
 }
 
 view Divisions() {
