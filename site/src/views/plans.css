@@ -78,4 +78,5 @@ text { fill: var(--ink) }
 .room-key[data-tone=unmatched]::before { border-style: dotted; background: none }
 .door-key::before { width: 1.1rem; border-top: 4px solid var(--tone) }
 .door-key[data-tone=out_of_place]::before { border-top-style: dotted }
+.door-key[data-tone=undecided]::before { opacity: 0.55 }
 .find-key::before { width: 5px; height: 5px; border-radius: 50%; background: currentColor }

@@ -26,6 +26,7 @@ view Legend() {
     <li class="door-key" data-tone="contradicts">"Contradicting doorway"</li>
     <li class="door-key" data-tone="out_of_place">"Doorway out of place"</li>
     <li class="door-key" data-tone="missing">"Passage in one account only"</li>
+    <li class="door-key" data-tone="undecided">"Undecided doorway"</li>
     <li class="find-key">"Find, hollow if ambiguous"</li>
   </ul>
 }

@@ -16,6 +16,12 @@ test "each plan colors its own rooms and doorways" {
   expect tab.texts(css(".scale-bar text")) == ["10 units ≈ 5.8 m", "5 m"]
 }
 
+test "the key has an undecided doorway, in the tone that the plans give it" {
+  tab = open_tab("/")
+  expect tab.texts(css(".legend .door-key[data-tone=undecided]")) == ["Undecided doorway"]
+  expect tab.count(css(".notes .doorway[data-tone=undecided]")) > 0
+}
+
 test "the finds of twin rooms are drawn in both chambers that they could be from" {
   tab = open_tab("/")
   expect tab.count(css(".notes .find")) == 12
