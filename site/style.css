@@ -97,7 +97,9 @@ h1, h2 { font-family: var(--font-heading) }
 
 .only-options { display: grid; gap: 0.35rem; padding-block: 0.5rem; border-block: 1px solid var(--border) }
 .only-options button { justify-self: start }
-.only-options p { max-height: 4lh; overflow-y: auto }
+
+/* Half a line shows that the list goes on. */
+.only-options p { max-height: 4.5lh; overflow-y: auto }
 
 .ledger [role=tabpanel] { padding-top: 1rem; min-height: 20rem; align-content: start }
 .ledger tr:has([data-tone=contradicts]) { --row-background: color-mix(in srgb, var(--contradicts) 8%, var(--background)) }
