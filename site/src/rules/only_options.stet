@@ -1,7 +1,9 @@
 // The ambiguous rooms that have just one option, which a researcher can pin in one go.
 import ./account { Id }
-import ./matching { Matching }
+import ./fit { Facts }
+import ./matching { Matching, reconcile }
 import ./pairing { Pair }
+import ./reach { opens_off_if_in_reach }
 import ./survey { Survey }
 
 // Whether the pair's room is ambiguous, and its chamber is all that it could be.
@@ -26,7 +28,16 @@ pub fn only_options(survey: Survey, matching: Matching) -> List<Pair> {
         and not is_contested(survey, matching, pair))
   }
 
+  // It never chooses between two rooms that have only the same chamber to go to.
+  claim every pair in result {
+    every room, _ in survey.notes.spaces {
+      rival = Pair { room, chamber: pair.chamber }
+      if is_only_option(matching, rival) { result.has(rival) }
+    }
+  }
+
   chambers = only_chambers(matching)
+  prove every room, chamber in chambers { is_only_option(matching, Pair { room, chamber }) }
   survey.notes.spaces.keys().filter_map(room => {
     chamber = try chambers.get(room)
     is_needed = chambers.any((rival, wanted) => rival != room and wanted == chamber)
@@ -42,7 +53,18 @@ fn only_chambers(matching: Matching) -> Map<Id, Id> {
   }
 
   var chambers = Map<Id, Id>(), with_several = Set<Id>()
-  for option in matching.options {
+  for at, option in matching.options {
+    invariant every room, chamber in chambers { matching.options[..at].has(Pair { room, chamber }) }
+    invariant every it in matching.options[..at] {
+      chambers.has(it.room) and (chambers.get(it.room) == it.chamber or with_several.has(it.room))
+    }
+
+    invariant every room in with_several {
+      chambers.has(room) and any it in matching.options[..at] {
+        it.room == room and chambers.get(room) != it.chamber
+      }
+    }
+
     if chambers.get_or_insert(option.room, option.chamber) != option.chamber {
       with_several.add(option.room)
     }
@@ -50,4 +72,19 @@ fn only_chambers(matching: Matching) -> Map<Id, Id> {
 
   chambers.retain((room, _) => not with_several.has(room))
   chambers
+}
+
+// Whatever the survey, there's room for the pairs on offer. So `pin_all` pins exactly those, and
+// undoes no decision.
+pub proof fn can_all_be_pinned(survey: Survey) {
+  claim if reconcile(survey) returns matching {
+    survey.has_room_for(only_options(survey, matching))
+  }
+
+  if reconcile(survey) returns matching {
+    facts = Facts { survey, pairing: matching.pairing, unit: matching.unit, turn: matching.turn }
+    opens_off_if_in_reach(facts, matching.options)
+    prove every it in matching.options { facts.is_in_reach(matching.options, it) }
+    prove every it in matching.options { facts.has_both(it) }
+  }
 }

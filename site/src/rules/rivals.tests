@@ -6,15 +6,21 @@ import ./pairing { Pair, Side }
 import ./survey { Survey }
 import ./tombs { tomb }
 
-pub table Shape  | floor: Str {
-  square     | "=4x4"
-  near       | "=4x4.3"
-  long       | "=6x3"
-  unmeasured | ""
+pub table Shape | floor: Str {
+  square        | "=4x4"
+  near          | "=4x4.3"
+  long          | "=6x3"
+  unmeasured    | ""
 }
 
 // A space that's in one account or both. `is_behind_twins` gives it a doorway from each twin.
-pub data Cell { shape: Shape, only_in: Side?, entered_from: u8, also_from: u8?, is_behind_twins: Bool }
+pub data Cell {
+  shape: Shape,
+  only_in: Side?,
+  entered_from: u8,
+  also_from: u8?,
+  is_behind_twins: Bool,
+}
 
 fn plan(cells: [Cell], side: Side) -> Text {
   var words = "R0=2x1 R1=6x3 R2=6x3 R0-R1 R0-R2"

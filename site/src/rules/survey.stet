@@ -100,15 +100,24 @@ pub spec fn Survey.has_room_for(self, pairs: [Pair]) -> Bool {
 
 pub fn Survey.pin_all(edit self, pairs: [Pair]) {
   claim if (old self).has_room_for(pairs) {
-    (every pair: Pair { @pins.has(pair) == (pairs.has(pair) or (old @pins).has(pair)) })
-      and @ruled_out == old @ruled_out
+    (every pair: Pair {
+      @pins.has(pair) == (pairs.has(pair) or (old @pins).has(pair))
+    }) and @ruled_out == old @ruled_out
   }
 
   claim identical(@pins.divided, old @pins.divided)
   claim identical(@notes, old @notes) and identical(@scan, old @scan)
   claim identical(@finds, old @finds) and @title == old @title
 
-  for pair in pairs { @pin(pair) }
+  for at, pair in pairs {
+    invariant if (old self).has_room_for(pairs) {
+      (every it: Pair {
+        @pins.has(it) == (pairs[..at].has(it) or (old @pins).has(it))
+      }) and @ruled_out == old @ruled_out
+    }
+
+    @pin(pair)
+  }
 }
 
 pub fn Survey.unpin(edit self, room: Id) { @pins.release_room(room) }

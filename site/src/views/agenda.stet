@@ -131,7 +131,8 @@ view OnlyOptions() {
 
   if pairs.is_empty() { return }
 
-  named = pairs.map(it => "{desk.current.notes.name(it.room)} to {desk.current.scan.name(it.chamber)}")
+  named =
+    pairs.map(it => "{desk.current.notes.name(it.room)} to {desk.current.scan.name(it.chamber)}")
 
   <div class="only-options">
     <button class="small" aria-describedby="only-options" on.click={pin_together(pairs)}>
