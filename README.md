@@ -159,6 +159,12 @@ the pairs, the options, the suggested divisions and first pins, and the list for
 (matching.stet, suggestions.stet). That it's no rival either, and that the suggestions are good ones,
 is only tested.
 
+**Pin the only options pins exactly the pairs that it named, and leaves your earlier decisions as they
+were.** It's proved that the pairs are just those that the rule above gives, so it never chooses between
+rooms that have only the same chamber to go to. It's also proved that pinning them adds those pins, and
+changes no other pin, ruling, division, space or find (only_options.stet, survey.stet). Their order, that
+the page names and pins that same list, and that one Undo takes them all back, are only tested.
+
 **Every doorway that contradicts a pairing is listed.** It's proved, for both accounts and with divided
 chambers, that every doorway has a row with the verdict that the rules above give it (doorways.stet,
 concordance.stet). So a doorway is "In both" exactly when the other account joins a partner of each end,
@@ -204,7 +210,8 @@ ends, or that it never panics.
 - A chamber is left out of a room's options if rooms that fit it clearly better need it. B may fit S2,
   S3 and S4 alike, but it's only "perhaps S2" if the twins C and D fit S3 and S4 exactly.
 - A room can be ambiguous with one option. Its rival isn't always on show, since holding other matches
-  back can put that rival out of reach, or give its space another partner.
+  back can put that rival out of reach, or give its space another partner. **Pin the only options**
+  pins such a room like any other, so read its list first.
 - If two pins disagree about the unit, the estimate may fall halfway between them. Swapping the accounts
   can then change the answer.
 - A wrong wall can swap twins, and nothing need then look out of place.
@@ -230,6 +237,7 @@ ends, or that it never panics.
 - With a pin, 300 rooms take about a second, unless there are many thousands of options. It took 2 to 3
   seconds for 300 like cells off one hall, or in a grid. It took about 15 for two rows of 150 with a
   doorway across at every cell, and for a hall of 100 like cells beside a corridor of 200 rooms.
+- Pinning the only options took about half a second for a row of 300 rooms.
 - With walls in both accounts, the page matches twice. Six corridors of 20 numbered cells took under a
   second. About 300 rooms took 1 to 4 seconds, and 7 with all 300 cells off one corridor.
 - When another tab changes the survey, this one forgets its undo steps, and closes the form for any
