@@ -122,37 +122,41 @@ verdicts.stet, which state the rules above straight from the two accounts, and n
 
 **Each scanned chamber has at most one old partner, unless you declare a division.** This is proved
 of every pairing, whether pinned or worked out, and a file that breaks it is refused (pairing.stet).
-It's also proved that matching divides no chamber, overrules no pin, and never marks a room that it
-matched as pinned (matching.stet). The compiler checks that only a declaration divides a chamber.
+It's also proved that matching divides no chamber and overrules no pin (matching.stet). The compiler
+checks that only a declaration divides a chamber.
 
-**Rooms that fit equally well stay ambiguous, along with their finds.** These are proved
-(matching.stet, evidence.stet, concordance.stet, spreadsheets.stet):
+**The page's own match is never passed off as your pin.** This is proved of each room's status
+(matching.stet). That the tables and downloads then say the right one of "Pinned" and "Matched" is only
+tested.
+
+**Rooms that fit equally well stay ambiguous, along with their finds.** Here one pair *beats* another
+for the same room or chamber if it's more than 3 points better. These are proved (matching.stet,
+evidence.stet, concordance.stet, spreadsheets.stet):
 
 - No candidate is overlooked, and each is scored as "How it matches" says, places included.
-- With all the other pairs in place, each pair that the page makes is more than 3 points better than
-  every other candidate for its room or its chamber. The page gets there by checking each pair again
-  on every run, and that check is proved to be exactly this rule.
-- It's also more than 3 points better than every rival behind the options that there would be without
-  it. No unmeasured space is left with no match if it could take that pair's place, with doorways that
-  cost no more. These are checked on every run too, and the check is proved to miss no such rival. The
-  proof counts the options that no rival beats, and a rival behind any other is only tested.
-- A candidate that isn't paired is an option, unless another for its room or its chamber is more than
-  3 points better. The same goes for each step behind an ambiguous room, among the spaces that have no
-  option at an earlier step.
-- At any depth, a pair that can be reached without going back through its own room or chamber is an
-  option, unless another such pair for its room or its chamber is more than 3 points better. Every
-  option can be reached that way.
+- With all the other pairs in place, each match beats every other candidate for its room or its chamber.
+- A match also beats each rival behind the rooms that would be ambiguous without it. And no unmeasured
+  space is left with no match if it could take a match's place, with doorways that cost no more. The
+  proof covers what can be reached through unbeaten options. What lies behind others is only tested.
+- The page keeps the two rules above by checking every match on every run, and holding back any that fails.
+- A pair is *in reach* if doorways lead to it, through pairs and options, without going back through its
+  own room or chamber. Every option is in reach. Two unpaired spaces that are in reach and agree in size
+  are an option, unless you've ruled them out or another such pair beats them.
 - Every old room and every find has its row, in the table and in the downloaded file. A paired one
   names its chamber, and an ambiguous one is marked so and names all of its options. Every chamber with
   no match has a row in the table.
 
-The proofs take the unit, the votes, and the percentage by which two floors differ, as given. Those are
-only tested. So is the rule that a pair keeps its lead without the matches just past it, that a match
-held back and its rival are both options, and that good matches get made and poor options dropped at
-all. On generated tombs, the order of entry never changes the answer, swapping the accounts only mirrors
-it, two like wings stay ambiguous even if one is behind twins or an unmeasured porch, and faultless
-notes never lose a room's true chamber if every space was measured. On small puzzles, no option that a
-reasonable answer uses is dropped.
+These are only tested:
+
+- The old unit, the votes on the turn, and the percentage by which two floors differ. All the proofs
+  take these as given.
+- That good matches get made at all, and poor options dropped.
+- That a match keeps its lead without the matches just past it, and that a match held back and its rival
+  are both options.
+- On generated tombs, that the order of entry never changes the answer, and swapping the accounts only
+  mirrors it (but see Limits). Two like wings stay ambiguous, even if one is behind twins or an unmeasured
+  porch. Faultless notes never lose a room's true chamber, if every space was measured.
+- On small puzzles, that no option is dropped if a reasonable answer uses it.
 
 **A pair that you've ruled out is never made or offered, until you allow it again.** This is proved of
 the pairs, the options, the suggested divisions and first pins, and the list for pinning by hand
@@ -162,26 +166,26 @@ is only tested.
 **Pin the only options pins exactly the pairs that it named, and leaves your earlier decisions as they
 were.** It's proved that the pairs are just those that the rule above gives, so it never chooses between
 rooms that have only the same chamber to go to. It's also proved that pinning them adds those pins, and
-changes no other pin, ruling, division, space or find (only_options.stet, survey.stet). Their order, that
-the page names and pins that same list, and that one Undo takes them all back, are only tested.
+changes no other pin, ruling, division, space or find (only_options.stet, survey.stet). Their order and
+count, that the page names and pins that same list, and that one Undo takes them all back, are only
+tested. The pairs aren't checked against each other's doorways, so they may not all be right together.
 
 **Every doorway that contradicts a pairing is listed.** It's proved, for both accounts and with divided
 chambers, that every doorway has a row with the verdict that the rules above give it (doorways.stet,
 concordance.stet). So a doorway is "In both" exactly when the other account joins a partner of each end,
-and it isn't out of place. It's also proved that the list to settle has every contradiction and calls
-nothing else one, and that the downloaded file has every doorway and does the same. The other verdicts'
-wording, and the columns "In the other account" and "Place", are only tested.
+and it isn't out of place. It's also proved that the downloaded file has every doorway, and that both the
+file and the list to settle name every contradiction and call nothing else one.
 
 **Every doorway that's out of place is listed, even between pins.** It's proved that the verdict in both
 accounts, the downloaded file, the list to settle and a pair's evidence have just the doorways that the
 rule above puts out of place (placement.stet, doorways.stet, spreadsheets.stet). It's also proved that
-there's a turn exactly when one has more than half of the votes (matching.stet). That the votes come from
-the pairs made without places, that every answer is then the same if there's no turn, and which walls'
-numbers are named as ignored, are only tested, against slow models.
+there's a turn exactly when one has more than half of the votes (matching.stet). Three things are only
+tested: that the votes come from the pairs made without places, that places change no answer if there's
+no turn, and which walls' numbers are named as ignored.
 
 **A missing wall or number never counts against a pair.** It's proved that a doorway is out of place only
-if both accounts give it a wall and those differ, or both give it a number at one end and those differ.
-On generated tombs, faultless notes with places left out never lose a room's true chamber.
+if both accounts give it a wall and those differ after turning, or both give it a number at one end and
+those differ. That faultless notes with places left out never lose a room's true chamber is only tested.
 
 **Turning all the notes' walls by the same amount changes no match, option or verdict.** This is only
 tested, on generated tombs.
@@ -201,9 +205,15 @@ is saved if it doesn't. That each kind of edit does what it should is tested aga
 pasting among them.
 
 **The proofs stop at the views.** That the page gives these rules the open survey, and draws what they
-return, is only tested. So are the top figures, the finds in a room's panel, the sizes in the tables,
-the sketches, the reading of pasted text, the browser's storage and undo. Nothing proves that a call
-ends, or that it never panics.
+return, is only tested. So are:
+
+- The top figures, the sketches, and the finds in a room's panel.
+- The concordance's find numbers and sizes, and the doorways' columns "In the other account" and
+  "Place", both on the page and in the downloads.
+- The words for a doorway's verdict, except "Contradiction" and "Out of place" in the download.
+- The reading of pasted text, the browser's storage, and undo.
+
+Nothing proves that the page finishes its work, or that it never panics.
 
 ## Limits
 
