@@ -81,3 +81,77 @@ Answers that look surer than they are:
     D is miscopied as 9 × 3, B–D is "Not found in the scan".
 13. **A rough first pin stops everything.** If A is 2 × 1 and S1 is 2.4 × 1.2, the unit is 1.200 m and
     rooms that agree exactly have "No match". Nothing points to the pin.
+
+## 2027-01-08, at 8fce3c0
+
+The program is the same as in the review above, and I looked where that one didn't. In Chromium I tried
+divisions, rough and unmeasured pins, places in the form, German, French and Arabic browsers, the Back
+button, a frozen tab, damaged storage, hand-edited files, the tables' search, printing, and pinned tombs
+of up to 300 rooms whose sizes differ a little.
+
+On 3,400 random tombs of 3 to 11 rooms, shuffling the entries, swapping the accounts and turning the walls
+never changed the answer. Where the notes were complete and within 5%, no room lost its true chamber. Nor
+did one in 4,100 more, with a declared division or an unmeasured pin. Nothing panicked. I found one bug.
+
+### Bug
+
+**1. Even with a pin, some tombs with loops freeze the page for minutes, at each edit and reload.**
+
+- Input: start with an empty survey, paste `R0,6,2` as an old room and as a chamber, and pin them. Then
+  paste what this Python prints, as the old rooms and as the chambers. It's a catacomb of 150 measured
+  cells, each about 3 × 2.5. Each opens off one of the six before it, and 34 have a second way in.
+
+      import random
+      random.seed(0); r = random.random
+      print("R0,6,2")
+      for i in range(1, 150):
+          doors = {max(0, i - 1 - int(6 * r())) for _ in range(1 + (r() < .3))}
+          print(f"R{i},{2.7 + .6 * r():.2f},{2.2 + .6 * r():.2f}," + ";".join(f"R{d}" for d in sorted(doors)))
+
+- Right answer: seconds. README.md warns that loops of like cells are slow, but its worst time with a pin
+  is about 15 seconds, for 300 rooms. With 94 of the seeds 0 to 99, this tomb takes under 3 seconds.
+- What it did: the second paste froze the page for 130 seconds. Adding one find then took 130 more, and a
+  reload 140. With 200 rooms the paste took 11 minutes, and with 100 the matching took 13 seconds. Seeds
+  4, 10 and 38 also ran past 20 seconds at 150 rooms, where I stopped them. Unlike bug 1 above, this
+  happens after the first pin.
+
+### For the owner to decide
+
+I saw each of these. They follow the written rules or look deliberate, but could hurt a user. A is pinned
+to S1, and unless it says otherwise, both are 2 × 1 and the other spaces open off them.
+
+Answers that could mislead:
+
+1. **A slightly rough pin can give a wrong match.** A is 4 × 2 and S1 is 4.5 × 2.25. B and S2 are 7 × 7,
+   and C and S3 are 8 × 8. B is "Matched" to S3, and C has "No match", though both have exact partners.
+   Item 13 above only stopped the matching.
+2. **A tie across the 15% limit isn't ambiguous.** A room of 4 × 3 is "Matched" to a chamber of 4.70 × 3
+   beside one of 4.72 × 3. Those are 14.9% and 15.3% off, yet its panel says "no other chamber fits as
+   well". SPEC.md asks that rooms which fit equally well stay ambiguous.
+3. **With an unmeasured pin, only shapes are compared,** which README.md doesn't say. Leave A unmeasured,
+   with B 4 × 2, C 8 × 4.4, S2 4 × 2.2 and S3 8 × 4. The only options are then B to S3 and C to S2, which
+   no one unit allows, and the button pins them. Only afterwards are they called poor fits.
+4. **A half-declared division skews the unit.** B, C and D are 3 × 3 and in a row, and S2 is 9 × 3. No
+   division is suggested for three rooms. Dividing S2 between B and C moves the unit from 1.000 to 1.112 m,
+   and nothing says that a third of S2 is left over.
+5. **Exact fits can stay ambiguous, with no rival.** A is 5 × 2.8 and S1 is 4.5 × 2.5. Both accounts have
+   side rooms of 5 × 1, 4.5 × 2, 5.5 × 2.5 and 5 × 2. The unit comes out right, at 1.000 m, but the second
+   and fourth rooms are only "perhaps" their exact partners.
+
+Entering and keeping data:
+
+6. **A dash for "no doorways" becomes a room, and can be matched.** Paste `A⇥2⇥1⇥-`, `B⇥8⇥6⇥A` and
+   `C⇥4⇥3⇥A and B`, against a true scan. The room `-` is "Matched" to C's chamber, `A and B` is a room too,
+   and C has "No match". `A (east)`, two names on two lines of a cell, and the 2 in `A @ east, 2` also make
+   rooms. A paste never says which rooms it made up.
+7. **Pasted finds replace those with the same numbers, with no word of how many.** In the invented tomb,
+   `1⇥Bronze mirror⇥M` wipes out the funerary cone from A. The dialog gives the rule, but a register whose
+   numbers start again each season would lose the earlier seasons, for good after a reload.
+8. **The form splits a known name at its comma,** though a paste doesn't. With a room `Hall, north`,
+   typing that under "Doorways to" adds the rooms `Hall` and `north`. The form marks them "(new)", but the
+   table then reads "Hall, north" as if all were well. Choosing it from the list works.
+9. **Pins can go without a word.** In the invented tomb, pin D to S4, and then choose D in S13's "Pin to
+   any room". The first pin is dropped unasked, and the list didn't show that D had one. Turning S9's
+   "Divided" switch off and on again likewise unpins H and J. Undo brings them back.
+10. **Editing a pasted description of two lines runs them together.** "Box" above "with lid" becomes
+    "Boxwith lid" once anything is typed in that field.
