@@ -296,3 +296,47 @@ test "an account's places are pasted back as they were, whatever its names" (
   expect plan_of(after) == plan_of(expected)
   expect places_of(after).sorted() == places_of(expected).sorted()
 }
+
+// Here a bar stands for a tab, and a slash for a new line.
+fn typed(text: Str) -> Text { text.replace(" / ", "\n").replace("|", "\t") }
+
+// Returns why the paste is refused, with its line.
+fn refusal(survey: Survey, target: Target, text: Str) -> Text {
+  _ = with_pasted(survey, target, typed(text)) catch bad { return "{bad.line}: {bad.message}" }
+  "It's accepted."
+}
+
+const write_it_out = "has no letter or digit. Write it out, or leave it blank."
+
+test "a ditto mark or a dash isn't taken for a room" {
+  (cell, mark) = each(
+    ("”", "”"),
+    ("\u{3003}", "\u{3003}"),
+    ("''", "''"),
+    (`""""`, `"`),
+    ("-", "-"),
+    ("B; ”", "”"),
+    ("” @ east", "”"),
+  )
+  rows = "A|2|1 / B|8|6|A / C|4|3|B / D|4|3|{cell} / E|6|2|{cell}"
+  expect refusal(Survey(), :spaces(:notes), rows) == "4: “{mark}” {write_it_out}"
+}
+
+test "a ditto mark isn't taken for a note or a description" {
+  expect refusal(Survey(), :spaces(:notes), "A|2|1||Stair / B|8|6|A|”") == "2: “”” {write_it_out}"
+  expect refusal(example_survey(), :finds, "3|”|D") == "1: “”” {write_it_out}"
+}
+
+fn with_room_called(name: Str) -> Survey {
+  var survey = Survey()
+  entry.record(edit survey, :notes, none, Entry { name })
+  survey
+}
+
+test "a mark among words is kept, and so is a name in any script, or one that's entered already" {
+  lid = with_pasted(example_survey(), :finds, typed("13|Lid, 4” wide|D")).finds.get(12)
+  expect lid == Find { number: "13", description: "Lid, 4” wide", room: 3 }
+  expect pasted(typed("A|2|1 / ب|8|6|A")) == tombs.account("A=2x1 ب=8x6 A-ب")
+  expect with_pasted(with_room_called("?"), :spaces(:notes), typed("B|8|6|?")).notes
+    == tombs.account("? B=8x6 ?-B")
+}
