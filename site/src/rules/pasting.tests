@@ -340,3 +340,58 @@ test "a mark among words is kept, and so is a name in any script, or one that's 
   expect with_pasted(with_room_called("?"), :spaces(:notes), typed("B|8|6|?")).notes
     == tombs.account("? B=8x6 ?-B")
 }
+
+// Unicode files the first three as letters, though they're only typed as ditto marks.
+const signs: List<Str> =
+  "\u{2ba} \u{2ee} 々 ” „ » \u{3003} \u{2033} ' - \u{2014} ? . * = ↑ \u{200b}".words().list()
+
+const letters: List<Str> = "x 7 é ب 墓 \u{3b1} \u{663} \u{2163} 𓂀".words().list()
+
+// `letter` says which one is written among the signs, if any is.
+data Scribble { first: u8, more: List<u8>, letter: u8? }
+
+fn Scribble.text(self) -> Text {
+  letter = @letter.map(it => letters[Int(it) % letters.size]) else ""
+  more = @more.map(it => signs[Int(it) % signs.size]).join("")
+  "{signs[Int(@first) % signs.size]}{letter}{more}"
+}
+
+// Every kind of cell that takes free text. The scribble goes in place of the #.
+table Slot     | is_find: Bool | names_space: Bool | row: Str {
+  name         | false         | true              | "#|4|3"
+  doorway      | false         | true              | "Z|4|3|#"
+  last_doorway | false         | true              | "Z|4|3|A; #"
+  placed       | false         | true              | "Z|4|3|# @ east 2; A"
+  note         | false         | false             | "Z|4|3|A|#"
+  number       | true          | false             | "#|Pot|A"
+  description  | true          | false             | "2|#|A"
+  room         | true          | true              | "2|Pot|#"
+}
+
+test "any cell is refused just when it has no letter or digit, and names no space that's entered" (
+  scribble: Scribble,
+  side: Side,
+  entered_in: Side?,
+) {
+  (slot, text, separator) = (each(Slot.all), scribble.text(), each("|", ","))
+  var survey = tombs.tomb("A", "A")
+  if entered_in is some(it) { entry.record(edit survey, it, none, Entry { name: text }) }
+
+  target = if slot.is_find { Target.finds } else { :spaces(side) }
+  is_entered = slot.names_space and entered_in == if slot.is_find { Side.notes } else { side }
+  row = slot.row.replace("|", separator).replace("#", text)
+  answer = refusal(survey, target, "1 / {row}")
+  if scribble.letter is none and not is_entered {
+    expect answer == "2: “{text}” {write_it_out}"
+
+    // The first such line is named, though the mark is repeated below it.
+    expect refusal(survey, target, "1 / {row} / {text}") == answer
+  } else if slot != :room or is_entered {
+    expect answer == "It's accepted."
+  }
+}
+
+test "a mark is refused in place of a length, or of a whole list of doorways" {
+  (row, mark) = each(("B|”|3", "”"), ("B|4|-", "-"), ("B|4|3|,,", ",,"), ("B|4|3|@", "@"))
+  expect refusal(Survey(), :spaces(:scan), row) == "1: “{mark}” {write_it_out}"
+}
