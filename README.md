@@ -234,7 +234,10 @@ Nothing proves that the page finishes its work, or that it never panics.
 - Floors are rectangles, measured to two decimal places. Heights aren't compared.
 - A division is one chamber that was several old rooms. One old room can't be several chambers, so
   enter those as one chamber.
-- A paste is refused if it has ditto marks, or a quoted cell that looks like several run together.
+- A paste is refused if a cell or a doorway's name isn't blank, but has no letter or digit in any script,
+  as with a ditto mark or a dash. A room or chamber that's already entered under such a name can still be
+  named. The page can't tell a word such as "do." or "ditto" from a name, so write those out too.
+- A paste is also refused if it has a quoted cell that looks like several run together.
 - A paste of rooms or chambers is refused if, among the commas that part one row's cells, one has a
   space after it and another stands between two digits, as in `A, 4,25, 2,5`. With no spaces the page
   can't tell, and reads `A,4,25,2,5` as five cells. Write 4.25, or use tabs.

@@ -1,7 +1,7 @@
 // Reads rows that were copied from a spreadsheet, or typed with commas between the cells.
 import csv
 import unicode
-import ./account { Hundredths, Id, Measure }
+import ./account { Account, Hundredths, Id, Measure }
 import ./entry { Entry, connect_by_name, mention_place }
 import ./pairing { Side }
 import ./place { Place, read_place }
@@ -27,29 +27,57 @@ pub fn Target.headings(self) -> List<Text> {
 // and a blank cell leaves that part as it was.
 pub fn with_pasted(take survey: Survey, target: Target, text: Str) -> Survey {
   rows = read_rows(text, target)
+  var seen = Set<Text>()
   match target {
     :spaces(side) => {
       names = survey.account(side).spaces.values().map(it => it.name) + rows.map(it => it.cell(0))
       name_keys = Set.of(names.map(name => unicode.name_key(name)))
       var given = GivenPlaces()
-      for row in rows { add_space(edit survey, side, row, name_keys, edit given) }
+      for row in rows {
+        row.refuse_repeat(target, edit seen)
+        add_space(edit survey, side, row, name_keys, edit given)
+      }
     }
-    :finds => for row in rows { add_find(edit survey, row) }
+    :finds => for row in rows {
+      row.refuse_repeat(target, edit seen)
+      add_find(edit survey, row)
+    }
   }
 
   survey
 }
 
 // Case and spacing tell two finds' numbers apart, but not two spaces' names.
-fn Target.identity(self, first_cell: Str) -> Text {
-  if self is :finds { first_cell } else { unicode.name_key(first_cell) }
+fn Row.refuse_repeat(self, target: Target, edit seen: Set<Text>) {
+  identity = if target is :finds { @cell(0) } else { unicode.name_key(@cell(0)) }
+  if not seen.add(identity) { fail @mistake("{@cell(0)} is listed twice.") }
+}
+
+// Modifier letters are left out, since some ditto marks are filed among them.
+fn is_letter_or_digit(c: Char) -> Bool {
+  match unicode.category(c) {
+    :uppercase_letter | :lowercase_letter | :titlecase_letter | :other_letter => true
+    :decimal_number | :letter_number | :other_number => true
+    else => false
+  }
+}
+
+// A ditto mark or a dash stands for something that isn't in the cell.
+fn Row.refuse_mark(self, text: Str) {
+  if text.is_blank() or text.chars.any(is_letter_or_digit) { return }
+  fail @mistake("“{unicode.trim(text)}” has no letter or digit. Write it out, or leave it blank.")
+}
+
+// A form may have given a space such a name on purpose.
+fn Row.refuse_mark_as_name(self, name: Str, entered: Account) {
+  if not name.chars.any(is_letter_or_digit) and entered.named(name) is none { @refuse_mark(name) }
 }
 
 fn read_rows(text: Str, target: Target) -> List<Row> {
   headings = target.headings()
   separator: csv.Separator = if text.has('\t') { '\t' } else { ',' }
   repaired = csv.repair(text, separator, csv.Leniency { quotes: :allow_bare })
-  var reader = csv.reader(repaired, separator), rows = List<Row>(), seen = Set<Text>()
+  var reader = csv.reader(repaired, separator), rows = List<Row>()
   var commas = Commas { text }
   loop {
     has_row = reader.next() catch e { fail misquoted(e.line) }
@@ -69,14 +97,16 @@ fn read_rows(text: Str, target: Target) -> List<Row> {
       fail row.mistake("It has more than {headings.size} cells.")
     }
 
-    identity = target.identity(row.cell(0))
-    if seen.has(identity) { fail row.mistake("{row.cell(0)} is listed twice.") }
-    seen.add(identity)
     rows.push(row)
   }
 }
 
-fn misquoted(line: Int) -> BadRow { BadRow { line, message: "Check its quotation marks." } }
+fn misquoted(line: Int) -> BadRow {
+  BadRow {
+    line,
+    message: "Check its quotation marks. If one is a ditto mark, write it out or leave it blank.",
+  }
+}
 
 // Two stray quotation marks, such as ditto marks, read as one cell that holds all that's between
 // them. A real cell has no tab, though it may be quoted for a comma in the middle of its one line.
@@ -115,6 +145,7 @@ fn Commas.may_part_a_length(edit self, cells: [Text]) -> Bool {
 fn Row.measure(self, column: Int) -> Measure? {
   text = @cell(column)
   if text.is_empty() { return none }
+  @refuse_mark(text)
 
   not_a_length = @mistake("“{text}” isn’t a length such as 4.25.")
   if text.cut(',').1?.size == 3 { fail not_a_length }
@@ -157,6 +188,17 @@ fn Row.doorway(self, text: Str, name_keys: Set<Text>) -> Doorway {
   Doorway { name, place: read_place(place) else fail unreadable }
 }
 
+fn Row.doorways(self, name_keys: Set<Text>, entered: Account) -> List<Doorway> {
+  listed = listed_doorways(@cell(3), name_keys)
+  if listed.is_empty() { @refuse_mark(@cell(3)) }
+  listed.map(text => {
+    @refuse_mark_as_name(text, entered)
+    doorway = @doorway(text, name_keys)
+    @refuse_mark_as_name(doorway.name, entered)
+    doorway
+  })
+}
+
 // The places that a paste has given so far, by the row's space and the one that its doorway leads
 // to.
 type GivenPlaces = Map<(Id, Id), Place>
@@ -168,7 +210,9 @@ fn add_space(
   name_keys: Set<Text>,
   edit given: GivenPlaces,
 ) {
-  doorways = listed_doorways(row.cell(3), name_keys).map(text => row.doorway(text, name_keys))
+  row.refuse_mark_as_name(row.cell(0), survey.account(side))
+  row.refuse_mark(row.cell(4))
+  doorways = row.doorways(name_keys, survey.account(side))
   typed = Entry {
     name: row.cell(0),
     length: row.measure(1),
@@ -208,6 +252,9 @@ fn add_space(
 }
 
 fn add_find(edit survey: Survey, row: Row) {
+  for column in [0, 1] { row.refuse_mark(row.cell(column)) }
+  row.refuse_mark_as_name(row.cell(2), survey.notes)
+
   var find = Find { number: row.cell(0), description: row.cell(1) }
   if find.number.is_empty() { fail row.mistake("Give it a number.") }
   if not row.cell(2).is_empty() {

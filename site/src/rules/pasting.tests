@@ -47,7 +47,10 @@ test "finds are added or updated, and need a room that the notes have" {
 
 test "two ditto marks don't run their rows together" {
   text = "13|Shabti|A\n14|\"|D\n15|\"|E".replace("|", each("\t", ","))
-  expect with_pasted(example_survey(), :finds, text) fails BadRow { line: 2, .. }
+  expect with_pasted(example_survey(), :finds, text) fails BadRow {
+    line: 2,
+    message: "Check its quotation marks. If one is a ditto mark, write it out or leave it blank.",
+  }
 }
 
 test "a cell may be quoted for its comma" {
