@@ -398,3 +398,20 @@ test "a mark is refused in place of a length, or of a whole list of doorways" {
   (row, mark) = each(("B|”|3", "”"), ("B|4|-", "-"), ("B|4|3|,,", ",,"), ("B|4|3|@", "@"))
   expect refusal(Survey(), :spaces(:scan), row) == "1: “{mark}” {write_it_out}"
 }
+
+const find_columns = "The columns are number, description, room, in that order."
+const space_columns = "The columns are name, length, width, doorways, note, in that order."
+
+test "headings that give other columns are refused" {
+  expect refusal(example_survey(), :finds, "Number|Room / 3|E")
+    == "1: The heading “Room” doesn’t fit its column. {find_columns}"
+  expect refusal(Survey(), :spaces(:notes), "Name|Length|Width|Height / A|2|1|2.5")
+    == "1: The heading “Height” doesn’t fit its column. {space_columns}"
+}
+
+test "headings that begin with the columns' own are skipped" {
+  moved = with_pasted(example_survey(), :finds, typed("Number|Description|Room / 3||E"))
+  expect moved.finds.get(2) == Find { number: "3", description: "Wooden headrest", room: 4 }
+  after = pasted(typed("NAME|Length (cubits)|Width|Doorways to|Notes / A|2|1||Stair"))
+  expect after.spaces.values().map(it => (it.name, it.note)) == [("A", "Stair")]
+}
