@@ -415,3 +415,50 @@ test "headings that begin with the columns' own are skipped" {
   after = pasted(typed("NAME|Length (cubits)|Width|Doorways to|Notes / A|2|1||Stair"))
   expect after.spaces.values().map(it => (it.name, it.note)) == [("A", "Stair")]
 }
+
+// What a sheet may have over a column.
+table Heading | text: Str {
+  blank       | " "
+  length      | "LENGTH (cubits)"
+  width       | "width"
+  doorways    | "Doorways to"
+  note        | "Notes"
+  description | "Description of it"
+  room        | "Room"
+  height      | "Height"
+  cut_short   | "Len"
+  worded      | "Not the width"
+  ditto       | "”"
+}
+
+// Each of `changes` replaces one of the right headings, or adds one past the last column.
+test "a heading row is skipped just when it gives no other column" (changes: List<(Few, Heading)>) {
+  (target, first, columns, row, order) = each(
+    (
+      Target.finds,
+      "Number",
+      [Heading.description, :room, :blank, :blank, :blank],
+      "1|Pot|A",
+      find_columns,
+    ),
+    (
+      Target.spaces(:scan),
+      "name",
+      [Heading.length, :width, :doorways, :note, :blank],
+      "B|2|1|A|Stair",
+      space_columns,
+    ),
+  )
+  var given = copy columns
+  for (at, heading) in changes[..min(changes.size, 2)] { given[at] = heading }
+
+  survey = tombs.tomb("A", "A")
+  text = " / {first}|{given.map(it => it.text).join("|")} / {row}".replace("|", each("|", ","))
+  wrong = [0, 1, 2, 3, 4].first_where(at => given[at] != :blank and given[at] != columns[at])
+  if wrong is some(at) {
+    expect refusal(survey, target, text)
+      == "2: The heading “{given[at].text}” doesn’t fit its column. {order}"
+  } else {
+    expect with_pasted(survey, target, typed(text)) == with_pasted(survey, target, typed(row))
+  }
+}
