@@ -237,6 +237,10 @@ Nothing proves that the page finishes its work, or that it never panics.
 - A paste is refused if a cell or a doorway's name isn't blank, but has no letter or digit in any script,
   as with a ditto mark or a dash. A room or chamber that's already entered under such a name can still be
   named. The page can't tell a word such as "do." or "ditto" from a name, so write those out too.
+- A paste's columns are name, length, width, doorways and note, or for finds number, description and room.
+  A first row that starts with the cell "name", or for finds "number", is a heading. It's skipped if each
+  of its other cells is blank or begins with that column's own heading, in any case. Otherwise the paste
+  is refused, and the columns are never reordered.
 - A paste is also refused if it has a quoted cell that looks like several run together.
 - A paste of rooms or chambers is refused if, among the commas that part one row's cells, one has a
   space after it and another stands between two digits, as in `A, 4,25, 2,5`. With no spaces the page

@@ -92,12 +92,24 @@ fn read_rows(text: Str, target: Target) -> List<Row> {
     }
 
     is_heading = rows.is_empty() and unicode.name_key(row.cell(0)) == headings[0]
+    if is_heading { row.refuse_other_columns(headings) }
     if is_heading or row.cells.all(cell => cell.is_empty()) { continue }
     if row.cells.size > headings.size {
       fail row.mistake("It has more than {headings.size} cells.")
     }
 
     rows.push(row)
+  }
+}
+
+// The rows are read by position, so their headings have to give the same columns.
+fn Row.refuse_other_columns(self, headings: [Text]) {
+  for column, cell in @cells {
+    is_own = headings.get(column) is some(own) and unicode.name_key(cell).starts_with(own)
+    if is_own or cell.is_empty() { continue }
+    fail @mistake(
+      "The heading “{cell}” doesn’t fit its column. The columns are {headings.join(", ")}, in that order."
+    )
   }
 }
 

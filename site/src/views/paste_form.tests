@@ -16,3 +16,22 @@ test "a paste with one bad row adds nothing, and can be corrected" {
   tab.click("Add these rows")
   expect rows(tab)[13..] == ["S14|1.75 × 1.44 m|S10||"] and tab.is_visible("9 of 14")
 }
+
+test "a paste of finds with a ditto mark or other columns changes nothing, and says why" {
+  (text, why) = each(
+    ("4\tFigs\n3\t”\tD", "Line 2: “”” has no letter or digit. Write it out, or leave it blank."),
+    (
+      "Number\tRoom\n3\tE",
+      "Line 1: The heading “Room” doesn’t fit its column. The columns are number, description, room, in that order.",
+    ),
+  )
+  tab = open_tall_tab()
+  tab.click("Finds")
+  before = rows(tab)
+  tab.click("Paste rows")
+  tab.type("Rows", text)
+  tab.click("Add these rows")
+  expect tab.is_visible("Nothing was added. {why}")
+  tab.click("Cancel")
+  expect rows(tab) == before and before[2].starts_with("3|Wooden headrest|D|")
+}
