@@ -177,6 +177,62 @@ test "where there's no match to hold back, an unmeasured room still counts as 15
   expect outcome(survey) == "A=S1 B?S2/S3 C?S2/S3 D"
 }
 
+// C is 14.9% off S3, and 15.3% off S4.
+const across_the_limit = "S3=4.7x3 S4=4.72x3"
+
+test "a tie across the 15% limit is ambiguous, in either account" {
+  chambers = across_the_limit.replace("4.72", each("4.72", "4.87"))
+  expect outcome(hall_tomb("C", chambers)) == "A=S1 B=S2 C?S3/S4"
+  expect outcome(hall_tomb(chambers, "C")) == "A=S1 B=S2 S3?C S4?C"
+}
+
+test "a pair over 15% off is no rival if it's beaten, ruled out, elsewhere or taken" {
+  matched = "A=S1 B=S2 C=S3"
+  expect outcome(hall_tomb("C", each("S3=4.7x3 S4=4.88x3", "S3=4.5x3 S4=4.72x3"))) == matched
+  expect outcome(
+    tomb("A=2x1 B=8x6 C=4x3 A-B B-C", "S1=2x1 S2=8x6 {across_the_limit} S1-S2 S2-S3 S1-S4")
+  ) == matched
+
+  var survey = hall_tomb("C", across_the_limit)
+  survey.rule_out(pair(survey, "C", "S4"))
+  expect outcome(survey) == matched
+
+  survey = hall_tomb("C D=4.72x3", across_the_limit)
+  survey.pin(pair(survey, "D", "S4"))
+  expect outcome(survey) == "{matched} D=S4"
+}
+
+// C and S3 score 20.9 points, since only C has an annex.
+test "a pair that's 18% off is a rival, and one that's any more isn't" {
+  (length, expected) = each(("4.88", "C?S3/S4 E?S5"), ("4.89", "C=S3 E"))
+  survey = tomb(
+    "A=2x1 B=8x6 C=4x3 E=1x1 A-B B-C C-E",
+    "S1=2x1 S2=8x6 S3=4.7x3 S4={length}x3 S5=1x1 S1-S2 S2-S3 S2-S4 S4-S5",
+  )
+  expect outcome(survey) == "A=S1 B=S2 {expected}"
+}
+
+test "what lies behind a tie across the limit could be behind either chamber" {
+  survey = tomb(
+    "A=2x1 B=8x6 C=4x3 E=1x1 A-B B-C C-E",
+    "S1=2x1 S2=8x6 {across_the_limit} S5=1x1 S6=1x1 S1-S2 S2-S3 S2-S4 S3-S5 S4-S6",
+  )
+  expect outcome(survey) == "A=S1 B=S2 C?S3/S4 E?S5/S6"
+}
+
+// With C as S3, the unit would bring S4 within 15%.
+test "a tie across the limit is shown, though the match would have moved the unit" {
+  survey = tomb("A=2x1 C=4x3 A-C", "S1=2x1 {across_the_limit} S1-S3 S1-S4")
+  expect outcome(survey) == "A=S1 C?S3/S4"
+}
+
+// README.md has this as a limit.
+test "where there's no match to hold back, a pair over 15% off is no option" {
+  expect outcome(hall_tomb("C", "S4=4.72x3")) == "A=S1 B=S2 C"
+  expect outcome(hall_tomb("C D", across_the_limit)) == "A=S1 B=S2 C?S3 D?S3"
+  expect outcome(hall_tomb("C", "{across_the_limit} S5=4.69x3")) == "A=S1 B=S2 C?S3/S5"
+}
+
 test "a match is taken back when an equal rival is reached by a longer way" {
   survey = tomb(
     "A=2x1 B=4x4 C=9x2 D=7x7 E=4x4 A-B A-C C-D D-E",

@@ -2,8 +2,8 @@ import json
 import test_tabs { BrowserTab, css }
 import ../rules/example { id_of }
 import ../rules/survey { Find }
-import ../rules/tombs { tomb }
-import ./reading { downloaded, open_tall_tab, rows }
+import ../rules/tombs { hall_tomb, tomb }
+import ./reading { downloaded, open_tall_tab, open_tomb, rows }
 
 with test_tabs
 
@@ -66,6 +66,29 @@ test "a room and its rival behind twins are ambiguous on the page, with their fi
 
 test "a room and its unmeasured rival are ambiguous on the page, with their finds" {
   expect_rivals("A=2x1 B=4x4 C A-B A-C", "S1=2x1 S2=4x4 S1-S2", ["B", "C"], "S2")
+}
+
+test "a tie across the 15% limit is ambiguous on the page, with its find" {
+  var survey = hall_tomb("C", "S3=4.7x3 S4=4.72x3")
+  survey.put_find(none, Find { number: "1", description: "Jar", room: id_of(survey.notes, "C") })
+  tab = open_tomb(survey)
+  expect tab.texts(css(":is(#room-figure, #find-figure) .figure")) == ["2 of 3", "0 of 1"]
+  expect rows(tab)[2..] == ["C|perhaps S3 or S4|Ambiguous|4 × 3 units|4.00 × 3.00 m||1"]
+  expect downloaded(tab, "Concordance as CSV")
+    .lines()[3]
+    .starts_with("C,perhaps S3 or S4,Ambiguous,")
+  expect downloaded(tab, "Finds as CSV").lines()[1] == "1,Jar,C,perhaps S3 or S4,Ambiguous"
+  tab.click("Finds")
+  expect rows(tab) == ["1|Jar|C|perhaps S3 or S4|Ambiguous|"]
+  tab.click("Doorways")
+  expect rows(tab).filter(row => row.contains("|Undecided|")).map(row => "{row.cut('|').0}")
+    == ["B – C", "S2 – S3", "S2 – S4"]
+}
+
+test "two rooms that tie across the limit for one chamber aren't offered as only options" {
+  tab = open_tomb(hall_tomb("S3=4.7x3 S4=4.72x3", "C"))
+  expect tab.texts(css(".notes .room[data-tone=ambiguous] .name")) == ["S3", "S4"]
+  expect tab.is_visible("2 rooms are ambiguous") and not tab.is_visible("Pin the only options")
 }
 
 test "contradictions head the list of doorways, before the passages that one account lacks" {
