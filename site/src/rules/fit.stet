@@ -153,6 +153,26 @@ pub spec fn Facts.is_clear_choice(self, pair: Pair) -> Bool {
   }
 }
 
+// Whether this would be a candidate, but that it's between 15% and 18% off.
+pub spec fn Facts.is_near_miss(self, pair: Pair) -> Bool {
+  not @pairing.is_paired(:notes, pair.room)
+    and not @pairing.is_paired(:scan, pair.chamber)
+    and 150 < @size_cost(pair) <= 180
+    and not @survey.ruled_out.has(pair)
+    and any room, chamber in @pairing.partners { @adjoins(Pair { room, chamber }, pair) }
+}
+
+// Whether `miss` is a near miss for this pair's room or chamber, which it doesn't beat.
+pub spec fn Facts.ties_across_limit(self, pair: Pair, miss: Pair) -> Bool {
+  are_rivals(miss, pair) and @is_near_miss(miss) and @misfit(miss) <= @misfit(pair) + 30
+}
+
+pub spec fn Facts.leads_near_misses(self, pair: Pair) -> Bool {
+  opaque
+
+  every miss: Pair { not @ties_across_limit(pair, miss) }
+}
+
 // Whether the pair opens off the layer before, and neither of its spaces is in any earlier layer.
 pub spec fn Facts.is_next(self, before: [Pair], earlier: [Pair], pair: Pair) -> Bool {
   (any known in before { @leads_to(known, pair) })

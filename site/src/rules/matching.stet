@@ -69,6 +69,18 @@ pub fn reconcile(survey: Survey) -> Matching {
     survey.pins.partners.has(room) or others.leads_at_every_depth(Pair { room, chamber })
   }
 
+  // The 15% limit hides no tie: it's clearly better than every rival that's just past that, too.
+  claim every room, chamber in result.pairing.partners {
+    others = Facts {
+      survey,
+      pairing: result.pairing.without(room),
+      unit: result.unit,
+      turn: result.turn,
+    }
+
+    survey.pins.partners.has(room) or others.leads_near_misses(Pair { room, chamber })
+  }
+
   // No unmeasured space is left with no match if it could take a match's place, and its doorways
   // would cost no more there.
   claim every room, chamber in result.pairing.partners {

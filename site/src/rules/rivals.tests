@@ -2,9 +2,9 @@
 // tombs. The models borrow the candidates, their scores and the options, which are proved.
 import ./evidence { Candidate, Evidence, size_gap }
 import ./matching { Matching, reconcile }
-import ./pairing { Pair, Side }
+import ./pairing { Pair, Side, all_pairs }
 import ./survey { Survey }
-import ./tombs { tomb }
+import ./tombs { hall_tomb, tomb }
 
 pub table Shape | floor: Str {
   square        | "=4x4"
@@ -156,4 +156,66 @@ test "the rules are alike for both accounts" (cells: List<Cell>) {
 
 fn turned(pairs: [Pair]) -> Set<Pair> {
   Set.of(pairs.map(it => Pair { room: it.chamber, chamber: it.room }))
+}
+
+// In centimetres. Against one another these are a few points off, or a few either side of 15%.
+const lengths = [400, 405, 450, 468, 470, 472, 476, 487, 489, 555]
+
+data SideRoom { length: u8, only_in: Side }
+
+fn side_rooms(all: [SideRoom], side: Side) -> List<Int> {
+  all[..min(all.size, 5)]
+    .filter(it => it.only_in == side)
+    .map(it => lengths[Int(it.length) % lengths.size])
+}
+
+fn written(centimetres: [Int]) -> Text {
+  List
+    .filled_by(
+      centimetres.size,
+      i => "R{i}={centimetres[i] / 100}.{(centimetres[i] % 100).zero_pad(2)}x3",
+    )
+    .join(" ")
+}
+
+// Side rooms of one hall are scored by their sizes alone, so this needs nothing from the code.
+fn side_room_gap(survey: Survey, pair: Pair) -> Int? {
+  if min(pair.room, pair.chamber) < 2 { return none }
+  room = (try survey.notes.floor(pair.room)).length.units
+  chamber = (try survey.scan.floor(pair.chamber)).length.units
+  (2000 * (room - chamber).abs() / max(room, chamber) + 1) / 2
+}
+
+test "sizes on both sides of the 15% limit are matched only with a clear lead" (
+  all: List<SideRoom>,
+) {
+  survey = hall_tomb(written(side_rooms(all, :notes)), written(side_rooms(all, :scan)))
+  matching = reconcile(survey)
+  if matching.unit != 1.0 { return }
+
+  (paired, options) = (matching.pairing.pairs(), matching.options)
+  gaps = Map.of_pairs(
+    all_pairs(survey.notes.spaces.keys(), survey.scan.spaces.keys())
+      .filter_map(pair => (pair, try side_room_gap(survey, pair)))
+  )
+
+  for pair, gap in gaps {
+    is_free = paired.all(it => it == pair or not overlap(it, pair))
+    rivals = gaps.keys().filter(rival => {
+      rival != pair
+        and overlap(rival, pair)
+        and gaps[rival] <= min(gap + 30, 180)
+        and paired.all(it => it == pair or not overlap(it, rival))
+    })
+
+    if paired.has(pair) { expect gap <= 150 and rivals == [] }
+    if options.has(pair) and gap > 150 {
+      expect gap <= 180 and rivals.any(it => gaps[it] <= 150 and options.has(it))
+    }
+
+    // Only the limit keeps this pair's rivals from being candidates.
+    if is_free and gap <= 150 and not rivals.is_empty() and rivals.all(it => gaps[it] > 150) {
+      expect options.has(pair) and rivals.all(it => options.has(it))
+    }
+  }
 }
