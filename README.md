@@ -52,6 +52,11 @@ A *room* is in the old notes, and a *chamber* is in the scan. The rules are alik
   of its room or chamber, and has doorways that cost no more points there. That space may lie behind
   ambiguous rooms too. Both pairs are then options. Elsewhere an unmeasured space still counts as 15%
   off.
+- A pair that's more than 15% off is never matched, but it's a rival to a match for its room or chamber if
+  it's at most 18% off, opens off an existing pair, isn't ruled out, and its other space is unpaired. Such
+  a *near miss* is scored like any other pair. Unless the match beats it by more than 3 points, both pairs
+  are options, and so is what fits behind either. The pairs that open off the near miss are weighed only
+  against each other.
 - A match has to pass these tests once the matching is done, both with and without the matches just
   past it. So an annex that was matched because its room was can't decide between that room and a
   rival. A pair that fails stays ambiguous, even if it's then its room's only option.
@@ -219,6 +224,9 @@ Nothing proves that the page finishes its work, or that it never panics.
 
 - A chamber is left out of a room's options if rooms that fit it clearly better need it. B may fit S2,
   S3 and S4 alike, but it's only "perhaps S2" if the twins C and D fit S3 and S4 exactly.
+- A pair that's more than 15% off is an option only where it holds a match back. So a room has no match if
+  its one chamber is 15.3% off. Nor is that chamber listed for a room that's ambiguous anyway, as a twin is
+  or a room behind twins, even beside an option that's 14.9% off.
 - A room can be ambiguous with one option. Its rival isn't always on show, since holding other matches
   back can put that rival out of reach, or give its space another partner. **Pin the only options**
   pins such a room like any other, so read its list first.

@@ -7,6 +7,7 @@ import ./reach {
   layers_in_reach, opens_off_if_in_reach, same_options, still_in_reach, still_reached,
 }
 import ./routes { Routes }
+import ./spread { stands_out }
 
 // Whatever lies behind an ambiguous room is ambiguous too, so this goes on through their doorways.
 // The nearest options come first, and no pair that's found later takes one away. A `disputed` pair
@@ -14,19 +15,46 @@ import ./routes { Routes }
 pub fn open_options(evidence: Evidence, paired: [Pair], disputed: Set<Pair>) -> List<Pair> {
   spec facts = evidence.facts()
   proved require paired == facts.pairing.pairs()
-  claim every option in result { facts.is_open(option) }
-  claim facts.keeps_best(result)
+  claim every option in result { facts.is_open(option) or facts.is_near_miss(option) }
+  claim facts.keeps_best(result) and facts.keeps_near_misses(result)
   claim any layers: List<List<Pair>> {
     facts.are_layers(layers) and every it in joined(layers[1..]) { result.has(it) }
   }
 
   claim facts.are_options(result)
 
-  var options = with_further(evidence, paired, nearest_options(evidence, paired), disputed)
+  nearest = nearest_options(evidence, paired)
+  misses = near_options(evidence, paired, disputed)
+  proof still_in_reach(facts, nearest, nearest + misses)
+
+  // The doorway back to a near miss counts against every pair behind it, so those are weighed only
+  // against each other.
+  kept = disputed.union(Set.of(plausible(evidence.candidates(misses))))
+  var options = with_further(evidence, paired, nearest + misses, kept)
   spec unsorted = options
   options.sort_by(it => (it.room, it.chamber))
   proof same_options(facts, unsorted, options)
   options
+}
+
+// Returns the near misses that hold a match back. They aren't weighed against the other options, so
+// they never take one away.
+fn near_options(evidence: Evidence, paired: [Pair], disputed: Set<Pair>) -> List<Pair> {
+  spec facts = evidence.facts()
+  proved require paired == facts.pairing.pairs()
+  claim every it in result { facts.is_near_rival(it) }
+  claim facts.keeps_near_misses(result)
+
+  misses = paired.flat_map(known => evidence.around(known)).filter(it => evidence.is_near_miss(it))
+  if misses.is_empty() { return [] }
+
+  candidates = evidence.candidates(paired)
+  clear = candidates.filter(it => stands_out(it, candidates))
+  held = candidates.filter(it => disputed.has(it.pair))
+  Set.of(misses).keys().filter(miss => {
+    clear.any(it => it.pair.overlaps(miss) and evidence.misfit(miss) <= it.misfit + tie_margin)
+      or (disputed.has(miss) and held.any(it => it.pair.overlaps(miss)))
+  })
 }
 
 // Adds the pairs at any depth, even those whose spaces have an option nearer in.
@@ -38,7 +66,7 @@ fn with_further(
 ) -> List<Pair> {
   spec facts = evidence.facts()
   proved require paired == facts.pairing.pairs()
-  proved require every it in nearest { facts.is_in_reach(nearest, it) }
+  proved require facts.may_be_options(nearest)
   claim every it in nearest { result.has(it) }
   claim facts.are_options(result)
 
@@ -48,7 +76,7 @@ fn with_further(
   loop {
     invariant go_through(routes, facts, options)
     invariant every it in nearest { options.has(it) }
-    invariant every it in options { facts.is_in_reach(options.keys(), it) }
+    invariant facts.may_be_options(options.keys())
     invariant are_scored(facts, options.keys(), choices.all)
       and are_scored(facts, options.keys(), left_out)
     invariant every pair: Pair {
@@ -99,7 +127,7 @@ fn with_further(
 fn sift(routes: Routes, options: Set<Pair>, met: [Pair]) -> (List<Candidate>, List<Pair>) {
   spec facts = routes.evidence.facts()
   proved require go_through(routes, facts, options)
-  proved require every it in options { facts.is_in_reach(options.keys(), it) }
+  proved require facts.may_be_options(options.keys())
   claim are_scored(facts, options.keys(), result.0)
   claim every it in result.1 { not facts.is_in_reach(options.keys(), it) }
   claim every pair in met {

@@ -9,6 +9,7 @@ import ./survey { Survey }
 // These are in thousandths of a wall's length, so 150 is 15%.
 pub const size_tolerance = 150
 pub const tie_margin = 30
+const near_miss_tolerance = 180
 const contradicting_door_cost = 100
 const misplaced_door_cost = 100
 const unexplained_door_cost = 60
@@ -87,8 +88,8 @@ fn Index.unpaired_neighbors(self, id: Id) -> List<Id> {
 }
 
 pub type Evidence {
-  survey: read Survey,
-  pairing: read Pairing,
+  pub readonly survey: read Survey,
+  pub readonly pairing: read Pairing,
   unit: F64?,
   turn: Turn?,
   notes: Index,
@@ -143,6 +144,17 @@ pub fn Evidence.is_open(self, pair: Pair) -> Bool {
     and not @scan.partners.has(pair.chamber)
     and @size_cost(pair) <= size_tolerance
     and not @survey.ruled_out.has(pair)
+}
+
+// Such a pair is just too far off to be matched, but may fit as well as one that is.
+pub fn Evidence.is_near_miss(self, pair: Pair) -> Bool {
+  claim result == @facts().is_near_miss(pair)
+
+  not @notes.partners.has(pair.room)
+    and not @scan.partners.has(pair.chamber)
+    and size_tolerance < @size_cost(pair) <= near_miss_tolerance
+    and not @survey.ruled_out.has(pair)
+    and @around(pair).any(it => @pairing.has(it))
 }
 
 fn Evidence.index(self, side: Side) -> read Index {

@@ -173,6 +173,22 @@ pub spec fn Facts.leads_near_misses(self, pair: Pair) -> Bool {
   every miss: Pair { not @ties_across_limit(pair, miss) }
 }
 
+// Whether this is a near miss for the room or the chamber of a candidate.
+pub spec fn Facts.is_near_rival(self, miss: Pair) -> Bool {
+  opaque
+
+  @is_near_miss(miss) and any pair: Pair { are_rivals(miss, pair) and @is_candidate(pair) }
+}
+
+// Whether these options have each near miss that keeps a clear choice from being matched.
+pub spec fn Facts.keeps_near_misses(self, options: [Pair]) -> Bool {
+  opaque
+
+  every pair: Pair, miss: Pair {
+    if @is_clear_choice(pair) and @ties_across_limit(pair, miss) { options.has(miss) }
+  }
+}
+
 // Whether the pair opens off the layer before, and neither of its spaces is in any earlier layer.
 pub spec fn Facts.is_next(self, before: [Pair], earlier: [Pair], pair: Pair) -> Bool {
   (any known in before { @leads_to(known, pair) })
@@ -252,12 +268,16 @@ pub spec fn Facts.is_in_reach(self, options: [Pair], pair: Pair) -> Bool {
   @is_open(pair) and @is_reached(@pairing.pairs(), @pairing.pairs() + options, pair)
 }
 
-// Whether the options are all in reach, and lack a pair that is only if a rival in reach is more
-// than 3 points better.
+pub spec fn Facts.may_be_options(self, options: [Pair]) -> Bool {
+  every pair in options { @is_in_reach(options, pair) or @is_near_rival(pair) }
+}
+
+// Whether the options are all in reach or near rivals, and lack a pair that's in reach only if a
+// rival in reach is more than 3 points better.
 pub spec fn Facts.are_options(self, options: [Pair]) -> Bool {
   opaque
 
-  (every pair in options { @is_in_reach(options, pair) }) and every pair: Pair {
+  @may_be_options(options) and every pair: Pair {
     if @is_in_reach(options, pair) and not options.has(pair) {
       any rival: Pair {
         are_rivals(rival, pair)

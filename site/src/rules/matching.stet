@@ -6,7 +6,7 @@ import ./fit { Facts, joined }
 import ./pairing { Pair, Pairing, Side }
 import ./place { Turn }
 import ./rivals {
-  Stranded, has_all_stranded, keeps_both_leads, outdoes_all, overlooked_rivals, unmeasured,
+  Stranded, has_all_stranded, keeps_all_leads, outdoes_all, overlooked_rivals, unmeasured,
   with_no_match,
 }
 import ./spread { Spread, respects_pins, spread_from_pins, stands_out }
@@ -106,8 +106,12 @@ pub fn reconcile(survey: Survey) -> Matching {
   }
 
   // At any depth, a pair is left out only if a rival beats it, or it can't be reached without going
-  // back through its own room or chamber. No option is reached only that way.
+  // back through its own room or chamber. No option is reached only that way, and none is over 15%
+  // off unless it's a near miss for a candidate's room or chamber.
   claim facts.are_options(result.options)
+
+  // A near miss that ties with what would be a match is an option too.
+  claim facts.keeps_near_misses(result.options)
 
   votes = first_votes(survey)
   settled = settle(survey, majority(votes))
@@ -121,9 +125,10 @@ pub fn reconcile(survey: Survey) -> Matching {
     if not survey.pins.partners.has(room) {
       settled.beside(survey, pair).leads_at_every_depth(pair)
         and settled.beside(survey, pair).leads_the_unmeasured(pair, matching)
+        and settled.beside(survey, pair).leads_near_misses(pair)
     }
   } by {
-    keeps_both_leads(
+    keeps_all_leads(
       settled.beside(survey, Pair { room, chamber }),
       Pair { room, chamber },
       stranded,

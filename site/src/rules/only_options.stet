@@ -84,7 +84,7 @@ pub proof fn can_all_be_pinned(survey: Survey) {
   if reconcile(survey) returns matching {
     facts = Facts { survey, pairing: matching.pairing, unit: matching.unit, turn: matching.turn }
     opens_off_if_in_reach(facts, matching.options)
-    prove every it in matching.options { facts.is_in_reach(matching.options, it) }
+    prove facts.may_be_options(matching.options)
     prove every it in matching.options { facts.has_both(it) }
   }
 }

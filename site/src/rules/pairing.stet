@@ -35,6 +35,8 @@ pub fn Pair.on(self, side: Side) -> Id {
   if side == :notes { @room } else { @chamber }
 }
 
+pub fn Pair.overlaps(self, other: Pair) -> Bool { @room == other.room or @chamber == other.chamber }
+
 // `partners` gives each paired room's chamber, and `divided` has the chambers that a researcher has
 // declared to be several old rooms.
 pub type Pairing {

@@ -1,5 +1,6 @@
 // Looks for the rivals of a match that a comparison of the candidates' scores overlooks: those that
-// lie behind ambiguous rooms, and those that score badly only for want of a measurement.
+// lie behind ambiguous rooms, those that score badly only for want of a measurement, and those that
+// are just too far off to be candidates.
 import ./account { Id }
 import ./ambiguity { open_options }
 import ./evidence { Evidence, tie_margin }
@@ -55,23 +56,6 @@ pub fn overlooked_rivals(
   spec facts = Facts { survey, pairing: others, unit, turn }
   claim if result.is_empty() { outdoes_all(facts, pair, stranded) }
 
-  in_play(survey, others, unit, turn, as_good(survey, others, unit, turn, pair, stranded), disputed)
-}
-
-// Returns the open pairs for this one's room or chamber that fit as well, wherever they lie.
-fn as_good(
-  survey: Survey,
-  others: Pairing,
-  unit: F64?,
-  turn: Turn?,
-  pair: Pair,
-  stranded: Stranded,
-) -> List<Pair> {
-  spec facts = Facts { survey, pairing: others, unit, turn }
-  claim every rival: Pair {
-    if fits_as_well(facts, rival, pair, stranded) { result.has(rival) }
-  }
-
   sharing = all_pairs(survey.notes.spaces.keys(), [pair.chamber])
     + all_pairs([pair.room], survey.scan.spaces.keys())
   prove every rival: Pair {
@@ -79,6 +63,18 @@ fn as_good(
   }
 
   evidence = Evidence(survey, others, unit, turn)
+  tie = evidence.misfit(pair) + tie_margin
+  misses =
+    sharing.filter(it => it != pair and evidence.is_near_miss(it) and evidence.misfit(it) <= tie)
+  misses + in_play(evidence, as_good(evidence, pair, sharing, stranded), disputed)
+}
+
+// Returns the open pairs among these that fit as well as `pair`, wherever they lie.
+fn as_good(evidence: Evidence, pair: Pair, sharing: [Pair], stranded: Stranded) -> List<Pair> {
+  claim every rival in sharing {
+    if fits_as_well(evidence.facts(), rival, pair, stranded) { result.has(rival) }
+  }
+
   (misfit, doorway_cost) = (evidence.misfit(pair), evidence.doorway_cost(pair))
   sharing.filter(it => {
     if it == pair or not evidence.is_open(it) { return false }
@@ -90,21 +86,14 @@ fn as_good(
 
 // Returns those of these rivals that a route leads to. It has to start at a pin, and keeps off the
 // space that the rival shares with the match, so it can't owe anything to that match.
-fn in_play(
-  survey: Survey,
-  others: Pairing,
-  unit: F64?,
-  turn: Turn?,
-  rivals: [Pair],
-  disputed: Set<Pair>,
-) -> List<Pair> {
-  spec facts = Facts { survey, pairing: others, unit, turn }
+fn in_play(evidence: Evidence, rivals: [Pair], disputed: Set<Pair>) -> List<Pair> {
+  spec facts = evidence.facts()
   claim every it in rivals { result.has(it) or facts.is_out_of_play(it) }
 
   // There's seldom one, and the options are slow to find.
   if rivals.is_empty() { return [] }
 
-  evidence = Evidence(survey, others, unit, turn)
+  (survey, others) = (evidence.survey, evidence.pairing)
   var routes = Routes(evidence, survey.pins.pairs())
   options = open_options(evidence, others.pairs(), disputed)
   _ = routes.add(others.pairs())
@@ -132,13 +121,14 @@ spec fn fits_as_well(facts: Facts, rival: Pair, pair: Pair, stranded: Stranded) 
 pub spec fn outdoes_all(facts: Facts, pair: Pair, stranded: Stranded) -> Bool {
   opaque
 
-  every rival: Pair {
+  facts.leads_near_misses(pair) and every rival: Pair {
     if fits_as_well(facts, rival, pair, stranded) { facts.is_out_of_play(rival) }
   }
 }
 
-// A match with no overlooked rival keeps both of fit.stet's rules.
-pub proof fn keeps_both_leads(facts: Facts, pair: Pair, stranded: Stranded, matching: Matching) {
+// A match with no overlooked rival keeps all three of fit.stet's rules.
+pub proof fn keeps_all_leads(facts: Facts, pair: Pair, stranded: Stranded, matching: Matching) {
   require outdoes_all(facts, pair, stranded) and has_all_stranded(stranded, facts.survey, matching)
   claim facts.leads_at_every_depth(pair) and facts.leads_the_unmeasured(pair, matching)
+  claim facts.leads_near_misses(pair)
 }
