@@ -1,6 +1,6 @@
 import ./doorways { Verdict, check_doorways }
 import ./example { example_survey }
-import ./tombs { Cell, corridors_of_cells, hall_tomb, pair, plan_words, tomb }
+import ./tombs { Cell, corridors_of_cells, hall_tomb, pair, pasted_twice, plan_words, tomb }
 
 // Writes a paired room as "A=S1", an ambiguous one as "D?S4/S5", and any other as just its name.
 fn outcome(survey: Survey) -> Text {
@@ -444,4 +444,24 @@ test "120 like cells off six corridors are each paired with the one in its place
   pairs = reconcile(survey).pairing.pairs()
   expect pairs.size == 128 and count_paired(survey) == 128
   expect pairs.all(it => survey.notes.name(it.room) == survey.scan.name(it.chamber))
+}
+
+// The second review in REVIEWS.md has the script that printed these. Each takes under a second.
+const catacombs = embed "catacombs/"
+
+test "a catacomb of 150 like cells with loops is matched in good time, and loses no true chamber" {
+  set_time_limit(20s)
+  (name, paired, options) = each(
+    ("seed_0.csv", 6, 13950),
+    ("seed_4.csv", 4, 15736),
+    ("seed_10.csv", 1, 18695),
+    ("seed_38.csv", 2, 17576),
+  )
+  (_, rows) = catacombs.first_where(it => it.0 == name) else panic("there's no {name}")
+  var survey = pasted_twice(rows.utf8_lossy())
+  survey.pin(pair(survey, "R0", "R0"))
+
+  matching = reconcile(survey)
+  expect matching.pairing.partners.size == paired and matching.options.size == options
+  for room, _ in survey.notes.spaces { expect matching.counterparts(:notes, room).has(room) }
 }

@@ -2,6 +2,7 @@
 import ./account { Account, Floor, Hundredths, Measure, Space }
 import ./example { account_of, id_of }
 import ./pairing { Pair }
+import ./pasting { with_pasted }
 import ./survey { Survey }
 
 // Reads a plan such as "A=4x2 B=3x3 C A-B B-C@e2", in which C wasn't measured, and its doorway is
@@ -93,4 +94,9 @@ pub fn corridors_of_cells(corridors: Int, cells_a_side: Int, is_reversed: Bool =
 
   if is_reversed { words[1..].reverse() }
   words.join(" ")
+}
+
+// Returns a survey with no pin, and these rows as both its old rooms and its chambers.
+pub fn pasted_twice(rows: Str) -> Survey {
+  with_pasted(with_pasted(Survey(), :spaces(:notes), rows), :spaces(:scan), rows)
 }
