@@ -161,6 +161,21 @@ fn Evidence.index(self, side: Side) -> read Index {
   if side == :notes { @notes } else { @scan }
 }
 
+// Returns the spaces that can't be walked to from any of the starts without going through this one,
+// which is among them.
+pub fn Evidence.behind(self, side: Side, id: Id, starts: Set<Pair>) -> Set<Id> {
+  claim @facts().lie_behind(side, id, starts, result)
+
+  var ahead = starts.keys().map(it => it.on(side)).filter(it => it != id), in_front = Set.of(ahead)
+  while ahead.pop() is some(here) {
+    for next in @index(side).exits.get(here) else [] {
+      if next != id and in_front.add(next) { ahead.push(next) }
+    }
+  }
+
+  Set.of(@survey.account(side).spaces.keys().filter(it => not in_front.has(it)) + [id])
+}
+
 // Counts the pair's doorways on this side that lead to a paired space, and that the other side
 // lacks.
 fn Evidence.contradictions(self, side: Side, pair: Pair) -> Int {

@@ -263,6 +263,17 @@ pub spec fn Facts.is_reached(self, starts: [Pair], steps: [Pair], goal: Pair) ->
   }
 }
 
+// Whether the only way from the starts into these spaces is through the one with this id.
+pub spec fn Facts.lie_behind(self, side: Side, id: Id, starts: Set<Pair>, spaces: Set<Id>) -> Bool {
+  spaces.has(id)
+    and (every start in starts { start.on(side) == id or not spaces.has(start.on(side)) })
+    and every here: Id, next: Id {
+      if here != id and spaces.has(here) and @survey.account(side).joins(here, next) {
+        spaces.has(next)
+      }
+    }
+}
+
 // Whether this is an open pair that can be reached from the pairs through these options.
 pub spec fn Facts.is_in_reach(self, options: [Pair], pair: Pair) -> Bool {
   @is_open(pair) and @is_reached(@pairing.pairs(), @pairing.pairs() + options, pair)

@@ -1,15 +1,21 @@
 // Finds whether a pair can be reached without going back through its own room or chamber.
+import ./account { Id }
 import ./evidence { Evidence }
-import ./pairing { Pair }
+import ./pairing { Pair, Side }
 
 // A route begins at one of the `starts`, and goes only through `steps`. `ways_in` gives the steps
-// that each pair opens off, in the order that they were added.
+// that each pair opens off, in the order that they were added. `behind` gives what lies behind each
+// space of the open pairs among them.
 pub type Routes {
   pub readonly evidence: read Evidence,
   pub readonly starts: Set<Pair>,
   pub readonly steps: ProofOnly<List<Pair>> = proof_only([]),
   ways_in: Map<Pair, List<Pair>> = Map(),
+  behind: Map<(Side, Id), Set<Id>> = Map(),
 }
+  claim every space, spaces in @behind {
+    @evidence.facts().lie_behind(space.0, space.1, @starts, spaces)
+  }
   claim every pair: Pair, step: Pair {
     listed(@ways_in, pair).has(step) == (@steps.has(step) and @evidence.facts().adjoins(step, pair))
   }
@@ -41,6 +47,15 @@ pub fn Routes.add(edit self, steps: [Pair]) -> List<Pair> {
     }
 
     link(edit @ways_in, step, @evidence.around(step), edit met)
+  }
+
+  for pair in met.filter(it => @evidence.is_open(it)) {
+    for side in Side.all {
+      space = (side, pair.on(side))
+      if not @behind.has(space) {
+        @behind[space] = @evidence.behind(side, pair.on(side), @starts)
+      }
+    }
   }
 
   @steps = proof_only(@steps + steps)
@@ -82,11 +97,15 @@ fn link(edit ways_in: Map<Pair, List<Pair>>, step: Pair, around: [Pair], edit me
 }
 
 // This searches back from the goal, and tries the earliest steps first, as they're nearest a start.
+// It keeps out of what lies behind the goal's room and chamber, which may be most of the tomb.
 pub fn Routes.reach(self, goal: Pair) -> Bool {
   spec facts = @evidence.facts()
   claim result == facts.is_reached(@starts.keys(), @steps, goal)
 
-  var ahead: List<Pair> = [goal], visited = Set<Pair>()
+  (own_room, own_chamber) = (Set.of([goal.room]), Set.of([goal.chamber]))
+  rooms = @behind.get((:notes, goal.room)) else own_room
+  chambers = @behind.get((:scan, goal.chamber)) else own_chamber
+  var ahead: List<Pair> = [goal], visited = Set<Pair>(), patience = 128
   while ahead.pop() is some(here) {
     invariant visited.has(goal) or ahead.has(goal)
     invariant every it in visited { not @starts.has(it) }
@@ -105,10 +124,17 @@ pub fn Routes.reach(self, goal: Pair) -> Bool {
       }
     }
 
+    if here != goal and (rooms.has(here.room) or chambers.has(here.chamber)) { continue }
     if @starts.has(here) { return true }
     if not visited.add(here) { continue }
-    ways = @ways_in.get(here) else continue
-    ahead.extend(ways.filter(it => it.room != goal.room and it.chamber != goal.chamber).reversed())
+
+    // A search that goes on and on is usually blocked near the starts.
+    if visited.size == patience {
+      if @is_shut_out(goal, patience) { return false }
+      patience *= 4
+    }
+
+    ahead.extend((@ways_in.get(here) else continue).reversed())
   }
 
   prove every here in visited {
@@ -119,4 +145,23 @@ pub fn Routes.reach(self, goal: Pair) -> Bool {
 
   prove facts.fences(visited.keys(), @steps, goal)
   false
+}
+
+// Whether a search from the starts ends without coming to the goal. It gives up after `limit`
+// steps.
+fn Routes.is_shut_out(self, goal: Pair, limit: Int) -> Bool {
+  proved require not @starts.has(goal)
+  claim if result {
+    not @evidence.facts().is_reached(@starts.keys(), @steps, goal)
+  }
+
+  var ahead = @starts.keys().filter(it => not it.overlaps(goal)), found = Set.of(ahead)
+  while ahead.pop() is some(here) {
+    if found.size > limit { return false }
+    for next in @ways_in.get(here) else [] {
+      if not next.overlaps(goal) and found.add(next) { ahead.push(next) }
+    }
+  }
+
+  not (@ways_in.get(goal) else []).any(it => found.has(it))
 }
