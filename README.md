@@ -65,6 +65,19 @@ A *room* is in the old notes, and a *chamber* is in the scan. The rules are alik
 
 The owner has confirmed the 15% and the 3 points. None of the figures has been tried on a real tomb.
 
+### Tombs that are too tangled
+
+Checking a match can mean working out all the options that there would be without it. Where like cells
+form loops, each of those takes a search for a way round.
+
+- The page counts these searches while it checks the matches. One that finds a way counts as a sixth of
+  the number of rooms and chambers, and one that doesn't counts each pair that it went through.
+- Past 3 million in all, the tomb is **too tangled**, and **To settle** says so. The page then makes no
+  match at all, since any might be one that the checks would have held back. Only the pins are paired, the
+  unit and the turn come from those, and the other rooms get their options by the usual rules.
+- Every edit tries again, and a pin among the like cells usually ends it.
+- No clock is read, so every computer gives the same answer.
+
 ### Pinning the only options
 
 - Where **To settle** lists the ambiguous rooms, **Pin the only options** pins each that has just one

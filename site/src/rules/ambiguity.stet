@@ -1,5 +1,6 @@
 // Works out what's still possible for the rooms that the spread couldn't decide.
 import ./account { Id }
+import ./effort { Effort }
 import ./evidence { Candidate, Evidence, tie_margin }
 import ./fit { Facts, joined }
 import ./pairing { Pair, Side }
@@ -12,16 +13,15 @@ import ./spread { stands_out }
 // Whatever lies behind an ambiguous room is ambiguous too, so this goes on through their doorways.
 // The nearest options come first, and no pair that's found later takes one away. A `disputed` pair
 // is an option wherever it's in reach, even if a rival beats it.
-pub fn open_options(evidence: Evidence, paired: [Pair], disputed: Set<Pair>) -> List<Pair> {
+pub fn open_options(
+  evidence: Evidence,
+  paired: [Pair],
+  disputed: Set<Pair>,
+  edit effort: Effort,
+) -> List<Pair> {
   spec facts = evidence.facts()
   proved require paired == facts.pairing.pairs()
-  claim every option in result { facts.is_open(option) or facts.is_near_miss(option) }
-  claim facts.keeps_best(result) and facts.keeps_near_misses(result)
-  claim any layers: List<List<Pair>> {
-    facts.are_layers(layers) and every it in joined(layers[1..]) { result.has(it) }
-  }
-
-  claim facts.are_options(result)
+  claim if succeeds { facts.leaves(result) }
 
   nearest = nearest_options(evidence, paired)
   misses = near_options(evidence, paired, disputed)
@@ -30,7 +30,7 @@ pub fn open_options(evidence: Evidence, paired: [Pair], disputed: Set<Pair>) -> 
   // The doorway back to a near miss counts against every pair behind it, so those are weighed only
   // against each other.
   kept = disputed.union(Set.of(plausible(evidence.candidates(misses))))
-  var options = with_further(evidence, paired, nearest + misses, kept)
+  var options = with_further(evidence, paired, nearest + misses, kept, edit effort)
   spec unsorted = options
   options.sort_by(it => (it.room, it.chamber))
   proof same_options(facts, unsorted, options)
@@ -63,12 +63,14 @@ fn with_further(
   paired: [Pair],
   nearest: [Pair],
   disputed: Set<Pair>,
+  edit effort: Effort,
 ) -> List<Pair> {
   spec facts = evidence.facts()
   proved require paired == facts.pairing.pairs()
   proved require facts.may_be_options(nearest)
-  claim every it in nearest { result.has(it) }
-  claim facts.are_options(result)
+  claim if succeeds {
+    facts.are_options(result) and every it in nearest { result.has(it) }
+  }
 
   var options = Set.of(nearest), routes = Routes(evidence, paired), choices = Choices {}
   var met = routes.add(paired + nearest), left_out = List<Candidate>()
@@ -86,7 +88,7 @@ fn with_further(
     }
 
     spec before = options.keys()
-    (found, cut_off) = sift(routes, options, met)
+    (found, cut_off) = sift(routes, options, met, edit effort)
     choices.add(found)
     left_out = (left_out + found).filter(it => not options.has(it.pair))
 
@@ -124,15 +126,25 @@ fn with_further(
 }
 
 // Scores those of these pairs that are in reach, and also returns the open ones that are cut off.
-fn sift(routes: Routes, options: Set<Pair>, met: [Pair]) -> (List<Candidate>, List<Pair>) {
+fn sift(
+  routes: Routes,
+  options: Set<Pair>,
+  met: [Pair],
+  edit effort: Effort,
+) -> (List<Candidate>, List<Pair>) {
   spec facts = routes.evidence.facts()
   proved require go_through(routes, facts, options)
   proved require facts.may_be_options(options.keys())
-  claim are_scored(facts, options.keys(), result.0)
-  claim every it in result.1 { not facts.is_in_reach(options.keys(), it) }
-  claim every pair in met {
-    if facts.is_open(pair) {
-      result.1.has(pair) or any it in result.0 { it.pair == pair }
+  claim if succeeds { are_scored(facts, options.keys(), result.0) }
+  claim if succeeds {
+    every it in result.1 { not facts.is_in_reach(options.keys(), it) }
+  }
+
+  claim if succeeds {
+    every pair in met {
+      if facts.is_open(pair) {
+        result.1.has(pair) or any it in result.0 { it.pair == pair }
+      }
     }
   }
 
@@ -150,7 +162,7 @@ fn sift(routes: Routes, options: Set<Pair>, met: [Pair]) -> (List<Candidate>, Li
     }
 
     if not routes.evidence.is_open(pair) { continue }
-    if options.has(pair) or routes.reach(pair) {
+    if options.has(pair) or routes.reach(pair, edit effort) {
       found.push(Candidate { pair, misfit: routes.evidence.misfit(pair) })
     } else {
       cut_off.push(pair)

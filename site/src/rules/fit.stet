@@ -299,6 +299,17 @@ pub spec fn Facts.are_options(self, options: [Pair]) -> Bool {
   }
 }
 
+// All that's claimed of the options that a pairing leaves.
+pub spec fn Facts.leaves(self, options: [Pair]) -> Bool {
+  (every option in options { @is_open(option) or @is_near_miss(option) })
+    and @keeps_best(options)
+    and @keeps_near_misses(options)
+    and @are_options(options)
+    and any layers: List<List<Pair>> {
+      @are_layers(layers) and every it in joined(layers[1..]) { options.has(it) }
+    }
+}
+
 // Whether no route from a pin leads to this rival, through the pairs and the options that they
 // leave.
 pub spec fn Facts.is_out_of_play(self, rival: Pair) -> Bool {

@@ -1,6 +1,7 @@
 // The whole answer: which rooms are paired, which are ambiguous, and how long the old unit was.
 import ./account { Id }
 import ./ambiguity { open_options }
+import ./effort { Effort, matching_steps }
 import ./evidence { Evidence }
 import ./fit { Facts, joined }
 import ./pairing { Pair, Pairing, Side }
@@ -16,6 +17,7 @@ import ./unit { estimate, samples }
 
 // `options` has the pairs that ambiguous spaces could still make. `unit` is in metres. `turn`
 // brings the notes' walls round to the scan's, and `votes` has all that were cast, for it or not.
+// `is_tangled` means that the matches took too much work to check, so that none was made.
 pub data Matching {
   pairing: Pairing,
   rounds: Map<Id, Int>,
@@ -23,9 +25,10 @@ pub data Matching {
   unit: F64?,
   turn: Turn?,
   votes: List<Turn> = [],
+  is_tangled: Bool = false,
 }
 
-pub fn reconcile(survey: Survey) -> Matching {
+pub fn reconcile(survey: Survey, most_steps: Int = matching_steps) -> Matching {
   // No pin is overruled, and no chamber is divided but those that a researcher declared.
   claim respects_pins(result.pairing, survey.pins)
 
@@ -113,9 +116,17 @@ pub fn reconcile(survey: Survey) -> Matching {
   // A near miss that ties with what would be a match is an option too.
   claim facts.keeps_near_misses(result.options)
 
-  votes = first_votes(survey)
-  settled = settle(survey, majority(votes))
-  matching = Matching { ..settled.matching(survey), votes }
+  // Giving up never leaves a match that hasn't been checked.
+  claim if result.is_tangled { identical(result.pairing, survey.pins) }
+
+  var effort = Effort { steps_left: most_steps }
+  var is_tangled = false
+  (settled, votes) = settle_with_turn(survey, edit effort) catch _ {
+    is_tangled = true
+    just_pins(survey)
+  }
+
+  matching = Matching { ..settled.matching(survey), votes, is_tangled }
 
   // The matches were judged against every unmeasured space that this answer leaves with no match.
   spec stranded = settled.stranded(survey)
@@ -141,25 +152,65 @@ pub fn reconcile(survey: Survey) -> Matching {
 
 // Returns just how many rooms `reconcile` pairs, which is quicker.
 pub fn count_paired(survey: Survey) -> Int {
-  settle(survey, majority(first_votes(survey))).spread.pairing.partners.size
+  var effort = Effort { steps_left: matching_steps }
+  (settled, _) = settle_with_turn(survey, edit effort) catch _ { just_pins(survey) }
+  settled.spread.pairing.partners.size
 }
 
-// Matches without places, and lets those pairs' doorways vote on the turn.
-fn first_votes(survey: Survey) -> List<Turn> {
+// Matches without places, lets those pairs' doorways vote on the turn, and matches again with it.
+fn settle_with_turn(survey: Survey, edit effort: Effort) -> (Attempt, List<Turn>) {
+  claim if succeeds { result.0.is_settled(survey, majority(result.1)) }
+
   // A survey with no walls to compare isn't matched twice.
-  if not survey.notes.has_places() or not survey.scan.has_places() { return [] }
-  votes_for_turn(survey, settle(survey, none).spread.pairing)
+  votes: List<Turn> = if survey.notes.has_places() and survey.scan.has_places() {
+    votes_for_turn(survey, settle(survey, none, edit effort).spread.pairing)
+  } else {
+    []
+  }
+
+  (settle(survey, majority(votes), edit effort), votes)
 }
 
-// `disputed` has the matches that an overlooked rival has held back, and those rivals.
-data Attempt { spread: Spread, unit: F64?, turn: Turn?, disputed: Set<Pair> }
+// Any match might be one that the unfinished checks would have held back, so none is kept.
+fn just_pins(survey: Survey) -> (Attempt, List<Turn>) {
+  claim result.0.is_settled(survey, majority(result.1))
+  claim identical(result.0.spread.pairing, survey.pins)
+
+  votes = votes_for_turn(survey, survey.pins)
+  spread = Spread { pairing: survey.pins }
+  (
+    Attempt { spread, unit: estimate(survey, survey.pins), turn: majority(votes), disputed: Set() },
+    votes,
+  )
+}
+
+// `disputed` has the matches that an overlooked rival has held back, and those rivals. The options
+// are slow to find, so they're here only if the checks needed them.
+data Attempt {
+  spread: Spread,
+  unit: F64?,
+  turn: Turn?,
+  disputed: Set<Pair>,
+  options: List<Pair>? = none,
+}
+
+spec fn Attempt.facts(self, survey: Survey) -> Facts {
+  Facts { survey, pairing: @spread.pairing, unit: @unit, turn: @turn }
+}
+
+fn Attempt.find_options(self, survey: Survey, edit effort: Effort) -> List<Pair> {
+  claim if succeeds { @facts(survey).leaves(result) }
+
+  evidence = Evidence(survey, @spread.pairing, @unit, @turn)
+  open_options(evidence, @spread.pairing.pairs(), @disputed, edit effort)
+}
 
 fn Attempt.matching(self, survey: Survey) -> Matching {
   claim identical(result.pairing, @spread.pairing)
 
-  pairing = @spread.pairing
-  options = open_options(Evidence(survey, pairing, @unit, @turn), pairing.pairs(), @disputed)
-  Matching { pairing, rounds: @spread.rounds, options, unit: @unit, turn: @turn }
+  var effort = Effort.unlimited()
+  options = @options else (@find_options(survey, edit effort) catch _ { panic("it has no limit") })
+  Matching { pairing: @spread.pairing, rounds: @spread.rounds, options, unit: @unit, turn: @turn }
 }
 
 // What's known when this pair is judged with all the others in place.
@@ -187,17 +238,23 @@ spec fn Attempt.is_undisputed(self, survey: Survey, stranded: Stranded) -> Bool 
   }
 }
 
+spec fn Attempt.is_settled(self, survey: Survey, turn: Turn?) -> Bool {
+  @turn == turn
+    and @is_clear(survey)
+    and @is_undisputed(survey, @stranded(survey))
+    and if @options is some(options) { @facts(survey).leaves(options) }
+}
+
 // A rival may come to light only after a pair was made, as when it's reached by another way round.
 // So each pair is looked at again at the end, and the spread is repeated without those that fail.
-fn settle(survey: Survey, turn: Turn?) -> Attempt {
-  claim result.turn == turn and result.is_clear(survey)
-  claim result.is_undisputed(survey, result.stranded(survey))
+fn settle(survey: Survey, turn: Turn?, edit effort: Effort) -> Attempt {
+  claim if succeeds { result.is_settled(survey, turn) }
 
   unit = trial_unit(survey, turn)
   var withheld = List<Pair>(), disputed = Set<Pair>()
   loop {
     spread = spread_from_pins(survey, unit, turn, withheld)
-    attempt = Attempt { spread, unit: estimate(survey, spread.pairing), turn, disputed }
+    var attempt = Attempt { spread, unit: estimate(survey, spread.pairing), turn, disputed }
     made = spread.pairing.pairs().filter(pair => not survey.pins.partners.has(pair.room))
     contested = made.filter(pair => not attempt.holds_up(survey, pair))
     withheld.extend(contested)
@@ -205,14 +262,18 @@ fn settle(survey: Survey, turn: Turn?) -> Attempt {
     // What's ambiguous is known only once every pair has beaten the other candidates.
     if not contested.is_empty() { continue }
 
+    // Most tombs have no unmeasured space left over, and so no need of the options yet.
+    if not made.is_empty() and not attempt.stranded(survey).is_empty() {
+      attempt.options = attempt.find_options(survey, edit effort)
+    }
+
     stranded = attempt.stranded(survey)
-    disputes = made.filter_map(pair => attempt.dispute(survey, pair, stranded))
+    disputes = attempt.disputes(survey, made, stranded, edit effort)
     if disputes.is_empty() {
       prove every room, chamber in spread.pairing.partners {
         survey.pins.partners.has(room) or made.has(Pair { room, chamber })
       }
 
-      prove every pair in made { attempt.dispute(survey, pair, stranded) is none }
       prove every pair in made { outdoes_all(attempt.beside(survey, pair), pair, stranded) }
       prove attempt.is_undisputed(survey, stranded)
       prove every pair in made { attempt.holds_up(survey, pair) }
@@ -237,6 +298,7 @@ fn Attempt.holds_up(self, survey: Survey, pair: Pair) -> Bool {
     and is_unrivalled(survey, @spread.short_of(survey, pair), @unit, @turn, pair)
 }
 
+// Until the options are known, any unmeasured space that's unpaired may have no match.
 fn Attempt.stranded(self, survey: Survey) -> Stranded {
   claim if @matching(survey) returns matching { has_all_stranded(result, survey, matching) }
 
@@ -248,23 +310,45 @@ fn Attempt.stranded(self, survey: Survey) -> Stranded {
     }
   }
 
-  // Most tombs have none, and the options are slow to find.
-  if unpaired.is_empty() { return unpaired }
-
-  matching = @matching(survey)
-  with_no_match(unpaired, matching)
+  if @options is none { unpaired } else { with_no_match(unpaired, @matching(survey)) }
 }
 
 data Dispute { pair: Pair, rivals: List<Pair> }
 
-// Looks for overlooked rivals, again with and without the matches just past the pair.
-fn Attempt.dispute(self, survey: Survey, pair: Pair, stranded: Stranded) -> Dispute? {
-  claim if result is none { outdoes_all(@beside(survey, pair), pair, stranded) }
+// Looks for each match's overlooked rivals, again with and without the matches just past it.
+fn Attempt.disputes(
+  self,
+  survey: Survey,
+  made: [Pair],
+  stranded: Stranded,
+  edit effort: Effort,
+) -> List<Dispute> {
+  claim if succeeds and result.is_empty() {
+    every pair in made { outdoes_all(@beside(survey, pair), pair, stranded) }
+  }
 
-  (others, nearer) = (@spread.pairing.without(pair.room), @spread.short_of(survey, pair))
-  rivals = overlooked_rivals(survey, others, @unit, @turn, pair, stranded, @disputed)
-    + overlooked_rivals(survey, nearer, @unit, @turn, pair, stranded, @disputed)
-  if rivals.is_empty() { none } else { Dispute { pair, rivals } }
+  var found = List<Dispute>()
+  for pair in made {
+    (others, nearer) = (@spread.pairing.without(pair.room), @spread.short_of(survey, pair))
+    var rivals =
+      overlooked_rivals(survey, others, @unit, @turn, pair, stranded, @disputed, edit effort)
+    if nearer.partners.size < others.partners.size {
+      rivals += overlooked_rivals(
+        survey,
+        nearer,
+        @unit,
+        @turn,
+        pair,
+        stranded,
+        @disputed,
+        edit effort,
+      )
+    }
+
+    if not rivals.is_empty() { found.push(Dispute { pair, rivals }) }
+  }
+
+  found
 }
 
 fn is_unrivalled(survey: Survey, others: Pairing, unit: F64?, turn: Turn?, pair: Pair) -> Bool {

@@ -1,6 +1,8 @@
 import ./doorways { Verdict, check_doorways }
 import ./example { example_survey }
-import ./tombs { Cell, corridors_of_cells, hall_tomb, pair, pasted_twice, plan_words, tomb }
+import ./tombs {
+  Cell, corridors_of_cells, hall_tomb, pair, pasted_twice, plan_words, tangled_tomb, tomb,
+}
 
 // Writes a paired room as "A=S1", an ambiguous one as "D?S4/S5", and any other as just its name.
 fn outcome(survey: Survey) -> Text {
@@ -464,4 +466,11 @@ test "a catacomb of 150 like cells with loops is matched in good time, and loses
   matching = reconcile(survey)
   expect matching.pairing.partners.size == paired and matching.options.size == options
   for room, _ in survey.notes.spaces { expect matching.counterparts(:notes, room).has(room) }
+}
+
+test "a tomb keeps its matches until they take too many searches to check" {
+  set_time_limit(120s)
+  (side_rooms, paired, is_tangled) = each((2, 3, false), (4, 1, true))
+  matching = reconcile(tangled_tomb(side_rooms))
+  expect matching.pairing.partners.size == paired and matching.is_tangled == is_tangled
 }

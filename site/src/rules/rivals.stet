@@ -3,6 +3,7 @@
 // are just too far off to be candidates.
 import ./account { Id }
 import ./ambiguity { open_options }
+import ./effort { Effort }
 import ./evidence { Evidence, tie_margin }
 import ./fit { Facts, are_rivals }
 import ./matching { Matching }
@@ -52,9 +53,10 @@ pub fn overlooked_rivals(
   pair: Pair,
   stranded: Stranded,
   disputed: Set<Pair>,
+  edit effort: Effort,
 ) -> List<Pair> {
   spec facts = Facts { survey, pairing: others, unit, turn }
-  claim if result.is_empty() { outdoes_all(facts, pair, stranded) }
+  claim if succeeds and result.is_empty() { outdoes_all(facts, pair, stranded) }
 
   sharing = all_pairs(survey.notes.spaces.keys(), [pair.chamber])
     + all_pairs([pair.room], survey.scan.spaces.keys())
@@ -66,7 +68,7 @@ pub fn overlooked_rivals(
   tie = evidence.misfit(pair) + tie_margin
   misses =
     sharing.filter(it => it != pair and evidence.is_near_miss(it) and evidence.misfit(it) <= tie)
-  misses + in_play(evidence, as_good(evidence, pair, sharing, stranded), disputed)
+  misses + in_play(evidence, as_good(evidence, pair, sharing, stranded), disputed, edit effort)
 }
 
 // Returns the open pairs among these that fit as well as `pair`, wherever they lie.
@@ -86,16 +88,23 @@ fn as_good(evidence: Evidence, pair: Pair, sharing: [Pair], stranded: Stranded) 
 
 // Returns those of these rivals that a route leads to. It has to start at a pin, and keeps off the
 // space that the rival shares with the match, so it can't owe anything to that match.
-fn in_play(evidence: Evidence, rivals: [Pair], disputed: Set<Pair>) -> List<Pair> {
+fn in_play(
+  evidence: Evidence,
+  rivals: [Pair],
+  disputed: Set<Pair>,
+  edit effort: Effort,
+) -> List<Pair> {
   spec facts = evidence.facts()
-  claim every it in rivals { result.has(it) or facts.is_out_of_play(it) }
+  claim if succeeds {
+    every it in rivals { result.has(it) or facts.is_out_of_play(it) }
+  }
 
   // There's seldom one, and the options are slow to find.
   if rivals.is_empty() { return [] }
 
   (survey, others) = (evidence.survey, evidence.pairing)
   var routes = Routes(evidence, survey.pins.pairs())
-  options = open_options(evidence, others.pairs(), disputed)
+  options = open_options(evidence, others.pairs(), disputed, edit effort)
   _ = routes.add(others.pairs())
   _ = routes.add(options)
   proof still_reached(
@@ -106,7 +115,12 @@ fn in_play(evidence: Evidence, rivals: [Pair], disputed: Set<Pair>) -> List<Pair
     routes.steps,
   )
 
-  rivals.filter(it => routes.reach(it))
+  var reached = List<Pair>()
+  for rival in rivals {
+    if routes.reach(rival, edit effort) { reached.push(rival) }
+  }
+
+  reached
 }
 
 spec fn fits_as_well(facts: Facts, rival: Pair, pair: Pair, stranded: Stranded) -> Bool {

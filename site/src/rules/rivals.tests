@@ -97,7 +97,8 @@ test "a pair at any depth is an option, unless it lies backward or a rival beats
 fn rivals_of(survey: Survey, matching: Matching, made: Pair) -> List<Candidate> {
   others = matching.pairing.without(made.room)
   evidence = Evidence(survey, others, matching.unit, matching.turn)
-  steps = others.pairs() + open_options(evidence, others.pairs(), Set())
+  var effort = Effort.unlimited()
+  steps = others.pairs() + open_options(evidence, others.pairs(), Set(), edit effort)
   evidence.candidates(steps).filter(it => {
     it.pair != made
       and overlap(it.pair, made)
@@ -152,6 +153,30 @@ test "the rules are alike for both accounts" (cells: List<Cell>) {
   (matching, mirror) = (reconcile(survey), reconcile(swapped))
   expect Set.of(matching.pairing.pairs()) == turned(mirror.pairing.pairs())
   expect Set.of(matching.options) == turned(mirror.options)
+}
+
+// Returns the same tomb with its spaces and doorways entered last first.
+fn entered_backward(survey: Survey) -> Survey {
+  var other = Survey()
+  for side in Side.all {
+    account = survey.account(side)
+    for id in account.spaces.keys().reversed() { other.put_space(side, id, account.spaces[id]) }
+    for door in account.doors.keys().reversed() { other.connect(side, door.from, door.to) }
+  }
+
+  other.pin(Pair { room: 0, chamber: 0 })
+  other
+}
+
+test "with little work allowed, a tomb gets its full answer or just its pins, in any order" (
+  cells: List<Cell>,
+  steps: u8,
+) {
+  survey = twinned(cells, none)
+  (full, hurried) = (reconcile(survey), reconcile(survey, most_steps: steps))
+  expect not full.is_tangled
+  if hurried.is_tangled { expect hurried.pairing == survey.pins } else { expect hurried == full }
+  expect reconcile(entered_backward(survey), most_steps: steps).is_tangled == hurried.is_tangled
 }
 
 fn turned(pairs: [Pair]) -> Set<Pair> {

@@ -1,5 +1,6 @@
 // Finds whether a pair can be reached without going back through its own room or chamber.
 import ./account { Id }
+import ./effort { Effort }
 import ./evidence { Evidence }
 import ./pairing { Pair, Side }
 
@@ -96,16 +97,31 @@ fn link(edit ways_in: Map<Pair, List<Pair>>, step: Pair, around: [Pair], edit me
   }
 }
 
+// How soon a way is found depends on the order of entry, which mustn't change an answer. So that's
+// counted by the tomb's size.
+pub fn Routes.reach(self, goal: Pair, edit effort: Effort) -> Bool {
+  claim if succeeds {
+    result == @evidence.facts().is_reached(@starts.keys(), @steps, goal)
+  }
+
+  var visited = Set<Pair>()
+  is_reached = @search(goal, edit visited)
+  spaces = @evidence.survey.notes.spaces.size + @evidence.survey.scan.spaces.size
+  effort.spend(if is_reached { spaces / 6 } else { visited.size })
+  is_reached
+}
+
 // This searches back from the goal, and tries the earliest steps first, as they're nearest a start.
 // It keeps out of what lies behind the goal's room and chamber, which may be most of the tomb.
-pub fn Routes.reach(self, goal: Pair) -> Bool {
+fn Routes.search(self, goal: Pair, edit visited: Set<Pair>) -> Bool {
   spec facts = @evidence.facts()
+  proved require visited.is_empty()
   claim result == facts.is_reached(@starts.keys(), @steps, goal)
 
   (own_room, own_chamber) = (Set.of([goal.room]), Set.of([goal.chamber]))
   rooms = @behind.get((:notes, goal.room)) else own_room
   chambers = @behind.get((:scan, goal.chamber)) else own_chamber
-  var ahead: List<Pair> = [goal], visited = Set<Pair>(), patience = 128
+  var ahead: List<Pair> = [goal], patience = 128
   while ahead.pop() is some(here) {
     invariant visited.has(goal) or ahead.has(goal)
     invariant every it in visited { not @starts.has(it) }

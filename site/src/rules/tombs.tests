@@ -100,3 +100,21 @@ pub fn corridors_of_cells(corridors: Int, cells_a_side: Int, is_reversed: Bool =
 pub fn pasted_twice(rows: Str) -> Survey {
   with_pasted(with_pasted(Survey(), :spaces(:notes), rows), :spaces(:scan), rows)
 }
+
+// Returns a tomb with two rows of 75 like cells that are joined at every cell, and up to four side
+// rooms that fit poorly. Each side room has an exact chamber too, which no doorway leads to. It
+// takes a search of all the cells' options to find that out.
+pub fn tangled_tomb(side_rooms: Size) -> Survey {
+  var notes = "A=2x1 L0=4x4 R0=4x4 A-L0 A-R0 L0-R0"
+  for i in 1..75 {
+    notes.add(" L{i}=4x4 R{i}=4x4 L{i - 1}-L{i} R{i - 1}-R{i} L{i}-R{i}")
+  }
+
+  var scan = copy notes
+  for i, (noted, scanned) in [(10, 11), (20, 18), (30, 33), (50, 45)][..side_rooms] {
+    notes.add(" X{i}={noted}x2 A-X{i}")
+    scan.add(" X{i}={scanned}x2 A-X{i} Y{i}={noted}x2")
+  }
+
+  tomb(notes, scan)
+}

@@ -21,6 +21,7 @@ pub view Agenda() {
       <p class="slip" data-tone="matched">"Every old room has its chamber."</p>
     }
     <ul class="agenda">
+      <Tangled/>
       <StrainedPins/>
       <NoTurn/>
       <IgnoredNumbers/>
@@ -61,6 +62,17 @@ view FirstPin() {
       </li>
     }
   </ul>
+}
+
+view Tangled() {
+  if not desk.matches.is_tangled { return }
+
+  <li class="slip" data-tone="ambiguous">
+    <h3>"This tomb is too tangled to check its matches"</h3>
+    <p>
+      "Its like rooms form so many loops that checking would freeze the page. So only your pins are paired, and more rooms are left ambiguous. Pin some of those, and it tries again."
+    </p>
+  </li>
 }
 
 view StrainedPins() {

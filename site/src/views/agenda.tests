@@ -1,4 +1,6 @@
 import test_tabs { css, open_tab }
+import ../rules/tombs { tangled_tomb }
+import ./reading { open_tomb }
 
 with test_tabs
 
@@ -42,4 +44,17 @@ test "a pin that doesn't fit is kept, but comes first on the list" {
     "Only the scan joins S2 and S13",
     "Only the scan joins S8 and S11",
   ]
+}
+
+test "a tomb that's too tangled says so, until a pin sorts it out" {
+  set_time_limit(120s)
+  notice = "This tomb is too tangled to check its matches"
+  tab = open_tomb(tangled_tomb(4))
+  expect tab.texts(css(".agenda h3"))[0] == notice
+  expect tab.texts(css("#room-figure dd")) == ["1 of 155", "154 ambiguous, 0 with no match"]
+
+  tab.click("Look at room L0")
+  tab.click("Pin L0 to L0")
+  tab.click("Close")
+  expect tab.texts(css("#room-figure .figure")) == ["155 of 155"] and not tab.is_visible(notice)
 }
