@@ -118,3 +118,11 @@ pub fn tangled_tomb(side_rooms: Size) -> Survey {
 
   tomb(notes, scan)
 }
+
+// Returns the rows of an entrance with a hall of like cells, and a corridor of like rooms.
+pub fn hall_and_corridor(cells: Int, rooms: Int) -> Text {
+  var rows = "A,2,1\nB,16,15,A\nR1,4,3,A\n"
+  for i in 1..=cells { rows.add("C{i},4,3,B\n") }
+  for i in 2..=rooms { rows.add("R{i},4,3,R{i - 1}\n") }
+  rows
+}

@@ -1,5 +1,5 @@
 import test_tabs { css, open_tab }
-import ../rules/tombs { tangled_tomb }
+import ../rules/tombs { hall_and_corridor, pasted_twice, tangled_tomb }
 import ./reading { open_tomb }
 
 with test_tabs
@@ -21,13 +21,21 @@ test "declaring the suggested division matches the room beyond, and brings up a 
   expect tab.texts(css(".agenda [data-tone=unmatched] button")) == ["Room P", "S13"]
 }
 
+const no_first_pins =
+  "No first pins are suggested, since trying them on a tomb this large would freeze the page."
+
 test "with no pin there's no unit, and a first pair is offered" {
   tab = open_tab("/")
   tab.click("Old notes room A")
   tab.click("Unpin A")
   tab.click("Close")
   expect tab.texts(css(".figure")) == ["Unknown", "Unknown", "0 of 14", "0 of 12", "0"]
-  expect tab.is_visible("If G is S7, 8 rooms are paired.")
+  expect tab.texts(css(".agenda p")) == [
+    "If G is S7, 8 rooms are paired.",
+    "If C is S3, 8 rooms are paired.",
+    "If M is S10, 8 rooms are paired.",
+  ]
+  expect not tab.is_visible(no_first_pins)
   tab.click("Pin G to S7")
   expect tab.texts(css(".figure")) == ["0.580 m", "Scan’s south", "8 of 14", "5 of 12", "1"]
 }
@@ -57,4 +65,15 @@ test "a tomb that's too tangled says so, until a pin sorts it out" {
   tab.click("Pin L0 to L0")
   tab.click("Close")
   expect tab.texts(css("#room-figure .figure")) == ["155 of 155"] and not tab.is_visible(notice)
+}
+
+test "a large tomb opens before its first pin, and can be pinned by hand" {
+  set_time_limit(60s)
+  tab = open_tomb(pasted_twice(hall_and_corridor(40, 80)))
+  expect tab.is_visible(no_first_pins) and tab.count(css(".agenda button")) == 0
+  tab.focus("Old notes room A")
+  tab.press("enter")
+  tab.type("Pin by hand to", "A (2.00 × 1.00 m)")
+  tab.click("Pin")
+  expect tab.texts(css("#room-figure dd")) == ["82 of 122", "40 ambiguous, 0 with no match"]
 }
