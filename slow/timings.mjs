@@ -21,6 +21,28 @@ function generator(seed) {
   return next(), next(), next;
 }
 
+const entrance = ["A", 2, 1, []];
+const cell = (name, ...doors) => [name, 4, 3, doors];
+
+const hall_and_corridor = (cells, rooms) => [
+  entrance,
+  ["B", 16, 15, ["A"]],
+  ...many(cells, i => cell(`C${i + 1}`, "B")),
+  ...many(rooms, i => cell(`R${i + 1}`, i ? `R${i}` : "A")),
+];
+
+const grid = (rows, columns) => [entrance, ...many(rows * columns, i => cell(
+  `G${i}`,
+  ...(i % columns ? [`G${i - 1}`] : i ? [] : ["A"]),
+  ...(i >= columns ? [`G${i - columns}`] : []),
+))];
+
+// Rooms of all sizes, each off any earlier one.
+function rambling(rooms) {
+  const random = generator(rooms);
+  return many(rooms, i => [`R${i}`, 2 + 8 * random(), 2 + 8 * random(), i ? [`R${Math.floor(i * random())}`] : []]);
+}
+
 function catacomb(seed, cells) {
   const random = generator(seed);
   return [["R0", 6, 2, []], ...many(cells - 1, i => {
@@ -55,6 +77,27 @@ for (let seed = 0; seed < 20; seed++) {
   for (const [kind, error, lost] of [["careful", 0.03, 0], ["rough", 0.08, 0.05]]) {
     const scan = roughly(rows, seed, error, lost);
     tombs.push([`pinned, ${kind} catacomb ${seed}`, as_text(rows), as_text(scan), true, 10]);
+  }
+}
+
+for (const [cells, rooms] of [[40, 80], [100, 200]]) {
+  const rows = as_text(hall_and_corridor(cells, rooms));
+  tombs.push([`no pin, ${cells} cells and a corridor of ${rooms}`, rows, rows, false, 5]);
+}
+
+for (const size of [20, 40, 80, 150, 300]) {
+  const shapes = {
+    hall: hall_and_corridor(size - 2, 0),
+    corridor: hall_and_corridor(0, size - 2),
+    ladder: grid(size / 2, 2),
+    grid: grid(size / 10, 10),
+    "rambling tomb": rambling(size),
+    catacomb: catacomb(4, size),
+  };
+  for (const [shape, rows] of Object.entries(shapes)) {
+    const [notes, scan] = [as_text(rows), as_text(roughly(rows, size, 0.08, 0.05))];
+    tombs.push([`no pin, ${shape} of ${size}`, notes, notes, false, 5]);
+    tombs.push([`no pin, rough ${shape} of ${size}`, notes, scan, false, 5]);
   }
 }
 
@@ -105,7 +148,8 @@ async function run(code) {
     while (!document.querySelector("#room-figure")) await drawn();
     ${code};
     await drawn();
-    return document.querySelector("#room-figure .figure").textContent;
+    return document.querySelector("#room-figure .figure").textContent + " paired"
+      + (/too tangled|No first pins/.exec(document.body.textContent)?.[0].replace(/^/, ", ") ?? "");
   })()`;
   const answer = await send("Runtime.evaluate", { expression, awaitPromise: true });
   if (!answer || answer.exceptionDetails) throw new Error(JSON.stringify(answer));
@@ -120,7 +164,7 @@ async function start_with(name, is_pinned) {
   const account = { spaces: [[0, { name }]], doors: [] };
   const survey = { notes: account, scan: account, pins: { partners: is_pinned ? [[0, 0]] : [] } };
   await run(`localStorage.setItem("survey", ${JSON.stringify(JSON.stringify(survey))})`);
-  if (await load() != `${Number(is_pinned)} of 1`) throw new Error("The first survey didn't open.");
+  if (await load() != `${Number(is_pinned)} of 1 paired`) throw new Error("The first survey didn't open.");
 }
 
 await load();
@@ -134,19 +178,19 @@ for (const [title, notes, scan, is_pinned, limit] of tombs.filter(it => it[0].in
     reload: load,
   };
 
-  let paired, slowest = 0;
+  let outcome, slowest = 0;
   for (const [name, step] of Object.entries(steps)) {
     const started = performance.now();
     const alarm = setTimeout(() => {
       console.error(`FAILED: ${title}: the ${name} took over ${limit} s.`);
       process.exit(1);
     }, 1000 * limit);
-    paired = await step();
+    outcome = await step();
     clearTimeout(alarm);
     slowest = Math.max(slowest, performance.now() - started);
   }
 
-  console.log(`${title}: ${paired} paired, at most ${(slowest / 1000).toFixed(1)} s`);
+  console.log(`${title}: ${outcome}, at most ${(slowest / 1000).toFixed(1)} s`);
 }
 
 process.exit(0);
