@@ -65,6 +65,14 @@ A *room* is in the old notes, and a *chamber* is in the scan. The rules are alik
 
 The owner has confirmed the 15% and the 3 points. None of the figures has been tried on a real tomb.
 
+### First pins
+
+Until a pair is pinned, the page tries each of the three largest rooms in each chamber of its shape, and
+offers the three pins that pair the most rooms. It counts the work of scoring and searching as it goes
+(effort.stet). If the trials pass a fixed limit it offers none, says why, and leaves you to pin by hand.
+That depends on how alike the rooms are, and never on the computer. A hall or a catacomb of 40 like cells
+gets its first pins and one of 80 doesn't, while 150 rooms of all sizes do.
+
 ### Tombs that are too tangled
 
 Checking a match can mean working out all the options that there would be without it. Where like cells

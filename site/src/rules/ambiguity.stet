@@ -8,7 +8,7 @@ import ./reach {
   layers_in_reach, opens_off_if_in_reach, same_options, still_in_reach, still_reached,
 }
 import ./routes { Routes }
-import ./spread { stands_out }
+import ./spread { standing_out }
 
 // Whatever lies behind an ambiguous room is ambiguous too, so this goes on through their doorways.
 // The nearest options come first, and no pair that's found later takes one away. A `disputed` pair
@@ -24,6 +24,7 @@ pub fn open_options(
   claim if succeeds { facts.leaves(result) }
 
   nearest = nearest_options(evidence, paired)
+  effort.score(evidence, nearest)
   misses = near_options(evidence, paired, disputed)
   proof still_in_reach(facts, nearest, nearest + misses)
 
@@ -49,7 +50,7 @@ fn near_options(evidence: Evidence, paired: [Pair], disputed: Set<Pair>) -> List
   if misses.is_empty() { return [] }
 
   candidates = evidence.candidates(paired)
-  clear = candidates.filter(it => stands_out(it, candidates))
+  clear = standing_out(candidates)
   held = candidates.filter(it => disputed.has(it.pair))
   Set.of(misses).keys().filter(miss => {
     clear.any(it => it.pair.overlaps(miss) and evidence.misfit(miss) <= it.misfit + tie_margin)
@@ -88,6 +89,7 @@ fn with_further(
     }
 
     spec before = options.keys()
+    effort.score(evidence, met)
     (found, cut_off) = sift(routes, options, met, edit effort)
     choices.add(found)
     left_out = (left_out + found).filter(it => not options.has(it.pair))

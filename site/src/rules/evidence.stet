@@ -137,6 +137,10 @@ pub fn Evidence.around(self, pair: Pair) -> List<Pair> {
   )
 }
 
+pub fn Evidence.count_around(self, pair: Pair) -> Int {
+  (@notes.exits.get(pair.room)?.size else 0) * (@scan.exits.get(pair.chamber)?.size else 0)
+}
+
 pub fn Evidence.is_open(self, pair: Pair) -> Bool {
   claim result == @facts().is_open(pair)
 

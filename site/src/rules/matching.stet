@@ -151,10 +151,8 @@ pub fn reconcile(survey: Survey, most_steps: Int = matching_steps) -> Matching {
 }
 
 // Returns just how many rooms `reconcile` pairs, which is quicker.
-pub fn count_paired(survey: Survey) -> Int {
-  var effort = Effort { steps_left: matching_steps }
-  (settled, _) = settle_with_turn(survey, edit effort) catch _ { just_pins(survey) }
-  settled.spread.pairing.partners.size
+pub fn count_paired(survey: Survey, edit effort: Effort) -> Int {
+  settle_with_turn(survey, edit effort).0.spread.pairing.partners.size
 }
 
 // Matches without places, lets those pairs' doorways vote on the turn, and matches again with it.
@@ -250,13 +248,13 @@ spec fn Attempt.is_settled(self, survey: Survey, turn: Turn?) -> Bool {
 fn settle(survey: Survey, turn: Turn?, edit effort: Effort) -> Attempt {
   claim if succeeds { result.is_settled(survey, turn) }
 
-  unit = trial_unit(survey, turn)
+  unit = trial_unit(survey, turn, edit effort)
   var withheld = List<Pair>(), disputed = Set<Pair>()
   loop {
-    spread = spread_from_pins(survey, unit, turn, withheld)
+    spread = spread_from_pins(survey, unit, turn, withheld, edit effort)
     var attempt = Attempt { spread, unit: estimate(survey, spread.pairing), turn, disputed }
     made = spread.pairing.pairs().filter(pair => not survey.pins.partners.has(pair.room))
-    contested = made.filter(pair => not attempt.holds_up(survey, pair))
+    contested = attempt.contested(survey, made, edit effort)
     withheld.extend(contested)
 
     // What's ambiguous is known only once every pair has beaten the other candidates.
@@ -276,7 +274,6 @@ fn settle(survey: Survey, turn: Turn?, edit effort: Effort) -> Attempt {
 
       prove every pair in made { outdoes_all(attempt.beside(survey, pair), pair, stranded) }
       prove attempt.is_undisputed(survey, stranded)
-      prove every pair in made { attempt.holds_up(survey, pair) }
       prove every pair in made { attempt.beside(survey, pair).is_clear_choice(pair) }
       prove attempt.is_clear(survey)
       return attempt
@@ -289,13 +286,28 @@ fn settle(survey: Survey, turn: Turn?, edit effort: Effort) -> Attempt {
   }
 }
 
-// Whether this pair would be chosen again, both with and without the matches that lie just past it.
-// Those may have been made only because it was, and would then outvote a rival that's as good.
-fn Attempt.holds_up(self, survey: Survey, pair: Pair) -> Bool {
-  claim if result { @beside(survey, pair).is_clear_choice(pair) }
+// Returns the matches that wouldn't be chosen again, both with and without the matches that lie
+// just past them. Those may have been made only because they were, and would then outvote a rival
+// that's as good.
+fn Attempt.contested(self, survey: Survey, made: [Pair], edit effort: Effort) -> List<Pair> {
+  claim if succeeds and result.is_empty() {
+    every pair in made { @beside(survey, pair).is_clear_choice(pair) }
+  }
 
-  is_unrivalled(survey, @spread.pairing.without(pair.room), @unit, @turn, pair)
-    and is_unrivalled(survey, @spread.short_of(survey, pair), @unit, @turn, pair)
+  var found = List<Pair>()
+  for pair in made {
+    holds_up = is_unrivalled(
+      survey,
+      @spread.pairing.without(pair.room),
+      @unit,
+      @turn,
+      pair,
+      edit effort,
+    ) and is_unrivalled(survey, @spread.short_of(survey, pair), @unit, @turn, pair, edit effort)
+    if not holds_up { found.push(pair) }
+  }
+
+  found
 }
 
 // Until the options are known, any unmeasured space that's unpaired may have no match.
@@ -351,11 +363,20 @@ fn Attempt.disputes(
   found
 }
 
-fn is_unrivalled(survey: Survey, others: Pairing, unit: F64?, turn: Turn?, pair: Pair) -> Bool {
+fn is_unrivalled(
+  survey: Survey,
+  others: Pairing,
+  unit: F64?,
+  turn: Turn?,
+  pair: Pair,
+  edit effort: Effort,
+) -> Bool {
   spec facts = Facts { survey, pairing: others, unit, turn }
-  claim result == facts.is_clear_choice(pair)
+  claim if succeeds { result == facts.is_clear_choice(pair) }
 
-  candidates = Evidence(survey, others, unit, turn).candidates(others.pairs())
+  evidence = Evidence(survey, others, unit, turn)
+  candidates = evidence.candidates(others.pairs())
+  effort.score(evidence, candidates.map(it => it.pair))
   prove every it in candidates {
     facts.is_candidate(it.pair) and it.misfit == facts.misfit(it.pair)
   }
@@ -371,7 +392,7 @@ fn is_unrivalled(survey: Survey, others: Pairing, unit: F64?, turn: Turn?, pair:
 
 // One pinned room is a rough guide to the unit, and several may disagree. So this tries what each
 // suggests, and takes its estimate from the trial that matches the most rooms.
-fn trial_unit(survey: Survey, turn: Turn?) -> F64? {
+fn trial_unit(survey: Survey, turn: Turn?, edit effort: Effort) -> F64? {
   var guesses = List<F64?>(), previous = 0.0
   for sample in samples(survey, survey.pins) {
     if sample.metres < previous * 1.05 { continue }
@@ -380,7 +401,7 @@ fn trial_unit(survey: Survey, turn: Turn?) -> F64? {
   }
 
   if guesses.is_empty() { guesses.push(none) }
-  trials = guesses.map(guess => spread_from_pins(survey, guess, turn, []).pairing)
+  trials = guesses.map(guess => spread_from_pins(survey, guess, turn, [], edit effort).pairing)
   estimate(survey, try trials.max_by(trial => trial.partners.size))
 }
 

@@ -444,7 +444,8 @@ test "a room with no rival is matched, though it's out of place" {
 test "120 like cells off six corridors are each paired with the one in its place" {
   survey = tomb(corridors_of_cells(6, 10), corridors_of_cells(6, 10, is_reversed: true))
   pairs = reconcile(survey).pairing.pairs()
-  expect pairs.size == 128 and count_paired(survey) == 128
+  var effort = Effort.unlimited()
+  expect pairs.size == 128 and count_paired(survey, edit effort) == 128
   expect pairs.all(it => survey.notes.name(it.room) == survey.scan.name(it.chamber))
 }
 

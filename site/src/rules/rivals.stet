@@ -65,6 +65,7 @@ pub fn overlooked_rivals(
   }
 
   evidence = Evidence(survey, others, unit, turn)
+  effort.score(evidence, sharing)
   tie = evidence.misfit(pair) + tie_margin
   misses =
     sharing.filter(it => it != pair and evidence.is_near_miss(it) and evidence.misfit(it) <= tie)

@@ -1,5 +1,6 @@
 // Spreads matches outward from the pinned pairs, a doorway at a time.
 import ./account { Id }
+import ./effort { Effort }
 import ./evidence { Candidate, Evidence, tie_margin }
 import ./pairing { Pair, Pairing }
 import ./place { Turn }
@@ -32,11 +33,19 @@ pub spec fn respects_pins(pairing: Pairing, pins: Pairing) -> Bool {
 }
 
 // A pair that's `withheld` is never made, though it still counts as a rival to others.
-pub fn spread_from_pins(survey: Survey, unit: F64?, turn: Turn?, withheld: [Pair]) -> Spread {
-  claim respects_pins(result.pairing, survey.pins)
-  claim every pair in survey.ruled_out { not result.pairing.has(pair) }
-  claim every room, _ in result.pairing.partners {
-    result.rounds.has(room) != survey.pins.partners.has(room)
+pub fn spread_from_pins(
+  survey: Survey,
+  unit: F64?,
+  turn: Turn?,
+  withheld: [Pair],
+  edit effort: Effort,
+) -> Spread {
+  claim if succeeds {
+    respects_pins(result.pairing, survey.pins)
+      and (every pair in survey.ruled_out { not result.pairing.has(pair) })
+      and every room, _ in result.pairing.partners {
+        result.rounds.has(room) != survey.pins.partners.has(room)
+      }
   }
 
   var pairing = survey.pins, rounds = Map<Id, Int>()
@@ -49,7 +58,9 @@ pub fn spread_from_pins(survey: Survey, unit: F64?, turn: Turn?, withheld: [Pair
       rounds.has(room) != survey.pins.partners.has(room)
     }
 
-    candidates = Evidence(survey, pairing, unit, turn).candidates(pairing.pairs())
+    evidence = Evidence(survey, pairing, unit, turn)
+    candidates = evidence.candidates(pairing.pairs())
+    effort.score(evidence, candidates.map(it => it.pair))
     chosen = surest(candidates, withheld)
     if chosen.is_empty() { break }
 
@@ -79,9 +90,28 @@ fn surest(candidates: [Candidate], withheld: [Pair]) -> List<Pair> {
     any it in candidates { it.pair == pair }
   }
 
-  clear = candidates.filter(it => not withheld.has(it.pair) and stands_out(it, candidates))
+  clear = standing_out(candidates).filter(it => not withheld.has(it.pair))
   best = clear.map(it => it.misfit).min() else return []
   clear.filter(it => it.misfit <= best + tie_margin).map(it => it.pair)
+}
+
+// There can be many thousands, so only each room's best is compared with all the rest.
+pub fn standing_out(all: [Candidate]) -> List<Candidate> {
+  claim every it in result { all.has(it) }
+  claim every it in all {
+    if stands_out(it, all) {
+      any kept in result { kept.pair == it.pair }
+    }
+  }
+
+  var best = Map<Id, Candidate>()
+  for it in all {
+    if best.get(it.pair.room) is not some(known) or it.misfit < known.misfit {
+      best[it.pair.room] = it
+    }
+  }
+
+  all.filter(it => best.get(it.pair.room)?.pair == it.pair and stands_out(it, all))
 }
 
 // Whether this fits clearly better than every other use of its room or its chamber.

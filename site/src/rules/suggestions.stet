@@ -1,5 +1,6 @@
 // Decisions that look promising. They're only offered, and a researcher has to make them.
 import ./account { Door, Id }
+import ./effort { Effort, opening_steps }
 import ./evidence { gap, size_gap, size_tolerance }
 import ./matching { Matching, count_paired }
 import ./pairing { Pair, Side, all_pairs }
@@ -55,27 +56,35 @@ fn division(survey: Survey, matching: Matching, partition: Door, chamber: Id) ->
 pub data Opening { key pair: Pair, paired: Int }
 
 // Tries the three largest rooms, which are the hardest to mistake, in each chamber of their shape.
-// Returns up to three of the pins that spread, best first.
-pub fn likely_openings(survey: Survey) -> List<Opening> {
-  claim every offer in result { not survey.ruled_out.has(offer.pair) }
+// Returns up to three of the pins that spread, best first. It's none if they can't all be tried in
+// time, since the best of just a few might be a poor one.
+pub fn likely_openings(survey: Survey, most_steps: Int = opening_steps) -> List<Opening>? {
+  claim if result is some(offers) {
+    every it in offers { not survey.ruled_out.has(it.pair) }
+  }
 
   var rooms = survey.notes.spaces.keys()
   rooms.sort_by(id => survey.notes.floor(id).map(it => -it.length.units * it.width.units) else 0)
   rooms.truncate(3)
 
-  pairs = all_pairs(rooms, survey.scan.spaces.keys())
-  var openings = pairs.filter_map(pair => opening(survey, pair)).sorted_by(it => -it.paired)
+  var effort = Effort { steps_left: most_steps, counts_scoring: true }, openings = List<Opening>()
+  for pair in all_pairs(rooms, survey.scan.spaces.keys()) {
+    found = opening(survey, pair, edit effort) catch _ { return none }
+    if found is some(it) { openings.push(it) }
+  }
+
+  openings.sort_by(it => -it.paired)
   openings.truncate(3)
   openings
 }
 
-fn opening(survey: Survey, pair: Pair) -> Opening? {
+fn opening(survey: Survey, pair: Pair, edit effort: Effort) -> Opening? {
   shape_gap = size_gap(try survey.notes.floor(pair.room), try survey.scan.floor(pair.chamber), none)
   if shape_gap > size_tolerance or survey.ruled_out.has(pair) { return none }
 
   var trial = copy survey
   trial.pin(pair)
-  paired = count_paired(trial)
+  paired = count_paired(trial, edit effort)
   if paired > 1 { Opening { pair, paired } } else { none }
 }
 

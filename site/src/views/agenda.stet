@@ -48,8 +48,16 @@ view FirstPin() {
   <p>
     "Choose a room that you’re sure of, such as the entrance, and pin it to its chamber. Matches spread from there."
   </p>
+
+  openings = likely_openings(desk.current)
+
+  if openings is none {
+    <p class="hint">
+      "No first pins are suggested, since trying them on a tomb this large would freeze the page."
+    </p>
+  }
   <ul class="agenda">
-    for opening in likely_openings(desk.current) {
+    for opening in openings else [] {
       room = desk.current.notes.name(opening.pair.room)
       chamber = desk.current.scan.name(opening.pair.chamber)
       <li class="slip" data-tone="pinned">
