@@ -248,6 +248,8 @@ Nothing proves that the page finishes its work, or that it never panics.
 - A pair that's more than 15% off is an option only where it holds a match back. So a room has no match if
   its one chamber is 15.3% off. Nor is that chamber listed for a room that's ambiguous anyway, as a twin is
   or a room behind twins, even beside an option that's 14.9% off.
+- Holding a match back changes the pairs that give the unit. If its near miss is then more than 18% off,
+  that's no option, and the room has no match if its own chamber is then more than 15% off.
 - A room can be ambiguous with one option. Its rival isn't always on show, since holding other matches
   back can put that rival out of reach, or give its space another partner. **Pin the only options**
   pins such a room like any other, so read its list first.

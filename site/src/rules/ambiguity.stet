@@ -51,10 +51,12 @@ fn near_options(evidence: Evidence, paired: [Pair], disputed: Set<Pair>) -> List
 
   candidates = evidence.candidates(paired)
   clear = standing_out(candidates)
-  held = candidates.filter(it => disputed.has(it.pair))
+
+  // Holding a match back can move the unit, and so make a near miss of that match too.
+  held = (candidates.map(it => it.pair) + misses).filter(it => disputed.has(it))
   Set.of(misses).keys().filter(miss => {
     clear.any(it => it.pair.overlaps(miss) and evidence.misfit(miss) <= it.misfit + tie_margin)
-      or (disputed.has(miss) and held.any(it => it.pair.overlaps(miss)))
+      or (disputed.has(miss) and held.any(it => it != miss and it.overlaps(miss)))
   })
 }
 

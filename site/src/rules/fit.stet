@@ -173,11 +173,13 @@ pub spec fn Facts.leads_near_misses(self, pair: Pair) -> Bool {
   every miss: Pair { not @ties_across_limit(pair, miss) }
 }
 
-// Whether this is a near miss for the room or the chamber of a candidate.
+// Whether this is a near miss for the room or the chamber of a candidate, or of another near miss.
 pub spec fn Facts.is_near_rival(self, miss: Pair) -> Bool {
   opaque
 
-  @is_near_miss(miss) and any pair: Pair { are_rivals(miss, pair) and @is_candidate(pair) }
+  @is_near_miss(miss) and any pair: Pair {
+    are_rivals(miss, pair) and (@is_candidate(pair) or @is_near_miss(pair))
+  }
 }
 
 // Whether these options have each near miss that keeps a clear choice from being matched.

@@ -110,7 +110,7 @@ pub fn reconcile(survey: Survey, most_steps: Int = matching_steps) -> Matching {
 
   // At any depth, a pair is left out only if a rival beats it, or it can't be reached without going
   // back through its own room or chamber. No option is reached only that way, and none is over 15%
-  // off unless it's a near miss for a candidate's room or chamber.
+  // off unless it's a near miss that has a rival.
   claim facts.are_options(result.options)
 
   // A near miss that ties with what would be a match is an option too.

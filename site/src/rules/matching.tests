@@ -228,6 +228,15 @@ test "a tie across the limit is shown, though the match would have moved the uni
   expect outcome(survey) == "A=S1 C?S3/S4"
 }
 
+// With C as S3, the unit is 1.015 m. Without, it's 1 m, and S3 is 15.3% off too.
+test "a match that a near miss holds back stays an option, though the unit then moves" {
+  survey = tomb(
+    "A=2x1 B=8x6 D=9x2 C=4x3 A-B B-C B-D",
+    "S1=2.06x1.03 S2=8x6 S5=9x2 S3=4.72x3 S4=4.87x3 S1-S2 S2-S3 S2-S4 S2-S5",
+  )
+  expect outcome(survey) == "A=S1 B=S2 C?S3/S4 D=S5" and reconcile(survey).unit == 1.0
+}
+
 // README.md has this as a limit.
 test "where there's no match to hold back, a pair over 15% off is no option" {
   expect outcome(hall_tomb("C", "S4=4.72x3")) == "A=S1 B=S2 C"
