@@ -64,7 +64,7 @@ fn is_letter_or_digit(c: Char) -> Bool {
 
 // A ditto mark or a dash stands for something that isn't in the cell.
 fn Row.refuse_mark(self, text: Str) {
-  if text.is_blank() or text.chars.any(is_letter_or_digit) { return }
+  if unicode.trim(text).is_empty() or text.chars.any(is_letter_or_digit) { return }
   fail @mistake("“{unicode.trim(text)}” has no letter or digit. Write it out, or leave it blank.")
 }
 
@@ -180,7 +180,7 @@ fn listed_doorways(list: Str, name_keys: Set<Text>) -> List<Text> {
   while start < list.size {
     ahead = ends.filter(at => at >= start)
     end = ahead.last_where(at => has_known_name(list[start..at], name_keys)) else ahead[0]
-    if not list[start..end].is_blank() { doorways.push(list[start..end]) }
+    if not unicode.trim(list[start..end]).is_empty() { doorways.push(list[start..end]) }
     start = end + 1
   }
 

@@ -327,7 +327,8 @@ test "a ditto mark or a dash isn't taken for a room" {
 
 test "a ditto mark isn't taken for a note or a description" {
   expect refusal(Survey(), :spaces(:notes), "A|2|1||Stair / B|8|6|A|”") == "2: “”” {write_it_out}"
-  expect refusal(example_survey(), :finds, "3|”|D") == "1: “”” {write_it_out}"
+  mark = each("”", "\u{200b}")
+  expect refusal(example_survey(), :finds, "3|{mark}|D") == "1: “{mark}” {write_it_out}"
 }
 
 fn with_room_called(name: Str) -> Survey {
