@@ -2,13 +2,13 @@
 import ./account { Id }
 import ./effort { Effort }
 import ./evidence { Candidate, Evidence, tie_margin }
-import ./fit { Facts, joined }
+import ./fit { Facts, are_rivals, joined }
 import ./pairing { Pair, Side }
 import ./reach {
   layers_in_reach, opens_off_if_in_reach, same_options, still_in_reach, still_reached,
 }
 import ./routes { Routes }
-import ./spread { standing_out }
+import ./spread { standing_out, beats_rivals }
 
 // Whatever lies behind an ambiguous room is ambiguous too, so this goes on through their doorways.
 // The nearest options come first, and no pair that's found later takes one away. A `disputed` pair
@@ -46,18 +46,94 @@ fn near_options(evidence: Evidence, paired: [Pair], disputed: Set<Pair>) -> List
   claim every it in result { facts.is_near_rival(it) }
   claim facts.keeps_near_misses(result)
 
-  misses = paired.flat_map(known => evidence.around(known)).filter(it => evidence.is_near_miss(it))
+  around = paired.flat_map(known => evidence.around(known))
+  prove every known in paired {
+    every it in evidence.around(known) { around.has(it) }
+  }
+
+  prove every known in paired {
+    every it: Pair {
+      if facts.adjoins(known, it) { around.has(it) }
+    }
+  }
+
+  prove every room, chamber in facts.pairing.partners { paired.has(Pair { room, chamber }) }
+  prove every it: Pair {
+    if facts.is_near_miss(it) { around.has(it) }
+  }
+
+  misses = around.filter(it => evidence.is_near_miss(it))
+  prove every miss: Pair {
+    if facts.is_near_miss(miss) { misses.has(miss) }
+  }
+
+  prove every miss in misses { facts.is_near_miss(miss) }
   if misses.is_empty() { return [] }
 
   candidates = evidence.candidates(paired)
+  prove every it in candidates {
+    facts.is_candidate(it.pair) and it.misfit == facts.misfit(it.pair)
+  }
+
+  prove every pair: Pair {
+    if facts.is_candidate(pair) {
+      any it in candidates { it.pair == pair }
+    }
+  }
+
+  prove every it in candidates {
+    if facts.is_clear_choice(it.pair) {
+      every other in candidates {
+        not are_rivals(other.pair, it.pair) or other.misfit > it.misfit + 30
+      }
+    }
+  }
+
+  prove every it in candidates {
+    if facts.is_clear_choice(it.pair) { beats_rivals(it, candidates) }
+  }
+
   clear = standing_out(candidates)
+  prove every pair: Pair {
+    if facts.is_clear_choice(pair) {
+      any it in clear { it.pair == pair }
+    }
+  }
 
   // Holding a match back can move the unit, and so make a near miss of that match too.
   held = (candidates.map(it => it.pair) + misses).filter(it => disputed.has(it))
-  Set.of(misses).keys().filter(miss => {
+  prove every it in held { facts.is_candidate(it) or facts.is_near_miss(it) }
+  prove every it in clear {
+    facts.is_candidate(it.pair) and it.misfit == facts.misfit(it.pair)
+  }
+
+  prove every miss in misses {
+    every it in clear {
+      if it.pair.overlaps(miss) { facts.is_near_rival(miss) }
+    }
+  }
+
+  prove every miss in misses {
+    every it in held {
+      if it != miss and it.overlaps(miss) { facts.is_near_rival(miss) }
+    }
+  }
+
+  tied = misses.filter(miss => {
     clear.any(it => it.pair.overlaps(miss) and evidence.misfit(miss) <= it.misfit + tie_margin)
-      or (disputed.has(miss) and held.any(it => it != miss and it.overlaps(miss)))
   })
+
+  prove every it in clear {
+    every miss in misses {
+      if facts.ties_across_limit(it.pair, miss) { tied.has(miss) }
+    }
+  }
+
+  prove facts.keeps_near_misses(tied)
+
+  contending =
+    misses.filter(miss => disputed.has(miss) and held.any(it => it != miss and it.overlaps(miss)))
+  Set.of(tied + contending).keys()
 }
 
 // Adds the pairs at any depth, even those whose spaces have an option nearer in.

@@ -172,12 +172,42 @@ pub fn Evidence.behind(self, side: Side, id: Id, starts: Set<Pair>) -> Set<Id> {
 
   var ahead = starts.keys().map(it => it.on(side)).filter(it => it != id), in_front = Set.of(ahead)
   while ahead.pop() is some(here) {
-    for next in @index(side).exits.get(here) else [] {
-      if next != id and in_front.add(next) { ahead.push(next) }
+    invariant not in_front.has(id)
+      and every it in starts { it.on(side) == id or in_front.has(it.on(side)) }
+    invariant every it in in_front {
+      ahead.has(it)
+        or every next in listed(@index(side).exits, it) { next == id or in_front.has(next) }
+    }
+
+    fresh =
+      (@index(side).exits.get(here) else continue).filter(it => it != id and not in_front.has(it))
+    in_front.extend(fresh)
+    ahead.extend(fresh)
+  }
+
+  prove every here: Id, next: Id {
+    if @survey.account(side).joins(here, next) { @survey.account(side).spaces.has(next) }
+  }
+
+  prove every here in in_front {
+    every next: Id {
+      if @survey.account(side).joins(next, here) { listed(@index(side).exits, here).has(next) }
     }
   }
 
-  Set.of(@survey.account(side).spaces.keys().filter(it => not in_front.has(it)) + [id])
+  prove every here: Id, next: Id {
+    if @survey.account(side).joins(here, next) and in_front.has(next) {
+      here == id or in_front.has(here)
+    }
+  }
+
+  var spaces = Set.of(@survey.account(side).spaces.keys().filter(it => not in_front.has(it)))
+  spaces.add(id)
+  prove every it: Id {
+    spaces.has(it) == (it == id or (@survey.account(side).spaces.has(it) and not in_front.has(it)))
+  }
+
+  spaces
 }
 
 // Counts the pair's doorways on this side that lead to a paired space, and that the other side

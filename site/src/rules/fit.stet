@@ -241,13 +241,16 @@ pub spec fn Facts.opens_off(self, steps: [Pair], pair: Pair) -> Bool {
   any step in steps { @adjoins(step, pair) }
 }
 
+// Unlike a plain List, this may have any number of pairs.
+pub spec data Region { pairs: List<Pair> }
+
 // Whether a walk back from the goal through these steps can't leave the region, except by way of
 // the goal's own room or chamber.
-pub spec fn Facts.fences(self, region: List<Pair>, steps: [Pair], goal: Pair) -> Bool {
-  region.has(goal) and every here in region {
+pub spec fn Facts.fences(self, region: Region, steps: [Pair], goal: Pair) -> Bool {
+  region.pairs.has(goal) and every here in region.pairs {
     every step in steps {
       if @adjoins(step, here) and step.room != goal.room and step.chamber != goal.chamber {
-        region.has(step)
+        region.pairs.has(step)
       }
     }
   }
@@ -258,9 +261,9 @@ pub spec fn Facts.fences(self, region: List<Pair>, steps: [Pair], goal: Pair) ->
 pub spec fn Facts.is_reached(self, starts: [Pair], steps: [Pair], goal: Pair) -> Bool {
   opaque
 
-  every region: List<Pair> {
+  every region: Region {
     if @fences(region, steps, goal) {
-      any start in starts { region.has(start) }
+      any start in starts { region.pairs.has(start) }
     }
   }
 }
@@ -303,6 +306,8 @@ pub spec fn Facts.are_options(self, options: [Pair]) -> Bool {
 
 // All that's claimed of the options that a pairing leaves.
 pub spec fn Facts.leaves(self, options: [Pair]) -> Bool {
+  opaque
+
   (every option in options { @is_open(option) or @is_near_miss(option) })
     and @keeps_best(options)
     and @keeps_near_misses(options)

@@ -7,8 +7,7 @@ import ./fit { Facts, joined }
 import ./pairing { Pair, Pairing, Side }
 import ./place { Turn }
 import ./rivals {
-  Stranded, has_all_stranded, keeps_all_leads, outdoes_all, overlooked_rivals, unmeasured,
-  with_no_match,
+  Stranded, has_all_stranded, keeps_all_leads, outdoes_all, overlooked_rivals, stranded_spaces,
 }
 import ./spread { Spread, respects_pins, spread_from_pins, stands_out }
 import ./survey { Survey }
@@ -127,10 +126,12 @@ pub fn reconcile(survey: Survey, most_steps: Int = matching_steps) -> Matching {
   }
 
   matching = Matching { ..settled.matching(survey), votes, is_tangled }
+  prove settled.turn == majority(matching.votes) and settled.is_clear(survey)
+  prove settled.is_undisputed(survey)
+  prove settled.facts(survey).leaves(matching.options)
 
   // The matches were judged against every unmeasured space that this answer leaves with no match.
-  spec stranded = settled.stranded(survey)
-  prove has_all_stranded(stranded, survey, matching)
+  prove has_all_stranded(settled.stranded, survey, matching.pairing, matching.options)
   prove every room, chamber in matching.pairing.partners {
     pair = Pair { room, chamber }
     if not survey.pins.partners.has(room) {
@@ -142,7 +143,7 @@ pub fn reconcile(survey: Survey, most_steps: Int = matching_steps) -> Matching {
     keeps_all_leads(
       settled.beside(survey, Pair { room, chamber }),
       Pair { room, chamber },
-      stranded,
+      settled.stranded,
       matching,
     )
   }
@@ -175,11 +176,7 @@ fn just_pins(survey: Survey) -> (Attempt, List<Turn>) {
   claim identical(result.0.spread.pairing, survey.pins)
 
   votes = votes_for_turn(survey, survey.pins)
-  spread = Spread { pairing: survey.pins }
-  (
-    Attempt { spread, unit: estimate(survey, survey.pins), turn: majority(votes), disputed: Set() },
-    votes,
-  )
+  (Attempt(survey, Spread { pairing: survey.pins }, majority(votes), Set()), votes)
 }
 
 // `disputed` has the matches that an overlooked rival has held back, and those rivals. The options
@@ -190,6 +187,18 @@ data Attempt {
   turn: Turn?,
   disputed: Set<Pair>,
   options: List<Pair>? = none,
+  stranded: Stranded,
+}
+
+// Until the options are known, any unmeasured space that's unpaired may have no match.
+fn Attempt.new(
+  survey: Survey,
+  take spread: Spread,
+  turn: Turn?,
+  take disputed: Set<Pair>,
+) -> Attempt {
+  (unit, stranded) = (estimate(survey, spread.pairing), stranded_spaces(survey, spread.pairing, []))
+  Attempt { spread, unit, turn, disputed, stranded }
 }
 
 spec fn Attempt.facts(self, survey: Survey) -> Facts {
@@ -204,7 +213,13 @@ fn Attempt.find_options(self, survey: Survey, edit effort: Effort) -> List<Pair>
 }
 
 fn Attempt.matching(self, survey: Survey) -> Matching {
-  claim identical(result.pairing, @spread.pairing)
+  claim identical(result.pairing, @spread.pairing) and identical(result.rounds, @spread.rounds)
+  claim identical(result.unit, @unit) and result.turn == @turn
+  claim if @options is some(known) {
+    result.options == known
+  } else {
+    @facts(survey).leaves(result.options)
+  }
 
   var effort = Effort.unlimited()
   options = @options else (@find_options(survey, edit effort) catch _ { panic("it has no limit") })
@@ -229,17 +244,18 @@ spec fn Attempt.is_clear(self, survey: Survey) -> Bool {
 }
 
 // Whether none of the attempt's own matches has an overlooked rival.
-spec fn Attempt.is_undisputed(self, survey: Survey, stranded: Stranded) -> Bool {
+spec fn Attempt.is_undisputed(self, survey: Survey) -> Bool {
   every room, chamber in @spread.pairing.partners {
     pair = Pair { room, chamber }
-    survey.pins.partners.has(room) or outdoes_all(@beside(survey, pair), pair, stranded)
+    survey.pins.partners.has(room) or outdoes_all(@beside(survey, pair), pair, @stranded)
   }
 }
 
 spec fn Attempt.is_settled(self, survey: Survey, turn: Turn?) -> Bool {
   @turn == turn
     and @is_clear(survey)
-    and @is_undisputed(survey, @stranded(survey))
+    and @is_undisputed(survey)
+    and has_all_stranded(@stranded, survey, @spread.pairing, @options else [])
     and if @options is some(options) { @facts(survey).leaves(options) }
 }
 
@@ -252,7 +268,7 @@ fn settle(survey: Survey, turn: Turn?, edit effort: Effort) -> Attempt {
   var withheld = List<Pair>(), disputed = Set<Pair>()
   loop {
     spread = spread_from_pins(survey, unit, turn, withheld, edit effort)
-    var attempt = Attempt { spread, unit: estimate(survey, spread.pairing), turn, disputed }
+    var attempt = Attempt(survey, spread, turn, disputed)
     made = spread.pairing.pairs().filter(pair => not survey.pins.partners.has(pair.room))
     contested = attempt.contested(survey, made, edit effort)
     withheld.extend(contested)
@@ -261,19 +277,23 @@ fn settle(survey: Survey, turn: Turn?, edit effort: Effort) -> Attempt {
     if not contested.is_empty() { continue }
 
     // Most tombs have no unmeasured space left over, and so no need of the options yet.
-    if not made.is_empty() and not attempt.stranded(survey).is_empty() {
-      attempt.options = attempt.find_options(survey, edit effort)
+    if not made.is_empty() and not attempt.stranded.is_empty() {
+      options = attempt.find_options(survey, edit effort)
+      attempt.stranded = stranded_spaces(survey, spread.pairing, options)
+      attempt.options = options
     }
 
-    stranded = attempt.stranded(survey)
-    disputes = attempt.disputes(survey, made, stranded, edit effort)
+    disputes = attempt.disputes(survey, made, edit effort)
     if disputes.is_empty() {
       prove every room, chamber in spread.pairing.partners {
         survey.pins.partners.has(room) or made.has(Pair { room, chamber })
       }
 
-      prove every pair in made { outdoes_all(attempt.beside(survey, pair), pair, stranded) }
-      prove attempt.is_undisputed(survey, stranded)
+      prove every pair in made {
+        outdoes_all(attempt.beside(survey, pair), pair, attempt.stranded)
+      }
+
+      prove attempt.is_undisputed(survey)
       prove every pair in made { attempt.beside(survey, pair).is_clear_choice(pair) }
       prove attempt.is_clear(survey)
       return attempt
@@ -310,40 +330,19 @@ fn Attempt.contested(self, survey: Survey, made: [Pair], edit effort: Effort) ->
   found
 }
 
-// Until the options are known, any unmeasured space that's unpaired may have no match.
-fn Attempt.stranded(self, survey: Survey) -> Stranded {
-  claim if @matching(survey) returns matching { has_all_stranded(result, survey, matching) }
-
-  unpaired =
-    unmeasured(survey).filter(((side, id)) => @spread.pairing.partners_of(side, id).is_empty())
-  prove every side: Side {
-    every id, space in survey.account(side).spaces {
-      space.floor is not none or @spread.pairing.is_paired(side, id) or unpaired.has((side, id))
-    }
-  }
-
-  if @options is none { unpaired } else { with_no_match(unpaired, @matching(survey)) }
-}
-
 data Dispute { pair: Pair, rivals: List<Pair> }
 
 // Looks for each match's overlooked rivals, again with and without the matches just past it.
-fn Attempt.disputes(
-  self,
-  survey: Survey,
-  made: [Pair],
-  stranded: Stranded,
-  edit effort: Effort,
-) -> List<Dispute> {
+fn Attempt.disputes(self, survey: Survey, made: [Pair], edit effort: Effort) -> List<Dispute> {
   claim if succeeds and result.is_empty() {
-    every pair in made { outdoes_all(@beside(survey, pair), pair, stranded) }
+    every pair in made { outdoes_all(@beside(survey, pair), pair, @stranded) }
   }
 
   var found = List<Dispute>()
   for pair in made {
     (others, nearer) = (@spread.pairing.without(pair.room), @spread.short_of(survey, pair))
     var rivals =
-      overlooked_rivals(survey, others, @unit, @turn, pair, stranded, @disputed, edit effort)
+      overlooked_rivals(survey, others, @unit, @turn, pair, @stranded, @disputed, edit effort)
     if nearer.partners.size < others.partners.size {
       rivals += overlooked_rivals(
         survey,
@@ -351,7 +350,7 @@ fn Attempt.disputes(
         @unit,
         @turn,
         pair,
-        stranded,
+        @stranded,
         @disputed,
         edit effort,
       )

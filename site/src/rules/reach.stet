@@ -1,5 +1,5 @@
 // Lemmas about which pairs are in reach. None of this runs.
-import ./fit { Facts, joined }
+import ./fit { Facts, Region, joined }
 import ./pairing { Pair }
 
 // More steps never put a pair out of reach, and their order makes no difference.
@@ -41,9 +41,9 @@ pub proof fn layers_in_reach(facts: Facts, layers: [List<Pair>]) {
     every goal in layers[depth] { facts.is_in_reach(joined(layers[1..]), goal) }
   } by {
     prove facts.keeps_ties(layers[depth - 1], joined(layers[1..depth]), layers[depth])
-    prove every region: List<Pair> {
+    prove every region: Region {
       if facts.fences(region, steps, goal) {
-        any start in layers[0] { region.has(start) }
+        any start in layers[0] { region.pairs.has(start) }
       }
     } by {
       walk_back(facts, layers, depth, goal, region, goal)
@@ -56,7 +56,7 @@ proof fn walk_back(
   layers: [List<Pair>],
   depth: Int,
   goal: Pair,
-  region: List<Pair>,
+  region: Region,
   here: Pair,
 ) {
   require facts.are_layers(layers) and 1 <= depth < layers.size and layers[depth].has(here)
@@ -65,8 +65,8 @@ proof fn walk_back(
     it.room != goal.room and it.chamber != goal.chamber
   }
 
-  require facts.fences(region, layers[0] + joined(layers[1..]), goal) and region.has(here)
-  claim any start in layers[0] { region.has(start) }
+  require facts.fences(region, layers[0] + joined(layers[1..]), goal) and region.pairs.has(here)
+  claim any start in layers[0] { region.pairs.has(start) }
 
   prove facts.is_next(layers[depth - 1], joined(layers[1..depth]), here)
 
@@ -82,6 +82,6 @@ pub proof fn opens_off_if_in_reach(facts: Facts, options: [Pair]) {
     if facts.is_in_reach(options, pair) { facts.opens_off(facts.pairing.pairs() + options, pair) }
   } by {
     prove facts.opens_off(facts.pairing.pairs() + options, pair)
-      or facts.fences([pair], facts.pairing.pairs() + options, pair)
+      or facts.fences(Region { pairs: [pair] }, facts.pairing.pairs() + options, pair)
   }
 }

@@ -16,15 +16,43 @@ import ./survey { Survey }
 // The unmeasured spaces that have no match.
 pub type Stranded = Set<(Side, Id)>
 
-pub spec fn has_all_stranded(stranded: Stranded, survey: Survey, matching: Matching) -> Bool {
+pub spec fn has_all_stranded(
+  stranded: Stranded,
+  survey: Survey,
+  pairing: Pairing,
+  options: [Pair],
+) -> Bool {
   every side: Side {
     every id, space in survey.account(side).spaces {
-      if space.floor is none and matching.is_unmatched(side, id) { stranded.has((side, id)) }
+      if space.floor is none
+          and not pairing.is_paired(side, id)
+          and every it in options { it.on(side) != id } {
+        stranded.has((side, id))
+      }
     }
   }
 }
 
-pub fn unmeasured(survey: Survey) -> Set<(Side, Id)> {
+pub fn stranded_spaces(survey: Survey, pairing: Pairing, options: [Pair]) -> Stranded {
+  claim has_all_stranded(result, survey, pairing, options)
+
+  spaces = unmeasured(survey)
+  found = spaces.filter(((side, id)) => {
+    pairing.partners_of(side, id).is_empty() and options.all(it => it.on(side) != id)
+  })
+
+  prove every side: Side, id: Id {
+    if spaces.has((side, id))
+        and not pairing.is_paired(side, id)
+        and every it in options { it.on(side) != id } {
+      found.has((side, id))
+    }
+  }
+
+  found
+}
+
+fn unmeasured(survey: Survey) -> Set<(Side, Id)> {
   claim every side: Side {
     every id, space in survey.account(side).spaces {
       space.floor is not none or result.has((side, id))
@@ -34,14 +62,6 @@ pub fn unmeasured(survey: Survey) -> Set<(Side, Id)> {
   rooms = survey.notes.spaces.keys().filter(id => survey.notes.floor(id) is none)
   chambers = survey.scan.spaces.keys().filter(id => survey.scan.floor(id) is none)
   Set.of(rooms.map(id => (Side.notes, id)) + chambers.map(id => (Side.scan, id)))
-}
-
-pub fn with_no_match(spaces: Set<(Side, Id)>, matching: Matching) -> Set<(Side, Id)> {
-  claim every side: Side, id: Id {
-    result.has((side, id)) == (spaces.has((side, id)) and matching.is_unmatched(side, id))
-  }
-
-  spaces.filter(((side, id)) => matching.status(side, id) == :unmatched)
 }
 
 // Returns the rivals that fit as well as `pair`, with just the `others` in place.
@@ -69,7 +89,18 @@ pub fn overlooked_rivals(
   tie = evidence.misfit(pair) + tie_margin
   misses =
     sharing.filter(it => it != pair and evidence.is_near_miss(it) and evidence.misfit(it) <= tie)
-  misses + in_play(evidence, as_good(evidence, pair, sharing, stranded), disputed, edit effort)
+  prove every miss: Pair {
+    if facts.is_near_miss(miss) { facts.has_both(miss) }
+  }
+
+  prove if misses.is_empty() { facts.leads_near_misses(pair) }
+
+  as_good_anywhere = as_good(evidence, pair, sharing, stranded)
+  prove every rival: Pair {
+    if fits_as_well(facts, rival, pair, stranded) { as_good_anywhere.has(rival) }
+  }
+
+  misses + in_play(evidence, as_good_anywhere, disputed, edit effort)
 }
 
 // Returns the open pairs among these that fit as well as `pair`, wherever they lie.
@@ -143,7 +174,8 @@ pub spec fn outdoes_all(facts: Facts, pair: Pair, stranded: Stranded) -> Bool {
 
 // A match with no overlooked rival keeps all three of fit.stet's rules.
 pub proof fn keeps_all_leads(facts: Facts, pair: Pair, stranded: Stranded, matching: Matching) {
-  require outdoes_all(facts, pair, stranded) and has_all_stranded(stranded, facts.survey, matching)
+  require outdoes_all(facts, pair, stranded)
+    and has_all_stranded(stranded, facts.survey, matching.pairing, matching.options)
   claim facts.leads_at_every_depth(pair) and facts.leads_the_unmeasured(pair, matching)
   claim facts.leads_near_misses(pair)
 }

@@ -2,6 +2,7 @@
 import ./account { Id }
 import ./effort { Effort }
 import ./evidence { Evidence }
+import ./fit { Facts, Region }
 import ./pairing { Pair, Side }
 
 // A route begins at one of the `starts`, and goes only through `steps`. `ways_in` gives the steps
@@ -121,22 +122,23 @@ fn Routes.search(self, goal: Pair, edit visited: Set<Pair>) -> Bool {
   (own_room, own_chamber) = (Set.of([goal.room]), Set.of([goal.chamber]))
   rooms = @behind.get((:notes, goal.room)) else own_room
   chambers = @behind.get((:scan, goal.chamber)) else own_chamber
+  prove facts.lie_behind(:notes, goal.room, @starts, rooms)
+  prove facts.lie_behind(:scan, goal.chamber, @starts, chambers)
   var ahead: List<Pair> = [goal], patience = 128
   while ahead.pop() is some(here) {
-    invariant visited.has(goal) or ahead.has(goal)
+    invariant visited.has(goal) or ahead == [goal]
     invariant every it in visited { not @starts.has(it) }
     invariant every it in visited {
       every step in listed(@ways_in, it) {
-        step.room == goal.room
-          or step.chamber == goal.chamber
-          or visited.has(step)
-          or ahead.has(step)
+        rooms.has(step.room) or chambers.has(step.chamber) or visited.has(step) or ahead.has(step)
       }
     }
 
-    invariant every region: List<Pair> {
+    invariant every region: Region {
       if facts.fences(region, @steps, goal) {
-        every it in ahead { region.has(it) }
+        every it in ahead {
+          region.pairs.has(it) or rooms.has(it.room) or chambers.has(it.chamber)
+        }
       }
     }
 
@@ -159,25 +161,74 @@ fn Routes.search(self, goal: Pair, edit visited: Set<Pair>) -> Bool {
     }
   }
 
-  prove facts.fences(visited.keys(), @steps, goal)
+  spec region = Region {
+    pairs: visited.keys() + @steps.filter(
+      it => not it.overlaps(goal) and (rooms.has(it.room) or chambers.has(it.chamber))
+    ),
+  }
+
+  prove every here in @steps {
+    every step in @steps {
+      if facts.adjoins(step, here) and not here.overlaps(goal) {
+        (not rooms.has(here.room) or rooms.has(step.room))
+          and (not chambers.has(here.chamber) or chambers.has(step.chamber))
+      }
+    }
+  }
+
+  prove every it: Pair {
+    region.pairs.has(it)
+      == (visited.has(it)
+        or (@steps.has(it)
+          and not it.overlaps(goal)
+          and (rooms.has(it.room) or chambers.has(it.chamber))))
+  }
+
+  prove every here in visited {
+    every step in @steps {
+      if facts.adjoins(step, here) and not step.overlaps(goal) { region.pairs.has(step) }
+    }
+  }
+
+  prove facts.fences(region, @steps, goal)
+  prove every it in @starts { not region.pairs.has(it) }
   false
 }
 
 // Whether a search from the starts ends without coming to the goal. It gives up after `limit`
 // steps.
 fn Routes.is_shut_out(self, goal: Pair, limit: Int) -> Bool {
+  spec facts = @evidence.facts()
   proved require not @starts.has(goal)
-  claim if result {
-    not @evidence.facts().is_reached(@starts.keys(), @steps, goal)
-  }
+  claim if result { not facts.is_reached(@starts.keys(), @steps, goal) }
 
   var ahead = @starts.keys().filter(it => not it.overlaps(goal)), found = Set.of(ahead)
   while ahead.pop() is some(here) {
+    invariant not found.has(goal) and every it in @starts { it.overlaps(goal) or found.has(it) }
+    invariant every it in found {
+      ahead.has(it) or every next in listed(@ways_in, it) { next.overlaps(goal) or found.has(next) }
+    }
+
     if found.size > limit { return false }
-    for next in @ways_in.get(here) else [] {
-      if not next.overlaps(goal) and found.add(next) { ahead.push(next) }
+    fresh =
+      (@ways_in.get(here) else continue).filter(it => not it.overlaps(goal) and not found.has(it))
+    found.extend(fresh)
+    ahead.extend(fresh)
+  }
+
+  if (@ways_in.get(goal) else []).any(it => found.has(it)) { return false }
+
+  prove every here in found {
+    every step in @steps {
+      if facts.adjoins(here, step) { listed(@ways_in, here).has(step) }
     }
   }
 
-  not (@ways_in.get(goal) else []).any(it => found.has(it))
+  spec region = Region {
+    pairs: [goal] + @steps.filter(it => not it.overlaps(goal) and not found.has(it)),
+  }
+
+  prove facts.fences(region, @steps, goal)
+  prove every it in @starts { not region.pairs.has(it) }
+  true
 }

@@ -2,6 +2,7 @@
 import ./account { Id }
 import ./effort { Effort }
 import ./evidence { Candidate, Evidence, tie_margin }
+import ./fit { are_rivals }
 import ./pairing { Pair, Pairing }
 import ./place { Turn }
 import ./survey { Survey }
@@ -95,17 +96,28 @@ fn surest(candidates: [Candidate], withheld: [Pair]) -> List<Pair> {
   clear.filter(it => it.misfit <= best + tie_margin).map(it => it.pair)
 }
 
+pub spec fn beats_rivals(candidate: Candidate, all: [Candidate]) -> Bool {
+  every it in all {
+    not are_rivals(it.pair, candidate.pair) or it.misfit > candidate.misfit + 30
+  }
+}
+
 // There can be many thousands, so only each room's best is compared with all the rest.
 pub fn standing_out(all: [Candidate]) -> List<Candidate> {
   claim every it in result { all.has(it) }
   claim every it in all {
-    if stands_out(it, all) {
+    if beats_rivals(it, all) {
       any kept in result { kept.pair == it.pair }
     }
   }
 
   var best = Map<Id, Candidate>()
-  for it in all {
+  for at, it in all {
+    invariant every room, known in best { all.has(known) and known.pair.room == room }
+    invariant every done in all[..at] {
+      best.get(done.pair.room) is some(known) and known.misfit <= done.misfit
+    }
+
     if best.get(it.pair.room) is not some(known) or it.misfit < known.misfit {
       best[it.pair.room] = it
     }
@@ -122,6 +134,8 @@ pub fn stands_out(candidate: Candidate, all: [Candidate]) -> Bool {
       rival.pair.room != candidate.pair.room and rival.pair.chamber != candidate.pair.chamber
     }
   }
+
+  claim result == beats_rivals(candidate, all)
 
   all.all(other => {
     is_rival =
