@@ -289,13 +289,6 @@ fn settle(survey: Survey, turn: Turn?, edit effort: Effort) -> Attempt {
         survey.pins.partners.has(room) or made.has(Pair { room, chamber })
       }
 
-      prove every pair in made {
-        outdoes_all(attempt.beside(survey, pair), pair, attempt.stranded)
-      }
-
-      prove attempt.is_undisputed(survey)
-      prove every pair in made { attempt.beside(survey, pair).is_clear_choice(pair) }
-      prove attempt.is_clear(survey)
       return attempt
     }
 

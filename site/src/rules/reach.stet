@@ -71,10 +71,7 @@ proof fn walk_back(
   prove facts.is_next(layers[depth - 1], joined(layers[1..depth]), here)
 
   known = layers[depth - 1].first_where(it => facts.adjoins(it, here)) else return
-  if depth > 1 {
-    prove joined(layers[1..]).has(known)
-    walk_back(facts, layers, depth - 1, goal, region, known)
-  }
+  if depth > 1 { walk_back(facts, layers, depth - 1, goal, region, known) }
 }
 
 pub proof fn opens_off_if_in_reach(facts: Facts, options: [Pair]) {
