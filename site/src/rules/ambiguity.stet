@@ -46,47 +46,12 @@ fn near_options(evidence: Evidence, paired: [Pair], disputed: Set<Pair>) -> List
   claim every it in result { facts.is_near_rival(it) }
   claim facts.keeps_near_misses(result)
 
-  around = paired.flat_map(known => evidence.around(known))
-  prove every known in paired {
-    every it in evidence.around(known) { around.has(it) }
-  }
-
-  prove every known in paired {
-    every it: Pair {
-      if facts.adjoins(known, it) { around.has(it) }
-    }
-  }
-
-  prove every room, chamber in facts.pairing.partners { paired.has(Pair { room, chamber }) }
-  prove every it: Pair {
-    if facts.is_near_miss(it) { around.has(it) }
-  }
-
-  misses = around.filter(it => evidence.is_near_miss(it))
-  prove every miss: Pair {
-    if facts.is_near_miss(miss) { misses.has(miss) }
-  }
-
-  prove every miss in misses { facts.is_near_miss(miss) }
+  misses = near_misses(evidence, paired)
   if misses.is_empty() { return [] }
 
   candidates = evidence.candidates(paired)
   prove every it in candidates {
     facts.is_candidate(it.pair) and it.misfit == facts.misfit(it.pair)
-  }
-
-  prove every pair: Pair {
-    if facts.is_candidate(pair) {
-      any it in candidates { it.pair == pair }
-    }
-  }
-
-  prove every it in candidates {
-    if facts.is_clear_choice(it.pair) {
-      every other in candidates {
-        not are_rivals(other.pair, it.pair) or other.misfit > it.misfit + 30
-      }
-    }
   }
 
   prove every it in candidates {
@@ -97,25 +62,6 @@ fn near_options(evidence: Evidence, paired: [Pair], disputed: Set<Pair>) -> List
   prove every pair: Pair {
     if facts.is_clear_choice(pair) {
       any it in clear { it.pair == pair }
-    }
-  }
-
-  // Holding a match back can move the unit, and so make a near miss of that match too.
-  held = (candidates.map(it => it.pair) + misses).filter(it => disputed.has(it))
-  prove every it in held { facts.is_candidate(it) or facts.is_near_miss(it) }
-  prove every it in clear {
-    facts.is_candidate(it.pair) and it.misfit == facts.misfit(it.pair)
-  }
-
-  prove every miss in misses {
-    every it in clear {
-      if it.pair.overlaps(miss) { facts.is_near_rival(miss) }
-    }
-  }
-
-  prove every miss in misses {
-    every it in held {
-      if it != miss and it.overlaps(miss) { facts.is_near_rival(miss) }
     }
   }
 
@@ -130,10 +76,33 @@ fn near_options(evidence: Evidence, paired: [Pair], disputed: Set<Pair>) -> List
   }
 
   prove facts.keeps_near_misses(tied)
+  prove every it in tied { facts.is_near_rival(it) }
 
-  contending =
+  // Holding a match back can move the unit, so that the two no longer tie, or both are near misses.
+  held = (candidates.map(it => it.pair) + misses).filter(it => disputed.has(it))
+  prove every it in held { facts.is_candidate(it) or facts.is_near_miss(it) }
+  were_tied =
     misses.filter(miss => disputed.has(miss) and held.any(it => it != miss and it.overlaps(miss)))
-  Set.of(tied + contending).keys()
+  prove every it in were_tied { facts.is_near_rival(it) }
+  Set.of(tied + were_tied).keys()
+}
+
+fn near_misses(evidence: Evidence, paired: [Pair]) -> List<Pair> {
+  spec facts = evidence.facts()
+  proved require paired == facts.pairing.pairs()
+  claim every it: Pair { result.has(it) == facts.is_near_miss(it) }
+
+  around = paired.flat_map(known => evidence.around(known))
+  prove every known in paired {
+    every it in evidence.around(known) { around.has(it) }
+  }
+
+  prove every room, chamber in facts.pairing.partners { paired.has(Pair { room, chamber }) }
+  prove every it: Pair {
+    if facts.is_near_miss(it) { around.has(it) }
+  }
+
+  around.filter(it => evidence.is_near_miss(it))
 }
 
 // Adds the pairs at any depth, even those whose spaces have an option nearer in.

@@ -186,16 +186,6 @@ pub fn Evidence.behind(self, side: Side, id: Id, starts: Set<Pair>) -> Set<Id> {
   }
 
   prove every here: Id, next: Id {
-    if @survey.account(side).joins(here, next) { @survey.account(side).spaces.has(next) }
-  }
-
-  prove every here in in_front {
-    every next: Id {
-      if @survey.account(side).joins(next, here) { listed(@index(side).exits, here).has(next) }
-    }
-  }
-
-  prove every here: Id, next: Id {
     if @survey.account(side).joins(here, next) and in_front.has(next) {
       here == id or in_front.has(here)
     }
