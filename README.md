@@ -80,7 +80,7 @@ form loops, each of those takes a search for a way round.
 
 - The page counts these searches while it checks the matches. One that finds a way counts as a sixth of
   the number of rooms and chambers, and one that doesn't counts each pair that it went through.
-- Past 3 million in all, the tomb is **too tangled**, and **To settle** says so. The page then makes no
+- Past 2.5 million in all, the tomb is **too tangled**, and **To settle** says so. The page then makes no
   match at all, since any might be one that the checks would have held back. Only the pins are paired, the
   unit and the turn come from those, and the other rooms get their options by the usual rules.
 - Every edit tries again, and a pin among the like cells usually ends it.

@@ -9,7 +9,7 @@ pub type TooMuchWork {}
 pub data Effort { steps_left: Int, counts_scoring: Bool = false }
 
 // What the checks on one survey's matches may take.
-pub const matching_steps = 3_000_000
+pub const matching_steps = 2_500_000
 
 // What all the first pins that are tried may take together. It's less, so none that's offered
 // leaves the tomb too tangled.

@@ -119,9 +119,8 @@ fn Routes.search(self, goal: Pair, edit visited: Set<Pair>) -> Bool {
   proved require visited.is_empty()
   claim result == facts.is_reached(@starts.keys(), @steps, goal)
 
-  (own_room, own_chamber) = (Set.of([goal.room]), Set.of([goal.chamber]))
-  rooms = @behind.get((:notes, goal.room)) else own_room
-  chambers = @behind.get((:scan, goal.chamber)) else own_chamber
+  rooms = @behind.get((:notes, goal.room)) else Set.of([goal.room])
+  chambers = @behind.get((:scan, goal.chamber)) else Set.of([goal.chamber])
   prove facts.lie_behind(:notes, goal.room, @starts, rooms)
   prove facts.lie_behind(:scan, goal.chamber, @starts, chambers)
   var ahead: List<Pair> = [goal], patience = 128
