@@ -10,6 +10,7 @@ server, and keeps one survey in the browser.
     stet run --watch    # serves the page (needs Node 22.15 or later)
     stet test           # the page's tests need Chromium
     stet prove
+    stet build && slow/timings.mjs    # times large tombs in Chromium, which takes minutes
     stet release        # writes the site to site/dist
 
 ## Using it
@@ -164,9 +165,13 @@ evidence.stet, concordance.stet, spreadsheets.stet):
 - A match also beats each rival behind the rooms that would be ambiguous without it. And no unmeasured
   space is left with no match if it could take a match's place, with doorways that cost no more. The
   proof covers what can be reached through unbeaten options. What lies behind others is only tested.
-- The page keeps the two rules above by checking every match on every run, and holding back any that fails.
+- A match beats every near miss for its room or its chamber, so the 15% limit hides no tie. Where a
+  candidate beats all the others but not a near miss, both are options.
+- The page keeps the three rules above by checking every match on every run, and holding back any that
+  fails. All of this holds in a tomb that's too tangled too, where just the pins are paired.
 - A pair is *in reach* if doorways lead to it, through pairs and options, without going back through its
-  own room or chamber. Every option is in reach. Two unpaired spaces that are in reach and agree in size
+  own room or chamber. Every option is in reach and agrees in size, or else is a near miss that shares a
+  space with a candidate or another near miss. Two unpaired spaces that are in reach and agree in size
   are an option, unless you've ruled them out or another such pair beats them.
 - Every old room and every find has its row, in the table and in the downloaded file. A paired one
   names its chamber, and an ambiguous one is marked so and names all of its options. Every chamber with
@@ -178,7 +183,9 @@ These are only tested:
   take these as given.
 - That good matches get made at all, and poor options dropped.
 - That a match keeps its lead without the matches just past it, and that a match held back and its rival
-  are both options.
+  are both options in the other cases. That a near miss is an option only where it holds a match back.
+- When a tomb is too tangled, that the page then says so, and that any other tomb gets the answer that it
+  would with no limit. That a small tomb gets its first pins.
 - On generated tombs, that the order of entry never changes the answer, and swapping the accounts only
   mirrors it (but see Limits). Two like wings stay ambiguous, even if one is behind twins or an unmeasured
   porch. Faultless notes never lose a room's true chamber, if every space was measured.
@@ -239,7 +246,7 @@ return, is only tested. So are:
 - The words for a doorway's verdict, except "Contradiction" and "Out of place" in the download.
 - The reading of pasted text, the browser's storage, and undo.
 
-Nothing proves that the page finishes its work, or that it never panics.
+Nothing proves that the page finishes its work, or how soon, or that it never panics.
 
 ## Limits
 
@@ -278,13 +285,18 @@ Nothing proves that the page finishes its work, or that it never panics.
   can't tell, and reads `A,4,25,2,5` as five cells. Write 4.25, or use tabs.
 - Commas and semicolons both part a pasted row's doorways, except inside the name of a space that's
   in the paste or already entered. A pasted row adds doorways, and never removes one.
-- Until a pair is pinned, each edit tries first pins again. That took up to 2 seconds for 130 rooms,
-  and 5 for a row of 300 like rooms.
+- Until a pair is pinned, each edit tries first pins again. A paste, an edit or a reload took 2 seconds
+  for a hall of 40 like cells beside a corridor of 80, and the same for 100 beside 200. It took at most 3
+  for halls, corridors, grids and catacombs of 20 to 300 rooms.
 - Where ambiguous like cells form loops, as in a grid or two rows with doorways between them, a cell
   could be nearly any other. That errs toward doubt, but the lists are long, and slow to work out.
 - With a pin, 300 rooms take about a second, unless there are many thousands of options. It took 2 to 3
   seconds for 300 like cells off one hall, or in a grid. It took about 15 for two rows of 150 with a
   doorway across at every cell, and for a hall of 100 like cells beside a corridor of 200 rooms.
+- With a pin, catacombs of 150 like cells with loops took at most 2 seconds. Against a rough scan, with
+  sizes and doorways missing, they took at most 7, and about one in ten was too tangled. The options that are
+  shown are always worked out in full, so catacombs of 300 took up to 12 seconds. Against a rough scan they
+  took up to 30, and most were too tangled.
 - Pinning the only options took about half a second for a row of 300 rooms.
 - With walls in both accounts, the page matches twice. Six corridors of 20 numbered cells took under a
   second. About 300 rooms took 1 to 4 seconds, and 7 with all 300 cells off one corridor.
