@@ -84,7 +84,7 @@ form loops, each of those takes a search for a way round.
 - Past 2.5 million in all, the tomb is **too tangled**, and **To settle** says so. The page then makes no
   match at all, since any might be one that the checks would have held back. Only the pins are paired, the
   unit and the turn come from those, and the other rooms get their options by the usual rules.
-- Every edit tries again, and a pin among the like cells usually ends it.
+- Every edit tries again, and more pins among the like cells can end it.
 - No clock is read, so every computer gives the same answer.
 
 ### Pinning the only options

@@ -86,5 +86,12 @@ pub proof fn can_all_be_pinned(survey: Survey) {
     opens_off_if_in_reach(facts, matching.options)
     prove facts.may_be_options(matching.options)
     prove every it in matching.options { facts.has_both(it) }
+
+    // Near misses are as free as any other option.
+    prove every it in matching.options {
+      not survey.ruled_out.has(it)
+        and not survey.pins.is_paired(:notes, it.room)
+        and not survey.pins.is_paired(:scan, it.chamber)
+    }
   }
 }
