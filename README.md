@@ -286,7 +286,7 @@ Nothing proves that the page finishes its work, or how soon, or that it never pa
 - Commas and semicolons both part a pasted row's doorways, except inside the name of a space that's
   in the paste or already entered. A pasted row adds doorways, and never removes one.
 - Until a pair is pinned, each edit tries first pins again. A paste, an edit or a reload took 2 seconds
-  for a hall of 40 like cells beside a corridor of 80, and the same for 100 beside 200. It took at most 3
+  for a hall of 40 like cells beside a corridor of 80, and the same for 100 beside 200. It took under 4
   for halls, corridors, grids and catacombs of 20 to 300 rooms.
 - Where ambiguous like cells form loops, as in a grid or two rows with doorways between them, a cell
   could be nearly any other. That errs toward doubt, but the lists are long, and slow to work out.

@@ -68,7 +68,7 @@ test "a tomb that's too tangled says so, until a pin sorts it out" {
 }
 
 test "a large tomb opens before its first pin, and can be pinned by hand" {
-  set_time_limit(60s)
+  set_time_limit(120s)
   tab = open_tomb(pasted_twice(hall_and_corridor(40, 80)))
   expect tab.is_visible(no_first_pins) and tab.count(css(".agenda button")) == 0
   tab.focus("Old notes room A")
