@@ -1,5 +1,5 @@
 import ./matching { reconcile }
-import ./tombs { tomb }
+import ./tombs { add_find, tomb }
 
 test "each find names its room's chamber, or all that it could be" {
   var survey = tomb(
@@ -7,11 +7,7 @@ test "each find names its room's chamber, or all that it could be" {
     "S1=2x1 S2=4x4 S3=4x4 S4=4x4 S5=9x3 S1-S2 S1-S3 S1-S4 S1-S5",
   )
   for number, name in ["C", "A", "nowhere", "D", "B", "C"] {
-    survey.put_find(none, Find {
-      number: "{number}",
-      description: "",
-      room: survey.notes.named(name),
-    })
+    add_find(edit survey, "{number}", "", name)
   }
 
   rows = find_rows(survey, reconcile(survey))

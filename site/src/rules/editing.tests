@@ -6,7 +6,7 @@ import ./pairing { Pair, Side }
 import ./pasting { with_pasted }
 import ./place { Place, Wall }
 import ./survey { Find, Survey, read_survey }
-import ./tombs { tomb }
+import ./tombs { add_find, tomb }
 
 // With so few names, steps often meet. Spaces and finds are all called by these.
 type Name = a | b | c
@@ -261,7 +261,7 @@ test "each edit does just what the model's does, and the survey still reads back
   steps: List<Step>,
 ) {
   var survey = tomb("a=2x1 b=3x3 c a-b b-c", "a=2x1 b=3x3 c a-b a-c")
-  survey.put_find(none, Find { number: "a", description: "Comb", room: 1 })
+  add_find(edit survey, "a", "Comb", "b")
   survey.set_place(:notes, 0, 1, Place { wall: :east, number: 1 })
   survey.set_place(:notes, 1, 0, Place { wall: :west, number: 2 })
   if each(false, true) { survey.declare_division(2, [1, 2]) }

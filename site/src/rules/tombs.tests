@@ -3,7 +3,7 @@ import ./account { Account, Floor, Hundredths, Measure, Space }
 import ./example { account_of, id_of }
 import ./pairing { Pair }
 import ./pasting { with_pasted }
-import ./survey { Survey }
+import ./survey { Find, Survey }
 
 // Reads a plan such as "A=4x2 B=3x3 C A-B B-C@e2", in which C wasn't measured, and its doorway is
 // the second in B's east wall.
@@ -32,6 +32,11 @@ pub fn tomb(notes: Str, scan: Str) -> Survey {
 
 pub fn pair(survey: Survey, room: Str, chamber: Str) -> Pair {
   Pair { room: id_of(survey.notes, room), chamber: id_of(survey.scan, chamber) }
+}
+
+// The find has no room if the notes have none of that name.
+pub fn add_find(edit survey: Survey, number: Str, description: Str, room: Str) {
+  survey.put_find(none, Find { number, description, room: survey.notes.named(room) })
 }
 
 // Generated tombs have few sizes and many doorways to their first rooms, so that ties are common.

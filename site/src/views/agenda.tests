@@ -1,6 +1,6 @@
 import test_tabs { css, open_tab }
 import ../rules/tombs { hall_and_corridor, pasted_twice, tangled_tomb }
-import ./reading { open_tomb }
+import ./helpers { open_tomb }
 
 with test_tabs
 

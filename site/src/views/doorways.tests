@@ -1,9 +1,8 @@
 // The doorways' verdicts, everywhere that the page gives them.
-import json
 import test_tabs { BrowserTab, css }
 import ../rules/pairing { Pair }
 import ../rules/tombs { tomb }
-import ./reading { downloaded, open_tall_tab, rows }
+import ./helpers { downloaded, open_tomb, rows }
 
 with test_tabs
 
@@ -11,9 +10,7 @@ with test_tabs
 fn open_miscopied_tomb() -> BrowserTab {
   survey =
     tomb("A=4x2 B=6x2 C=8x7 D=3x2 A-B B-C C-D", "S1=4x2 S2=9x2 S3=8x7 S4=3x2 S1-S2 S2-S3 S3-S4")
-  tab = open_tall_tab()
-  tab.store(:local, "survey", json.encode(survey))
-  tab.reload()
+  tab = open_tomb(survey)
   tab.click("Doorways")
   tab.click("Old notes room B")
   tab
@@ -56,9 +53,7 @@ test "a researcher settles those doorways by pinning the room, or by ruling that
 test "every contradiction of both accounts is on the list, plans, figure, table and download" {
   var survey = tomb("A B C D A-B B-C A-D", "S1 S2 S3 S4 S1-S2 S1-S3 S3-S4")
   for id in 1..=3 { survey.pin(Pair { room: id, chamber: id }) }
-  tab = open_tall_tab()
-  tab.store(:local, "survey", json.encode(survey))
-  tab.reload()
+  tab = open_tomb(survey)
   tab.click("Doorways")
   expect tab.texts(css(".agenda h3")) == [
     "Only the notes join B and C",

@@ -1,14 +1,9 @@
 import test_tabs { BrowserTab, css, open_tab }
 import ../rules/example { example_survey }
 import ../rules/pairing { Pair }
-import ./reading { downloaded }
+import ./helpers { downloaded, open_file, open_tomb, save_from_another_tab, saved }
 
 with test_tabs
-
-fn open(tab: BrowserTab, text: Str) {
-  tab.add_file("tomb.json", "application/json", text.bytes)
-  tab.type(css("input[type=file]"), "tomb.json")
-}
 
 test "the downloads keep the doubts and the contradictions" {
   tab = open_tab("/")
@@ -30,7 +25,7 @@ test "a survey file carries its title and decisions to another browser" {
   expect tab.downloads().map(it => it.name) == ["TT 999.json"]
 
   other = open_tab("/", browser: "colleague")
-  open(other, file)
+  open_file(other, file)
   expect other.value("Name of the tomb") == "TT 999" and other.is_visible("11 of 14")
 }
 
@@ -40,7 +35,7 @@ const before_places: Str = embed "example_before_places.json"
 test "a survey from before doorways had places opens with the same answers" {
   tab = open_tab("/")
   if each(true, false) {
-    open(tab, before_places)
+    open_file(tab, before_places)
   } else {
     tab.store(:local, "survey", before_places)
     tab.reload()
@@ -54,7 +49,7 @@ test "a survey from before doorways had places opens with the same answers" {
 
 test "a file that isn't a survey changes nothing" {
   tab = open_tab("/")
-  open(tab, "name,length")
+  open_file(tab, "name,length")
   expect tab.is_visible("That isn’t a survey file from this page, or it’s damaged.")
   expect tab.is_disabled("Undo")
 }
@@ -102,15 +97,6 @@ test "clearing the decisions asks first, and is one step to undo" {
   expect tab.texts(pinned) == ["A", "D"]
 }
 
-fn open_with(survey: Survey) -> BrowserTab {
-  tab = open_tab("/")
-  tab.store(:local, "survey", json.encode(survey))
-  tab.reload()
-  tab
-}
-
-fn saved(tab: BrowserTab) -> Survey? { read_survey(try tab.stored(:local, "survey")) }
-
 type Decision = pin | ruling | division
 
 test "no way of starting over loses any kind of decision unless it's confirmed" {
@@ -123,7 +109,7 @@ test "no way of starting over loses any kind of decision unless it's confirmed" 
     :division => survey.declare_division(1, [])
   }
 
-  tab = open_with(survey)
+  tab = open_tomb(survey)
   tab.click("Start over")
   items = tab.texts(test_tabs.role(:menuitem))
   expect items.size >= 3
@@ -150,10 +136,10 @@ test "nothing is asked of the untouched example, or when there's no decision to 
 test "a yes doesn't clear decisions that another tab made while the question was open" {
   var survey = example_survey()
   survey.title = "TT 999"
-  tab = open_with(survey)
+  tab = open_tomb(survey)
   clear_decisions(tab)
   survey.pin(Pair { room: 3, chamber: 3 })
-  tab.store(:local, "survey", json.encode(survey))
+  save_from_another_tab(tab, survey)
   tab.click("Clear")
   expect saved(tab) == survey
 }

@@ -1,5 +1,5 @@
 import test_tabs
-import ./reading { open_tall_tab, rows }
+import ./helpers { open_tall_tab, rows }
 
 with test_tabs
 

@@ -1,5 +1,5 @@
 import test_tabs { BrowserTab, css, open_tab }
-import ./reading { drawn }
+import ./helpers { drawn }
 
 with test_tabs
 

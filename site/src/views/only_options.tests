@@ -1,9 +1,9 @@
 // The button that pins the only options.
 import test_tabs { BrowserTab, css }
 import ../rules/example { id_of }
-import ../rules/survey { Find, Survey, read_survey }
-import ../rules/tombs { behind_twins, pair }
-import ./reading { downloaded, open_tall_tab, open_tomb, rows }
+import ../rules/survey { Survey, read_survey }
+import ../rules/tombs { add_find, behind_twins, pair }
+import ./helpers { downloaded, open_tall_tab, open_tomb, rows, saved }
 
 with test_tabs
 
@@ -13,8 +13,8 @@ const button = "Pin the only options"
 fn gallery(notes: Str = "", scan: Str = "") -> Survey {
   var survey =
     behind_twins("E=7x5 F=6x1 C-E D-E E-F {notes}", "S5=7x5 S6=6x1 S3-S5 S4-S5 S5-S6 {scan}")
-  survey.put_find(none, Find { number: "1", description: "Jar", room: id_of(survey.notes, "F") })
-  survey.put_find(none, Find { number: "2", description: "Comb", room: id_of(survey.notes, "C") })
+  add_find(edit survey, "1", "Jar", "F")
+  add_find(edit survey, "2", "Comb", "C")
   survey
 }
 
@@ -41,8 +41,6 @@ fn figures(tab: BrowserTab) -> List<Text> {
 fn concordance(tab: BrowserTab) -> List<Text> {
   rows(tab).map(row => row.split('|').list()[..3].join("|"))
 }
-
-fn saved(tab: BrowserTab) -> Survey? { read_survey(try tab.stored(:local, "survey")) }
 
 test "a press pins the pairs that were named, in the tables and the downloads" {
   tab = open_tomb(gallery())

@@ -1,14 +1,12 @@
 import test_tabs
-import ./reading { open_tall_tab, rows }
+import ./helpers { open_tall_tab, paste_rows, rows }
 
 with test_tabs
 
 test "a paste with one bad row adds nothing, and can be corrected" {
   tab = open_tall_tab()
   tab.click("Scanned chambers")
-  tab.click("Paste rows")
-  tab.type("Rows", "S14, 1.75, 1.44, S10\nS15, wide, 2")
-  tab.click("Add these rows")
+  paste_rows(tab, "S14, 1.75, 1.44, S10\nS15, wide, 2")
   expect tab.is_visible("Nothing was added. Line 2: “wide” isn’t a length such as 4.25.")
   expect tab.is_visible("8 of 14")
 
@@ -28,9 +26,7 @@ test "a paste of finds with a ditto mark or other columns changes nothing, and s
   tab = open_tall_tab()
   tab.click("Finds")
   before = rows(tab)
-  tab.click("Paste rows")
-  tab.type("Rows", text)
-  tab.click("Add these rows")
+  paste_rows(tab, text)
   expect tab.is_visible("Nothing was added. {why}")
   tab.click("Cancel")
   expect rows(tab) == before and before[2].starts_with("3|Wooden headrest|D|")

@@ -1,9 +1,7 @@
 // The turn and the doorways' places, everywhere that the page gives them.
 import test_tabs { css }
-import ../rules/example { id_of }
-import ../rules/survey { Find }
-import ../rules/tombs { corridors_of_cells, hall_tomb, pair, tomb }
-import ./reading { downloaded, drawn, open_tomb, rows }
+import ../rules/tombs { add_find, corridors_of_cells, hall_tomb, pair, tomb }
+import ./helpers { downloaded, drawn, open_tomb, rows }
 
 with test_tabs
 
@@ -123,13 +121,7 @@ test "twins' finds are placed once both have walls, and stay ambiguous while one
     ("C@e D", "C,Jar,C,perhaps S3 or S4,Ambiguous\nD,Jar,D,perhaps S3 or S4,Ambiguous"),
   )
   var survey = hall_tomb(rooms, "S3@e S4@w")
-  for room in ["C", "D"] {
-    survey.put_find(none, Find {
-      number: room,
-      description: "Jar",
-      room: id_of(survey.notes, room),
-    })
-  }
+  for room in ["C", "D"] { add_find(edit survey, room, "Jar", room) }
 
   expect downloaded(open_tomb(survey), "Finds as CSV").lines()[1..].join("\n") == finds
 }

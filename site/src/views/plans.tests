@@ -1,5 +1,5 @@
 import test_tabs { css, open_tab }
-import ./reading { drawn }
+import ./helpers { drawn }
 
 with test_tabs
 

@@ -1,9 +1,6 @@
-import json
 import test_tabs { BrowserTab, css }
-import ../rules/example { id_of }
-import ../rules/survey { Find }
-import ../rules/tombs { hall_tomb, tomb }
-import ./reading { downloaded, open_tall_tab, open_tomb, rows }
+import ../rules/tombs { add_find, hall_tomb, tomb }
+import ./helpers { downloaded, open_tall_tab, open_tomb, rows }
 
 with test_tabs
 
@@ -31,17 +28,9 @@ test "finds are ambiguous for as long as their rooms are" {
 // Opens a tomb with a find in each of these two rooms, and expects both to be in doubt everywhere.
 fn expect_rivals(notes: Str, scan: Str, rooms: [Text], chamber: Str) {
   var survey = tomb(notes, scan)
-  for room in rooms {
-    survey.put_find(none, Find {
-      number: room,
-      description: "Jar",
-      room: id_of(survey.notes, room),
-    })
-  }
+  for room in rooms { add_find(edit survey, room, "Jar", room) }
 
-  tab = open_tall_tab()
-  tab.store(:local, "survey", json.encode(survey))
-  tab.reload()
+  tab = open_tomb(survey)
   expect tab.texts(css("#find-figure dd")) == ["0 of 2", "2 ambiguous, 0 unplaced"]
   concordance = rows(tab)
   for room in rooms {
@@ -70,7 +59,7 @@ test "a room and its unmeasured rival are ambiguous on the page, with their find
 
 test "a tie across the 15% limit is ambiguous on the page, with its find" {
   var survey = hall_tomb("C", "S3=4.7x3 S4=4.72x3")
-  survey.put_find(none, Find { number: "1", description: "Jar", room: id_of(survey.notes, "C") })
+  add_find(edit survey, "1", "Jar", "C")
   tab = open_tomb(survey)
   expect tab.texts(css(":is(#room-figure, #find-figure) .figure")) == ["2 of 3", "0 of 1"]
   expect rows(tab)[2..] == ["C|perhaps S3 or S4|Ambiguous|4 × 3 units|4.00 × 3.00 m||1"]

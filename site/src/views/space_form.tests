@@ -1,5 +1,5 @@
 import test_tabs { BrowserTab, css }
-import ./reading { downloaded, open_tall_tab, rows }
+import ./helpers { downloaded, open_empty_survey, open_file, open_tall_tab, paste_rows, rows }
 
 with test_tabs
 
@@ -74,9 +74,7 @@ test "however a typed name is ended, its doorway leads to the space of just that
   set_time_limit(240s)
   tab = open_tall_tab()
   tab.click("Old rooms")
-  tab.click("Paste rows")
-  tab.type("Rows", "XIII\nXII\nXI\nPit")
-  tab.click("Add these rows")
+  paste_rows(tab, "XIII\nXII\nXI\nPit")
 
   ending = each("enter", "tab", ",")
   for (typed, reached) in [("xi", "XI"), ("XI", "XI"), (" XII ", "XII, XI"), ("X", "XII, XI, X")] {
@@ -129,17 +127,9 @@ test "a form closes if another tab changes the survey under it" {
   expect not tab.is_visible("Save") and tab.is_visible("8 of 13")
 }
 
-fn paste_rooms(tab: BrowserTab, text: Str) {
-  tab.click("Paste rows")
-  tab.type("Rows", text)
-  tab.click("Add these rows")
-}
-
 fn open_two_cells() -> BrowserTab {
-  tab = open_tall_tab()
-  tab.click("Start over")
-  tab.click("With an empty survey")
-  paste_rooms(tab, "B, 8, 6, C @ east 1; D@e2\nC, 4, 3, B @ West")
+  tab = open_empty_survey()
+  paste_rows(tab, "B, 8, 6, C @ east 1; D@e2\nC, 4, 3, B @ West")
   tab
 }
 
@@ -192,22 +182,17 @@ test "a new room's doorway can be given its place at once" {
 test "a pasted place can be changed and undone, and outlasts a paste, a new name, a reload and a file" {
   set_time_limit(120s)
   tab = open_two_cells()
-  paste_rooms(tab, "C, 4, 3, B @ north")
+  paste_rows(tab, "C, 4, 3, B @ north")
   expect place_in(tab, "B", "C") == "south"
   tab.click("Undo")
-  paste_rooms(tab, "B, 8, 6, C")
+  paste_rows(tab, "B, 8, 6, C")
   tab.click("Edit C")
   tab.type("Name", "Cell")
   tab.click("Save")
   tab.reload()
 
   other = test_tabs.open_tab("/", browser: "colleague")
-  other.add_file(
-    "tomb.json",
-    "application/json",
-    downloaded(tab, "Survey file, to open again").bytes,
-  )
-  other.type(css("input[type=file]"), "tomb.json")
+  open_file(other, downloaded(tab, "Survey file, to open again"))
   for each_tab in [tab, other] {
     each_tab.click("Old rooms")
     expect place_in(each_tab, "B", "Cell") == "east 1" and place_in(each_tab, "B", "D") == "east 2"

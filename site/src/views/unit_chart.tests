@@ -1,13 +1,13 @@
-import json
 import test_tabs { css, open_tab }
 import ../rules/tombs { tomb }
+import ./helpers { save_from_another_tab }
 
 with test_tabs
 
 test "each chamber's dot lies on its own side of the estimate" {
   tab = open_tab("/")
   survey = tomb("A=10x10 B=20x20 C=30x30 A-B B-C", "S1=3.05x3.05 S2=6.2x6.2 S3=9x9 S1-S2 S2-S3")
-  tab.store(:local, "survey", json.encode(survey))
+  save_from_another_tab(tab, survey)
   tab.click("Old unit")
   expect tab.texts(css(".sampled")) == ["C as S3", "A as S1", "B as S2"]
   expect tab.texts(css(".dots .number")) == ["0.300 m", "0.305 m", "0.310 m"]

@@ -1,7 +1,7 @@
 // Helpers for the page's tests.
 import json
 import test_tabs { BrowserTab, css }
-import ../rules/survey { Survey }
+import ../rules/survey { Survey, read_survey }
 
 // Only the rows in view are drawn, so the window is tall enough for them all.
 pub fn open_tall_tab() -> BrowserTab {
@@ -12,9 +12,34 @@ pub fn open_tall_tab() -> BrowserTab {
 
 pub fn open_tomb(survey: Survey) -> BrowserTab {
   tab = open_tall_tab()
-  tab.store(:local, "survey", json.encode(survey))
+  save_from_another_tab(tab, survey)
   tab.reload()
   tab
+}
+
+pub fn open_empty_survey() -> BrowserTab {
+  tab = open_tall_tab()
+  tab.click("Start over")
+  tab.click("With an empty survey")
+  tab
+}
+
+pub fn save_from_another_tab(tab: BrowserTab, survey: Survey) {
+  tab.store(:local, "survey", json.encode(survey))
+}
+
+pub fn saved(tab: BrowserTab) -> Survey? { read_survey(try tab.stored(:local, "survey")) }
+
+pub fn open_file(tab: BrowserTab, text: Str) {
+  tab.add_file("tomb.json", "application/json", text.bytes)
+  tab.type(css("input[type=file]"), "tomb.json")
+}
+
+// Pastes into the open table.
+pub fn paste_rows(tab: BrowserTab, text: Str) {
+  tab.click("Paste rows")
+  tab.type("Rows", text)
+  tab.click("Add these rows")
 }
 
 // Returns the open table's rows, with "|" between the cells.
