@@ -1,6 +1,7 @@
-import ../rules/place { Place, Wall }
-import ../rules/tombs { Cell, plan_words }
 import ../rules/example
+import ../rules/generated { Cell, plan_words }
+import ../rules/place { Place, Wall }
+import ../rules/tombs
 
 test "a hall is drawn to scale beyond its corridor, with a room on each side" {
   plan = tombs.account("A=4x2 B=2x6 C=2x2 D=2x2 E=2x2 F=2x2 A-B B-C B-D B-E E-F")

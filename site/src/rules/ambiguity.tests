@@ -1,6 +1,6 @@
 // The claims let a pair be dropped whenever a rival is clearly better. This checks that it's
 // dropped only when it couldn't be part of any reasonable answer.
-type Few = Int where 0 <= it <= 3
+import ./generated { Few }
 
 // Returns every way to pair some of these rooms, with no chamber used twice.
 fn answers(all: [Candidate], rooms: [Id]) -> List<List<Candidate>> {

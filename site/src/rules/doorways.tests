@@ -1,8 +1,9 @@
 import ./account { Floor, Id, Space }
 import ./example { example_survey }
+import ./generated { Cell, plan_words }
 import ./matching { reconcile }
 import ./pairing { Pair }
-import ./tombs { Cell, hall_tomb, pair, plan_words, tomb }
+import ./tombs { hall_tomb, pair, tomb }
 
 fn judged(survey: Survey, verdict: Verdict) -> Text {
   matching = reconcile(survey)

@@ -1,8 +1,7 @@
 import ./doorways { Verdict, check_doorways }
 import ./example { example_survey }
-import ./tombs {
-  Cell, corridors_of_cells, hall_tomb, pair, pasted_twice, plan_words, tangled_tomb, tomb,
-}
+import ./generated { Cell, plan_words }
+import ./tombs { corridors_of_cells, hall_tomb, pair, pasted_twice, tangled_tomb, tomb }
 
 // Writes a paired room as "A=S1", an ambiguous one as "D?S4/S5", and any other as just its name.
 fn outcome(survey: Survey) -> Text {

@@ -1,8 +1,8 @@
 import ./account { Floor, Space }
 import ./concordance { room_rows }
 import ./example { example_survey, id_of }
+import ./generated { TwinnedSpace, twinned }
 import ./matching { reconcile }
-import ./rivals { Cell, twinned }
 import ./tombs { behind_twins, pair, tomb }
 
 fn offered(survey: Survey) -> Text {
@@ -57,11 +57,11 @@ fn read_off(survey: Survey) -> List<Pair> {
 }
 
 test "the pairs are those that the concordance shows, and pinning them changes nothing else" (
-  cells: List<Cell>,
+  spaces: List<TwinnedSpace>,
   ruled_out: (u8, u8)?,
   divided: u8?,
 ) {
-  var survey = twinned(cells, ruled_out)
+  var survey = twinned(spaces, ruled_out)
   if divided is some(it) {
     survey.declare_division(Int(it) % survey.scan.spaces.size, [])
   }

@@ -92,13 +92,14 @@ test "a doorway can lead to a room that has a comma in its name" {
   expect after.neighbors(1) == [0]
 }
 
-type Few = Int where 0 <= it <= 4
+// Picks one of five names, or of five columns.
+type OneOfFive = Int where 0 <= it <= 4
 
 const odd_names: List<Text> = ["Hall", "Hall, north", "north", "Pit 2; upper", "12\" niche, left"]
 
 // Names that a doorway may use are those of the rows, before or after it, and those entered
 // already.
-test "pasted doorways join just the spaces that they name" (doors: List<(Few, Few)>) {
+test "pasted doorways join just the spaces that they name" (doors: List<(OneOfFive, OneOfFive)>) {
   var expected = Account()
   for id, name in odd_names { expected.put(id, account.Space { name }) }
   for (from, to) in doors { expected.connect(from, to) }
@@ -139,8 +140,8 @@ test "finds 21a and 21A are two finds in one paste, but 21a twice is refused" {
 const near_names: List<Text> = ["21a", "21A", "21 a", "21  a", "22"]
 
 test "a paste is refused for a repeat just when its rows, pasted singly, would be one record" (
-  first: Few,
-  second: Few,
+  first: OneOfFive,
+  second: OneOfFive,
 ) {
   target = each(Target.finds, :spaces(:notes), :spaces(:scan))
   rows = [near_names[first], near_names[second]]
@@ -277,7 +278,7 @@ test "a known name stays a name, though it has an @ or a comma" {
 }
 
 test "an account's places are pasted back as they were, whatever its names" (
-  doors: List<(Few, Few, Place?)>,
+  doors: List<(OneOfFive, OneOfFive, Place?)>,
 ) {
   var expected = Account()
   for id, name in odd_names { expected.put(id, account.Space { name }) }
@@ -433,7 +434,9 @@ table Heading | text: Str {
 }
 
 // Each of `changes` replaces one of the right headings, or adds one past the last column.
-test "a heading row is skipped just when it gives no other column" (changes: List<(Few, Heading)>) {
+test "a heading row is skipped just when it gives no other column" (
+  changes: List<(OneOfFive, Heading)>,
+) {
   (target, first, columns, row, order) = each(
     (
       Target.finds,

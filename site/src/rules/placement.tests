@@ -2,16 +2,17 @@
 import ./account { Space }
 import ./doorways { check_doorways }
 import ./evidence { Evidence }
+import ./generated { Few }
 import ./matching { reconcile }
 import ./pairing { Side }
 import ./place { Place }
-import ./tombs { Few }
+import ./tombs { mirrored }
 
 // Most cells are alike, and open off one of the first few spaces, so that rows are common.
-data Cell { is_long: Bool, entered_from: Few, wall: Wall, also: (u8, Wall)? }
+data PlacedCell { is_long: Bool, entered_from: Few, wall: Wall, also: (u8, Wall)? }
 
 // Both accounts are faultless, and a room's true chamber is the one with the same id.
-fn placed_tomb(cells: [Cell]) -> Survey {
+fn placed_tomb(cells: [PlacedCell]) -> Survey {
   var plan = "R0=2x1 R1=8x6 R0-R1@s"
   for i, cell in cells[..min(cells.size, 8)] {
     id = i + 2
@@ -104,7 +105,7 @@ fn answers(survey: Survey) -> (Set<Pair>, List<Pair>, List<doorways.Checked>) {
 }
 
 test "turning all the notes' walls by the same amount changes no match, option or verdict" (
-  cells: List<Cell>,
+  cells: List<PlacedCell>,
   slips: List<Slip>,
   turn: Turn,
 ) {
@@ -113,7 +114,7 @@ test "turning all the notes' walls by the same amount changes no match, option o
 }
 
 test "walls and numbers that are only missing lose no true chamber, and put nothing out of place" (
-  cells: List<Cell>,
+  cells: List<PlacedCell>,
   gaps: List<(Side, u8, Bool, Bool)>,
   turn: Turn,
 ) {
@@ -130,14 +131,21 @@ test "walls and numbers that are only missing lose no true chamber, and put noth
   expect misplaced(survey, matching) == []
 }
 
-test "with every place given, every room has its true chamber" (cells: List<Cell>, turn: Turn) {
+test "with every place given, every room has its true chamber" (
+  cells: List<PlacedCell>,
+  turn: Turn,
+) {
   survey = with_notes_turned(placed_tomb(cells), turn)
   matching = reconcile(survey)
   for room, _ in survey.notes.spaces { expect matching.pairing.partners.get(room) == room }
 }
 
 // Only a chamber can be divided, so a tomb with a division has no mirror image.
-test "places count alike in both accounts" (cells: List<Cell>, slips: List<Slip>, turn: Turn) {
+test "places count alike in both accounts" (
+  cells: List<PlacedCell>,
+  slips: List<Slip>,
+  turn: Turn,
+) {
   undivided = slips.filter(it => it.change is not :divide(_))
   var survey = with_notes_turned(with_slips(placed_tomb(cells), undivided), turn)
 
@@ -153,10 +161,6 @@ test "places count alike in both accounts" (cells: List<Cell>, slips: List<Slip>
   expect Set.of(matching.options) == mirrored(mirror.options)
 }
 
-fn mirrored(pairs: [Pair]) -> Set<Pair> {
-  Set.of(pairs.map(it => Pair { room: it.chamber, chamber: it.room }))
-}
-
 const clockwise = "north east south west north east south"
 
 fn model_turned(wall: Wall, turn: Turn) -> Wall {
@@ -166,7 +170,7 @@ fn model_turned(wall: Wall, turn: Turn) -> Wall {
 }
 
 test "the votes are those of the pairs made without places, and with no turn so are the answers" (
-  cells: List<Cell>,
+  cells: List<PlacedCell>,
   slips: List<Slip>,
   turn: Turn,
 ) {
@@ -212,7 +216,7 @@ fn model_is_out_of_place(survey: Survey, turn: Turn, a: Pair, b: Pair) -> Bool {
 }
 
 test "the doorways out of place, the ignored numbers and the points are the model's" (
-  cells: List<Cell>,
+  cells: List<PlacedCell>,
   slips: List<Slip>,
   by: Turn,
 ) {

@@ -1,57 +1,11 @@
 // Checks what lies behind ambiguous rooms against slow models of README.md's rules, on generated
 // tombs. The models borrow the candidates, their scores and the options, which are proved.
 import ./evidence { Candidate, Evidence, size_gap }
+import ./generated { TwinnedSpace, twinned }
 import ./matching { Matching, reconcile }
 import ./pairing { Pair, Side, all_pairs }
 import ./survey { Survey }
-import ./tombs { hall_tomb, tomb }
-
-pub table Shape | floor: Str {
-  square        | "=4x4"
-  near          | "=4x4.3"
-  long          | "=6x3"
-  unmeasured    | ""
-}
-
-// A space that's in one account or both. `is_behind_twins` gives it a doorway from each twin.
-pub data Cell {
-  shape: Shape,
-  only_in: Side?,
-  entered_from: u8,
-  also_from: u8?,
-  is_behind_twins: Bool,
-}
-
-fn plan(cells: [Cell], side: Side) -> Text {
-  var words = "R0=2x1 R1=6x3 R2=6x3 R0-R1 R0-R2"
-  for i, cell in cells.filter(it => it.only_in != side.other()) {
-    id = i + 3
-    words.add(" R{id}{cell.shape.floor}")
-    if cell.is_behind_twins {
-      words.add(" R{id}-R1 R{id}-R2")
-    } else {
-      words.add(" R{id}-R{Int(cell.entered_from) % id}")
-    }
-
-    if cell.also_from is some(other) { words.add(" R{id}-R{Int(other) % id}") }
-  }
-
-  words
-}
-
-// Both accounts have twins off the entrance.
-pub fn twinned(cells: [Cell], ruled_out: (u8, u8)?) -> Survey {
-  few = cells[..min(cells.size, 8)]
-  var survey = tomb(plan(few, :notes), plan(few, :scan))
-  if ruled_out is some((room, chamber)) {
-    survey.rule_out(Pair {
-      room: 1 + Int(room) % (survey.notes.spaces.size - 1),
-      chamber: 1 + Int(chamber) % (survey.scan.spaces.size - 1),
-    })
-  }
-
-  survey
-}
+import ./tombs { hall_tomb, mirrored }
 
 fn overlap(a: Pair, b: Pair) -> Bool { a.room == b.room or a.chamber == b.chamber }
 
@@ -73,10 +27,10 @@ fn can_walk_to(survey: Survey, starts: [Pair], steps: [Pair], goal: Pair) -> Boo
 }
 
 test "a pair at any depth is an option, unless it lies backward or a rival beats it" (
-  cells: List<Cell>,
+  spaces: List<TwinnedSpace>,
   ruled_out: (u8, u8)?,
 ) {
-  survey = twinned(cells, ruled_out)
+  survey = twinned(spaces, ruled_out)
   matching = reconcile(survey)
   (paired, options) = (matching.pairing.pairs(), matching.options)
   reached = Evidence(survey, matching.pairing, matching.unit, matching.turn)
@@ -107,10 +61,10 @@ fn rivals_of(survey: Survey, matching: Matching, made: Pair) -> List<Candidate> 
 }
 
 test "no room is matched while a rival behind ambiguous rooms fits as well" (
-  cells: List<Cell>,
+  spaces: List<TwinnedSpace>,
   ruled_out: (u8, u8)?,
 ) {
-  survey = twinned(cells, ruled_out)
+  survey = twinned(spaces, ruled_out)
   matching = reconcile(survey)
   for made in matching.pairing.pairs().filter(it => not survey.pins.has(it)) {
     misfit = Evidence(survey, matching.pairing.without(made.room), matching.unit, matching.turn)
@@ -127,10 +81,10 @@ fn doorway_points(survey: Survey, unit: F64?, it: Candidate) -> Int {
 }
 
 test "no unmeasured space is left with no match while its doorways suit a match's place as well" (
-  cells: List<Cell>,
+  spaces: List<TwinnedSpace>,
   ruled_out: (u8, u8)?,
 ) {
-  survey = twinned(cells, ruled_out)
+  survey = twinned(spaces, ruled_out)
   matching = reconcile(survey)
   for made in matching.pairing.pairs().filter(it => not survey.pins.has(it)) {
     misfit = Evidence(survey, matching.pairing.without(made.room), matching.unit, matching.turn)
@@ -146,13 +100,13 @@ test "no unmeasured space is left with no match while its doorways suit a match'
   }
 }
 
-test "the rules are alike for both accounts" (cells: List<Cell>) {
-  survey = twinned(cells, none)
+test "the rules are alike for both accounts" (spaces: List<TwinnedSpace>) {
+  survey = twinned(spaces, none)
   var swapped = Survey(notes: survey.scan, scan: survey.notes)
   swapped.pin(Pair { room: 0, chamber: 0 })
   (matching, mirror) = (reconcile(survey), reconcile(swapped))
-  expect Set.of(matching.pairing.pairs()) == turned(mirror.pairing.pairs())
-  expect Set.of(matching.options) == turned(mirror.options)
+  expect Set.of(matching.pairing.pairs()) == mirrored(mirror.pairing.pairs())
+  expect Set.of(matching.options) == mirrored(mirror.options)
 }
 
 // Returns the same tomb with its spaces and doorways entered last first.
@@ -169,18 +123,14 @@ fn entered_backward(survey: Survey) -> Survey {
 }
 
 test "with little work allowed, a tomb gets its full answer or just its pins, in any order" (
-  cells: List<Cell>,
+  spaces: List<TwinnedSpace>,
   steps: u8,
 ) {
-  survey = twinned(cells, none)
+  survey = twinned(spaces, none)
   (full, hurried) = (reconcile(survey), reconcile(survey, most_steps: steps))
   expect not full.is_tangled
   if hurried.is_tangled { expect hurried.pairing == survey.pins } else { expect hurried == full }
   expect reconcile(entered_backward(survey), most_steps: steps).is_tangled == hurried.is_tangled
-}
-
-fn turned(pairs: [Pair]) -> Set<Pair> {
-  Set.of(pairs.map(it => Pair { room: it.chamber, chamber: it.room }))
 }
 
 // In centimetres. Against one another these are a few points off, or a few either side of 15%.

@@ -1,5 +1,5 @@
+import ./generated { TwinnedSpace, twinned }
 import ./matching { reconcile }
-import ./rivals { Cell, twinned }
 import ./tombs { hall_and_corridor, pair, pasted_twice, tomb }
 
 test "a division is offered only where the area and the way in both agree" {
@@ -52,10 +52,10 @@ fn model_openings(survey: Survey) -> List<Opening> {
 }
 
 test "a small tomb gets its best first pins, and running out of work never gives others" (
-  cells: List<Cell>,
+  spaces: List<TwinnedSpace>,
   steps: u16,
 ) {
-  var survey = twinned(cells, none)
+  var survey = twinned(spaces, none)
   survey.clear_decisions()
   best = model_openings(survey)
   expect likely_openings(survey) == best

@@ -1,4 +1,5 @@
 import ./example { example_survey, id_of }
+import ./generated { Few }
 import ./tombs { pair }
 
 test "pinning and ruling out each take the other back" {
@@ -56,7 +57,6 @@ test "a file that rules out its own pin, or isn't a survey, is refused" {
   expect read_survey("\{}") is none
 }
 
-type Few = Int where 0 <= it <= 3
 type Step = pin(Few, Few) | rule_out(Few, Few) | divide(Few, Few) | remove(Side, Few)
 
 test "a survey reads back the same after any decisions and deletions" (steps: List<Step>) {

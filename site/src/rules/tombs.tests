@@ -34,26 +34,14 @@ pub fn pair(survey: Survey, room: Str, chamber: Str) -> Pair {
   Pair { room: id_of(survey.notes, room), chamber: id_of(survey.scan, chamber) }
 }
 
+// Returns the pairs as they would be with the two accounts swapped.
+pub fn mirrored(pairs: [Pair]) -> Set<Pair> {
+  Set.of(pairs.map(it => Pair { room: it.chamber, chamber: it.room }))
+}
+
 // The find has no room if the notes have none of that name.
 pub fn add_find(edit survey: Survey, number: Str, description: Str, room: Str) {
   survey.put_find(none, Find { number, description, room: survey.notes.named(room) })
-}
-
-// Generated tombs have few sizes and many doorways to their first rooms, so that ties are common.
-pub type Few = Int where 0 <= it <= 3
-pub data Cell { length: Few, width: Few, entered_from: u8, also_from: u8? }
-
-// Returns the words of a plan whose rooms are R0, R1 and so on, with R0 as its entrance.
-pub fn plan_words(cells: [Cell], scale: Int = 1) -> List<Text> {
-  var words: List<Text> = ["R0={20 * scale}x{10 * scale}"]
-  for i, cell in cells[..min(cells.size, 10)] {
-    room = i + 1
-    words.push("R{room}={(20 + cell.length) * scale}x{(10 + 5 * (cell.width / 2)) * scale}")
-    words.push("R{room}-R{Int(cell.entered_from) % room}")
-    if cell.also_from is some(other) { words.push("R{room}-R{Int(other) % room}") }
-  }
-
-  words
 }
 
 // Returns a tomb with these side rooms off its hall B, and these off the scan's S2. They're written
