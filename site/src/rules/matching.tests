@@ -4,8 +4,8 @@ import ./generated { Cell, plan_words }
 import ./tombs { corridors_of_cells, hall_tomb, pair, pasted_twice, tangled_tomb, tomb }
 
 // Writes a paired room as "A=S1", an ambiguous one as "D?S4/S5", and any other as just its name.
-fn outcome(survey: Survey) -> Text {
-  matching = reconcile(survey)
+fn outcome(survey: Survey, most_steps: Int = matching_steps) -> Text {
+  matching = reconcile(survey, most_steps: most_steps)
   words = survey.notes.spaces.map((room, space) => {
     chambers =
       matching.counterparts(:notes, room).map(id => survey.scan.name(id)).sorted().join("/")
@@ -482,4 +482,21 @@ test "a tomb keeps its matches until they take too many searches to check" {
   (side_rooms, paired, is_tangled) = each((2, 3, false), (4, 1, true))
   matching = reconcile(tangled_tomb(side_rooms))
   expect matching.pairing.partners.size == paired and matching.is_tangled == is_tangled
+}
+
+test "in a tomb that's too tangled, only the pins vote on the turn" {
+  var survey = tomb(
+    "{room_behind_twins} F=7x7 G=9x2 A-F@e A-G@n",
+    "{one_chamber_for_both} S5=7x7 S6=9x2 S1-S5@s S1-S6@e",
+  )
+  survey.pin(pair(survey, "F", "S5"))
+  in_doubt = "A=S1 B?S2 C?S3/S4 D?S3/S4 E?S2 F=S5"
+
+  full = reconcile(survey)
+  expect not full.is_tangled and full.turn == 1 and full.votes == [1, 1]
+  expect outcome(survey) == "{in_doubt} G=S6"
+
+  hurried = reconcile(survey, most_steps: 0)
+  expect hurried.is_tangled and hurried.turn == 1 and hurried.votes == [1]
+  expect outcome(survey, most_steps: 0) == "{in_doubt} G?S6"
 }

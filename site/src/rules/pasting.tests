@@ -466,3 +466,14 @@ test "a heading row is skipped just when it gives no other column" (
     expect with_pasted(survey, target, typed(text)) == with_pasted(survey, target, typed(row))
   }
 }
+
+test "the first bad row is the one named, whether it's unreadable or a repeat" {
+  expect refusal(Survey(), :spaces(:notes), "A|x|1 / B|2|1 / b|2|1")
+    == "1: “x” isn’t a length such as 4.25."
+  expect refusal(Survey(), :spaces(:notes), "A|2|1 / B|2|1 / b|2|1") == "3: b is listed twice."
+}
+
+test "only the first row can be a heading" {
+  expect with_pasted(Survey(), :spaces(:notes), typed("A|2|1 / Name|4|3|A")).notes
+    == tombs.account("A=2x1 Name=4x3 A-Name")
+}

@@ -1,7 +1,9 @@
 import test_tabs { BrowserTab, css, open_tab }
 import ../rules/example { example_survey }
 import ../rules/pairing { Pair }
-import ./helpers { downloaded, open_file, open_tomb, save_from_another_tab, saved }
+import ./helpers {
+  downloaded, open_file, open_tall_tab, open_tomb, paste_rows, rows, save_from_another_tab, saved,
+}
 
 with test_tabs
 
@@ -15,6 +17,16 @@ test "the downloads keep the doubts and the contradictions" {
   expect doorways.lines()[1]
     == "S8 – S11,Scan,L – N,Contradiction: not in the notes,\"south in S8, north in S11\""
   expect [rooms, finds, doorways].map(it => it.lines().size) == [18, 13, 28]
+}
+
+// README.md has this as a limit.
+test "the downloads put an apostrophe before numbers that a spreadsheet would change" {
+  tab = open_tall_tab()
+  tab.click("Finds")
+  paste_rows(tab, "007\tComb\tG")
+  expect rows(tab)[12] == "007|Comb|G|S7|Matched|"
+  expect downloaded(tab, "Finds as CSV").lines()[13] == `"'007","Comb","G","S7","Matched"`
+  expect downloaded(tab, "Concordance as CSV").lines()[4].ends_with(`,"'3, 4"`)
 }
 
 test "a survey file carries its title and decisions to another browser" {

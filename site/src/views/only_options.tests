@@ -2,7 +2,7 @@
 import test_tabs { BrowserTab, css }
 import ../rules/example { id_of }
 import ../rules/survey { Survey, read_survey }
-import ../rules/tombs { add_find, behind_twins, pair }
+import ../rules/tombs { add_find, behind_twins, hall_tomb, pair, tomb }
 import ./helpers { downloaded, open_tall_tab, open_tomb, rows, saved }
 
 with test_tabs
@@ -184,4 +184,29 @@ test "the invented tomb has no button, and nor has an empty survey" {
   tab.click("Start over")
   tab.click("With an empty survey")
   expect figures(tab) == ["0 of 0", "0 of 0"] and named(tab) is none
+}
+
+// README.md has this as a limit.
+test "a near miss is pinned like any other only option" {
+  tab = open_tomb(hall_tomb("C=3.97x3 D=4.04x3", "S3=4.74x3 S4=4.86x3", way_in: ""))
+  expect concordance(tab)[2..] == ["C|perhaps S3|Ambiguous", "D|perhaps S3 or S4|Ambiguous"]
+  tab.click("Old notes room C")
+  expect tab.texts(css(".pair p")) == ["Walls differ by up to 16.2%."]
+  tab.click("Close")
+  expect named(tab) == "1 pair: C to S3"
+
+  tab.click(button)
+  expect tab.texts(css("#unit-figure .figure")) == ["1.046 m"] and figures(tab)[0] == "4 of 4"
+  expect concordance(tab)[2..] == ["C|S3|Pinned", "D|S4|Matched"]
+}
+
+// README.md has this as a limit.
+test "with an unmeasured pin, the only options go by shape, and may then be poor fits" {
+  tab = open_tomb(tomb("A B=4x2 C=8x4.4 A-B A-C", "S1=2x1 S2=4x2.2 S3=8x4 S1-S2 S1-S3"))
+  expect tab.texts(css("#unit-figure .figure")) == ["Unknown"]
+  expect named(tab) == "2 pairs: B to S3, C to S2"
+
+  tab.click(button)
+  expect tab.texts(css("#unit-figure .figure")) == ["1.250 m"]
+  expect tab.texts(css(".agenda h3")) == ["B is a poor fit for S3", "C is a poor fit for S2"]
 }

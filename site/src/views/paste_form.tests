@@ -1,4 +1,4 @@
-import test_tabs
+import test_tabs { css }
 import ./helpers { open_tall_tab, paste_rows, rows }
 
 with test_tabs
@@ -30,4 +30,24 @@ test "a paste of finds with a ditto mark or other columns changes nothing, and s
   expect tab.is_visible("Nothing was added. {why}")
   tab.click("Cancel")
   expect rows(tab) == before and before[2].starts_with("3|Wooden headrest|D|")
+}
+
+// README.md has this as a limit.
+test "a pasted room replaces the one whose name differs only in case" {
+  tab = open_tall_tab()
+  tab.click("Old rooms")
+  paste_rows(tab, "a\t1\t1\tM")
+  expect rows(tab).size == 14 and rows(tab)[0] == "a|1 × 1 units|B, M|Entrance stair|"
+  expect tab.texts(css(".notes .room[data-tone=pinned] .name")) == ["a"]
+  expect tab.texts(css(":is(#unit-figure, #room-figure) .figure")) == ["2.686 m", "1 of 14"]
+  expect tab.texts(css(".agenda h3")).has("a is a poor fit for S1")
+}
+
+// README.md has this as a limit.
+test "a first row that starts with “No.” is read as a find" {
+  tab = open_tall_tab()
+  tab.click("Finds")
+  paste_rows(tab, "No.\tDescription\n13\tComb")
+  expect rows(tab)[12..] == ["No.|Description|||No match|", "13|Comb|||No match|"]
+  expect tab.texts(css("#find-figure .figure")) == ["5 of 14"]
 }
