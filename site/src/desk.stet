@@ -4,8 +4,8 @@ import extra/undo
 import ./rules/account { Id }
 import ./rules/doorways { Checked, check_doorways }
 import ./rules/example { example_survey }
-import ./rules/matching { reconcile }
 import ./rules/pairing { Pair, Side }
+import ./rules/reconcile { reconcile }
 import ./rules/survey { Find, Survey, read_survey }
 
 // A room or a chamber.

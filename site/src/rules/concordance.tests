@@ -1,4 +1,4 @@
-import ./matching { reconcile }
+import ./reconcile { reconcile }
 import ./tombs { add_find, tomb }
 
 test "each find names its room's chamber, or all that it could be" {

@@ -1,8 +1,8 @@
 import ./account { Floor, Id, Space }
 import ./example { example_survey }
 import ./generated { Cell, plan_words }
-import ./matching { reconcile }
 import ./pairing { Pair }
+import ./reconcile { reconcile }
 import ./tombs { hall_tomb, pair, tomb }
 
 fn judged(survey: Survey, verdict: Verdict) -> Text {

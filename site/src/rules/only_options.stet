@@ -1,9 +1,10 @@
 // The ambiguous rooms that have just one option, which a researcher can pin in one go.
 import ./account { Id }
 import ./fit { Facts }
-import ./matching { Matching, reconcile }
+import ./matching { Matching }
 import ./pairing { Pair }
 import ./reach { opens_off_if_in_reach }
+import ./reconcile { reconcile }
 import ./survey { Survey }
 
 // Whether the pair's room is ambiguous, and its chamber is all that it could be.

@@ -2,7 +2,7 @@ import ./account { Floor, Space }
 import ./concordance { room_rows }
 import ./example { example_survey, id_of }
 import ./generated { TwinnedSpace, twinned }
-import ./matching { reconcile }
+import ./reconcile { reconcile }
 import ./tombs { behind_twins, pair, tomb }
 
 fn offered(survey: Survey) -> Text {

@@ -3,9 +3,9 @@ import ./account { Space }
 import ./doorways { check_doorways }
 import ./evidence { Evidence }
 import ./generated { Few }
-import ./matching { reconcile }
 import ./pairing { Side }
 import ./place { Place }
+import ./reconcile { reconcile }
 import ./tombs { mirrored }
 
 // Most cells are alike, and open off one of the first few spaces, so that rows are common.

@@ -2,8 +2,9 @@
 // tombs. The models borrow the candidates, their scores and the options, which are proved.
 import ./evidence { Candidate, Evidence, size_gap }
 import ./generated { TwinnedSpace, twinned }
-import ./matching { Matching, reconcile }
+import ./matching { Matching }
 import ./pairing { Pair, Side, all_pairs }
+import ./reconcile { reconcile }
 import ./survey { Survey }
 import ./tombs { hall_tomb, mirrored }
 

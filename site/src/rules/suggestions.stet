@@ -2,8 +2,9 @@
 import ./account { Door, Id }
 import ./effort { Effort, opening_steps }
 import ./evidence { gap, size_gap, size_tolerance }
-import ./matching { Matching, count_paired }
+import ./matching { Matching }
 import ./pairing { Pair, Side, all_pairs }
+import ./reconcile { count_paired }
 import ./survey { Survey }
 
 // `area_gap` is in thousandths.

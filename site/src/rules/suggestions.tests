@@ -1,5 +1,5 @@
 import ./generated { TwinnedSpace, twinned }
-import ./matching { reconcile }
+import ./reconcile { reconcile }
 import ./tombs { hall_and_corridor, pair, pasted_twice, tomb }
 
 test "a division is offered only where the area and the way in both agree" {

@@ -1,6 +1,7 @@
 import ./doorways { Verdict, check_doorways }
 import ./example { example_survey }
 import ./generated { Cell, plan_words }
+import ./pairing { Side }
 import ./tombs { corridors_of_cells, hall_tomb, pair, pasted_twice, tangled_tomb, tomb }
 
 // Writes a paired room as "A=S1", an ambiguous one as "D?S4/S5", and any other as just its name.

@@ -1,0 +1,163 @@
+// Works out the whole answer for a survey. Its claims are the rules that every answer keeps.
+import ./effort { Effort, matching_steps }
+import ./fit { Facts, joined }
+import ./matching { Matching }
+import ./pairing { Pair }
+import ./place { Turn }
+import ./rivals { has_all_stranded, keeps_all_leads }
+import ./settling { Attempt, settle }
+import ./spread { Spread, respects_pins }
+import ./survey { Survey }
+import ./turn { majority, votes_for_turn }
+
+pub fn reconcile(survey: Survey, most_steps: Int = matching_steps) -> Matching {
+  // No pin is overruled, and no chamber is divided but those that a researcher declared.
+  claim respects_pins(result.pairing, survey.pins)
+
+  // The page never passes its own match off as a researcher's pin, or the other way round.
+  claim every room, _ in result.pairing.partners {
+    result.status(:notes, room) == if survey.pins.partners.has(room) { :pinned } else { :matched }
+  }
+
+  // There's a turn exactly when one has more than half of the votes.
+  claim every turn: Turn {
+    (result.turn == turn) == (2 * result.votes.count(it => it == turn) > result.votes.size)
+  }
+
+  // A pair that a researcher has ruled out is never made, and is never an option.
+  claim every pair in survey.ruled_out {
+    not result.pairing.has(pair) and not result.options.has(pair)
+  }
+
+  // Every pair that the page made by itself is clearly better than its rivals, with all the other
+  // pairs in place.
+  claim every room, chamber in result.pairing.partners {
+    others = Facts {
+      survey,
+      pairing: result.pairing.without(room),
+      unit: result.unit,
+      turn: result.turn,
+    }
+
+    survey.pins.partners.has(room) or others.is_clear_choice(Pair { room, chamber })
+  }
+
+  // It's also clearly better than every rival behind the rooms that would be ambiguous without it.
+  claim every room, chamber in result.pairing.partners {
+    others = Facts {
+      survey,
+      pairing: result.pairing.without(room),
+      unit: result.unit,
+      turn: result.turn,
+    }
+
+    survey.pins.partners.has(room) or others.leads_at_every_depth(Pair { room, chamber })
+  }
+
+  // The 15% limit hides no tie: it's clearly better than every rival that's just past that, too.
+  claim every room, chamber in result.pairing.partners {
+    others = Facts {
+      survey,
+      pairing: result.pairing.without(room),
+      unit: result.unit,
+      turn: result.turn,
+    }
+
+    survey.pins.partners.has(room) or others.leads_near_misses(Pair { room, chamber })
+  }
+
+  // No unmeasured space is left with no match if it could take a match's place, and its doorways
+  // would cost no more there.
+  claim every room, chamber in result.pairing.partners {
+    others = Facts {
+      survey,
+      pairing: result.pairing.without(room),
+      unit: result.unit,
+      turn: result.turn,
+    }
+
+    survey.pins.partners.has(room) or others.leads_the_unmeasured(Pair { room, chamber }, result)
+  }
+
+  // A candidate that wasn't paired is an option, unless a rival is more than 3 points better. So a
+  // room keeps all the chambers that fit it best, but for any that another room fits clearly
+  // better.
+  spec facts = Facts { survey, pairing: result.pairing, unit: result.unit, turn: result.turn }
+  claim facts.keeps_best(result.options)
+
+  // The same goes for each step behind those options, among the spaces with no option nearer in.
+  claim any layers: List<List<Pair>> {
+    facts.are_layers(layers) and every it in joined(layers[1..]) { result.options.has(it) }
+  }
+
+  // At any depth, a pair is left out only if a rival beats it, or it can't be reached without going
+  // back through its own room or chamber. No option is reached only that way, and none is over 15%
+  // off unless it's a near miss that has a rival.
+  claim facts.are_options(result.options)
+
+  // A near miss that ties with what would be a match is an option too.
+  claim facts.keeps_near_misses(result.options)
+
+  // Giving up never leaves a match that hasn't been checked.
+  claim if result.is_tangled { identical(result.pairing, survey.pins) }
+
+  var effort = Effort { steps_left: most_steps }
+  var is_tangled = false
+  (settled, votes) = settle_with_turn(survey, edit effort) catch _ {
+    is_tangled = true
+    just_pins(survey)
+  }
+
+  matching = Matching { ..settled.matching(survey), votes, is_tangled }
+  prove settled.turn == majority(matching.votes) and settled.is_clear(survey)
+  prove settled.is_undisputed(survey)
+  prove settled.facts(survey).leaves(matching.options)
+
+  // The matches were judged against every unmeasured space that this answer leaves with no match.
+  prove has_all_stranded(settled.stranded, survey, matching.pairing, matching.options)
+  prove every room, chamber in matching.pairing.partners {
+    pair = Pair { room, chamber }
+    if not survey.pins.partners.has(room) {
+      settled.beside(survey, pair).leads_at_every_depth(pair)
+        and settled.beside(survey, pair).leads_the_unmeasured(pair, matching)
+        and settled.beside(survey, pair).leads_near_misses(pair)
+    }
+  } by {
+    keeps_all_leads(
+      settled.beside(survey, Pair { room, chamber }),
+      Pair { room, chamber },
+      settled.stranded,
+      matching,
+    )
+  }
+
+  matching
+}
+
+// Returns just how many rooms `reconcile` pairs, which is quicker.
+pub fn count_paired(survey: Survey, edit effort: Effort) -> Int {
+  settle_with_turn(survey, edit effort).0.spread.pairing.partners.size
+}
+
+// Matches without places, lets those pairs' doorways vote on the turn, and matches again with it.
+fn settle_with_turn(survey: Survey, edit effort: Effort) -> (Attempt, List<Turn>) {
+  claim if succeeds { result.0.is_settled(survey, majority(result.1)) }
+
+  // A survey with no walls to compare isn't matched twice.
+  votes: List<Turn> = if survey.notes.has_places() and survey.scan.has_places() {
+    votes_for_turn(survey, settle(survey, none, edit effort).spread.pairing)
+  } else {
+    []
+  }
+
+  (settle(survey, majority(votes), edit effort), votes)
+}
+
+// Any match might be one that the unfinished checks would have held back, so none is kept.
+fn just_pins(survey: Survey) -> (Attempt, List<Turn>) {
+  claim result.0.is_settled(survey, majority(result.1))
+  claim identical(result.0.spread.pairing, survey.pins)
+
+  votes = votes_for_turn(survey, survey.pins)
+  (Attempt(survey, Spread { pairing: survey.pins }, majority(votes), Set()), votes)
+}
