@@ -1,9 +1,9 @@
 // Works out what's still possible for the rooms that the spread couldn't decide.
-import ./account { Id }
+import ./choices { Choices, has_better_rival, plausible }
 import ./effort { Effort }
 import ./evidence { Candidate, Evidence, tie_margin }
-import ./fit { Facts, are_rivals, joined }
-import ./pairing { Pair, Side }
+import ./fit { Facts, joined }
+import ./pairing { Pair }
 import ./reach {
   layers_in_reach, opens_off_if_in_reach, same_options, still_in_reach, still_reached,
 }
@@ -120,7 +120,7 @@ fn with_further(
     facts.are_options(result) and every it in nearest { result.has(it) }
   }
 
-  var options = Set.of(nearest), routes = Routes(evidence, paired), choices = Choices {}
+  var options = Set.of(nearest), routes = Routes(evidence, paired), choices = Choices()
   var met = routes.add(paired + nearest), left_out = List<Candidate>()
   proof still_in_reach(facts, nearest, options.keys())
   loop {
@@ -145,7 +145,7 @@ fn with_further(
     // its rival's space.
     var added =
       left_out.filter(it => disputed.has(it.pair) or not choices.is_beaten(it)).map(it => it.pair)
-    if added.is_empty() { added = choices.plausible(left_out) }
+    if added.is_empty() { added = choices.worth_keeping(left_out) }
     prove are_scored(facts, before, choices.all) and are_scored(facts, before, left_out)
     prove every pair: Pair {
       if facts.is_open(pair) and facts.opens_off(routes.steps, pair) {
@@ -287,109 +287,4 @@ fn next_layer(evidence: Evidence, before: [Pair], earlier: [Pair]) -> List<Pair>
   }
 
   plausible(fresh)
-}
-
-// The candidates, grouped by each of the two spaces that they would use.
-type Choices {
-  all: ProofOnly<List<Candidate>> = proof_only([]),
-  by_room: Map<Id, List<Candidate>> = Map(),
-  by_chamber: Map<Id, List<Candidate>> = Map(),
-}
-  claim every room, group in @by_room {
-    every it in group { @all.has(it) and it.pair.room == room }
-  }
-  claim every chamber, group in @by_chamber {
-    every it in group { @all.has(it) and it.pair.chamber == chamber }
-  }
-
-fn Choices.add(edit self, candidates: [Candidate]) {
-  claim @all == old @all + candidates
-
-  @all = proof_only(@all + candidates)
-  for candidate in candidates {
-    @by_room.get_or_insert(candidate.pair.room, []).push(candidate)
-    @by_chamber.get_or_insert(candidate.pair.chamber, []).push(candidate)
-  }
-}
-
-// Returns the candidates that use this one's space on the given side.
-fn Choices.sharing(self, side: Side, candidate: Candidate) -> [Candidate] {
-  match side {
-    :notes => @by_room.get(candidate.pair.room) else panic("every room was grouped")
-    :scan => @by_chamber.get(candidate.pair.chamber) else panic("every chamber was grouped")
-  }
-}
-
-fn Choices.is_beaten(self, candidate: Candidate) -> Bool {
-  Side.all.any(
-    side => @sharing(side, candidate).any(it => it.misfit + tie_margin < candidate.misfit)
-  )
-}
-
-spec fn has_better_rival(all: [Candidate], candidate: Candidate) -> Bool {
-  any rival in all {
-    (rival.pair.room == candidate.pair.room or rival.pair.chamber == candidate.pair.chamber)
-      and rival.misfit + 30 < candidate.misfit
-  }
-}
-
-fn plausible(all: [Candidate]) -> List<Pair> {
-  claim every pair in result {
-    any it in all { it.pair == pair }
-  }
-
-  claim every it in all { result.has(it.pair) or has_better_rival(all, it) }
-
-  var choices = Choices {}
-  choices.add(all)
-  choices.plausible(all)
-}
-
-fn Choices.plausible(self, candidates: [Candidate]) -> List<Pair> {
-  claim every pair in result {
-    any it in candidates { it.pair == pair }
-  }
-
-  claim every it in candidates { result.has(it.pair) or has_better_rival(@all, it) }
-
-  var answers = Answers(), kept = List<Pair>()
-  for it in candidates {
-    if not @can_do_better(:notes, it, edit answers)
-        and not @can_do_better(:scan, it, edit answers) {
-      kept.push(it.pair)
-    }
-  }
-
-  kept
-}
-
-// Whether a space's best few choices go round, by the space and how many they are. That's slow to
-// work out, and the same whichever candidate they beat.
-type Answers = Map<(Side, Id, Int), Bool>
-
-// Whether the candidate's space on this side has clearly better choices, and enough of them to go
-// round all who have as good a claim.
-fn Choices.can_do_better(self, side: Side, candidate: Candidate, edit answers: Answers) -> Bool {
-  claim if result { has_better_rival(@all, candidate) }
-
-  better = @sharing(side, candidate).filter(it => it.misfit + tie_margin < candidate.misfit)
-  if better.is_empty() { return false }
-
-  best_few = (side, candidate.pair.on(side), better.size)
-  answer = answers.get(best_few) else @go_round(side, better)
-  answers[best_few] = answer
-  answer
-}
-
-fn Choices.go_round(self, side: Side, better: [Candidate]) -> Bool {
-  var claimants = Set<Id>()
-  for choice in better {
-    for rival in @sharing(side.other(), choice) {
-      if rival.misfit <= choice.misfit + tie_margin { claimants.add(rival.pair.on(side)) }
-    }
-
-    if claimants.size > better.size { return false }
-  }
-
-  true
 }
