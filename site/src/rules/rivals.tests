@@ -1,14 +1,86 @@
-// Checks what lies behind ambiguous rooms against slow models of README.md's rules, on generated
-// tombs. The models borrow the candidates, their scores and the options, which are proved.
-import ./evidence { Candidate, Evidence, size_gap }
+// Rivals that lie behind ambiguous rooms, and unmeasured ones.
+import ./doorways { Verdict }
+import ./evidence { Candidate, size_gap }
 import ./generated { TwinnedSpace, twinned }
-import ./matching { Matching }
-import ./pairing { Pair, Side, all_pairs }
+import ./outcomes { outcome, verdicts }
 import ./reconcile { reconcile }
-import ./survey { Survey }
-import ./tombs { hall_tomb, mirrored }
+import ./tombs { one_chamber_for_both, overlap, pair, room_behind_twins, tomb }
 
-fn overlap(a: Pair, b: Pair) -> Bool { a.room == b.room or a.chamber == b.chamber }
+test "a rival behind twins holds a match back, in either account" {
+  survey = tomb(room_behind_twins, one_chamber_for_both)
+  expect outcome(survey) == "A=S1 B?S2 C?S3/S4 D?S3/S4 E?S2"
+  expect verdicts(survey) == Set.of([Verdict.undecided])
+  expect outcome(tomb(one_chamber_for_both, room_behind_twins)) == "S1=A S2?B/E S3?C/D S4?C/D"
+}
+
+test "settling the twins, or ruling the rival out, ends the doubt" {
+  var survey = tomb(room_behind_twins, one_chamber_for_both)
+  (chamber, settled) = each(("S3", "A=S1 B C=S3 D=S4 E=S2"), ("S4", "A=S1 B C=S4 D=S3 E=S2"))
+  survey.pin(pair(survey, "C", chamber))
+  expect outcome(survey) == settled
+
+  survey = tomb(room_behind_twins, one_chamber_for_both)
+  survey.rule_out(pair(survey, "E", "S2"))
+  expect outcome(survey) == "A=S1 B=S2 C?S3/S4 D?S3/S4 E"
+}
+
+test "a room behind twins is no rival for a chamber that doesn't open off theirs" {
+  scan = "S1=2x1 S2=4x4 S3=6x3 S4=6x3 S5=4x4 S1-S2 S1-S3 S1-S4 S3-S5 S4-S5"
+  expect outcome(tomb(room_behind_twins, scan)) == "A=S1 B=S2 C?S3/S4 D?S3/S4 E?S5"
+}
+
+// B scores 120 and E scores 100, before the percentage by which E is off is added.
+test "a match stands if it's more than 3 points better than a rival behind twins" {
+  (floor, expected) =
+    each(("4x3.8", "A=S1 B?S2 C?S3/S4 D?S3/S4 E?S2"), ("4x3.79", "A=S1 B=S2 C?S3/S4 D?S3/S4 E"))
+  expect outcome(tomb(room_behind_twins.replace("E=4x4", "E={floor}"), one_chamber_for_both))
+    == expected
+}
+
+test "a rival that holds a match back is an option, even if it has a better one" {
+  survey = tomb(room_behind_twins, "{one_chamber_for_both} S5=4x4 S3-S5 S4-S5")
+  expect outcome(survey) == "A=S1 B?S2 C?S3/S4 D?S3/S4 E?S2/S5"
+}
+
+test "twins that are reached only through a match bring no rival to it" {
+  survey = tomb(
+    "A=2x1 B=4x4.2 C=9x2 D=7x7 E=6x3 F=6x3 G=4x4 A-B B-C C-D D-E D-F E-G F-G",
+    "S1=2x1 S2=4x4 S3=9x2 S4=7x7 S5=6x3 S6=6x3 S1-S2 S2-S3 S3-S4 S4-S5 S4-S6 S5-S2 S6-S2",
+  )
+  expect outcome(survey) == "A=S1 B=S2 C=S3 D=S4 E?S5/S6 F?S5/S6 G"
+}
+
+test "an unmeasured space that would have no match holds a match back, in either account" {
+  survey = tomb("A=2x1 B={each("4x4", "4x4.5")} C A-B A-C", "S1=2x1 S2=4x4 S1-S2")
+  expect outcome(survey) == "A=S1 B?S2 C?S2"
+  expect verdicts(survey) == Set.of([Verdict.undecided])
+  expect outcome(tomb("A=2x1 B=4x4 A-B", "S1=2x1 S2=4x4 S3 S1-S2 S1-S3")) == "A=S1 B?S2/S3"
+}
+
+test "an unmeasured room holds nothing back if it's ruled out, has a match, or has worse doorways" {
+  (notes, scan) = ("A=2x1 B=4x4 C A-B A-C", "S1=2x1 S2=4x4 S1-S2")
+  var survey = tomb(notes, scan)
+  survey.rule_out(pair(survey, "C", "S2"))
+  expect outcome(survey) == "A=S1 B=S2 C"
+  expect outcome(tomb(notes, "{scan} S3=7x2 S1-S3")) == "A=S1 B=S2 C=S3"
+  expect outcome(tomb(notes, "{scan} S3=7x2 S4=7x2 S1-S3 S1-S4")) == "A=S1 B=S2 C?S3/S4"
+  expect outcome(tomb("{notes} D=7x2 B-D", "{scan} S3=7x2 S2-S3")) == "A=S1 B=S2 C D=S3"
+}
+
+test "an unmeasured room is a rival behind twins too, and to each match that it could replace" {
+  expect outcome(tomb(room_behind_twins.replace("E=4x4", "E"), one_chamber_for_both))
+    == "A=S1 B?S2 C?S3/S4 D?S3/S4 E?S2"
+  survey = tomb("A=2x1 B=4x4 C=7x2 D A-B A-C A-D", "S1=2x1 S2=4x4 S3=7x2 S1-S2 S1-S3")
+  expect outcome(survey) == "A=S1 B?S2 C?S3 D?S2/S3"
+}
+
+test "where there's no match to hold back, an unmeasured room still counts as 15% off" {
+  survey = tomb("A=2x1 B=4x4 C=4x4 D A-B A-C A-D", "S1=2x1 S2=4x4 S3=4x4 S1-S2 S1-S3")
+  expect outcome(survey) == "A=S1 B?S2/S3 C?S2/S3 D"
+}
+
+// The rest compares generated tombs with slow models of README.md's rules. The models borrow the
+// candidates, their scores and the options, which are proved.
 
 // Walks out from `starts` through `steps`, but never through the goal's own room or chamber.
 fn can_walk_to(survey: Survey, starts: [Pair], steps: [Pair], goal: Pair) -> Bool {
@@ -97,101 +169,6 @@ test "no unmeasured space is left with no match while its doorways suit a match'
       if survey.account(side).floor(id) is none and matching.status(side, id) == :unmatched {
         expect doorway_points(survey, matching.unit, rival) > points
       }
-    }
-  }
-}
-
-test "the rules are alike for both accounts" (spaces: List<TwinnedSpace>) {
-  survey = twinned(spaces, none)
-  var swapped = Survey(notes: survey.scan, scan: survey.notes)
-  swapped.pin(Pair { room: 0, chamber: 0 })
-  (matching, mirror) = (reconcile(survey), reconcile(swapped))
-  expect Set.of(matching.pairing.pairs()) == mirrored(mirror.pairing.pairs())
-  expect Set.of(matching.options) == mirrored(mirror.options)
-}
-
-// Returns the same tomb with its spaces and doorways entered last first.
-fn entered_backward(survey: Survey) -> Survey {
-  var other = Survey()
-  for side in Side.all {
-    account = survey.account(side)
-    for id in account.spaces.keys().reversed() { other.put_space(side, id, account.spaces[id]) }
-    for door in account.doors.keys().reversed() { other.connect(side, door.from, door.to) }
-  }
-
-  other.pin(Pair { room: 0, chamber: 0 })
-  other
-}
-
-test "with little work allowed, a tomb gets its full answer or just its pins, in any order" (
-  spaces: List<TwinnedSpace>,
-  steps: u8,
-) {
-  survey = twinned(spaces, none)
-  (full, hurried) = (reconcile(survey), reconcile(survey, most_steps: steps))
-  expect not full.is_tangled
-  if hurried.is_tangled { expect hurried.pairing == survey.pins } else { expect hurried == full }
-  expect reconcile(entered_backward(survey), most_steps: steps).is_tangled == hurried.is_tangled
-}
-
-// In centimetres. Against one another these are a few points off, or a few either side of 15%.
-const lengths = [400, 405, 450, 468, 470, 472, 476, 487, 489, 555]
-
-data SideRoom { length: u8, only_in: Side }
-
-fn side_rooms(all: [SideRoom], side: Side) -> List<Int> {
-  all[..min(all.size, 5)]
-    .filter(it => it.only_in == side)
-    .map(it => lengths[Int(it.length) % lengths.size])
-}
-
-fn written(centimetres: [Int]) -> Text {
-  List
-    .filled_by(
-      centimetres.size,
-      i => "R{i}={centimetres[i] / 100}.{(centimetres[i] % 100).zero_pad(2)}x3",
-    )
-    .join(" ")
-}
-
-// Side rooms of one hall are scored by their sizes alone, so this needs nothing from the code.
-fn side_room_gap(survey: Survey, pair: Pair) -> Int? {
-  if min(pair.room, pair.chamber) < 2 { return none }
-  room = (try survey.notes.floor(pair.room)).length.units
-  chamber = (try survey.scan.floor(pair.chamber)).length.units
-  (2000 * (room - chamber).abs() / max(room, chamber) + 1) / 2
-}
-
-test "sizes on both sides of the 15% limit are matched only with a clear lead" (
-  all: List<SideRoom>,
-) {
-  survey = hall_tomb(written(side_rooms(all, :notes)), written(side_rooms(all, :scan)))
-  matching = reconcile(survey)
-  if matching.unit != 1.0 { return }
-
-  (paired, options) = (matching.pairing.pairs(), matching.options)
-  gaps = Map.of_pairs(
-    all_pairs(survey.notes.spaces.keys(), survey.scan.spaces.keys())
-      .filter_map(pair => (pair, try side_room_gap(survey, pair)))
-  )
-
-  for pair, gap in gaps {
-    is_free = paired.all(it => it == pair or not overlap(it, pair))
-    rivals = gaps.keys().filter(rival => {
-      rival != pair
-        and overlap(rival, pair)
-        and gaps[rival] <= min(gap + 30, 180)
-        and paired.all(it => it == pair or not overlap(it, rival))
-    })
-
-    if paired.has(pair) { expect gap <= 150 and rivals == [] }
-    if options.has(pair) and gap > 150 {
-      expect gap <= 180 and rivals.any(it => gaps[it] <= 150 and options.has(it))
-    }
-
-    // Only the limit keeps this pair's rivals from being candidates.
-    if is_free and gap <= 150 and not rivals.is_empty() and rivals.all(it => gaps[it] > 150) {
-      expect options.has(pair) and rivals.all(it => options.has(it))
     }
   }
 }

@@ -34,6 +34,9 @@ pub fn pair(survey: Survey, room: Str, chamber: Str) -> Pair {
   Pair { room: id_of(survey.notes, room), chamber: id_of(survey.scan, chamber) }
 }
 
+// The slow models use this, so that they don't share `Pair.overlaps` with the code.
+pub fn overlap(a: Pair, b: Pair) -> Bool { a.room == b.room or a.chamber == b.chamber }
+
 // Returns the pairs as they would be with the two accounts swapped.
 pub fn mirrored(pairs: [Pair]) -> Set<Pair> {
   Set.of(pairs.map(it => Pair { room: it.chamber, chamber: it.room }))
@@ -71,6 +74,10 @@ pub fn behind_twins(notes: Str, scan: Str) -> Survey {
     "S1=2x1 S2=8x6 S3=4x3 S4=4x3 S1-S2 S2-S3 S2-S4 {scan}",
   )
 }
+
+// B opens off the entrance, and E lies behind the twins C and D. S2 has a doorway to all three.
+pub const room_behind_twins = "A=2x1 B=4x4 C=6x3 D=6x3 E=4x4 A-B A-C A-D C-E D-E"
+pub const one_chamber_for_both = "S1=2x1 S2=4x4 S3=6x3 S4=6x3 S1-S2 S1-S3 S1-S4 S3-S2 S4-S2"
 
 // Returns the plan of an entrance, a hall, and corridors of different lengths with cells down both
 // sides. A corridor K1's cells are K1e1, K1w1 and so on, and `is_reversed` enters them last first.
