@@ -17,14 +17,14 @@ pub fn open_options(
   evidence: Evidence,
   paired: [Pair],
   disputed: Set<Pair>,
-  edit effort: Effort,
+  edit effort: any Effort,
 ) -> List<Pair> {
   spec facts = evidence.facts()
   proved require paired == facts.pairing.pairs()
   claim if succeeds { facts.leaves(result) }
 
   nearest = nearest_options(evidence, paired)
-  effort.score(evidence, nearest)
+  effort.count_scoring_if_first_pin(evidence, nearest)
   misses = near_options(evidence, paired, disputed)
   proof still_in_reach(facts, nearest, nearest + misses)
 
@@ -111,7 +111,7 @@ fn with_further(
   paired: [Pair],
   nearest: [Pair],
   disputed: Set<Pair>,
-  edit effort: Effort,
+  edit effort: any Effort,
 ) -> List<Pair> {
   spec facts = evidence.facts()
   proved require paired == facts.pairing.pairs()
@@ -136,7 +136,7 @@ fn with_further(
     }
 
     spec before = options.keys()
-    effort.score(evidence, met)
+    effort.count_scoring_if_first_pin(evidence, met)
     (found, cut_off) = sift(routes, options, met, edit effort)
     choices.add(found)
     left_out = (left_out + found).filter(it => not options.has(it.pair))
@@ -179,7 +179,7 @@ fn sift(
   routes: Routes,
   options: Set<Pair>,
   met: [Pair],
-  edit effort: Effort,
+  edit effort: any Effort,
 ) -> (List<Candidate>, List<Pair>) {
   spec facts = routes.evidence.facts()
   proved require go_through(routes, facts, options)

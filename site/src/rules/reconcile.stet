@@ -1,5 +1,5 @@
 // Works out the whole answer for a survey. Its claims are the rules that every answer keeps.
-import ./effort { Effort, matching_steps }
+import ./effort { Effort, MatchingEffort, matching_steps }
 import ./fit { Facts, joined }
 import ./matching { Matching }
 import ./pairing { Pair }
@@ -101,7 +101,7 @@ pub fn reconcile(survey: Survey, most_steps: Int = matching_steps) -> Matching {
   // Giving up never leaves a match that hasn't been checked.
   claim if result.is_tangled { identical(result.pairing, survey.pins) }
 
-  var effort = Effort { steps_left: most_steps }
+  var effort = MatchingEffort { steps_left: most_steps }
   var is_tangled = false
   (settled, votes) = settle_with_turn(survey, edit effort) catch _ {
     is_tangled = true
@@ -135,12 +135,12 @@ pub fn reconcile(survey: Survey, most_steps: Int = matching_steps) -> Matching {
 }
 
 // Returns just how many rooms `reconcile` pairs, which is quicker.
-pub fn count_paired(survey: Survey, edit effort: Effort) -> Int {
+pub fn count_paired(survey: Survey, edit effort: any Effort) -> Int {
   settle_with_turn(survey, edit effort).0.spread.pairing.partners.size
 }
 
 // Matches without places, lets those pairs' doorways vote on the turn, and matches again with it.
-fn settle_with_turn(survey: Survey, edit effort: Effort) -> (Attempt, List<Turn>) {
+fn settle_with_turn(survey: Survey, edit effort: any Effort) -> (Attempt, List<Turn>) {
   claim if succeeds { result.0.is_settled(survey, majority(result.1)) }
 
   // A survey with no walls to compare isn't matched twice.

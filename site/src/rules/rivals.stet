@@ -73,7 +73,7 @@ pub fn overlooked_rivals(
   pair: Pair,
   stranded: Stranded,
   disputed: Set<Pair>,
-  edit effort: Effort,
+  edit effort: any Effort,
 ) -> List<Pair> {
   spec facts = Facts { survey, pairing: others, unit, turn }
   claim if succeeds and result.is_empty() { outdoes_all(facts, pair, stranded) }
@@ -85,7 +85,7 @@ pub fn overlooked_rivals(
   }
 
   evidence = Evidence(survey, others, unit, turn)
-  effort.score(evidence, sharing)
+  effort.count_scoring_if_first_pin(evidence, sharing)
   tie = evidence.misfit(pair) + tie_margin
   misses =
     sharing.filter(it => it != pair and evidence.is_near_miss(it) and evidence.misfit(it) <= tie)
@@ -124,7 +124,7 @@ fn in_play(
   evidence: Evidence,
   rivals: [Pair],
   disputed: Set<Pair>,
-  edit effort: Effort,
+  edit effort: any Effort,
 ) -> List<Pair> {
   spec facts = evidence.facts()
   claim if succeeds {

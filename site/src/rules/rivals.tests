@@ -1,5 +1,6 @@
 // Rivals that lie behind ambiguous rooms, and unmeasured ones.
 import ./doorways { Verdict }
+import ./effort { Unmetered }
 import ./evidence { Candidate, size_gap }
 import ./generated { TwinnedSpace, twinned }
 import ./outcomes { outcome, verdicts }
@@ -124,7 +125,7 @@ test "a pair at any depth is an option, unless it lies backward or a rival beats
 fn rivals_of(survey: Survey, matching: Matching, made: Pair) -> List<Candidate> {
   others = matching.pairing.without(made.room)
   evidence = Evidence(survey, others, matching.unit, matching.turn)
-  var effort = Effort.unlimited()
+  var effort = Unmetered {}
   steps = others.pairs() + open_options(evidence, others.pairs(), Set(), edit effort)
   evidence.candidates(steps).filter(it => {
     it.pair != made

@@ -100,7 +100,7 @@ fn link(edit ways_in: Map<Pair, List<Pair>>, step: Pair, around: [Pair], edit me
 
 // How soon a way is found depends on the order of entry, which mustn't change an answer. So that's
 // counted by the tomb's size.
-pub fn Routes.reach(self, goal: Pair, edit effort: Effort) -> Bool {
+pub fn Routes.reach(self, goal: Pair, edit effort: any Effort) -> Bool {
   claim if succeeds {
     result == @evidence.facts().is_reached(@starts.keys(), @steps, goal)
   }
@@ -108,7 +108,7 @@ pub fn Routes.reach(self, goal: Pair, edit effort: Effort) -> Bool {
   var visited = Set<Pair>()
   is_reached = @search(goal, edit visited)
   spaces = @evidence.survey.notes.spaces.size + @evidence.survey.scan.spaces.size
-  effort.spend(if is_reached { spaces / 6 } else { visited.size })
+  effort.count_search(if is_reached { spaces / 6 } else { visited.size })
   is_reached
 }
 

@@ -1,6 +1,6 @@
 // Spreads the matches again and again, until every one that's left passes its checks.
 import ./ambiguity { open_options }
-import ./effort { Effort }
+import ./effort { Effort, Unmetered }
 import ./evidence { Evidence }
 import ./fit { Facts }
 import ./matching { Matching }
@@ -37,14 +37,14 @@ pub spec fn Attempt.facts(self, survey: Survey) -> Facts {
   Facts { survey, pairing: @spread.pairing, unit: @unit, turn: @turn }
 }
 
-fn Attempt.find_options(self, survey: Survey, edit effort: Effort) -> List<Pair> {
+fn Attempt.find_options(self, survey: Survey, edit effort: any Effort) -> List<Pair> {
   claim if succeeds { @facts(survey).leaves(result) }
 
   evidence = Evidence(survey, @spread.pairing, @unit, @turn)
   open_options(evidence, @spread.pairing.pairs(), @disputed, edit effort)
 }
 
-pub fn Attempt.matching(self, survey: Survey) -> Matching {
+pub fn Attempt.matching(self, survey: Survey) -> Matching fails nothing {
   claim identical(result.pairing, @spread.pairing) and identical(result.rounds, @spread.rounds)
   claim identical(result.unit, @unit) and result.turn == @turn
   claim if @options is some(known) {
@@ -53,8 +53,8 @@ pub fn Attempt.matching(self, survey: Survey) -> Matching {
     @facts(survey).leaves(result.options)
   }
 
-  var effort = Effort.unlimited()
-  options = @options else (@find_options(survey, edit effort) catch _ { panic("it has no limit") })
+  var effort = Unmetered {}
+  options = @options else @find_options(survey, edit effort)
   Matching { pairing: @spread.pairing, rounds: @spread.rounds, options, unit: @unit, turn: @turn }
 }
 
@@ -93,7 +93,7 @@ pub spec fn Attempt.is_settled(self, survey: Survey, turn: Turn?) -> Bool {
 
 // A rival may come to light only after a pair was made, as when it's reached by another way round.
 // So each pair is looked at again at the end, and the spread is repeated without those that fail.
-pub fn settle(survey: Survey, turn: Turn?, edit effort: Effort) -> Attempt {
+pub fn settle(survey: Survey, turn: Turn?, edit effort: any Effort) -> Attempt {
   claim if succeeds { result.is_settled(survey, turn) }
 
   unit = trial_unit(survey, turn, edit effort)
@@ -134,7 +134,7 @@ pub fn settle(survey: Survey, turn: Turn?, edit effort: Effort) -> Attempt {
 // Returns the matches that wouldn't be chosen again, both with and without the matches that lie
 // just past them. Those may have been made only because they were, and would then outvote a rival
 // that's as good.
-fn Attempt.contested(self, survey: Survey, made: [Pair], edit effort: Effort) -> List<Pair> {
+fn Attempt.contested(self, survey: Survey, made: [Pair], edit effort: any Effort) -> List<Pair> {
   claim if succeeds and result.is_empty() {
     every pair in made { @beside(survey, pair).is_clear_choice(pair) }
   }
@@ -158,7 +158,7 @@ fn Attempt.contested(self, survey: Survey, made: [Pair], edit effort: Effort) ->
 data Dispute { pair: Pair, rivals: List<Pair> }
 
 // Looks for each match's overlooked rivals, again with and without the matches just past it.
-fn Attempt.disputes(self, survey: Survey, made: [Pair], edit effort: Effort) -> List<Dispute> {
+fn Attempt.disputes(self, survey: Survey, made: [Pair], edit effort: any Effort) -> List<Dispute> {
   claim if succeeds and result.is_empty() {
     every pair in made { outdoes_all(@beside(survey, pair), pair, @stranded) }
   }
@@ -193,14 +193,14 @@ fn is_unrivalled(
   unit: F64?,
   turn: Turn?,
   pair: Pair,
-  edit effort: Effort,
+  edit effort: any Effort,
 ) -> Bool {
   spec facts = Facts { survey, pairing: others, unit, turn }
   claim if succeeds { result == facts.is_clear_choice(pair) }
 
   evidence = Evidence(survey, others, unit, turn)
   candidates = evidence.candidates(others.pairs())
-  effort.score(evidence, candidates.map(it => it.pair))
+  effort.count_scoring_if_first_pin(evidence, candidates.map(it => it.pair))
   prove every it in candidates {
     facts.is_candidate(it.pair) and it.misfit == facts.misfit(it.pair)
   }
@@ -216,7 +216,7 @@ fn is_unrivalled(
 
 // One pinned room is a rough guide to the unit, and several may disagree. So this tries what each
 // suggests, and takes its estimate from the trial that matches the most rooms.
-fn trial_unit(survey: Survey, turn: Turn?, edit effort: Effort) -> F64? {
+fn trial_unit(survey: Survey, turn: Turn?, edit effort: any Effort) -> F64? {
   var guesses = List<F64?>(), previous = 0.0
   for sample in samples(survey, survey.pins) {
     if sample.metres < previous * 1.05 { continue }

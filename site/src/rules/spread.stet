@@ -39,7 +39,7 @@ pub fn spread_from_pins(
   unit: F64?,
   turn: Turn?,
   withheld: [Pair],
-  edit effort: Effort,
+  edit effort: any Effort,
 ) -> Spread {
   claim if succeeds {
     respects_pins(result.pairing, survey.pins)
@@ -61,7 +61,7 @@ pub fn spread_from_pins(
 
     evidence = Evidence(survey, pairing, unit, turn)
     candidates = evidence.candidates(pairing.pairs())
-    effort.score(evidence, candidates.map(it => it.pair))
+    effort.count_scoring_if_first_pin(evidence, candidates.map(it => it.pair))
     chosen = surest(candidates, withheld)
     if chosen.is_empty() { break }
 

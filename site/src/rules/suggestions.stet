@@ -1,6 +1,6 @@
 // Decisions that look promising. They're only offered, and a researcher has to make them.
 import ./account { Door, Id }
-import ./effort { Effort, opening_steps }
+import ./effort { OpeningEffort, opening_steps }
 import ./evidence { gap, size_gap, size_tolerance }
 import ./matching { Matching }
 import ./pairing { Pair, Side, all_pairs }
@@ -68,7 +68,7 @@ pub fn likely_openings(survey: Survey, most_steps: Int = opening_steps) -> List<
   rooms.sort_by(id => survey.notes.floor(id).map(it => -it.length.units * it.width.units) else 0)
   rooms.truncate(3)
 
-  var effort = Effort { steps_left: most_steps, counts_scoring: true }, openings = List<Opening>()
+  var effort = OpeningEffort { steps_left: most_steps }, openings = List<Opening>()
   for pair in all_pairs(rooms, survey.scan.spaces.keys()) {
     found = opening(survey, pair, edit effort) catch _ { return none }
     if found is some(it) { openings.push(it) }
@@ -79,7 +79,7 @@ pub fn likely_openings(survey: Survey, most_steps: Int = opening_steps) -> List<
   openings
 }
 
-fn opening(survey: Survey, pair: Pair, edit effort: Effort) -> Opening? {
+fn opening(survey: Survey, pair: Pair, edit effort: OpeningEffort) -> Opening? {
   shape_gap = size_gap(try survey.notes.floor(pair.room), try survey.scan.floor(pair.chamber), none)
   if shape_gap > size_tolerance or survey.ruled_out.has(pair) { return none }
 

@@ -1,5 +1,5 @@
 // How the turn, the walls and their numbers decide between like rooms.
-import ./effort { Effort }
+import ./effort { Unmetered }
 import ./outcomes { outcome }
 import ./reconcile { count_paired, reconcile }
 import ./tombs { corridors_of_cells, hall_tomb, pair, tomb }
@@ -68,7 +68,7 @@ test "a room with no rival is matched, though it's out of place" {
 test "120 like cells off six corridors are each paired with the one in its place" {
   survey = tomb(corridors_of_cells(6, 10), corridors_of_cells(6, 10, is_reversed: true))
   pairs = reconcile(survey).pairing.pairs()
-  var effort = Effort.unlimited()
+  var effort = Unmetered {}
   expect pairs.size == 128 and count_paired(survey, edit effort) == 128
   expect pairs.all(it => survey.notes.name(it.room) == survey.scan.name(it.chamber))
 }
