@@ -98,8 +98,11 @@ fn link(edit ways_in: Map<Pair, List<Pair>>, step: Pair, around: [Pair], edit me
   }
 }
 
-// How soon a way is found depends on the order of entry, which mustn't change an answer. So that's
-// counted by the tomb's size.
+// How soon a way is found depends on the order of entry, which mustn't change an answer. So a
+// search that finds one counts a flat rate, of one step for this many rooms and chambers.
+const spaces_per_step = 6
+
+// A search that finds no way counts each pair that it went through.
 pub fn Routes.reach(self, goal: Pair, edit effort: any Effort) -> Bool {
   claim if succeeds {
     result == @evidence.facts().is_reached(@starts.keys(), @steps, goal)
@@ -108,9 +111,15 @@ pub fn Routes.reach(self, goal: Pair, edit effort: any Effort) -> Bool {
   var visited = Set<Pair>()
   is_reached = @search(goal, edit visited)
   spaces = @evidence.survey.notes.spaces.size + @evidence.survey.scan.spaces.size
-  effort.count_search(if is_reached { spaces / 6 } else { visited.size })
+  effort.count_search(if is_reached { spaces / spaces_per_step } else { visited.size })
   is_reached
 }
+
+// Most searches end within this many pairs, and one that goes on is usually blocked near the
+// starts. So it then tries from that end, and again whenever it has gone so many times as far,
+// which keeps those tries to a share of its work. Both figures affect the count of steps.
+const first_patience = 128
+const patience_growth = 4
 
 // This searches back from the goal, and tries the earliest steps first, as they're nearest a start.
 // It keeps out of what lies behind the goal's room and chamber, which may be most of the tomb.
@@ -123,7 +132,7 @@ fn Routes.search(self, goal: Pair, edit visited: Set<Pair>) -> Bool {
   chambers = @behind.get((:scan, goal.chamber)) else Set.of([goal.chamber])
   prove facts.lie_behind(:notes, goal.room, @starts, rooms)
   prove facts.lie_behind(:scan, goal.chamber, @starts, chambers)
-  var ahead: List<Pair> = [goal], patience = 128
+  var ahead: List<Pair> = [goal], patience = first_patience
   while ahead.pop() is some(here) {
     invariant visited.has(goal) or ahead == [goal]
     invariant every it in visited { not @starts.has(it) }
@@ -145,10 +154,9 @@ fn Routes.search(self, goal: Pair, edit visited: Set<Pair>) -> Bool {
     if @starts.has(here) { return true }
     if not visited.add(here) { continue }
 
-    // A search that goes on and on is usually blocked near the starts.
     if visited.size == patience {
       if @is_shut_out(goal, patience) { return false }
-      patience *= 4
+      patience *= patience_growth
     }
 
     ahead.extend((@ways_in.get(here) else continue).reversed())
@@ -195,7 +203,8 @@ fn Routes.search(self, goal: Pair, edit visited: Set<Pair>) -> Bool {
 }
 
 // Whether a search from the starts ends without coming to the goal. It gives up after `limit`
-// steps.
+// steps. It can walk outward by `ways_in`, since a doorway goes both ways: the steps that a pair
+// opens off are also the steps that open off it.
 fn Routes.is_shut_out(self, goal: Pair, limit: Int) -> Bool {
   spec facts = @evidence.facts()
   proved require not @starts.has(goal)
