@@ -1,116 +1,50 @@
 // Works out what's still possible for the rooms that the spread couldn't decide.
 import ./choices { Choices, has_better_rival, plausible }
 import ./effort { Effort }
-import ./evidence { Candidate, Evidence, tie_margin }
+import ./evidence { Candidate, Evidence }
 import ./fit { Facts, joined }
+import ./near_misses { near_miss_options }
 import ./pairing { Pair }
 import ./reach {
   layers_in_reach, opens_off_if_in_reach, same_options, still_in_reach, still_reached,
 }
 import ./routes { Routes }
-import ./spread { standing_out, beats_rivals }
 
 // Whatever lies behind an ambiguous room is ambiguous too, so this goes on through their doorways.
-// The nearest options come first, and no pair that's found later takes one away. A `disputed` pair
-// is an option wherever it's in reach, even if a rival beats it.
+// The nearest options come first, and no pair that's found later takes one away. `disputed` has the
+// matches that were held back for an overlooked rival, and those rivals.
 pub fn open_options(
   evidence: Evidence,
-  paired: [Pair],
   disputed: Set<Pair>,
   edit effort: any Effort,
 ) -> List<Pair> {
   spec facts = evidence.facts()
-  proved require paired == facts.pairing.pairs()
   claim if succeeds { facts.leaves(result) }
 
+  paired = evidence.pairing.pairs()
   nearest = nearest_options(evidence, paired)
   effort.count_scoring_if_first_pin(evidence, nearest)
-  misses = near_options(evidence, paired, disputed)
+  misses = near_miss_options(evidence, disputed)
   proof still_in_reach(facts, nearest, nearest + misses)
 
   // The doorway back to a near miss counts against every pair behind it, so those are weighed only
   // against each other.
-  kept = disputed.union(Set.of(plausible(evidence.candidates(misses))))
-  var options = with_further(evidence, paired, nearest + misses, kept, edit effort)
+  behind_misses = plausible(evidence.candidates(misses))
+  protected = disputed.union(Set.of(behind_misses))
+  var options = with_further(evidence, paired, nearest + misses, protected, edit effort)
   spec unsorted = options
   options.sort_by(it => (it.room, it.chamber))
   proof same_options(facts, unsorted, options)
   options
 }
 
-// Returns the near misses that hold a match back. They aren't weighed against the other options, so
-// they never take one away.
-fn near_options(evidence: Evidence, paired: [Pair], disputed: Set<Pair>) -> List<Pair> {
-  spec facts = evidence.facts()
-  proved require paired == facts.pairing.pairs()
-  claim every it in result { facts.is_near_rival(it) }
-  claim facts.keeps_near_misses(result)
-
-  misses = near_misses(evidence, paired)
-  if misses.is_empty() { return [] }
-
-  candidates = evidence.candidates(paired)
-  prove every it in candidates {
-    facts.is_candidate(it.pair) and it.misfit == facts.misfit(it.pair)
-  }
-
-  prove every it in candidates {
-    if facts.is_clear_choice(it.pair) { beats_rivals(it, candidates) }
-  }
-
-  clear = standing_out(candidates)
-  prove every pair: Pair {
-    if facts.is_clear_choice(pair) {
-      any it in clear { it.pair == pair }
-    }
-  }
-
-  tied = misses.filter(miss => {
-    clear.any(it => it.pair.overlaps(miss) and evidence.misfit(miss) <= it.misfit + tie_margin)
-  })
-
-  prove every it in clear {
-    every miss in misses {
-      if facts.ties_across_limit(it.pair, miss) { tied.has(miss) }
-    }
-  }
-
-  prove facts.keeps_near_misses(tied)
-  prove every it in tied { facts.is_near_rival(it) }
-
-  // Holding a match back can move the unit, so that the two no longer tie, or both are near misses.
-  held = (candidates.map(it => it.pair) + misses).filter(it => disputed.has(it))
-  prove every it in held { facts.is_candidate(it) or facts.is_near_miss(it) }
-  were_tied =
-    misses.filter(miss => disputed.has(miss) and held.any(it => it != miss and it.overlaps(miss)))
-  prove every it in were_tied { facts.is_near_rival(it) }
-  Set.of(tied + were_tied).keys()
-}
-
-fn near_misses(evidence: Evidence, paired: [Pair]) -> List<Pair> {
-  spec facts = evidence.facts()
-  proved require paired == facts.pairing.pairs()
-  claim every it: Pair { result.has(it) == facts.is_near_miss(it) }
-
-  around = paired.flat_map(known => evidence.around(known))
-  prove every known in paired {
-    every it in evidence.around(known) { around.has(it) }
-  }
-
-  prove every room, chamber in facts.pairing.partners { paired.has(Pair { room, chamber }) }
-  prove every it: Pair {
-    if facts.is_near_miss(it) { around.has(it) }
-  }
-
-  around.filter(it => evidence.is_near_miss(it))
-}
-
-// Adds the pairs at any depth, even those whose spaces have an option nearer in.
+// Adds the pairs at any depth, even those whose spaces have an option nearer in. A `protected`
+// pair is added wherever it's in reach, even if a rival beats it.
 fn with_further(
   evidence: Evidence,
   paired: [Pair],
   nearest: [Pair],
-  disputed: Set<Pair>,
+  protected: Set<Pair>,
   edit effort: any Effort,
 ) -> List<Pair> {
   spec facts = evidence.facts()
@@ -144,7 +78,7 @@ fn with_further(
     // A pair that's beaten waits until nothing else is left, since what's found meanwhile may need
     // its rival's space.
     var added =
-      left_out.filter(it => disputed.has(it.pair) or not choices.is_beaten(it)).map(it => it.pair)
+      left_out.filter(it => protected.has(it.pair) or not choices.is_beaten(it)).map(it => it.pair)
     if added.is_empty() { added = choices.worth_keeping(left_out) }
     prove are_scored(facts, before, choices.all) and are_scored(facts, before, left_out)
     prove every pair: Pair {

@@ -1,6 +1,6 @@
 // Ties across the 15% limit.
 import ./outcomes { outcome }
-import ./pairing { Pair, Side, all_pairs }
+import ./pairing { Side, all_pairs }
 import ./reconcile { reconcile }
 import ./survey { Survey }
 import ./tombs { hall_tomb, overlap, pair, tomb }

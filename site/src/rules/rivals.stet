@@ -7,6 +7,7 @@ import ./effort { Effort }
 import ./evidence { Evidence, tie_margin }
 import ./fit { Facts, are_rivals }
 import ./matching { Matching }
+import ./near_misses { tying_near_misses }
 import ./pairing { Pair, Pairing, Side, all_pairs }
 import ./place { Turn }
 import ./reach { still_reached }
@@ -86,9 +87,7 @@ pub fn overlooked_rivals(
 
   evidence = Evidence(survey, others, unit, turn)
   effort.count_scoring_if_first_pin(evidence, sharing)
-  tie = evidence.misfit(pair) + tie_margin
-  misses =
-    sharing.filter(it => it != pair and evidence.is_near_miss(it) and evidence.misfit(it) <= tie)
+  misses = tying_near_misses(evidence, pair, sharing)
   prove every miss: Pair {
     if facts.is_near_miss(miss) { facts.has_both(miss) }
   }
@@ -136,7 +135,7 @@ fn in_play(
 
   (survey, others) = (evidence.survey, evidence.pairing)
   var routes = Routes(evidence, survey.pins.pairs())
-  options = open_options(evidence, others.pairs(), disputed, edit effort)
+  options = open_options(evidence, disputed, edit effort)
   _ = routes.add(others.pairs())
   _ = routes.add(options)
   proof still_reached(

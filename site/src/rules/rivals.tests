@@ -126,7 +126,7 @@ fn rivals_of(survey: Survey, matching: Matching, made: Pair) -> List<Candidate> 
   others = matching.pairing.without(made.room)
   evidence = Evidence(survey, others, matching.unit, matching.turn)
   var effort = Unmetered {}
-  steps = others.pairs() + open_options(evidence, others.pairs(), Set(), edit effort)
+  steps = others.pairs() + open_options(evidence, Set(), edit effort)
   evidence.candidates(steps).filter(it => {
     it.pair != made
       and overlap(it.pair, made)

@@ -41,7 +41,7 @@ fn Attempt.find_options(self, survey: Survey, edit effort: any Effort) -> List<P
   claim if succeeds { @facts(survey).leaves(result) }
 
   evidence = Evidence(survey, @spread.pairing, @unit, @turn)
-  open_options(evidence, @spread.pairing.pairs(), @disputed, edit effort)
+  open_options(evidence, @disputed, edit effort)
 }
 
 pub fn Attempt.matching(self, survey: Survey) -> Matching fails nothing {
