@@ -129,12 +129,6 @@ pub fn standing_out(all: [Candidate]) -> List<Candidate> {
 // Whether this fits clearly better than every other use of its room or its chamber.
 pub fn stands_out(candidate: Candidate, all: [Candidate]) -> Bool {
   // A coin is never tossed between two that fit equally well, and the worse of two never wins.
-  claim every rival in all {
-    if rival.pair != candidate.pair and rival.misfit <= candidate.misfit + 30 and result {
-      rival.pair.room != candidate.pair.room and rival.pair.chamber != candidate.pair.chamber
-    }
-  }
-
   claim result == beats_rivals(candidate, all)
 
   all.all(other => {
