@@ -5,8 +5,8 @@ import ./matching { Matching }
 import ./pairing { Pair }
 import ./place { Turn }
 import ./rivals { has_all_stranded, keeps_all_leads }
-import ./settling { Attempt, settle }
-import ./spread { Spread, respects_pins }
+import ./settling { Settled, just_pins, settle }
+import ./spread { respects_pins }
 import ./survey { Survey }
 import ./turn { majority, votes_for_turn }
 
@@ -105,26 +105,40 @@ pub fn reconcile(survey: Survey, most_steps: Int = matching_steps) -> Matching {
   var is_tangled = false
   (settled, votes) = settle_with_turn(survey, edit effort) catch _ {
     is_tangled = true
-    just_pins(survey)
+    give_up(survey)
   }
 
-  matching = Matching { ..settled.matching(survey), votes, is_tangled }
-  prove settled.turn == majority(matching.votes) and settled.is_clear(survey)
+  attempt = settled.attempt
+  matching = Matching {
+    pairing: attempt.spread.pairing,
+    rounds: attempt.spread.rounds,
+    options: settled.options(survey),
+    unit: attempt.unit,
+    turn: attempt.turn,
+    votes,
+    is_tangled,
+  }
+
+  prove attempt.turn == majority(matching.votes) and attempt.is_clear(survey)
   prove settled.is_undisputed(survey)
-  prove settled.facts(survey).leaves(matching.options)
+  prove attempt.facts(survey).leaves(matching.options)
 
   // The matches were judged against every unmeasured space that this answer leaves with no match.
-  prove has_all_stranded(settled.stranded, survey, matching.pairing, matching.options)
+  prove every room, _ in matching.pairing.partners {
+    survey.pins.partners.has(room)
+      or has_all_stranded(settled.stranded, survey, matching.pairing, matching.options)
+  }
+
   prove every room, chamber in matching.pairing.partners {
     pair = Pair { room, chamber }
     if not survey.pins.partners.has(room) {
-      settled.beside(survey, pair).leads_at_every_depth(pair)
-        and settled.beside(survey, pair).leads_the_unmeasured(pair, matching)
-        and settled.beside(survey, pair).leads_near_misses(pair)
+      attempt.beside(survey, pair).leads_at_every_depth(pair)
+        and attempt.beside(survey, pair).leads_the_unmeasured(pair, matching)
+        and attempt.beside(survey, pair).leads_near_misses(pair)
     }
   } by {
     keeps_all_leads(
-      settled.beside(survey, Pair { room, chamber }),
+      attempt.beside(survey, Pair { room, chamber }),
       Pair { room, chamber },
       settled.stranded,
       matching,
@@ -136,16 +150,16 @@ pub fn reconcile(survey: Survey, most_steps: Int = matching_steps) -> Matching {
 
 // Returns just how many rooms `reconcile` pairs, which is quicker.
 pub fn count_paired(survey: Survey, edit effort: any Effort) -> Int {
-  settle_with_turn(survey, edit effort).0.spread.pairing.partners.size
+  settle_with_turn(survey, edit effort).0.attempt.spread.pairing.partners.size
 }
 
 // Matches without places, lets those pairs' doorways vote on the turn, and matches again with it.
-fn settle_with_turn(survey: Survey, edit effort: any Effort) -> (Attempt, List<Turn>) {
-  claim if succeeds { result.0.is_settled(survey, majority(result.1)) }
+fn settle_with_turn(survey: Survey, edit effort: any Effort) -> (Settled, List<Turn>) {
+  claim if succeeds { result.0.is_sound(survey, majority(result.1)) }
 
   // A survey with no walls to compare isn't matched twice.
   votes: List<Turn> = if survey.notes.has_places() and survey.scan.has_places() {
-    votes_for_turn(survey, settle(survey, none, edit effort).spread.pairing)
+    votes_for_turn(survey, settle(survey, none, edit effort).attempt.spread.pairing)
   } else {
     []
   }
@@ -153,11 +167,12 @@ fn settle_with_turn(survey: Survey, edit effort: any Effort) -> (Attempt, List<T
   (settle(survey, majority(votes), edit effort), votes)
 }
 
-// Any match might be one that the unfinished checks would have held back, so none is kept.
-fn just_pins(survey: Survey) -> (Attempt, List<Turn>) {
-  claim result.0.is_settled(survey, majority(result.1))
-  claim identical(result.0.spread.pairing, survey.pins)
+// Any match might be one that the unfinished checks would have held back, so none is kept, and only
+// the pins vote.
+fn give_up(survey: Survey) -> (Settled, List<Turn>) {
+  claim result.0.is_sound(survey, majority(result.1))
+  claim identical(result.0.attempt.spread.pairing, survey.pins)
 
   votes = votes_for_turn(survey, survey.pins)
-  (Attempt(survey, Spread { pairing: survey.pins }, majority(votes), Set()), votes)
+  (just_pins(survey, majority(votes)), votes)
 }

@@ -9,7 +9,6 @@ import ./fit { Facts, are_rivals }
 import ./matching { Matching }
 import ./near_misses { tying_near_misses }
 import ./pairing { Pair, Pairing, Side, all_pairs }
-import ./place { Turn }
 import ./reach { still_reached }
 import ./routes { Routes }
 import ./survey { Survey }
@@ -65,27 +64,24 @@ fn unmeasured(survey: Survey) -> Set<(Side, Id)> {
   Set.of(rooms.map(id => (Side.notes, id)) + chambers.map(id => (Side.scan, id)))
 }
 
-// Returns the rivals that fit as well as `pair`, with just the `others` in place.
+// Returns the rivals that fit as well as `pair`. The evidence has just the other pairs in place.
 pub fn overlooked_rivals(
-  survey: Survey,
-  others: Pairing,
-  unit: F64?,
-  turn: Turn?,
+  evidence: Evidence,
   pair: Pair,
   stranded: Stranded,
   disputed: Set<Pair>,
   edit effort: any Effort,
 ) -> List<Pair> {
-  spec facts = Facts { survey, pairing: others, unit, turn }
+  spec facts = evidence.facts()
   claim if succeeds and result.is_empty() { outdoes_all(facts, pair, stranded) }
 
+  survey = evidence.survey
   sharing = all_pairs(survey.notes.spaces.keys(), [pair.chamber])
     + all_pairs([pair.room], survey.scan.spaces.keys())
   prove every rival: Pair {
     if facts.has_both(rival) and are_rivals(rival, pair) { sharing.has(rival) }
   }
 
-  evidence = Evidence(survey, others, unit, turn)
   effort.count_scoring_if_first_pin(evidence, sharing)
   misses = tying_near_misses(evidence, pair, sharing)
   prove every miss: Pair {

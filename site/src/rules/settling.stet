@@ -3,59 +3,189 @@ import ./ambiguity { open_options }
 import ./effort { Effort, Unmetered }
 import ./evidence { Evidence }
 import ./fit { Facts }
-import ./matching { Matching }
-import ./pairing { Pair, Pairing }
+import ./pairing { Pair }
 import ./place { Turn }
 import ./rivals { Stranded, has_all_stranded, outdoes_all, overlooked_rivals, stranded_spaces }
 import ./spread { Spread, respects_pins, spread_from_pins, stands_out }
 import ./survey { Survey }
 import ./unit { estimate, samples }
 
-// `disputed` has the matches that an overlooked rival has held back, and those rivals. The options
-// are slow to find, so they're here only if the checks needed them.
-pub data Attempt {
-  spread: Spread,
-  unit: F64?,
-  turn: Turn?,
-  disputed: Set<Pair>,
-  options: List<Pair>? = none,
-  stranded: Stranded,
+// One spread from the pins, with the unit that it gives. `disputed` has the matches that were held
+// back from it for an overlooked rival, and those rivals.
+pub data Attempt { spread: Spread, unit: F64?, turn: Turn?, disputed: Set<Pair> }
+
+// An attempt whose matches have all passed their checks, with the unmeasured spaces that they were
+// checked against. The options are slow to find, so they're known only if the checks needed them.
+pub data Settled { attempt: Attempt, stranded: Stranded, known_options: List<Pair>? }
+
+// A rival may come to light only after a pair was made, as when it's reached by another way round.
+// So each pair is looked at again at the end, and the spread is repeated without those that fail.
+pub fn settle(survey: Survey, turn: Turn?, edit effort: any Effort) -> Settled {
+  claim if succeeds { result.is_sound(survey, turn) }
+
+  first_unit = trial_unit(survey, turn, edit effort)
+  var withheld = List<Pair>(), disputed = Set<Pair>()
+  loop {
+    spread = spread_from_pins(survey, first_unit, turn, withheld, edit effort)
+    attempt = Attempt { spread, unit: estimate(survey, spread.pairing), turn, disputed }
+    matches = spread.pairing.pairs().filter(pair => not survey.pins.partners.has(pair.room))
+    if matches.is_empty() {
+      return Settled { attempt, stranded: Set(), known_options: none }
+    }
+
+    // What's ambiguous is known only once every match has beaten the other candidates.
+    unclear = attempt.unclear_choices(survey, matches, edit effort)
+    withheld.extend(unclear)
+    if not unclear.is_empty() { continue }
+
+    (stranded, known_options) = attempt.find_stranded(survey, edit effort)
+    disputes = attempt.disputes(survey, matches, stranded, edit effort)
+    if disputes.is_empty() {
+      prove every room, chamber in spread.pairing.partners {
+        survey.pins.partners.has(room) or matches.has(Pair { room, chamber })
+      }
+
+      return Settled { attempt, stranded, known_options }
+    }
+
+    for it in disputes {
+      withheld.push(it.pair)
+      disputed.extend([it.pair] + it.rivals)
+    }
+  }
 }
 
-// Until the options are known, any unmeasured space that's unpaired may have no match.
-pub fn Attempt.new(
-  survey: Survey,
-  take spread: Spread,
-  turn: Turn?,
-  take disputed: Set<Pair>,
-) -> Attempt {
-  (unit, stranded) = (estimate(survey, spread.pairing), stranded_spaces(survey, spread.pairing, []))
-  Attempt { spread, unit, turn, disputed, stranded }
+// With no match there's nothing to check, so this takes no effort.
+pub fn just_pins(survey: Survey, turn: Turn?) -> Settled {
+  claim result.is_sound(survey, turn) and identical(result.attempt.spread.pairing, survey.pins)
+
+  spread = Spread { pairing: survey.pins }
+  attempt = Attempt { spread, unit: estimate(survey, survey.pins), turn, disputed: Set() }
+  Settled { attempt, stranded: Set(), known_options: none }
 }
 
-pub spec fn Attempt.facts(self, survey: Survey) -> Facts {
-  Facts { survey, pairing: @spread.pairing, unit: @unit, turn: @turn }
+// The options that are shown are always worked out in full, even in a tomb that's too tangled.
+pub fn Settled.options(self, survey: Survey) -> List<Pair> fails nothing {
+  claim if @known_options is some(known) {
+    result == known
+  } else {
+    @attempt.facts(survey).leaves(result)
+  }
+
+  var effort = Unmetered {}
+  @known_options else @attempt.find_options(survey, edit effort)
 }
 
 fn Attempt.find_options(self, survey: Survey, edit effort: any Effort) -> List<Pair> {
   claim if succeeds { @facts(survey).leaves(result) }
 
-  evidence = Evidence(survey, @spread.pairing, @unit, @turn)
-  open_options(evidence, @disputed, edit effort)
+  open_options(Evidence(survey, @spread.pairing, @unit, @turn), @disputed, edit effort)
 }
 
-pub fn Attempt.matching(self, survey: Survey) -> Matching fails nothing {
-  claim identical(result.pairing, @spread.pairing) and identical(result.rounds, @spread.rounds)
-  claim identical(result.unit, @unit) and result.turn == @turn
-  claim if @options is some(known) {
-    result.options == known
-  } else {
-    @facts(survey).leaves(result.options)
+// Returns the unmeasured spaces that have no match, and the options if it took those to tell.
+fn Attempt.find_stranded(self, survey: Survey, edit effort: any Effort) -> (Stranded, List<Pair>?) {
+  claim if succeeds {
+    has_all_stranded(result.0, survey, @spread.pairing, result.1 else [])
   }
 
-  var effort = Unmetered {}
-  options = @options else @find_options(survey, edit effort)
-  Matching { pairing: @spread.pairing, rounds: @spread.rounds, options, unit: @unit, turn: @turn }
+  claim if succeeds and result.1 is some(options) { @facts(survey).leaves(options) }
+
+  // Most tombs have no unmeasured space that's unpaired.
+  if stranded_spaces(survey, @spread.pairing, []).is_empty() { return (Set(), none) }
+
+  options = @find_options(survey, edit effort)
+  (stranded_spaces(survey, @spread.pairing, options), options)
+}
+
+// Returns the matches that wouldn't be chosen again from among the candidates.
+fn Attempt.unclear_choices(
+  self,
+  survey: Survey,
+  matches: [Pair],
+  edit effort: any Effort,
+) -> List<Pair> {
+  claim if succeeds and result.is_empty() {
+    every pair in matches { @beside(survey, pair).is_clear_choice(pair) }
+  }
+
+  var found = List<Pair>()
+  for pair in matches {
+    for others in @spread.backdrops(survey, pair) {
+      if is_clear_choice(Evidence(survey, others, @unit, @turn), pair, edit effort) { continue }
+      found.push(pair)
+      break
+    }
+  }
+
+  found
+}
+
+fn is_clear_choice(evidence: Evidence, pair: Pair, edit effort: any Effort) -> Bool {
+  spec facts = evidence.facts()
+  claim if succeeds { result == facts.is_clear_choice(pair) }
+
+  candidates = evidence.candidates(evidence.pairing.pairs())
+  effort.count_scoring_if_first_pin(evidence, candidates.map(it => it.pair))
+  prove every it in candidates {
+    facts.is_candidate(it.pair) and it.misfit == facts.misfit(it.pair)
+  }
+
+  prove every other: Pair {
+    if facts.is_candidate(other) {
+      any it in candidates { it.pair == other }
+    }
+  }
+
+  candidates.any(it => it.pair == pair and stands_out(it, candidates))
+}
+
+// A match, and the rivals that the candidates' scores overlooked.
+data Dispute { pair: Pair, rivals: List<Pair> }
+
+fn Attempt.disputes(
+  self,
+  survey: Survey,
+  matches: [Pair],
+  stranded: Stranded,
+  edit effort: any Effort,
+) -> List<Dispute> {
+  claim if succeeds and result.is_empty() {
+    every pair in matches { outdoes_all(@beside(survey, pair), pair, stranded) }
+  }
+
+  var found = List<Dispute>()
+  for pair in matches {
+    // This check can take searches, so it isn't made twice where nothing lies just past the match.
+    var backdrops = @spread.backdrops(survey, pair), rivals = List<Pair>()
+    backdrops.dedup()
+    for others in backdrops {
+      evidence = Evidence(survey, others, @unit, @turn)
+      rivals += overlooked_rivals(evidence, pair, stranded, @disputed, edit effort)
+    }
+
+    if not rivals.is_empty() { found.push(Dispute { pair, rivals }) }
+  }
+
+  found
+}
+
+// One pinned room is a rough guide to the unit, and several may disagree. So this tries what each
+// suggests, and takes its estimate from the trial that matches the most rooms.
+fn trial_unit(survey: Survey, turn: Turn?, edit effort: any Effort) -> F64? {
+  var guesses = List<F64?>(), previous = 0.0
+  for sample in samples(survey, survey.pins) {
+    if sample.metres < previous * 1.05 { continue }
+    guesses.push(sample.metres)
+    previous = sample.metres
+  }
+
+  if guesses.is_empty() { guesses.push(none) }
+  trials = guesses.map(guess => spread_from_pins(survey, guess, turn, [], edit effort).pairing)
+  estimate(survey, try trials.max_by(trial => trial.partners.size))
+}
+
+pub spec fn Attempt.facts(self, survey: Survey) -> Facts {
+  Facts { survey, pairing: @spread.pairing, unit: @unit, turn: @turn }
 }
 
 // What's known when this pair is judged with all the others in place.
@@ -75,156 +205,21 @@ pub spec fn Attempt.is_clear(self, survey: Survey) -> Bool {
     }
 }
 
-// Whether none of the attempt's own matches has an overlooked rival.
-pub spec fn Attempt.is_undisputed(self, survey: Survey) -> Bool {
-  every room, chamber in @spread.pairing.partners {
+// Whether none of the attempt's own matches has an overlooked rival, and none was checked without
+// one of the stranded spaces.
+pub spec fn Settled.is_undisputed(self, survey: Survey) -> Bool {
+  pairing = @attempt.spread.pairing
+  every room, chamber in pairing.partners {
     pair = Pair { room, chamber }
-    survey.pins.partners.has(room) or outdoes_all(@beside(survey, pair), pair, @stranded)
+    survey.pins.partners.has(room)
+      or (outdoes_all(@attempt.beside(survey, pair), pair, @stranded)
+        and has_all_stranded(@stranded, survey, pairing, @known_options else []))
   }
 }
 
-pub spec fn Attempt.is_settled(self, survey: Survey, turn: Turn?) -> Bool {
-  @turn == turn
-    and @is_clear(survey)
+pub spec fn Settled.is_sound(self, survey: Survey, turn: Turn?) -> Bool {
+  @attempt.turn == turn
+    and @attempt.is_clear(survey)
     and @is_undisputed(survey)
-    and has_all_stranded(@stranded, survey, @spread.pairing, @options else [])
-    and if @options is some(options) { @facts(survey).leaves(options) }
-}
-
-// A rival may come to light only after a pair was made, as when it's reached by another way round.
-// So each pair is looked at again at the end, and the spread is repeated without those that fail.
-pub fn settle(survey: Survey, turn: Turn?, edit effort: any Effort) -> Attempt {
-  claim if succeeds { result.is_settled(survey, turn) }
-
-  unit = trial_unit(survey, turn, edit effort)
-  var withheld = List<Pair>(), disputed = Set<Pair>()
-  loop {
-    spread = spread_from_pins(survey, unit, turn, withheld, edit effort)
-    var attempt = Attempt(survey, spread, turn, disputed)
-    made = spread.pairing.pairs().filter(pair => not survey.pins.partners.has(pair.room))
-    contested = attempt.contested(survey, made, edit effort)
-    withheld.extend(contested)
-
-    // What's ambiguous is known only once every pair has beaten the other candidates.
-    if not contested.is_empty() { continue }
-
-    // Most tombs have no unmeasured space left over, and so no need of the options yet.
-    if not made.is_empty() and not attempt.stranded.is_empty() {
-      options = attempt.find_options(survey, edit effort)
-      attempt.stranded = stranded_spaces(survey, spread.pairing, options)
-      attempt.options = options
-    }
-
-    disputes = attempt.disputes(survey, made, edit effort)
-    if disputes.is_empty() {
-      prove every room, chamber in spread.pairing.partners {
-        survey.pins.partners.has(room) or made.has(Pair { room, chamber })
-      }
-
-      return attempt
-    }
-
-    for it in disputes {
-      withheld.push(it.pair)
-      disputed.extend([it.pair] + it.rivals)
-    }
-  }
-}
-
-// Returns the matches that wouldn't be chosen again, both with and without the matches that lie
-// just past them. Those may have been made only because they were, and would then outvote a rival
-// that's as good.
-fn Attempt.contested(self, survey: Survey, made: [Pair], edit effort: any Effort) -> List<Pair> {
-  claim if succeeds and result.is_empty() {
-    every pair in made { @beside(survey, pair).is_clear_choice(pair) }
-  }
-
-  var found = List<Pair>()
-  for pair in made {
-    holds_up = is_unrivalled(
-      survey,
-      @spread.pairing.without(pair.room),
-      @unit,
-      @turn,
-      pair,
-      edit effort,
-    ) and is_unrivalled(survey, @spread.short_of(survey, pair), @unit, @turn, pair, edit effort)
-    if not holds_up { found.push(pair) }
-  }
-
-  found
-}
-
-data Dispute { pair: Pair, rivals: List<Pair> }
-
-// Looks for each match's overlooked rivals, again with and without the matches just past it.
-fn Attempt.disputes(self, survey: Survey, made: [Pair], edit effort: any Effort) -> List<Dispute> {
-  claim if succeeds and result.is_empty() {
-    every pair in made { outdoes_all(@beside(survey, pair), pair, @stranded) }
-  }
-
-  var found = List<Dispute>()
-  for pair in made {
-    (others, nearer) = (@spread.pairing.without(pair.room), @spread.short_of(survey, pair))
-    var rivals =
-      overlooked_rivals(survey, others, @unit, @turn, pair, @stranded, @disputed, edit effort)
-    if nearer.partners.size < others.partners.size {
-      rivals += overlooked_rivals(
-        survey,
-        nearer,
-        @unit,
-        @turn,
-        pair,
-        @stranded,
-        @disputed,
-        edit effort,
-      )
-    }
-
-    if not rivals.is_empty() { found.push(Dispute { pair, rivals }) }
-  }
-
-  found
-}
-
-fn is_unrivalled(
-  survey: Survey,
-  others: Pairing,
-  unit: F64?,
-  turn: Turn?,
-  pair: Pair,
-  edit effort: any Effort,
-) -> Bool {
-  spec facts = Facts { survey, pairing: others, unit, turn }
-  claim if succeeds { result == facts.is_clear_choice(pair) }
-
-  evidence = Evidence(survey, others, unit, turn)
-  candidates = evidence.candidates(others.pairs())
-  effort.count_scoring_if_first_pin(evidence, candidates.map(it => it.pair))
-  prove every it in candidates {
-    facts.is_candidate(it.pair) and it.misfit == facts.misfit(it.pair)
-  }
-
-  prove every other: Pair {
-    if facts.is_candidate(other) {
-      any it in candidates { it.pair == other }
-    }
-  }
-
-  candidates.any(it => it.pair == pair and stands_out(it, candidates))
-}
-
-// One pinned room is a rough guide to the unit, and several may disagree. So this tries what each
-// suggests, and takes its estimate from the trial that matches the most rooms.
-fn trial_unit(survey: Survey, turn: Turn?, edit effort: any Effort) -> F64? {
-  var guesses = List<F64?>(), previous = 0.0
-  for sample in samples(survey, survey.pins) {
-    if sample.metres < previous * 1.05 { continue }
-    guesses.push(sample.metres)
-    previous = sample.metres
-  }
-
-  if guesses.is_empty() { guesses.push(none) }
-  trials = guesses.map(guess => spread_from_pins(survey, guess, turn, [], edit effort).pairing)
-  estimate(survey, try trials.max_by(trial => trial.partners.size))
+    and if @known_options is some(options) { @attempt.facts(survey).leaves(options) }
 }

@@ -21,11 +21,16 @@ fn Spread.just_past(self, survey: Survey, pair: Pair) -> List<Pair> {
   })
 }
 
-// Returns the pairing without this match, or those just past it.
-pub fn Spread.short_of(self, survey: Survey, pair: Pair) -> Pairing {
-  var others = @pairing.without(pair.room)
-  for next in @just_past(survey, pair) { others.release_room(next.room) }
-  others
+// Returns the two pairings that a match is judged against. The first has all the other pairs. The
+// second lacks the matches just past it too, since those may have been made only because it was,
+// and would then outvote a rival that's as good.
+pub fn Spread.backdrops(self, survey: Survey, pair: Pair) -> List<Pairing> {
+  claim result.size == 2 and identical(result[0], @pairing.without(pair.room))
+
+  others = @pairing.without(pair.room)
+  var nearer = copy others
+  for next in @just_past(survey, pair) { nearer.release_room(next.room) }
+  [others, nearer]
 }
 
 pub spec fn respects_pins(pairing: Pairing, pins: Pairing) -> Bool {
