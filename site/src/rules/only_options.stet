@@ -13,7 +13,7 @@ spec fn is_only_option(matching: Matching, pair: Pair) -> Bool {
 }
 
 // Whether another room has the same only option, and the chamber can't have them both.
-spec fn is_contested(survey: Survey, matching: Matching, pair: Pair) -> Bool {
+spec fn is_needed_by_another(survey: Survey, matching: Matching, pair: Pair) -> Bool {
   not survey.pins.divided.has(pair.chamber) and any rival in matching.options {
     rival.room != pair.room and rival.chamber == pair.chamber and is_only_option(matching, rival)
   }
@@ -26,7 +26,7 @@ pub fn only_options(survey: Survey, matching: Matching) -> List<Pair> {
     result.has(pair)
       == (survey.notes.spaces.has(pair.room)
         and is_only_option(matching, pair)
-        and not is_contested(survey, matching, pair))
+        and not is_needed_by_another(survey, matching, pair))
   }
 
   // It never chooses between two rooms that have only the same chamber to go to.

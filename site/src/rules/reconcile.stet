@@ -1,4 +1,5 @@
 // Works out the whole answer for a survey. Its claims are the rules that every answer keeps.
+import ./account { Id }
 import ./effort { Effort, MatchingEffort, matching_steps }
 import ./fit { Facts, joined }
 import ./matching { Matching }
@@ -9,6 +10,12 @@ import ./settling { Settled, just_pins, settle }
 import ./spread { respects_pins }
 import ./survey { Survey }
 import ./turn { majority, votes_for_turn }
+
+// What's known when this room's match is judged, with all the answer's other pairs in place.
+spec fn all_but(room: Id, survey: Survey, matching: Matching) -> Facts {
+  pairing = matching.pairing.without(room)
+  Facts { survey, pairing, unit: matching.unit, turn: matching.turn }
+}
 
 pub fn reconcile(survey: Survey, most_steps: Int = matching_steps) -> Matching {
   // No pin is overruled, and no chamber is divided but those that a researcher declared.
@@ -32,51 +39,27 @@ pub fn reconcile(survey: Survey, most_steps: Int = matching_steps) -> Matching {
   // Every pair that the page made by itself is clearly better than its rivals, with all the other
   // pairs in place.
   claim every room, chamber in result.pairing.partners {
-    others = Facts {
-      survey,
-      pairing: result.pairing.without(room),
-      unit: result.unit,
-      turn: result.turn,
-    }
-
-    survey.pins.partners.has(room) or others.is_clear_choice(Pair { room, chamber })
+    survey.pins.partners.has(room)
+      or all_but(room, survey, result).is_clear_choice(Pair { room, chamber })
   }
 
   // It's also clearly better than every rival behind the rooms that would be ambiguous without it.
   claim every room, chamber in result.pairing.partners {
-    others = Facts {
-      survey,
-      pairing: result.pairing.without(room),
-      unit: result.unit,
-      turn: result.turn,
-    }
-
-    survey.pins.partners.has(room) or others.leads_at_every_depth(Pair { room, chamber })
+    survey.pins.partners.has(room)
+      or all_but(room, survey, result).leads_at_every_depth(Pair { room, chamber })
   }
 
   // The 15% limit hides no tie: it's clearly better than every rival that's just past that, too.
   claim every room, chamber in result.pairing.partners {
-    others = Facts {
-      survey,
-      pairing: result.pairing.without(room),
-      unit: result.unit,
-      turn: result.turn,
-    }
-
-    survey.pins.partners.has(room) or others.leads_near_misses(Pair { room, chamber })
+    survey.pins.partners.has(room)
+      or all_but(room, survey, result).leads_near_misses(Pair { room, chamber })
   }
 
   // No unmeasured space is left with no match if it could take a match's place, and its doorways
   // would cost no more there.
   claim every room, chamber in result.pairing.partners {
-    others = Facts {
-      survey,
-      pairing: result.pairing.without(room),
-      unit: result.unit,
-      turn: result.turn,
-    }
-
-    survey.pins.partners.has(room) or others.leads_the_unmeasured(Pair { room, chamber }, result)
+    survey.pins.partners.has(room)
+      or all_but(room, survey, result).leads_the_unmeasured(Pair { room, chamber }, result)
   }
 
   // A candidate that wasn't paired is an option, unless a rival is more than 3 points better. So a
