@@ -1,4 +1,3 @@
-import ./account { Account }
 import ./example { example_survey }
 import ./tombs
 

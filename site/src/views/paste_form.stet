@@ -2,7 +2,8 @@
 import icons { Icon }
 import widgets/dialog
 import ../desk
-import ../rules/pasting { Target, with_pasted }
+import ../rules/pasted_rows { Target }
+import ../rules/pasting { with_pasted }
 
 table sample(target: Target) -> Str {
   :spaces(:notes) => "A, 7, 3, B, Entrance stair\nB, 9, 3.5, A; C @ east 1, Corridor"
