@@ -43,13 +43,19 @@ pub fn near_miss_options(evidence: Evidence, disputed: Set<Pair>) -> List<Pair> 
     }
   }
 
-  tying = clear_choices.flat_map(it => tying_near_misses(evidence, it.pair, misses))
-  prove every it in clear_choices {
-    every miss in tying_near_misses(evidence, it.pair, misses) { tying.has(miss) }
+  var tying = List<Pair>()
+  for at, choice in clear_choices {
+    invariant every it in tying { facts.is_near_rival(it) }
+    invariant every done in clear_choices[..at] {
+      every miss: Pair {
+        if facts.ties_across_limit(done.pair, miss) { tying.has(miss) }
+      }
+    }
+
+    tying.extend(tying_near_misses(evidence, choice.pair, misses))
   }
 
   prove facts.keeps_near_misses(tying)
-  prove every it in tying { facts.is_near_rival(it) }
   Set.of(tying + still_disputed(evidence, candidates, misses, disputed)).keys()
 }
 

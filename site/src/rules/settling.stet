@@ -155,18 +155,33 @@ fn Attempt.disputes(
 
   var found = List<Dispute>()
   for pair in matches {
-    // This check can take searches, so it isn't made twice where nothing lies just past the match.
-    var backdrops = @spread.backdrops(survey, pair), rivals = List<Pair>()
-    backdrops.dedup()
-    for others in backdrops {
-      evidence = Evidence(survey, others, @unit, @turn)
-      rivals += overlooked_rivals(evidence, pair, stranded, @disputed, edit effort)
-    }
-
+    rivals = @rivals_of(survey, pair, stranded, edit effort)
     if not rivals.is_empty() { found.push(Dispute { pair, rivals }) }
   }
 
   found
+}
+
+fn Attempt.rivals_of(
+  self,
+  survey: Survey,
+  pair: Pair,
+  stranded: Stranded,
+  edit effort: any Effort,
+) -> List<Pair> {
+  claim if succeeds and result.is_empty() { outdoes_all(@beside(survey, pair), pair, stranded) }
+
+  // This check can take searches, so it isn't made twice where nothing lies just past the match.
+  var backdrops = @spread.backdrops(survey, pair), rivals = List<Pair>()
+  if backdrops[1].partners.size == backdrops[0].partners.size { backdrops.truncate(1) }
+  for at, others in backdrops {
+    invariant if at > 0 and rivals.is_empty() { outdoes_all(@beside(survey, pair), pair, stranded) }
+
+    evidence = Evidence(survey, others, @unit, @turn)
+    rivals += overlooked_rivals(evidence, pair, stranded, @disputed, edit effort)
+  }
+
+  rivals
 }
 
 // One pinned room is a rough guide to the unit, and several may disagree. So this tries what each
