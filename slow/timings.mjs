@@ -67,9 +67,11 @@ const as_text = rows =>
 
 // Each has a title, the two accounts, whether their first rows are pinned, and the seconds allowed.
 const tombs = [];
+
+// The script make.py, which is beside these files, printed them.
 for (const seed of [0, 4, 10, 38]) {
   const rows = fs.readFileSync(`site/src/rules/catacombs/seed_${seed}.csv`, "utf8");
-  tombs.push([`pinned, the review's catacomb ${seed}`, rows, rows, true, 10]);
+  tombs.push([`pinned, saved catacomb ${seed}`, rows, rows, true, 10]);
 }
 
 for (let seed = 0; seed < 20; seed++) {

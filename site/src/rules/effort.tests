@@ -6,7 +6,7 @@ import ./reconcile { reconcile }
 import ./survey { Survey }
 import ./tombs { one_chamber_for_both, pair, pasted_twice, room_behind_twins, tangled_tomb, tomb }
 
-// The second review in REVIEWS.md has the script that printed these. Each takes under a second.
+// catacombs/make.py printed these. Each takes under a second.
 const catacombs = embed "catacombs/"
 
 test "a catacomb of 150 like cells with loops is matched in good time, and loses no true chamber" {
