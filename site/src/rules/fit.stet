@@ -1,6 +1,6 @@
-// What the claims mean by a candidate and by how well it fits. This is README.md's "How it
-// matches", read straight from the accounts. It never runs, and has its own copy of each figure, so
-// that a slip in evidence.stet can't change both.
+// What the claims mean by a candidate and by how well it fits. These are README.md's rules, read
+// straight from the accounts. This never runs, and has its own copy of each figure, so that a slip
+// in evidence.stet can't change both.
 import ./account { Account, Door, Id }
 import ./evidence { size_gap }
 import ./matching { Matching }

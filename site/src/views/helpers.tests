@@ -50,6 +50,11 @@ pub fn rows(tab: BrowserTab) -> List<Text> {
     .map(cells => cells.join("|"))
 }
 
+// Returns the room, chamber and status of each of the concordance's rows.
+pub fn concordance(tab: BrowserTab) -> List<Text> {
+  rows(tab).map(row => row.split('|').list()[..3].join("|"))
+}
+
 // Reads a number from a drawing, such as a rectangle's width.
 pub fn drawn(tab: BrowserTab, selector: Str, attribute: Str) -> F64 {
   tab.attribute(css(selector), attribute)?.to_float() else panic("{selector} has no {attribute}")

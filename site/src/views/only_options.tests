@@ -3,7 +3,7 @@ import test_tabs { BrowserTab, css }
 import ../rules/example { id_of }
 import ../rules/survey { Survey, read_survey }
 import ../rules/tombs { add_find, behind_twins, hall_tomb, pair, tomb }
-import ./helpers { downloaded, open_tall_tab, open_tomb, rows, saved }
+import ./helpers { concordance, downloaded, open_tall_tab, open_tomb, rows, saved }
 
 with test_tabs
 
@@ -35,11 +35,6 @@ fn named(tab: BrowserTab) -> Text? {
 
 fn figures(tab: BrowserTab) -> List<Text> {
   tab.texts(css(":is(#room-figure, #find-figure) .figure"))
-}
-
-// Returns the room, chamber and status of each of the concordance's rows.
-fn concordance(tab: BrowserTab) -> List<Text> {
-  rows(tab).map(row => row.split('|').list()[..3].join("|"))
 }
 
 test "a press pins the pairs that were named, in the tables and the downloads" {
