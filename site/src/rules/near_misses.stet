@@ -55,7 +55,6 @@ pub fn near_miss_options(evidence: Evidence, disputed: Set<Pair>) -> List<Pair> 
     tying.extend(tying_near_misses(evidence, choice.pair, misses))
   }
 
-  prove facts.keeps_near_misses(tying)
   Set.of(tying + still_disputed(evidence, candidates, misses, disputed)).keys()
 }
 

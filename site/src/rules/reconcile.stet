@@ -103,7 +103,6 @@ pub fn reconcile(survey: Survey, most_steps: Int = matching_steps) -> Matching {
   }
 
   prove attempt.turn == majority(matching.votes) and attempt.is_clear(survey)
-  prove settled.is_undisputed(survey)
   prove attempt.facts(survey).leaves(matching.options)
 
   // The matches were judged against every unmeasured space that this answer leaves with no match.

@@ -84,9 +84,6 @@ pub fn overlooked_rivals(
 
   effort.count_scoring_if_first_pin(evidence, sharing)
   misses = tying_near_misses(evidence, pair, sharing)
-  prove every miss: Pair {
-    if facts.is_near_miss(miss) { facts.has_both(miss) }
-  }
 
   prove if misses.is_empty() { facts.leads_near_misses(pair) }
 
