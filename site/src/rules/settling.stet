@@ -110,6 +110,7 @@ fn Attempt.unclear_choices(
 
   var found = List<Pair>()
   for pair in matches {
+    // Skipping a backdrop that repeats the other would change which tombs get first pins.
     for others in @spread.backdrops(survey, pair) {
       if is_clear_choice(Evidence(survey, others, @unit, @turn), pair, edit effort) { continue }
       found.push(pair)
